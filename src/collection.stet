@@ -1,0 +1,70 @@
+// A preserved collection: its fragments, who keeps each, and how they're cut into stripes.
+import server/store
+import ./parity { FragmentSet, Position, max_fragments, max_parities }
+import ./rejection { Rejection }
+
+pub const max_stripe_size = 1 << 20
+pub const max_stripes = 1 << 20
+
+const name_bytes = ascii_set_where(c => c is 'a'..='z' | 'A'..='Z' | '0'..='9' | '-' | '_' | '.')
+
+// The name of a library, a collection or a fragment.
+pub type Name = Text where 1 <= it.size <= 64 and it.bytes.all(byte => name_bytes.has(byte))
+
+pub type StripeSize = Int where 1 <= it <= max_stripe_size
+pub type FragmentSize = Int where 1 <= it <= max_stripes * max_stripe_size
+
+// A parity fragment is the exclusive-or of its `parts`, and a data fragment has none.
+pub data Fragment { name: Name, keeper: Name, parts: FragmentSet }
+
+// A fragment as its curator describes it, with its parts by name.
+pub data Description { name: Name, keeper: Name, parts: List<Name> }
+
+pub type Collection {
+  pub readonly curator: Name,
+  pub readonly fragment_size: FragmentSize,  // All of its fragments are the same size.
+  pub readonly stripe_size: StripeSize,
+  pub readonly fragments: List<Fragment>,
+} where fragments.size <= max_fragments
+
+pub Collection is store.Row
+
+pub fn Collection.new(
+  curator: Name,
+  fragment_size: FragmentSize,
+  stripe_size: StripeSize,
+  descriptions: [Description],
+) -> Collection {
+  if fragment_size.ceil_div(stripe_size) > max_stripes { fail Rejection.range }
+
+  parities = descriptions.count(description => not description.parts.is_empty())
+  if descriptions.size > max_fragments or not (1 <= parities <= max_parities) {
+    fail Rejection.layout
+  }
+
+  var fragments = List<Fragment>()
+  for description in descriptions { fragments.push(resolve(description, fragments)) }
+  Collection { curator, fragment_size, stripe_size, fragments }
+}
+
+// A fragment can only be made from earlier ones, so no definition is circular.
+fn resolve(description: Description, earlier: [Fragment]) -> Fragment {
+  if earlier.any(other => other.name == description.name or other.keeper == description.keeper) {
+    fail Rejection.layout
+  }
+
+  var parts: FragmentSet = 0
+  for name in description.parts {
+    position = Position(earlier.find_where(other => other.name == name) else fail Rejection.layout)
+    if parity.has(parts, position) { fail Rejection.layout }
+    parts |= parity.only(position)
+  }
+
+  Fragment { name: description.name, keeper: description.keeper, parts }
+}
+
+pub fn Collection.stripe_count(self) -> Int { @fragment_size.ceil_div(@stripe_size) }
+
+pub fn Collection.names_of(self, set: FragmentSet) -> List<Name> {
+  parity.positions(set).map(position => @fragments[position].name)
+}

@@ -1,0 +1,52 @@
+// repairs --listen HOST:PORT [--data DIR]
+//
+// Rebuilds a lost fragment of a collection from what the other libraries keep. The environment
+// variable MEMBERS lists the libraries, as NAME:TOKEN pairs with commas between them.
+import cli
+import net
+import system
+import tasks
+import server/config
+import server/listener
+import server/saved_state
+import ./collection { Name }
+import ./state { database }
+import ./talk
+
+data Options is cli.Cli {
+  listen: net.Address,  // where libraries connect
+  data: cli.File?,      // the folder for what the server saves (data by default)
+}
+
+fn read_members() -> config.Tokens {
+  members = config.tokens_from_env("MEMBERS")
+  if members.names().any(name => Name.of(name) is none) {
+    fail config.exit_error(2, "a name in MEMBERS has to be 1 to 64 letters, digits, - _ or .")
+  }
+
+  members
+}
+
+fn run_listener(address: net.Address, members: config.Tokens) {
+  has_listened = listener.serve(
+    address.host,
+    address.port,
+    talk.options,
+    port => Console.line("listening on {address.line_with_port(port)}"),
+    connection => talk.handle_connection(edit connection, members),
+    talk.send_goodbye,
+  )
+  if not has_listened { tasks.quit(1) }
+}
+
+// The exit code is 2 for a bad setting, 3 if the data is in use, 4 if it's damaged, and 1 for any
+// other failure.
+fn main() {
+  system.private_file_modes()  // so that this machine's other users can't read what it saves
+  options = cli.read<Options>("repairs")
+  members = read_members()
+  data: Path = options.data?.path() else "data"
+  with saved_state.Store = database.open_in(data, saved_state.Options {}) {
+    database.upkeep().run(() => run_listener(options.listen, members))
+  }
+}

@@ -1,0 +1,62 @@
+// Signing in, and registering a collection.
+import server/scenarios { power_loss, start, write_bytes }
+import ./scene { layout, send, sign_in, with_server }
+
+with scenarios
+
+test "a connection has to begin with a member's token" {
+  with_server(() => {
+    wrong = write_bytes("wrong", "HELLO guess\nSHOW maps\n", 1s)
+    expect wrong.bytes() == "ERR token\n" and wrong.is_closed()
+
+    skipped = write_bytes("skipped", "SHOW maps\n", 1s)
+    expect skipped.bytes() == "ERR syntax\n" and skipped.is_closed()
+  })
+}
+
+test "a line that isn't a request closes the connection, and the lines after it aren't run" {
+  with_server(() => {
+    sign_in("curator")
+    reply = write_bytes("curator", "HELP\nREGISTER maps 10 4 {layout}\n", 1s)
+    expect reply.bytes() == "ERR syntax\n" and reply.is_closed()
+
+    sign_in("ann")
+    expect send("ann", "SHOW maps") == "ERR missing"
+  })
+}
+
+test "a registered collection survives a power failure, and keeps its name" {
+  with_server(() => {
+    sign_in("curator")
+    expect send("curator", "REGISTER maps 10 4 {layout}") == "OK 3"
+
+    power_loss()
+    start([])
+    sign_in("ann")
+    expect send("ann", "REGISTER maps 8 8 a@ann b@bo=a") == "ERR exists"
+    expect send("ann", "SHOW maps") == "OK curator 10 4 {layout}"
+  })
+}
+
+test "a collection that makes no sense is refused" {
+  with_server(() => {
+    sign_in("curator")
+    for (arguments, reason) in [
+      ("maps 10 4", "layout"),
+      ("maps 10 4 a@ann b@bo", "layout"),             // There's no parity.
+      ("maps 10 4 a@ann a@bo=a", "layout"),           // Two fragments have one name.
+      ("maps 10 4 a@ann p@ann=a", "layout"),          // One library keeps two.
+      ("maps 10 4 a@ann p@bo=a^p", "layout"),         // A parity is made from itself.
+      ("maps 10 4 a@ann b@bo p@cy=a^b^a", "layout"),  // A part is repeated.
+      ("maps 10 4 a@ann p@nobody=a", "stranger"),
+      ("maps 10 4 a@ann p@bo=", "name"),
+      ("../maps 10 4 {layout}", "name"),
+      ("maps 0 4 {layout}", "range"),
+      ("maps 10 1048577 {layout}", "range"),
+      ("maps 1048577 1 {layout}", "range"),  // That's too many stripes.
+      ("maps 99999999999999999999 4 {layout}", "range"),
+    ] {
+      expect send("curator", "REGISTER {arguments}") == "ERR {reason}"
+    }
+  })
+}

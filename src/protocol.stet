@@ -1,0 +1,48 @@
+// Parses the lines that clients send. README.md describes the protocol.
+import ./collection { Description, FragmentSize, Name, StripeSize }
+import ./rejection { Rejection }
+
+pub type Request = register(Name, FragmentSize, StripeSize, List<Description>) | show(Name)
+
+// Returns the token in a connection's first line.
+pub fn parse_hello(line: [u8]) -> Text? {
+  ["HELLO", token] = (try line.utf8()).words().list() else return none
+  token
+}
+
+pub fn parse_request(line: [u8]) -> Request {
+  words = (line.utf8() else fail Rejection.syntax).words().list()
+  match words {
+    ["REGISTER", name, fragment_size, stripe_size, ..] => :register(
+      parse_name(name),
+      FragmentSize.of(parse_number(fragment_size)) else fail Rejection.range,
+      StripeSize.of(parse_number(stripe_size)) else fail Rejection.range,
+      words[4..].map(word => parse_description(word)),
+    )
+    ["SHOW", name] => :show(parse_name(name))
+    else => fail Rejection.syntax
+  }
+}
+
+fn parse_name(word: Str) -> Name { Name.of(word) else fail Rejection.name }
+
+fn parse_number(word: Str) -> Int {
+  if not word.bytes.all(byte => byte.is_digit()) { fail Rejection.syntax }
+  word.to_int() else fail Rejection.range
+}
+
+// A data fragment is `NAME@KEEPER`, and a parity fragment is `NAME@KEEPER=PART^PART`.
+fn parse_description(word: Str) -> Description {
+  (head, formula) = word.cut('=')
+  (name, keeper) = head.cut('@')
+  Description {
+    name: parse_name(name),
+    keeper: parse_name(keeper else fail Rejection.syntax),
+    parts: if formula is some(parts) { parts.split('^').map(part => parse_name(part)) } else { [] },
+  }
+}
+
+test "no line makes the parser panic" (line: List<u8>) {
+  _ = parse_hello(line)
+  _ = parse_request(line) catch _ {}
+}

@@ -1,0 +1,30 @@
+// Carries out the requests that have one reply. A write is answered only once it's on disk.
+import server/config
+import server/rules
+import ./collection { Collection, Fragment, Name }
+import ./protocol { Request }
+import ./rejection { Rejection }
+import ./state { database }
+
+// Returns the reply, without its last newline.
+pub fn respond(request: Request, caller: Name, members: config.Tokens) -> Text {
+  match request {
+    :register(name, fragment_size, stripe_size, fragments) => {
+      collection = Collection(caller, fragment_size, stripe_size, fragments)
+      if not fragments.all(fragment => members.has(fragment.keeper)) { fail Rejection.stranger }
+      database.change(rules.no_caller(), (state, _) => state.register(name, collection))
+      "OK {collection.stripe_count()}"
+    }
+    :show(name) => "OK {describe(database.state().collection(name))}"
+  }
+}
+
+fn describe(collection: Collection) -> Text {
+  fragments = collection.fragments.map(fragment => describe_fragment(collection, fragment))
+  "{collection.curator} {collection.fragment_size} {collection.stripe_size} {fragments.join(" ")}"
+}
+
+fn describe_fragment(collection: Collection, fragment: Fragment) -> Text {
+  parts = collection.names_of(fragment.parts).join("^")
+  "{fragment.name}@{fragment.keeper}{if parts.is_empty() { "" } else { "=" }}{parts}"
+}

@@ -1,0 +1,26 @@
+// Helpers for the tests that run the real main on a simulated network, disk and clock.
+import server/scenarios { write_bytes }
+import ./main
+
+const libraries: List<Text> = ["curator", "ann", "bo", "cy", "di", "ed", "newcomer"]
+
+fn token_of(library: Str) -> Text { "token-that-belongs-to-{library}" }
+
+pub fn with_server(scene: fn()) {
+  members = libraries.map(library => "{library}:{token_of(library)}").join(",")
+  scenarios.run(main.main, settings: ["--listen", "127.0.0.1:8090", "MEMBERS={members}"], scene)
+}
+
+// Sends a line on the named connection, which stays open, and returns what arrives within a second.
+pub fn send(connection: Str, line: Str) -> Text {
+  write_bytes(connection, "{line}\n", 1s).bytes().utf8_lossy().trim_suffix("\n")
+}
+
+// Opens a connection that's named after its library. A second one can be named as in "ann/2".
+pub fn sign_in(connection: Str) {
+  (library, _) = connection.cut('/')
+  expect send(connection, "HELLO {token_of(library)}") == "OK {library}"
+}
+
+// Three data fragments, a parity of two of them, and a parity of all three.
+pub const layout = "a@ann b@bo c@cy p@di=a^b q@ed=a^b^c"
