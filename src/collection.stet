@@ -14,6 +14,12 @@ pub type Name = Text where 1 <= it.size <= 64 and it.bytes.all(byte => name_byte
 pub type StripeSize = Int where 1 <= it <= max_stripe_size
 pub type FragmentSize = Int where 1 <= it <= max_stripes * max_stripe_size
 
+// Stripes are counted from 0.
+pub type Stripe = Int where 0 <= it < max_stripes
+
+// The SHA-256 of one stripe of one fragment.
+pub type Checksum = [u8; 32]
+
 // A parity fragment is the exclusive-or of its `parts`, and a data fragment has none.
 pub data Fragment { name: Name, keeper: Name, parts: FragmentSet }
 
@@ -25,6 +31,7 @@ pub type Collection {
   pub readonly fragment_size: FragmentSize,  // All of its fragments are the same size.
   pub readonly stripe_size: StripeSize,
   pub readonly fragments: List<Fragment>,
+  pub readonly recorded: Size = 0,  // This many of its first stripes have checksums.
 } where fragments.size <= max_fragments
 
 pub Collection is store.Row
@@ -64,6 +71,12 @@ fn resolve(description: Description, earlier: [Fragment]) -> Fragment {
 }
 
 pub fn Collection.stripe_count(self) -> Int { @fragment_size.ceil_div(@stripe_size) }
+
+pub fn Collection.mark_recorded(edit self, stripe: Stripe) {
+  if stripe >= @stripe_count() { fail Rejection.range }
+  if stripe != @recorded { fail Rejection.order }
+  @recorded += 1
+}
 
 pub fn Collection.names_of(self, set: FragmentSet) -> List<Name> {
   parity.positions(set).map(position => @fragments[position].name)

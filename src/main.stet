@@ -9,6 +9,7 @@ import tasks
 import server/config
 import server/listener
 import server/saved_state
+import server/saved_state_disk
 import ./collection { Name }
 import ./state { database }
 import ./talk
@@ -46,7 +47,7 @@ fn main() {
   options = cli.read<Options>("repairs")
   members = read_members()
   data: Path = options.data?.path() else "data"
-  with saved_state.Store = database.open_in(data, saved_state.Options {}) {
+  with saved_state.Store = saved_state_disk.open_in(database, data) {
     database.upkeep().run(() => run_listener(options.listen, members))
   }
 }

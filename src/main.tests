@@ -1,6 +1,6 @@
 // Signing in, and registering a collection.
 import server/scenarios { power_loss, start, write_bytes }
-import ./scene { layout, send, sign_in, with_server }
+import ./scene { checksums_of, layout, send, sign_in, with_server }
 
 with scenarios
 
@@ -34,7 +34,7 @@ test "a registered collection survives a power failure, and keeps its name" {
     start([])
     sign_in("ann")
     expect send("ann", "REGISTER maps 8 8 a@ann b@bo=a") == "ERR exists"
-    expect send("ann", "SHOW maps") == "OK curator 10 4 {layout}"
+    expect send("ann", "SHOW maps") == "OK curator 10 4 0/3 {layout}"
   })
 }
 
@@ -58,5 +58,23 @@ test "a collection that makes no sense is refused" {
     ] {
       expect send("curator", "REGISTER {arguments}") == "ERR {reason}"
     }
+  })
+}
+
+test "only the curator records checksums, in order, and they can't be changed" {
+  with_server(() => {
+    for library in ["curator", "ann"] { sign_in(library) }
+    expect send("curator", "REGISTER maps 10 4 {layout}") == "OK 3"
+    expect send("ann", "SUMS maps 0 {checksums_of(0)}") == "ERR forbidden"
+    expect send("curator", "SUMS maps 1 {checksums_of(1)}") == "ERR order"
+    expect send("curator", "SUMS maps 3 {checksums_of(0)}") == "ERR range"
+    expect send("curator", "SUMS maps 0 {checksums_of(0)[..64]}") == "ERR layout"
+    for _ in 0..2 {
+      expect send("curator", "SUMS maps 0 {checksums_of(0)}") == "OK"
+    }
+
+    expect send("curator", "SUMS maps 0 {checksums_of(1)}") == "ERR conflict"
+    expect send("ann", "SHOW maps") == "OK curator 10 4 1/3 {layout}"
+    expect send("curator", "SUMS maps 1 abcd") == "ERR syntax"
   })
 }

@@ -1,8 +1,13 @@
 // Parses the lines that clients send. README.md describes the protocol.
-import ./collection { Description, FragmentSize, Name, StripeSize }
+import arrays
+import codec
+import ./collection { Checksum, Description, FragmentSize, Name, Stripe, StripeSize }
 import ./rejection { Rejection }
 
-pub type Request = register(Name, FragmentSize, StripeSize, List<Description>) | show(Name)
+pub type Request =
+  | register(Name, FragmentSize, StripeSize, List<Description>)
+  | sums(Name, Stripe, List<Checksum>)
+  | show(Name)
 
 // Returns the token in a connection's first line.
 pub fn parse_hello(line: [u8]) -> Text? {
@@ -19,6 +24,8 @@ pub fn parse_request(line: [u8]) -> Request {
       StripeSize.of(parse_number(stripe_size)) else fail Rejection.range,
       words[4..].map(word => parse_description(word)),
     )
+    ["SUMS", name, stripe, ..] =>
+      :sums(parse_name(name), parse_stripe(stripe), words[3..].map(word => parse_checksum(word)))
     ["SHOW", name] => :show(parse_name(name))
     else => fail Rejection.syntax
   }
@@ -29,6 +36,13 @@ fn parse_name(word: Str) -> Name { Name.of(word) else fail Rejection.name }
 fn parse_number(word: Str) -> Int {
   if not word.bytes.all(byte => byte.is_digit()) { fail Rejection.syntax }
   word.to_int() else fail Rejection.range
+}
+
+fn parse_stripe(word: Str) -> Stripe { Stripe.of(parse_number(word)) else fail Rejection.range }
+
+fn parse_checksum(word: Str) -> Checksum {
+  bytes = codec.from_hex(word) else fail Rejection.syntax
+  arrays.from_list<32, u8>(bytes) else fail Rejection.syntax
 }
 
 // A data fragment is `NAME@KEEPER`, and a parity fragment is `NAME@KEEPER=PART^PART`.

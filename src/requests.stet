@@ -15,13 +15,22 @@ pub fn respond(request: Request, caller: Name, members: config.Tokens) -> Text {
       database.change(rules.no_caller(), (state, _) => state.register(name, collection))
       "OK {collection.stripe_count()}"
     }
+    :sums(name, stripe, checksums) => {
+      database.change(
+        rules.no_caller(),
+        (state, _) => state.record(caller, name, stripe, checksums),
+      )
+      "OK"
+    }
     :show(name) => "OK {describe(database.state().collection(name))}"
   }
 }
 
 fn describe(collection: Collection) -> Text {
   fragments = collection.fragments.map(fragment => describe_fragment(collection, fragment))
-  "{collection.curator} {collection.fragment_size} {collection.stripe_size} {fragments.join(" ")}"
+  sizes = "{collection.fragment_size} {collection.stripe_size}"
+  progress = "{collection.recorded}/{collection.stripe_count()}"
+  "{collection.curator} {sizes} {progress} {fragments.join(" ")}"
 }
 
 fn describe_fragment(collection: Collection, fragment: Fragment) -> Text {

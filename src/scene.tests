@@ -1,4 +1,6 @@
 // Helpers for the tests that run the real main on a simulated network, disk and clock.
+import codec
+import sha256
 import server/scenarios { write_bytes }
 import ./main
 
@@ -24,3 +26,26 @@ pub fn sign_in(connection: Str) {
 
 // Three data fragments, a parity of two of them, and a parity of all three.
 pub const layout = "a@ann b@bo c@cy p@di=a^b q@ed=a^b^c"
+
+// What each library of that layout keeps. It's ten bytes, which makes stripes of 4, 4 and 2.
+pub fn fragment_of(library: Str) -> List<u8> {
+  match library {
+    "ann" => copy "old charts".bytes
+    "bo" => copy "sea routes".bytes
+    "cy" => copy "star atlas".bytes
+    "di" => xor(fragment_of("ann"), fragment_of("bo"))
+    "ed" => xor(fragment_of("di"), fragment_of("cy"))
+    else => panic("that library keeps nothing")
+  }
+}
+
+fn xor(a: [u8], b: [u8]) -> List<u8> { List.filled_by(a.size, i => a[i] ^ b[i]) }
+
+pub fn piece_of(library: Str, stripe: Int) -> List<u8> {
+  copy fragment_of(library)[4 * stripe..].first_items(4)
+}
+
+pub fn checksums_of(stripe: Int) -> Text {
+  keepers = ["ann", "bo", "cy", "di", "ed"]
+  keepers.map(keeper => codec.hex(sha256.sha256(piece_of(keeper, stripe)))).join(" ")
+}

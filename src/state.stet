@@ -1,7 +1,7 @@
 // The stored data, and the rules that every change to it has to follow.
 import server/saved_state
 import server/store
-import ./collection { Collection, Name }
+import ./collection { Checksum, Collection, Name, Stripe }
 import ./rejection { Rejection }
 
 const max_collections_per_curator = 1_000
@@ -12,8 +12,12 @@ CollectionIndexes is store.Indexes<Name, Collection> {
   fn add_keys(edit self, _name: Name, collection: Collection) { @curator.add(collection.curator) }
 }
 
+// One stripe's checksums, in the order of the collection's fragments.
+data Checksums { by_position: List<Checksum> }
+
 pub type State {
   collections: store.Table<Name, Collection, store.InMemory, CollectionIndexes> = store.Table(),
+  checksums: store.Table<(Name, Stripe), Checksums, store.OnDisk> = store.Table(),
 }
 
 pub State is store.Tables
@@ -22,7 +26,10 @@ pub const database = saved_state.Database<State>.new()
 
 pub State is saved_state.Stored {
   // This runs after every change, and nothing is saved if a rule is broken.
-  fn rules(_before: State, _after: State, edit _tx: saved_state.Tx) {}
+  fn rules(before: State, after: State, edit tx: saved_state.Tx) {
+    checksums_are_fixed = after.checksums.all_old_rows(before.checksums, _ => false)
+    tx.guard_rule("a recorded checksum is never changed or removed", checksums_are_fixed)
+  }
 }
 
 // ## Collections
@@ -38,4 +45,20 @@ pub fn State.register(edit self, name: Name, take collection: Collection) {
   }
 
   @collections.insert(name, collection)
+}
+
+// Stripes are recorded in order. Repeating one is harmless, so a curator who got no reply can
+// retry.
+pub fn State.record(edit self, caller: Name, name: Name, stripe: Stripe, checksums: [Checksum]) {
+  var collection = @collection(name)
+  if caller != collection.curator { fail Rejection.forbidden }
+  if checksums.size != collection.fragments.size { fail Rejection.layout }
+  if @checksums.get((name, stripe)) is some(recorded) {
+    if recorded.by_position != checksums { fail Rejection.conflict }
+    return
+  }
+
+  collection.mark_recorded(stripe)
+  @collections.put(name, collection)
+  @checksums.insert((name, stripe), Checksums { by_position: copy checksums })
 }
