@@ -1,4 +1,5 @@
-// Sets of a collection's fragments.
+// Sets of a collection's fragments, and what it means for some of them to determine another.
+part proofs/parity
 
 pub const max_fragments = 64
 
@@ -25,3 +26,36 @@ pub fn positions(set: FragmentSet) -> List<Position> {
 }
 
 expect positions(only(0) | only(5) | only(63)) == [0, 5, 63]
+
+// ## Terms for claims
+//
+// Exclusive-or treats every bit of a stripe alike, so claims are about any one bit. `Contents` has
+// that bit of each fragment. An equation is a set of fragments whose exclusive-or is zero.
+
+pub type Contents = u64
+
+pub spec fn xor_of(set: FragmentSet, contents: Contents) -> Bool {
+  (set & contents).count_ones() % 2 == 1
+}
+
+pub spec fn is_possible(equations: [FragmentSet], contents: Contents) -> Bool {
+  every equation in equations { not xor_of(equation, contents) }
+}
+
+// Whatever the collection holds, the known fragments leave only one value for the lost one.
+pub spec fn determines(equations: [FragmentSet], known: FragmentSet, lost: Position) -> Bool {
+  every a: Contents {
+    every b: Contents {
+      if is_possible(equations, a) and is_possible(equations, b) and a & known == b & known {
+        has(a, lost) == has(b, lost)
+      }
+    }
+  }
+}
+
+// Whatever the collection holds, the exclusive-or of the helpers is the lost fragment.
+pub spec fn rebuilds(equations: [FragmentSet], helpers: FragmentSet, lost: Position) -> Bool {
+  every contents: Contents {
+    if is_possible(equations, contents) { xor_of(helpers, contents) == has(contents, lost) }
+  }
+}

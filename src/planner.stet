@@ -4,7 +4,11 @@
 // exclusive-or of two equations is another one. So any combination that has the lost fragment in it
 // gives a way to rebuild that fragment from the rest. Finding the cheapest is NP-hard in general,
 // and the search simply tries every combination.
-import ./parity { FragmentSet, Position, has, max_fragments, only }
+part proofs/planner
+
+import ./parity {
+  FragmentSet, Position, determines, has, is_combination, max_fragments, only, rebuilds,
+}
 
 // What a library asks for uploading one stripe.
 pub type Cost = Int where 0 <= it <= 1_000_000_000_000
@@ -20,8 +24,12 @@ pub fn Sources.available(self) -> FragmentSet { @offered | @arrived }
 
 // What it would cost to upload the helpers' pieces that haven't arrived.
 pub fn Sources.cost(self, helpers: FragmentSet) -> Int {
+  claim result == upload_cost(self, helpers)
+
   var total = 0
   for position in 0..max_fragments {
+    invariant total == range_list(0, position).sum(each => piece_cost(self, helpers, each))
+
     total += if has(helpers & ~@arrived, position) { @costs[position] } else { 0 }
   }
 
@@ -33,6 +41,8 @@ pub fn Sources.cost(self, helpers: FragmentSet) -> Int {
 data Choice { cost: Int, uploads: Int, helpers: FragmentSet }
 
 fn Choice.new(sources: Sources, helpers: FragmentSet) -> Choice {
+  claim result.helpers == helpers and describes(result, sources)
+
   Choice {
     cost: sources.cost(helpers),
     uploads: (helpers & ~sources.arrived).count_ones(),
@@ -47,19 +57,81 @@ fn Choice.is_before(self, other: Choice) -> Bool {
 // Returns the cheapest helpers whose exclusive-or is the lost fragment, or none if the available
 // fragments don't determine it.
 pub fn choose(equations: [FragmentSet], lost: Position, sources: Sources) -> FragmentSet? {
-  search(equations, 0, lost, sources)?.helpers
+  claim if result is some(helpers) { is_best_plan(equations, lost, sources, helpers) }
+  claim (result is none) == is_hopeless(equations, lost, sources)
+
+  best = search(equations, 0, lost, sources)
+  proof best_choice_is_best_plan(equations, lost, sources, best)
+  best?.helpers
 }
 
 // Returns the best choice that comes of adding some of `equations` to `sum`.
 fn search(equations: [FragmentSet], sum: FragmentSet, lost: Position, sources: Sources) -> Choice? {
+  claim is_best_choice(equations, sum, lost, sources, result)
+
   last = equations.last() else {
     helpers = sum ^ only(lost)
     is_usable = has(sum, lost) and helpers & ~sources.available() == 0
+    proof only_candidate(equations, sum, lost, sources)
     return if is_usable { Choice(sources, helpers) } else { none }
   }
 
   others = equations[..equations.size - 1]
+  proof candidates_split(equations, sum, lost, sources)
   without_last = search(others, sum, lost, sources)
   with_last = search(others, sum ^ last, lost, sources) else return without_last
   if without_last is some(choice) and choice.is_before(with_last) { choice } else { with_last }
+}
+
+// ## What a plan promises
+
+pub spec fn is_best_plan(
+  equations: [FragmentSet],
+  lost: Position,
+  sources: Sources,
+  helpers: FragmentSet,
+) -> Bool {
+  can_use(sources, helpers, lost)
+    and rebuilds(equations, helpers, lost)
+    and determines(equations, helpers, lost)
+    and has_no_spare(equations, lost, helpers)
+    and is_cheapest(equations, lost, sources, helpers)
+}
+
+// Everything that's available, taken together, doesn't determine the lost fragment.
+pub spec fn is_hopeless(equations: [FragmentSet], lost: Position, sources: Sources) -> Bool {
+  not determines(equations, (sources.offered | sources.arrived) & ~only(lost), lost)
+}
+
+pub spec fn can_use(sources: Sources, helpers: FragmentSet, lost: Position) -> Bool {
+  helpers & ~(sources.offered | sources.arrived) == 0 and not has(helpers, lost)
+}
+
+// Without any one of the helpers, the rest wouldn't be enough.
+pub spec fn has_no_spare(equations: [FragmentSet], lost: Position, helpers: FragmentSet) -> Bool {
+  every spare in 0..max_fragments {
+    if has(helpers, spare) { not determines(equations, helpers & ~only(spare), lost) }
+  }
+}
+
+pub spec fn is_cheapest(
+  equations: [FragmentSet],
+  lost: Position,
+  sources: Sources,
+  helpers: FragmentSet,
+) -> Bool {
+  every other: FragmentSet {
+    if can_use(sources, other, lost) and determines(equations, other, lost) {
+      upload_cost(sources, helpers) <= upload_cost(sources, other)
+    }
+  }
+}
+
+pub spec fn upload_cost(sources: Sources, helpers: FragmentSet) -> Int {
+  range_list(0, max_fragments).sum(position => piece_cost(sources, helpers, position))
+}
+
+pub spec fn piece_cost(sources: Sources, helpers: FragmentSet, position: Int) -> Int {
+  is_uploaded = 0 <= position < max_fragments and has(helpers & ~sources.arrived, position)
+  if is_uploaded { sources.costs[position] } else { 0 }
 }

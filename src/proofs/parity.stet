@@ -1,0 +1,158 @@
+// Why combining equations finds every way to determine a fragment, and no false one.
+part of parity
+
+// The set is the exclusive-or of some of the equations.
+pub spec fn is_combination(equations: [FragmentSet], set: FragmentSet) -> Bool {
+  last = equations.last() else return set == 0
+  others = equations[..equations.size - 1]
+  is_combination(others, set) or is_combination(others, set ^ last)
+}
+
+proof fn ones_of_xor(a: u64, b: u64) {
+  claim (a ^ b).count_ones() % 2 == (a.count_ones() + b.count_ones()) % 2
+}
+
+proof fn xor_of_sets(a: FragmentSet, b: FragmentSet, contents: Contents) {
+  claim xor_of(a ^ b, contents) == (xor_of(a, contents) != xor_of(b, contents))
+
+  ones_of_xor(a & contents, b & contents)
+  prove (a ^ b) & contents == (a & contents) ^ (b & contents)
+}
+
+proof fn xor_of_contents(set: FragmentSet, a: Contents, b: Contents) {
+  claim xor_of(set, a ^ b) == (xor_of(set, a) != xor_of(set, b))
+
+  ones_of_xor(set & a, set & b)
+  prove set & (a ^ b) == (set & a) ^ (set & b)
+}
+
+proof fn xor_of_one(position: Position, contents: Contents) {
+  claim xor_of(only(position), contents) == has(contents, position)
+}
+
+// ## A combination is an equation too
+
+proof fn combination_is_zero(equations: [FragmentSet], set: FragmentSet, contents: Contents) {
+  require is_combination(equations, set), is_possible(equations, contents)
+  claim not xor_of(set, contents)
+
+  last = equations.last() else return
+  others = equations[..equations.size - 1]
+  if is_combination(others, set) {
+    combination_is_zero(others, set, contents)
+  } else {
+    combination_is_zero(others, set ^ last, contents)
+    xor_of_sets(set, last, contents)
+  }
+}
+
+pub proof fn combination_rebuilds(equations: [FragmentSet], helpers: FragmentSet, lost: Position) {
+  require is_combination(equations, helpers ^ only(lost))
+  claim rebuilds(equations, helpers, lost)
+
+  prove every contents: Contents {
+    if is_possible(equations, contents) { xor_of(helpers, contents) == has(contents, lost) }
+  } by {
+    combination_is_zero(equations, helpers ^ only(lost), contents)
+    xor_of_sets(helpers, only(lost), contents)
+    xor_of_one(lost, contents)
+  }
+}
+
+pub proof fn rebuilding_determines(
+  equations: [FragmentSet],
+  helpers: FragmentSet,
+  known: FragmentSet,
+  lost: Position,
+) {
+  require rebuilds(equations, helpers, lost), helpers & ~known == 0
+  claim determines(equations, known, lost)
+
+  prove every a: Contents {
+    every b: Contents {
+      if a & known == b & known { helpers & a == helpers & b }
+    }
+  }
+}
+
+// ## Nothing else determines a fragment
+//
+// This is the Fredholm alternative. Either the equations express the exclusive-or of `wanted` by
+// known fragments, or some possible contents are zero wherever they're known and one in `wanted`.
+// Those contents can't be told from all zeros, so `wanted` isn't determined.
+
+pub spec type Alternative = expressed(FragmentSet) | hidden(Contents)
+
+pub spec fn alternative(
+  equations: [FragmentSet],
+  known: FragmentSet,
+  wanted: FragmentSet,
+) -> Alternative {
+  last = equations.last() else {
+    unknown = wanted & ~known
+    return if unknown == 0 { :expressed(wanted) } else { :hidden(unknown & ~(unknown - 1)) }
+  }
+
+  others = equations[..equations.size - 1]
+  match (alternative(others, known, wanted), alternative(others, known, wanted ^ last)) {
+    (:expressed(helpers), _) | (_, :expressed(helpers)) => :expressed(helpers)
+    (:hidden(a), :hidden(b)) => {
+      :hidden(if not xor_of(last, a) { a } else if not xor_of(last, b) { b } else { a ^ b })
+    }
+  }
+}
+
+proof fn lowest_bit_is_odd(set: u64, part: u64) {
+  require part != 0, part & ~set == 0
+  claim xor_of(set, part & ~(part - 1))
+}
+
+proof fn possible_contents_add(equations: [FragmentSet], a: Contents, b: Contents) {
+  require is_possible(equations, a), is_possible(equations, b)
+  claim is_possible(equations, a ^ b)
+
+  prove every equation in equations { not xor_of(equation, a ^ b) } by {
+    xor_of_contents(equation, a, b)
+  }
+}
+
+proof fn alternative_holds(equations: [FragmentSet], known: FragmentSet, wanted: FragmentSet) {
+  claim match alternative(equations, known, wanted) {
+    :expressed(helpers) => helpers & ~known == 0 and is_combination(equations, helpers ^ wanted)
+    :hidden(contents) =>
+      contents & known == 0 and is_possible(equations, contents) and xor_of(wanted, contents)
+  }
+
+  last = equations.last() else {
+    if wanted & ~known != 0 { lowest_bit_is_odd(wanted, wanted & ~known) }
+    return
+  }
+
+  others = equations[..equations.size - 1]
+  alternative_holds(others, known, wanted)
+  alternative_holds(others, known, wanted ^ last)
+  if alternative(others, known, wanted ^ last) is :expressed(helpers) {
+    prove helpers ^ (wanted ^ last) == (helpers ^ wanted) ^ last
+  }
+
+  if alternative(others, known, wanted) is :hidden(a)
+      and alternative(others, known, wanted ^ last) is :hidden(b) {
+    possible_contents_add(others, a, b)
+    xor_of_sets(wanted, last, b)
+    xor_of_contents(wanted, a, b)
+    xor_of_contents(last, a, b)
+  }
+}
+
+pub proof fn determined_is_expressed(equations: [FragmentSet], known: FragmentSet, lost: Position) {
+  require determines(equations, known, lost)
+  claim alternative(equations, known, only(lost)) is :expressed(helpers)
+    and helpers & ~known == 0
+    and is_combination(equations, helpers ^ only(lost))
+
+  alternative_holds(equations, known, only(lost))
+  if alternative(equations, known, only(lost)) is :hidden(contents) {
+    xor_of_one(lost, contents)
+    prove is_possible(equations, 0)
+  }
+}

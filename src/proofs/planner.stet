@@ -1,0 +1,147 @@
+// Why the best combination of equations is the best of all the sets that determine the fragment.
+part of planner
+
+spec fn uploads_of(sources: Sources, helpers: FragmentSet) -> Int {
+  (helpers & ~sources.arrived).count_ones()
+}
+
+spec fn ranks_no_worse(sources: Sources, a: FragmentSet, b: FragmentSet) -> Bool {
+  upload_cost(sources, a) < upload_cost(sources, b)
+    or (upload_cost(sources, a) == upload_cost(sources, b)
+      and (uploads_of(sources, a) < uploads_of(sources, b)
+        or (uploads_of(sources, a) == uploads_of(sources, b) and a <= b)))
+}
+
+// Adding some of the equations to `sum` gives these helpers and the lost fragment.
+spec fn is_candidate(
+  equations: [FragmentSet],
+  sum: FragmentSet,
+  lost: Position,
+  sources: Sources,
+  helpers: FragmentSet,
+) -> Bool {
+  can_use(sources, helpers, lost) and is_combination(equations, helpers ^ only(lost) ^ sum)
+}
+
+spec fn describes(choice: Choice, sources: Sources) -> Bool {
+  choice.cost == upload_cost(sources, choice.helpers)
+    and choice.uploads == uploads_of(sources, choice.helpers)
+}
+
+spec fn is_best_choice(
+  equations: [FragmentSet],
+  sum: FragmentSet,
+  lost: Position,
+  sources: Sources,
+  best: Choice?,
+) -> Bool {
+  choice = best
+    else return every other: FragmentSet { not is_candidate(equations, sum, lost, sources, other) }
+
+  describes(choice, sources)
+    and is_candidate(equations, sum, lost, sources, choice.helpers)
+    and every other: FragmentSet {
+      if is_candidate(equations, sum, lost, sources, other) {
+        ranks_no_worse(sources, choice.helpers, other)
+      }
+    }
+}
+
+proof fn only_candidate(
+  equations: [FragmentSet],
+  sum: FragmentSet,
+  lost: Position,
+  sources: Sources,
+) {
+  require equations.size == 0
+  claim every helpers: FragmentSet {
+    is_candidate(equations, sum, lost, sources, helpers)
+      == (helpers == sum ^ only(lost) and can_use(sources, helpers, lost))
+  }
+}
+
+proof fn candidates_split(
+  equations: [FragmentSet],
+  sum: FragmentSet,
+  lost: Position,
+  sources: Sources,
+) {
+  require equations.size > 0
+
+  spec others = equations[..equations.size - 1]
+  spec last = equations[equations.size - 1]
+  claim every helpers: FragmentSet {
+    is_candidate(equations, sum, lost, sources, helpers)
+      == (is_candidate(others, sum, lost, sources, helpers)
+        or is_candidate(others, sum ^ last, lost, sources, helpers))
+  } by {
+    prove (helpers ^ only(lost) ^ sum) ^ last == helpers ^ only(lost) ^ (sum ^ last)
+  }
+}
+
+proof fn fewer_helpers_rank_no_worse(sources: Sources, few: FragmentSet, many: FragmentSet) {
+  require few & ~many == 0
+  claim upload_cost(sources, few) <= upload_cost(sources, many)
+  claim uploads_of(sources, few) <= uploads_of(sources, many)
+  claim few <= many
+
+  prove every position in 0..max_fragments {
+    piece_cost(sources, few, position) <= piece_cost(sources, many, position)
+  }
+}
+
+// A set that determines the fragment contains a candidate, so the best choice is at least as good.
+proof fn best_choice_beats(
+  equations: [FragmentSet],
+  lost: Position,
+  sources: Sources,
+  best: Choice?,
+  other: FragmentSet,
+) {
+  require is_best_choice(equations, 0, lost, sources, best)
+  require can_use(sources, other, lost), determines(equations, other, lost)
+  claim best is some(choice) and ranks_no_worse(sources, choice.helpers, other)
+
+  parity.determined_is_expressed(equations, other, lost)
+  if parity.alternative(equations, other, only(lost)) is :expressed(helpers) {
+    prove is_candidate(equations, 0, lost, sources, helpers)
+    fewer_helpers_rank_no_worse(sources, helpers, other)
+  }
+}
+
+proof fn best_choice_is_best_plan(
+  equations: [FragmentSet],
+  lost: Position,
+  sources: Sources,
+  best: Choice?,
+) {
+  require is_best_choice(equations, 0, lost, sources, best)
+  claim if best is some(choice) { is_best_plan(equations, lost, sources, choice.helpers) }
+  claim (best is none) == is_hopeless(equations, lost, sources)
+
+  everything = (sources.offered | sources.arrived) & ~only(lost)
+  if determines(equations, everything, lost) {
+    best_choice_beats(equations, lost, sources, best, everything)
+  }
+
+  helpers = best?.helpers else return
+  parity.combination_rebuilds(equations, helpers, lost)
+  parity.rebuilding_determines(equations, helpers, helpers, lost)
+  parity.rebuilding_determines(equations, helpers, everything, lost)
+
+  prove every other: FragmentSet {
+    if can_use(sources, other, lost) and determines(equations, other, lost) {
+      upload_cost(sources, helpers) <= upload_cost(sources, other)
+    }
+  } by {
+    best_choice_beats(equations, lost, sources, best, other)
+  }
+
+  prove every spare in 0..max_fragments {
+    if has(helpers, spare) { not determines(equations, helpers & ~only(spare), lost) }
+  } by {
+    rest = helpers & ~only(spare)
+    fewer_helpers_rank_no_worse(sources, rest, helpers)
+    if determines(equations, rest, lost) { best_choice_beats(equations, lost, sources, best, rest) }
+  }
+}
