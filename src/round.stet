@@ -1,0 +1,151 @@
+// The live part of a repair: who has called in, what has arrived of the current stripe, and the
+// plan for the rest. Every method that changes what's available ends by planning again.
+import sha256
+import ./collection { Checksum }
+import ./parity { FragmentSet, Position, has, only }
+import ./planner { Cost, Sources }
+
+// Identifies one connection's offer, so that when it ends, it can't withdraw a newer one.
+pub type Seat = distinct Text
+
+// One stripe of one fragment.
+pub type Piece = Frozen<List<u8>>
+
+// What the curator recorded about a stripe.
+pub data Record { size: Size, checksums: List<Checksum> }
+
+pub fn Record.matches(self, position: Position, bytes: [u8]) -> Bool {
+  claim result == (bytes.size == @size and sha256.sha256(bytes) == @checksums[position])
+
+  expected = @checksums[position]
+  bytes.size == @size and sha256.sha256(bytes) == expected
+}
+
+pub type Phase =
+  | calling                  // The libraries still have time to call in.
+  | collecting(FragmentSet)  // These are the chosen helpers.
+  | insufficient             // What's available doesn't determine the lost fragment.
+  | mismatch                 // Good pieces added up to a bad stripe, so the record is at fault.
+
+pub type Delivery = damaged | accepted | rebuilt(List<u8>)
+
+pub type Round {
+  pub readonly equations: List<FragmentSet>,
+  pub readonly lost: Position,
+  pub readonly sources: Sources = Sources {},
+  pub readonly phase: Phase = :calling,
+  seats: Map<Position, Seat> = Map(),
+  pieces: Map<Position, Piece> = Map(),
+}
+  // The plan is never stale, whoever has come, gone or delivered since it was first made.
+  claim if @phase is :collecting(helpers) {
+    planner.is_best_plan(@equations, @lost, @sources, helpers)
+  }
+  claim if @phase is :insufficient { planner.is_hopeless(@equations, @lost, @sources) }
+
+pub fn Round.new(take equations: List<FragmentSet>, lost: Position) -> Round {
+  Round { equations, lost }
+}
+
+fn plan(equations: [FragmentSet], lost: Position, sources: Sources) -> Phase {
+  if planner.choose(equations, lost, sources) is some(helpers) {
+    :collecting(helpers)
+  } else {
+    :insufficient
+  }
+}
+
+// ## Coming and going
+
+// Replaces any earlier offer of that fragment. The plan waits until all `survivors` have called in.
+pub fn Round.call_in(
+  edit self,
+  position: Position,
+  seat: Seat,
+  cost: Cost,
+  survivors: FragmentSet,
+) {
+  @seats[position] = seat
+  @sources.offered |= only(position)
+  @sources.costs[position] = cost
+  if @phase is not :calling or survivors & ~@sources.offered == 0 {
+    @phase = plan(@equations, @lost, @sources)
+  }
+}
+
+// Goes ahead without those who haven't called in.
+pub fn Round.stop_calling(edit self) {
+  if @phase is :calling { @phase = plan(@equations, @lost, @sources) }
+}
+
+pub fn Round.is_seated(self, position: Position, seat: Seat) -> Bool {
+  @seats.get(position) == seat
+}
+
+pub fn Round.leave(edit self, position: Position) {
+  // What has arrived is kept, and the library that left is no longer counted on for more.
+  claim @sources.arrived == old @sources.arrived and identical(@pieces, old @pieces)
+  claim not has(@sources.offered, position)
+
+  @seats.swap_remove(position)
+  @skip(position)
+}
+
+// Does without a library's piece of this stripe. It may still be asked for later ones.
+pub fn Round.skip(edit self, position: Position) {
+  @sources.offered &= ~only(position)
+  if @phase is not :calling { @phase = plan(@equations, @lost, @sources) }
+}
+
+// ## Collecting
+
+// Whether this library should upload its piece of the current stripe.
+pub fn Round.needs(self, position: Position) -> Bool {
+  // Only a library that's offering is asked, and never for a piece that has arrived.
+  claim if result {
+    has(@sources.offered, position) and not has(@sources.arrived, position)
+  }
+
+  @phase is :collecting(helpers) and has(helpers & ~@sources.arrived, position)
+}
+
+// Takes a piece of the current stripe. It's kept even if the plan has changed since it was asked
+// for, because it may make a cheaper one possible. After `:rebuilt`, the round is on the next
+// stripe.
+pub fn Round.deliver(edit self, position: Position, piece: Piece, record: Record) -> Delivery {
+  claim (result is :damaged) == not record.matches(position, piece)
+  claim if result is :rebuilt(stripe) { record.matches(@lost, stripe) }
+
+  if not record.matches(position, piece) {
+    @skip(position)
+    return :damaged
+  }
+
+  @pieces[position] = piece
+  @sources.arrived |= only(position)
+  @phase = plan(@equations, @lost, @sources)
+  :collecting(helpers) = @phase else return :accepted
+  if helpers & ~@sources.arrived != 0 { return :accepted }
+
+  stripe = xor_pieces(@pieces, helpers, record.size)
+  @pieces.clear()
+  @sources.arrived = 0
+  if not record.matches(@lost, stripe) {
+    @phase = :mismatch
+    return :accepted
+  }
+
+  for seated, _ in @seats { @sources.offered |= only(seated) }
+  @phase = plan(@equations, @lost, @sources)
+  :rebuilt(stripe)
+}
+
+fn xor_pieces(pieces: Map<Position, Piece>, helpers: FragmentSet, size: Size) -> List<u8> {
+  var sum = List.filled(size, u8(0))
+  for position in parity.positions(helpers) {
+    piece = pieces.get(position) else panic("each helper's piece has arrived")
+    for at, byte in piece { sum[at] ^= byte }
+  }
+
+  sum
+}
