@@ -1,6 +1,7 @@
 // A preserved collection: its fragments, who keeps each, and how they're cut into stripes.
 import server/store
 import ./parity { FragmentSet, Position, max_fragments, max_parities }
+import ./planner
 import ./rejection { Rejection }
 
 pub const max_stripe_size = 1 << 20
@@ -51,7 +52,14 @@ pub fn Collection.new(
 
   var fragments = List<Fragment>()
   for description in descriptions { fragments.push(resolve(description, fragments)) }
-  Collection { curator, fragment_size, stripe_size, fragments }
+  collection = Collection { curator, fragment_size, stripe_size, fragments }
+
+  // A parity whose parts cancel out is all zeros, and there would be nobody to rebuild it from.
+  for position in 0..fragments.size {
+    if collection.can_rebuild(position, 0) { fail Rejection.layout }
+  }
+
+  collection
 }
 
 // A fragment can only be made from earlier ones, so no definition is circular.
@@ -80,4 +88,27 @@ pub fn Collection.mark_recorded(edit self, stripe: Stripe) {
 
 pub fn Collection.names_of(self, set: FragmentSet) -> List<Name> {
   parity.positions(set).map(position => @fragments[position].name)
+}
+
+pub fn Collection.position_of(self, name: Name) -> Position {
+  Position(@fragments.find_where(fragment => fragment.name == name) else fail Rejection.missing)
+}
+
+// Returns the fragment that a library keeps.
+pub fn Collection.kept_by(self, library: Name) -> Position? {
+  Position(try @fragments.find_where(fragment => fragment.keeper == library))
+}
+
+// Each is a parity fragment together with its parts.
+pub fn Collection.equations(self) -> List<FragmentSet> {
+  var equations = List<FragmentSet>()
+  for position, fragment in @fragments {
+    if fragment.parts != 0 { equations.push(fragment.parts | parity.only(position)) }
+  }
+
+  equations
+}
+
+pub fn Collection.can_rebuild(self, lost: Position, offered: FragmentSet) -> Bool {
+  planner.choose(@equations(), lost, planner.Sources { offered }) is not none
 }

@@ -48,6 +48,7 @@ test "a collection that makes no sense is refused" {
       ("maps 10 4 a@ann p@ann=a", "layout"),          // One library keeps two.
       ("maps 10 4 a@ann p@bo=a^p", "layout"),         // A parity is made from itself.
       ("maps 10 4 a@ann b@bo p@cy=a^b^a", "layout"),  // A part is repeated.
+      ("maps 10 4 a@ann p@bo=a q@cy=a^p", "layout"),  // A parity's parts cancel out.
       ("maps 10 4 a@ann p@nobody=a", "stranger"),
       ("maps 10 4 a@ann p@bo=", "name"),
       ("../maps 10 4 {layout}", "name"),

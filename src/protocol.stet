@@ -4,10 +4,17 @@ import codec
 import ./collection { Checksum, Description, FragmentSize, Name, Stripe, StripeSize }
 import ./rejection { Rejection }
 
+// Names a repair, by the fragment that it rebuilds.
+pub data Target { collection: Name, fragment: Name }
+
 pub type Request =
   | register(Name, FragmentSize, StripeSize, List<Description>)
   | sums(Name, Stripe, List<Checksum>)
   | show(Name)
+  | lost(Target, replacement: Name)
+  | cancel(Target)
+  | status(Target)
+  | repairs
 
 // Returns the token in a connection's first line.
 pub fn parse_hello(line: [u8]) -> Text? {
@@ -27,11 +34,20 @@ pub fn parse_request(line: [u8]) -> Request {
     ["SUMS", name, stripe, ..] =>
       :sums(parse_name(name), parse_stripe(stripe), words[3..].map(word => parse_checksum(word)))
     ["SHOW", name] => :show(parse_name(name))
+    ["LOST", name, fragment, replacement] =>
+      :lost(parse_target(name, fragment), parse_name(replacement))
+    ["CANCEL", name, fragment] => :cancel(parse_target(name, fragment))
+    ["STATUS", name, fragment] => :status(parse_target(name, fragment))
+    ["REPAIRS"] => :repairs
     else => fail Rejection.syntax
   }
 }
 
 fn parse_name(word: Str) -> Name { Name.of(word) else fail Rejection.name }
+
+fn parse_target(collection: Str, fragment: Str) -> Target {
+  Target { collection: parse_name(collection), fragment: parse_name(fragment) }
+}
 
 fn parse_number(word: Str) -> Int {
   if not word.bytes.all(byte => byte.is_digit()) { fail Rejection.syntax }

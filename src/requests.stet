@@ -4,7 +4,7 @@ import server/rules
 import ./collection { Collection, Fragment, Name }
 import ./protocol { Request }
 import ./rejection { Rejection }
-import ./state { database }
+import ./state { Progress, Status, database }
 
 // Returns the reply, without its last newline.
 pub fn respond(request: Request, caller: Name, members: config.Tokens) -> Text {
@@ -23,6 +23,23 @@ pub fn respond(request: Request, caller: Name, members: config.Tokens) -> Text {
       "OK"
     }
     :show(name) => "OK {describe(database.state().collection(name))}"
+    :lost(target, replacement) => {
+      if not members.has(replacement) { fail Rejection.stranger }
+      database.change(
+        rules.no_caller(),
+        (state, _) => state.report_loss(caller, target, replacement),
+      )
+      "OK"
+    }
+    :cancel(target) => {
+      database.change(rules.no_caller(), (state, _) => state.cancel(caller, target))
+      "OK"
+    }
+    :status(target) => "OK {describe_status(database.state().status(target))}"
+    :repairs => {
+      targets = database.state().repairs_involving(caller)
+      "OK {targets.size}" + targets.map(it => "\n{it.collection} {it.fragment}").join("")
+    }
   }
 }
 
@@ -36,4 +53,15 @@ fn describe(collection: Collection) -> Text {
 fn describe_fragment(collection: Collection, fragment: Fragment) -> Text {
   parts = collection.names_of(fragment.parts).join("^")
   "{fragment.name}@{fragment.keeper}{if parts.is_empty() { "" } else { "=" }}{parts}"
+}
+
+fn describe_status(status: Status) -> Text {
+  "{status.replacement} {status.rebuilt}/{status.stripe_count} {describe_progress(status.progress)}"
+}
+
+fn describe_progress(progress: Progress) -> Text {
+  match progress {
+    :calling => "calling"
+    :unrecoverable => "unrecoverable"
+  }
 }

@@ -49,3 +49,12 @@ pub fn checksums_of(stripe: Int) -> Text {
   keepers = ["ann", "bo", "cy", "di", "ed"]
   keepers.map(keeper => codec.hex(sha256.sha256(piece_of(keeper, stripe)))).join(" ")
 }
+
+// Signs the curator in, and registers that layout and those fragments as "maps".
+pub fn register_maps() {
+  sign_in("curator")
+  expect send("curator", "REGISTER maps 10 4 {layout}") == "OK 3"
+  for stripe in 0..3 {
+    expect send("curator", "SUMS maps {stripe} {checksums_of(stripe)}") == "OK"
+  }
+}

@@ -1,7 +1,11 @@
 // The stored data, and the rules that every change to it has to follow.
+part repairs
+
 import server/saved_state
 import server/store
 import ./collection { Checksum, Collection, Name, Stripe }
+import ./parity { FragmentSet, Position }
+import ./protocol { Target }
 import ./rejection { Rejection }
 
 const max_collections_per_curator = 1_000
@@ -18,6 +22,7 @@ data Checksums { by_position: List<Checksum> }
 pub type State {
   collections: store.Table<Name, Collection, store.InMemory, CollectionIndexes> = store.Table(),
   checksums: store.Table<(Name, Stripe), Checksums, store.OnDisk> = store.Table(),
+  repairs: store.Table<RepairKey, Repair, store.InMemory, RepairIndexes> = store.Table(),
 }
 
 pub State is store.Tables

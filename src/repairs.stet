@@ -1,0 +1,108 @@
+// The repairs that are open, from the report of a loss until the replacement has the fragment.
+part of state
+
+// A repair may hold a stripe of each helper's in memory.
+const max_repairs_per_reporter = 100
+
+// The collection, and the fragment that's lost.
+pub type RepairKey = (Name, Position)
+
+data Repair {
+  reporter: Name,
+  replacement: Name,
+  rebuilt: Size = 0,  // This many of its first stripes are saved.
+}
+
+data RepairIndexes { reporter: store.Index<Name> }
+
+RepairIndexes is store.Indexes<RepairKey, Repair> {
+  fn add_keys(edit self, _key: RepairKey, repair: Repair) { @reporter.add(repair.reporter) }
+}
+
+fn State.key_of(self, target: Target) -> RepairKey {
+  (target.collection, @collection(target.collection).position_of(target.fragment))
+}
+
+fn State.repair(self, key: RepairKey) -> Repair { @repairs.get(key) else fail Rejection.missing }
+
+// The fragments that aren't lost.
+fn State.survivors(self, name: Name) -> FragmentSet {
+  var survivors: FragmentSet = 0
+  for position in 0..@collection(name).fragments.size {
+    if not @repairs.has((name, position)) { survivors |= parity.only(position) }
+  }
+
+  survivors
+}
+
+// ## Opening and closing
+
+pub fn State.report_loss(edit self, caller: Name, target: Target, replacement: Name) {
+  (name, lost) = @key_of(target)
+  collection = @collection(name)
+  if caller != collection.curator and collection.kept_by(caller) != lost {
+    fail Rejection.forbidden
+  }
+
+  if collection.recorded < collection.stripe_count() { fail Rejection.incomplete }
+  if @repairs.has((name, lost)) { fail Rejection.exists }
+
+  keeps_another = collection.kept_by(replacement) is some(kept) and kept != lost
+  replaces_another = @repairs.all().under(name).values().any(it => it.replacement == replacement)
+  if keeps_another or replaces_another { fail Rejection.keeper }
+  if @repairs.count_by(it => it.reporter, caller) >= max_repairs_per_reporter {
+    fail Rejection.quota
+  }
+
+  @repairs.insert((name, lost), Repair { reporter: caller, replacement })
+}
+
+// The fragment stays with its old keeper.
+pub fn State.cancel(edit self, caller: Name, target: Target) {
+  key = @key_of(target)
+  if caller != @repair(key).reporter and caller != @collection(target.collection).curator {
+    fail Rejection.forbidden
+  }
+
+  @repairs.remove(key)
+}
+
+// ## Reporting
+
+pub type Progress =
+  | calling
+  | unrecoverable  // Even all of the surviving fragments don't determine it.
+
+pub data Status { replacement: Name, rebuilt: Size, stripe_count: Int, progress: Progress }
+
+pub fn State.status(self, target: Target) -> Status {
+  key = @key_of(target)
+  repair = @repair(key)
+  Status {
+    replacement: repair.replacement,
+    rebuilt: repair.rebuilt,
+    stripe_count: @collection(target.collection).stripe_count(),
+    progress: @progress(key),
+  }
+}
+
+fn State.progress(self, key: RepairKey) -> Progress {
+  (name, lost) = key
+  if @collection(name).can_rebuild(lost, @survivors(name)) { :calling } else { :unrecoverable }
+}
+
+// The repairs for which a library is the replacement, or the collection's curator or a keeper.
+pub fn State.repairs_involving(self, library: Name) -> List<Target> {
+  var targets = List<Target>()
+  for row in @repairs.all() {
+    (name, lost) = row.key()
+    collection = @collection(name)
+    if library == row.value().replacement
+        or library == collection.curator
+        or collection.kept_by(library) is not none {
+      targets.push(Target { collection: name, fragment: collection.fragments[lost].name })
+    }
+  }
+
+  targets
+}
