@@ -80,6 +80,13 @@ fn resolve(description: Description, earlier: [Fragment]) -> Fragment {
 
 pub fn Collection.stripe_count(self) -> Int { @fragment_size.ceil_div(@stripe_size) }
 
+// The last stripe may be shorter than the rest.
+pub fn Collection.size_of(self, stripe: Stripe) -> Size {
+  require stripe < @stripe_count()
+
+  min(@stripe_size, @fragment_size - stripe * @stripe_size)
+}
+
 pub fn Collection.mark_recorded(edit self, stripe: Stripe) {
   if stripe >= @stripe_count() { fail Rejection.range }
   if stripe != @recorded { fail Rejection.order }

@@ -1,4 +1,4 @@
-// repairs --listen HOST:PORT [--data DIR]
+// repairs --listen HOST:PORT [--data DIR] [--call-in TIME]
 //
 // Rebuilds a lost fragment of a collection from what the other libraries keep. The environment
 // variable MEMBERS lists the libraries, as NAME:TOKEN pairs with commas between them.
@@ -15,8 +15,9 @@ import ./state { database }
 import ./talk
 
 data Options is cli.Cli {
-  listen: net.Address,  // where libraries connect
-  data: cli.File?,      // the folder for what the server saves (data by default)
+  listen: net.Address,      // where libraries connect
+  data: cli.File?,          // the folder for what the server saves (data by default)
+  call_in: Duration = 30s,  // how long a helper waits for the others to call in
 }
 
 fn read_members() -> config.Tokens {
@@ -28,13 +29,13 @@ fn read_members() -> config.Tokens {
   members
 }
 
-fn run_listener(address: net.Address, members: config.Tokens) {
+fn run_listener(address: net.Address, settings: talk.Settings) {
   has_listened = listener.serve(
     address.host,
     address.port,
     talk.options,
     port => Console.line("listening on {address.line_with_port(port)}"),
-    connection => talk.handle_connection(edit connection, members),
+    connection => talk.handle_connection(edit connection, settings),
     talk.send_goodbye,
   )
   if not has_listened { tasks.quit(1) }
@@ -45,9 +46,9 @@ fn run_listener(address: net.Address, members: config.Tokens) {
 fn main() {
   system.private_file_modes()  // so that this machine's other users can't read what it saves
   options = cli.read<Options>("repairs")
-  members = read_members()
+  settings = talk.Settings { members: read_members(), call_in_time: options.call_in }
   data: Path = options.data?.path() else "data"
   with saved_state.Store = saved_state_disk.open_in(database, data) {
-    database.upkeep().run(() => run_listener(options.listen, members))
+    database.upkeep().run(() => run_listener(options.listen, settings))
   }
 }

@@ -1,8 +1,14 @@
 // Parses the lines that clients send. README.md describes the protocol.
 import arrays
 import codec
-import ./collection { Checksum, Description, FragmentSize, Name, Stripe, StripeSize }
+import ./collection {
+  Checksum, Description, FragmentSize, Name, Stripe, StripeSize, max_stripe_size,
+}
+import ./planner { Cost }
 import ./rejection { Rejection }
+
+pub const max_request_line = 128 << 10  // The longest REGISTER is about 70 KB.
+pub const max_short_line = 1_024        // This is for HELLO, and for a helper's answers.
 
 // Names a repair, by the fragment that it rebuilds.
 pub data Target { collection: Name, fragment: Name }
@@ -16,14 +22,35 @@ pub type Request =
   | status(Target)
   | repairs
 
+// After an offer, the connection belongs to that repair until the server says DONE.
+pub type Line = request(Request) | offer(Target, Cost)
+
+// What a helper says when it's asked for a piece.
+pub type Answer = piece(size: Size) | skip
+
 // Returns the token in a connection's first line.
 pub fn parse_hello(line: [u8]) -> Text? {
   ["HELLO", token] = (try line.utf8()).words().list() else return none
   token
 }
 
-pub fn parse_request(line: [u8]) -> Request {
+pub fn parse_line(line: [u8]) -> Line {
   words = (line.utf8() else fail Rejection.syntax).words().list()
+  ["OFFER", name, fragment, cost] = words else return :request(parse_request(words))
+  :offer(parse_target(name, fragment), Cost.of(parse_number(cost)) else fail Rejection.range)
+}
+
+// Any mistake here is one of syntax, since there's no telling where the piece's bytes would end.
+pub fn parse_answer(line: [u8]) -> Answer {
+  match (line.utf8() else fail Rejection.syntax).words().list() {
+    ["PIECE", word] if word.parse_digits(10) is some(size) and size <= max_stripe_size =>
+      :piece(Size(size))
+    ["SKIP"] => :skip
+    else => fail Rejection.syntax
+  }
+}
+
+fn parse_request(words: [Str]) -> Request {
   match words {
     ["REGISTER", name, fragment_size, stripe_size, ..] => :register(
       parse_name(name),
@@ -74,5 +101,6 @@ fn parse_description(word: Str) -> Description {
 
 test "no line makes the parser panic" (line: List<u8>) {
   _ = parse_hello(line)
-  _ = parse_request(line) catch _ {}
+  _ = parse_line(line) catch _ {}
+  _ = parse_answer(line) catch _ {}
 }

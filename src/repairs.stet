@@ -7,7 +7,11 @@ const max_repairs_per_reporter = 100
 // The collection, and the fragment that's lost.
 pub type RepairKey = (Name, Position)
 
+// Tells a repair's stripes from those of an earlier repair of the same fragment.
+pub type RepairId = Text
+
 data Repair {
+  id: RepairId,
   reporter: Name,
   replacement: Name,
   rebuilt: Size = 0,  // This many of its first stripes are saved.
@@ -37,7 +41,7 @@ fn State.survivors(self, name: Name) -> FragmentSet {
 
 // ## Opening and closing
 
-pub fn State.report_loss(edit self, caller: Name, target: Target, replacement: Name) {
+pub fn State.report_loss(edit self, caller: Name, target: Target, replacement: Name, id: RepairId) {
   (name, lost) = @key_of(target)
   collection = @collection(name)
   if caller != collection.curator and collection.kept_by(caller) != lost {
@@ -54,7 +58,12 @@ pub fn State.report_loss(edit self, caller: Name, target: Target, replacement: N
     fail Rejection.quota
   }
 
-  @repairs.insert((name, lost), Repair { reporter: caller, replacement })
+  @repairs.insert((name, lost), Repair { id, reporter: caller, replacement })
+
+  // Its keeper can't go on helping with the collection's other repairs.
+  for key in @rounds.all().under(name).keys() {
+    _ = @rounds.update(key, round => round.leave(lost))
+  }
 }
 
 // The fragment stays with its old keeper.
@@ -65,13 +74,18 @@ pub fn State.cancel(edit self, caller: Name, target: Target) {
   }
 
   @repairs.remove(key)
+  @rounds.remove(key)
 }
 
 // ## Reporting
 
 pub type Progress =
   | calling
-  | unrecoverable  // Even all of the surviving fragments don't determine it.
+  | collecting(cost: Int, helpers: List<Name>)  // The cost is for the rest of the current stripe.
+  | insufficient                                // What's on offer doesn't determine the fragment.
+  | unrecoverable                               // Nor would all of the surviving fragments.
+  | mismatch
+  | rebuilt
 
 pub data Status { replacement: Name, rebuilt: Size, stripe_count: Int, progress: Progress }
 
@@ -88,7 +102,17 @@ pub fn State.status(self, target: Target) -> Status {
 
 fn State.progress(self, key: RepairKey) -> Progress {
   (name, lost) = key
-  if @collection(name).can_rebuild(lost, @survivors(name)) { :calling } else { :unrecoverable }
+  collection = @collection(name)
+  if @repair(key).rebuilt == collection.stripe_count() { return :rebuilt }
+
+  round = @rounds.get(key) else Round(collection.equations(), lost)
+  is_recoverable = collection.can_rebuild(lost, @survivors(name))
+  match round.phase {
+    :collecting(helpers) => :collecting(round.sources.cost(helpers), collection.names_of(helpers))
+    :mismatch => :mismatch
+    :calling => if is_recoverable { :calling } else { :unrecoverable }
+    :insufficient => if is_recoverable { :insufficient } else { :unrecoverable }
+  }
 }
 
 // The repairs for which a library is the replacement, or the collection's curator or a keeper.

@@ -27,7 +27,7 @@ pub fn respond(request: Request, caller: Name, members: config.Tokens) -> Text {
       if not members.has(replacement) { fail Rejection.stranger }
       database.change(
         rules.no_caller(),
-        (state, _) => state.report_loss(caller, target, replacement),
+        (state, tx) => state.report_loss(caller, target, replacement, tx.new_id()),
       )
       "OK"
     }
@@ -62,6 +62,10 @@ fn describe_status(status: Status) -> Text {
 fn describe_progress(progress: Progress) -> Text {
   match progress {
     :calling => "calling"
+    :collecting(cost, helpers) => "collecting {cost} {helpers.join("^")}"
+    :insufficient => "insufficient"
     :unrecoverable => "unrecoverable"
+    :mismatch => "mismatch"
+    :rebuilt => "rebuilt"
   }
 }

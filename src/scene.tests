@@ -58,3 +58,36 @@ pub fn register_maps() {
     expect send("curator", "SUMS maps {stripe} {checksums_of(stripe)}") == "OK"
   }
 }
+
+// Returns what has arrived on the connection since it was last read.
+pub fn receive(connection: Str) -> Text {
+  write_bytes(connection, "", 100ms).bytes().utf8_lossy().trim_suffix("\n")
+}
+
+// Signs a library in and offers its help with fragment a. Returns the reply, and any SEND after it.
+pub fn offer(connection: Str, cost: Int) -> Text {
+  sign_in(connection)
+  send(connection, "OFFER maps a {cost}")
+}
+
+pub fn upload_bytes(connection: Str, bytes: [u8]) -> Text {
+  message = concat(["PIECE {bytes.size}\n", bytes, "\n"])
+  write_bytes(connection, message, 1s).bytes().utf8_lossy().trim_suffix("\n")
+}
+
+pub fn upload(connection: Str, stripe: Int) -> Text {
+  upload_bytes(connection, piece_of(connection.cut('/').0, stripe))
+}
+
+pub fn status() -> Text { send("curator", "STATUS maps a") }
+
+// Loses fragment a, and has everyone call in. Then bo and di have been asked for the first stripe.
+pub fn begin_repair() {
+  register_maps()
+  expect send("curator", "LOST maps a newcomer") == "OK"
+  for (library, cost) in [("bo", 1), ("cy", 2), ("di", 4), ("ed", 8)] {
+    expect offer(library, cost) == "OK"
+  }
+
+  for library in ["bo", "di"] { expect receive(library) == "SEND 0 4" }
+}

@@ -1,12 +1,14 @@
 // The stored data, and the rules that every change to it has to follow.
-part repairs
+part repairs, rounds
 
 import server/saved_state
 import server/store
 import ./collection { Checksum, Collection, Name, Stripe }
 import ./parity { FragmentSet, Position }
+import ./planner { Cost }
 import ./protocol { Target }
 import ./rejection { Rejection }
+import ./round { Piece, Record, Round, Seat }
 
 const max_collections_per_curator = 1_000
 
@@ -19,10 +21,16 @@ CollectionIndexes is store.Indexes<Name, Collection> {
 // One stripe's checksums, in the order of the collection's fragments.
 data Checksums { by_position: List<Checksum> }
 
+data RebuiltStripe { bytes: List<u8> }
+
 pub type State {
   collections: store.Table<Name, Collection, store.InMemory, CollectionIndexes> = store.Table(),
   checksums: store.Table<(Name, Stripe), Checksums, store.OnDisk> = store.Table(),
   repairs: store.Table<RepairKey, Repair, store.InMemory, RepairIndexes> = store.Table(),
+  stripes: store.Table<(RepairId, Stripe), RebuiltStripe, store.OnDisk> = store.Table(),
+
+  // These end with the helpers' connections, so a restart loses one stripe's pieces at most.
+  rounds: store.Table<RepairKey, Round, store.Unsaved> = store.Table(),
 }
 
 pub State is store.Tables
@@ -66,4 +74,9 @@ pub fn State.record(edit self, caller: Name, name: Name, stripe: Stripe, checksu
   collection.mark_recorded(stripe)
   @collections.put(name, collection)
   @checksums.insert((name, stripe), Checksums { by_position: copy checksums })
+}
+
+fn State.record_of(self, name: Name, stripe: Stripe) -> Record {
+  checksums = @checksums.get((name, stripe)) else panic("a repair has every checksum")
+  Record { size: @collection(name).size_of(stripe), checksums: checksums.by_position }
 }

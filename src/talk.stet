@@ -4,47 +4,53 @@ import net
 import server/auth_throttle
 import server/config
 import server/listener
-import ./collection { Name }
+import ./collection { Name, max_stripe_size }
+import ./helping
 import ./protocol
 import ./rejection { Rejection }
 import ./requests
 
-const max_hello_size = 1_024
-const max_line_size = 128 << 10  // The longest REGISTER is about 70 KB.
-
 pub const options: listener.Options = listener.Options {
   idle_timeout: 5m,
-  request_read_timeout: 60s,
+  request_read_timeout: helping.upload_time,
   shutdown_timeout: 4s,
   files_per_connection: 0,
-  memory_per_connection: 2 * max_line_size,
+  memory_per_connection: 2 * max_stripe_size,
 }
 
-pub fn handle_connection(edit connection: listener.Connection, members: config.Tokens) {
-  caller = sign_in(edit connection, members) else return
+pub data Settings { members: config.Tokens, call_in_time: Duration }
+
+pub fn handle_connection(edit connection: listener.Connection, settings: Settings) {
+  caller = sign_in(edit connection, settings.members) else return
   loop {
     connection.mark_idle()  // A shutdown doesn't wait for a connection that is between requests.
-    line = connection.read_line(max_line_size)
-    reply = requests.respond(protocol.parse_request(line), caller, members) catch e {
+    handle_line(edit connection, caller, settings) catch e {
       match e {
         // The client may be out of step, so its later lines mustn't run as requests.
         Rejection(:syntax) => return connection.send("ERR syntax\n")
-        Rejection(reason) => "ERR {reason.name}"
+        Rejection(reason) => connection.send("ERR {reason.name}\n")
+        listener.EndReason(reason) => fail reason
         error.Error(failure) => {
           Log.line("can't use the store: {failure}")
           return connection.send("ERR down\n")
         }
       }
     }
+  }
+}
 
-    connection.send("{reply}\n")
+fn handle_line(edit connection: listener.Connection, caller: Name, settings: Settings) {
+  match protocol.parse_line(connection.read_line(protocol.max_request_line)) {
+    :request(request) => connection.send("{requests.respond(request, caller, settings.members)}\n")
+    :offer(target, cost) =>
+      helping.help(edit connection, caller, target, cost, settings.call_in_time)
   }
 }
 
 // Returns the library's name, or none if it has been turned away.
 fn sign_in(edit connection: listener.Connection, members: config.Tokens) -> Name? {
   connection.mark_idle()
-  token = protocol.parse_hello(connection.read_line(max_hello_size)) else {
+  token = protocol.parse_hello(connection.read_line(protocol.max_short_line)) else {
     connection.send("ERR syntax\n")
     return none
   }

@@ -1,0 +1,68 @@
+// Libraries that call in, upload and drop out.
+import server/scenarios { close, wait }
+import ./scene {
+  begin_repair, offer, receive, register_maps, send, sign_in, status, upload, with_server,
+}
+
+with scenarios
+
+test "only the cheapest helpers are asked, stripe by stripe" {
+  with_server(() => {
+    begin_repair()
+    expect status() == "OK newcomer 0/3 collecting 5 b^p"
+    for stripe, next in ["SEND 1 4", "SEND 2 2", "DONE"] {
+      expect upload("bo", stripe) == "OK"
+      expect upload("di", stripe) == "OK\n{next}"
+      expect receive("bo") == next
+    }
+
+    for library in ["cy", "ed"] { expect receive(library) == "DONE" }
+    expect status() == "OK newcomer 3/3 rebuilt"
+    expect send("bo", "OFFER maps a 1") == "OK\nDONE"
+  })
+}
+
+test "when a helper leaves, what has arrived is reused in a new plan" {
+  with_server(() => {
+    begin_repair()
+    expect upload("bo", 0) == "OK"
+    close("di")
+    for library in ["cy", "ed"] { expect receive(library) == "SEND 0 4" }
+    expect receive("bo") == ""
+    expect status() == "OK newcomer 0/3 collecting 10 b^c^q"
+
+    expect upload("cy", 0) == "OK"
+    expect upload("ed", 0) == "OK\nSEND 1 4"
+    expect status() == "OK newcomer 1/3 collecting 11 b^c^q"
+  })
+}
+
+test "if those who have called in aren't enough, the server says so until another comes" {
+  with_server(() => {
+    register_maps()
+    expect send("curator", "LOST maps a newcomer") == "OK"
+    for library in ["bo", "ed"] { expect offer(library, 1) == "OK" }
+    wait(25s)
+    expect status() == "OK newcomer 0/3 calling"
+    wait(5s)
+    expect status() == "OK newcomer 0/3 insufficient"
+
+    // A helper may wait for as long as it likes, unlike the curator's idle connection.
+    wait(1h)
+    close("curator")
+    sign_in("curator")
+    expect receive("bo") == ""
+    expect offer("cy", 1) == "OK\nSEND 0 4"
+    expect status() == "OK newcomer 0/3 collecting 3 b^c^q"
+  })
+}
+
+test "only a library with a surviving fragment can offer" {
+  with_server(() => {
+    register_maps()
+    expect offer("bo", 1) == "ERR missing"
+    expect send("curator", "LOST maps a newcomer") == "OK"
+    for library in ["ann", "newcomer"] { expect offer(library, 1) == "ERR forbidden" }
+    expect send("bo", "OFFER maps a 1000000000001") == "ERR range"
+  })
+}

@@ -1,0 +1,100 @@
+// The rest of a connection whose library has offered to help. The server asks, and it answers.
+import codec
+import tasks
+import server/listener
+import server/rules
+import ./collection { Name, Stripe }
+import ./planner { Cost }
+import ./protocol { Target }
+import ./rejection { Rejection }
+import ./round { Seat }
+import ./state { Duty, Post, database }
+
+// A helper that takes longer than this over one piece is dropped, so that it can't stall a repair.
+pub const upload_time = 60s
+
+// However the connection ends, even in a panic, this is dropped, and the repair is replanned.
+unique type Presence { post: Post } cleanup leave(post)
+
+fn leave(post: Post) {
+  tasks.uncanceled(forever, () => {
+    database.change(rules.no_caller(), (state, tx) => {
+      tx.allow_when_full()
+      state.leave(post)
+    })
+  }) catch e {
+    Log.line("can't withdraw {post.library}'s offer: {e}")
+  }
+}
+
+// Returns when the library is no longer needed. It waits up to `call_in_time` for others to call
+// in.
+pub fn help(
+  edit connection: listener.Connection,
+  library: Name,
+  target: Target,
+  cost: Cost,
+  call_in_time: Duration,
+) {
+  seat = Seat(codec.hex(Random.bytes(16)))
+  presence = Presence { post: database.state().post_for(library, target, seat) }
+  post = presence.post
+  database.change(rules.no_caller(), (state, _) => state.call_in(post, cost))
+  connection.send("OK\n")
+
+  loop {
+    connection.mark_idle()
+    duty = database.state().duty(post)
+    match duty {
+      :wait_for_others => if not wait_for_news(edit connection, post, duty, call_in_time) {
+        database.change(rules.no_caller(), (state, _) => state.stop_calling(post))
+      }
+      :stand_by => _ = wait_for_news(edit connection, post, duty, forever)
+      :upload(stripe, size) => collect(edit connection, post, stripe, size)
+      :done => return connection.send("DONE\n")
+    }
+  }
+}
+
+// Returns false if the time ran out.
+fn wait_for_news(
+  edit connection: listener.Connection,
+  post: Post,
+  duty: Duty,
+  timeout: Duration,
+) -> Bool {
+  news = database.watch(state => state.duty(post) != duty)
+  match connection.wait_for_input_or(news.key, timeout, () => news.is_due()) {
+    :condition_met => true
+    :timed_out => false
+    :input => fail Rejection.syntax  // A helper only speaks when it's asked.
+  }
+}
+
+fn collect(edit connection: listener.Connection, post: Post, stripe: Stripe, size: Size) {
+  connection.send("SEND {stripe} {size}\n")
+  connection.mark_idle()
+  bytes = tasks.limit_waits(upload_time, () => read_piece(edit connection)) else {
+    database.change(rules.no_caller(), (state, _) => state.skip(post, stripe))
+    return connection.send("OK\n")
+  }
+
+  piece = Frozen.of(bytes)
+  match database.change(rules.no_caller(), (state, _) => state.deliver(post, stripe, piece)) {
+    :accepted => connection.send("OK\n")
+    :late => connection.send("ERR late\n")
+    :damaged => {
+      Log.line("{post.library}'s piece of stripe {stripe} of {post.repair.0} is damaged")
+      connection.send("ERR checksum\n")
+    }
+  }
+}
+
+// Returns none if the library can't supply this piece.
+fn read_piece(edit connection: listener.Connection) -> List<u8>? {
+  :piece(size) =
+    protocol.parse_answer(connection.read_line(protocol.max_short_line)) else return none
+  bytes = connection.read_exact(size)
+  if not connection.read_line(protocol.max_short_line).is_empty() { fail Rejection.syntax }
+  bytes
+}
