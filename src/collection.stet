@@ -93,6 +93,10 @@ pub fn Collection.mark_recorded(edit self, stripe: Stripe) {
   @recorded += 1
 }
 
+pub fn Collection.hand_over(edit self, position: Position, keeper: Name) {
+  @fragments[position].keeper = keeper
+}
+
 pub fn Collection.names_of(self, set: FragmentSet) -> List<Name> {
   parity.positions(set).map(position => @fragments[position].name)
 }

@@ -21,9 +21,11 @@ pub type Request =
   | cancel(Target)
   | status(Target)
   | repairs
+  | kept(Target)
 
-// After an offer, the connection belongs to that repair until the server says DONE.
-pub type Line = request(Request) | offer(Target, Cost)
+// A Request's reply is text, and a download's has bytes too. After an offer, the connection belongs
+// to that repair until the server says DONE.
+pub type Line = request(Request) | offer(Target, Cost) | get(Target, Stripe)
 
 // What a helper says when it's asked for a piece.
 pub type Answer = piece(size: Size) | skip
@@ -36,8 +38,11 @@ pub fn parse_hello(line: [u8]) -> Text? {
 
 pub fn parse_line(line: [u8]) -> Line {
   words = (line.utf8() else fail Rejection.syntax).words().list()
-  ["OFFER", name, fragment, cost] = words else return :request(parse_request(words))
-  :offer(parse_target(name, fragment), Cost.of(parse_number(cost)) else fail Rejection.range)
+  match words {
+    ["OFFER", name, fragment, cost] => :offer(parse_target(name, fragment), parse_cost(cost))
+    ["GET", name, fragment, stripe] => :get(parse_target(name, fragment), parse_stripe(stripe))
+    else => :request(parse_request(words))
+  }
 }
 
 // Any mistake here is one of syntax, since there's no telling where the piece's bytes would end.
@@ -65,6 +70,7 @@ fn parse_request(words: [Str]) -> Request {
       :lost(parse_target(name, fragment), parse_name(replacement))
     ["CANCEL", name, fragment] => :cancel(parse_target(name, fragment))
     ["STATUS", name, fragment] => :status(parse_target(name, fragment))
+    ["KEPT", name, fragment] => :kept(parse_target(name, fragment))
     ["REPAIRS"] => :repairs
     else => fail Rejection.syntax
   }
@@ -82,6 +88,8 @@ fn parse_number(word: Str) -> Int {
 }
 
 fn parse_stripe(word: Str) -> Stripe { Stripe.of(parse_number(word)) else fail Rejection.range }
+
+fn parse_cost(word: Str) -> Cost { Cost.of(parse_number(word)) else fail Rejection.range }
 
 fn parse_checksum(word: Str) -> Checksum {
   bytes = codec.from_hex(word) else fail Rejection.syntax

@@ -1,15 +1,19 @@
 // Why a request is turned down. The client is sent `ERR` and the case's name.
 pub type Rejection =
-  | syntax      // The line isn't a request. The connection is then closed.
-  | name        // A name is empty or too long, or has a character that names can't have.
-  | range       // A number is out of range.
-  | layout      // The fragments don't make a collection, or there isn't a checksum for each.
-  | stranger    // A library that's named isn't a member.
-  | exists      // That name is taken, or that fragment is already being repaired.
-  | missing     // There's no such thing.
-  | quota       // The caller has as many of those as one library may.
-  | forbidden   // The caller isn't the library that may do this.
-  | order       // An earlier stripe has no checksums yet.
-  | conflict    // Other checksums are already recorded for that stripe.
-  | incomplete  // Some of the collection's checksums haven't been recorded.
-  | keeper      // The replacement keeps another fragment of the collection, or is about to.
+  | syntax         // The line isn't a request. The connection is then closed.
+  | name           // A name is empty or too long, or has a character that names can't have.
+  | range          // A number is out of range.
+  | layout         // The fragments don't make a collection, or there isn't a checksum for each.
+  | stranger       // A library that's named isn't a member.
+  | exists         // That name is taken, or that fragment is already being repaired.
+  | missing        // There's no such thing.
+  | quota          // The caller has as many of those as one library may.
+  | forbidden      // The caller isn't the library that may do this.
+  | order          // An earlier stripe has no checksums yet.
+  | conflict       // Other checksums are already recorded for that stripe.
+  | incomplete     // Some of the collection's checksums haven't been recorded.
+  | keeper         // The replacement keeps another fragment of the collection, or is about to.
+  | pending        // That stripe hasn't been rebuilt yet, but it's on its way.
+  | insufficient   // It can't be rebuilt from the libraries that have called in.
+  | unrecoverable  // It can't be rebuilt from all of the surviving fragments either.
+  | mismatch       // The stripe that was rebuilt doesn't match its checksum.

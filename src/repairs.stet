@@ -73,8 +73,54 @@ pub fn State.cancel(edit self, caller: Name, target: Target) {
     fail Rejection.forbidden
   }
 
+  @close(key)
+}
+
+// The replacement has downloaded the fragment, and is its keeper from now on.
+pub fn State.finish(edit self, caller: Name, target: Target) {
+  key = @key_of(target)
+  repair = @repair(key)
+  var collection = @collection(target.collection)
+  if caller != repair.replacement { fail Rejection.forbidden }
+  if repair.rebuilt < collection.stripe_count() { fail @reason_for_gap(key) }
+
+  collection.hand_over(key.1, caller)
+  @collections.put(target.collection, collection)
+  @close(key)
+}
+
+fn State.close(edit self, key: RepairKey) {
   @repairs.remove(key)
   @rounds.remove(key)
+}
+
+// ## Downloading
+
+pub fn State.download(self, caller: Name, target: Target, stripe: Stripe) -> List<u8> {
+  key = @key_of(target)
+  repair = @repair(key)
+  if caller != repair.replacement { fail Rejection.forbidden }
+  if stripe >= @collection(target.collection).stripe_count() { fail Rejection.range }
+  if stripe >= repair.rebuilt { fail @reason_for_gap(key) }
+
+  // It matched when it was saved, but it may have been on the disk for a long time since.
+  saved = @stripes.get((repair.id, stripe)) else panic("each rebuilt stripe is saved")
+  if not @record_of(target.collection, stripe).matches(key.1, saved.bytes) {
+    fail Rejection.mismatch
+  }
+
+  saved.bytes
+}
+
+// Why the rest of a fragment hasn't been rebuilt.
+fn State.reason_for_gap(self, key: RepairKey) -> Rejection {
+  match @progress(key) {
+    :calling | :collecting(_, _) => :pending
+    :insufficient => :insufficient
+    :unrecoverable => :unrecoverable
+    :mismatch => :mismatch
+    :rebuilt => panic("a rebuilt fragment has no gap")
+  }
 }
 
 // ## Reporting

@@ -35,6 +35,10 @@ pub fn respond(request: Request, caller: Name, members: config.Tokens) -> Text {
       database.change(rules.no_caller(), (state, _) => state.cancel(caller, target))
       "OK"
     }
+    :kept(target) => {
+      database.change(rules.no_caller(), (state, _) => state.finish(caller, target))
+      "OK"
+    }
     :status(target) => "OK {describe_status(database.state().status(target))}"
     :repairs => {
       targets = database.state().repairs_involving(caller)

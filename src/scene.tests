@@ -91,3 +91,11 @@ pub fn begin_repair() {
 
   for library in ["bo", "di"] { expect receive(library) == "SEND 0 4" }
 }
+
+// Has bo and di upload every stripe, after `begin_repair`.
+pub fn upload_everything() {
+  for stripe in 0..3 {
+    for library in ["bo", "di"] { expect upload(library, stripe).starts_with("OK") }
+    _ = receive("bo")
+  }
+}

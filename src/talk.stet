@@ -4,11 +4,13 @@ import net
 import server/auth_throttle
 import server/config
 import server/listener
+import server/store
 import ./collection { Name, max_stripe_size }
 import ./helping
 import ./protocol
 import ./rejection { Rejection }
 import ./requests
+import ./state { database }
 
 pub const options: listener.Options = listener.Options {
   idle_timeout: 5m,
@@ -42,6 +44,10 @@ pub fn handle_connection(edit connection: listener.Connection, settings: Setting
 fn handle_line(edit connection: listener.Connection, caller: Name, settings: Settings) {
   match protocol.parse_line(connection.read_line(protocol.max_request_line)) {
     :request(request) => connection.send("{requests.respond(request, caller, settings.members)}\n")
+    :get(target, stripe) => {
+      bytes = store.read_state(database.state(), state => state.download(caller, target, stripe))
+      connection.send(concat(["OK {bytes.size}\n", bytes, "\n"]))
+    }
     :offer(target, cost) =>
       helping.help(edit connection, caller, target, cost, settings.call_in_time)
   }

@@ -1,0 +1,82 @@
+// The replacement library, which downloads the fragment and then keeps it.
+import codec
+import sha256
+import server/scenarios { close, power_loss, start }
+import ./scene {
+  begin_repair, layout, offer, send, sign_in, status, upload, upload_bytes, upload_everything,
+  with_server,
+}
+
+with scenarios
+
+test "the replacement downloads the fragment, even after a power failure, and becomes its keeper" {
+  with_server(() => {
+    begin_repair()
+    upload_everything()
+    power_loss()
+    start([])
+
+    sign_in("newcomer")
+    expect send("newcomer", "GET maps a 0") == "OK 4\nold "
+    expect send("newcomer", "GET maps a 1") == "OK 4\nchar"
+    expect send("newcomer", "GET maps a 2") == "OK 2\nts"
+    expect send("newcomer", "GET maps a 3") == "ERR range"
+    expect send("newcomer", "KEPT maps a") == "OK"
+    expect send("newcomer", "REPAIRS") == "OK 0"
+    expect send("newcomer", "SHOW maps")
+      == "OK curator 10 4 3/3 {layout.replace("ann", "newcomer")}"
+
+    expect send("newcomer", "LOST maps a ann") == "OK"
+    sign_in("ann")
+    expect send("ann", "GET maps a 0") == "ERR pending"
+  })
+}
+
+test "nobody but the replacement can download the fragment, or take it over" {
+  with_server(() => {
+    begin_repair()
+    upload_everything()
+    sign_in("ann")
+    for library in ["curator", "ann", "bo"] {
+      expect send(library, "GET maps a 0") == "ERR forbidden"
+      expect send(library, "KEPT maps a") == "ERR forbidden"
+    }
+  })
+}
+
+test "a stripe is served as soon as it's rebuilt, and one that isn't says why" {
+  with_server(() => {
+    begin_repair()
+    sign_in("newcomer")
+    expect send("newcomer", "GET maps a 0") == "ERR pending"
+    for library in ["bo", "di"] { _ = upload(library, 0) }
+    expect send("newcomer", "GET maps a 0") == "OK 4\nold "
+    expect send("newcomer", "KEPT maps a") == "ERR pending"
+
+    close("bo")
+    expect send("newcomer", "GET maps a 1") == "ERR insufficient"
+    expect send("curator", "LOST maps b bo") == "OK"
+    expect send("newcomer", "GET maps a 1") == "ERR unrecoverable"
+    expect send("newcomer", "GET maps a 0") == "OK 4\nold "
+  })
+}
+
+test "good pieces that add up to the wrong stripe aren't served" {
+  with_server(() => {
+    sign_in("curator")
+    checksums = ["data", "copy"].map(text => codec.hex(sha256.sha256(text))).join(" ")
+    for request in [
+      "REGISTER maps 4 4 a@ann p@bo=a",
+      "SUMS maps 0 {checksums}",
+      "LOST maps a ann",
+    ] {
+      expect send("curator", request).starts_with("OK")
+    }
+
+    expect offer("bo", 1) == "OK\nSEND 0 4"
+    expect upload_bytes("bo", "copy") == "OK"
+    expect status() == "OK ann 0/1 mismatch"
+    sign_in("ann")
+    expect send("ann", "GET maps a 0") == "ERR mismatch"
+  })
+}
