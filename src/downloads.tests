@@ -1,7 +1,7 @@
 // The replacement library, which downloads the fragment and then keeps it.
 import codec
 import sha256
-import server/scenarios { close, power_loss, start }
+import server/scenarios { close, count_files_containing, day, power_loss, start, wait }
 import ./scene {
   begin_repair, layout, offer, send, sign_in, status, upload, upload_bytes, upload_everything,
   with_server,
@@ -78,5 +78,18 @@ test "good pieces that add up to the wrong stripe aren't served" {
     expect status() == "OK ann 0/1 mismatch"
     sign_in("ann")
     expect send("ann", "GET maps a 0") == "ERR mismatch"
+  })
+}
+
+test "the server doesn't keep a copy of a fragment that it has handed over" {
+  with_server(() => {
+    begin_repair()
+    upload_everything()
+    expect count_files_containing("old ") > 0
+
+    sign_in("newcomer")
+    expect send("newcomer", "KEPT maps a") == "OK"
+    wait(day)
+    expect count_files_containing("old ") == 0
   })
 }

@@ -12,6 +12,7 @@ import server/saved_state
 import server/saved_state_disk
 import ./collection { Name }
 import ./state { database }
+import ./sweeper
 import ./talk
 
 data Options is cli.Cli {
@@ -37,6 +38,7 @@ fn run_listener(address: net.Address, settings: talk.Settings) {
     port => Console.line("listening on {address.line_with_port(port)}"),
     connection => talk.handle_connection(edit connection, settings),
     talk.send_goodbye,
+    background: sweeper.run,
   )
   if not has_listened { tasks.quit(1) }
 }

@@ -4,6 +4,9 @@ part of state
 // A repair may hold a stripe of each helper's in memory.
 const max_repairs_per_reporter = 100
 
+// Other writers wait for a change, so a closed repair's stripes are removed a few at a time.
+const stripes_per_sweep = 16
+
 // The collection, and the fragment that's lost.
 pub type RepairKey = (Name, Position)
 
@@ -16,6 +19,9 @@ data Repair {
   replacement: Name,
   rebuilt: Size = 0,  // This many of its first stripes are saved.
 }
+
+// A repair that's over, but whose stripes haven't all been removed yet.
+data ClosedRepair {}
 
 data RepairIndexes { reporter: store.Index<Name> }
 
@@ -90,8 +96,17 @@ pub fn State.finish(edit self, caller: Name, target: Target) {
 }
 
 fn State.close(edit self, key: RepairKey) {
+  @closed_repairs.insert(@repair(key).id, ClosedRepair {})
   @repairs.remove(key)
   @rounds.remove(key)
+}
+
+pub fn State.needs_sweep(self) -> Bool { @closed_repairs.size() > 0 }
+
+pub fn State.sweep(edit self) {
+  [id] = @closed_repairs.all().limit(1).keys() else return
+  removed = @stripes.remove_range(:under(id), limit: stripes_per_sweep)
+  if removed.size < stripes_per_sweep { @closed_repairs.remove(id) }
 }
 
 // ## Downloading

@@ -28,6 +28,7 @@ pub type State {
   checksums: store.Table<(Name, Stripe), Checksums, store.OnDisk> = store.Table(),
   repairs: store.Table<RepairKey, Repair, store.InMemory, RepairIndexes> = store.Table(),
   stripes: store.Table<(RepairId, Stripe), RebuiltStripe, store.OnDisk> = store.Table(),
+  closed_repairs: store.Table<RepairId, ClosedRepair> = store.Table(),
 
   // These end with the helpers' connections, so a restart loses one stripe's pieces at most.
   rounds: store.Table<RepairKey, Round, store.Unsaved> = store.Table(),

@@ -1,0 +1,60 @@
+// What's easier to reach on a plain State than through a connection.
+import sha256
+import ./collection { Description }
+
+// A collection of one fragment and its mirror, in which stripe n is the byte n.
+fn State.add_mirrored(edit self, name: Name, stripes: Int) {
+  fragments = [
+    Description { name: "a", keeper: "ann", parts: [] },
+    Description { name: "p", keeper: "bo", parts: ["a"] },
+  ]
+  @register(name, Collection("curator", stripes, 1, fragments))
+  for stripe in 0..stripes {
+    checksum = sha256.sha256([u8(stripe)])
+    @record("curator", name, stripe, [checksum, checksum])
+  }
+}
+
+fn State.add_rebuilt(edit self, name: Name, stripes: Int) -> Target {
+  @add_mirrored(name, stripes)
+  target = Target { collection: name, fragment: "a" }
+  @report_loss("ann", target, "ann", id: name)
+  post = @post_for("bo", target, Seat("seat"))
+  @call_in(post, 1)
+  for stripe in 0..stripes {
+    expect @deliver(post, stripe, Frozen.of([u8(stripe)])) == :accepted
+  }
+
+  target
+}
+
+test "sweeping removes all of a closed repair's stripes, and no others" {
+  var state = State {}
+  closed = state.add_rebuilt("map", each(1, stripes_per_sweep, 2 * stripes_per_sweep + 1))
+  open = state.add_rebuilt("maps", 2)
+  state.cancel("ann", closed)
+  while state.needs_sweep() { state.sweep() }
+  expect state.stripes.size() == 2
+  expect state.download("ann", open, 1) == [1]
+}
+
+test "a stripe that has gone bad since it was saved isn't served" {
+  var state = State {}
+  target = state.add_rebuilt("maps", 1)
+  state.stripes.put(("maps", 0), RebuiltStripe { bytes: [9] })
+  expect state.download("ann", target, 0) fails Rejection.mismatch
+}
+
+test "one library can't open more than its share of repairs or collections" {
+  var state = State {}
+  for n in 0..max_collections_per_curator { state.add_mirrored(Name("c{n}"), 1) }
+  expect state.add_mirrored("extra", 1) fails Rejection.quota
+
+  for n in 0..max_repairs_per_reporter {
+    state.report_loss("ann", Target { collection: Name("c{n}"), fragment: "a" }, "ann", "{n}")
+  }
+
+  next = Target { collection: Name("c{max_repairs_per_reporter}"), fragment: "a" }
+  expect state.report_loss("ann", next, "ann", "next") fails Rejection.quota
+  state.report_loss("curator", next, "ann", "next")
+}
