@@ -1,0 +1,182 @@
+// Helpers that misbehave or act at the same time, and a server that crashes or runs out of room.
+import tasks
+import server/scenarios { checkpoint, close, send_sigterm, set_disk_fault, wait, write_bytes }
+import ./scene {
+  begin_repair, offer, receive, register_maps, send, sign_in, status, upload, upload_bytes,
+  with_server,
+}
+
+with scenarios
+
+const without_di = "OK newcomer 0/3 collecting 11 b^c^q"
+
+test "a helper with a bad piece is passed over for that stripe only" {
+  with_server(() => {
+    begin_repair()
+    match each("damaged", "short", "skipped") {
+      "damaged" => expect upload_bytes("di", "junk") == "ERR checksum"
+      "short" => expect upload_bytes("di", "") == "ERR checksum"
+      else => expect send("di", "SKIP") == "OK"
+    }
+
+    expect status() == without_di
+    for library in ["bo", "cy", "ed"] { _ = upload(library, 0) }
+    expect receive("di") == "SEND 1 4"
+  })
+}
+
+test "a helper that breaks the protocol is dropped" {
+  with_server(() => {
+    begin_repair()
+    reply =
+      write_bytes("di", each("PIECE 1048577\n", "PIECE -1\n", "PIECE 2\nfour\n", "REPAIRS\n"), 1s)
+    expect reply.bytes() == "ERR syntax\n" and reply.is_closed()
+    expect status() == without_di
+  })
+}
+
+test "a helper that speaks without being asked is dropped" {
+  with_server(() => {
+    begin_repair()
+    expect upload("cy", 0) == "ERR syntax"
+    close("di")
+    expect status() == "OK newcomer 0/3 insufficient"
+  })
+}
+
+test "a helper that stalls, however it trickles, is dropped after a minute" {
+  with_server(() => {
+    begin_repair()
+    expect upload("bo", 0) == "OK"
+    for text in each(["", ""], ["PIECE 4\n", "x"]) {
+      wait(25s)
+      _ = write_bytes("di", text, 100ms)
+    }
+
+    expect status() == "OK newcomer 0/3 collecting 4 b^p"
+    wait(10s)
+    expect status() == "OK newcomer 0/3 collecting 10 b^c^q"
+  })
+}
+
+test "a newer offer replaces an older one, whose end doesn't withdraw it" {
+  with_server(() => {
+    begin_repair()
+    expect offer("di/2", 3) == "OK\nSEND 0 4"
+    if each(true, false) { close("di") } else { expect upload("di", 0) == "ERR late\nDONE" }
+    expect status() == "OK newcomer 0/3 collecting 4 b^p"
+  })
+}
+
+test "a piece that comes after its stripe was rebuilt isn't taken for the next stripe's" {
+  with_server(() => {
+    begin_repair()
+    expect offer("ed/2", 0) == "OK\nSEND 0 4"
+    for library in ["bo", "cy", "ed/2"] { _ = upload(library, 0) }
+    expect upload("di", 0) == "ERR late"
+    expect status() == "OK newcomer 1/3 collecting 3 b^c^q"
+  })
+}
+
+test "helpers are let go when the repair is canceled, or their own fragment is lost" {
+  with_server(() => {
+    begin_repair()
+    expect send("curator", "LOST maps c cy") == "OK"
+    expect receive("cy") == "DONE"
+    expect send("curator", "CANCEL maps a") == "OK"
+    expect receive("ed") == "DONE"
+
+    expect send("curator", "LOST maps a newcomer") == "OK"
+    expect upload("bo", 0) == "ERR late\nDONE"
+    expect status() == "OK newcomer 0/3 calling"
+  })
+}
+
+test "a stripe that can't be saved isn't served, and its helper doesn't linger in the plan" {
+  with_server(() => {
+    begin_repair()
+    sign_in("newcomer")
+    expect upload("bo", 0) == "OK"
+    set_disk_fault(:full)
+    expect upload("di", 0) == "ERR down"
+    expect send("newcomer", "GET maps a 0") == "ERR pending"
+    expect status() == "OK newcomer 0/3 collecting 10 b^c^q"
+
+    set_disk_fault(:ok)
+    wait(10s)  // The store refuses writes until it has set its reserve of disk space aside again.
+    for library in ["cy", "ed"] { _ = upload(library, 0) }
+    expect send("newcomer", "GET maps a 0") == "OK 4\nold "
+  })
+}
+
+test "a shutdown doesn't wait for helpers" {
+  with_server(() => {
+    begin_repair()
+    since = checkpoint()
+    send_sigterm()
+    expect since.exit_codes() == [0]
+    expect checkpoint().at - since.at < 1000
+  })
+}
+
+test "when two losses name one replacement at once, only one is accepted" {
+  with_server(() => {
+    register_maps()
+    for library in ["ann", "bo"] { sign_in(library) }
+    replies = simulate(only: [], () => {
+      tasks.map(
+        [("ann", "a"), ("bo", "b")],
+        ((library, fragment)) => send(library, "LOST maps {fragment} newcomer"),
+      )
+    })
+
+    expect replies.sorted() == ["ERR keeper", "OK"]
+  })
+}
+
+test "when one helper uploads just as another leaves, its piece is still used" {
+  with_server(() => {
+    begin_repair()
+    simulate(only: [], () => {
+      _ = tasks.all(() => upload("bo", 0), () => close("di"))
+      for library in ["cy", "ed"] { expect receive(library) == "SEND 0 4" }
+      _ = tasks.map(["cy", "ed"], library => upload(library, 0))
+    })
+
+    expect status() == "OK newcomer 1/3 collecting 11 b^c^q"
+  })
+}
+
+// This runs many times, with a crash, a power loss, a full disk or a failed sync at each write.
+test "whatever fails, a confirmed stripe is kept, and the repair can be finished" {
+  with_server(() => {
+    begin_repair()
+    expect upload("bo", 0) == "OK"
+    reply = simulate(() => upload("di", 0))
+    for connection in ["curator", "bo", "cy", "di", "ed"] { close(connection) }
+
+    sign_in("newcomer")
+    first = send("newcomer", "GET maps a 0")
+    if reply.starts_with("OK") { expect first == "OK 4\nold " }
+
+    for library in ["bo", "cy", "ed", "di"] { sign_in(library) }
+    _ = tasks.map(["bo", "cy", "ed", "di"], library => help_to_the_end(library))
+    for stripe, bytes in ["old ", "char", "ts"] {
+      expect send("newcomer", "GET maps a {stripe}") == "OK {bytes.size}\n{bytes}"
+    }
+  })
+}
+
+// Offers a library's help, and uploads whatever it's asked for.
+fn help_to_the_end(library: Str) {
+  var heard = send(library, "OFFER maps a 1")
+  for _ in 0..100 {
+    heard = match (heard.lines().last() else "").words().list() {
+      ["DONE"] => return
+      ["SEND", stripe, _] => upload(library, stripe.to_int() else panic("a stripe is a number"))
+      else => receive(library)
+    }
+  }
+
+  panic("the repair didn't finish")
+}
