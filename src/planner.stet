@@ -68,6 +68,7 @@ pub fn choose(equations: [FragmentSet], lost: Position, sources: Sources) -> Fra
 // Returns the best choice that comes of adding some of `equations` to `sum`.
 fn search(equations: [FragmentSet], sum: FragmentSet, lost: Position, sources: Sources) -> Choice? {
   claim is_best_choice(equations, sum, lost, sources, result)
+  claim terminates
 
   last = equations.last() else {
     helpers = sum ^ only(lost)
@@ -78,6 +79,8 @@ fn search(equations: [FragmentSet], sum: FragmentSet, lost: Position, sources: S
 
   others = equations[..equations.size - 1]
   proof candidates_split(equations, sum, lost, sources)
+
+  // allow(deep-input): it goes one level for each parity, and there are max_parities at most.
   without_last = search(others, sum, lost, sources)
   with_last = search(others, sum ^ last, lost, sources) else return without_last
   if without_last is some(choice) and choice.is_before(with_last) { choice } else { with_last }

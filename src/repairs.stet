@@ -112,6 +112,8 @@ pub fn State.sweep(edit self) {
 // ## Downloading
 
 pub fn State.download(self, caller: Name, target: Target, stripe: Stripe) -> List<u8> {
+  claim if succeeds { @may_serve(caller, target, stripe, result) }
+
   key = @key_of(target)
   repair = @repair(key)
   if caller != repair.replacement { fail Rejection.forbidden }
@@ -125,6 +127,18 @@ pub fn State.download(self, caller: Name, target: Target, stripe: Stripe) -> Lis
   }
 
   saved.bytes
+}
+
+// The library is that fragment's replacement, and the bytes have the checksum that's recorded for
+// it.
+spec fn State.may_serve(self, library: Name, target: Target, stripe: Stripe, bytes: [u8]) -> Bool {
+  collection = @collections.row(target.collection) else return false
+  checksums = @checksums.row((target.collection, stripe)) else return false
+  any position in 0..collection.fragments.size {
+    collection.fragments[position].name == target.fragment
+      and @repairs.row((target.collection, position))?.replacement == library
+      and checksums.by_position.get(position) == sha256.sha256(bytes)
+  }
 }
 
 // Why the rest of a fragment hasn't been rebuilt.

@@ -1,6 +1,7 @@
 // The stored data, and the rules that every change to it has to follow.
 part repairs, rounds
 
+import sha256
 import server/saved_state
 import server/store
 import ./collection { Checksum, Collection, Name, Stripe }

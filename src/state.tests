@@ -1,5 +1,4 @@
 // What's easier to reach on a plain State than through a connection.
-import sha256
 import ./collection { Description }
 
 // A collection of one fragment and its mirror, in which stripe n is the byte n.
