@@ -1,0 +1,137 @@
+// Repairs a collection of the widest kind through the built server: 64 fragments with the longest
+// names, 16 parities and stripes of 1 MiB. All of the helpers are connected at once, one of them
+// drops out, and the server is killed before the download.
+//
+// It runs in an empty folder, with the program's path in PROGRAM and a free port in PORT.
+import codec
+import exec
+import net
+import random
+import settings
+import sha256
+import tasks
+import server/listener { Connection }
+
+const data_count = 48
+const fragment_count = 64
+const stripe_size = 1 << 20
+const stripe_count = 3
+const fragment_size = stripe_count * stripe_size - 5
+
+// Fragment n and the library that keeps it have the same name. The last library is the replacement.
+fn name(n: Int) -> Text { n.zero_pad(64) }
+
+fn token(n: Int) -> Text { "token-{name(n)}" }
+
+// Each parity leaves out a different data fragment, so every repair needs dozens of helpers.
+fn parts_of(n: Int) -> List<Int> {
+  if n < data_count { return [] }
+  List.filled_by(data_count, part => part).filter(part => part != n - data_count + 1)
+}
+
+fn make_fragments() -> List<List<u8>> {
+  var fragments = List<List<u8>>(), rng = random.new(1)
+  for n in 0..fragment_count {
+    var bytes =
+      List.filled_by(fragment_size, _ => if n < data_count { u8(rng.below(256)) } else { 0 })
+    for part in parts_of(n) {
+      for at, byte in fragments[part] { bytes[at] ^= byte }
+    }
+
+    fragments.push(bytes)
+  }
+
+  fragments
+}
+
+fn piece_of(fragment: [u8], stripe: Int) -> [u8] {
+  fragment[stripe * stripe_size..].first_items(stripe_size)
+}
+
+fn hear(edit connection: Connection) -> Text { connection.read_line(1 << 20).utf8_lossy() }
+
+fn ask(edit connection: Connection, request: Str, expected: Str) {
+  connection.send("{request}\n")
+  reply = hear(edit connection)
+  if reply != expected { panic("{request.first_bytes(20)} gave {reply}") }
+}
+
+fn as_library(port: net.Port, n: Int, talk: fn(edit Connection) fails listener.EndReason) {
+  socket = net.connect("127.0.0.1", port)
+  var connection = listener.wrap_outgoing(socket.id(), 60s)
+  ask(edit connection, "HELLO {token(n)}", "OK {name(n)}")
+  talk(edit connection)
+}
+
+fn register(edit connection: Connection, fragments: [List<u8>]) {
+  layout = List.filled_by(fragment_count, n => {
+    parts = parts_of(n).map(part => name(part)).join("^")
+    "{name(n)}@{name(n)}{if parts.is_empty() { "" } else { "=" }}{parts}"
+  })
+
+  sizes = "{fragment_size} {stripe_size}"
+  ask(edit connection, "REGISTER wide {sizes} {layout.join(" ")}", "OK {stripe_count}")
+  for stripe in 0..stripe_count {
+    checksums = fragments.map(fragment => codec.hex(sha256.sha256(piece_of(fragment, stripe))))
+    ask(edit connection, "SUMS wide {stripe} {checksums.join(" ")}", "OK")
+  }
+
+  ask(edit connection, "LOST wide {name(0)} {name(fragment_count)}", "OK")
+}
+
+// The cheapest parity's library hangs up when it's asked for its second piece.
+fn help(edit connection: Connection, n: Int, fragment: [u8]) {
+  ask(edit connection, "OFFER wide {name(0)} {if n == data_count { 0 } else { 100 + n }}", "OK")
+  loop {
+    match hear(edit connection).words().list() {
+      ["DONE"] => return if n == data_count { panic("the cheapest parity wasn't used") }
+      ["SEND", "1", _] if n == data_count => return
+      ["SEND", stripe, size] => {
+        piece = piece_of(fragment, stripe.to_int() else panic("a stripe is a number"))
+        connection.send(concat(["PIECE {size}\n", piece, "\n"]))
+        if hear(edit connection) is not ("OK" | "ERR late") { panic("a good piece was refused") }
+      }
+      else => panic("the server said something unexpected")
+    }
+  }
+}
+
+fn download(edit connection: Connection, fragment: [u8]) {
+  for stripe in 0..stripe_count {
+    piece = piece_of(fragment, stripe)
+    ask(edit connection, "GET wide {name(0)} {stripe}", "OK {piece.size}")
+    if connection.read_exact(piece.size + 1) != concat([piece, "\n"]) { panic("wrong bytes") }
+  }
+
+  ask(edit connection, "KEPT wide {name(0)}", "OK")
+}
+
+fn start_server(port: net.Port) -> exec.Child {
+  program = Env.get("PROGRAM") else panic("PROGRAM isn't set")
+  members = List.filled_by(fragment_count + 1, n => "{name(n)}:{token(n)}").join(",")
+  command = exec.any_program(program, ["--listen", "127.0.0.1:{port}"])
+  start = exec.Start {
+    output: :pipe,
+    error: :inherit,
+    settings: [exec.any_env("MEMBERS", members)],
+  }
+
+  :started(server) = exec.start(command, start) else panic("the server didn't start")
+  if Exec.stream(server, :output)?.next() is none { panic("the server didn't start") }
+  server
+}
+
+fn main() {
+  port = settings.port("PORT") else panic("PORT isn't set")
+  fragments = make_fragments()
+  server = start_server(port)
+  as_library(port, 0, connection => register(edit connection, fragments))
+  _ = tasks.map_index(fragment_count - 1, i => {
+    as_library(port, i + 1, connection => help(edit connection, i + 1, fragments[i + 1]))
+  })
+
+  _ = exec.stop(server, :kill, 10s)
+  restarted = start_server(port)
+  as_library(port, fragment_count, connection => download(edit connection, fragments[0]))
+  if exec.stop(restarted, :term, 10s) is not :exited(0) { panic("the server didn't stop cleanly") }
+}
