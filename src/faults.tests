@@ -180,3 +180,18 @@ fn help_to_the_end(library: Str) {
 
   panic("the repair didn't finish")
 }
+
+test "a library that keeps coming and going can't put off the start of a repair" {
+  with_server(() => {
+    register_maps()
+    expect send("curator", "LOST maps a newcomer") == "OK"
+    for library in ["bo", "di"] { expect offer(library, 1) == "OK" }
+    for _ in 0..3 {
+      expect offer("ed", 1) == "OK"
+      close("ed")
+      wait(11s)
+    }
+
+    expect status() == "OK newcomer 0/3 collecting 2 b^p"
+  })
+}

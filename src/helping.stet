@@ -42,32 +42,31 @@ pub fn help(
   database.change(rules.no_caller(), (state, _) => state.call_in(post, cost))
   connection.send("OK\n")
 
+  start_by = Clock.monotonic() + call_in_time
   loop {
     connection.mark_idle()
     duty = database.state().duty(post)
     match duty {
-      :wait_for_others => if not wait_for_news(edit connection, post, duty, call_in_time) {
-        database.change(rules.no_caller(), (state, _) => state.stop_calling(post))
+      :wait_for_others => {
+        time_left = start_by - Clock.monotonic()
+        if time_left > 0s {
+          wait_for_news(edit connection, post, duty, time_left)
+        } else {
+          database.change(rules.no_caller(), (state, _) => state.stop_calling(post))
+        }
       }
-      :stand_by => _ = wait_for_news(edit connection, post, duty, forever)
+      :stand_by => wait_for_news(edit connection, post, duty, forever)
       :upload(stripe, size) => collect(edit connection, post, stripe, size)
       :done => return connection.send("DONE\n")
     }
   }
 }
 
-// Returns false if the time ran out.
-fn wait_for_news(
-  edit connection: listener.Connection,
-  post: Post,
-  duty: Duty,
-  timeout: Duration,
-) -> Bool {
+// Returns when the duty may have changed, or the time has run out.
+fn wait_for_news(edit connection: listener.Connection, post: Post, duty: Duty, timeout: Duration) {
   news = database.watch(state => state.duty(post) != duty)
-  match connection.wait_for_input_or(news.key, timeout, () => news.is_due()) {
-    :condition_met => true
-    :timed_out => false
-    :input => fail Rejection.syntax  // A helper only speaks when it's asked.
+  if connection.wait_for_input_or(news.key, timeout, () => news.is_due()) is :input {
+    fail Rejection.syntax  // A helper only speaks when it's asked.
   }
 }
 
