@@ -195,3 +195,30 @@ test "a library that keeps coming and going can't put off the start of a repair"
     expect status() == "OK newcomer 0/3 collecting 2 b^p"
   })
 }
+
+test "a helper that leaves while the disk is failing doesn't linger in the plan" {
+  with_server(() => {
+    begin_repair()
+    set_disk_fault(each(:full, :error, :slow(10s)))
+    _ = send("curator", "REGISTER other 1 1 a@ann p@bo=a")
+    close("di")
+    wait(30s)
+    set_disk_fault(:ok)
+    wait(15s)
+    sign_in("newcomer")
+    expect send("newcomer", "STATUS maps a") == without_di
+  })
+}
+
+test "a failing disk doesn't hold up a shutdown" {
+  with_server(() => {
+    begin_repair()
+    set_disk_fault(:error)
+    expect send("curator", "REGISTER other 1 1 a@ann p@bo=a") == "ERR down"
+    close("di")
+    since = checkpoint()
+    send_sigterm()
+    expect since.exit_codes() == [0]
+    expect checkpoint().at - since.at < 4000
+  })
+}

@@ -16,15 +16,24 @@ pub const upload_time = 60s
 // However the connection ends, even in a panic, this is dropped, and the repair is replanned.
 unique type Presence { post: Post } cleanup leave(post)
 
+// The store refuses every change while its disk is failing. Giving up then would leave the repair
+// waiting for a helper that has gone.
 fn leave(post: Post) {
   tasks.uncanceled(forever, () => {
-    database.change(rules.no_caller(), (state, tx) => {
-      tx.allow_when_full()
-      state.leave(post)
-    })
-  }) catch e {
-    Log.line("can't withdraw {post.library}'s offer: {e}")
+    while not withdraw(post) and not listener.is_draining() { _ = tasks.sleep(1s) }
+  })
+}
+
+// Returns whether the offer is gone.
+fn withdraw(post: Post) -> Bool {
+  database.change(rules.no_caller(), (state, tx) => {
+    tx.allow_when_full()
+    state.leave(post)
+  }) catch _ {
+    return database.state().duty(post) is :done
   }
+
+  true
 }
 
 // Returns when the library is no longer needed. It waits up to `call_in_time` for others to call
