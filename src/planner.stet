@@ -28,8 +28,6 @@ pub fn Sources.cost(self, helpers: FragmentSet) -> Int {
 
   var total = 0
   for position in 0..max_fragments {
-    invariant total == range_list(0, position).sum(each => piece_cost(self, helpers, each))
-
     total += if has(helpers & ~@arrived, position) { @costs[position] } else { 0 }
   }
 

@@ -16,14 +16,12 @@ proof fn xor_of_sets(a: FragmentSet, b: FragmentSet, contents: Contents) {
   claim xor_of(a ^ b, contents) == (xor_of(a, contents) != xor_of(b, contents))
 
   ones_of_xor(a & contents, b & contents)
-  prove (a ^ b) & contents == (a & contents) ^ (b & contents)
 }
 
 proof fn xor_of_contents(set: FragmentSet, a: Contents, b: Contents) {
   claim xor_of(set, a ^ b) == (xor_of(set, a) != xor_of(set, b))
 
   ones_of_xor(set & a, set & b)
-  prove set & (a ^ b) == (set & a) ^ (set & b)
 }
 
 proof fn xor_of_one(position: Position, contents: Contents) {
@@ -67,12 +65,6 @@ pub proof fn rebuilding_determines(
 ) {
   require rebuilds(equations, helpers, lost), helpers & ~known == 0
   claim determines(equations, known, lost)
-
-  prove every a: Contents {
-    every b: Contents {
-      if a & known == b & known { helpers & a == helpers & b }
-    }
-  }
 }
 
 // ## Nothing else determines a fragment

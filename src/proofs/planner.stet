@@ -84,10 +84,6 @@ proof fn fewer_helpers_rank_no_worse(sources: Sources, few: FragmentSet, many: F
   claim upload_cost(sources, few) <= upload_cost(sources, many)
   claim uploads_of(sources, few) <= uploads_of(sources, many)
   claim few <= many
-
-  prove every position in 0..max_fragments {
-    piece_cost(sources, few, position) <= piece_cost(sources, many, position)
-  }
 }
 
 // A set that determines the fragment contains a candidate, so the best choice is at least as good.
