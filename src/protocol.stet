@@ -1,5 +1,4 @@
 // Parses the lines that clients send. README.md describes the protocol.
-import arrays
 import codec
 import ./collection {
   Checksum, Description, FragmentSize, Name, Stripe, StripeSize, max_stripe_size,
@@ -93,7 +92,10 @@ fn parse_cost(word: Str) -> Cost { Cost.of(parse_number(word)) else fail Rejecti
 
 fn parse_checksum(word: Str) -> Checksum {
   bytes = codec.from_hex(word) else fail Rejection.syntax
-  arrays.from_list<32, u8>(bytes) else fail Rejection.syntax
+  var checksum: Checksum = [0; 32]
+  if bytes.size != checksum.size { fail Rejection.syntax }
+  for at, byte in bytes { checksum[at] = byte }
+  checksum
 }
 
 // A data fragment is `NAME@KEEPER`, and a parity fragment is `NAME@KEEPER=PART^PART`.
