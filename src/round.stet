@@ -114,6 +114,10 @@ pub fn Round.needs(self, position: Position) -> Bool {
 // stripe.
 pub fn Round.deliver(edit self, position: Position, piece: Piece, record: Record) -> Delivery {
   claim (result is :damaged) == not record.matches(position, piece)
+  claim if result is :damaged {
+    @sources.arrived == old @sources.arrived and identical(@pieces, old @pieces)
+  }
+
   claim if result is :rebuilt(stripe) { record.matches(@lost, stripe) }
 
   if not record.matches(position, piece) {
