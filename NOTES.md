@@ -19,3 +19,25 @@ SPEC.md is a brief, so these were decided without the owner.
 5. When a helper leaves, what has arrived is kept, and nobody is asked to upload it again.
 6. A recorded checksum never changes, and a stripe that's reported as rebuilt survives a crash.
 7. Only the replacement library can download a rebuilt fragment.
+
+## Other rules
+- A library keeps one fragment of a collection at most, so a replacement can't keep or be replacing
+  another. It may be the library that lost this one.
+- A parity whose parts cancel out is refused, since it would be all zeros.
+- A collection can't be changed or removed. To correct one, register it under a new name.
+- Repeating `SUMS` with the same checksums is harmless.
+- Of equally cheap plans, the one with the fewest uploads is chosen.
+- Each new offer replans at once. A piece that was asked for under an older plan is still used, if it
+  comes before its stripe is rebuilt.
+- A library that skips a stripe, or sends a damaged piece, is passed over for that stripe only, or
+  until it offers again.
+- Stripes are rebuilt in order, so one that can't be rebuilt holds up those after it.
+- After a mismatch, that stripe's pieces are dropped. It's tried again when a library next offers,
+  leaves or answers, so another parity can be used once the faulty one's library has left.
+- A helper gets `DONE` when the fragment is rebuilt, the repair is canceled, its own fragment is
+  reported lost, or it offers again on another connection.
+- A restart keeps the repairs and their rebuilt stripes. Helpers have to offer again, and upload
+  their pieces of the unfinished stripe again.
+- If the server can't save what a helper sends, that helper gets `ERR down` and has to offer again.
+- `KEPT` needs every stripe to be rebuilt. The server doesn't check that they were downloaded.
+- After `KEPT` or `CANCEL` the server's copy is removed, and it's erased from the disk within a day.
