@@ -97,6 +97,7 @@ pub spec fn is_best_plan(
     and determines(equations, helpers, lost)
     and has_no_spare(equations, lost, helpers)
     and is_cheapest(equations, lost, sources, helpers)
+    and has_fewest_uploads(equations, lost, sources, helpers)
 }
 
 // Everything that's available, taken together, doesn't determine the lost fragment.
@@ -126,6 +127,26 @@ pub spec fn is_cheapest(
       upload_cost(sources, helpers) <= upload_cost(sources, other)
     }
   }
+}
+
+// Of the sufficient sets that cost the same, none needs fewer uploads.
+pub spec fn has_fewest_uploads(
+  equations: [FragmentSet],
+  lost: Position,
+  sources: Sources,
+  helpers: FragmentSet,
+) -> Bool {
+  every other: FragmentSet {
+    if can_use(sources, other, lost)
+        and determines(equations, other, lost)
+        and upload_cost(sources, other) == upload_cost(sources, helpers) {
+      uploads_of(sources, helpers) <= uploads_of(sources, other)
+    }
+  }
+}
+
+pub spec fn uploads_of(sources: Sources, helpers: FragmentSet) -> Int {
+  (helpers & ~sources.arrived).count_ones()
 }
 
 pub spec fn upload_cost(sources: Sources, helpers: FragmentSet) -> Int {

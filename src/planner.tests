@@ -72,7 +72,9 @@ test "the planner agrees with trying every set of helpers" (
 
   for other in sufficient {
     expect other == helpers or other & ~helpers != 0
-    expect model_cost(costs, helpers & ~arrived) <= model_cost(costs, other & ~arrived)
+    (uploads, other_uploads) = (helpers & ~arrived, other & ~arrived)
+    expect (model_cost(costs, uploads), uploads.count_ones())
+      <= (model_cost(costs, other_uploads), other_uploads.count_ones())
   }
 }
 

@@ -1,10 +1,6 @@
 // Why the best combination of equations is the best of all the sets that determine the fragment.
 part of planner
 
-spec fn uploads_of(sources: Sources, helpers: FragmentSet) -> Int {
-  (helpers & ~sources.arrived).count_ones()
-}
-
 spec fn ranks_no_worse(sources: Sources, a: FragmentSet, b: FragmentSet) -> Bool {
   upload_cost(sources, a) < upload_cost(sources, b)
     or (upload_cost(sources, a) == upload_cost(sources, b)
@@ -127,7 +123,7 @@ proof fn best_choice_is_best_plan(
 
   prove every other: FragmentSet {
     if can_use(sources, other, lost) and determines(equations, other, lost) {
-      upload_cost(sources, helpers) <= upload_cost(sources, other)
+      ranks_no_worse(sources, helpers, other)
     }
   } by {
     best_choice_beats(equations, lost, sources, best, other)
@@ -139,5 +135,28 @@ proof fn best_choice_is_best_plan(
     rest = helpers & ~only(spare)
     fewer_helpers_rank_no_worse(sources, rest, helpers)
     if determines(equations, rest, lost) { best_choice_beats(equations, lost, sources, best, rest) }
+  }
+}
+
+// If the pieces that have arrived are enough, the best plan asks for no more, even at no cost.
+pub proof fn enough_needs_no_upload(
+  equations: [FragmentSet],
+  lost: Position,
+  sources: Sources,
+  helpers: FragmentSet,
+) {
+  require is_best_plan(equations, lost, sources, helpers)
+  claim (helpers & ~sources.arrived == 0)
+    == determines(equations, sources.arrived & ~only(lost), lost)
+
+  arrived = sources.arrived & ~only(lost)
+  if helpers & ~sources.arrived == 0 {
+    parity.rebuilding_determines(equations, helpers, arrived, lost)
+  } else if determines(equations, arrived, lost) {
+    prove can_use(sources, arrived, lost)
+    prove upload_cost(sources, arrived) == 0
+    prove upload_cost(sources, helpers) == 0
+    prove uploads_of(sources, arrived) == 0
+    prove uploads_of(sources, helpers) > 0
   }
 }
