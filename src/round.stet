@@ -2,7 +2,7 @@
 // plan for the rest. Every method that changes what's available ends by planning again.
 import sha256
 import ./collection { Checksum }
-import ./parity { FragmentSet, Position, has, only }
+import ./parity { FragmentSet, Position, determines, has, max_fragments, only }
 import ./planner { Cost, Sources }
 
 // Identifies one connection's offer, so that when it ends, it can't withdraw a newer one.
@@ -42,6 +42,22 @@ pub type Round {
     planner.is_best_plan(@equations, @lost, @sources, helpers)
   }
   claim if @phase is :insufficient { planner.is_hopeless(@equations, @lost, @sources) }
+
+  // The pieces that a plan counts on are really here.
+  claim every position: Position { @pieces.has(position) == has(@sources.arrived, position) }
+
+  // Only an upload touches what has arrived. No offer, skip or departure does.
+  claim every method except [deliver] { @has_same_pieces(old self) }
+  claim every method { @equations == old @equations and @lost == old @lost }
+
+pub spec fn Round.has_same_pieces(self, other: Round) -> Bool {
+  @sources.arrived == other.sources.arrived and identical(@pieces, other.pieces)
+}
+
+// Whether these fragments determine the lost one.
+pub spec fn Round.is_enough(self, known: FragmentSet) -> Bool {
+  determines(@equations, known & ~only(@lost), @lost)
+}
 
 pub fn Round.new(take equations: List<FragmentSet>, lost: Position) -> Round {
   Round { equations, lost }
@@ -83,8 +99,7 @@ pub fn Round.is_seated(self, position: Position, seat: Seat) -> Bool {
 }
 
 pub fn Round.leave(edit self, position: Position) {
-  // What has arrived is kept, and the library that left is no longer counted on for more.
-  claim @sources.arrived == old @sources.arrived and identical(@pieces, old @pieces)
+  // The library that left is no longer counted on for more.
   claim not has(@sources.offered, position)
 
   @seats.swap_remove(position)
@@ -114,11 +129,23 @@ pub fn Round.needs(self, position: Position) -> Bool {
 // stripe.
 pub fn Round.deliver(edit self, position: Position, piece: Piece, record: Record) -> Delivery {
   claim (result is :damaged) == not record.matches(position, piece)
-  claim if result is :damaged {
-    @sources.arrived == old @sources.arrived and identical(@pieces, old @pieces)
+  claim if result is :damaged { @has_same_pieces(old self) }
+  claim if result is :rebuilt(stripe) { record.matches(@lost, stripe) }
+
+  // A good piece is kept with the others, until they're enough. Then they're added up at once.
+  spec known = old @sources.arrived | only(position)
+  claim if result is not :damaged and not @is_enough(known) {
+    result is :accepted and @sources.arrived == known and every other: Position {
+      @pieces.get(other) == if other == position { piece } else { (old @pieces).get(other) }
+    }
   }
 
-  claim if result is :rebuilt(stripe) { record.matches(@lost, stripe) }
+  claim if result is not :damaged {
+    @is_enough(known) == (result is :rebuilt(_) or @phase is :mismatch)
+  }
+
+  // No piece of one stripe is taken for the next one's.
+  claim if result is not :damaged and @is_enough(known) { @sources.arrived == 0 }
 
   if not record.matches(position, piece) {
     @skip(position)
@@ -128,7 +155,12 @@ pub fn Round.deliver(edit self, position: Position, piece: Piece, record: Record
   @pieces[position] = piece
   @sources.arrived |= only(position)
   @phase = plan(@equations, @lost, @sources)
-  :collecting(helpers) = @phase else return :accepted
+  :collecting(helpers) = @phase else {
+    proof planner.hopeless_has_too_little(@equations, @lost, @sources)
+    return :accepted
+  }
+
+  proof planner.enough_needs_no_upload(@equations, @lost, @sources, helpers)
   if helpers & ~@sources.arrived != 0 { return :accepted }
 
   stripe = xor_pieces(@pieces, helpers, record.size)

@@ -148,3 +148,19 @@ pub proof fn determined_is_expressed(equations: [FragmentSet], known: FragmentSe
     prove is_possible(equations, 0)
   }
 }
+
+pub proof fn more_determines_too(
+  equations: [FragmentSet],
+  few: FragmentSet,
+  many: FragmentSet,
+  lost: Position,
+) {
+  require determines(equations, few, lost), few & ~many == 0
+  claim determines(equations, many, lost)
+
+  determined_is_expressed(equations, few, lost)
+  if alternative(equations, few, only(lost)) is :expressed(helpers) {
+    combination_rebuilds(equations, helpers, lost)
+    rebuilding_determines(equations, helpers, many, lost)
+  }
+}

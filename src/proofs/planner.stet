@@ -160,3 +160,14 @@ pub proof fn enough_needs_no_upload(
     prove uploads_of(sources, helpers) > 0
   }
 }
+
+pub proof fn hopeless_has_too_little(equations: [FragmentSet], lost: Position, sources: Sources) {
+  require is_hopeless(equations, lost, sources)
+  claim not determines(equations, sources.arrived & ~only(lost), lost)
+
+  arrived = sources.arrived & ~only(lost)
+  everything = (sources.offered | sources.arrived) & ~only(lost)
+  if determines(equations, arrived, lost) {
+    parity.more_determines_too(equations, arrived, everything, lost)
+  }
+}
