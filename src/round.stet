@@ -43,12 +43,29 @@ pub type Round {
   }
   claim if @phase is :insufficient { planner.is_hopeless(@equations, @lost, @sources) }
 
-  // The pieces that a plan counts on are really here.
+  // The pieces that a plan counts on are really here, and so are the libraries.
   claim every position: Position { @pieces.has(position) == has(@sources.arrived, position) }
+  claim every position: Position {
+    if has(@sources.offered, position) { @seats.has(position) }
+  }
+
+  // It never sits on pieces that are enough.
+  claim @sources.arrived == 0 or not @is_enough(@sources.arrived)
 
   // Only an upload touches what has arrived. No offer, skip or departure does.
   claim every method except [deliver] { @has_same_pieces(old self) }
   claim every method { @equations == old @equations and @lost == old @lost }
+
+  // The libraries are waited for once, and only an upload can end in a mismatch.
+  claim every method {
+    if @phase is :calling { old @phase is :calling }
+  }
+  claim every method except [deliver] {
+    if @phase is :mismatch { old @phase is :mismatch }
+  }
+
+  // Each library's cost is the one that it stated.
+  claim every method except [call_in] { @sources.costs == old @sources.costs }
 
 pub spec fn Round.has_same_pieces(self, other: Round) -> Bool {
   @sources.arrived == other.sources.arrived and identical(@pieces, other.pieces)
@@ -60,6 +77,9 @@ pub spec fn Round.is_enough(self, known: FragmentSet) -> Bool {
 }
 
 pub fn Round.new(take equations: List<FragmentSet>, lost: Position) -> Round {
+  claim result.equations == equations and result.lost == lost
+  claim result.phase is :calling and result.sources.available() == 0
+
   Round { equations, lost }
 }
 
@@ -81,6 +101,15 @@ pub fn Round.call_in(
   cost: Cost,
   survivors: FragmentSet,
 ) {
+  claim @is_seated(position, seat) and @has_other_seats_of(old self, position)
+  claim @sources.offered == old @sources.offered | only(position)
+  claim every other: Position {
+    @sources.costs[other] == if other == position { cost } else { (old @sources).costs[other] }
+  }
+
+  claim (@phase is :calling) == (old @phase is :calling and survivors & ~@sources.offered != 0)
+  claim @phase is not :mismatch
+
   @seats[position] = seat
   @sources.offered |= only(position)
   @sources.costs[position] = cost
@@ -91,6 +120,9 @@ pub fn Round.call_in(
 
 // Goes ahead without those who haven't called in.
 pub fn Round.stop_calling(edit self) {
+  claim @phase is not :calling
+  claim @sources == old @sources and identical(@seats, old @seats)
+
   if @phase is :calling { @phase = plan(@equations, @lost, @sources) }
 }
 
@@ -99,17 +131,33 @@ pub fn Round.is_seated(self, position: Position, seat: Seat) -> Bool {
 }
 
 pub fn Round.leave(edit self, position: Position) {
-  // The library that left is no longer counted on for more.
-  claim not has(@sources.offered, position)
+  // The library that left is no longer counted on for more, and the others still are.
+  claim not @seats.has(position) and @has_other_seats_of(old self, position)
+  claim @is_without(old self, position)
 
-  @seats.swap_remove(position)
   @skip(position)
+  @seats.swap_remove(position)
 }
 
 // Does without a library's piece of this stripe. It may still be asked for later ones.
 pub fn Round.skip(edit self, position: Position) {
+  claim @is_without(old self, position) and identical(@seats, old @seats)
+
   @sources.offered &= ~only(position)
   if @phase is not :calling { @phase = plan(@equations, @lost, @sources) }
+}
+
+// That one offer is gone. A round that had begun has a new plan, even after a mismatch.
+pub spec fn Round.is_without(self, before: Round, position: Position) -> Bool {
+  @sources.offered == before.sources.offered & ~only(position)
+    and (@phase is :calling) == (before.phase is :calling)
+    and @phase is not :mismatch
+}
+
+pub spec fn Round.has_other_seats_of(self, before: Round, position: Position) -> Bool {
+  every other: Position {
+    other == position or @seats.get(other) == before.seats.get(other)
+  }
 }
 
 // ## Collecting
@@ -121,7 +169,28 @@ pub fn Round.needs(self, position: Position) -> Bool {
     has(@sources.offered, position) and not has(@sources.arrived, position)
   }
 
+  // Those who are asked are the chosen helpers, less those whose pieces are here.
+  claim result
+    == (@phase is :collecting(helpers) and has(helpers, position) and not @pieces.has(position))
+
   @phase is :collecting(helpers) and has(helpers & ~@sources.arrived, position)
+}
+
+// A round doesn't give up. If what's available is enough, it's asking a library that's connected.
+// A fragment that's all zeros would need nobody, but no collection has one.
+pub proof fn somebody_is_asked(round: Round) {
+  require round.phase is not (:calling | :mismatch)
+  require round.is_enough(round.sources.available()), not round.is_enough(0)
+  claim any position: Position { round.needs(position) and round.seats.has(position) }
+
+  if round.phase is :collecting(helpers) {
+    planner.enough_needs_no_upload(round.equations, round.lost, round.sources, helpers)
+    missing = helpers & ~round.sources.arrived
+    prove missing != 0
+    first = missing.trailing_zeros()
+    prove has(missing, first)
+    prove round.needs(first)
+  }
 }
 
 // Takes a piece of the current stripe. It's kept even if the plan has changed since it was asked
@@ -129,7 +198,10 @@ pub fn Round.needs(self, position: Position) -> Bool {
 // stripe.
 pub fn Round.deliver(edit self, position: Position, piece: Piece, record: Record) -> Delivery {
   claim (result is :damaged) == not record.matches(position, piece)
-  claim if result is :damaged { @has_same_pieces(old self) }
+  claim if result is :damaged {
+    @has_same_pieces(old self) and @is_without(old self, position)
+  }
+
   claim if result is :rebuilt(stripe) { record.matches(@lost, stripe) }
 
   // A good piece is kept with the others, until they're enough. Then they're added up at once.
@@ -146,6 +218,15 @@ pub fn Round.deliver(edit self, position: Position, piece: Piece, record: Record
 
   // No piece of one stripe is taken for the next one's.
   claim if result is not :damaged and @is_enough(known) { @sources.arrived == 0 }
+
+  // Nobody's offer is lost by a good piece, and the next stripe is open to all who are connected.
+  claim identical(@seats, old @seats)
+  claim if result is not :damaged { @phase is not :calling }
+  claim if result is :accepted { @sources.offered == old @sources.offered }
+  claim if result is :rebuilt(_) {
+    @phase is not :mismatch
+      and every other: Position { has(@sources.offered, other) == @seats.has(other) }
+  }
 
   if not record.matches(position, piece) {
     @skip(position)
