@@ -57,6 +57,16 @@ test "if those who have called in aren't enough, the server says so until anothe
   })
 }
 
+test "uploads begin at once if the only library that hasn't called in loses its fragment" {
+  with_server(() => {
+    register_maps()
+    expect send("curator", "LOST maps a newcomer") == "OK"
+    for library in ["bo", "di", "ed"] { expect offer(library, 1) == "OK" }
+    expect send("curator", "LOST maps c cy") == "OK"
+    for library in ["bo", "di"] { expect receive(library) == "SEND 0 4" }
+  })
+}
+
 test "only a library with a surviving fragment can offer" {
   with_server(() => {
     register_maps()

@@ -67,8 +67,9 @@ pub fn State.report_loss(edit self, caller: Name, target: Target, replacement: N
   @repairs.insert((name, lost), Repair { id, reporter: caller, replacement })
 
   // Its keeper can't go on helping with the collection's other repairs.
+  survivors = @survivors(name)
   for key in @rounds.all().under(name).keys() {
-    _ = @rounds.update(key, round => round.leave(lost))
+    _ = @rounds.update(key, round => round.lose(lost, survivors))
   }
 }
 

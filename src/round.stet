@@ -139,6 +139,16 @@ pub fn Round.leave(edit self, position: Position) {
   @seats.swap_remove(position)
 }
 
+// Another fragment of the collection is lost, so its library can't help, and isn't waited for.
+pub fn Round.lose(edit self, position: Position, survivors: FragmentSet) {
+  claim not @seats.has(position) and @has_other_seats_of(old self, position)
+  claim @sources.offered == old @sources.offered & ~only(position)
+  claim (@phase is :calling) == (old @phase is :calling and survivors & ~@sources.offered != 0)
+
+  @leave(position)
+  if survivors & ~@sources.offered == 0 { @stop_calling() }
+}
+
 // Does without a library's piece of this stripe. It may still be asked for later ones.
 pub fn Round.skip(edit self, position: Position) {
   claim @is_without(old self, position) and identical(@seats, old @seats)
