@@ -59,3 +59,26 @@ pub spec fn rebuilds(equations: [FragmentSet], helpers: FragmentSet, lost: Posit
     if is_possible(equations, contents) { xor_of(helpers, contents) == has(contents, lost) }
   }
 }
+
+// ## The same terms for whole stripes
+
+// What one stripe of each fragment really holds, by position.
+pub type Originals = [List<u8>; max_fragments]
+
+// The exclusive-or of byte `at` of the fragments in the set.
+pub spec fn xor_at(set: FragmentSet, originals: Originals, at: Int) -> u8 {
+  xor_below(max_fragments, set, originals, at)
+}
+
+// The same, for just the positions below `end`.
+pub spec fn xor_below(end: Int, set: FragmentSet, originals: Originals, at: Int) -> u8 {
+  if not (0 < end <= max_fragments) { return 0 }
+  rest = xor_below(end - 1, set, originals, at)
+  if has(set, end - 1) { rest ^ (originals[end - 1].get(at) else 0) } else { rest }
+}
+
+pub spec fn obeys(equations: [FragmentSet], originals: Originals, size: Int) -> Bool {
+  originals.all(original => original.size == size) and every equation in equations {
+    every at in 0..size { xor_at(equation, originals, at) == 0 }
+  }
+}

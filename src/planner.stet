@@ -7,7 +7,7 @@
 part proofs/planner
 
 import ./parity {
-  FragmentSet, Position, determines, has, is_combination, max_fragments, only, rebuilds,
+  FragmentSet, Originals, Position, determines, has, is_combination, max_fragments, only, rebuilds,
 }
 
 // What a library asks for uploading one stripe.

@@ -2,7 +2,7 @@
 // plan for the rest. Every method that changes what's available ends by planning again.
 import sha256
 import ./collection { Checksum }
-import ./parity { FragmentSet, Position, determines, has, max_fragments, only }
+import ./parity { FragmentSet, Originals, Position, determines, has, max_fragments, only }
 import ./planner { Cost, Sources }
 
 // Identifies one connection's offer, so that when it ends, it can't withdraw a newer one.
@@ -15,10 +15,14 @@ pub type Piece = Frozen<List<u8>>
 pub data Record { size: Size, checksums: List<Checksum> }
 
 pub fn Record.matches(self, position: Position, bytes: [u8]) -> Bool {
-  claim result == (bytes.size == @size and sha256.sha256(bytes) == @checksums[position])
+  claim result == @fits(position, bytes)
 
   expected = @checksums[position]
   bytes.size == @size and sha256.sha256(bytes) == expected
+}
+
+pub spec fn Record.fits(self, position: Position, bytes: [u8]) -> Bool {
+  bytes.size == @size and @checksums.get(position) == sha256.sha256(bytes)
 }
 
 pub type Phase =
@@ -226,6 +230,19 @@ pub fn Round.deliver(edit self, position: Position, piece: Piece, record: Record
     @is_enough(known) == (result is :rebuilt(_) or @phase is :mismatch)
   }
 
+  // Original pieces add up to the original stripe, so a mismatch is never the server's fault.
+  claim every originals: Originals {
+    if parity.obeys(@equations, originals, record.size)
+        and are_originals(old @pieces, originals)
+        and piece.value == originals[position] {
+      match result {
+        :rebuilt(stripe) => stripe == originals[@lost]
+        :accepted => @phase is not :mismatch or not record.fits(@lost, originals[@lost])
+        :damaged => true
+      }
+    }
+  }
+
   // No piece of one stripe is taken for the next one's.
   claim if result is not :damaged and @is_enough(known) { @sources.arrived == 0 }
 
@@ -255,6 +272,14 @@ pub fn Round.deliver(edit self, position: Position, piece: Piece, record: Record
   if helpers & ~@sources.arrived != 0 { return :accepted }
 
   stripe = xor_pieces(@pieces, helpers, record.size)
+  prove every originals: Originals {
+    if parity.obeys(@equations, originals, record.size) and are_originals(@pieces, originals) {
+      stripe == originals[@lost]
+    }
+  } by {
+    planner.best_plan_rebuilds_bytes(@equations, @lost, @sources, helpers, originals, record.size)
+  }
+
   @pieces.clear()
   @sources.arrived = 0
   if not record.matches(@lost, stripe) {
@@ -267,12 +292,52 @@ pub fn Round.deliver(edit self, position: Position, piece: Piece, record: Record
   :rebuilt(stripe)
 }
 
+// Every piece that's held is the original one.
+pub spec fn are_originals(pieces: Map<Position, Piece>, originals: Originals) -> Bool {
+  every position: Position {
+    if pieces.get(position) is some(piece) { piece.value == originals[position] }
+  }
+}
+
 fn xor_pieces(pieces: Map<Position, Piece>, helpers: FragmentSet, size: Size) -> List<u8> {
+  proved require every position: Position {
+    if has(helpers, position) { pieces.has(position) }
+  }
+
+  claim result.size == size
+  claim every originals: Originals {
+    if are_originals(pieces, originals) {
+      every at in 0..size { result[at] == parity.xor_at(helpers, originals, at) }
+    }
+  }
+
   var sum = List.filled(size, u8(0))
-  for position in parity.positions(helpers) {
-    piece = pieces.get(position) else panic("each helper's piece has arrived")
-    for at, byte in piece { sum[at] ^= byte }
+  for position in 0..max_fragments {
+    invariant sum.size == size
+    invariant every originals: Originals {
+      if are_originals(pieces, originals) {
+        every at in 0..size {
+          sum[at] == parity.xor_below(position, helpers, originals, at)
+        }
+      }
+    }
+
+    if has(helpers, position) {
+      xor_into(edit sum, pieces.get(position) else panic("each helper's piece has arrived"))
+    }
   }
 
   sum
+}
+
+fn xor_into(edit sum: [u8], piece: [u8]) {
+  claim every at in 0..sum.size { sum[at] == (old sum)[at] ^ (piece.get(at) else 0) }
+
+  for at, byte in piece {
+    invariant every i in 0..sum.size {
+      sum[i] == if i < at { (old sum)[i] ^ piece[i] } else { (old sum)[i] }
+    }
+
+    sum[at] ^= byte
+  }
 }

@@ -164,3 +164,72 @@ pub proof fn more_determines_too(
     rebuilding_determines(equations, helpers, many, lost)
   }
 }
+
+// ## A combination rebuilds every byte
+
+proof fn bytes_regroup(a: u8, b: u8, c: u8) {
+  claim (a ^ b) ^ c == (a ^ c) ^ b and (a ^ b) ^ c == a ^ (b ^ c) and a ^ b == (a ^ c) ^ (b ^ c)
+}
+
+proof fn xor_below_of_sets(
+  end: Int,
+  a: FragmentSet,
+  b: FragmentSet,
+  originals: Originals,
+  at: Int,
+) {
+  claim xor_below(end, a ^ b, originals, at)
+    == xor_below(end, a, originals, at) ^ xor_below(end, b, originals, at)
+
+  if 0 < end <= max_fragments {
+    xor_below_of_sets(end - 1, a, b, originals, at)
+    prove has(a ^ b, end - 1) == (has(a, end - 1) != has(b, end - 1))
+    bytes_regroup(
+      xor_below(end - 1, a, originals, at),
+      xor_below(end - 1, b, originals, at),
+      originals[end - 1].get(at) else 0,
+    )
+  }
+}
+
+proof fn xor_below_of_one(end: Int, position: Position, originals: Originals, at: Int) {
+  require end <= max_fragments, 0 <= at < originals[position].size
+  claim xor_below(end, only(position), originals, at)
+    == if position < end { originals[position][at] } else { 0 }
+
+  if end > 0 { xor_below_of_one(end - 1, position, originals, at) }
+}
+
+// A set and one more fragment add up to zero just when the set adds up to that fragment.
+pub proof fn xor_at_with_one(set: FragmentSet, position: Position, originals: Originals, at: Int) {
+  require 0 <= at < originals[position].size
+  claim (xor_at(set ^ only(position), originals, at) == 0)
+    == (xor_at(set, originals, at) == originals[position][at])
+
+  xor_below_of_sets(max_fragments, set, only(position), originals, at)
+  xor_below_of_one(max_fragments, position, originals, at)
+}
+
+pub proof fn combination_is_zero_at(
+  equations: [FragmentSet],
+  set: FragmentSet,
+  originals: Originals,
+  at: Int,
+) {
+  require is_combination(equations, set)
+  require every equation in equations { xor_at(equation, originals, at) == 0 }
+  claim xor_at(set, originals, at) == 0
+
+  last = equations.last() else {
+    xor_below_of_sets(max_fragments, 0, 0, originals, at)
+    return
+  }
+
+  others = equations[..equations.size - 1]
+  if is_combination(others, set) {
+    combination_is_zero_at(others, set, originals, at)
+  } else {
+    combination_is_zero_at(others, set ^ last, originals, at)
+    xor_below_of_sets(max_fragments, set, last, originals, at)
+  }
+}

@@ -171,3 +171,37 @@ pub proof fn hopeless_has_too_little(equations: [FragmentSet], lost: Position, s
     parity.more_determines_too(equations, arrived, everything, lost)
   }
 }
+
+// The helpers contain a combination, and since none is spare, they are that combination.
+proof fn best_plan_is_combination(
+  equations: [FragmentSet],
+  lost: Position,
+  sources: Sources,
+  helpers: FragmentSet,
+) {
+  require is_best_plan(equations, lost, sources, helpers)
+  claim is_combination(equations, helpers ^ only(lost))
+
+  parity.determined_is_expressed(equations, helpers, lost)
+  if parity.alternative(equations, helpers, only(lost)) is :expressed(few) and few != helpers {
+    spare = (helpers & ~few).trailing_zeros()
+    parity.combination_rebuilds(equations, few, lost)
+    parity.rebuilding_determines(equations, few, helpers & ~only(spare), lost)
+  }
+}
+
+pub proof fn best_plan_rebuilds_bytes(
+  equations: [FragmentSet],
+  lost: Position,
+  sources: Sources,
+  helpers: FragmentSet,
+  originals: Originals,
+  size: Int,
+) {
+  require is_best_plan(equations, lost, sources, helpers), parity.obeys(equations, originals, size)
+  claim every at in 0..size { parity.xor_at(helpers, originals, at) == originals[lost][at] } by {
+    best_plan_is_combination(equations, lost, sources, helpers)
+    parity.combination_is_zero_at(equations, helpers ^ only(lost), originals, at)
+    parity.xor_at_with_one(helpers, lost, originals, at)
+  }
+}
