@@ -12,7 +12,7 @@ proof fn ones_of_xor(a: u64, b: u64) {
   claim (a ^ b).count_ones() % 2 == (a.count_ones() + b.count_ones()) % 2
 }
 
-proof fn xor_of_sets(a: FragmentSet, b: FragmentSet, contents: Contents) {
+pub proof fn xor_of_sets(a: FragmentSet, b: FragmentSet, contents: Contents) {
   claim xor_of(a ^ b, contents) == (xor_of(a, contents) != xor_of(b, contents))
 
   ones_of_xor(a & contents, b & contents)
@@ -24,7 +24,7 @@ proof fn xor_of_contents(set: FragmentSet, a: Contents, b: Contents) {
   ones_of_xor(set & a, set & b)
 }
 
-proof fn xor_of_one(position: Position, contents: Contents) {
+pub proof fn xor_of_one(position: Position, contents: Contents) {
   claim xor_of(only(position), contents) == has(contents, position)
 }
 
