@@ -143,6 +143,18 @@ pub fn Collection.hand_over(edit self, position: Position, keeper: Name) {
   @fragments[position].keeper = keeper
 }
 
+// Whether they differ only in their keepers, and in how many checksums are recorded.
+pub fn Collection.has_layout_of(self, other: Collection) -> Bool {
+  @curator == other.curator
+    and @fragment_size == other.fragment_size
+    and @stripe_size == other.stripe_size
+    and @fragments.size == other.fragments.size
+    and every position, fragment in @fragments {
+      fragment.name == other.fragments[position].name
+        and fragment.parts == other.fragments[position].parts
+    }
+}
+
 pub fn Collection.names_of(self, set: FragmentSet) -> List<Name> {
   parity.positions(set).map(position => @fragments[position].name)
 }

@@ -1,5 +1,5 @@
-// The stored data, and the rules that every change to it has to follow.
-part repairs, rounds
+// The stored data.
+part integrity, repairs, rounds
 
 import sha256
 import server/saved_state
@@ -38,14 +38,6 @@ pub type State {
 pub State is store.Tables
 
 pub const database = saved_state.Database<State>.new()
-
-pub State is saved_state.Stored {
-  // This runs after every change, and nothing is saved if a rule is broken.
-  fn rules(before: State, after: State, edit tx: saved_state.Tx) {
-    checksums_are_fixed = after.checksums.all_old_rows(before.checksums, _ => false)
-    tx.guard_rule("a recorded checksum is never changed or removed", checksums_are_fixed)
-  }
-}
 
 // ## Collections
 

@@ -1,13 +1,15 @@
 // What's easier to reach on a plain State than through a connection.
+import server/saved_state { fake_tx, run_rules }
 import ./collection { Description }
+
+const mirrored: List<Description> = [
+  Description { name: "a", keeper: "ann", parts: [] },
+  Description { name: "p", keeper: "bo", parts: ["a"] },
+]
 
 // A collection of one fragment and its mirror, in which stripe n is the byte n.
 fn State.add_mirrored(edit self, name: Name, stripes: Int) {
-  fragments = [
-    Description { name: "a", keeper: "ann", parts: [] },
-    Description { name: "p", keeper: "bo", parts: ["a"] },
-  ]
-  @register(name, Collection("curator", stripes, 1, fragments))
+  @register(name, Collection("curator", stripes, 1, mirrored))
   for stripe in 0..stripes {
     checksum = sha256.sha256([u8(stripe)])
     @record("curator", name, stripe, [checksum, checksum])
@@ -56,4 +58,40 @@ test "one library can't open more than its share of repairs or collections" {
   next = Target { collection: Name("c{max_repairs_per_reporter}"), fragment: "a" }
   expect state.report_loss("ann", next, "ann", "next") fails Rejection.quota
   state.report_loss("curator", next, "ann", "next")
+}
+
+// ## The rules, tried on changes that no request makes
+
+fn broken_rule(before: State, make_edit: fn(edit State) fails Rejection) -> Text? {
+  var after = copy before, tx = fake_tx("", Moment.epoch())
+  make_edit(edit after)
+  run_rules(before, after, edit tx)
+  "{try tx.broken_rule}"
+}
+
+test "a change to a checksum or a layout is refused" {
+  var state = State {}
+  state.add_mirrored("maps", 1)
+  expect broken_rule(state, after => after.add_mirrored("more", 2)) is none
+
+  checksums = "a recorded checksum is never changed or removed"
+  expect broken_rule(state, after => after.checksums.remove(("maps", 0))) == checksums
+  other = Checksums { by_position: [] }
+  expect broken_rule(state, after => after.checksums.put(("maps", 0), other)) == checksums
+
+  layouts = "a collection is never redefined or removed"
+  expect broken_rule(state, after => after.collections.remove("maps")) == layouts
+  longer = Collection("curator", 2, 1, mirrored)
+  expect broken_rule(state, after => after.collections.put("maps", longer)) == layouts
+}
+
+test "a change that takes a repair back, or gives it to another library, is refused" {
+  var state = State {}
+  target = state.add_rebuilt("maps", 2)
+  expect broken_rule(state, after => after.finish("ann", target)) is none
+
+  repair = state.repair(("maps", 0))
+  changed = each(Repair { ..repair, rebuilt: 1 }, Repair { ..repair, replacement: "cy" })
+  expect broken_rule(state, after => after.repairs.put(("maps", 0), changed))
+    == "an open repair's count never goes back, and nothing else about it changes"
 }
