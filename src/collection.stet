@@ -139,8 +139,11 @@ pub fn Collection.mark_recorded(edit self, stripe: Stripe) {
 
 pub fn Collection.hand_over(edit self, position: Position, keeper: Name) {
   require every other, fragment in @fragments { other == position or fragment.keeper != keeper }
+  claim equations_of(@fragments) == equations_of(old @fragments)
 
+  spec before = @fragments
   @fragments[position].keeper = keeper
+  proof same_parts_same_equations(@fragments, before)
 }
 
 // Whether they differ only in their keepers, and in how many checksums are recorded.

@@ -29,5 +29,81 @@ pub State is saved_state.Stored {
       repairs_only_advance,
     )
     proved require kept_repairs
+
+    // The rest are about whole tables, so they're proved and never run.
+    if not tx.skips_proof {
+      proved require if before.is_valid() { after.is_valid() }
+    }
+  }
+}
+
+// ## What's true of every state that the server can reach
+
+pub spec fn State.is_valid(self) -> Bool {
+  @has_fitting_repairs()
+    and @has_rebuilt_stripes()
+    and @has_distinct_ids()
+    and @has_fitting_rounds()
+}
+
+pub proof fn new_state_is_valid() { claim State {}.is_valid() }
+
+// A restart drops the rounds, and nothing else.
+pub proof fn restarted_state_is_valid(state: State) {
+  require state.is_valid()
+  claim State { ..state, rounds: store.Table() }.is_valid()
+}
+
+// A repair is for a fragment that exists, and counts no more stripes than that has.
+spec fn State.has_fitting_repairs(self) -> Bool {
+  every key: RepairKey {
+    if @repairs.row(key) is some(repair) {
+      @collections.row(key.0) is some(collection)
+        and key.1 < collection.fragments.size
+        and repair.rebuilt <= collection.stripe_count()
+    }
+  }
+}
+
+// Each stripe that's counted as rebuilt is saved, and matches its checksum.
+spec fn State.has_rebuilt_stripes(self) -> Bool {
+  every key: RepairKey {
+    if @repairs.row(key) is some(repair) {
+      every stripe: Stripe {
+        if stripe < repair.rebuilt {
+          @stripes.row((repair.id, stripe)) is some(saved)
+            and @is_recorded(key, stripe, saved.bytes)
+        }
+      }
+    }
+  }
+}
+
+// The bytes have the checksum that's recorded for that stripe of the lost fragment.
+spec fn State.is_recorded(self, key: RepairKey, stripe: Stripe, bytes: [u8]) -> Bool {
+  @checksums.row((key.0, stripe)) is some(checksums)
+    and checksums.by_position.get(key.1) == sha256.sha256(bytes)
+}
+
+// So the sweeper never takes an open repair's stripes.
+spec fn State.has_distinct_ids(self) -> Bool {
+  every key: RepairKey {
+    if @repairs.row(key) is some(repair) {
+      @closed_repairs.row(repair.id) is none
+        and every other: RepairKey { other == key or @repairs.row(other)?.id != repair.id }
+    }
+  }
+}
+
+// A round is for an unfinished repair, and solves that collection's equations for that fragment.
+spec fn State.has_fitting_rounds(self) -> Bool {
+  every key: RepairKey {
+    if @rounds.row(key) is some(round) {
+      @repairs.row(key) is some(repair)
+        and @collections.row(key.0) is some(collection)
+        and repair.rebuilt < collection.stripe_count()
+        and round.equations == equations_of(collection.fragments)
+        and round.lost == key.1
+    }
   }
 }

@@ -64,6 +64,10 @@ pub fn State.report_loss(edit self, caller: Name, target: Target, replacement: N
     fail Rejection.quota
   }
 
+  if @closed_repairs.has(id) or @repairs.all().values().any(it => it.id == id) {
+    panic("a repair's id is new")
+  }
+
   @repairs.insert((name, lost), Repair { id, reporter: caller, replacement })
 
   // Its keeper can't go on helping with the collection's other repairs.

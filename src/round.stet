@@ -211,12 +211,12 @@ pub proof fn somebody_is_asked(round: Round) {
 // for, because it may make a cheaper one possible. After `:rebuilt`, the round is on the next
 // stripe.
 pub fn Round.deliver(edit self, position: Position, piece: Piece, record: Record) -> Delivery {
-  claim (result is :damaged) == not record.matches(position, piece)
+  claim (result is :damaged) == not record.fits(position, piece)
   claim if result is :damaged {
     @has_same_pieces(old self) and @is_without(old self, position)
   }
 
-  claim if result is :rebuilt(stripe) { record.matches(@lost, stripe) }
+  claim if result is :rebuilt(stripe) { record.fits(@lost, stripe) }
 
   // A good piece is kept with the others, until they're enough. Then they're added up at once.
   spec known = old @sources.arrived | only(position)

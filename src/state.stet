@@ -4,7 +4,7 @@ part integrity, repairs, rounds
 import sha256
 import server/saved_state
 import server/store
-import ./collection { Checksum, Collection, Name, Stripe }
+import ./collection { Checksum, Collection, Name, Stripe, equations_of }
 import ./parity { FragmentSet, Position }
 import ./planner { Cost }
 import ./protocol { Target }
