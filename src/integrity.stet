@@ -30,11 +30,34 @@ pub State is saved_state.Stored {
     )
     proved require kept_repairs
 
+    keepers_are_replacements = after.collections.all_changes(
+      before.collections,
+      (name, was, now) => {
+        (some(old_collection), some(collection)) = (was, now) else return true
+        every position, fragment in collection.fragments {
+          old_collection.fragments.get(position)?.keeper == fragment.keeper
+            or before.is_ready_for(fragment.keeper, (name, position))
+        }
+      },
+    )
+    kept_keepers = tx.keeps_rule(
+      "a fragment only passes to its replacement, once it's rebuilt",
+      keepers_are_replacements,
+    )
+    proved require kept_keepers
+
     // The rest are about whole tables, so they're proved and never run.
     if not tx.skips_proof {
       proved require if before.is_valid() { after.is_valid() }
     }
   }
+}
+
+fn State.is_ready_for(self, library: Name, key: RepairKey) -> Bool {
+  @repairs.get(key) is some(repair)
+    and repair.replacement == library
+    and @collections.get(key.0) is some(collection)
+    and repair.rebuilt >= collection.stripe_count()
 }
 
 // ## What's true of every state that the server can reach
@@ -44,6 +67,7 @@ pub spec fn State.is_valid(self) -> Bool {
     and @has_rebuilt_stripes()
     and @has_distinct_ids()
     and @has_fitting_rounds()
+    and @has_one_fragment_each()
 }
 
 pub proof fn new_state_is_valid() { claim State {}.is_valid() }
@@ -104,6 +128,21 @@ spec fn State.has_fitting_rounds(self) -> Bool {
         and repair.rebuilt < collection.stripe_count()
         and round.equations == equations_of(collection.fragments)
         and round.lost == key.1
+    }
+  }
+}
+
+// A replacement neither keeps nor replaces another fragment of that collection. That no library
+// keeps two is a claim of Collection's.
+spec fn State.has_one_fragment_each(self) -> Bool {
+  every key: RepairKey {
+    if @repairs.row(key) is some(repair) and @collections.row(key.0) is some(collection) {
+      every other: Position {
+        if other != key.1 {
+          collection.fragments.get(other)?.keeper != repair.replacement
+            and @repairs.row((key.0, other))?.replacement != repair.replacement
+        }
+      }
     }
   }
 }

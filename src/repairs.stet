@@ -45,6 +45,19 @@ fn State.survivors(self, name: Name) -> FragmentSet {
   survivors
 }
 
+// Whether the library is the replacement for any of that collection's fragments.
+fn State.is_replacement(self, library: Name, name: Name) -> Bool {
+  claim result == any position: Position { @repairs.row((name, position))?.replacement == library }
+
+  for position in 0..max_fragments {
+    invariant every done in 0..position { @repairs.row((name, done))?.replacement != library }
+
+    if @repairs.get((name, position))?.replacement == library { return true }
+  }
+
+  false
+}
+
 // ## Opening and closing
 
 pub fn State.report_loss(edit self, caller: Name, target: Target, replacement: Name, id: RepairId) {
@@ -58,8 +71,7 @@ pub fn State.report_loss(edit self, caller: Name, target: Target, replacement: N
   if @repairs.has((name, lost)) { fail Rejection.exists }
 
   keeps_another = collection.kept_by(replacement) is some(kept) and kept != lost
-  replaces_another = @repairs.all().under(name).values().any(it => it.replacement == replacement)
-  if keeps_another or replaces_another { fail Rejection.keeper }
+  if keeps_another or @is_replacement(replacement, name) { fail Rejection.keeper }
   if @repairs.count_by(it => it.reporter, caller) >= max_repairs_per_reporter {
     fail Rejection.quota
   }

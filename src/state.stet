@@ -5,7 +5,7 @@ import sha256
 import server/saved_state
 import server/store
 import ./collection { Checksum, Collection, Name, Stripe, equations_of }
-import ./parity { FragmentSet, Position }
+import ./parity { FragmentSet, Position, max_fragments }
 import ./planner { Cost }
 import ./protocol { Target }
 import ./rejection { Rejection }

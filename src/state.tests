@@ -95,3 +95,22 @@ test "a change that takes a repair back, or gives it to another library, is refu
   expect broken_rule(state, after => after.repairs.put(("maps", 0), changed))
     == "an open repair's count never goes back, and nothing else about it changes"
 }
+
+test "a fragment can't pass to a stranger, or to its replacement before it's rebuilt" {
+  var state = State {}
+  state.add_mirrored("maps", 1)
+  target = Target { collection: "maps", fragment: "a" }
+  state.report_loss("ann", target, "cy", id: "id")
+  keepers = "a fragment only passes to its replacement, once it's rebuilt"
+  expect broken_rule(state, after => after.give("maps", "cy")) == keepers
+
+  post = state.post_for("bo", target, Seat("seat"))
+  state.call_in(post, 1)
+  _ = state.deliver(post, 0, Frozen.of([0]))
+  expect broken_rule(state, after => after.give("maps", "di")) == keepers
+  expect broken_rule(state, after => after.finish("cy", target)) is none
+}
+
+fn State.give(edit self, name: Name, keeper: Name) {
+  _ = @collections.update(name, collection => collection.hand_over(0, keeper))
+}
