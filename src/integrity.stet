@@ -49,6 +49,7 @@ pub State is saved_state.Stored {
     // The rest are about whole tables, so they're proved and never run.
     if not tx.skips_proof {
       proved require if before.is_valid() { after.is_valid() }
+      proved require if before.is_valid() { after.keeps_pieces_of(before) }
     }
   }
 }
@@ -58,6 +59,17 @@ fn State.is_ready_for(self, library: Name, key: RepairKey) -> Bool {
     and repair.replacement == library
     and @collections.get(key.0) is some(collection)
     and repair.rebuilt >= collection.stripe_count()
+}
+
+// While a repair stays on one stripe, no change drops a piece of it, unless it finds a mismatch.
+spec fn State.keeps_pieces_of(self, before: State) -> Bool {
+  every key: RepairKey {
+    if before.rounds.row(key) is some(old_round)
+        and @repairs.row(key)?.rebuilt == before.repairs.row(key)?.rebuilt {
+      @rounds.row(key) is some(round)
+        and (old_round.sources.arrived & ~round.sources.arrived == 0 or round.phase is :mismatch)
+    }
+  }
 }
 
 // ## What's true of every state that the server can reach

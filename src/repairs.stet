@@ -37,12 +37,31 @@ fn State.repair(self, key: RepairKey) -> Repair { @repairs.get(key) else fail Re
 
 // The fragments that aren't lost.
 fn State.survivors(self, name: Name) -> FragmentSet {
+  claim succeeds == (@collections.row(name) is not none)
+  claim if succeeds { @are_survivors(name, result) }
+
   var survivors: FragmentSet = 0
   for position in 0..@collection(name).fragments.size {
+    invariant every other: Position {
+      parity.has(survivors, other) == (other < position and @repairs.row((name, other)) is none)
+    }
+
     if not @repairs.has((name, position)) { survivors |= parity.only(position) }
   }
 
   survivors
+}
+
+spec fn State.are_survivors(self, name: Name, set: FragmentSet) -> Bool {
+  @collections.row(name) is some(collection) and every position: Position {
+    parity.has(set, position)
+      == (position < collection.fragments.size and @repairs.row((name, position)) is none)
+  }
+}
+
+spec fn State.is_rebuilt(self, key: RepairKey) -> Bool {
+  @collections.row(key.0) is some(collection)
+    and @repairs.row(key)?.rebuilt == collection.stripe_count()
 }
 
 // Whether the library is the replacement for any of that collection's fragments.
@@ -81,11 +100,36 @@ pub fn State.report_loss(edit self, caller: Name, target: Target, replacement: N
   }
 
   @repairs.insert((name, lost), Repair { id, reporter: caller, replacement })
+  dismiss(edit @rounds, (name, lost), @survivors(name))
+}
 
-  // Its keeper can't go on helping with the collection's other repairs.
-  survivors = @survivors(name)
-  for key in @rounds.all().under(name).keys() {
-    _ = @rounds.update(key, round => round.lose(lost, survivors))
+// A lost fragment's keeper can't go on helping with the collection's other repairs.
+fn dismiss(edit rounds: Rounds, lost: RepairKey, survivors: FragmentSet) {
+  claim every key: RepairKey { is_dismissed(rounds, old rounds, key, lost, max_fragments) }
+
+  for position in 0..max_fragments {
+    invariant every key: RepairKey { is_dismissed(rounds, old rounds, key, lost, position) }
+
+    _ = rounds.update((lost.0, position), round => round.lose(lost.1, survivors))
+  }
+}
+
+// That collection's rounds below `end` have lost the one offer but no piece. No other is touched.
+spec fn is_dismissed(
+  rounds: Rounds,
+  before: Rounds,
+  key: RepairKey,
+  lost: RepairKey,
+  end: Int,
+) -> Bool {
+  if key.0 == lost.0 and key.1 < end and before.row(key) is some(was) {
+    rounds.row(key) is some(round)
+      and round.equations == was.equations
+      and round.lost == was.lost
+      and round.has_same_pieces(was)
+      and round.sources.offered == was.sources.offered & ~parity.only(lost.1)
+  } else {
+    identical(rounds.row(key), before.row(key))
   }
 }
 

@@ -5,11 +5,31 @@ part of state
 pub data Post { repair: RepairKey, library: Name, position: Position, seat: Seat }
 
 pub fn State.post_for(self, library: Name, target: Target, take seat: Seat) -> Post {
+  claim if succeeds { result.library == library and @is_keeper(result) }
+
   position = @collection(target.collection).kept_by(library) else fail Rejection.forbidden
   Post { repair: @key_of(target), library, position, seat }
 }
 
+spec fn State.is_keeper(self, post: Post) -> Bool {
+  @collections.row(post.repair.0)?.fragments.get(post.position)?.keeper == post.library
+}
+
 pub fn State.call_in(edit self, post: Post, cost: Cost) {
+  // Just the keepers of surviving fragments can offer.
+  claim succeeds
+    == (@is_keeper(post)
+      and @repairs.row(post.repair) is not none
+      and @repairs.row((post.repair.0, post.position)) is none)
+
+  // Unless the fragment is already rebuilt, the offer is taken into the plan at its cost.
+  claim if succeeds and not @is_rebuilt(post.repair) {
+    @rounds.row(post.repair) is some(round)
+      and round.is_seated(post.position, post.seat)
+      and parity.has(round.sources.offered, post.position)
+      and round.sources.costs[post.position] == cost
+  }
+
   (name, lost) = post.repair
   collection = @collection(name)
   repair = @repair(post.repair)
@@ -38,14 +58,33 @@ fn State.edit_round(edit self, post: Post, make_edit: fn(edit Round)) {
 }
 
 pub fn State.stop_calling(edit self, post: Post) {
+  claim @round_of(post)?.phase is not some(:calling)
+
   @edit_round(post, round => round.stop_calling())
 }
 
-pub fn State.leave(edit self, post: Post) { @edit_round(post, round => round.leave(post.position)) }
+pub fn State.leave(edit self, post: Post) {
+  claim @round_of(post) is none
+
+  @edit_round(post, round => round.leave(post.position))
+}
 
 pub type Duty = wait_for_others | stand_by | upload(Stripe, size: Size) | done
 
 pub fn State.duty(self, post: Post) -> Duty {
+  // A helper keeps its place, and is asked for the first missing stripe just when the plan needs
+  // it.
+  claim if @rounds.row(post.repair) is some(live) and live.is_seated(post.position, post.seat) {
+    match result {
+      :wait_for_others => live.phase is :calling
+      :stand_by => live.phase is not :calling and not live.needs(post.position)
+      :upload(asked, _) => live.needs(post.position) and @repairs.row(post.repair)?.rebuilt == asked
+      :done => false
+    }
+  } else {
+    result is :done
+  }
+
   round = @round_of(post) else return :done
   if round.phase is :calling { return :wait_for_others }
   if not round.needs(post.position) { return :stand_by }
@@ -71,6 +110,21 @@ pub fn State.skip(edit self, post: Post, stripe: Stripe) {
 pub type Receipt = accepted | damaged | late
 
 pub fn State.deliver(edit self, post: Post, stripe: Stripe, piece: Piece) -> Receipt {
+  claim if succeeds { (result is :late) == (old self).is_late(post, stripe) }
+  claim if succeeds and result is :late { identical(self, old self) }
+
+  // A piece is judged by its own fragment's checksum for the stripe that it was asked for.
+  claim if succeeds and result is not :late {
+    (result is :accepted) == @is_original(post, stripe, piece)
+  }
+
+  // One that's accepted is kept, or finishes the stripe, or shows that the record is at fault.
+  claim if succeeds and result is :accepted {
+    @repairs.row(post.repair)?.rebuilt == stripe + 1
+      or (@rounds.row(post.repair) is some(live)
+        and (parity.has(live.sources.arrived, post.position) or live.phase is :mismatch))
+  }
+
   if @is_late(post, stripe) { return :late }
 
   record = @record_of(post.repair.0, stripe)
@@ -84,6 +138,13 @@ pub fn State.deliver(edit self, post: Post, stripe: Stripe, piece: Piece) -> Rec
   }
 
   :accepted
+}
+
+spec fn State.is_original(self, post: Post, stripe: Stripe, bytes: [u8]) -> Bool {
+  @is_recorded((post.repair.0, post.position), stripe, bytes)
+    and @collections.row(post.repair.0) is some(collection)
+    and bytes.size
+      == min(collection.stripe_size, collection.fragment_size - stripe * collection.stripe_size)
 }
 
 fn State.save_stripe(edit self, key: RepairKey, stripe: Stripe, take bytes: List<u8>) {

@@ -32,8 +32,10 @@ pub type State {
   closed_repairs: store.Table<RepairId, ClosedRepair> = store.Table(),
 
   // These end with the helpers' connections, so a restart loses one stripe's pieces at most.
-  rounds: store.Table<RepairKey, Round, store.Unsaved> = store.Table(),
+  rounds: Rounds = store.Table(),
 }
+
+type Rounds = store.Table<RepairKey, Round, store.Unsaved>
 
 pub State is store.Tables
 
