@@ -80,6 +80,7 @@ pub spec fn State.is_valid(self) -> Bool {
     and @has_distinct_ids()
     and @has_fitting_rounds()
     and @has_one_fragment_each()
+    and @has_no_blanks()
 }
 
 pub proof fn new_state_is_valid() { claim State {}.is_valid() }
@@ -156,5 +157,11 @@ spec fn State.has_one_fragment_each(self) -> Bool {
         }
       }
     }
+  }
+}
+
+spec fn State.has_no_blanks(self) -> Bool {
+  every name: Name {
+    if @collections.row(name) is some(collection) { collection.has_no_blank() }
   }
 }

@@ -30,6 +30,11 @@ RepairIndexes is store.Indexes<RepairKey, Repair> {
 }
 
 fn State.key_of(self, target: Target) -> RepairKey {
+  claim if succeeds {
+    result.0 == target.collection
+      and @collections.row(result.0)?.fragments.get(result.1)?.name == target.fragment
+  }
+
   (target.collection, @collection(target.collection).position_of(target.fragment))
 }
 
@@ -226,6 +231,12 @@ pub type Progress =
 pub data Status { replacement: Name, rebuilt: Size, stripe_count: Int, progress: Progress }
 
 pub fn State.status(self, target: Target) -> Status {
+  claim if succeeds and @is_valid() {
+    @key_of(target) returns named
+      and @repairs.row(named)?.rebuilt == result.rebuilt
+      and @is_true_of(named, result.progress)
+  }
+
   key = @key_of(target)
   repair = @repair(key)
   Status {
@@ -237,17 +248,52 @@ pub fn State.status(self, target: Target) -> Status {
 }
 
 fn State.progress(self, key: RepairKey) -> Progress {
+  claim if succeeds and @is_valid() { @is_true_of(key, result) }
+
   (name, lost) = key
   collection = @collection(name)
   if @repair(key).rebuilt == collection.stripe_count() { return :rebuilt }
 
   round = @rounds.get(key) else Round(collection.equations(), lost)
-  is_recoverable = collection.can_rebuild(lost, @survivors(name))
+  survivors = @survivors(name)
+  is_recoverable = collection.can_rebuild(lost, survivors)
+  prove @survivors_suffice(key, is_recoverable)
+  proof if round.phase is :collecting(helpers) {
+    parity.rebuilding_determines(
+      round.equations,
+      helpers,
+      round.sources.available() & ~parity.only(round.lost),
+      round.lost,
+    )
+  }
+
   match round.phase {
     :collecting(helpers) => :collecting(round.sources.cost(helpers), collection.names_of(helpers))
     :mismatch => :mismatch
     :calling => if is_recoverable { :calling } else { :unrecoverable }
     :insufficient => if is_recoverable { :insufficient } else { :unrecoverable }
+  }
+}
+
+// What each word of progress says about the registered layout.
+spec fn State.is_true_of(self, key: RepairKey, progress: Progress) -> Bool {
+  collection = @collections.row(key.0) else return false
+  round = @rounds.row(key)
+  can_go_on = round is some(live) and collection.is_determined(key.1, live.sources.available())
+  (progress is :rebuilt) == @is_rebuilt(key) and match progress {
+    :calling => round?.phase is (none | some(:calling)) and @survivors_suffice(key, true)
+    :collecting(_, _) => round?.phase is some(:collecting(_)) and can_go_on
+    :insufficient => not can_go_on and @survivors_suffice(key, true)
+    :unrecoverable => @survivors_suffice(key, false)
+    :mismatch => round?.phase is some(:mismatch)
+    :rebuilt => true
+  }
+}
+
+// Whether `answer` is the truth about whether the surviving fragments determine the lost one.
+spec fn State.survivors_suffice(self, key: RepairKey, answer: Bool) -> Bool {
+  @collections.row(key.0) is some(collection) and any survivors: FragmentSet {
+    @are_survivors(key.0, survivors) and collection.is_determined(key.1, survivors) == answer
   }
 }
 

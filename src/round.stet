@@ -134,6 +134,8 @@ pub fn Round.is_seated(self, position: Position, seat: Seat) -> Bool {
   @seats.get(position) == seat
 }
 
+pub spec fn Round.has_seat(self, position: Position) -> Bool { @seats.has(position) }
+
 pub fn Round.leave(edit self, position: Position) {
   // The library that left is no longer counted on for more, and the others still are.
   claim not @seats.has(position) and @has_other_seats_of(old self, position)
@@ -195,7 +197,7 @@ pub fn Round.needs(self, position: Position) -> Bool {
 pub proof fn somebody_is_asked(round: Round) {
   require round.phase is not (:calling | :mismatch)
   require round.is_enough(round.sources.available()), not round.is_enough(0)
-  claim any position: Position { round.needs(position) and round.seats.has(position) }
+  claim any position: Position { round.needs(position) and round.has_seat(position) }
 
   if round.phase is :collecting(helpers) {
     planner.enough_needs_no_upload(round.equations, round.lost, round.sources, helpers)

@@ -94,6 +94,22 @@ pub fn State.duty(self, post: Post) -> Duty {
   :upload(stripe, collection.size_of(stripe))
 }
 
+// A repair doesn't give up. Once its round has begun, if the layout says that what's on offer or
+// has arrived determines the fragment, then some connection's duty is to upload, unless there was a
+// mismatch.
+pub proof fn repair_goes_on(state: State, key: RepairKey, round: Round, collection: Collection) {
+  require state.is_valid()
+  require identical(state.rounds.row(key), some(round))
+  require identical(state.collections.row(key.0), some(collection))
+  require round.phase is not (:calling | :mismatch)
+  require collection.is_determined(key.1, round.sources.available())
+  claim any position: Position { round.needs(position) and round.has_seat(position) }
+
+  prove not collection.is_determined(key.1, 0)
+
+  somebody_is_asked(round)
+}
+
 fn State.current_stripe(self, post: Post) -> Stripe {
   Stripe(@repairs.get(post.repair)?.rebuilt else panic("a round ends before its repair does"))
 }

@@ -9,7 +9,7 @@ import ./parity { FragmentSet, Position, max_fragments }
 import ./planner { Cost }
 import ./protocol { Target }
 import ./rejection { Rejection }
-import ./round { Piece, Record, Round, Seat }
+import ./round { Piece, Record, Round, Seat, somebody_is_asked }
 
 const max_collections_per_curator = 1_000
 
@@ -48,6 +48,8 @@ pub fn State.collection(self, name: Name) -> Collection {
 }
 
 pub fn State.register(edit self, name: Name, take collection: Collection) {
+  proved require collection.has_no_blank()
+
   if @collections.has(name) { fail Rejection.exists }
   if @collections.count_by(it => it.curator, collection.curator) >= max_collections_per_curator {
     fail Rejection.quota
