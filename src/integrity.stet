@@ -116,10 +116,13 @@ spec fn State.has_rebuilt_stripes(self) -> Bool {
   }
 }
 
-// The bytes have the checksum that's recorded for that stripe of the lost fragment.
+// The bytes have the size and the checksum that are recorded for that stripe of that fragment.
 spec fn State.is_recorded(self, key: RepairKey, stripe: Stripe, bytes: [u8]) -> Bool {
   @checksums.row((key.0, stripe)) is some(checksums)
     and checksums.by_position.get(key.1) == sha256.sha256(bytes)
+    and @collections.row(key.0) is some(collection)
+    and bytes.size
+      == min(collection.stripe_size, collection.fragment_size - stripe * collection.stripe_size)
 }
 
 // So the sweeper never takes an open repair's stripes.

@@ -38,6 +38,21 @@ fn State.key_of(self, target: Target) -> RepairKey {
   (target.collection, @collection(target.collection).position_of(target.fragment))
 }
 
+spec fn State.repair_of(self, target: Target) -> Repair? {
+  collection = try @collections.row(target.collection)
+  position = try collection.fragments.find_where(fragment => fragment.name == target.fragment)
+  @repairs.row((target.collection, position))
+}
+
+spec fn State.is_curator(self, library: Name, name: Name) -> Bool {
+  @collections.row(name)?.curator == library
+}
+
+spec fn State.keeps(self, library: Name, target: Target) -> Bool {
+  @collections.row(target.collection) is some(collection)
+    and collection.fragments.any(it => it.name == target.fragment and it.keeper == library)
+}
+
 fn State.repair(self, key: RepairKey) -> Repair { @repairs.get(key) else fail Rejection.missing }
 
 // The fragments that aren't lost.
@@ -85,6 +100,11 @@ fn State.is_replacement(self, library: Name, name: Name) -> Bool {
 // ## Opening and closing
 
 pub fn State.report_loss(edit self, caller: Name, target: Target, replacement: Name, id: RepairId) {
+  claim if succeeds {
+    (@is_curator(caller, target.collection) or @keeps(caller, target))
+      and @repair_of(target) == Repair { id, reporter: caller, replacement }
+  }
+
   (name, lost) = @key_of(target)
   collection = @collection(name)
   if caller != collection.curator and collection.kept_by(caller) != lost {
@@ -140,6 +160,11 @@ spec fn is_dismissed(
 
 // The fragment stays with its old keeper.
 pub fn State.cancel(edit self, caller: Name, target: Target) {
+  claim succeeds
+    == ((old self).repair_of(target) is some(open)
+      and (caller == open.reporter or @is_curator(caller, target.collection)))
+  claim if succeeds { @repair_of(target) is none }
+
   key = @key_of(target)
   if caller != @repair(key).reporter and caller != @collection(target.collection).curator {
     fail Rejection.forbidden
@@ -150,6 +175,10 @@ pub fn State.cancel(edit self, caller: Name, target: Target) {
 
 // The replacement has downloaded the fragment, and is its keeper from now on.
 pub fn State.finish(edit self, caller: Name, target: Target) {
+  claim if succeeds {
+    (old self).repair_of(target)?.replacement == caller and @keeps(caller, target)
+  }
+
   key = @key_of(target)
   repair = @repair(key)
   var collection = @collection(target.collection)
@@ -179,6 +208,14 @@ pub fn State.sweep(edit self) {
 
 pub fn State.download(self, caller: Name, target: Target, stripe: Stripe) -> List<u8> {
   claim if succeeds { @may_serve(caller, target, stripe, result) }
+
+  // The replacement is never refused a stripe that's counted as rebuilt.
+  claim if @is_valid()
+      and @repair_of(target) is some(open)
+      and open.replacement == caller
+      and stripe < open.rebuilt {
+    succeeds
+  }
 
   key = @key_of(target)
   repair = @repair(key)

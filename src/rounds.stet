@@ -131,7 +131,7 @@ pub fn State.deliver(edit self, post: Post, stripe: Stripe, piece: Piece) -> Rec
 
   // A piece is judged by its own fragment's checksum for the stripe that it was asked for.
   claim if succeeds and result is not :late {
-    (result is :accepted) == @is_original(post, stripe, piece)
+    (result is :accepted) == @is_recorded((post.repair.0, post.position), stripe, piece)
   }
 
   // One that's accepted is kept, or finishes the stripe, or shows that the record is at fault.
@@ -154,13 +154,6 @@ pub fn State.deliver(edit self, post: Post, stripe: Stripe, piece: Piece) -> Rec
   }
 
   :accepted
-}
-
-spec fn State.is_original(self, post: Post, stripe: Stripe, bytes: [u8]) -> Bool {
-  @is_recorded((post.repair.0, post.position), stripe, bytes)
-    and @collections.row(post.repair.0) is some(collection)
-    and bytes.size
-      == min(collection.stripe_size, collection.fragment_size - stripe * collection.stripe_size)
 }
 
 fn State.save_stripe(edit self, key: RepairKey, stripe: Stripe, take bytes: List<u8>) {

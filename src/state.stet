@@ -61,6 +61,10 @@ pub fn State.register(edit self, name: Name, take collection: Collection) {
 // Stripes are recorded in order. Repeating one is harmless, so a curator who got no reply can
 // retry.
 pub fn State.record(edit self, caller: Name, name: Name, stripe: Stripe, checksums: [Checksum]) {
+  claim if succeeds {
+    @is_curator(caller, name) and @checksums.row((name, stripe))?.by_position == checksums
+  }
+
   var collection = @collection(name)
   if caller != collection.curator { fail Rejection.forbidden }
   if checksums.size != collection.fragments.size { fail Rejection.layout }
