@@ -93,3 +93,45 @@ test "the server doesn't keep a copy of a fragment that it has handed over" {
     expect count_files_containing("old ") == 0
   })
 }
+
+// Every reply is written out, so none can depend on which contents were chosen.
+test "what another library is told doesn't depend on what the rebuilt fragment holds" {
+  contents = each("gold", "lead")
+  with_server(() => {
+    sign_in("curator")
+    checksum = codec.hex(sha256.sha256(contents))
+    for request in [
+      "REGISTER maps 4 4 a@ann p@bo=a",
+      "SUMS maps 0 {checksum} {checksum}",
+      "LOST maps a newcomer",
+    ] {
+      expect send("curator", request).starts_with("OK")
+    }
+
+    expect offer("bo", 1) == "OK\nSEND 0 4"
+    expect upload_bytes("bo", contents) == "OK\nDONE"
+
+    guess = codec.hex(sha256.sha256("gold"))
+    for (library, open_repairs) in [("ann", "1\nmaps a"), ("cy", "0")] {
+      sign_in(library)
+      for (request, reply) in [
+        ("GET maps a 0", "ERR forbidden"),
+        ("GET maps a 1", "ERR forbidden"),
+        ("GET maps p 0", "ERR missing"),
+        ("STATUS maps a", "OK newcomer 1/1 rebuilt"),
+        ("SHOW maps", "OK curator 4 4 1/1 a@ann p@bo=a"),
+        ("REPAIRS", "OK {open_repairs}"),
+        ("SUMS maps 0 {guess} {guess}", "ERR forbidden"),
+        ("LOST maps p {library}", "ERR forbidden"),
+        ("OFFER maps a 1", "ERR forbidden"),
+        ("CANCEL maps a", "ERR forbidden"),
+        ("KEPT maps a", "ERR forbidden"),
+      ] {
+        expect send(library, request) == reply
+      }
+    }
+
+    sign_in("newcomer")
+    expect send("newcomer", "GET maps a 0") == "OK 4\n{contents}"
+  })
+}

@@ -1,5 +1,5 @@
 // The stored data.
-part integrity, repairs, rounds
+part integrity, privacy, repairs, rounds
 
 import sha256
 import server/saved_state

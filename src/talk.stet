@@ -23,6 +23,11 @@ pub const options: listener.Options = listener.Options {
 pub data Settings { members: config.Tokens, call_in_time: Duration }
 
 pub fn handle_connection(edit connection: listener.Connection, settings: Settings) {
+  // A download is made in the name of the library that signed in on this connection.
+  claim before state.State.download(_, library, _, _) {
+    last sign_in returned some(signed_in) and signed_in == library
+  }
+
   caller = sign_in(edit connection, settings.members) else return
   loop {
     connection.mark_idle()  // A shutdown doesn't wait for a connection that is between requests.
