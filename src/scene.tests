@@ -4,7 +4,7 @@ import sha256
 import server/scenarios { write_bytes }
 import ./main
 
-const libraries: List<Text> = ["curator", "ann", "bo", "cy", "di", "ed", "newcomer"]
+const libraries: List<Text> = ["curator", "ann", "bo", "cy", "di", "ed", "flo", "newcomer"]
 
 fn token_of(library: Str) -> Text { "token-that-belongs-to-{library}" }
 

@@ -1,0 +1,285 @@
+// The whole server, on generated layouts, against a model that knows nothing of equations. To the
+// model, each fragment is a set of data fragments, and it tries every set of helpers.
+import codec
+import random
+import sha256
+import server/scenarios { close, power_loss, start, write_bytes }
+import ./collection { Collection, Description, Name }
+import ./scene { receive, send, sign_in, upload_bytes, with_server }
+
+with scenarios
+
+const keepers: List<Name> = ["ann", "bo", "cy", "di", "ed", "flo"]
+const stripe_sizes: List<Int> = [4, 4, 2]
+
+// Bit j of `parts[i]` says whether fragment j is one of fragment i's parts.
+data Layout { parts: List<Int> }
+
+// Each number below 2^15 gives another layout of six fragments.
+fn Layout.new(number: Int) -> Layout {
+  Layout { parts: List.filled_by(6, i => (number >> (i * (i - 1) / 2)) & ((1 << i) - 1)) }
+}
+
+fn members(set: Int) -> List<Int> { [0, 1, 2, 3, 4, 5].filter(i => (set >> i) & 1 == 1) }
+
+// The data fragments that are left when those in the set are added up.
+fn Layout.expand(self, set: Int) -> Int {
+  var sum = 0
+  for i in members(set) {
+    sum ^= if @parts[i] == 0 { 1 << i } else { @expand(@parts[i]) }
+  }
+
+  sum
+}
+
+fn Layout.is_allowed(self) -> Bool {
+  @parts.any(parts => parts != 0) and members(63).all(i => @expand(1 << i) != 0)
+}
+
+fn Layout.descriptions(self) -> List<Description> {
+  members(63).map(i => Description {
+    name: Name("{i}"),
+    keeper: keepers[i],
+    parts: members(@parts[i]).map(part => Name("{part}")),
+  })
+}
+
+test "of all layouts of six fragments, just those with a parity and no blank are accepted" {
+  for number in 0..1 << 15 {
+    layout = Layout(number)
+    if layout.is_allowed() {
+      expect Collection("curator", 10, 4, layout.descriptions()) succeeds
+    } else {
+      expect Collection("curator", 10, 4, layout.descriptions()) fails :layout
+    }
+  }
+}
+
+// ## The model
+
+// Sets of libraries have a bit for each fragment.
+type Model {
+  layout: Layout,
+  lost: Int,
+  pieces: List<List<List<u8>>>,  // by stripe, and then by fragment
+  costs: List<Int> = [0, 0, 0, 0, 0, 0],
+  survivors: Int,
+  connected: Int = 0,
+  willing: Int = 0,  // These would upload the current stripe.
+  arrived: Int = 0,
+  asked: Map<Int, Int> = Map(),  // the stripe that each library has yet to answer for
+  rebuilt: Int = 0,
+}
+
+fn Model.new(layout: Layout, lost: Int, edit rng: random.Rng) -> Model {
+  var pieces = List<List<List<u8>>>()
+  for size in stripe_sizes {
+    var stripe = List<List<u8>>()
+    for parts in layout.parts {
+      var piece = List.filled_by(size, _ => if parts == 0 { u8(rng.below(256)) } else { 0 })
+      for part in members(parts) {
+        for at in 0..size { piece[at] ^= stripe[part][at] }
+      }
+
+      stripe.push(piece)
+    }
+
+    pieces.push(stripe)
+  }
+
+  Model { layout, lost, pieces, survivors: 63 & ~(1 << lost) }
+}
+
+fn Model.cost(self, helpers: Int) -> Int { members(helpers & ~@arrived).sum(i => @costs[i]) }
+
+// The cheapest of the known fragments that add up to the lost one.
+fn Model.plan(self, known: Int) -> Int? {
+  wanted = @layout.expand(1 << @lost)
+  sets = List.filled_by(64, set => set)
+  sets.filter(set => set & ~known == 0 and @layout.expand(set) == wanted).min_by(set => @cost(set))
+}
+
+fn Model.is_finished(self) -> Bool { @rebuilt == stripe_sizes.size }
+
+// What the server should now say to a library, of its own accord.
+fn Model.news(edit self, helper: Int) -> Text {
+  if @asked.has(helper) { return "" }
+  if @is_finished() or not members(@survivors).has(helper) { return "DONE" }
+
+  uploads = (@plan(@willing | @arrived) else 0) & ~@arrived
+  if not members(uploads).has(helper) { return "" }
+  @asked[helper] = @rebuilt
+  "SEND {@rebuilt} {stripe_sizes[@rebuilt]}"
+}
+
+// Checks all that the server has said since the last step. `heard` has what was already read.
+fn Model.check(edit self, heard: List<(Int, Text)> = []) {
+  for helper in members(@connected) {
+    said = heard.first_where(it => it.0 == helper)?.1 else receive(keepers[helper])
+    expect said == @news(helper)
+    if said == "DONE" { @hang_up(helper) }
+  }
+
+  status = send("curator", "STATUS c {@lost}")
+  progress = status.strip_prefix("OK newcomer {@rebuilt}/3 ") else panic("the status is {status}")
+  if @is_finished() {
+    expect progress == "rebuilt"
+  } else if @plan(@willing | @arrived) is some(best) {
+    ["collecting", cost, names] = progress.words().list() else panic("the status is {status}")
+    chosen = names.split('^').list().sum(name => 1 << (name.to_int() else panic("not a fragment")))
+    expect cost == "{@cost(best)}" and chosen & ~@arrived == best & ~@arrived
+    expect chosen & ~(@willing | @arrived) == 0 and @plan(chosen) == chosen
+    expect members(chosen).all(spare => @plan(chosen & ~(1 << spare)) is none)
+  } else {
+    expect progress == if @plan(@survivors) is none { "unrecoverable" } else { "insufficient" }
+  }
+}
+
+// ## Steps, each taken on both the server and the model
+
+// Returns what followed the reply.
+fn after_reply(heard: Str, reply: Str) -> Text {
+  (first, rest) = heard.cut('\n')
+  expect first == reply
+  rest else ""
+}
+
+// No two sets of uploads cost the same, so there's one right plan.
+fn Model.offer(edit self, helper: Int, edit rng: random.Rng) -> (Int, Text) {
+  @costs[helper] = 64 * rng.below(4) + (1 << helper)
+  @connected |= 1 << helper
+  @willing |= 1 << helper
+  sign_in(keepers[helper])
+  (helper, after_reply(send(keepers[helper], "OFFER c {@lost} {@costs[helper]}"), "OK"))
+}
+
+fn Model.hang_up(edit self, helper: Int) {
+  close(keepers[helper])
+  @connected &= ~(1 << helper)
+  @willing &= ~(1 << helper)
+  @asked.swap_remove(helper)
+}
+
+// Nobody is asked until the last of them has called in.
+fn Model.gather(edit self, edit rng: random.Rng) {
+  sign_in("curator")
+  var heard = List<(Int, Text)>()
+  for helper in members(@survivors) {
+    expect heard.all(it => it.1 == "" or @is_finished())
+    heard.push(@offer(helper, edit rng))
+  }
+
+  @check(if @is_finished() { heard } else { copy heard.last_items(1) })
+}
+
+type Answer = good | damaged | skip
+
+fn Model.answer(edit self, helper: Int, answer: Answer) {
+  stripe = @asked.swap_remove(helper) else panic("it was asked")
+  is_late = stripe != @rebuilt or not members(@survivors).has(helper)
+  var piece = copy @pieces[stripe][helper]
+  if answer is :damaged { piece[0] ^= 1 }
+  heard = if answer is :skip {
+    send(keepers[helper], "SKIP")
+  } else {
+    upload_bytes(keepers[helper], piece)
+  }
+
+  reply = match answer {
+    :good | :damaged if is_late => "ERR late"
+    :damaged => "ERR checksum"
+    :good | :skip => "OK"
+  }
+
+  if not is_late {
+    if answer is :good { @arrived |= 1 << helper } else { @willing &= ~(1 << helper) }
+    if @plan(@arrived) is not none {
+      @rebuilt += 1
+      @arrived = 0
+      @willing = @connected & @survivors
+    }
+  }
+
+  @check([(helper, after_reply(heard, reply))])
+}
+
+fn Model.take_step(edit self, edit rng: random.Rng) {
+  helper = rng.choice(members(@survivors)) else panic("somebody survives")
+  roll = rng.below(20)
+  if roll < 12 and rng.choice(@asked.keys()) is some(asked) {
+    @answer(asked, if roll < 9 { :good } else if roll < 11 { :damaged } else { :skip })
+  } else if roll == 19 {
+    power_loss()
+    start([])
+    for connected in members(@connected) { @hang_up(connected) }
+    close("curator")
+    @arrived = 0
+    @gather(edit rng)
+  } else if roll == 18 and members(@survivors).size > 1 {
+    expect send("curator", "LOST c {helper} {keepers[helper]}") == "OK"
+    @survivors &= ~(1 << helper)
+    @willing &= @survivors
+    @check()
+  } else if members(@connected).has(helper) {
+    @hang_up(helper)
+    @check()
+  } else {
+    @check([@offer(helper, edit rng)])
+  }
+}
+
+// Every survivor offers again, and answers whatever it's asked.
+fn Model.finish(edit self, edit rng: random.Rng) {
+  for helper in members(@survivors & ~@willing) {
+    if members(@connected).has(helper) {
+      @hang_up(helper)
+      @check()
+    }
+
+    @check([@offer(helper, edit rng)])
+  }
+
+  while @asked.keys().first() is some(helper) { @answer(helper, :good) }
+}
+
+fn Model.register(self) {
+  sign_in("curator")
+  words = @layout.descriptions().map(it => {
+    "{it.name}@{it.keeper}{if it.parts.is_empty() { "" } else { "=" }}{it.parts.join("^")}"
+  })
+
+  expect send("curator", "REGISTER c 10 4 {words.join(" ")}") == "OK 3"
+  for stripe, pieces in @pieces {
+    checksums = pieces.map(piece => codec.hex(sha256.sha256(piece))).join(" ")
+    expect send("curator", "SUMS c {stripe} {checksums}") == "OK"
+  }
+
+  expect send("curator", "LOST c {@lost} newcomer") == "OK"
+  close("curator")
+}
+
+// A seed spreads the runs evenly over the layouts, where drawn values would lean toward empty ones.
+test "any layout is repaired as the model says, whatever its helpers do" (seed: u64) {
+  var rng = random.new(seed), layout = Layout(0)
+  while not layout.is_allowed() { layout = Layout(rng.below(1 << 15)) }
+  with_server(() => {
+    var model = Model(layout, rng.below(6), edit rng)
+    model.register()
+    model.gather(edit rng)
+    for _ in 0..16 { model.take_step(edit rng) }
+    model.finish(edit rng)
+    expect model.is_finished() or model.plan(model.survivors) is none
+
+    sign_in("newcomer")
+    for stripe, pieces in model.pieces {
+      reply = write_bytes("newcomer", "GET c {model.lost} {stripe}\n", 1s).bytes()
+      piece = pieces[model.lost]
+      expect reply
+        == if stripe < model.rebuilt {
+          concat(["OK {piece.size}\n", piece, "\n"])
+        } else {
+          concat(["ERR unrecoverable\n"])
+        }
+    }
+  })
+}
