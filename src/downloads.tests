@@ -3,8 +3,8 @@ import codec
 import sha256
 import server/scenarios { close, count_files_containing, day, power_loss, start, wait }
 import ./scene {
-  begin_repair, layout, offer, send, sign_in, status, upload, upload_bytes, upload_everything,
-  with_server,
+  begin_repair, layout, offer, receive, send, sign_in, status, upload, upload_bytes,
+  upload_everything, with_server,
 }
 
 with scenarios
@@ -20,7 +20,10 @@ test "the replacement downloads the fragment, even after a power failure, and be
     expect send("newcomer", "GET maps a 0") == "OK 4\nold "
     expect send("newcomer", "GET maps a 1") == "OK 4\nchar"
     expect send("newcomer", "GET maps a 2") == "OK 2\nts"
-    expect send("newcomer", "GET maps a 3") == "ERR range"
+    for stripe in [3, 1 << 20] {
+      expect send("newcomer", "GET maps a {stripe}") == "ERR range"
+    }
+
     expect send("newcomer", "KEPT maps a") == "OK"
     expect send("newcomer", "REPAIRS") == "OK 0"
     expect send("newcomer", "SHOW maps")
@@ -133,5 +136,27 @@ test "what another library is told doesn't depend on what the rebuilt fragment h
 
     sign_in("newcomer")
     expect send("newcomer", "GET maps a 0") == "OK 4\n{contents}"
+  })
+}
+
+test "a repair that's opened again is served none of the canceled one's stripes, nor loses its own" {
+  with_server(() => {
+    begin_repair()
+    upload_everything()
+    expect send("curator", "CANCEL maps a") == "OK"
+    expect send("curator", "LOST maps a ann") == "OK"
+    for library in ["ann", "newcomer"] { sign_in(library) }
+    expect send("newcomer", "GET maps a 0") == "ERR forbidden"
+    expect send("ann", "GET maps a 0") == "ERR pending"
+
+    for library in ["cy", "ed"] { expect receive(library) == "DONE" }
+    for library in ["bo", "cy", "di", "ed"] {
+      expect send(library, "OFFER maps a 1").starts_with("OK")
+    }
+
+    expect receive("bo") == "SEND 0 4" and receive("di") == "SEND 0 4"
+    upload_everything()
+    wait(1m)
+    expect send("ann", "GET maps a 0") == "OK 4\nold "
   })
 }

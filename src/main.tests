@@ -1,5 +1,6 @@
 // Signing in, and registering a collection.
 import server/scenarios { power_loss, start, write_bytes }
+import ./collection { Collection, Description }
 import ./scene { checksums_of, layout, send, sign_in, with_server }
 
 with scenarios
@@ -22,6 +23,22 @@ test "a line that isn't a request closes the connection, and the lines after it 
 
     sign_in("ann")
     expect send("ann", "SHOW maps") == "ERR missing"
+  })
+}
+
+test "a malformed number, checksum or fragment, or a line that's too long, closes the connection" {
+  line = each(
+    "GET maps a -1",
+    "OFFER maps a +1",
+    "SUMS maps 0 {"z".repeat(64)}",
+    "REGISTER maps 10 4 a p@bo=a",
+    "SHOW {"a".repeat(128 << 10)}",
+  )
+
+  with_server(() => {
+    sign_in("curator")
+    reply = write_bytes("curator", "{line}\n", 1s)
+    expect reply.bytes() == "ERR syntax\n" and reply.is_closed()
   })
 }
 
@@ -58,6 +75,23 @@ test "a collection that makes no sense is refused" {
       ("maps 99999999999999999999 4 {layout}", "range"),
     ] {
       expect send("curator", "REGISTER {arguments}") == "ERR {reason}"
+    }
+  })
+}
+
+test "a collection may have 64 fragments and 16 parities, and no more" {
+  expect Collection("curator", 1, 1, wide(48, 16)) succeeds
+  expect Collection("curator", 1, 1, wide(49, 16)) fails :layout
+  expect Collection("curator", 1, 1, wide(47, 17)) fails :layout
+}
+
+// Some data fragments, and then mirrors of the first.
+fn wide(data_count: Size, parity_count: Size) -> List<Description> {
+  List.filled_by(data_count + parity_count, n => {
+    Description {
+      name: Name("{n}"),
+      keeper: Name("{n}"),
+      parts: if n < data_count { [] } else { ["0"] },
     }
   })
 }
