@@ -79,8 +79,6 @@ pub fn Collection.new(
   var fragments = List<Fragment>()
   for done, description in descriptions {
     invariant fragments.size == done and are_distinct(fragments)
-    invariant every position, fragment in fragments { fragment.parts >> position == 0 }
-    invariant are_as_described(fragments, descriptions)
 
     fragments.push(resolve(description, fragments))
   }
@@ -111,7 +109,6 @@ fn resolve(description: Description, earlier: [Fragment]) -> Fragment {
 
   var parts: FragmentSet = 0
   for done, name in description.parts {
-    invariant parts >> earlier.size == 0
     invariant are_named(parts, description.parts[..done], earlier)
 
     position = Position(earlier.find_where(other => other.name == name) else fail Rejection.layout)
@@ -141,9 +138,7 @@ pub fn Collection.hand_over(edit self, position: Position, keeper: Name) {
   require every other, fragment in @fragments { other == position or fragment.keeper != keeper }
   claim equations_of(@fragments) == equations_of(old @fragments)
 
-  spec before = @fragments
   @fragments[position].keeper = keeper
-  proof same_parts_same_equations(@fragments, before)
 }
 
 // Whether they differ only in their keepers, and in how many checksums are recorded.
@@ -184,8 +179,6 @@ pub fn Collection.equations(self) -> List<FragmentSet> {
 
   var equations = List<FragmentSet>()
   for position, fragment in @fragments {
-    invariant equations == equations_of(@fragments[..position])
-
     if fragment.parts != 0 { equations.push(fragment.parts | only(position)) }
   }
 

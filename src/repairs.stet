@@ -89,8 +89,6 @@ fn State.is_replacement(self, library: Name, name: Name) -> Bool {
   claim result == any position: Position { @repairs.row((name, position))?.replacement == library }
 
   for position in 0..max_fragments {
-    invariant every done in 0..position { @repairs.row((name, done))?.replacement != library }
-
     if @repairs.get((name, position))?.replacement == library { return true }
   }
 
@@ -133,6 +131,7 @@ fn dismiss(edit rounds: Rounds, lost: RepairKey, survivors: FragmentSet) {
   claim every key: RepairKey { is_dismissed(rounds, old rounds, key, lost, max_fragments) }
 
   for position in 0..max_fragments {
+    // The rounds below this position are done, and the rest are as they were.
     invariant every key: RepairKey { is_dismissed(rounds, old rounds, key, lost, position) }
 
     _ = rounds.update((lost.0, position), round => round.lose(lost.1, survivors))
@@ -294,7 +293,6 @@ fn State.progress(self, key: RepairKey) -> Progress {
   round = @rounds.get(key) else Round(collection.equations(), lost)
   survivors = @survivors(name)
   is_recoverable = collection.can_rebuild(lost, survivors)
-  prove @survivors_suffice(key, is_recoverable)
   proof if round.phase is :collecting(helpers) {
     parity.rebuilding_determines(
       round.equations,

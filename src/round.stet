@@ -202,10 +202,8 @@ pub proof fn somebody_is_asked(round: Round) {
   if round.phase is :collecting(helpers) {
     planner.enough_needs_no_upload(round.equations, round.lost, round.sources, helpers)
     missing = helpers & ~round.sources.arrived
-    prove missing != 0
     first = missing.trailing_zeros()
     prove has(missing, first)
-    prove round.needs(first)
   }
 }
 
@@ -315,7 +313,6 @@ fn xor_pieces(pieces: Map<Position, Piece>, helpers: FragmentSet, size: Size) ->
 
   var sum = List.filled(size, u8(0))
   for position in 0..max_fragments {
-    invariant sum.size == size
     invariant every originals: Originals {
       if are_originals(pieces, originals) {
         every at in 0..size {
@@ -335,11 +332,5 @@ fn xor_pieces(pieces: Map<Position, Piece>, helpers: FragmentSet, size: Size) ->
 fn xor_into(edit sum: [u8], piece: [u8]) {
   claim every at in 0..sum.size { sum[at] == (old sum)[at] ^ (piece.get(at) else 0) }
 
-  for at, byte in piece {
-    invariant every i in 0..sum.size {
-      sum[i] == if i < at { (old sum)[i] ^ piece[i] } else { (old sum)[i] }
-    }
-
-    sum[at] ^= byte
-  }
+  for at, byte in piece { sum[at] ^= byte }
 }

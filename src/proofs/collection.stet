@@ -15,10 +15,3 @@ proof fn equations_are_parities(fragments: [Fragment]) {
 
   if fragments.size > 0 { equations_are_parities(fragments[..fragments.size - 1]) }
 }
-
-proof fn same_parts_same_equations(a: [Fragment], b: [Fragment]) {
-  require a.size == b.size, every i in 0..a.size { a[i].parts == b[i].parts }
-  claim equations_of(a) == equations_of(b)
-
-  if a.size > 0 { same_parts_same_equations(a[..a.size - 1], b[..b.size - 1]) }
-}

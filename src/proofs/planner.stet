@@ -121,6 +121,7 @@ proof fn best_choice_is_best_plan(
   parity.rebuilding_determines(equations, helpers, helpers, lost)
   parity.rebuilding_determines(equations, helpers, everything, lost)
 
+  // Every sufficient set contains a candidate, so none is cheaper.
   prove every other: FragmentSet {
     if can_use(sources, other, lost) and determines(equations, other, lost) {
       ranks_no_worse(sources, helpers, other)
