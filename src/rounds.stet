@@ -66,6 +66,9 @@ pub fn State.stop_calling(edit self, post: Post) {
 pub fn State.leave(edit self, post: Post) {
   claim @round_of(post) is none
 
+  // The end of an older connection doesn't withdraw a newer one's offer.
+  claim if (old self).round_of(post) is none { identical(self, old self) }
+
   @edit_round(post, round => round.leave(post.position))
 }
 
@@ -120,6 +123,12 @@ fn State.is_late(self, post: Post, stripe: Stripe) -> Bool {
 }
 
 pub fn State.skip(edit self, post: Post, stripe: Stripe) {
+  claim if (old self).is_late(post, stripe) {
+    identical(self, old self)
+  } else {
+    @round_of(post) is some(live) and not parity.has(live.sources.offered, post.position)
+  }
+
   if not @is_late(post, stripe) { @edit_round(post, round => round.skip(post.position)) }
 }
 
