@@ -184,6 +184,7 @@ pub fn State.finish(edit self, caller: Name, target: Target) {
   if caller != repair.replacement { fail Rejection.forbidden }
   if repair.rebuilt < collection.stripe_count() { fail @reason_for_gap(key) }
 
+  // allow(slow-guard): it compares max_fragments names at most, once for each repair.
   collection.hand_over(key.1, caller)
   @collections.put(target.collection, collection)
   @close(key)
