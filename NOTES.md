@@ -9,6 +9,9 @@ SPEC.md is a brief, so these were decided without the owner.
   in, or one of them has waited 30 seconds. A library that calls in later is still considered.
 - **What is a cost?** A whole number for uploading one stripe, in a unit that the members agree on.
   A piece that has already arrived costs nothing more.
+- **Should the server try other helpers by itself after a mismatch?** It doesn't. A mismatch means
+  that the curator's record is at fault, so it says so and waits, even if another parity is sound.
+  That's an exception to rule 4.
 
 ## Rules that must always hold
 1. The libraries that are asked to upload are always enough to determine the missing fragment.
@@ -17,12 +20,13 @@ SPEC.md is a brief, so these were decided without the owner.
 4. If the available fragments can't determine the missing one, the server says so and never
    guesses. If they can, it doesn't give up.
 5. When a helper leaves, what has arrived is kept, and nobody is asked to upload it again.
-6. A recorded checksum never changes, and a stripe that's reported as rebuilt survives a crash.
+6. A recorded checksum never changes. A stripe that's reported as rebuilt is saved, survives a crash,
+   and stays counted until its repair is closed.
 7. Only the replacement library can download a rebuilt fragment.
+8. A library keeps one fragment of a collection at most, so a replacement can't keep or be replacing
+   another. It may be the library that lost this one.
 
 ## Other rules
-- A library keeps one fragment of a collection at most, so a replacement can't keep or be replacing
-  another. It may be the library that lost this one.
 - A parity whose parts cancel out is refused, since it would be all zeros.
 - A collection can't be changed or removed. To correct one, register it under a new name.
 - Repeating `SUMS` with the same checksums is harmless.

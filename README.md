@@ -85,24 +85,63 @@ A library can curate 1,000 collections, and have reported 100 repairs that are s
 
 ## What's proved
 
-For any parity equations, costs and order of offers, departures and uploads:
+The proofs hold for any layout and costs, and any order of offers, departures, losses and uploads.
+They're about calls that return, so they don't rule out a panic, and they take the store's tables on
+trust.
 
-- The chosen helpers determine the lost fragment whatever the collection holds, and their
-  exclusive-or is that fragment.
-- Without any one of them, the rest wouldn't determine it.
-- No available set that determines it costs less, counting pieces that have arrived as free.
-- A plan is found to be impossible only if the available fragments really don't determine it.
-- A helper's leaving keeps the pieces that have arrived. A repair never needs a piece that it already
-  holds, or one that isn't on offer.
+**The plan** ([src/planner.stet](src/planner.stet), [src/collection.stet](src/collection.stet))
 
-Turning a registered layout into those equations, and passing each connection's events to the plan
-and its needs back, are only tested.
+- A repair solves the equations of the layout that was registered, and those say just that each
+  parity is the exclusive-or of its named parts.
+- The chosen helpers determine the lost fragment whatever the collection holds. Without any one of
+  them, the rest wouldn't.
+- No available set that determines it costs less, counting pieces that have arrived as free, and none
+  that costs the same needs fewer uploads.
+- If the parities were made properly, the chosen helpers' original pieces add up to the lost stripe,
+  byte for byte. Then there's a `mismatch` only if that stripe's recorded checksum is wrong.
+
+**A repair's progress** ([src/round.stet](src/round.stet), [src/rounds.stet](src/rounds.stet))
+
+- The wait for libraries ends when the last survivor calls in, or when a helper's connection says that
+  its time is up, and it doesn't start again until the server does.
+- From then on, if what's available determines the stripe, some library that has offered is due to
+  upload it. The one exception is a `mismatch`, which ends at the next offer, skip or departure.
+- `insufficient` and `unrecoverable` are reported only when they're true of the layout.
+- A good piece is kept until the pieces are enough, and then they're added up at once. No departure,
+  skip, damaged piece, new offer or second loss drops one, and none that's held is asked for again. A
+  `mismatch`, a cancellation or a restart does drop them.
+- A late piece changes nothing, and nor does the end of a connection whose offer was replaced.
+
+**The saved data,** through every change that the server makes
+([src/integrity.stet](src/integrity.stet))
+
+- Each stripe that's counted as rebuilt is saved and matches its checksum.
+- A library keeps or replaces one fragment of a collection at most.
+- An open repair's count never goes back, and its replacement never changes.
+- Recorded checksums and layouts never change, and a fragment only passes to its replacement, once
+  it's rebuilt.
+
+The last two are also checked at each save. The first two are proved from an empty server on, and data
+that's already on the disk isn't searched for a breach, except that a collection's keepers are checked
+as it's read.
+
+**Who may do what** ([src/repairs.stet](src/repairs.stet), [src/privacy.stet](src/privacy.stet))
+
+- `SUMS`, `LOST`, `CANCEL`, `OFFER`, `GET` and `KEPT` succeed only for the libraries in the table
+  above. That the caller is the library that signed in is proved for `GET`, and tested for the rest.
+- The replacement is never refused a stripe that's counted as rebuilt, unless the disk has damaged it.
+- What any other library gets from `GET`, `STATUS`, `SHOW` or `REPAIRS`, even as a refusal, doesn't
+  depend on a rebuilt stripe's bytes. For the other requests that's only tested, and timing isn't
+  covered.
 
 **Checked on every call,** with a proof that the check can't be skipped: a piece is used only if it
-matches its checksum, a stripe counts as rebuilt only if it matches, and the bytes that are fetched
-for a `GET` match again and are for that repair's replacement. Every save also checks that no recorded
-checksum changes.
+matches its checksum, a stripe counts as rebuilt only if it matches, the bytes that are fetched for a
+`GET` match again, and a new repair's id isn't in use.
 
-**Only tested:** parsing and replies, sign-in and the other permissions, timeouts, quotas, the
-exclusive-or of the pieces' bytes, clients that act at the same time, and that confirmed writes
-survive a crash, a power failure or a full disk.
+**Only tested:** parsing, and the words and bytes of replies; sign-in; that a proper `REGISTER`,
+`SUMS`, `LOST` or `KEPT` is accepted; that each connection reports its events, wakes for its duty and
+keeps time; quotas; that a closed repair's stripes are removed; clients that act at the same time; and
+that confirmed writes survive a crash, a power failure or a full disk.
+[src/layouts.tests](src/layouts.tests) checks which layouts of six fragments are accepted, and runs
+the whole server against a plain model on generated ones, with helpers that leave, skip and send
+damaged pieces, second losses and power failures.
