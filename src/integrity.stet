@@ -50,6 +50,7 @@ pub State is saved_state.Stored {
     if not tx.skips_proof {
       proved require if before.is_valid() { after.is_valid() }
       proved require if before.is_valid() { after.keeps_pieces_of(before) }
+      proved require if before.is_valid() { after.keeps_begun_rounds_of(before) }
     }
   }
 }
@@ -68,6 +69,17 @@ spec fn State.keeps_pieces_of(self, before: State) -> Bool {
         and @repairs.row(key)?.rebuilt == before.repairs.row(key)?.rebuilt {
       @rounds.row(key) is some(round)
         and (old_round.sources.arrived & ~round.sources.arrived == 0 or round.phase is :mismatch)
+    }
+  }
+}
+
+// Once a repair has stopped waiting for libraries, no change makes it wait for them again.
+spec fn State.keeps_begun_rounds_of(self, before: State) -> Bool {
+  every key: RepairKey {
+    if before.rounds.row(key) is some(old_round) and old_round.phase is not :calling {
+      @repairs.row(key) is none
+        or @is_rebuilt(key)
+        or (@rounds.row(key) is some(round) and round.phase is not :calling)
     }
   }
 }

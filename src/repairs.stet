@@ -151,6 +151,7 @@ spec fn is_dismissed(
       and round.equations == was.equations
       and round.lost == was.lost
       and round.has_same_pieces(was)
+      and (round.phase is not :calling or was.phase is :calling)
       and round.sources.offered == was.sources.offered & ~parity.only(lost.1)
   } else {
     identical(rounds.row(key), before.row(key))

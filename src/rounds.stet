@@ -30,6 +30,14 @@ pub fn State.call_in(edit self, post: Post, cost: Cost) {
       and round.sources.costs[post.position] == cost
   }
 
+  // It only goes on waiting if a survivor has yet to call in.
+  claim if succeeds and not @is_rebuilt(post.repair) {
+    @rounds.row(post.repair) is some(live) and any set: FragmentSet {
+      (old self).are_survivors(post.repair.0, set)
+        and (live.phase is not :calling or set & ~live.sources.offered != 0)
+    }
+  }
+
   (name, lost) = post.repair
   collection = @collection(name)
   repair = @repair(post.repair)
