@@ -121,12 +121,12 @@ proof fn best_choice_is_best_plan(
   parity.rebuilding_determines(equations, helpers, helpers, lost)
   parity.rebuilding_determines(equations, helpers, everything, lost)
 
-  // Every sufficient set contains a candidate, so none is cheaper.
   prove every other: FragmentSet {
     if can_use(sources, other, lost) and determines(equations, other, lost) {
       ranks_no_worse(sources, helpers, other)
     }
   } by {
+    // Every sufficient set contains a candidate, so none is cheaper.
     best_choice_beats(equations, lost, sources, best, other)
   }
 
