@@ -222,3 +222,12 @@ test "a failing disk doesn't hold up a shutdown" {
     expect checkpoint().at - since.at < 4000
   })
 }
+
+test "a helper whose piece can't be saved is told so, while the disk is still failing" {
+  with_server(() => {
+    begin_repair()
+    expect upload("bo", 0) == "OK"
+    set_disk_fault(:error)
+    expect upload("di", 0) == "ERR down"
+  })
+}
