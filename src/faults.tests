@@ -1,9 +1,11 @@
 // Helpers that misbehave or act at the same time, and a server that crashes or runs out of room.
 import tasks
-import server/scenarios { checkpoint, close, send_sigterm, set_disk_fault, wait, write_bytes }
+import server/scenarios {
+  checkpoint, close, send_sigterm, set_disk_fault, wait, write_bytes, write_bytes_until,
+}
 import ./scene {
-  begin_repair, offer, receive, register_maps, send, sign_in, status, upload, upload_bytes,
-  with_server,
+  begin_repair, offer, piece_of, receive, register_maps, send, sign_in, status, upload,
+  upload_bytes, with_server,
 }
 
 with scenarios
@@ -229,5 +231,36 @@ test "a helper whose piece can't be saved is told so, while the disk is still fa
     expect upload("bo", 0) == "OK"
     set_disk_fault(:error)
     expect upload("di", 0) == "ERR down"
+  })
+}
+
+// What di may send when it's asked for its piece, and how the server then ends the connection.
+const last_words: List<(List<u8>, Text)> = [
+  (concat(["PIECE 4\n", piece_of("di", 0), "\n"]), "ERR down\n"),
+  (concat(["PIECE 4\njunk\n"]), "ERR down\n"),
+  (concat(["SKIP\n"]), "ERR down\n"),
+  (concat(["REPAIRS\n"]), "ERR syntax\n"),
+  (concat(["x".repeat(2_000), "\n"]), "ERR syntax\n"),
+  (concat(["PIECE 4\nx"]), ""),
+  ([], ""),
+]
+
+test "however a helper's connection ends, that doesn't wait for the disk, and its offer goes" {
+  (message, goodbye) = last_words[each(0..last_words.size)]
+  with_server(() => {
+    begin_repair()
+    set_disk_fault(:error)
+    expect send("curator", "REGISTER other 1 1 a@ann p@bo=a") == "ERR down"
+    expect upload("bo", 0) == "ERR down"
+
+    reply = write_bytes_until("di", message, 65s, so_far => so_far.is_closed())
+    expect reply.bytes() == goodbye and reply.is_closed()
+
+    set_disk_fault(:ok)
+    wait(15s)
+    sign_in("newcomer")
+    expect send("newcomer", "STATUS maps a") == "OK newcomer 0/3 insufficient"
+    expect offer("bo/2", 1) == "OK\nSEND 0 4"
+    expect send("newcomer", "STATUS maps a") == without_di
   })
 }
