@@ -5,6 +5,7 @@ import server/listener
 import server/rules
 import ./collection { Name, Stripe }
 import ./planner { Cost }
+import ./presence { Presence }
 import ./protocol { Target }
 import ./rejection { Rejection }
 import ./round { Seat }
@@ -12,29 +13,6 @@ import ./state { Duty, Post, database }
 
 // A helper that takes longer than this over one piece is dropped, so that it can't stall a repair.
 pub const upload_time = 60s
-
-// However the connection ends, even in a panic, this is dropped, and the repair is replanned.
-unique type Presence { post: Post } cleanup leave(post)
-
-// The store refuses every change while its disk is failing. Giving up then would leave the repair
-// waiting for a helper that has gone.
-fn leave(post: Post) {
-  tasks.uncanceled(forever, () => {
-    while not withdraw(post) and not listener.is_draining() { _ = tasks.sleep(1s) }
-  })
-}
-
-// Returns whether the offer is gone.
-fn withdraw(post: Post) -> Bool {
-  database.change(rules.no_caller(), (state, tx) => {
-    tx.allow_when_full()
-    state.leave(post)
-  }) catch _ {
-    return database.state().duty(post) is :done
-  }
-
-  true
-}
 
 // Returns when the library is no longer needed. It waits up to `call_in_time` for others to call
 // in.
@@ -46,8 +24,8 @@ pub fn help(
   call_in_time: Duration,
 ) {
   seat = Seat(codec.hex(Random.bytes(16)))
-  presence = Presence { post: database.state().post_for(library, target, seat) }
-  post = presence.post
+  helper = Presence(database.state().post_for(library, target, seat))
+  post = helper.post
   database.change(rules.no_caller(), (state, _) => state.call_in(post, cost))
   connection.send("OK\n")
 

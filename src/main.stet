@@ -11,6 +11,7 @@ import server/listener
 import server/saved_state
 import server/saved_state_disk
 import ./collection { Name }
+import ./presence
 import ./state { database }
 import ./sweeper
 import ./talk
@@ -38,7 +39,7 @@ fn run_listener(address: net.Address, settings: talk.Settings) {
     port => Console.line("listening on {address.line_with_port(port)}"),
     connection => talk.handle_connection(edit connection, settings),
     talk.send_goodbye,
-    background: sweeper.run,
+    background: () => _ = tasks.all(sweeper.run, presence.withdraw_leftovers),
   )
   if not has_listened { tasks.quit(1) }
 }
@@ -50,7 +51,8 @@ fn main() {
   options = cli.read<Options>("repairs")
   settings = talk.Settings { members: read_members(), call_in_time: options.call_in }
   data: Path = options.data?.path() else "data"
-  with saved_state.Store = saved_state_disk.open_in(database, data) {
+  with saved_state.Store = saved_state_disk.open_in(database, data),
+      presence.Leftovers = presence.no_leftovers() {
     database.upkeep().run(() => run_listener(options.listen, settings))
   }
 }
