@@ -76,3 +76,15 @@ test "only a library with a surviving fragment can offer" {
     expect send("bo", "OFFER maps a 1000000000001") == "ERR range"
   })
 }
+
+test "libraries that keep changing their costs don't wait any longer for one that's absent" {
+  with_server(() => {
+    register_maps()
+    expect send("curator", "LOST maps a newcomer") == "OK"
+    for library in ["bo", "di"] { expect offer(library, 1) == "OK" }
+    wait(20s)
+    for library in ["bo/2", "di/2"] { expect offer(library, 2) == "OK" }
+    wait(15s)
+    expect status() == "OK newcomer 0/3 collecting 4 b^p"
+  })
+}
