@@ -1,4 +1,5 @@
 // Libraries that call in, upload and drop out.
+import random
 import server/scenarios { close, wait }
 import ./scene {
   begin_repair, offer, receive, register_maps, send, sign_in, status, upload, with_server,
@@ -86,5 +87,31 @@ test "libraries that keep changing their costs don't wait any longer for one tha
     for library in ["bo/2", "di/2"] { expect offer(library, 2) == "OK" }
     wait(15s)
     expect status() == "OK newcomer 0/3 collecting 4 b^p"
+  })
+}
+
+// In each turn of about 8 s, one of three libraries offers, offers again or hangs up. The fourth
+// never calls in.
+test "the wait for an absent library ends 30 s after somebody has begun to wait, whoever stays" (
+  seed: u64,
+) {
+  var rng = random.new(seed), connections = Map<Text, Text>(), turns_waited = 0
+  with_server(() => {
+    register_maps()
+    expect send("curator", "LOST maps a newcomer") == "OK"
+    for turn in 0..12 {
+      library = rng.choice(["bo", "cy", "di"]) else panic("there are three")
+      if rng.below(3) == 0 and connections.swap_remove(library) is some(connection) {
+        close(connection)
+      } else {
+        connections[library] = "{library}/{turn}"
+        expect offer("{library}/{turn}", 1) == "OK"
+      }
+
+      wait(8s)
+      turns_waited = if connections.is_empty() { 0 } else { turns_waited + 1 }
+      expect (status() == "OK newcomer 0/3 calling") == (turns_waited < 4)
+      if turns_waited == 4 { return }
+    }
   })
 }
