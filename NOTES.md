@@ -6,7 +6,8 @@ SPEC.md is a brief, so these were decided without the owner.
 - **Who may declare a fragment lost?** The collection's curator (the library that registered it) or
   the fragment's keeper. Whoever does so names the replacement, which may then read that fragment.
 - **How long do the others have to call in?** Uploads begin once every surviving library has called
-  in, or one of them has waited 30 seconds. A library that calls in later is still considered.
+  in, or 30 seconds after the first did. The wait starts again only if all of them hang up. A
+  library that calls in later is still considered.
 - **What is a cost?** A whole number for uploading one stripe, in a unit that the members agree on.
   A piece that has already arrived costs nothing more.
 - **Should the server try other helpers by itself after a mismatch?** It doesn't. A mismatch means

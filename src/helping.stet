@@ -15,7 +15,7 @@ import ./state { Duty, Post, database }
 pub const upload_time = 60s
 
 // Returns when the library is no longer needed. It waits up to `call_in_time` for others to call
-// in.
+// in, or less if the wait has already begun.
 pub fn help(
   edit connection: listener.Connection,
   library: Name,
@@ -26,16 +26,16 @@ pub fn help(
   seat = Seat(codec.hex(Random.bytes(16)))
   helper = Presence(database.state().post_for(library, target, seat))
   post = helper.post
-  database.change(rules.no_caller(), (state, _) => state.call_in(post, cost))
+  start_by = Clock.monotonic() + call_in_time
+  database.change(rules.no_caller(), (state, _) => state.call_in(post, cost, start_by))
   connection.send("OK\n")
 
-  start_by = Clock.monotonic() + call_in_time
   loop {
     connection.mark_idle()
     duty = database.state().duty(post)
     match duty {
-      :wait_for_others => {
-        time_left = start_by - Clock.monotonic()
+      :wait_for_others(until) => {
+        time_left = until - Clock.monotonic()
         if time_left > 0s {
           wait_for_news(edit connection, post, duty, time_left)
         } else {

@@ -51,6 +51,7 @@ pub State is saved_state.Stored {
       proved require if before.is_valid() { after.is_valid() }
       proved require if before.is_valid() { after.keeps_pieces_of(before) }
       proved require if before.is_valid() { after.keeps_begun_rounds_of(before) }
+      proved require if before.is_valid() { after.keeps_deadlines_of(before) }
     }
   }
 }
@@ -80,6 +81,17 @@ spec fn State.keeps_begun_rounds_of(self, before: State) -> Bool {
       @repairs.row(key) is none
         or @is_rebuilt(key)
         or (@rounds.row(key) is some(round) and round.phase is not :calling)
+    }
+  }
+}
+
+// While any library is waiting for the others, no change moves the time at which that wait ends.
+spec fn State.keeps_deadlines_of(self, before: State) -> Bool {
+  every key: RepairKey {
+    if before.rounds.row(key) is some(old_round)
+        and not old_round.is_deserted()
+        and @rounds.row(key) is some(round) {
+      round.start_by == old_round.start_by
     }
   }
 }

@@ -150,6 +150,7 @@ spec fn is_dismissed(
     rounds.row(key) is some(round)
       and round.equations == was.equations
       and round.lost == was.lost
+      and (was.is_deserted() or round.start_by == was.start_by)
       and round.has_same_pieces(was)
       and (round.phase is not :calling or was.phase is :calling)
       and round.sources.offered == was.sources.offered & ~parity.only(lost.1)

@@ -38,6 +38,7 @@ pub type Round {
   pub readonly lost: Position,
   pub readonly sources: Sources = Sources {},
   pub readonly phase: Phase = :calling,
+  pub readonly start_by: MonotonicTime = MonotonicTime.distant_future(),  // when :calling ends
   seats: Map<Position, Seat> = Map(),
   pieces: Map<Position, Piece> = Map(),
 }
@@ -66,6 +67,11 @@ pub type Round {
   }
   claim every method except [deliver] {
     if @phase is :mismatch { old @phase is :mismatch }
+  }
+
+  // While any library is waiting, nothing puts off the start.
+  claim every method {
+    if not (old self).is_deserted() { @start_by == old @start_by }
   }
 
   // Each library's cost is the one that it stated.
@@ -97,13 +103,15 @@ fn plan(equations: [FragmentSet], lost: Position, sources: Sources) -> Phase {
 
 // ## Coming and going
 
-// Replaces any earlier offer of that fragment. The plan waits until all `survivors` have called in.
+// Replaces any earlier offer of that fragment. The plan waits until all `survivors` have called in,
+// or until the `start_by` of the library that came when nobody else was here.
 pub fn Round.call_in(
   edit self,
   position: Position,
   seat: Seat,
   cost: Cost,
   survivors: FragmentSet,
+  start_by: MonotonicTime,
 ) {
   claim @is_seated(position, seat) and @has_other_seats_of(old self, position)
   claim @sources.offered == old @sources.offered | only(position)
@@ -113,7 +121,9 @@ pub fn Round.call_in(
 
   claim (@phase is :calling) == (old @phase is :calling and survivors & ~@sources.offered != 0)
   claim @phase is not :mismatch
+  claim if (old self).is_deserted() { @start_by == start_by }
 
+  if @is_deserted() { @start_by = start_by }
   @seats[position] = seat
   @sources.offered |= only(position)
   @sources.costs[position] = cost
@@ -133,6 +143,8 @@ pub fn Round.stop_calling(edit self) {
 pub fn Round.is_seated(self, position: Position, seat: Seat) -> Bool {
   @seats.get(position) == seat
 }
+
+pub fn Round.is_deserted(self) -> Bool { @seats.is_empty() }
 
 pub spec fn Round.has_seat(self, position: Position) -> Bool { @seats.has(position) }
 

@@ -11,7 +11,7 @@ fn record_of(bytes: [u8]) -> Record {
 }
 
 fn Round.offer(edit self, position: Position, cost: Cost) {
-  @call_in(position, Seat("seat"), cost, survivors)
+  @call_in(position, Seat("seat"), cost, survivors, MonotonicTime.distant_future())
 }
 
 fn Round.send(edit self, position: Position, bytes: [u8] = contents) -> Delivery {

@@ -15,7 +15,7 @@ spec fn State.is_keeper(self, post: Post) -> Bool {
   @collections.row(post.repair.0)?.fragments.get(post.position)?.keeper == post.library
 }
 
-pub fn State.call_in(edit self, post: Post, cost: Cost) {
+pub fn State.call_in(edit self, post: Post, cost: Cost, start_by: MonotonicTime) {
   // Just the keepers of surviving fragments can offer.
   claim succeeds
     == (@is_keeper(post)
@@ -48,7 +48,7 @@ pub fn State.call_in(edit self, post: Post, cost: Cost) {
 
   if repair.rebuilt == collection.stripe_count() { return }
   var round = @rounds.get(post.repair) else Round(collection.equations(), lost)
-  round.call_in(post.position, post.seat, cost, survivors)
+  round.call_in(post.position, post.seat, cost, survivors, start_by)
   @rounds.put(post.repair, round)
 }
 
@@ -80,14 +80,14 @@ pub fn State.leave(edit self, post: Post) {
   @edit_round(post, round => round.leave(post.position))
 }
 
-pub type Duty = wait_for_others | stand_by | upload(Stripe, size: Size) | done
+pub type Duty = wait_for_others(until: MonotonicTime) | stand_by | upload(Stripe, size: Size) | done
 
 pub fn State.duty(self, post: Post) -> Duty {
   // A helper keeps its place, and is asked for the first missing stripe just when the plan needs
   // it.
   claim if @rounds.row(post.repair) is some(live) and live.is_seated(post.position, post.seat) {
     match result {
-      :wait_for_others => live.phase is :calling
+      :wait_for_others(until) => live.phase is :calling and until == live.start_by
       :stand_by => live.phase is not :calling and not live.needs(post.position)
       :upload(asked, _) => live.needs(post.position) and @repairs.row(post.repair)?.rebuilt == asked
       :done => false
@@ -97,7 +97,7 @@ pub fn State.duty(self, post: Post) -> Duty {
   }
 
   round = @round_of(post) else return :done
-  if round.phase is :calling { return :wait_for_others }
+  if round.phase is :calling { return :wait_for_others(round.start_by) }
   if not round.needs(post.position) { return :stand_by }
 
   stripe = @current_stripe(post)
