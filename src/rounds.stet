@@ -30,11 +30,13 @@ pub fn State.call_in(edit self, post: Post, cost: Cost, start_by: MonotonicTime)
       and round.sources.costs[post.position] == cost
   }
 
-  // It only goes on waiting if a survivor has yet to call in.
+  // It goes on waiting just when it hadn't begun, and a survivor has yet to call in.
   claim if succeeds and not @is_rebuilt(post.repair) {
     @rounds.row(post.repair) is some(live) and any set: FragmentSet {
       (old self).are_survivors(post.repair.0, set)
-        and (live.phase is not :calling or set & ~live.sources.offered != 0)
+        and (live.phase is :calling)
+          == ((old @rounds).row(post.repair)?.phase is (none | some(:calling))
+            and set & ~live.sources.offered != 0)
     }
   }
 
@@ -76,8 +78,18 @@ pub fn State.leave(edit self, post: Post) {
 
   // The end of an older connection doesn't withdraw a newer one's offer.
   claim if (old self).round_of(post) is none { identical(self, old self) }
+  claim if (old self).round_of(post) is not none { @has_withdrawn(old self, post) }
 
   @edit_round(post, round => round.leave(post.position))
+}
+
+// That library's offer is gone, and the others in its repair stand as they were.
+spec fn State.has_withdrawn(self, before: State, post: Post) -> Bool {
+  before.rounds.row(post.repair) is some(was)
+    and @rounds.row(post.repair) is some(round)
+    and round.is_without(was, post.position)
+    and round.has_other_seats_of(was, post.position)
+    and round.sources.costs == was.sources.costs
 }
 
 pub type Duty = wait_for_others(until: MonotonicTime) | stand_by | upload(Stripe, size: Size) | done
@@ -127,6 +139,12 @@ fn State.current_stripe(self, post: Post) -> Stripe {
 
 // An upload takes time, and others may have finished its stripe meanwhile.
 fn State.is_late(self, post: Post, stripe: Stripe) -> Bool {
+  // The claims below let a late answer be ignored, so this says which ones are on time.
+  claim result
+    != (@rounds.row(post.repair) is some(live)
+      and live.is_seated(post.position, post.seat)
+      and @repairs.row(post.repair)?.rebuilt == stripe)
+
   @round_of(post) is none or @current_stripe(post) != stripe
 }
 
@@ -134,7 +152,7 @@ pub fn State.skip(edit self, post: Post, stripe: Stripe) {
   claim if (old self).is_late(post, stripe) {
     identical(self, old self)
   } else {
-    @round_of(post) is some(live) and not parity.has(live.sources.offered, post.position)
+    @round_of(post) is not none and @has_withdrawn(old self, post)
   }
 
   if not @is_late(post, stripe) { @edit_round(post, round => round.skip(post.position)) }
