@@ -119,7 +119,12 @@ fn resolve(description: Description, earlier: [Fragment]) -> Fragment {
   Fragment { name: description.name, keeper: description.keeper, parts }
 }
 
-pub fn Collection.stripe_count(self) -> Int { @fragment_size.ceil_div(@stripe_size) }
+pub fn Collection.stripe_count(self) -> Int {
+  // The stripes cover the whole fragment, and none is empty.
+  claim (result - 1) * @stripe_size < @fragment_size <= result * @stripe_size
+
+  @fragment_size.ceil_div(@stripe_size)
+}
 
 // The last stripe may be shorter than the rest.
 pub fn Collection.size_of(self, stripe: Stripe) -> Size {

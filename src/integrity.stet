@@ -144,9 +144,12 @@ spec fn State.has_rebuilt_stripes(self) -> Bool {
 spec fn State.is_recorded(self, key: RepairKey, stripe: Stripe, bytes: [u8]) -> Bool {
   @checksums.row((key.0, stripe)) is some(checksums)
     and checksums.by_position.get(key.1) == sha256.sha256(bytes)
-    and @collections.row(key.0) is some(collection)
-    and bytes.size
-      == min(collection.stripe_size, collection.fragment_size - stripe * collection.stripe_size)
+    and @size_of(key.0, stripe) == bytes.size
+}
+
+spec fn State.size_of(self, name: Name, stripe: Stripe) -> Int? {
+  collection = try @collections.row(name)
+  min(collection.stripe_size, collection.fragment_size - stripe * collection.stripe_size)
 }
 
 // So the sweeper never takes an open repair's stripes.

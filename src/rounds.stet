@@ -101,7 +101,9 @@ pub fn State.duty(self, post: Post) -> Duty {
     match result {
       :wait_for_others(until) => live.phase is :calling and until == live.start_by
       :stand_by => live.phase is not :calling and not live.needs(post.position)
-      :upload(asked, _) => live.needs(post.position) and @repairs.row(post.repair)?.rebuilt == asked
+      :upload(asked, size) => live.needs(post.position)
+        and @repairs.row(post.repair)?.rebuilt == asked
+        and @size_of(post.repair.0, asked) == size
       :done => false
     }
   } else {

@@ -49,6 +49,7 @@ pub fn State.collection(self, name: Name) -> Collection {
 
 pub fn State.register(edit self, name: Name, take collection: Collection) {
   proved require collection.has_no_blank()
+  claim if succeeds { @collections.row(name) == collection }
 
   if @collections.has(name) { fail Rejection.exists }
   if @collections.count_by(it => it.curator, collection.curator) >= max_collections_per_curator {
