@@ -180,6 +180,9 @@ pub fn State.finish(edit self, caller: Name, target: Target) {
     (old self).repair_of(target)?.replacement == caller and @keeps(caller, target)
   }
 
+  claim if fails Rejection.insufficient { (old self).is_rightly_refused(target, :insufficient) }
+  claim if fails Rejection.unrecoverable { (old self).is_rightly_refused(target, :unrecoverable) }
+
   key = @key_of(target)
   repair = @repair(key)
   var collection = @collection(target.collection)
@@ -219,6 +222,9 @@ pub fn State.download(self, caller: Name, target: Target, stripe: Stripe) -> Lis
     succeeds
   }
 
+  claim if fails Rejection.insufficient { @is_rightly_refused(target, :insufficient) }
+  claim if fails Rejection.unrecoverable { @is_rightly_refused(target, :unrecoverable) }
+
   key = @key_of(target)
   repair = @repair(key)
   if caller != repair.replacement { fail Rejection.forbidden }
@@ -248,6 +254,14 @@ spec fn State.may_serve(self, library: Name, target: Target, stripe: Stripe, byt
 
 // Why the rest of a fragment hasn't been rebuilt.
 fn State.reason_for_gap(self, key: RepairKey) -> Rejection {
+  claim if succeeds and @is_valid() {
+    match result {
+      :insufficient => @is_true_of(key, :insufficient)
+      :unrecoverable => @is_true_of(key, :unrecoverable)
+      else => true
+    }
+  }
+
   match @progress(key) {
     :calling | :collecting(_, _) => :pending
     :insufficient => :insufficient
@@ -255,6 +269,10 @@ fn State.reason_for_gap(self, key: RepairKey) -> Rejection {
     :mismatch => :mismatch
     :rebuilt => panic("a rebuilt fragment has no gap")
   }
+}
+
+spec fn State.is_rightly_refused(self, target: Target, progress: Progress) -> Bool {
+  not @is_valid() or (@key_of(target) returns key and @is_true_of(key, progress))
 }
 
 // ## Reporting
