@@ -1,7 +1,7 @@
 // The replacement library, which downloads the fragment and then keeps it.
 import codec
 import sha256
-import server/scenarios { close, count_files_containing, day, power_loss, start, wait }
+import server/scenarios { close, count_files_containing, day, main_host, power_loss, start, wait }
 import ./scene {
   begin_repair, layout, offer, receive, send, sign_in, status, upload, upload_bytes,
   upload_everything, with_server,
@@ -158,5 +158,63 @@ test "a repair that's opened again is served none of the canceled one's stripes,
     upload_everything()
     wait(1m)
     expect send("ann", "GET maps a 0") == "OK 4\nold "
+  })
+}
+
+test "after a mismatch, a sound parity is used once the faulty one's library has left" {
+  with_server(() => {
+    sign_in("curator")
+    checksums = ["data", "oops", "data"].map(text => codec.hex(sha256.sha256(text))).join(" ")
+    for request in [
+      "REGISTER maps 4 4 a@ann p@bo=a q@cy=a",
+      "SUMS maps 0 {checksums}",
+      "LOST maps a ann",
+    ] {
+      expect send("curator", request).starts_with("OK")
+    }
+
+    expect offer("bo", 1) == "OK" and offer("cy", 2) == "OK"
+    expect receive("bo") == "SEND 0 4" and upload_bytes("bo", "oops") == "OK"
+    expect status() == "OK ann 0/1 mismatch"
+
+    close("bo")
+    expect receive("cy") == "SEND 0 4" and upload_bytes("cy", "data") == "OK\nDONE"
+    sign_in("ann")
+    expect send("ann", "GET maps a 0") == "OK 4\ndata"
+  })
+}
+
+test "a repair that's unrecoverable from its survivors can finish with a piece that it holds" {
+  with_server(() => {
+    begin_repair()
+    for stripe in 0..2 {
+      for library in ["bo", "di"] { _ = upload(library, stripe) }
+      _ = receive("bo")
+    }
+
+    expect upload("bo", 2) == "OK"
+    expect send("curator", "LOST maps b bo") == "OK"
+    for library in ["di", "ed"] { close(library) }
+    expect status() == "OK newcomer 2/3 unrecoverable"
+
+    expect offer("di", 4) == "OK\nSEND 2 2" and upload("di", 2) == "OK\nDONE"
+    expect status() == "OK newcomer 3/3 rebuilt"
+  })
+}
+
+test "on a full disk, a fragment can be downloaded, and its repair closed and erased" {
+  with_server(() => {
+    begin_repair()
+    upload_everything()
+    for library in ["ann", "newcomer"] { sign_in(library) }
+    main_host().edit_disk(disk => { disk.free_bytes = 0 })
+    var count = 0
+    while send("ann", "REGISTER c{count} 1 1 a@ann p@bo=a") == "OK 1" { count += 1 }
+
+    expect send("newcomer", "GET maps a 0") == "OK 4\nold "
+    (library, request) = each(("curator", "CANCEL"), ("newcomer", "KEPT"))
+    expect send(library, "{request} maps a") == "OK"
+    wait(day)
+    expect count_files_containing("old ") == 0
   })
 }
