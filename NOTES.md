@@ -5,14 +5,28 @@ SPEC.md is a brief, so these were decided without the owner.
 
 - **Who may declare a fragment lost?** The collection's curator (the library that registered it) or
   the fragment's keeper. Whoever does so names the replacement, which may then read that fragment.
+  Nobody checks the loss, so a curator that keeps no fragment can name itself and read each in turn.
 - **How long do the others have to call in?** Uploads begin once every surviving library has called
   in, or 30 seconds after the first did. The wait starts again only if all of them hang up. A
   library that calls in later is still considered.
 - **What is a cost?** A whole number for uploading one stripe, in a unit that the members agree on.
-  A piece that has already arrived costs nothing more.
+  A piece that has already arrived costs nothing more. One that's on its way still counts in full, so
+  a cheaper offer can set off more uploads of that stripe. It could count as free instead.
 - **Should the server try other helpers by itself after a mismatch?** It doesn't. A mismatch means
   that the curator's record is at fault, so it says so and waits, even if another parity is sound.
-  That's an exception to rule 4.
+  That's an exception to rule 4. It forgets the mismatch when anyone offers or leaves, and may ask
+  for the same pieces again. It could avoid plans that have failed, but if the lost fragment's own
+  checksum is the wrong one, every plan would be paid for in vain.
+- **Should `unrecoverable` be final?** It isn't, since it only counts the surviving fragments. A
+  repair can still finish if the server holds a lost fragment's piece of the last stripe, or once
+  another repair ends. `CANCEL` would drop that piece. The word could be kept back in those cases.
+- **Are members trusted not to get in each other's way?** They are. A chosen helper that offers again
+  every minute and never uploads holds up its repair until its fragment is reported lost. One member
+  can take every connection, slow the server with wide `REGISTER`s, or fill the disk with checksums,
+  which are never removed. Limits for each library would stop that, and some honest ones too.
+- **How long is an unfinished stripe held?** Until its repair goes on or is canceled, or the server
+  restarts. Its pieces take up to 62 MiB of memory, so enough stalled repairs get every upload
+  refused. They could expire, but rule 5 would then need an exception.
 
 ## Rules that must always hold
 1. The libraries that are asked to upload are always enough to determine the missing fragment.
@@ -33,7 +47,7 @@ SPEC.md is a brief, so these were decided without the owner.
 - Repeating `SUMS` with the same checksums is harmless.
 - Of equally cheap plans, the one with the fewest uploads is chosen.
 - Each new offer replans at once. A piece that was asked for under an older plan is still used, if it
-  comes before its stripe is rebuilt.
+  comes before its stripe is rebuilt, and its library hasn't offered again or lost its fragment.
 - A library that skips a stripe, or sends a damaged piece, is passed over for that stripe only, or
   until it offers again.
 - Stripes are rebuilt in order, so one that can't be rebuilt holds up those after it.

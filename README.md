@@ -75,13 +75,15 @@ To leave, hang up. To change a cost, offer again on a new connection.
 | `calling` | It's waiting for libraries to call in. |
 | `collecting cost a^b…` | Those fragments are chosen, and that's the cost of the rest of this stripe. |
 | `insufficient` | What's on offer can't determine the fragment. It goes on when enough call in. |
-| `unrecoverable` | Nor could all of the surviving fragments. |
+| `unrecoverable` | Nor could all of the surviving fragments. That may not be final (NOTES.md). |
 | `mismatch` | Good pieces added up to a stripe with the wrong checksum, so the curator's record is at fault. |
 | `rebuilt` | Every stripe can be downloaded. Each can be as soon as it's rebuilt. |
 
 **Limits.** A collection has up to 64 fragments, of which 1 to 16 are parities, and up to 1,048,576
 stripes of up to 1 MiB. A name is 1 to 64 letters, digits, `-`, `_` or `.`, and a cost is 0 to 10^12.
 A library can curate 1,000 collections, and have reported 100 repairs that are still open.
+The server takes one connection for each 4 MiB of its memory limit (`STET_MEMORY`) at most, and each
+open repair may hold a piece of every helper's in memory.
 
 ## What's proved
 
@@ -103,14 +105,18 @@ trust.
 **A repair's progress** ([src/round.stet](src/round.stet), [src/rounds.stet](src/rounds.stet))
 
 - The wait for libraries ends when the last survivor calls in, or when a helper's connection says that
-  its time is up, and it doesn't start again until the server does.
+  the time is up, and it doesn't start again until the server does. No offer ends it sooner, and while
+  any library is waiting, nothing moves that time.
 - From then on, if what's available determines the stripe, some library that has offered is due to
   upload it. The one exception is a `mismatch`, which ends at the next offer, skip or departure.
-- `insufficient` and `unrecoverable` are reported only when they're true of the layout.
+  Helpers are told the stripe's true size, and the stripes cover the whole fragment.
+- `STATUS`, `GET` and `KEPT` say `insufficient` or `unrecoverable` only when it's true of the layout.
+- A skip or a departure withdraws that library's offer, and no other offer for that repair.
 - A good piece is kept until the pieces are enough, and then they're added up at once. No departure,
   skip, damaged piece, new offer or second loss drops one, and none that's held is asked for again. A
   `mismatch`, a cancellation or a restart does drop them.
-- A late piece changes nothing, and nor does the end of a connection whose offer was replaced.
+- A piece is late only if its stripe is finished or its connection has lost its place. A late one
+  changes nothing, and nor does the end of a connection whose offer was replaced.
 
 **The saved data,** through every change that the server makes
 ([src/integrity.stet](src/integrity.stet))
@@ -129,7 +135,8 @@ as it's read.
 
 - `SUMS`, `LOST`, `CANCEL`, `OFFER`, `GET` and `KEPT` succeed only for the libraries in the table
   above. That the caller is the library that signed in is proved for `GET`, and tested for the rest.
-- The replacement is never refused a stripe that's counted as rebuilt, unless the disk has damaged it.
+- The replacement is never refused a stripe that's counted as rebuilt, unless the disk has damaged it
+  or can't be read.
 - What any other library gets from `GET`, `STATUS`, `SHOW` or `REPAIRS`, even as a refusal, doesn't
   depend on a rebuilt stripe's bytes. For the other requests that's only tested, and timing isn't
   covered.
@@ -138,10 +145,11 @@ as it's read.
 matches its checksum, a stripe counts as rebuilt only if it matches, the bytes that are fetched for a
 `GET` match again, and a new repair's id isn't in use.
 
-**Only tested:** parsing, and the words and bytes of replies; sign-in; that a proper `REGISTER`,
-`SUMS`, `LOST` or `KEPT` is accepted; that each connection reports its events, wakes for its duty and
-keeps time; quotas; that a closed repair's stripes are removed; clients that act at the same time; and
-that confirmed writes survive a crash, a power failure or a full disk.
+**Only tested:** parsing, and the words and bytes of replies; the cost and the names that `STATUS`
+shows; sign-in; that a proper `REGISTER`, `SUMS`, `LOST` or `KEPT` is accepted; that `LOST` lets that
+fragment's keeper go from other repairs; that each connection reports its events, wakes for its duty
+and keeps time; quotas; that a closed repair's stripes are removed; clients that act at the same time;
+and that confirmed writes survive a crash, a power failure or a full disk.
 [src/layouts.tests](src/layouts.tests) checks which layouts of six fragments are accepted, and runs
 the whole server against a plain model on generated ones, with helpers that leave, skip and send
 damaged pieces, second losses and power failures.

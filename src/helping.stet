@@ -11,7 +11,7 @@ import ./rejection { Rejection }
 import ./round { Seat }
 import ./state { Duty, Post, database }
 
-// A helper that takes longer than this over one piece is dropped, so that it can't stall a repair.
+// A helper that takes longer than this over one piece is dropped. A new offer gets the time afresh.
 pub const upload_time = 60s
 
 // Returns when the library is no longer needed. It waits up to `call_in_time` for others to call
