@@ -144,7 +144,13 @@ pub fn Round.is_seated(self, position: Position, seat: Seat) -> Bool {
   @seats.get(position) == seat
 }
 
-pub fn Round.is_deserted(self) -> Bool { @seats.is_empty() }
+pub fn Round.is_deserted(self) -> Bool {
+  claim if result {
+    every position: Position { not @has_seat(position) }
+  }
+
+  @seats.is_empty()
+}
 
 pub spec fn Round.has_seat(self, position: Position) -> Bool { @seats.has(position) }
 
