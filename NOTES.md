@@ -1,32 +1,13 @@
 # Notes
 
 ## Open questions
-SPEC.md is a brief, so these were decided without the owner.
+SPEC.md is a brief, so this was decided without the owner.
 
-- **Who may declare a fragment lost?** The collection's curator (the library that registered it) or
-  the fragment's keeper. Whoever does so names the replacement, which may then read that fragment.
-  Nobody checks the loss, so a curator that keeps no fragment can name itself and read each in turn.
-- **How long do the others have to call in?** Uploads begin once every surviving library has called
-  in, or 30 seconds after the first did. The wait starts again only if all of them hang up. A
-  library that calls in later is still considered.
-- **What is a cost?** A whole number for uploading one stripe, in a unit that the members agree on.
-  A piece that has already arrived costs nothing more. One that's on its way still counts in full, so
-  a cheaper offer can set off more uploads of that stripe. It could count as free instead.
 - **Should the server try other helpers by itself after a mismatch?** It doesn't. A mismatch means
   that the curator's record is at fault, so it says so and waits, even if another parity is sound.
   That's an exception to rule 4. It forgets the mismatch when anyone offers or leaves, and may ask
   for the same pieces again. It could avoid plans that have failed, but if the lost fragment's own
   checksum is the wrong one, every plan would be paid for in vain.
-- **Should `unrecoverable` be final?** It isn't, since it only counts the surviving fragments. A
-  repair can still finish if the server holds a lost fragment's piece of the last stripe, or once
-  another repair ends. `CANCEL` would drop that piece. The word could be kept back in those cases.
-- **Are members trusted not to get in each other's way?** They are. A chosen helper that offers again
-  every minute and never uploads holds up its repair until its fragment is reported lost. One member
-  can take every connection, slow the server with wide `REGISTER`s, or fill the disk with checksums,
-  which are never removed. Limits for each library would stop that, and some honest ones too.
-- **How long is an unfinished stripe held?** Until its repair goes on or is canceled, or the server
-  restarts. Its pieces take up to 62 MiB of memory, so enough stalled repairs get every upload
-  refused. They could expire, but rule 5 would then need an exception.
 
 ## Rules that must always hold
 1. The libraries that are asked to upload are always enough to determine the missing fragment.
@@ -42,6 +23,19 @@ SPEC.md is a brief, so these were decided without the owner.
    another. It may be the library that lost this one.
 
 ## Other rules
+- A loss is declared by the collection's curator or the fragment's keeper, who names the replacement.
+  Nobody checks it, so a curator that keeps no fragment can name itself and read each in turn.
+- Uploads begin once every surviving library has called in, or 30 seconds after the first did. The
+  wait starts again only if all of them hang up. A library that calls in later is still considered.
+- A cost is a whole number for uploading one stripe, in a unit that the members agree on. A piece
+  that has arrived costs nothing more. One that's on its way counts in full, so a cheaper offer can
+  set off more uploads of that stripe.
+- `unrecoverable` speaks of the surviving fragments alone, and isn't final. A repair can still finish
+  if the server holds a lost fragment's piece of the last stripe, or once another repair ends.
+- Members are trusted not to get in each other's way. One can take every connection, slow the server
+  with wide `REGISTER`s, or fill the disk with checksums, which are never removed.
+- An unfinished stripe's pieces never expire. They take up to 62 MiB of memory for each repair, so
+  enough stalled repairs get every upload refused.
 - A parity whose parts cancel out is refused, since it would be all zeros.
 - A collection can't be changed or removed. To correct one, register it under a new name.
 - Repeating `SUMS` with the same checksums is harmless.
