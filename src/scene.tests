@@ -4,7 +4,9 @@ import sha256
 import server/scenarios { write_bytes }
 import ./main
 
-const libraries: List<Text> = ["curator", "ann", "bo", "cy", "di", "ed", "flo", "newcomer"]
+const libraries: List<Text> = [
+  "curator", "ann", "bo", "cy", "di", "ed", "flo", "newcomer", "fay", "a", "b", "p", "q", "r",
+]
 
 fn token_of(library: Str) -> Text { "token-that-belongs-to-{library}" }
 
@@ -98,4 +100,55 @@ pub fn upload_everything() {
     for library in ["bo", "di"] { expect upload(library, stripe).starts_with("OK") }
     _ = receive("bo")
   }
+}
+
+// ## Collections of other layouts
+
+// What each fragment holds, which is two stripes of 4 bytes. Its library has the same name.
+pub data Holdings { bytes: Map<Text, List<u8>> }
+
+pub fn Holdings.piece(self, fragment: Str, stripe: Int) -> List<u8> {
+  copy (@bytes.get(fragment) else panic("there's no such fragment"))[4 * stripe..].first_items(4)
+}
+
+pub fn Holdings.upload(self, connection: Str, stripe: Int) -> Text {
+  upload_bytes(connection, @piece(connection.cut('/').0, stripe))
+}
+
+// Registers fragments such as "a b p=a^b" as "maps", and has fay replace a. Each that's `wrong`
+// holds other bytes than it should, and its checksums are recorded from those.
+pub fn lose_a(fragments: Str, wrong: [Str] = []) -> Holdings {
+  var held = Holdings { bytes: Map() }, words = List<Text>()
+  for word in fragments.words() {
+    (name, formula) = word.cut('=')
+    var bytes = if formula is none {
+      copy "{name}-0.{name}-1.".bytes
+    } else {
+      List.filled(8, u8(0))
+    }
+
+    if formula is some(parts) {
+      for part in parts.split('^') {
+        bytes = xor(bytes, held.bytes.get(part) else panic("a part comes first"))
+      }
+    }
+
+    held.bytes[name] = bytes
+    words.push("{name}@{word}")
+  }
+
+  for i, name in wrong {
+    held.bytes[name] =
+      xor(held.bytes.get(name) else panic("there's no such fragment"), List.filled(8, u8(1) << i))
+  }
+
+  sign_in("curator")
+  expect send("curator", "REGISTER maps 8 4 {words.join(" ")}") == "OK 2"
+  for stripe in 0..2 {
+    checksums = held.bytes.keys().map(name => codec.hex(sha256.sha256(held.piece(name, stripe))))
+    expect send("curator", "SUMS maps {stripe} {checksums.join(" ")}") == "OK"
+  }
+
+  expect send("curator", "LOST maps a fay") == "OK"
+  held
 }
