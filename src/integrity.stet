@@ -63,13 +63,12 @@ fn State.is_ready_for(self, library: Name, key: RepairKey) -> Bool {
     and repair.rebuilt >= collection.stripe_count()
 }
 
-// While a repair stays on one stripe, no change drops a piece of it, unless it finds a mismatch.
+// While a repair stays on one stripe, no change drops a piece of it.
 spec fn State.keeps_pieces_of(self, before: State) -> Bool {
   every key: RepairKey {
     if before.rounds.row(key) is some(old_round)
         and @repairs.row(key)?.rebuilt == before.repairs.row(key)?.rebuilt {
-      @rounds.row(key) is some(round)
-        and (old_round.sources.arrived & ~round.sources.arrived == 0 or round.phase is :mismatch)
+      @rounds.row(key) is some(round) and old_round.sources.arrived & ~round.sources.arrived == 0
     }
   }
 }

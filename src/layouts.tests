@@ -61,7 +61,9 @@ test "of all layouts of six fragments, just those with a parity and no blank are
 type Model {
   layout: Layout,
   lost: Int,
+  ways: List<Int>,  // the sets that determine the lost fragment, and have no redundant helper
   pieces: List<List<List<u8>>>,  // by stripe, and then by fragment
+  wrong: List<Int> = [0, 0, 0],  // by stripe, the fragments whose pieces were made wrongly
   costs: List<Int> = [0, 0, 0, 0, 0, 0],
   survivors: Int,
   connected: Int = 0,
@@ -87,16 +89,47 @@ fn Model.new(layout: Layout, lost: Int, edit rng: random.Rng) -> Model {
     pieces.push(stripe)
   }
 
-  Model { layout, lost, pieces, survivors: 63 & ~(1 << lost) }
+  survivors: Int = 63 & ~(1 << lost)
+  sums = List
+    .filled_by(64, set => set)
+    .filter(set => set & ~survivors == 0 and layout.expand(set) == layout.expand(1 << lost))
+  ways = sums.filter(set => sums.all(other => other == set or other & ~set != 0))
+  Model { layout, lost, ways, pieces, survivors }
+}
+
+// Changes one piece of each stripe before its checksum is recorded. It may be the lost fragment's.
+fn Model.spoil(edit self, edit rng: random.Rng) {
+  for stripe in 0..stripe_sizes.size {
+    fragment = rng.below(6)
+    @pieces[stripe][fragment][0] ^= u8(1 + rng.below(3))
+    @wrong[stripe] |= 1 << fragment
+  }
 }
 
 fn Model.cost(self, helpers: Int) -> Int { members(helpers & ~@arrived).sum(i => @costs[i]) }
 
-// The cheapest of the known fragments that add up to the lost one.
+fn Model.is_enough(self, known: Int) -> Bool { @ways.any(set => set & ~known == 0) }
+
+// Its pieces are all here, and add up to something other than what was recorded.
+fn Model.has_failed(self, set: Int) -> Bool {
+  pieces = @pieces[@rebuilt]
+  var sum = copy pieces[@lost]
+  for helper in members(set) {
+    for at, byte in pieces[helper] { sum[at] ^= byte }
+  }
+
+  set & ~@arrived == 0 and sum.any(byte => byte != 0)
+}
+
+// The cheapest of the known fragments that add up to the lost one, and haven't failed.
 fn Model.plan(self, known: Int) -> Int? {
-  wanted = @layout.expand(1 << @lost)
-  sets = List.filled_by(64, set => set)
-  sets.filter(set => set & ~known == 0 and @layout.expand(set) == wanted).min_by(set => @cost(set))
+  @ways.filter(set => set & ~known == 0 and not @has_failed(set)).min_by(set => @cost(set))
+}
+
+// What the server should say when there's no plan.
+fn Model.obstacle(self) -> Text {
+  if @ways.any(set => @has_failed(set)) { return "mismatch" }
+  if @is_enough(@survivors) { "insufficient" } else { "unrecoverable" }
 }
 
 fn Model.is_finished(self) -> Bool { @rebuilt == stripe_sizes.size }
@@ -129,9 +162,9 @@ fn Model.check(edit self, heard: List<(Int, Text)> = []) {
     chosen = names.split('^').list().sum(name => 1 << (name.to_int() else panic("not a fragment")))
     expect cost == "{@cost(best)}" and chosen & ~@arrived == best & ~@arrived
     expect chosen & ~(@willing | @arrived) == 0 and @plan(chosen) == chosen
-    expect members(chosen).all(spare => @plan(chosen & ~(1 << spare)) is none)
+    expect members(chosen).all(spare => not @is_enough(chosen & ~(1 << spare)))
   } else {
-    expect progress == if @plan(@survivors) is none { "unrecoverable" } else { "insufficient" }
+    expect progress == @obstacle()
   }
 }
 
@@ -260,15 +293,31 @@ fn Model.register(self) {
 
 // A seed spreads the runs evenly over the layouts, where drawn values would lean toward empty ones.
 test "any layout is repaired as the model says, whatever its helpers do" (seed: u64) {
+  repair_as_modeled(seed, wrong_pieces: 0)
+}
+
+test "a layout with wrong pieces is repaired as the model says, whatever its helpers do" (
+  seed: u64,
+) {
+  repair_as_modeled(seed, wrong_pieces: 1 + Int(seed % 2))
+}
+
+fn repair_as_modeled(seed: u64, wrong_pieces: Int) {
   var rng = random.new(seed), layout = Layout(0)
   while not layout.is_allowed() { layout = Layout(rng.below(1 << 15)) }
   with_server(() => {
     var model = Model(layout, rng.below(6), edit rng)
+    for _ in 0..wrong_pieces { model.spoil(edit rng) }
     model.register()
     model.gather(edit rng)
     for _ in 0..16 { model.take_step(edit rng) }
     model.finish(edit rng)
-    expect model.is_finished() or model.plan(model.survivors) is none
+
+    // It only stops where the record is wrong, or the sound survivors aren't enough.
+    if not model.is_finished() {
+      wrong = model.wrong[model.rebuilt]
+      expect members(wrong).has(model.lost) or not model.is_enough(model.survivors & ~wrong)
+    }
 
     sign_in("newcomer")
     for stripe, pieces in model.pieces {
@@ -278,7 +327,7 @@ test "any layout is repaired as the model says, whatever its helpers do" (seed: 
         == if stripe < model.rebuilt {
           concat(["OK {piece.size}\n", piece, "\n"])
         } else {
-          concat(["ERR unrecoverable\n"])
+          concat(["ERR {model.obstacle()}\n"])
         }
     }
   })
