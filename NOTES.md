@@ -1,21 +1,18 @@
 # Notes
 
 ## Open questions
-SPEC.md is a brief, so this was decided without the owner.
-
-- **Should the server try other helpers by itself after a mismatch?** It doesn't. A mismatch means
-  that the curator's record is at fault, so it says so and waits, even if another parity is sound.
-  That's an exception to rule 4. It forgets the mismatch when anyone offers or leaves, and may ask
-  for the same pieces again. It could avoid plans that have failed, but if the lost fragment's own
-  checksum is the wrong one, every plan would be paid for in vain.
+None.
 
 ## Rules that must always hold
 1. The libraries that are asked to upload are always enough to determine the missing fragment.
-2. No chosen helper is redundant, and no other sufficient choice would cost less.
+2. No chosen helper is redundant, and no other sufficient choice that hasn't failed would cost less.
 3. Nobody is ever served a stripe that doesn't match its recorded checksum.
 4. If the available fragments can't determine the missing one, the server says so and never
-   guesses. If they can, it doesn't give up.
-5. When a helper leaves, what has arrived is kept, and nobody is asked to upload it again.
+   guesses. If they can, it doesn't give up while a set is left to try. So if just one fragment's
+   piece of a stripe was made wrongly, and the others on offer determine the lost one, that stripe
+   is rebuilt with nobody stepping in.
+5. Nobody is asked again for a piece that has arrived, even after a mismatch or a departure, short
+   of a restart or a canceled repair.
 6. A recorded checksum never changes. A stripe that's reported as rebuilt is saved, survives a crash,
    and stays counted until its repair is closed.
 7. Only the replacement library can download a rebuilt fragment.
@@ -34,7 +31,7 @@ SPEC.md is a brief, so this was decided without the owner.
   if the server holds a lost fragment's piece of the last stripe, or once another repair ends.
 - Members are trusted not to get in each other's way. One can take every connection, slow the server
   with wide `REGISTER`s, or fill the disk with checksums, which are never removed.
-- An unfinished stripe's pieces never expire. They take up to 62 MiB of memory for each repair, so
+- An unfinished stripe's pieces never expire. They take up to 63 MiB of memory for each repair, so
   enough stalled repairs get every upload refused.
 - A parity whose parts cancel out is refused, since it would be all zeros.
 - A collection can't be changed or removed. To correct one, register it under a new name.
@@ -45,12 +42,14 @@ SPEC.md is a brief, so this was decided without the owner.
 - A library that skips a stripe, or sends a damaged piece, is passed over for that stripe only, or
   until it offers again.
 - Stripes are rebuilt in order, so one that can't be rebuilt holds up those after it.
-- After a mismatch, that stripe's pieces are dropped. It's tried again when a library next offers,
-  leaves or answers, so another parity can be used once the faulty one's library has left.
+- A set of helpers has failed for a stripe when its good pieces add up to the wrong checksum. Those
+  pieces are kept and count as free, and the cheapest set that hasn't failed is chosen at once. If
+  the lost fragment's own checksum is wrong, that may cost a piece from every helper.
+- No offer, skip or departure makes the server forget a failure. The next stripe starts afresh.
 - A helper gets `DONE` when the fragment is rebuilt, the repair is canceled, its own fragment is
   reported lost, or it offers again on another connection.
-- A restart keeps the repairs and their rebuilt stripes. Helpers have to offer again, and upload
-  their pieces of the unfinished stripe again.
+- A restart keeps the repairs and their rebuilt stripes. It forgets the unfinished stripe's pieces
+  and failures, so helpers have to offer and upload again.
 - If the server can't save what a helper sends, that helper gets `ERR down` and has to offer again.
 - `KEPT` needs every stripe to be rebuilt. The server doesn't check that they were downloaded.
 - After `KEPT` or `CANCEL` the server's copy is removed, and it's erased from the disk within a day.

@@ -3,8 +3,8 @@
 A TCP server that rebuilds a lost fragment of a preserved collection. Member libraries each keep one
 fragment, which is plain data or the exclusive-or of other fragments. When one is lost, the others
 call in with their upload costs. The server picks the cheapest sufficient helpers, collects and
-checks their pieces stripe by stripe, replans if one drops out, and serves the result to the
-replacement library.
+checks their pieces stripe by stripe, replans if one drops out or a parity proves wrong, and serves
+the result to the replacement library.
 
 ## Running it
 
@@ -76,7 +76,7 @@ To leave, hang up. To change a cost, offer again on a new connection.
 | `collecting cost a^b…` | Those fragments are chosen, and that's the cost of the rest of this stripe. |
 | `insufficient` | What's on offer can't determine the fragment. It goes on when enough call in. |
 | `unrecoverable` | Nor could all of the surviving fragments. That may not be final (NOTES.md). |
-| `mismatch` | Good pieces added up to a stripe with the wrong checksum, so the curator's record is at fault. |
+| `mismatch` | A set of helpers has failed, since its good pieces added up to the wrong checksum, and no other is left to try. It goes on when an offer makes another set possible. |
 | `rebuilt` | Every stripe can be downloaded. Each can be as soon as it's rebuilt. |
 
 **Limits.** A collection has up to 64 fragments, of which 1 to 16 are parities, and up to 1,048,576

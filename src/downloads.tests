@@ -161,7 +161,7 @@ test "a repair that's opened again is served none of the canceled one's stripes,
   })
 }
 
-test "after a mismatch, a sound parity is used once the faulty one's library has left" {
+test "after a mismatch, a sound parity is used, whether or not the faulty one's library leaves" {
   with_server(() => {
     sign_in("curator")
     checksums = ["data", "oops", "data"].map(text => codec.hex(sha256.sha256(text))).join(" ")
@@ -175,9 +175,9 @@ test "after a mismatch, a sound parity is used once the faulty one's library has
 
     expect offer("bo", 1) == "OK" and offer("cy", 2) == "OK"
     expect receive("bo") == "SEND 0 4" and upload_bytes("bo", "oops") == "OK"
-    expect status() == "OK ann 0/1 mismatch"
+    expect status() == "OK ann 0/1 collecting 2 q"
 
-    close("bo")
+    if each(true, false) { close("bo") }
     expect receive("cy") == "SEND 0 4" and upload_bytes("cy", "data") == "OK\nDONE"
     sign_in("ann")
     expect send("ann", "GET maps a 0") == "OK 4\ndata"

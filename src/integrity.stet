@@ -63,12 +63,14 @@ fn State.is_ready_for(self, library: Name, key: RepairKey) -> Bool {
     and repair.rebuilt >= collection.stripe_count()
 }
 
-// While a repair stays on one stripe, no change drops a piece of it.
+// While a repair stays on one stripe, no change drops a piece of it or forgets a failure.
 spec fn State.keeps_pieces_of(self, before: State) -> Bool {
   every key: RepairKey {
     if before.rounds.row(key) is some(old_round)
         and @repairs.row(key)?.rebuilt == before.repairs.row(key)?.rebuilt {
-      @rounds.row(key) is some(round) and old_round.sources.arrived & ~round.sources.arrived == 0
+      @rounds.row(key) is some(round)
+        and old_round.sources.arrived & ~round.sources.arrived == 0
+        and every set in old_round.sources.failed { round.sources.failed.has(set) }
     }
   }
 }

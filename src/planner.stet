@@ -15,9 +15,10 @@ pub type Cost = Int where 0 <= it <= 1_000_000_000_000
 
 // What there is to work with, for one stripe.
 pub data Sources {
-  offered: FragmentSet = 0,                           // Their libraries are ready to upload them.
-  arrived: FragmentSet = 0,                           // These have been uploaded already.
+  offered: FragmentSet = 0,  // Their libraries are ready to upload them.
+  arrived: FragmentSet = 0,  // These have been uploaded already.
   costs: [Cost; max_fragments] = [0; max_fragments],  // by position
+  failed: List<FragmentSet> = [],  // Each of these sets has added up to the wrong stripe.
 }
 
 pub fn Sources.available(self) -> FragmentSet { @offered | @arrived }
@@ -32,6 +33,13 @@ pub fn Sources.cost(self, helpers: FragmentSet) -> Int {
   }
 
   total
+}
+
+// A set that has a failed one in it is either that set again, or has a redundant helper.
+fn avoids_failures(failed: [FragmentSet], helpers: FragmentSet) -> Bool {
+  claim result == is_worth_trying(failed, helpers)
+
+  failed.all(set => set & ~helpers != 0)
 }
 
 // A choice of helpers. Of two, the lesser is preferred, so a tie in cost goes to the one that needs
@@ -53,10 +61,11 @@ fn Choice.is_before(self, other: Choice) -> Bool {
 }
 
 // Returns the cheapest helpers whose exclusive-or is the lost fragment, or none if the available
-// fragments don't determine it.
+// fragments don't determine it in any way that's still worth trying.
 pub fn choose(equations: [FragmentSet], lost: Position, sources: Sources) -> FragmentSet? {
   claim if result is some(helpers) { is_best_plan(equations, lost, sources, helpers) }
-  claim (result is none) == is_hopeless(equations, lost, sources)
+  claim (result is none) == has_none_left(equations, lost, sources.failed, sources.available())
+  claim if sources.failed.is_empty() { (result is none) == is_hopeless(equations, lost, sources) }
 
   best = search(equations, 0, lost, sources)
   proof best_choice_is_best_plan(equations, lost, sources, best)
@@ -70,7 +79,9 @@ fn search(equations: [FragmentSet], sum: FragmentSet, lost: Position, sources: S
 
   last = equations.last() else {
     helpers = sum ^ only(lost)
-    is_usable = has(sum, lost) and helpers & ~sources.available() == 0
+    is_usable = has(sum, lost)
+      and helpers & ~sources.available() == 0
+      and avoids_failures(sources.failed, helpers)
     proof only_candidate(equations, sum, lost, sources)
     return if is_usable { Choice(sources, helpers) } else { none }
   }
@@ -105,8 +116,28 @@ pub spec fn is_hopeless(equations: [FragmentSet], lost: Position, sources: Sourc
   not determines(equations, (sources.offered | sources.arrived) & ~only(lost), lost)
 }
 
+// Of the sets of known fragments that determine the lost one, none is still worth trying.
+pub spec fn has_none_left(
+  equations: [FragmentSet],
+  lost: Position,
+  failed: [FragmentSet],
+  known: FragmentSet,
+) -> Bool {
+  every helpers: FragmentSet {
+    if helpers & ~known == 0 and not has(helpers, lost) and is_worth_trying(failed, helpers) {
+      not determines(equations, helpers, lost)
+    }
+  }
+}
+
 pub spec fn can_use(sources: Sources, helpers: FragmentSet, lost: Position) -> Bool {
-  helpers & ~(sources.offered | sources.arrived) == 0 and not has(helpers, lost)
+  helpers & ~(sources.offered | sources.arrived) == 0
+    and not has(helpers, lost)
+    and is_worth_trying(sources.failed, helpers)
+}
+
+pub spec fn is_worth_trying(failed: [FragmentSet], helpers: FragmentSet) -> Bool {
+  every set in failed { set & ~helpers != 0 }
 }
 
 // Without any one of the helpers, the rest wouldn't be enough.

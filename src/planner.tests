@@ -24,6 +24,12 @@ test "a piece that has arrived is free, and counts though its library has left" 
   expect choose(example, 2, sources_of([9, 9, 0, 1, 1], 0b11000, arrived: 0b00011)) == 0b10011
 }
 
+// Fragment 1 is a copy of 0, and 3 is a copy of 2. So 1^2^3 is 0 too, but 2 and 3 cancel out.
+test "a failed set isn't chosen again with redundant helpers added" {
+  sources = Sources { offered: 0b1110, failed: [0b0010] }
+  expect choose([0b0011, 0b1100], 0, sources) is none
+}
+
 expect choose(example, 0, sources_of([], 0b11100)) is none
 expect choose([], 0, sources_of([], 0b11110)) is none
 

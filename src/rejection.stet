@@ -16,4 +16,4 @@ pub type Rejection =
   | pending        // That stripe hasn't been rebuilt yet, but it's on its way.
   | insufficient   // It can't be rebuilt from the libraries that have called in.
   | unrecoverable  // It can't be rebuilt from all of the surviving fragments either.
-  | mismatch       // The stripe that was rebuilt doesn't match its checksum.
+  | mismatch       // Each way that was tried gave the wrong checksum, or the saved copy has one.

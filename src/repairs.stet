@@ -182,6 +182,7 @@ pub fn State.finish(edit self, caller: Name, target: Target) {
 
   claim if fails Rejection.insufficient { (old self).is_rightly_refused(target, :insufficient) }
   claim if fails Rejection.unrecoverable { (old self).is_rightly_refused(target, :unrecoverable) }
+  claim if fails Rejection.mismatch { (old self).is_rightly_refused(target, :mismatch) }
 
   key = @key_of(target)
   repair = @repair(key)
@@ -224,6 +225,7 @@ pub fn State.download(self, caller: Name, target: Target, stripe: Stripe) -> Lis
 
   claim if fails Rejection.insufficient { @is_rightly_refused(target, :insufficient) }
   claim if fails Rejection.unrecoverable { @is_rightly_refused(target, :unrecoverable) }
+  claim if fails Rejection.mismatch { @is_rightly_refused(target, :mismatch) }
 
   key = @key_of(target)
   repair = @repair(key)
@@ -258,6 +260,7 @@ fn State.reason_for_gap(self, key: RepairKey) -> Rejection {
     match result {
       :insufficient => @is_true_of(key, :insufficient)
       :unrecoverable => @is_true_of(key, :unrecoverable)
+      :mismatch => @is_true_of(key, :mismatch)
       else => true
     }
   }
@@ -282,7 +285,7 @@ pub type Progress =
   | collecting(cost: Int, helpers: List<Name>)  // The cost is for the rest of the current stripe.
   | insufficient                                // What's on offer doesn't determine the fragment.
   | unrecoverable                               // Nor would all of the surviving fragments.
-  | mismatch
+  | mismatch                                    // A set has failed, and none is left to choose.
   | rebuilt
 
 pub data Status { replacement: Name, rebuilt: Size, stripe_count: Int, progress: Progress }
@@ -341,7 +344,9 @@ spec fn State.is_true_of(self, key: RepairKey, progress: Progress) -> Bool {
     :collecting(_, _) => round?.phase is some(:collecting(_)) and can_go_on
     :insufficient => not can_go_on and @survivors_suffice(key, true)
     :unrecoverable => @survivors_suffice(key, false)
-    :mismatch => round?.phase is some(:mismatch)
+    :mismatch => round is some(stuck)
+      and not stuck.sources.failed.is_empty()
+      and stuck.has_none_left(stuck.sources.available())
     :rebuilt => true
   }
 }

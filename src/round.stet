@@ -29,7 +29,7 @@ pub type Phase =
   | calling                  // The libraries still have time to call in.
   | collecting(FragmentSet)  // These are the chosen helpers.
   | insufficient             // What's available doesn't determine the lost fragment.
-  | mismatch                 // Good pieces added up to a bad stripe, so the record is at fault.
+  | mismatch                 // A set of helpers has failed, and there's none left to choose.
 
 pub type Delivery = damaged | accepted | rebuilt(List<u8>)
 
@@ -47,6 +47,9 @@ pub type Round {
     planner.is_best_plan(@equations, @lost, @sources, helpers)
   }
   claim if @phase is :insufficient { planner.is_hopeless(@equations, @lost, @sources) }
+  claim if @phase is :mismatch {
+    not @sources.failed.is_empty() and @has_none_left(@sources.available())
+  }
 
   // The pieces that a plan counts on are really here, and so are the libraries.
   claim every position: Position { @pieces.has(position) == has(@sources.arrived, position) }
@@ -54,19 +57,19 @@ pub type Round {
     if has(@sources.offered, position) { @seats.has(position) }
   }
 
-  // It never sits on pieces that are enough.
-  claim @sources.arrived == 0 or not @is_enough(@sources.arrived)
+  // It never sits on pieces that are enough, unless they've been tried.
+  claim @sources.arrived == 0 or @has_none_left(@sources.arrived)
 
-  // Only an upload touches what has arrived. No offer, skip or departure does.
+  // A set only fails once its pieces are here and enough.
+  claim every set in @sources.failed { set & ~@sources.arrived == 0 and @is_enough(set) }
+
+  // Only an upload touches what has arrived or failed. No offer, skip or departure does.
   claim every method except [deliver] { @has_same_pieces(old self) }
   claim every method { @equations == old @equations and @lost == old @lost }
 
-  // The libraries are waited for once, and only an upload can end in a mismatch.
+  // The libraries are waited for once.
   claim every method {
     if @phase is :calling { old @phase is :calling }
-  }
-  claim every method except [deliver] {
-    if @phase is :mismatch { old @phase is :mismatch }
   }
 
   // While any library is waiting, nothing puts off the start.
@@ -78,12 +81,19 @@ pub type Round {
   claim every method except [call_in] { @sources.costs == old @sources.costs }
 
 pub spec fn Round.has_same_pieces(self, other: Round) -> Bool {
-  @sources.arrived == other.sources.arrived and identical(@pieces, other.pieces)
+  @sources.arrived == other.sources.arrived
+    and identical(@pieces, other.pieces)
+    and @sources.failed == other.sources.failed
 }
 
 // Whether these fragments determine the lost one.
 pub spec fn Round.is_enough(self, known: FragmentSet) -> Bool {
   determines(@equations, known & ~only(@lost), @lost)
+}
+
+// Whether every way to rebuild the stripe from these fragments has been ruled out by a failure.
+pub spec fn Round.has_none_left(self, known: FragmentSet) -> Bool {
+  planner.has_none_left(@equations, @lost, @sources.failed, known)
 }
 
 pub fn Round.new(take equations: List<FragmentSet>, lost: Position) -> Round {
@@ -96,8 +106,10 @@ pub fn Round.new(take equations: List<FragmentSet>, lost: Position) -> Round {
 fn plan(equations: [FragmentSet], lost: Position, sources: Sources) -> Phase {
   if planner.choose(equations, lost, sources) is some(helpers) {
     :collecting(helpers)
-  } else {
+  } else if sources.failed.is_empty() {
     :insufficient
+  } else {
+    :mismatch
   }
 }
 
@@ -120,7 +132,6 @@ pub fn Round.call_in(
   }
 
   claim (@phase is :calling) == (old @phase is :calling and survivors & ~@sources.offered != 0)
-  claim @phase is not :mismatch
   claim if (old self).is_deserted() { @start_by == start_by }
 
   if @is_deserted() { @start_by = start_by }
@@ -181,11 +192,10 @@ pub fn Round.skip(edit self, position: Position) {
   if @phase is not :calling { @phase = plan(@equations, @lost, @sources) }
 }
 
-// That one offer is gone. A round that had begun has a new plan, even after a mismatch.
+// That one offer is gone, and a round that had begun has a new plan.
 pub spec fn Round.is_without(self, before: Round, position: Position) -> Bool {
   @sources.offered == before.sources.offered & ~only(position)
     and (@phase is :calling) == (before.phase is :calling)
-    and @phase is not :mismatch
 }
 
 pub spec fn Round.has_other_seats_of(self, before: Round, position: Position) -> Bool {
@@ -210,7 +220,7 @@ pub fn Round.needs(self, position: Position) -> Bool {
   @phase is :collecting(helpers) and has(helpers & ~@sources.arrived, position)
 }
 
-// A round doesn't give up. If what's available is enough, it's asking a library that's connected.
+// A round doesn't give up. If any set is left to try, it's asking a library that's connected.
 // A fragment that's all zeros would need nobody, but no collection has one.
 pub proof fn somebody_is_asked(round: Round) {
   require round.phase is not (:calling | :mismatch)
@@ -236,33 +246,40 @@ pub fn Round.deliver(edit self, position: Position, piece: Piece, record: Record
 
   claim if result is :rebuilt(stripe) { record.fits(@lost, stripe) }
 
-  // A good piece is kept with the others, until they're enough. Then they're added up at once.
+  // A good piece is kept with the others until the stripe is rebuilt, and so is each failure.
   spec known = old @sources.arrived | only(position)
-  claim if result is not :damaged and not @is_enough(known) {
-    result is :accepted and @sources.arrived == known and every other: Position {
+  claim if result is :accepted {
+    @sources.arrived == known and every other: Position {
       @pieces.get(other) == if other == position { piece } else { (old @pieces).get(other) }
     }
   }
 
-  claim if result is not :damaged {
-    @is_enough(known) == (result is :rebuilt(_) or @phase is :mismatch)
+  claim if result is :accepted {
+    every set in old @sources.failed { @sources.failed.has(set) }
   }
 
-  // Original pieces add up to the original stripe, so a mismatch is never the server's fault.
+  // As soon as the pieces are enough, they're added up.
+  claim if result is not :damaged {
+    @is_enough(known) == (result is :rebuilt(_) or not @sources.failed.is_empty())
+  }
+
+  // Original pieces add up to the original stripe, so a failure is never the server's fault.
   claim every originals: Originals {
-    if parity.obeys(@equations, originals, record.size)
-        and are_originals(old @pieces, originals)
-        and piece.value == originals[position] {
+    if parity.obeys(@equations, originals, record.size) {
       match result {
         :rebuilt(stripe) => stripe == originals[@lost]
-        :accepted => @phase is not :mismatch or not record.fits(@lost, originals[@lost])
+          or piece.value != originals[position]
+          or not are_originals(old @pieces, known, originals)
+        :accepted => not record.fits(@lost, originals[@lost]) or every set in @sources.failed {
+          (old @sources).failed.has(set) or not are_originals(@pieces, set, originals)
+        }
         :damaged => true
       }
     }
   }
 
-  // No piece of one stripe is taken for the next one's.
-  claim if result is not :damaged and @is_enough(known) { @sources.arrived == 0 }
+  // No piece or failure of one stripe is taken for the next one's.
+  claim if result is :rebuilt(_) { @sources.arrived == 0 and @sources.failed.is_empty() }
 
   // Nobody's offer is lost by a good piece, and the next stripe is open to all who are connected.
   claim identical(@seats, old @seats)
@@ -280,40 +297,35 @@ pub fn Round.deliver(edit self, position: Position, piece: Piece, record: Record
 
   @pieces[position] = piece
   @sources.arrived |= only(position)
-  @phase = plan(@equations, @lost, @sources)
-  :collecting(helpers) = @phase else {
-    proof planner.hopeless_has_too_little(@equations, @lost, @sources)
-    return :accepted
-  }
+  loop {
+    @phase = plan(@equations, @lost, @sources)
+    :collecting(helpers) = @phase else return :accepted
+    if helpers & ~@sources.arrived != 0 { return :accepted }
 
-  proof planner.enough_needs_no_upload(@equations, @lost, @sources, helpers)
-  if helpers & ~@sources.arrived != 0 { return :accepted }
-
-  stripe = xor_pieces(@pieces, helpers, record.size)
-  prove every originals: Originals {
-    if parity.obeys(@equations, originals, record.size) and are_originals(@pieces, originals) {
-      stripe == originals[@lost]
+    stripe = xor_pieces(@pieces, helpers, record.size)
+    if record.matches(@lost, stripe) {
+      @pieces.clear()
+      @sources.arrived = 0
+      @sources.failed.clear()
+      for seated, _ in @seats { @sources.offered |= only(seated) }
+      @phase = plan(@equations, @lost, @sources)
+      return :rebuilt(stripe)
     }
-  } by {
-    planner.best_plan_rebuilds_bytes(@equations, @lost, @sources, helpers, originals, record.size)
-  }
 
-  @pieces.clear()
-  @sources.arrived = 0
-  if not record.matches(@lost, stripe) {
-    @phase = :mismatch
-    return :accepted
+    @sources.failed.push(helpers)
   }
-
-  for seated, _ in @seats { @sources.offered |= only(seated) }
-  @phase = plan(@equations, @lost, @sources)
-  :rebuilt(stripe)
 }
 
-// Every piece that's held is the original one.
-pub spec fn are_originals(pieces: Map<Position, Piece>, originals: Originals) -> Bool {
+// Every piece of that set that's held is the original one.
+pub spec fn are_originals(
+  pieces: Map<Position, Piece>,
+  set: FragmentSet,
+  originals: Originals,
+) -> Bool {
   every position: Position {
-    if pieces.get(position) is some(piece) { piece.value == originals[position] }
+    if has(set, position) and pieces.get(position) is some(piece) {
+      piece.value == originals[position]
+    }
   }
 }
 
@@ -324,7 +336,7 @@ fn xor_pieces(pieces: Map<Position, Piece>, helpers: FragmentSet, size: Size) ->
 
   claim result.size == size
   claim every originals: Originals {
-    if are_originals(pieces, originals) {
+    if are_originals(pieces, helpers, originals) {
       every at in 0..size { result[at] == parity.xor_at(helpers, originals, at) }
     }
   }
@@ -332,7 +344,7 @@ fn xor_pieces(pieces: Map<Position, Piece>, helpers: FragmentSet, size: Size) ->
   var sum = List.filled(size, u8(0))
   for position in 0..max_fragments {
     invariant every originals: Originals {
-      if are_originals(pieces, originals) {
+      if are_originals(pieces, helpers, originals) {
         every at in 0..size {
           sum[at] == parity.xor_below(position, helpers, originals, at)
         }

@@ -67,14 +67,12 @@ test "a piece of the wrong size is damaged, even if the curator recorded its che
   expect round.deliver(b, Frozen.of(copy "long".bytes), record) == :damaged
 }
 
-test "a parity that was wrong from the start yields no stripe, and another can be tried" {
+test "a parity that was wrong from the start yields no stripe, and another is tried" {
   var round = full_round(), faulty = contents
   faulty[p] = 0x30
   for position in [b, p] { expect round.send(position, faulty) == :accepted }
-  expect round.phase == :mismatch and round.asked() == []
-
-  round.leave(p)
-  for position in [b, c] { expect round.send(position, faulty) == :accepted }
+  expect round.asked() == [c, q]
+  expect round.send(c, faulty) == :accepted
   expect round.send(q, faulty) == :rebuilt([0x11])
 }
 

@@ -120,8 +120,8 @@ pub fn State.duty(self, post: Post) -> Duty {
 }
 
 // A repair doesn't give up. Once its round has begun, if the layout says that what's on offer or
-// has arrived determines the fragment, then some connection's duty is to upload, unless there was a
-// mismatch.
+// has arrived determines the fragment, then some connection's duty is to upload, unless every set
+// that's worth trying has failed.
 pub proof fn repair_goes_on(state: State, key: RepairKey, round: Round, collection: Collection) {
   require state.is_valid()
   require identical(state.rounds.row(key), some(round))
@@ -171,11 +171,11 @@ pub fn State.deliver(edit self, post: Post, stripe: Stripe, piece: Piece) -> Rec
     (result is :accepted) == @is_recorded((post.repair.0, post.position), stripe, piece)
   }
 
-  // One that's accepted is kept, or finishes the stripe, or shows that the record is at fault.
+  // One that's accepted is kept, or finishes the stripe.
   claim if succeeds and result is :accepted {
     @repairs.row(post.repair)?.rebuilt == stripe + 1
       or (@rounds.row(post.repair) is some(live)
-        and (parity.has(live.sources.arrived, post.position) or live.phase is :mismatch))
+        and parity.has(live.sources.arrived, post.position))
   }
 
   if @is_late(post, stripe) { return :late }

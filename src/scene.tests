@@ -116,8 +116,9 @@ pub fn Holdings.upload(self, connection: Str, stripe: Int) -> Text {
 }
 
 // Registers fragments such as "a b p=a^b" as "maps", and has fay replace a. Each that's `wrong`
-// holds other bytes than it should, and its checksums are recorded from those.
-pub fn lose_a(fragments: Str, wrong: [Str] = []) -> Holdings {
+// holds other bytes than it should, and its checksums are recorded from those. If a stripe is
+// `misrecorded`, a's checksum for it is wrong.
+pub fn lose_a(fragments: Str, wrong: [Str] = [], misrecorded: Int? = none) -> Holdings {
   var held = Holdings { bytes: Map() }, words = List<Text>()
   for word in fragments.words() {
     (name, formula) = word.cut('=')
@@ -145,7 +146,9 @@ pub fn lose_a(fragments: Str, wrong: [Str] = []) -> Holdings {
   sign_in("curator")
   expect send("curator", "REGISTER maps 8 4 {words.join(" ")}") == "OK 2"
   for stripe in 0..2 {
-    checksums = held.bytes.keys().map(name => codec.hex(sha256.sha256(held.piece(name, stripe))))
+    var pieces = held.bytes.keys().map(name => held.piece(name, stripe))
+    if stripe == misrecorded { pieces[0] = copy "oops".bytes }
+    checksums = pieces.map(piece => codec.hex(sha256.sha256(piece)))
     expect send("curator", "SUMS maps {stripe} {checksums.join(" ")}") == "OK"
   }
 
