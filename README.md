@@ -81,6 +81,8 @@ To leave, hang up. To change a cost, offer again on a new connection.
 
 **Limits.** A collection has up to 64 fragments, of which 1 to 16 are parities, and up to 1,048,576
 stripes of up to 1 MiB. A name is 1 to 64 letters, digits, `-`, `_` or `.`, and a cost is 0 to 10^12.
+Once 64 sets of helpers have failed for a stripe, the server only tries those that leave out a
+fragment that all the failed sets share. That gets past one wrong piece, but maybe not past two.
 A library can curate 1,000 collections, and have reported 100 repairs that are still open.
 The server takes one connection for each 4 MiB of its memory limit (`STET_MEMORY`) at most, and each
 open repair may hold a piece of every helper's in memory.

@@ -13,6 +13,10 @@ import ./parity {
 // What a library asks for uploading one stripe.
 pub type Cost = Int where 0 <= it <= 1_000_000_000_000
 
+// A wide layout has thousands of sets. After this many have failed, the search is only for one
+// wrong fragment, which has to be in them all.
+const max_blind_failures = 64
+
 // What there is to work with, for one stripe.
 pub data Sources {
   offered: FragmentSet = 0,  // Their libraries are ready to upload them.
@@ -35,11 +39,18 @@ pub fn Sources.cost(self, helpers: FragmentSet) -> Int {
   total
 }
 
-// A set that has a failed one in it is either that set again, or has a redundant helper.
+// A set that has a failed one in it is either that set again, or has a redundant helper. Past the
+// limit, each failure clears a suspect, so fewer than 64 more can follow.
 fn avoids_failures(failed: [FragmentSet], helpers: FragmentSet) -> Bool {
   claim result == is_worth_trying(failed, helpers)
 
-  failed.all(set => set & ~helpers != 0)
+  var suspects = ~FragmentSet(0)
+  for set in failed {
+    if set & ~helpers == 0 { return false }
+    suspects &= set
+  }
+
+  failed.size < max_blind_failures or suspects & ~helpers != 0
 }
 
 // A choice of helpers. Of two, the lesser is preferred, so a tie in cost goes to the one that needs
@@ -137,7 +148,14 @@ pub spec fn can_use(sources: Sources, helpers: FragmentSet, lost: Position) -> B
 }
 
 pub spec fn is_worth_trying(failed: [FragmentSet], helpers: FragmentSet) -> Bool {
-  every set in failed { set & ~helpers != 0 }
+  (every set in failed { set & ~helpers != 0 })
+    and (failed.size < 64
+      or any position: Position { is_suspect(failed, position) and not has(helpers, position) })
+}
+
+// All the failed sets share this fragment.
+pub spec fn is_suspect(failed: [FragmentSet], position: Position) -> Bool {
+  every set in failed { has(set, position) }
 }
 
 // Without any one of the helpers, the rest wouldn't be enough.

@@ -118,3 +118,50 @@ test "whatever the helpers do, a round is waiting for somebody or can't go on" (
 fn is_enough(known: Set<Int>) -> Bool {
   known.has(b) and (known.has(p) or (known.has(c) and known.has(q)))
 }
+
+// ## Layouts with more sets than are tried
+
+// Fragment 0 is lost, and it's the sum of fragments 1 to 8. Each of those has a copy, 8 places on,
+// so there are 256 sets. Fragment 17 is a copy of the lost one.
+fn mirrored_round() -> Round {
+  var equations: List<FragmentSet> = [0x1ff, only(0) | only(17)]
+  for position in 1..=8 { equations.push(only(position) | only(position + 8)) }
+  Round(equations, 0)
+}
+
+const mirrored: [u8; 18] = [255, 1, 2, 4, 8, 16, 32, 64, 128, 1, 2, 4, 8, 16, 32, 64, 128, 255]
+
+// Has every library upload when it's asked, until a stripe is rebuilt or nobody is asked.
+fn Round.run(edit self, bytes: [u8]) -> Delivery {
+  var uploaded = Set<Int>()
+  while parity.positions(@sources.offered).filter(position => @needs(position)).first()
+      is some(next) {
+    expect uploaded.add(next)
+    if @send(next, bytes) is :rebuilt(stripe) { return :rebuilt(stripe) }
+  }
+
+  :accepted
+}
+
+test "one wrong piece is got past, even if it's in every one of the cheapest 128 sets" {
+  wrong = each(1..=8)
+  var round = mirrored_round(), faulty = mirrored
+  faulty[wrong] ^= 1
+  for position in 1..=16 {
+    round.offer(position, if position == wrong + 8 { 100 } else { 1 })
+  }
+
+  expect round.run(faulty) == :rebuilt([255])
+}
+
+// With seven of the copies, there are 128 sets, and fragment 8 is in them all.
+test "after 64 failures, only a set that leaves out a fragment that they all share is tried" {
+  var round = mirrored_round(), faulty = mirrored
+  faulty[8] ^= 1
+  for position in 1..=15 { round.offer(position, position) }
+  expect round.run(faulty) == :accepted and round.phase == :mismatch
+  expect round.sources.failed.size == 65
+
+  round.offer(17, 100)
+  expect round.run(faulty) == :rebuilt([255])
+}

@@ -1,6 +1,7 @@
 // Repairs a collection of the widest kind through the built server: 64 fragments with the longest
 // names, 16 parities and stripes of 1 MiB. All of the helpers are connected at once, one of them
-// drops out, and the server is killed before the download.
+// drops out, and the server is killed before the download. Then a stripe of the same layout has the
+// wrong checksum, so that every set of helpers fails.
 //
 // It runs in an empty folder, with the program's path in PROGRAM and a free port in PORT.
 import codec
@@ -63,20 +64,26 @@ fn as_library(port: net.Port, n: Int, talk: fn(edit Connection) fails listener.E
   talk(edit connection)
 }
 
-fn register(edit connection: Connection, fragments: [List<u8>]) {
+// Registers the fragments under that name, and reports the loss of the first.
+fn register(edit connection: Connection, collection: Str, fragments: [List<u8>]) {
   layout = List.filled_by(fragment_count, n => {
     parts = parts_of(n).map(part => name(part)).join("^")
     "{name(n)}@{name(n)}{if parts.is_empty() { "" } else { "=" }}{parts}"
   })
 
-  sizes = "{fragment_size} {stripe_size}"
-  ask(edit connection, "REGISTER wide {sizes} {layout.join(" ")}", "OK {stripe_count}")
-  for stripe in 0..stripe_count {
+  size = fragments[0].size
+  stripes = size.ceil_div(stripe_size)
+  ask(
+    edit connection,
+    "REGISTER {collection} {size} {stripe_size} {layout.join(" ")}",
+    "OK {stripes}",
+  )
+  for stripe in 0..stripes {
     checksums = fragments.map(fragment => codec.hex(sha256.sha256(piece_of(fragment, stripe))))
-    ask(edit connection, "SUMS wide {stripe} {checksums.join(" ")}", "OK")
+    ask(edit connection, "SUMS {collection} {stripe} {checksums.join(" ")}", "OK")
   }
 
-  ask(edit connection, "LOST wide {name(0)} {name(fragment_count)}", "OK")
+  ask(edit connection, "LOST {collection} {name(0)} {name(fragment_count)}", "OK")
 }
 
 // The cheapest parity's library hangs up when it's asked for its second piece.
@@ -106,6 +113,44 @@ fn download(edit connection: Connection, fragment: [u8]) {
   ask(edit connection, "KEPT wide {name(0)}", "OK")
 }
 
+// Uploads one piece if it's asked, and expects to hear no more until the repair is canceled.
+fn help_once(edit connection: Connection, n: Int, piece: [u8]) {
+  ask(edit connection, "OFFER wrong {name(0)} {100 + n}", "OK")
+  if hear(edit connection) == "DONE" { return }
+  connection.send(concat(["PIECE {piece.size}\n", piece, "\n"]))
+  if hear(edit connection) != "OK" { panic("a good piece was refused") }
+  if hear(edit connection) != "DONE" { panic("a library was asked twice") }
+}
+
+fn cancel_at_mismatch(edit connection: Connection) {
+  start = Clock.monotonic()
+  loop {
+    connection.send("STATUS wrong {name(0)}\n")
+    status = hear(edit connection)
+    if Clock.monotonic() - start > 10s { panic("there was no mismatch within 10 s") }
+    if status == "OK {name(fragment_count)} 0/1 mismatch" { break }
+    _ = tasks.sleep(100ms)
+  }
+
+  Console.print("mismatch after {Clock.monotonic() - start}")
+  ask(edit connection, "CANCEL wrong {name(0)}", "OK")
+}
+
+fn repair_in_vain(port: net.Port, fragments: [List<u8>]) {
+  var pieces = fragments.map(fragment => copy piece_of(fragment, 0))
+  pieces[0][0] ^= 1
+  as_library(port, 0, connection => register(edit connection, "wrong", pieces))
+  _ = tasks.map_index(fragment_count, n => {
+    as_library(port, n, connection => {
+      if n == 0 {
+        cancel_at_mismatch(edit connection)
+      } else {
+        help_once(edit connection, n, pieces[n])
+      }
+    })
+  })
+}
+
 fn start_server(port: net.Port) -> exec.Child {
   program = Env.get("PROGRAM") else panic("PROGRAM isn't set")
   members = List.filled_by(fragment_count + 1, n => "{name(n)}:{token(n)}").join(",")
@@ -125,7 +170,7 @@ fn main() {
   port = settings.port("PORT") else panic("PORT isn't set")
   fragments = make_fragments()
   server = start_server(port)
-  as_library(port, 0, connection => register(edit connection, fragments))
+  as_library(port, 0, connection => register(edit connection, "wide", fragments))
   _ = tasks.map_index(fragment_count - 1, i => {
     as_library(port, i + 1, connection => help(edit connection, i + 1, fragments[i + 1]))
   })
@@ -133,5 +178,6 @@ fn main() {
   _ = exec.stop(server, :kill, 10s)
   restarted = start_server(port)
   as_library(port, fragment_count, connection => download(edit connection, fragments[0]))
+  repair_in_vain(port, fragments)
   if exec.stop(restarted, :term, 10s) is not :exited(0) { panic("the server didn't stop cleanly") }
 }
