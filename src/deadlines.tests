@@ -1,5 +1,6 @@
 // The minute that a helper has for each piece.
-import server/scenarios { checkpoint, wait, write_bytes }
+import random
+import server/scenarios { checkpoint, close, wait, write_bytes }
 import ./scene { Holdings, lose_a, offer, receive, send, sign_in, status, with_server }
 
 with scenarios
@@ -41,5 +42,131 @@ test "a helper that keeps offering and never uploads is dropped after its first 
     stage.wait_until(62s)
     expect stage.held.upload("q", 0) == "OK"
     expect status() == "OK fay 1/2 collecting 1 p"
+  })
+}
+
+// ## A model of who is asked, and until when
+
+// A SEND that hasn't been answered.
+data Request { stripe: Int, until: Duration }
+
+data Helper { connection: Text, cost: Int, request: Request? = none, unread: Text = "" }
+
+// Each library has a copy of the lost fragment, so the cheapest is the one that's chosen.
+data Model {
+  stage: Stage,
+  helpers: Map<Text, Helper> = Map(),
+  now: Duration = 0s,
+  rebuilt: Int = 0,
+}
+
+fn Model.chosen(self) -> Text? {
+  @helpers.map((library, helper) => (helper.cost, library)).min()?.1
+}
+
+// Asks the chosen library, unless it has yet to answer.
+fn Model.ask(edit self, until: Duration) {
+  edit helper = @helpers.get(@chosen() else return) else panic("it's connected")
+  if helper.request is none {
+    helper.request = Request { stripe: @rebuilt, until }
+    helper.unread = "SEND {@rebuilt} 4"
+  }
+}
+
+fn Model.offer(edit self, library: Text, cost: Int) {
+  was_chosen = @chosen() == library
+  earlier = @helpers.get(library)?.request
+  connection = "{library}/{@now}"
+  @helpers[library] = Helper { connection, cost }
+  stays_chosen = was_chosen and @chosen() == library
+  @ask(
+    if stays_chosen and earlier is some(request) and request.stripe == @rebuilt {
+      request.until
+    } else {
+      @now + 60s
+    }
+  )
+  @expect_reply(library, offer(connection, cost), "OK")
+}
+
+fn Model.upload(edit self, library: Text) {
+  edit helper = @helpers.get(library) else return
+  if helper.request?.stripe != 0 { return }  // The second stripe would end the repair.
+  helper.request = none
+  heard = @stage.held.upload(helper.connection, 0)
+  reply = if @rebuilt == 0 { "OK" } else { "ERR late" }
+  @rebuilt = 1
+  @ask(@now + 60s)
+  @expect_reply(library, heard, reply)
+}
+
+fn Model.expect_reply(edit self, library: Text, heard: Str, reply: Str) {
+  edit helper = @helpers.get(library) else panic("it's connected")
+  expect heard == "{reply}\n{replace(edit helper.unread, "")}".trim_suffix("\n")
+}
+
+fn Model.hang_up(edit self, library: Text) {
+  close(@helpers.swap_remove(library)?.connection else return)
+  @ask(@now + 60s)
+}
+
+fn Model.check(edit self) {
+  for _, edit helper in @helpers {
+    expect receive(helper.connection) == replace(edit helper.unread, "")
+  }
+
+  progress = if @chosen() is some(library) and @helpers.get(library) is some(helper) {
+    "collecting {helper.cost} {library}"
+  } else {
+    "insufficient"
+  }
+
+  expect status() == "OK fay {@rebuilt}/2 {progress}"
+}
+
+// Lets time pass. Each library is there just before its minute is up, and gone just after.
+fn Model.advance(edit self, to: Duration) {
+  loop {
+    due = @helpers.filter_map((library, helper) => ((try helper.request).until, library)).min()
+      else break
+    (until, library) = due
+    if until > to { break }
+    @stage.wait_until(until - 1s)
+    @check()
+    @stage.wait_until(until + 500ms)
+    expect is_closed(@helpers.swap_remove(library)?.connection else panic("it was connected"))
+    @ask(until + 60s)
+    @check()
+  }
+
+  @now = to
+  @stage.wait_until(to)
+}
+
+// A turn takes 19 s, so that no minute ends within 3 s of one.
+test "a chosen helper has a minute from when it's asked, whoever offers, uploads or leaves" (
+  seed: u64,
+) {
+  var rng = random.new(seed)
+  with_server(() => {
+    var model = Model { stage: Stage() }
+    model.helpers["p"] = Helper {
+      connection: "p",
+      cost: 1,
+      request: Request { stripe: 0, until: 60s },
+    }
+
+    model.helpers["q"] = Helper { connection: "q", cost: 5 }
+    for turn in 1..=16 {
+      model.advance(19s * turn)
+      library = rng.choice(["p", "q"]) else panic("there are two")
+      match rng.below(10) {
+        0 => model.hang_up(library)
+        1 => model.upload(library)
+        else => model.offer(library, rng.below(7))
+      }
+
+      model.check()
+    }
   })
 }
