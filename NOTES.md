@@ -1,7 +1,10 @@
 # Notes
 
 ## Open questions
-None.
+- **Should a library that keeps timing out be passed over?** It isn't, since it may offer again and
+  then has a new minute. One such library holds up a stripe for a minute. But two that take turns, and
+  are cheaper than the rest, can keep a third from ever being asked. One that has been dropped could
+  be chosen last for that stripe, which would be an exception to rule 2.
 
 ## Rules that must always hold
 1. The libraries that are asked to upload are always enough to determine the missing fragment.
@@ -39,6 +42,11 @@ None.
 - Of equally cheap plans, the one with the fewest uploads is chosen.
 - Each new offer replans at once. A piece that was asked for under an older plan is still used, if it
   comes before its stripe is rebuilt, and its library hasn't offered again or lost its fragment.
+- A helper's minute starts at its `SEND`. While it stays chosen for that stripe, offering again
+  doesn't restart the minute. When that's up, it's dropped and the server replans. It may offer again
+  afterwards, and then has a new minute.
+- A library stays chosen through a new offer if it's chosen both just before and just after. One that
+  hangs up first has left, and others are asked in its place.
 - A library that skips a stripe, or sends a damaged piece, is passed over for that stripe only, or
   until it offers again.
 - Stripes are rebuilt in order, so one that can't be rebuilt holds up those after it.
@@ -51,5 +59,6 @@ None.
 - A restart keeps the repairs and their rebuilt stripes. It forgets the unfinished stripe's pieces
   and failures, so helpers have to offer and upload again.
 - If the server can't save what a helper sends, that helper gets `ERR down` and has to offer again.
+- `GET` of a rebuilt stripe also says `mismatch` if the disk has damaged it since it was saved.
 - `KEPT` needs every stripe to be rebuilt. The server doesn't check that they were downloaded.
 - After `KEPT` or `CANCEL` the server's copy is removed, and it's erased from the disk within a day.

@@ -68,7 +68,9 @@ stripe, in the order they were registered. In the other requests, `fragment` is 
   stripe can't be read. The reply is `OK`, `ERR checksum`, or `ERR late` if it's no longer needed.
 - `DONE`. It's no longer needed, and can make other requests.
 
-To leave, hang up. To change a cost, offer again on a new connection.
+To leave, hang up. To change a cost, offer again on a new connection. A library that stays
+chosen is sent its `SEND` again there, but has only the rest of its minute. When a minute is up, the
+server hangs up and replans.
 
 | Progress | Meaning |
 |-|-|

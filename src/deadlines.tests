@@ -1,5 +1,6 @@
 // The minute that a helper has for each piece.
 import random
+import tasks
 import server/scenarios { checkpoint, close, wait, write_bytes }
 import ./scene { Holdings, lose_a, offer, receive, send, sign_in, status, with_server }
 
@@ -42,6 +43,34 @@ test "a helper that keeps offering and never uploads is dropped after its first 
     stage.wait_until(62s)
     expect stage.held.upload("q", 0) == "OK"
     expect status() == "OK fay 1/2 collecting 1 p"
+  })
+}
+
+test "a helper that offers again has the rest of its minute, and a new one for the next stripe" {
+  with_server(() => {
+    stage = Stage()
+    stage.wait_until(40s)
+    expect offer("p/2", 1) == "OK\nSEND 0 4"
+    stage.wait_until(50s)
+    expect stage.held.upload("p/2", 0) == "OK\nSEND 1 4"
+    stage.wait_until(100s)
+    expect stage.held.upload("p/2", 1) == "OK\nDONE"
+    expect status() == "OK fay 2/2 rebuilt" and receive("q") == "DONE"
+  })
+}
+
+test "offers that come just as a helper's minute ends don't keep another from being asked" {
+  with_server(() => {
+    stage = Stage()
+    connections = ["p/2", "p/3", "p/4"]
+    for connection in connections { sign_in(connection) }
+    stage.wait_until(60s + 1ms * each(-3..=3))
+    replies = simulate(only: [], () => {
+      tasks.map(connections, connection => write_bytes(connection, "OFFER maps a 1\n", 1s).bytes())
+    })
+
+    expect replies.all(reply => reply.starts_with("OK\n"))
+    expect receive("q") == "SEND 0 4"
   })
 }
 

@@ -11,9 +11,6 @@ import ./rejection { Rejection }
 import ./round { Seat }
 import ./state { Duty, Post, database }
 
-// A helper that takes longer than this over one piece is dropped. A new offer gets the time afresh.
-pub const upload_time = 60s
-
 // Returns when the library is no longer needed. It waits up to `call_in_time` for others to call
 // in, or less if the wait has already begun.
 pub fn help(
@@ -27,7 +24,10 @@ pub fn help(
   helper = Presence(database.state().post_for(library, target, seat))
   post = helper.post
   start_by = Clock.monotonic() + call_in_time
-  database.change(rules.no_caller(), (state, _) => state.call_in(post, cost, start_by))
+  database.change(
+    rules.no_caller(),
+    (state, _) => state.call_in(post, cost, Clock.monotonic(), start_by),
+  )
   connection.send("OK\n")
 
   loop {
@@ -43,7 +43,11 @@ pub fn help(
         }
       }
       :stand_by => wait_for_news(edit connection, post, duty, forever)
-      :upload(stripe, size) => collect(edit connection, post, stripe, size)
+      :start_clock => database.change(rules.no_caller(), (state, tx) => {
+        tx.allow_when_full()
+        state.ask(post, Clock.monotonic())
+      })
+      :upload(stripe, size, until) => collect(edit connection, post, stripe, size, until)
       :done => return connection.send("DONE\n")
     }
   }
@@ -57,10 +61,16 @@ fn wait_for_news(edit connection: listener.Connection, post: Post, duty: Duty, t
   }
 }
 
-fn collect(edit connection: listener.Connection, post: Post, stripe: Stripe, size: Size) {
+fn collect(
+  edit connection: listener.Connection,
+  post: Post,
+  stripe: Stripe,
+  size: Size,
+  until: MonotonicTime,
+) {
   connection.send("SEND {stripe} {size}\n")
   connection.mark_idle()
-  bytes = tasks.limit_waits(upload_time, () => read_piece(edit connection)) else {
+  bytes = tasks.limit_waits(until - Clock.monotonic(), () => read_piece(edit connection)) else {
     database.change(rules.no_caller(), (state, _) => state.skip(post, stripe))
     return connection.send("OK\n")
   }

@@ -38,7 +38,7 @@ pub fn withdraw_leftovers() {
 fn withdraw(post: Post) -> Bool {
   database.change(rules.no_caller(), (state, tx) => {
     tx.allow_when_full()
-    state.leave(post)
+    state.leave(post, Clock.monotonic())
   }) catch _ {
     return database.state().duty(post) is :done
   }

@@ -5,6 +5,9 @@ import ./collection { Checksum }
 import ./parity { FragmentSet, Originals, Position, determines, has, max_fragments, only }
 import ./planner { Cost, Sources }
 
+// A helper that takes longer than this over one piece is dropped.
+pub const upload_time = 60s
+
 // Identifies one connection's offer, so that when it ends, it can't withdraw a newer one.
 pub type Seat = distinct Text
 
@@ -41,6 +44,7 @@ pub type Round {
   pub readonly start_by: MonotonicTime = MonotonicTime.distant_future(),  // when :calling ends
   seats: Map<Position, Seat> = Map(),
   pieces: Map<Position, Piece> = Map(),
+  deadlines: Map<Position, MonotonicTime> = Map(),  // of those who have yet to answer a request
 }
   // The plan is never stale, whoever has come, gone or delivered since it was first made.
   claim if @phase is :collecting(helpers) {
@@ -56,6 +60,16 @@ pub type Round {
   claim every position: Position {
     if has(@sources.offered, position) { @seats.has(position) }
   }
+
+  // Only a library that's offering has a request to answer, and never for a piece that has arrived.
+  claim every position: Position {
+    if @deadlines.has(position) {
+      has(@sources.offered & ~@sources.arrived, position) and @phase is not :calling
+    }
+  }
+
+  // A request's deadline never moves, and only these two make a request.
+  claim every method except [ask, expire] { @has_no_new_deadline(old self) }
 
   // It never sits on pieces that are enough, unless they've been tried.
   claim @sources.arrived == 0 or @has_none_left(@sources.arrived)
@@ -84,6 +98,18 @@ pub spec fn Round.has_same_pieces(self, other: Round) -> Bool {
   @sources.arrived == other.sources.arrived
     and identical(@pieces, other.pieces)
     and @sources.failed == other.sources.failed
+}
+
+pub spec fn Round.has_no_new_deadline(self, before: Round) -> Bool {
+  every position: Position {
+    @deadline(position) is none or @deadline(position) == before.deadline(position)
+  }
+}
+
+pub spec fn Round.has_other_deadlines_of(self, before: Round, position: Position) -> Bool {
+  every other: Position {
+    other == position or @deadline(other) == before.deadline(other)
+  }
 }
 
 // Whether these fragments determine the lost one.
@@ -134,6 +160,16 @@ pub fn Round.call_in(
   claim (@phase is :calling) == (old @phase is :calling and survivors & ~@sources.offered != 0)
   claim if (old self).is_deserted() { @start_by == start_by }
 
+  // A library that stays chosen gains no time by offering again.
+  claim @has_other_deadlines_of(old self, position)
+  claim @deadline(position)
+    == if (old self).needs(position) and @needs(position) {
+      (old self).deadline(position)
+    } else {
+      none
+    }
+
+  was_needed = @needs(position)
   if @is_deserted() { @start_by = start_by }
   @seats[position] = seat
   @sources.offered |= only(position)
@@ -141,6 +177,8 @@ pub fn Round.call_in(
   if @phase is not :calling or survivors & ~@sources.offered == 0 {
     @phase = plan(@equations, @lost, @sources)
   }
+
+  if not (was_needed and @needs(position)) { @deadlines.swap_remove(position) }
 }
 
 // Goes ahead without those who haven't called in.
@@ -168,7 +206,7 @@ pub spec fn Round.has_seat(self, position: Position) -> Bool { @seats.has(positi
 pub fn Round.leave(edit self, position: Position) {
   // The library that left is no longer counted on for more, and the others still are.
   claim not @seats.has(position) and @has_other_seats_of(old self, position)
-  claim @is_without(old self, position)
+  claim @is_without(old self, position) and @has_other_deadlines_of(old self, position)
 
   @skip(position)
   @seats.swap_remove(position)
@@ -187,7 +225,9 @@ pub fn Round.lose(edit self, position: Position, survivors: FragmentSet) {
 // Does without a library's piece of this stripe. It may still be asked for later ones.
 pub fn Round.skip(edit self, position: Position) {
   claim @is_without(old self, position) and identical(@seats, old @seats)
+  claim @has_other_deadlines_of(old self, position)
 
+  @deadlines.swap_remove(position)
   @sources.offered &= ~only(position)
   if @phase is not :calling { @phase = plan(@equations, @lost, @sources) }
 }
@@ -218,6 +258,58 @@ pub fn Round.needs(self, position: Position) -> Bool {
     == (@phase is :collecting(helpers) and has(helpers, position) and not @pieces.has(position))
 
   @phase is :collecting(helpers) and has(helpers & ~@sources.arrived, position)
+}
+
+// When the library's answer for this stripe is due, if it has been asked for one.
+pub fn Round.deadline(self, position: Position) -> MonotonicTime? { @deadlines.get(position) }
+
+// Starts a chosen library's minute. The request stands even if the plan then changes.
+pub fn Round.ask(edit self, position: Position, now: MonotonicTime) {
+  claim identical(self, Round { ..old self, deadlines: @deadlines })
+  claim @has_other_deadlines_of(old self, position)
+  claim @deadline(position) == (old self).deadline_once_asked(position, now)
+
+  if @needs(position) and not @deadlines.has(position) { @deadlines[position] = now + upload_time }
+}
+
+pub spec fn Round.deadline_once_asked(
+  self,
+  position: Position,
+  now: MonotonicTime,
+) -> MonotonicTime? {
+  @deadline(position) else if @needs(position) { now + 60s } else { none }
+}
+
+// Does without a library whose minute is up. Those who take over are asked here and now, or its
+// next offer could displace them before their connections had woken. Any request of theirs for an
+// earlier stripe is older than this one, so it has run out too.
+pub fn Round.expire(edit self, position: Position, now: MonotonicTime) {
+  claim identical(@seats, old @seats)
+  claim if (old self).is_overdue(position, now) {
+    @is_without(old self, position) and every other: Position {
+      if @needs(other) {
+        @deadline(other) == ((old self).deadline(other) else now + 60s)
+      }
+    }
+  } else {
+    identical(self, old self)
+  }
+
+  // Nobody else's minute is moved, and only the chosen are asked.
+  claim every other: Position {
+    other == position
+      or @deadline(other) == (old self).deadline(other)
+      or ((old self).deadline(other) is none and @needs(other))
+  }
+
+  if @deadline(position) is some(until) and until <= now {
+    @skip(position)
+    for other in 0..max_fragments { @ask(other, now) }
+  }
+}
+
+pub spec fn Round.is_overdue(self, position: Position, now: MonotonicTime) -> Bool {
+  @deadline(position) is some(until) and now >= until
 }
 
 // A round doesn't give up. If any set is left to try, it's asking a library that's connected.
@@ -281,6 +373,13 @@ pub fn Round.deliver(edit self, position: Position, piece: Piece, record: Record
   // No piece or failure of one stripe is taken for the next one's.
   claim if result is :rebuilt(_) { @sources.arrived == 0 and @sources.failed.is_empty() }
 
+  // The others' time runs on until the stripe is rebuilt, and the next stripe's is new.
+  claim if result is :rebuilt(_) {
+    every other: Position { @deadline(other) is none }
+  } else {
+    @has_other_deadlines_of(old self, position)
+  }
+
   // Nobody's offer is lost by a good piece, and the next stripe is open to all who are connected.
   claim identical(@seats, old @seats)
   claim if result is not :damaged { @phase is not :calling }
@@ -295,6 +394,7 @@ pub fn Round.deliver(edit self, position: Position, piece: Piece, record: Record
     return :damaged
   }
 
+  @deadlines.swap_remove(position)
   @pieces[position] = piece
   @sources.arrived |= only(position)
   loop {
@@ -304,6 +404,7 @@ pub fn Round.deliver(edit self, position: Position, piece: Piece, record: Record
 
     stripe = xor_pieces(@pieces, helpers, record.size)
     if record.matches(@lost, stripe) {
+      @deadlines.clear()
       @pieces.clear()
       @sources.arrived = 0
       @sources.failed.clear()

@@ -15,7 +15,13 @@ spec fn State.is_keeper(self, post: Post) -> Bool {
   @collections.row(post.repair.0)?.fragments.get(post.position)?.keeper == post.library
 }
 
-pub fn State.call_in(edit self, post: Post, cost: Cost, start_by: MonotonicTime) {
+pub fn State.call_in(
+  edit self,
+  post: Post,
+  cost: Cost,
+  now: MonotonicTime,
+  start_by: MonotonicTime,
+) {
   // Just the keepers of surviving fragments can offer.
   claim succeeds
     == (@is_keeper(post)
@@ -40,6 +46,16 @@ pub fn State.call_in(edit self, post: Post, cost: Cost, start_by: MonotonicTime)
     }
   }
 
+  // While a library stays chosen, its minute runs on until it's up.
+  claim if succeeds
+      and (old @rounds).row(post.repair) is some(was)
+      and @rounds.row(post.repair) is some(round) {
+    stays = was.needs(post.position)
+      and round.needs(post.position)
+      and not was.is_overdue(post.position, now)
+    round.deadline(post.position) == if stays { was.deadline(post.position) } else { none }
+  }
+
   (name, lost) = post.repair
   collection = @collection(name)
   repair = @repair(post.repair)
@@ -50,6 +66,7 @@ pub fn State.call_in(edit self, post: Post, cost: Cost, start_by: MonotonicTime)
 
   if repair.rebuilt == collection.stripe_count() { return }
   var round = @rounds.get(post.repair) else Round(collection.equations(), lost)
+  round.expire(post.position, now)
   round.call_in(post.position, post.seat, cost, survivors, start_by)
   @rounds.put(post.repair, round)
 }
@@ -73,14 +90,34 @@ pub fn State.stop_calling(edit self, post: Post) {
   @edit_round(post, round => round.stop_calling())
 }
 
-pub fn State.leave(edit self, post: Post) {
+pub fn State.ask(edit self, post: Post, now: MonotonicTime) {
+  // A library is asked just when the plan needs it, and has a minute from then.
+  claim if (old self).round_of(post) is some(was) {
+    @round_of(post) is some(round)
+      and round.deadline(post.position) == was.deadline_once_asked(post.position, now)
+  }
+
+  @edit_round(post, round => round.ask(post.position, now))
+}
+
+pub fn State.leave(edit self, post: Post, now: MonotonicTime) {
   claim @round_of(post) is none
 
   // The end of an older connection doesn't withdraw a newer one's offer.
   claim if (old self).round_of(post) is none { identical(self, old self) }
   claim if (old self).round_of(post) is not none { @has_withdrawn(old self, post) }
 
-  @edit_round(post, round => round.leave(post.position))
+  // If its minute is up, those who take over have been asked.
+  claim if (old self).round_of(post) is some(was) and was.is_overdue(post.position, now) {
+    @rounds.row(post.repair) is some(round) and every other: Position {
+      if round.needs(other) { round.deadline(other) is not none }
+    }
+  }
+
+  @edit_round(post, round => {
+    round.expire(post.position, now)
+    round.leave(post.position)
+  })
 }
 
 // That library's offer is gone, and the others in its repair stand as they were.
@@ -92,16 +129,25 @@ spec fn State.has_withdrawn(self, before: State, post: Post) -> Bool {
     and round.sources.costs == was.sources.costs
 }
 
-pub type Duty = wait_for_others(until: MonotonicTime) | stand_by | upload(Stripe, size: Size) | done
+pub type Duty =
+  | wait_for_others(until: MonotonicTime)
+  | stand_by
+  | start_clock  // The plan needs its piece, and it hasn't been asked yet.
+  | upload(Stripe, size: Size, until: MonotonicTime)
+  | done
 
 pub fn State.duty(self, post: Post) -> Duty {
   // A helper keeps its place, and is asked for the first missing stripe just when the plan needs
-  // it.
+  // it. It has until the deadline that the round holds, whichever connection it's on.
   claim if @rounds.row(post.repair) is some(live) and live.is_seated(post.position, post.seat) {
     match result {
       :wait_for_others(until) => live.phase is :calling and until == live.start_by
-      :stand_by => live.phase is not :calling and not live.needs(post.position)
-      :upload(asked, size) => live.needs(post.position)
+      :stand_by => live.phase is not :calling
+        and not live.needs(post.position)
+        and live.deadline(post.position) is none
+      :start_clock => live.needs(post.position) and live.deadline(post.position) is none
+      :upload(asked, size, until) => live.deadline(post.position) == until
+        and not parity.has(live.sources.arrived, post.position)
         and @repairs.row(post.repair)?.rebuilt == asked
         and @size_of(post.repair.0, asked) == size
       :done => false
@@ -112,11 +158,13 @@ pub fn State.duty(self, post: Post) -> Duty {
 
   round = @round_of(post) else return :done
   if round.phase is :calling { return :wait_for_others(round.start_by) }
-  if not round.needs(post.position) { return :stand_by }
+  deadline = round.deadline(post.position) else {
+    return if round.needs(post.position) { :start_clock } else { :stand_by }
+  }
 
   stripe = @current_stripe(post)
   collection = @collections.get(post.repair.0) else panic("a collection is never removed")
-  :upload(stripe, collection.size_of(stripe))
+  :upload(stripe, collection.size_of(stripe), deadline)
 }
 
 // A repair doesn't give up. Once its round has begun, if the layout says that what's on offer or

@@ -21,7 +21,7 @@ fn State.add_rebuilt(edit self, name: Name, stripes: Int) -> Target {
   target = Target { collection: name, fragment: "a" }
   @report_loss("ann", target, "ann", id: name)
   post = @post_for("bo", target, Seat("seat"))
-  @call_in(post, 1, MonotonicTime.distant_future())
+  @call_in(post, 1, Clock.monotonic(), MonotonicTime.distant_future())
   for stripe in 0..stripes {
     expect @deliver(post, stripe, Frozen.of([u8(stripe)])) == :accepted
   }
@@ -105,7 +105,7 @@ test "a fragment can't pass to a stranger, or to its replacement before it's reb
   expect broken_rule(state, after => after.give("maps", "cy")) == keepers
 
   post = state.post_for("bo", target, Seat("seat"))
-  state.call_in(post, 1, MonotonicTime.distant_future())
+  state.call_in(post, 1, Clock.monotonic(), MonotonicTime.distant_future())
   _ = state.deliver(post, 0, Frozen.of([0]))
   expect broken_rule(state, after => after.give("maps", "di")) == keepers
   expect broken_rule(state, after => after.finish("cy", target)) is none

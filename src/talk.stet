@@ -10,11 +10,12 @@ import ./helping
 import ./protocol
 import ./rejection { Rejection }
 import ./requests
+import ./round
 import ./state { database }
 
 pub const options: listener.Options = listener.Options {
   idle_timeout: 5m,
-  request_read_timeout: helping.upload_time,
+  request_read_timeout: round.upload_time,
   shutdown_timeout: 4s,
   files_per_connection: 0,
   memory_per_connection: 2 * max_stripe_size,
