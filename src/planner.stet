@@ -45,11 +45,17 @@ fn avoids_failures(failed: [FragmentSet], helpers: FragmentSet) -> Bool {
   claim result == is_worth_trying(failed, helpers)
 
   var suspects = ~FragmentSet(0)
-  for set in failed {
+  for done, set in failed {
+    invariant every earlier in failed[..done] { earlier & ~helpers != 0 }
+    invariant every position: Position {
+      has(suspects, position) == is_suspect(failed[..done], position)
+    }
+
     if set & ~helpers == 0 { return false }
     suspects &= set
   }
 
+  proof parity.has_one_outside(suspects, helpers)
   failed.size < max_blind_failures or suspects & ~helpers != 0
 }
 

@@ -47,13 +47,7 @@ pub type Round {
   deadlines: Map<Position, MonotonicTime> = Map(),  // of those who have yet to answer a request
 }
   // The plan is never stale, whoever has come, gone or delivered since it was first made.
-  claim if @phase is :collecting(helpers) {
-    planner.is_best_plan(@equations, @lost, @sources, helpers)
-  }
-  claim if @phase is :insufficient { planner.is_hopeless(@equations, @lost, @sources) }
-  claim if @phase is :mismatch {
-    not @sources.failed.is_empty() and @has_none_left(@sources.available())
-  }
+  claim is_current(@phase, @equations, @lost, @sources)
 
   // The pieces that a plan counts on are really here, and so are the libraries.
   claim every position: Position { @pieces.has(position) == has(@sources.arrived, position) }
@@ -73,9 +67,7 @@ pub type Round {
 
   // It never sits on pieces that are enough, unless they've been tried.
   claim @sources.arrived == 0 or @has_none_left(@sources.arrived)
-
-  // A set only fails once its pieces are here and enough.
-  claim every set in @sources.failed { set & ~@sources.arrived == 0 and @is_enough(set) }
+  claim has_real_failures(@equations, @lost, @sources)
 
   // Only an upload touches what has arrived or failed. No offer, skip or departure does.
   claim every method except [deliver] { @has_same_pieces(old self) }
@@ -93,6 +85,28 @@ pub type Round {
 
   // Each library's cost is the one that it stated.
   claim every method except [call_in] { @sources.costs == old @sources.costs }
+
+pub spec fn is_current(
+  phase: Phase,
+  equations: [FragmentSet],
+  lost: Position,
+  sources: Sources,
+) -> Bool {
+  match phase {
+    :calling => true
+    :collecting(helpers) => planner.is_best_plan(equations, lost, sources, helpers)
+    :insufficient => planner.is_hopeless(equations, lost, sources)
+    :mismatch => not sources.failed.is_empty()
+      and planner.has_none_left(equations, lost, sources.failed, sources.available())
+  }
+}
+
+// A set only fails once its pieces are here, and are enough.
+pub spec fn has_real_failures(equations: [FragmentSet], lost: Position, sources: Sources) -> Bool {
+  every set in sources.failed {
+    set & ~sources.arrived == 0 and not has(set, lost) and determines(equations, set, lost)
+  }
+}
 
 pub spec fn Round.has_same_pieces(self, other: Round) -> Bool {
   @sources.arrived == other.sources.arrived
@@ -227,6 +241,7 @@ pub fn Round.skip(edit self, position: Position) {
   claim @is_without(old self, position) and identical(@seats, old @seats)
   claim @has_other_deadlines_of(old self, position)
 
+  if not has(@sources.offered, position) { return }
   @deadlines.swap_remove(position)
   @sources.offered &= ~only(position)
   if @phase is not :calling { @phase = plan(@equations, @lost, @sources) }
@@ -236,6 +251,7 @@ pub fn Round.skip(edit self, position: Position) {
 pub spec fn Round.is_without(self, before: Round, position: Position) -> Bool {
   @sources.offered == before.sources.offered & ~only(position)
     and (@phase is :calling) == (before.phase is :calling)
+    and (has(before.sources.offered, position) or @phase == before.phase)
 }
 
 pub spec fn Round.has_other_seats_of(self, before: Round, position: Position) -> Bool {
@@ -304,7 +320,20 @@ pub fn Round.expire(edit self, position: Position, now: MonotonicTime) {
 
   if @deadline(position) is some(until) and until <= now {
     @skip(position)
-    for other in 0..max_fragments { @ask(other, now) }
+    spec replanned = self
+    for other in 0..max_fragments {
+      invariant identical(self, Round { ..replanned, deadlines: @deadlines })
+      invariant every it: Position {
+        @deadline(it)
+          == if it < other {
+            replanned.deadline_once_asked(it, now)
+          } else {
+            replanned.deadline(it)
+          }
+      }
+
+      @ask(other, now)
+    }
   }
 }
 
@@ -327,6 +356,27 @@ pub proof fn somebody_is_asked(round: Round) {
   }
 }
 
+// One wrong piece never stops a round. `deliver` claims that each failed set has a piece that isn't
+// the original, so long as the lost fragment's own checksum is right.
+pub proof fn one_wrong_piece_is_got_past(round: Round, originals: Originals, wrong: Position) {
+  require every set in round.sources.failed { not are_originals(round.pieces, set, originals) }
+  require are_originals(round.pieces, ~only(wrong), originals)
+  require round.is_enough(round.sources.available() & ~only(wrong)), not round.is_enough(0)
+  require round.phase is not :calling
+  claim any position: Position { round.needs(position) and round.has_seat(position) }
+
+  sound = round.sources.available() & ~only(wrong) & ~only(round.lost)
+  prove planner.is_suspect(round.sources.failed, wrong) and not has(sound, wrong)
+  prove planner.is_worth_trying(round.sources.failed, sound)
+  parity.more_determines_too(
+    round.equations,
+    sound,
+    round.sources.available() & ~only(round.lost),
+    round.lost,
+  )
+  somebody_is_asked(round)
+}
+
 // Takes a piece of the current stripe. It's kept even if the plan has changed since it was asked
 // for, because it may make a cheaper one possible. After `:rebuilt`, the round is on the next
 // stripe.
@@ -338,7 +388,7 @@ pub fn Round.deliver(edit self, position: Position, piece: Piece, record: Record
 
   claim if result is :rebuilt(stripe) { record.fits(@lost, stripe) }
 
-  // A good piece is kept with the others until the stripe is rebuilt, and so is each failure.
+  // A good piece is kept with the others until the stripe is rebuilt.
   spec known = old @sources.arrived | only(position)
   claim if result is :accepted {
     @sources.arrived == known and every other: Position {
@@ -346,27 +396,30 @@ pub fn Round.deliver(edit self, position: Position, piece: Piece, record: Record
     }
   }
 
-  claim if result is :accepted {
-    every set in old @sources.failed { @sources.failed.has(set) }
-  }
-
   // As soon as the pieces are enough, they're added up.
   claim if result is not :damaged {
     @is_enough(known) == (result is :rebuilt(_) or not @sources.failed.is_empty())
   }
 
-  // Original pieces add up to the original stripe, so a failure is never the server's fault.
+  // No failure is forgotten. Original pieces add up to the original stripe, so none is the server's
+  // fault.
+  claim if result is :accepted {
+    adds_failures(
+      @equations,
+      @lost,
+      Sources { ..old @sources, arrived: known },
+      @sources,
+      @pieces,
+      record,
+    )
+  }
+
   claim every originals: Originals {
-    if parity.obeys(@equations, originals, record.size) {
-      match result {
-        :rebuilt(stripe) => stripe == originals[@lost]
-          or piece.value != originals[position]
-          or not are_originals(old @pieces, known, originals)
-        :accepted => not record.fits(@lost, originals[@lost]) or every set in @sources.failed {
-          (old @sources).failed.has(set) or not are_originals(@pieces, set, originals)
-        }
-        :damaged => true
-      }
+    if parity.obeys(@equations, originals, record.size)
+        and are_originals(old @pieces, known, originals)
+        and piece.value == originals[position]
+        and result is :rebuilt(stripe) {
+      stripe == originals[@lost]
     }
   }
 
@@ -397,23 +450,115 @@ pub fn Round.deliver(edit self, position: Position, piece: Piece, record: Record
   @deadlines.swap_remove(position)
   @pieces[position] = piece
   @sources.arrived |= only(position)
-  loop {
-    @phase = plan(@equations, @lost, @sources)
-    :collecting(helpers) = @phase else return :accepted
-    if helpers & ~@sources.arrived != 0 { return :accepted }
-
-    stripe = xor_pieces(@pieces, helpers, record.size)
-    if record.matches(@lost, stripe) {
+  match add_up(@equations, @lost, edit @sources, @pieces, record) {
+    :waiting(phase) => {
+      @phase = phase
+      :accepted
+    }
+    :matched(stripe) => {
       @deadlines.clear()
       @pieces.clear()
       @sources.arrived = 0
       @sources.failed.clear()
       for seated, _ in @seats { @sources.offered |= only(seated) }
       @phase = plan(@equations, @lost, @sources)
-      return :rebuilt(stripe)
+      :rebuilt(stripe)
+    }
+  }
+}
+
+type Attempt = matched(List<u8>) | waiting(Phase)
+
+// Tries one plan after another, until one matches or can't be tried with the pieces that are here.
+fn add_up(
+  equations: [FragmentSet],
+  lost: Position,
+  edit sources: Sources,
+  pieces: Map<Position, Piece>,
+  record: Record,
+) -> Attempt {
+  proved require every position: Position { pieces.has(position) == has(sources.arrived, position) }
+  proved require has_real_failures(equations, lost, sources)
+  claim has_real_failures(equations, lost, sources)
+  claim adds_failures(equations, lost, old sources, sources, pieces, record)
+  claim determines(equations, sources.arrived & ~only(lost), lost)
+    == (result is :matched(_) or not sources.failed.is_empty())
+  claim match result {
+    :waiting(phase) => is_current(phase, equations, lost, sources)
+      and phase is not :calling
+      and planner.has_none_left(equations, lost, sources.failed, sources.arrived)
+    :matched(stripe) => record.fits(lost, stripe) and every originals: Originals {
+      if parity.obeys(equations, originals, record.size)
+          and are_originals(pieces, sources.arrived, originals) {
+        stripe == originals[lost]
+      }
+    }
+  }
+
+  loop {
+    invariant has_real_failures(equations, lost, sources)
+    invariant adds_failures(equations, lost, old sources, sources, pieces, record)
+
+    proof enough_has_failed(equations, lost, sources)
+    phase = plan(equations, lost, sources)
+    :collecting(helpers) = phase else return :waiting(phase)
+    proof planner.enough_needs_no_upload(equations, lost, sources, helpers)
+    if helpers & ~sources.arrived != 0 { return :waiting(phase) }
+
+    stripe = xor_pieces(pieces, helpers, record.size)
+    proof parity.rebuilding_determines(equations, helpers, sources.arrived & ~only(lost), lost)
+    prove every originals: Originals {
+      if parity.obeys(equations, originals, record.size)
+          and are_originals(pieces, helpers, originals) {
+        stripe == originals[lost]
+      }
+    } by {
+      planner.best_plan_rebuilds_bytes(equations, lost, sources, helpers, originals, record.size)
     }
 
-    @sources.failed.push(helpers)
+    if record.matches(lost, stripe) { return :matched(stripe) }
+    sources.failed.push(helpers)
+  }
+}
+
+// Nothing has changed but that more sets have failed. If the record is right, each of those has a
+// piece that isn't the original.
+pub spec fn adds_failures(
+  equations: [FragmentSet],
+  lost: Position,
+  before: Sources,
+  after: Sources,
+  pieces: Map<Position, Piece>,
+  record: Record,
+) -> Bool {
+  after.offered == before.offered
+    and after.arrived == before.arrived
+    and after.costs == before.costs
+    and (every set in before.failed { after.failed.has(set) })
+    and every originals: Originals {
+      if parity.obeys(equations, originals, record.size) and record.fits(lost, originals[lost]) {
+        every set in after.failed {
+          before.failed.has(set) or not are_originals(pieces, set, originals)
+        }
+      }
+    }
+}
+
+// Once no set that has arrived is left to try, the pieces are enough just if some set has failed.
+proof fn enough_has_failed(equations: [FragmentSet], lost: Position, sources: Sources) {
+  require has_real_failures(equations, lost, sources)
+
+  spec arrived = sources.arrived & ~only(lost)
+  claim if not sources.failed.is_empty() { determines(equations, arrived, lost) }
+  claim if sources.failed.is_empty()
+      and planner.has_none_left(equations, lost, sources.failed, sources.arrived) {
+    not determines(equations, arrived, lost)
+  }
+
+  if sources.failed.first() is some(set) {
+    parity.more_determines_too(equations, set, arrived, lost)
+  } else {
+    prove planner.is_worth_trying(sources.failed, arrived) and not has(arrived, lost)
   }
 }
 

@@ -48,6 +48,7 @@ pub fn State.call_in(
 
   // While a library stays chosen, its minute runs on until it's up.
   claim if succeeds
+      and not @is_rebuilt(post.repair)
       and (old @rounds).row(post.repair) is some(was)
       and @rounds.row(post.repair) is some(round) {
     stays = was.needs(post.position)

@@ -82,6 +82,15 @@ proof fn fewer_helpers_rank_no_worse(sources: Sources, few: FragmentSet, many: F
   claim few <= many
 }
 
+proof fn fewer_helpers_are_worth_trying(
+  failed: [FragmentSet],
+  few: FragmentSet,
+  many: FragmentSet,
+) {
+  require few & ~many == 0, is_worth_trying(failed, many)
+  claim is_worth_trying(failed, few)
+}
+
 // A set that determines the fragment contains a candidate, so the best choice is at least as good.
 proof fn best_choice_beats(
   equations: [FragmentSet],
@@ -96,6 +105,7 @@ proof fn best_choice_beats(
 
   parity.determined_is_expressed(equations, other, lost)
   if parity.alternative(equations, other, only(lost)) is :expressed(helpers) {
+    fewer_helpers_are_worth_trying(sources.failed, helpers, other)
     prove is_candidate(equations, 0, lost, sources, helpers)
     fewer_helpers_rank_no_worse(sources, helpers, other)
   }
@@ -109,37 +119,36 @@ proof fn best_choice_is_best_plan(
 ) {
   require is_best_choice(equations, 0, lost, sources, best)
   claim if best is some(choice) { is_best_plan(equations, lost, sources, choice.helpers) }
-  claim (best is none) == is_hopeless(equations, lost, sources)
+  claim (best is none) == has_none_left(equations, lost, sources.failed, sources.available())
+  claim if sources.failed.is_empty() { (best is none) == is_hopeless(equations, lost, sources) }
 
   everything = (sources.offered | sources.arrived) & ~only(lost)
-  if determines(equations, everything, lost) {
-    best_choice_beats(equations, lost, sources, best, everything)
-  }
-
-  helpers = best?.helpers else return
-  parity.combination_rebuilds(equations, helpers, lost)
-  parity.rebuilding_determines(equations, helpers, helpers, lost)
-  parity.rebuilding_determines(equations, helpers, everything, lost)
-
   prove every other: FragmentSet {
     if can_use(sources, other, lost) and determines(equations, other, lost) {
-      ranks_no_worse(sources, helpers, other)
+      best is some(choice) and ranks_no_worse(sources, choice.helpers, other)
     }
   } by {
     // Every sufficient set contains a candidate, so none is cheaper.
     best_choice_beats(equations, lost, sources, best, other)
   }
 
+  prove if sources.failed.is_empty() { can_use(sources, everything, lost) }
+  helpers = best?.helpers else return
+  parity.combination_rebuilds(equations, helpers, lost)
+  parity.rebuilding_determines(equations, helpers, helpers, lost)
+  parity.rebuilding_determines(equations, helpers, everything, lost)
+
   prove every spare in 0..max_fragments {
     if has(helpers, spare) { not determines(equations, helpers & ~only(spare), lost) }
   } by {
     rest = helpers & ~only(spare)
     fewer_helpers_rank_no_worse(sources, rest, helpers)
+    fewer_helpers_are_worth_trying(sources.failed, rest, helpers)
     if determines(equations, rest, lost) { best_choice_beats(equations, lost, sources, best, rest) }
   }
 }
 
-// If the pieces that have arrived are enough, the best plan asks for no more, even at no cost.
+// If a set that's worth trying has all arrived, the best plan asks for no more, even at no cost.
 pub proof fn enough_needs_no_upload(
   equations: [FragmentSet],
   lost: Position,
@@ -147,29 +156,42 @@ pub proof fn enough_needs_no_upload(
   helpers: FragmentSet,
 ) {
   require is_best_plan(equations, lost, sources, helpers)
-  claim (helpers & ~sources.arrived == 0)
-    == determines(equations, sources.arrived & ~only(lost), lost)
+  claim (helpers & ~sources.arrived != 0)
+    == has_none_left(equations, lost, sources.failed, sources.arrived)
 
-  arrived = sources.arrived & ~only(lost)
-  if helpers & ~sources.arrived == 0 {
-    parity.rebuilding_determines(equations, helpers, arrived, lost)
-  } else if determines(equations, arrived, lost) {
-    prove can_use(sources, arrived, lost)
-    prove upload_cost(sources, arrived) == 0
-    prove upload_cost(sources, helpers) == 0
-    prove uploads_of(sources, arrived) == 0
+  if helpers & ~sources.arrived == 0 { return }
+  prove every other: FragmentSet {
+    if other & ~sources.arrived == 0 and can_use(sources, other, lost) {
+      not determines(equations, other, lost)
+    }
+  } by {
+    prove upload_cost(sources, other) == 0
+    prove upload_cost(sources, helpers) >= 0
+    prove uploads_of(sources, other) == 0
     prove uploads_of(sources, helpers) > 0
   }
 }
 
-pub proof fn hopeless_has_too_little(equations: [FragmentSet], lost: Position, sources: Sources) {
-  require is_hopeless(equations, lost, sources)
-  claim not determines(equations, sources.arrived & ~only(lost), lost)
+// A plan is compared with every sufficient set that has no redundant helper and hasn't failed,
+// until 64 have. After that, it's compared with those that leave out a suspect.
+pub proof fn untried_is_worth_trying(
+  equations: [FragmentSet],
+  lost: Position,
+  failed: [FragmentSet],
+  helpers: FragmentSet,
+) {
+  require every set in failed { determines(equations, set, lost) }
+  require has_no_spare(equations, lost, helpers), not failed.has(helpers)
+  require failed.size < 64
+    or any position: Position { is_suspect(failed, position) and not has(helpers, position) }
+  claim is_worth_trying(failed, helpers)
 
-  arrived = sources.arrived & ~only(lost)
-  everything = (sources.offered | sources.arrived) & ~only(lost)
-  if determines(equations, arrived, lost) {
-    parity.more_determines_too(equations, arrived, everything, lost)
+  prove every set in failed { set & ~helpers != 0 } by {
+    if set & ~helpers == 0 {
+      spare = (helpers & ~set).trailing_zeros()
+      prove has(helpers, spare)
+      parity.more_determines_too(equations, set, helpers & ~only(spare), lost)
+    }
   }
 }
 
