@@ -55,7 +55,6 @@ fn avoids_failures(failed: [FragmentSet], helpers: FragmentSet) -> Bool {
     suspects &= set
   }
 
-  proof parity.has_one_outside(suspects, helpers)
   failed.size < max_blind_failures or suspects & ~helpers != 0
 }
 

@@ -322,7 +322,6 @@ pub fn Round.expire(edit self, position: Position, now: MonotonicTime) {
     @skip(position)
     spec replanned = self
     for other in 0..max_fragments {
-      invariant identical(self, Round { ..replanned, deadlines: @deadlines })
       invariant every it: Position {
         @deadline(it)
           == if it < other {
@@ -368,12 +367,6 @@ pub proof fn one_wrong_piece_is_got_past(round: Round, originals: Originals, wro
   sound = round.sources.available() & ~only(wrong) & ~only(round.lost)
   prove planner.is_suspect(round.sources.failed, wrong) and not has(sound, wrong)
   prove planner.is_worth_trying(round.sources.failed, sound)
-  parity.more_determines_too(
-    round.equations,
-    sound,
-    round.sources.available() & ~only(round.lost),
-    round.lost,
-  )
   somebody_is_asked(round)
 }
 
@@ -496,9 +489,6 @@ fn add_up(
   }
 
   loop {
-    invariant has_real_failures(equations, lost, sources)
-    invariant adds_failures(equations, lost, old sources, sources, pieces, record)
-
     proof enough_has_failed(equations, lost, sources)
     phase = plan(equations, lost, sources)
     :collecting(helpers) = phase else return :waiting(phase)
@@ -557,8 +547,6 @@ proof fn enough_has_failed(equations: [FragmentSet], lost: Position, sources: So
 
   if sources.failed.first() is some(set) {
     parity.more_determines_too(equations, set, arrived, lost)
-  } else {
-    prove planner.is_worth_trying(sources.failed, arrived) and not has(arrived, lost)
   }
 }
 

@@ -8,16 +8,6 @@ pub spec fn is_combination(equations: [FragmentSet], set: FragmentSet) -> Bool {
   is_combination(others, set) or is_combination(others, set ^ last)
 }
 
-pub proof fn has_one_outside(set: FragmentSet, other: FragmentSet) {
-  claim (set & ~other != 0)
-    == any position: Position { has(set, position) and not has(other, position) }
-
-  if set & ~other != 0 {
-    first = (set & ~other).trailing_zeros()
-    prove has(set, first) and not has(other, first)
-  }
-}
-
 proof fn ones_of_xor(a: u64, b: u64) {
   claim (a ^ b).count_ones() % 2 == (a.count_ones() + b.count_ones()) % 2
 }

@@ -132,10 +132,8 @@ proof fn best_choice_is_best_plan(
     best_choice_beats(equations, lost, sources, best, other)
   }
 
-  prove if sources.failed.is_empty() { can_use(sources, everything, lost) }
   helpers = best?.helpers else return
   parity.combination_rebuilds(equations, helpers, lost)
-  parity.rebuilding_determines(equations, helpers, helpers, lost)
   parity.rebuilding_determines(equations, helpers, everything, lost)
 
   prove every spare in 0..max_fragments {
@@ -167,7 +165,6 @@ pub proof fn enough_needs_no_upload(
   } by {
     prove upload_cost(sources, other) == 0
     prove upload_cost(sources, helpers) >= 0
-    prove uploads_of(sources, other) == 0
     prove uploads_of(sources, helpers) > 0
   }
 }
@@ -189,7 +186,6 @@ pub proof fn untried_is_worth_trying(
   prove every set in failed { set & ~helpers != 0 } by {
     if set & ~helpers == 0 {
       spare = (helpers & ~set).trailing_zeros()
-      prove has(helpers, spare)
       parity.more_determines_too(equations, set, helpers & ~only(spare), lost)
     }
   }
