@@ -42,9 +42,9 @@
 - Of equally cheap plans, the one with the fewest uploads is chosen.
 - Each new offer replans at once. A piece that was asked for under an older plan is still used, if it
   comes before its stripe is rebuilt, and its library hasn't offered again or lost its fragment.
-- A helper's minute starts at its `SEND`. While it stays chosen for that stripe, offering again
-  doesn't restart the minute. When that's up, it's dropped and the server replans. It may offer again
-  afterwards, and then has a new minute.
+- A helper's minute starts as it's first sent `SEND` for a stripe. While it stays chosen for that
+  stripe, offering again doesn't restart the minute. When that's up, it's dropped and the server
+  replans. It may offer again afterwards, and then has a new minute.
 - A library stays chosen through a new offer if it's chosen both just before and just after. One that
   hangs up first has left, and others are asked in its place.
 - A library that skips a stripe, or sends a damaged piece, is passed over for that stripe only, or

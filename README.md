@@ -101,10 +101,11 @@ trust.
   parity is the exclusive-or of its named parts.
 - The chosen helpers determine the lost fragment whatever the collection holds. Without any one of
   them, the rest wouldn't.
-- No available set that determines it costs less, counting pieces that have arrived as free, and none
-  that costs the same needs fewer uploads.
+- They aren't a set that has failed for this stripe. Of the available sets that determine it, have no
+  redundant helper and haven't failed, none costs less, counting pieces that have arrived as free, and
+  none that costs the same needs fewer uploads. After 64 failures, that's within the limit above.
 - If the parities were made properly, the chosen helpers' original pieces add up to the lost stripe,
-  byte for byte. Then there's a `mismatch` only if that stripe's recorded checksum is wrong.
+  byte for byte. So a set only fails if it has a wrong piece, or the stripe's own checksum is wrong.
 
 **A repair's progress** ([src/round.stet](src/round.stet), [src/rounds.stet](src/rounds.stet))
 
@@ -112,13 +113,22 @@ trust.
   the time is up, and it doesn't start again until the server does. No offer ends it sooner, and while
   any library is waiting, nothing moves that time.
 - From then on, if what's available determines the stripe, some library that has offered is due to
-  upload it. The one exception is a `mismatch`, which ends at the next offer, skip or departure.
+  upload it. The one exception is a `mismatch`, when a set has failed and none is left to try.
   Helpers are told the stripe's true size, and the stripes cover the whole fragment.
-- `STATUS`, `GET` and `KEPT` say `insufficient` or `unrecoverable` only when it's true of the layout.
+- If just one helper's piece is wrong, and the others on offer determine the stripe, there's no
+  `mismatch`, however many sets have failed. That's proved of one step at a time, and the whole run
+  to a rebuilt stripe is tested.
+- `STATUS`, `GET` and `KEPT` say `insufficient`, `unrecoverable` or `mismatch` only when it's true,
+  unless the disk has damaged a saved stripe.
 - A skip or a departure withdraws that library's offer, and no other offer for that repair.
-- A good piece is kept until the pieces are enough, and then they're added up at once. No departure,
-  skip, damaged piece, new offer or second loss drops one, and none that's held is asked for again. A
-  `mismatch`, a cancellation or a restart does drop them.
+- A good piece is kept until its stripe is rebuilt, and a set is added up as soon as it's all here.
+  No departure, skip, damaged piece, new offer, second loss or mismatch drops a piece or forgets a
+  failure, and no piece that's held is asked for again. A cancellation or a restart drops both, and
+  the next stripe starts with neither.
+- A library is only asked when it's chosen, and its deadline is a minute from then. A new offer keeps
+  that deadline if the library stays chosen and the minute isn't up. When a library is dropped at its
+  deadline, those who take over are asked in the same change. That a connection is really ended at its
+  deadline is only tested.
 - A piece is late only if its stripe is finished or its connection has lost its place. A late one
   changes nothing, and nor does the end of a connection whose offer was replaced.
 
@@ -151,9 +161,11 @@ matches its checksum, a stripe counts as rebuilt only if it matches, the bytes t
 
 **Only tested:** parsing, and the words and bytes of replies; the cost and the names that `STATUS`
 shows; sign-in; that a proper `REGISTER`, `SUMS`, `LOST` or `KEPT` is accepted; that `LOST` lets that
-fragment's keeper go from other repairs; that each connection reports its events, wakes for its duty
-and keeps time; quotas; that a closed repair's stripes are removed; clients that act at the same time;
-and that confirmed writes survive a crash, a power failure or a full disk.
+fragment's keeper go from other repairs; that each connection reports its events, wakes for its duty and
+keeps time; that a stripe is settled in good time when every set fails; quotas; that a closed repair's
+stripes are removed; clients that act at the same time; and that confirmed writes survive a crash, a
+power failure or a full disk.
 [src/layouts.tests](src/layouts.tests) checks which layouts of six fragments are accepted, and runs
 the whole server against a plain model on generated ones, with helpers that leave, skip and send
-damaged pieces, second losses and power failures.
+damaged pieces, wrong fragments, second losses and power failures.
+[src/deadlines.tests](src/deadlines.tests) does the same for each helper's minute.

@@ -62,7 +62,7 @@ pub type Round {
     }
   }
 
-  // A request's deadline never moves, and only these two make a request.
+  // Only these two make a request, and no method moves the deadline of one that stands.
   claim every method except [ask, expire] { @has_no_new_deadline(old self) }
 
   // It never sits on pieces that are enough, unless they've been tried.
