@@ -52,7 +52,8 @@ been saved). It closes the connection after those three, after `syntax`, and aft
 | `LOST collection fragment replacement` | the curator, or that fragment's keeper | `OK` |
 | `CANCEL collection fragment` | the curator, or whoever sent `LOST` | `OK` |
 | `REPAIRS` | any member | `OK n`, and a line `collection fragment` for each that involves them |
-| `STATUS collection fragment` | any member | `OK replacement rebuilt/stripes progress` |
+| `STATUS collection fragment` | any member | `OK replacement rebuilt/wanted progress` |
+| `MISSING collection fragment` | any member | `OK run…`, the wanted stripes that aren't rebuilt, as in `OK 2 7-9` |
 | `OFFER collection fragment cost` | the keeper of a surviving fragment | `OK`, and then see below |
 | `GET collection fragment stripe` | the replacement | `OK size`, that many bytes and a newline |
 | `KEPT collection fragment` | the replacement, who becomes its keeper | `OK` |

@@ -64,6 +64,20 @@ test "a stripe is served as soon as it's rebuilt, and one that isn't says why" {
   })
 }
 
+test "any member can list the stripes that are missing" {
+  with_server(() => {
+    begin_repair()
+    sign_in("flo")
+    expect send("flo", "MISSING maps b") == "ERR missing"
+    for stripe, reply in ["OK 0-2", "OK 1-2", "OK 2"] {
+      expect send("flo", "MISSING maps a") == reply
+      for library in ["bo", "di"] { _ = upload(library, stripe) }
+    }
+
+    expect send("flo", "MISSING maps a") == "OK"
+  })
+}
+
 test "good pieces that add up to the wrong stripe aren't served" {
   with_server(() => {
     sign_in("curator")
@@ -122,6 +136,7 @@ test "what another library is told doesn't depend on what the rebuilt fragment h
         ("GET maps a 1", "ERR forbidden"),
         ("GET maps p 0", "ERR missing"),
         ("STATUS maps a", "OK newcomer 1/1 rebuilt"),
+        ("MISSING maps a", "OK"),
         ("SHOW maps", "OK curator 4 4 1/1 a@ann p@bo=a"),
         ("REPAIRS", "OK {open_repairs}"),
         ("SUMS maps 0 {guess} {guess}", "ERR forbidden"),

@@ -19,13 +19,13 @@ pub State is saved_state.Stored {
 
     repairs_only_advance = after.repairs.all_changes(before.repairs, (_, was, now) => {
       repair = now else return true
-      old_repair = was else return repair.rebuilt == 0
-      repair.rebuilt >= old_repair.rebuilt
+      old_repair = was else return repair.rebuilt.first_in(0) is none
+      repair.rebuilt.has_all(old_repair.rebuilt)
         and repair == Repair { ..old_repair, rebuilt: repair.rebuilt }
     })
 
     kept_repairs = tx.keeps_rule(
-      "an open repair's count never goes back, and nothing else about it changes",
+      "an open repair's stripes stay rebuilt, and nothing else about it changes",
       repairs_only_advance,
     )
     proved require kept_repairs
@@ -57,10 +57,8 @@ pub State is saved_state.Stored {
 }
 
 fn State.is_ready_for(self, library: Name, key: RepairKey) -> Bool {
-  @repairs.get(key) is some(repair)
-    and repair.replacement == library
-    and @collections.get(key.0) is some(collection)
-    and repair.rebuilt >= collection.stripe_count()
+  tally = @tally(key) catch _ { return false }
+  @repairs.get(key)?.replacement == library and tally.first_missing() is none
 }
 
 // While a repair stays on one stripe, no change drops a piece of it or forgets a failure.
@@ -116,13 +114,15 @@ pub proof fn restarted_state_is_valid(state: State) {
   claim State { ..state, rounds: store.Table() }.is_valid()
 }
 
-// A repair is for a fragment that exists, and counts no more stripes than that has.
+// A repair is for a fragment that exists, and only counts stripes that it wants.
 spec fn State.has_fitting_repairs(self) -> Bool {
   every key: RepairKey {
     if @repairs.row(key) is some(repair) {
       @collections.row(key.0) is some(collection)
         and key.1 < collection.fragments.size
-        and repair.rebuilt <= collection.stripe_count()
+        and every stripe: Int {
+          if repair.rebuilt.contains(stripe) { @wants(key, stripe) }
+        }
     }
   }
 }
@@ -132,7 +132,7 @@ spec fn State.has_rebuilt_stripes(self) -> Bool {
   every key: RepairKey {
     if @repairs.row(key) is some(repair) {
       every stripe: Stripe {
-        if stripe < repair.rebuilt {
+        if repair.rebuilt.contains(stripe) {
           @stripes.row((repair.id, stripe)) is some(saved)
             and @is_recorded(key, stripe, saved.bytes)
         }
@@ -167,9 +167,9 @@ spec fn State.has_distinct_ids(self) -> Bool {
 spec fn State.has_fitting_rounds(self) -> Bool {
   every key: RepairKey {
     if @rounds.row(key) is some(round) {
-      @repairs.row(key) is some(repair)
+      @repairs.row(key) is not none
         and @collections.row(key.0) is some(collection)
-        and repair.rebuilt < collection.stripe_count()
+        and not @is_rebuilt(key)
         and round.equations == equations_of(collection.fragments)
         and round.lost == key.1
     }

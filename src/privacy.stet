@@ -52,6 +52,17 @@ pub fn status_keeps_secret(
   is_hidden(edit state, library, secret, seen => seen.status(target))
 }
 
+pub fn missing_keeps_secret(
+  edit state: State,
+  library: Name,
+  secret: Secret,
+  target: Target,
+) -> ProofOnly<Bool> fails nothing {
+  claim result
+
+  is_hidden(edit state, library, secret, seen => seen.missing(target))
+}
+
 pub fn show_keeps_secret(
   edit state: State,
   library: Name,

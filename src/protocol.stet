@@ -19,6 +19,7 @@ pub type Request =
   | lost(Target, replacement: Name)
   | cancel(Target)
   | status(Target)
+  | missing(Target)
   | repairs
   | kept(Target)
 
@@ -69,6 +70,7 @@ fn parse_request(words: [Str]) -> Request {
       :lost(parse_target(name, fragment), parse_name(replacement))
     ["CANCEL", name, fragment] => :cancel(parse_target(name, fragment))
     ["STATUS", name, fragment] => :status(parse_target(name, fragment))
+    ["MISSING", name, fragment] => :missing(parse_target(name, fragment))
     ["KEPT", name, fragment] => :kept(parse_target(name, fragment))
     ["REPAIRS"] => :repairs
     else => fail Rejection.syntax

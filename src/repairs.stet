@@ -17,8 +17,26 @@ data Repair {
   id: RepairId,
   reporter: Name,
   replacement: Name,
-  rebuilt: Size = 0,  // This many of its first stripes are saved.
+  rebuilt: Runs,  // These stripes are saved.
 }
+
+Repair is store.Row {
+  version = 2
+
+  fn upgrade(take old: RepairV1) -> Repair {
+    Repair {
+      id: old.id,
+      reporter: old.reporter,
+      replacement: old.replacement,
+      rebuilt: Runs.below(old.rebuilt),
+    }
+  }
+}
+
+// From when stripes were rebuilt in order, and `rebuilt` was their number.
+data RepairV1 { id: RepairId, reporter: Name, replacement: Name, rebuilt: Size = 0 }
+
+RepairV1 is store.Row
 
 // A repair that's over, but whose stripes haven't all been removed yet.
 data ClosedRepair {}
@@ -79,9 +97,37 @@ spec fn State.are_survivors(self, name: Name, set: FragmentSet) -> Bool {
   }
 }
 
+fn State.tally(self, key: RepairKey) -> Tally {
+  claim succeeds == (@repairs.row(key) is not none and @collections.row(key.0) is not none)
+  claim if succeeds { @is_tally_of(key, result) }
+
+  wanted = Runs.below(Size(@collection(key.0).stripe_count()))
+  Tally { wanted, rebuilt: @repair(key).rebuilt }
+}
+
+spec fn State.is_tally_of(self, key: RepairKey, tally: Tally) -> Bool {
+  every stripe: Int {
+    tally.wanted.contains(stripe) == @wants(key, stripe)
+      and tally.rebuilt.contains(stripe) == @has_rebuilt(key, stripe)
+  }
+}
+
+spec fn State.wants(self, key: RepairKey, stripe: Int) -> Bool {
+  @repairs.row(key) is not none
+    and @collections.row(key.0) is some(collection)
+    and 0 <= stripe < collection.stripe_count()
+}
+
+spec fn State.has_rebuilt(self, key: RepairKey, stripe: Int) -> Bool {
+  @repairs.row(key) is some(repair) and repair.rebuilt.contains(stripe)
+}
+
+spec fn State.lacks(self, key: RepairKey, stripe: Int) -> Bool {
+  @wants(key, stripe) and not @has_rebuilt(key, stripe)
+}
+
 spec fn State.is_rebuilt(self, key: RepairKey) -> Bool {
-  @collections.row(key.0) is some(collection)
-    and @repairs.row(key)?.rebuilt == collection.stripe_count()
+  @repairs.row(key) is not none and every stripe: Int { not @lacks(key, stripe) }
 }
 
 // Whether the library is the replacement for any of that collection's fragments.
@@ -100,7 +146,7 @@ fn State.is_replacement(self, library: Name, name: Name) -> Bool {
 pub fn State.report_loss(edit self, caller: Name, target: Target, replacement: Name, id: RepairId) {
   claim if succeeds {
     (@is_curator(caller, target.collection) or @keeps(caller, target))
-      and @repair_of(target) == Repair { id, reporter: caller, replacement }
+      and @repair_of(target) == Repair { id, reporter: caller, replacement, rebuilt: Runs() }
   }
 
   (name, lost) = @key_of(target)
@@ -122,7 +168,7 @@ pub fn State.report_loss(edit self, caller: Name, target: Target, replacement: N
     panic("a repair's id is new")
   }
 
-  @repairs.insert((name, lost), Repair { id, reporter: caller, replacement })
+  @repairs.insert((name, lost), Repair { id, reporter: caller, replacement, rebuilt: Runs() })
   dismiss(edit @rounds, (name, lost), @survivors(name))
 }
 
@@ -188,7 +234,7 @@ pub fn State.finish(edit self, caller: Name, target: Target) {
   repair = @repair(key)
   var collection = @collection(target.collection)
   if caller != repair.replacement { fail Rejection.forbidden }
-  if repair.rebuilt < collection.stripe_count() { fail @reason_for_gap(key) }
+  if @tally(key).first_missing() is not none { fail @reason_for_gap(key) }
 
   // allow(slow-guard): it compares max_fragments names at most, once for each repair.
   collection.hand_over(key.1, caller)
@@ -219,7 +265,7 @@ pub fn State.download(self, caller: Name, target: Target, stripe: Stripe) -> Lis
   claim if @is_valid()
       and @repair_of(target) is some(open)
       and open.replacement == caller
-      and stripe < open.rebuilt {
+      and open.rebuilt.contains(stripe) {
     succeeds
   }
 
@@ -230,8 +276,8 @@ pub fn State.download(self, caller: Name, target: Target, stripe: Stripe) -> Lis
   key = @key_of(target)
   repair = @repair(key)
   if caller != repair.replacement { fail Rejection.forbidden }
-  if stripe >= @collection(target.collection).stripe_count() { fail Rejection.range }
-  if stripe >= repair.rebuilt { fail @reason_for_gap(key) }
+  if not @tally(key).wanted.has(stripe) { fail Rejection.range }
+  if not repair.rebuilt.has(stripe) { fail @reason_for_gap(key) }
 
   // It matched when it was saved, but it may have been on the disk for a long time since.
   saved = @stripes.get((repair.id, stripe)) else panic("each rebuilt stripe is saved")
@@ -288,23 +334,34 @@ pub type Progress =
   | mismatch                                    // A set has failed, and none is left to choose.
   | rebuilt
 
-pub data Status { replacement: Name, rebuilt: Size, stripe_count: Int, progress: Progress }
+pub data Status { replacement: Name, rebuilt: Int, wanted: Int, progress: Progress }
 
 pub fn State.status(self, target: Target) -> Status {
   claim if succeeds and @is_valid() {
     @key_of(target) returns named
-      and @repairs.row(named)?.rebuilt == result.rebuilt
+      and @repairs.row(named)?.rebuilt.count() == result.rebuilt
       and @is_true_of(named, result.progress)
   }
 
   key = @key_of(target)
-  repair = @repair(key)
+  tally = @tally(key)
   Status {
-    replacement: repair.replacement,
-    rebuilt: repair.rebuilt,
-    stripe_count: @collection(target.collection).stripe_count(),
+    replacement: @repair(key).replacement,
+    rebuilt: tally.rebuilt.count(),
+    wanted: tally.wanted.count(),
     progress: @progress(key),
   }
+}
+
+pub fn State.missing(self, target: Target) -> List<Run> {
+  claim succeeds == (@repair_of(target) is not none)
+  claim if succeeds {
+    @key_of(target) returns key and every stripe: Int {
+      @lacks(key, stripe) == any run in result { run.contains(stripe) }
+    }
+  }
+
+  @tally(@key_of(target)).missing()
 }
 
 fn State.progress(self, key: RepairKey) -> Progress {
@@ -312,7 +369,7 @@ fn State.progress(self, key: RepairKey) -> Progress {
 
   (name, lost) = key
   collection = @collection(name)
-  if @repair(key).rebuilt == collection.stripe_count() { return :rebuilt }
+  if @tally(key).first_missing() is none { return :rebuilt }
 
   round = @rounds.get(key) else Round(collection.equations(), lost)
   survivors = @survivors(name)

@@ -4,6 +4,7 @@ import server/rules
 import ./collection { Collection, Fragment, Name }
 import ./protocol { Request }
 import ./rejection { Rejection }
+import ./runs { Run }
 import ./state { Progress, Status, database }
 
 // Returns the reply, without its last newline.
@@ -40,6 +41,8 @@ pub fn respond(request: Request, caller: Name, members: config.Tokens) -> Text {
       "OK"
     }
     :status(target) => "OK {describe_status(database.state().status(target))}"
+    :missing(target) =>
+      "OK" + database.state().missing(target).map(run => " {describe_run(run)}").join("")
     :repairs => {
       targets = database.state().repairs_involving(caller)
       "OK {targets.size}" + targets.map(it => "\n{it.collection} {it.fragment}").join("")
@@ -59,8 +62,13 @@ fn describe_fragment(collection: Collection, fragment: Fragment) -> Text {
   "{fragment.name}@{fragment.keeper}{if parts.is_empty() { "" } else { "=" }}{parts}"
 }
 
+fn describe_run(run: Run) -> Text {
+  last = run.end - 1
+  if run.first == last { "{last}" } else { "{run.first}-{last}" }
+}
+
 fn describe_status(status: Status) -> Text {
-  "{status.replacement} {status.rebuilt}/{status.stripe_count} {describe_progress(status.progress)}"
+  "{status.replacement} {status.rebuilt}/{status.wanted} {describe_progress(status.progress)}"
 }
 
 fn describe_progress(progress: Progress) -> Text {

@@ -59,13 +59,13 @@ pub fn State.call_in(
 
   (name, lost) = post.repair
   collection = @collection(name)
-  repair = @repair(post.repair)
+  tally = @tally(post.repair)
   survivors = @survivors(name)
   if collection.kept_by(post.library) != post.position or not parity.has(survivors, post.position) {
     fail Rejection.forbidden
   }
 
-  if repair.rebuilt == collection.stripe_count() { return }
+  if tally.first_missing() is none { return }
   var round = @rounds.get(post.repair) else Round(collection.equations(), lost)
   round.expire(post.position, now)
   round.call_in(post.position, post.seat, cost, survivors, start_by)
@@ -149,7 +149,7 @@ pub fn State.duty(self, post: Post) -> Duty {
       :start_clock => live.needs(post.position) and live.deadline(post.position) is none
       :upload(asked, size, until) => live.deadline(post.position) == until
         and not parity.has(live.sources.arrived, post.position)
-        and @repairs.row(post.repair)?.rebuilt == asked
+        and @lacks(post.repair, asked)
         and @size_of(post.repair.0, asked) == size
       :done => false
     }
@@ -185,7 +185,8 @@ pub proof fn repair_goes_on(state: State, key: RepairKey, round: Round, collecti
 }
 
 fn State.current_stripe(self, post: Post) -> Stripe {
-  Stripe(@repairs.get(post.repair)?.rebuilt else panic("a round ends before its repair does"))
+  repair = @repairs.get(post.repair) else panic("a round ends before its repair does")
+  Stripe(repair.rebuilt.first_out(0))
 }
 
 // An upload takes time, and others may have finished its stripe meanwhile.
@@ -194,7 +195,7 @@ fn State.is_late(self, post: Post, stripe: Stripe) -> Bool {
   claim result
     != (@rounds.row(post.repair) is some(live)
       and live.is_seated(post.position, post.seat)
-      and @repairs.row(post.repair)?.rebuilt == stripe)
+      and @repairs.row(post.repair)?.rebuilt.first_out(0) == stripe)
 
   @round_of(post) is none or @current_stripe(post) != stripe
 }
@@ -222,7 +223,7 @@ pub fn State.deliver(edit self, post: Post, stripe: Stripe, piece: Piece) -> Rec
 
   // One that's accepted is kept, or finishes the stripe.
   claim if succeeds and result is :accepted {
-    @repairs.row(post.repair)?.rebuilt == stripe + 1
+    @has_rebuilt(post.repair, stripe)
       or (@rounds.row(post.repair) is some(live)
         and parity.has(live.sources.arrived, post.position))
   }
@@ -245,7 +246,7 @@ pub fn State.deliver(edit self, post: Post, stripe: Stripe, piece: Piece) -> Rec
 fn State.save_stripe(edit self, key: RepairKey, stripe: Stripe, take bytes: List<u8>) {
   var repair = @repair(key)
   @stripes.insert((repair.id, stripe), RebuiltStripe { bytes })
-  repair.rebuilt += 1
-  if repair.rebuilt == @collection(key.0).stripe_count() { @rounds.remove(key) }
+  repair.rebuilt.add(Run { first: stripe, end: stripe + 1 })
   @repairs.put(key, repair)
+  if @tally(key).first_missing() is none { @rounds.remove(key) }
 }

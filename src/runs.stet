@@ -92,6 +92,12 @@ pub fn Runs.first_out(self, start: Size) -> Size {
   if @run_from(start) is some(run) and run.first <= start { run.end } else { start }
 }
 
+pub fn Runs.has_all(self, other: Runs) -> Bool {
+  claim result == every stripe: Int { @contains(stripe) or not other.contains(stripe) }
+
+  other.list.all(run => @first_out(run.first) >= run.end)
+}
+
 pub fn Runs.count(self) -> Int { @list.sum(run => run.end - run.first) }
 
 // What a repair is to rebuild, and how much of that it has.

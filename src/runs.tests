@@ -32,6 +32,7 @@ test "the missing stripes are the wanted ones that aren't rebuilt, in the fewest
 ) {
   tally = Tally { wanted: runs_of(wanted), rebuilt: runs_of(rebuilt) }
   missing = members_of(wanted).filter(n => not members_of(rebuilt).has(n))
+  expect tally.rebuilt.has_all(tally.wanted) == missing.is_empty()
   expect tally.first_missing() == missing.first()
 
   runs = tally.missing()

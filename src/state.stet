@@ -10,6 +10,7 @@ import ./planner { Cost }
 import ./protocol { Target }
 import ./rejection { Rejection }
 import ./round { Piece, Record, Round, Seat, somebody_is_asked }
+import ./runs { Run, Runs, Tally }
 
 const max_collections_per_curator = 1_000
 

@@ -60,6 +60,27 @@ test "one library can't open more than its share of repairs or collections" {
   state.report_loss("curator", next, "ann", "next")
 }
 
+test "a repair that was saved with a count has rebuilt its first stripes, and goes on from there" {
+  rebuilt = each(0..=3)
+  var state = State {}
+  state.add_mirrored("maps", 3)
+  saved = RepairV1 { id: "id", reporter: "curator", replacement: "cy", rebuilt }
+  state.repairs.insert(("maps", 0), Repair.upgrade(saved))
+
+  target = Target { collection: "maps", fragment: "a" }
+  progress: Progress = if rebuilt < 3 { :calling } else { :rebuilt }
+  expect state.status(target) == Status { replacement: "cy", rebuilt, wanted: 3, progress }
+
+  post = state.post_for("bo", target, Seat("seat"))
+  state.call_in(post, 1, Clock.monotonic(), MonotonicTime.distant_future())
+  for stripe in rebuilt..3 {
+    expect state.missing(target) == [Run { first: stripe, end: 3 }]
+    expect state.deliver(post, stripe, Frozen.of([u8(stripe)])) == :accepted
+  }
+
+  state.finish("cy", target)
+}
+
 // ## The rules, tried on changes that no request makes
 
 fn broken_rule(before: State, make_edit: fn(edit State) fails Rejection) -> Text? {
@@ -91,9 +112,13 @@ test "a change that takes a repair back, or gives it to another library, is refu
   expect broken_rule(state, after => after.finish("ann", target)) is none
 
   repair = state.repair(("maps", 0))
-  changed = each(Repair { ..repair, rebuilt: 1 }, Repair { ..repair, replacement: "cy" })
+  changed = each(
+    Repair { ..repair, rebuilt: Runs.below(1) },
+    Repair { ..repair, rebuilt: Runs.of([Run { first: 1, end: 3 }]) },
+    Repair { ..repair, replacement: "cy" },
+  )
   expect broken_rule(state, after => after.repairs.put(("maps", 0), changed))
-    == "an open repair's count never goes back, and nothing else about it changes"
+    == "an open repair's stripes stay rebuilt, and nothing else about it changes"
 }
 
 test "a fragment can't pass to a stranger, or to its replacement before it's rebuilt" {
