@@ -27,6 +27,30 @@ pub fn positions(set: FragmentSet) -> List<Position> {
 
 expect positions(only(0) | only(5) | only(63)) == [0, 5, 63]
 
+// Whether the known fragments determine the lost one. This is Gaussian elimination, so it takes a
+// few hundred steps where choosing helpers may take 65,536.
+pub fn is_determined(equations: [FragmentSet], known: FragmentSet, lost: Position) -> Bool {
+  claim result == determines(equations, known, lost)
+
+  var rows = copy equations, wanted = only(lost)
+  while rows.pop() is some(row) {
+    pivot = lowest_of(row & ~known)
+    for edit other in rows { other = eliminate(other, row, pivot) }
+    wanted = eliminate(wanted, row, pivot)
+  }
+
+  wanted & ~known == 0
+}
+
+fn lowest_of(set: FragmentSet) -> FragmentSet {
+  if set == 0 { 0 } else { set & ~(set - 1) }
+}
+
+// Uses an equation to take the pivot out of a set, without changing what the set adds up to.
+fn eliminate(set: FragmentSet, equation: FragmentSet, pivot: FragmentSet) -> FragmentSet {
+  if set & pivot == 0 { set } else { set ^ equation }
+}
+
 // ## Terms for claims
 //
 // Exclusive-or treats every bit of a stripe alike, so claims are about any one bit. `Contents` has

@@ -84,6 +84,18 @@ test "the planner agrees with trying every set of helpers" (
   }
 }
 
+test "elimination agrees with comparing every two possible contents" (
+  drawn: [SmallSet; 4],
+  lost: SmallPosition,
+) {
+  equations = drawn.map(equation => u64(equation))
+  subsets = List.filled_by(64, n => u64(n))
+  possible = subsets.filter(contents => is_possible(equations, contents))
+  for known in subsets {
+    expect parity.is_determined(equations, known, lost) == model_determines(possible, known, lost)
+  }
+}
+
 fn model_cost(costs: [SmallCost], uploads: u64) -> Int {
   List.filled_by(6, i => costs[i] * Int((uploads >> i) & 1)).sum()
 }
