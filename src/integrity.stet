@@ -67,8 +67,10 @@ spec fn State.keeps_pieces_of(self, before: State) -> Bool {
     if before.rounds.row(key) is some(old_round)
         and @repairs.row(key)?.rebuilt == before.repairs.row(key)?.rebuilt {
       @rounds.row(key) is some(round)
-        and old_round.sources.arrived & ~round.sources.arrived == 0
-        and every set in old_round.sources.failed { round.sources.failed.has(set) }
+        and old_round.assembly.sources.arrived & ~round.assembly.sources.arrived == 0
+        and every set in old_round.assembly.sources.failed {
+          round.assembly.sources.failed.has(set)
+        }
     }
   }
 }
@@ -170,8 +172,8 @@ spec fn State.has_fitting_rounds(self) -> Bool {
       @repairs.row(key) is not none
         and @collections.row(key.0) is some(collection)
         and not @is_rebuilt(key)
-        and round.equations == equations_of(collection.fragments)
-        and round.lost == key.1
+        and round.assembly.equations == equations_of(collection.fragments)
+        and round.assembly.lost == key.1
     }
   }
 }

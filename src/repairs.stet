@@ -194,12 +194,12 @@ spec fn is_dismissed(
 ) -> Bool {
   if key.0 == lost.0 and key.1 < end and before.row(key) is some(was) {
     rounds.row(key) is some(round)
-      and round.equations == was.equations
-      and round.lost == was.lost
+      and round.assembly.equations == was.assembly.equations
+      and round.assembly.lost == was.assembly.lost
       and (was.is_deserted() or round.start_by == was.start_by)
-      and round.has_same_pieces(was)
+      and round.assembly.has_same_pieces(was.assembly)
       and (round.phase is not :calling or was.phase is :calling)
-      and round.sources.offered == was.sources.offered & ~parity.only(lost.1)
+      and round.assembly.sources.offered == was.assembly.sources.offered & ~parity.only(lost.1)
   } else {
     identical(rounds.row(key), before.row(key))
   }
@@ -374,19 +374,23 @@ fn State.progress(self, key: RepairKey) -> Progress {
   round = @rounds.get(key) else Round(collection.equations(), lost)
   survivors = @survivors(name)
   is_recoverable = collection.can_rebuild(lost, survivors)
-  proof if round.phase is :collecting(helpers) {
+  proof if round.assembly.plan is :collecting(helpers) {
     parity.rebuilding_determines(
-      round.equations,
+      round.assembly.equations,
       helpers,
-      round.sources.available() & ~parity.only(round.lost),
-      round.lost,
+      round.assembly.sources.available() & ~parity.only(round.assembly.lost),
+      round.assembly.lost,
     )
   }
 
-  match round.phase {
-    :collecting(helpers) => :collecting(round.sources.cost(helpers), collection.names_of(helpers))
+  if round.phase is :calling {
+    return if is_recoverable { :calling } else { :unrecoverable }
+  }
+
+  match round.assembly.plan {
+    :collecting(helpers) =>
+      :collecting(round.assembly.sources.cost(helpers), collection.names_of(helpers))
     :mismatch => :mismatch
-    :calling => if is_recoverable { :calling } else { :unrecoverable }
     :insufficient => if is_recoverable { :insufficient } else { :unrecoverable }
   }
 }
@@ -395,15 +399,16 @@ fn State.progress(self, key: RepairKey) -> Progress {
 spec fn State.is_true_of(self, key: RepairKey, progress: Progress) -> Bool {
   collection = @collections.row(key.0) else return false
   round = @rounds.row(key)
-  can_go_on = round is some(live) and collection.is_determined(key.1, live.sources.available())
+  can_go_on =
+    round is some(live) and collection.is_determined(key.1, live.assembly.sources.available())
   (progress is :rebuilt) == @is_rebuilt(key) and match progress {
     :calling => round?.phase is (none | some(:calling)) and @survivors_suffice(key, true)
-    :collecting(_, _) => round?.phase is some(:collecting(_)) and can_go_on
+    :collecting(_, _) => round?.phase is some(:collecting) and can_go_on
     :insufficient => not can_go_on and @survivors_suffice(key, true)
     :unrecoverable => @survivors_suffice(key, false)
     :mismatch => round is some(stuck)
-      and not stuck.sources.failed.is_empty()
-      and stuck.has_none_left(stuck.sources.available())
+      and not stuck.assembly.sources.failed.is_empty()
+      and stuck.assembly.has_none_left(stuck.assembly.sources.available())
     :rebuilt => true
   }
 }

@@ -1,3 +1,5 @@
+import sha256
+
 // Fragment 0 is lost. The others are b and c, the parity p of 0 and b, and q, of all three.
 const b: Position = 1
 const c: Position = 2
@@ -49,7 +51,7 @@ test "when a helper leaves, the new plan reuses what has arrived, even from the 
   expect round.asked() == [c, q]
   expect round.send(c) == :accepted
   expect round.send(q) == :rebuilt([0x11])
-  expect round.phase == :insufficient
+  expect round.assembly.plan == :insufficient
 }
 
 test "a damaged piece isn't used, and its library is asked again for the next stripe" {
@@ -109,8 +111,8 @@ test "whatever the helpers do, a round is waiting for somebody or can't go on" (
       }
     }
 
-    expect (round.phase == :insufficient) == not is_enough(willing.union(arrived))
-    expect (round.phase == :insufficient) == round.asked().is_empty()
+    expect (round.assembly.plan == :insufficient) == not is_enough(willing.union(arrived))
+    expect (round.assembly.plan == :insufficient) == round.asked().is_empty()
     expect round.asked().all(helper => willing.has(helper) and not arrived.has(helper))
   }
 }
@@ -134,7 +136,7 @@ const mirrored: [u8; 18] = [255, 1, 2, 4, 8, 16, 32, 64, 128, 1, 2, 4, 8, 16, 32
 // Has every library upload when it's asked, until a stripe is rebuilt or nobody is asked.
 fn Round.run(edit self, bytes: [u8]) -> Delivery {
   var uploaded = Set<Int>()
-  while parity.positions(@sources.offered).filter(position => @needs(position)).first()
+  while parity.positions(@assembly.sources.offered).filter(position => @needs(position)).first()
       is some(next) {
     expect uploaded.add(next)
     if @send(next, bytes) is :rebuilt(stripe) { return :rebuilt(stripe) }
@@ -159,8 +161,8 @@ test "after 64 failures, only a set that leaves out a fragment that they all sha
   var round = mirrored_round(), faulty = mirrored
   faulty[8] ^= 1
   for position in 1..=15 { round.offer(position, position) }
-  expect round.run(faulty) == :accepted and round.phase == :mismatch
-  expect round.sources.failed.size == 65
+  expect round.run(faulty) == :accepted and round.assembly.plan == :mismatch
+  expect round.assembly.sources.failed.size == 65
 
   round.offer(17, 100)
   expect round.run(faulty) == :rebuilt([255])

@@ -32,8 +32,8 @@ pub fn State.call_in(
   claim if succeeds and not @is_rebuilt(post.repair) {
     @rounds.row(post.repair) is some(round)
       and round.is_seated(post.position, post.seat)
-      and parity.has(round.sources.offered, post.position)
-      and round.sources.costs[post.position] == cost
+      and parity.has(round.assembly.sources.offered, post.position)
+      and round.assembly.sources.costs[post.position] == cost
   }
 
   // It goes on waiting just when it hadn't begun, and a survivor has yet to call in.
@@ -42,7 +42,7 @@ pub fn State.call_in(
       (old self).are_survivors(post.repair.0, set)
         and (live.phase is :calling)
           == ((old @rounds).row(post.repair)?.phase is (none | some(:calling))
-            and set & ~live.sources.offered != 0)
+            and set & ~live.assembly.sources.offered != 0)
     }
   }
 
@@ -127,7 +127,7 @@ spec fn State.has_withdrawn(self, before: State, post: Post) -> Bool {
     and @rounds.row(post.repair) is some(round)
     and round.is_without(was, post.position)
     and round.has_other_seats_of(was, post.position)
-    and round.sources.costs == was.sources.costs
+    and round.assembly.sources.costs == was.assembly.sources.costs
 }
 
 pub type Duty =
@@ -148,7 +148,7 @@ pub fn State.duty(self, post: Post) -> Duty {
         and live.deadline(post.position) is none
       :start_clock => live.needs(post.position) and live.deadline(post.position) is none
       :upload(asked, size, until) => live.deadline(post.position) == until
-        and not parity.has(live.sources.arrived, post.position)
+        and not parity.has(live.assembly.sources.arrived, post.position)
         and @lacks(post.repair, asked)
         and @size_of(post.repair.0, asked) == size
       :done => false
@@ -175,8 +175,8 @@ pub proof fn repair_goes_on(state: State, key: RepairKey, round: Round, collecti
   require state.is_valid()
   require identical(state.rounds.row(key), some(round))
   require identical(state.collections.row(key.0), some(collection))
-  require round.phase is not (:calling | :mismatch)
-  require collection.is_determined(key.1, round.sources.available())
+  require round.phase is not :calling, round.assembly.plan is not :mismatch
+  require collection.is_determined(key.1, round.assembly.sources.available())
   claim any position: Position { round.needs(position) and round.has_seat(position) }
 
   prove not collection.is_determined(key.1, 0)
@@ -225,7 +225,7 @@ pub fn State.deliver(edit self, post: Post, stripe: Stripe, piece: Piece) -> Rec
   claim if succeeds and result is :accepted {
     @has_rebuilt(post.repair, stripe)
       or (@rounds.row(post.repair) is some(live)
-        and parity.has(live.sources.arrived, post.position))
+        and parity.has(live.assembly.sources.arrived, post.position))
   }
 
   if @is_late(post, stripe) { return :late }

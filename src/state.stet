@@ -4,12 +4,13 @@ part integrity, privacy, repairs, rounds
 import sha256
 import server/saved_state
 import server/store
+import ./assembly { Piece, Record }
 import ./collection { Checksum, Collection, Name, Stripe, equations_of }
 import ./parity { FragmentSet, Position, max_fragments }
 import ./planner { Cost }
 import ./protocol { Target }
 import ./rejection { Rejection }
-import ./round { Piece, Record, Round, Seat, somebody_is_asked }
+import ./round { Round, Seat, somebody_is_asked }
 import ./runs { Run, Runs, Tally }
 
 const max_collections_per_curator = 1_000
