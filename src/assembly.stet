@@ -34,6 +34,7 @@ pub type Assembly {
   pub readonly lost: Position,
   pub readonly sources: Sources,
   pub readonly plan: Plan,
+  pub readonly skipped: FragmentSet = 0,  // Their libraries are passed over for this stripe.
   pieces: Map<Position, Piece> = Map(),
 }
   // The plan is never stale, whoever has come, gone or delivered since it was first made.
@@ -78,6 +79,13 @@ pub spec fn Assembly.has_same_pieces(self, other: Assembly) -> Bool {
     and @sources.failed == other.sources.failed
 }
 
+pub spec fn Assembly.is_empty(self) -> Bool { @sources.arrived == 0 and @sources.failed.is_empty() }
+
+// It's planned with those offers, less the ones that it has skipped.
+pub spec fn Assembly.has_offers(self, offered: FragmentSet, costs: [Cost; max_fragments]) -> Bool {
+  @sources.offered == offered & ~@skipped and @sources.costs == costs
+}
+
 // Whether these fragments determine the lost one.
 pub spec fn Assembly.is_enough(self, known: FragmentSet) -> Bool {
   determines(@equations, known & ~only(@lost), @lost)
@@ -115,13 +123,28 @@ fn make_plan(equations: [FragmentSet], lost: Position, sources: Sources) -> Plan
   }
 }
 
-pub fn Assembly.set_offers(edit self, offered: FragmentSet, costs: [Cost; max_fragments]) {
-  claim @sources.offered == offered and @sources.costs == costs
+// The libraries in `renewed` have offered again, which clears their skips.
+pub fn Assembly.set_offers(
+  edit self,
+  offered: FragmentSet,
+  costs: [Cost; max_fragments],
+  renewed: FragmentSet = 0,
+) {
+  claim @skipped == old @skipped & ~renewed and @has_offers(offered, costs)
 
-  if offered == @sources.offered and costs == @sources.costs { return }
-  @sources.offered = offered
+  @skipped &= ~renewed
+  if offered & ~@skipped == @sources.offered and costs == @sources.costs { return }
+  @sources.offered = offered & ~@skipped
   @sources.costs = costs
   @plan = make_plan(@equations, @lost, @sources)
+}
+
+pub fn Assembly.skip(edit self, position: Position) {
+  claim @skipped == old @skipped | only(position)
+  claim @has_offers(old @sources.offered, old @sources.costs)
+
+  @skipped |= only(position)
+  @set_offers(@sources.offered, @sources.costs)
 }
 
 // Whether the plan calls for this library to upload its piece.

@@ -107,6 +107,12 @@ pub spec fn Tally.lacks(self, stripe: Int) -> Bool {
   @wanted.contains(stripe) and not @rebuilt.contains(stripe)
 }
 
+pub fn Tally.is_missing(self, stripe: Size) -> Bool {
+  claim result == @lacks(stripe)
+
+  @wanted.has(stripe) and not @rebuilt.has(stripe)
+}
+
 // Returns the lowest missing stripe from `start` on.
 pub fn Tally.first_missing(self, start: Size = 0) -> Size? {
   claim if result is some(found) { found >= start and @lacks(found) }

@@ -1,0 +1,228 @@
+// A repair's missing stripes: what's on offer for them, those that have been begun, and which to
+// take next.
+import ./assembly { Assembly, Delivery, Piece, Record }
+import ./collection { Stripe }
+import ./parity { FragmentSet, Position, determines, has, max_fragments, only }
+import ./planner { Cost }
+import ./runs { Run, Tally }
+
+// Each stripe that's set aside may hold a piece of every helper's in memory.
+const max_set_aside = 16
+
+pub data Offers { fragments: FragmentSet = 0, costs: [Cost; max_fragments] = [0; max_fragments] }
+
+pub type Board {
+  pub readonly equations: List<FragmentSet>,
+  pub readonly lost: Position,
+  pub readonly tally: Tally,
+  pub readonly offers: Offers = Offers {},
+  pub readonly begun: Map<Stripe, Assembly> = Map(),  // the stripe in hand, and those set aside
+}
+  // Only a missing stripe is worked on, and it never sits on pieces that are enough.
+  claim every stripe: Stripe {
+    if @begun.get(stripe) is some(assembly) {
+      @tally.lacks(stripe) and assembly.is_for(@equations, @lost) and assembly.is_unfinished()
+    }
+  }
+
+  // Each stripe's plan is made from the offers as they are now.
+  claim every stripe: Stripe {
+    if @begun.get(stripe) is some(assembly) {
+      assembly.has_offers(@offers.fragments, @offers.costs)
+    }
+  }
+
+  // So a repair holds the pieces of 17 stripes at most.
+  claim @begun.size <= 16
+    or (@begun.size == 17 and any stripe: Stripe { @begun.has(stripe) and @is_lowest(stripe) })
+
+  // Only an upload touches what has arrived or failed, in any stripe.
+  claim every method except [deliver] { @keeps_pieces_of(old self) }
+  claim every method except [deliver] { identical(@tally, old @tally) }
+  claim every method { @equations == old @equations and @lost == old @lost }
+
+pub spec fn Board.keeps_pieces_of(self, before: Board) -> Bool {
+  every stripe: Stripe { @keeps_pieces_in(before, stripe) }
+}
+
+pub spec fn Board.keeps_pieces_in(self, before: Board, stripe: Stripe) -> Bool {
+  if before.begun.get(stripe) is some(was) {
+    @begun.get(stripe) is some(assembly) and assembly.has_same_pieces(was)
+  } else {
+    @begun.get(stripe) is not some(fresh) or fresh.is_empty()
+  }
+}
+
+// The fragments whose libraries are passed over for that stripe.
+pub spec fn Board.skipped(self, stripe: Stripe) -> FragmentSet {
+  @begun.get(stripe)?.skipped else 0
+}
+
+pub fn Board.new(take equations: List<FragmentSet>, lost: Position, take tally: Tally) -> Board {
+  Board { equations, lost, tally }
+}
+
+// ## Offers
+
+// Replaces any earlier offer of that fragment, and clears its skips.
+pub fn Board.offer(edit self, position: Position, cost: Cost) {
+  claim @offers.fragments == old @offers.fragments | only(position)
+  claim every other: Position {
+    @offers.costs[other] == if other == position { cost } else { (old @offers).costs[other] }
+  }
+
+  claim every stripe: Stripe {
+    @skipped(stripe) == (old self).skipped(stripe) & ~only(position)
+  }
+
+  @offers.fragments |= only(position)
+  @offers.costs[position] = cost
+  replan(edit @begun, @offers, renewed: only(position))
+}
+
+pub fn Board.withdraw(edit self, position: Position) {
+  claim @offers.fragments == old @offers.fragments & ~only(position)
+  claim every stripe: Stripe { @skipped(stripe) == (old self).skipped(stripe) }
+
+  @offers.fragments &= ~only(position)
+  replan(edit @begun, @offers)
+}
+
+fn replan(edit begun: Map<Stripe, Assembly>, offers: Offers, renewed: FragmentSet = 0) {
+  for _, edit assembly in begun { assembly.set_offers(offers.fragments, offers.costs, renewed) }
+}
+
+// ## Choosing a stripe
+
+// It's missing, and helpers can be chosen for it.
+pub spec fn Board.can_work_on(self, stripe: Stripe) -> Bool {
+  if @begun.get(stripe) is some(assembly) {
+    assembly.plan is :collecting(_)
+  } else {
+    @tally.lacks(stripe) and determines(@equations, @offers.fragments & ~only(@lost), @lost)
+  }
+}
+
+pub spec fn Board.is_lowest(self, stripe: Stripe) -> Bool {
+  @tally.lacks(stripe) and every lower: Int { lower >= stripe or not @tally.lacks(lower) }
+}
+
+// It's workable, and the limit lets the server take it when it has none in hand.
+pub spec fn Board.may_take(self, stripe: Stripe) -> Bool {
+  @can_work_on(stripe) and (@begun.has(stripe) or @begun.size < 16 or @is_lowest(stripe))
+}
+
+pub fn Board.is_workable(self, stripe: Stripe) -> Bool {
+  claim result == @can_work_on(stripe)
+
+  if @begun.get(stripe) is some(assembly) { return assembly.plan is :collecting(_) }
+  @tally.is_missing(stripe)
+    and parity.is_determined(@equations, @offers.fragments & ~only(@lost), @lost)
+}
+
+// Returns the lowest stripe that may be taken, and begins it if it's new. Nothing is in hand, so
+// all of those that have been begun are set aside.
+pub fn Board.take_next(edit self) -> Stripe? {
+  claim every stripe: Stripe {
+    if (old self).may_take(stripe) { result is some(taken) and taken <= stripe }
+  }
+
+  claim if result is some(taken) { (old self).may_take(taken) and @can_work_on(taken) }
+  claim every stripe: Stripe {
+    @begun.has(stripe) == ((old @begun).has(stripe) or result == stripe)
+  }
+
+  claim every stripe: Stripe { @skipped(stripe) == (old self).skipped(stripe) }
+
+  var next = if @begun.size < max_set_aside { @first_new() } else { @lowest_if_workable() }
+  for stripe, assembly in @begun {
+    if assembly.plan is :collecting(_) and stripe <= (next else stripe) { next = stripe }
+  }
+
+  taken = try next
+  if not @begun.has(taken) {
+    @begun[taken] = Assembly(@equations, @lost, @offers.fragments, @offers.costs)
+  }
+
+  taken
+}
+
+fn Board.lowest_if_workable(self) -> Stripe? {
+  lowest = Stripe(try @tally.first_missing())
+  if @is_workable(lowest) { lowest } else { none }
+}
+
+// Returns the lowest workable stripe that hasn't been begun.
+fn Board.first_new(self) -> Stripe? {
+  if not parity.is_determined(@equations, @offers.fragments & ~only(@lost), @lost) { return none }
+
+  var stripe = Stripe(try @tally.first_missing())
+  while @begun.has(stripe) { stripe = Stripe(try @tally.first_missing(stripe + 1)) }
+  stripe
+}
+
+// ## Answers
+
+// Does without a library's piece of that stripe, until it offers again.
+pub fn Board.skip(edit self, stripe: Stripe, position: Position) {
+  require @begun.has(stripe)
+  claim @has_skipped(old self, stripe, position)
+
+  edit assembly = @begun.get(stripe) else panic("the stripe has been begun")
+  assembly.skip(position)
+}
+
+// That library is passed over for that stripe, and for no other.
+pub spec fn Board.has_skipped(self, before: Board, stripe: Stripe, position: Position) -> Bool {
+  every other: Stripe {
+    @skipped(other) == before.skipped(other) | (if other == stripe { only(position) } else { 0 })
+  }
+}
+
+pub fn Board.deliver(
+  edit self,
+  stripe: Stripe,
+  position: Position,
+  piece: Piece,
+  record: Record,
+) -> Delivery {
+  require @begun.has(stripe)
+  claim @has_taken(old self, stripe, position, result)
+  claim (result is :damaged) == not record.fits(position, piece)
+  claim if result is :rebuilt(bytes) { record.fits(@lost, bytes) }
+
+  edit assembly = @begun.get(stripe) else panic("the stripe has been begun")
+  delivery = assembly.deliver(position, piece, record)
+  if delivery is :damaged { assembly.skip(position) }
+  if delivery is :rebuilt(_) {
+    @begun.swap_remove(stripe)
+    @tally.rebuilt.add(Run { first: stripe, end: stripe + 1 })
+  }
+
+  delivery
+}
+
+// What a piece does to its own stripe. It leaves the others as they were.
+pub spec fn Board.has_taken(
+  self,
+  before: Board,
+  stripe: Stripe,
+  position: Position,
+  delivery: Delivery,
+) -> Bool {
+  identical(@tally.wanted, before.tally.wanted)
+    and (every other: Stripe { other == stripe or @keeps_pieces_in(before, other) })
+    and match delivery {
+      :damaged => identical(@tally, before.tally)
+        and @keeps_pieces_in(before, stripe)
+        and @has_skipped(before, stripe, position)
+      :accepted => identical(@tally, before.tally)
+        and before.begun.get(stripe) is some(was)
+        and @begun.get(stripe) is some(assembly)
+        and assembly.sources.arrived == was.sources.arrived | only(position)
+        and every set in was.sources.failed { assembly.sources.failed.has(set) }
+      :rebuilt(_) => every other: Int {
+        @tally.rebuilt.contains(other) == (before.tally.rebuilt.contains(other) or other == stripe)
+      }
+    }
+}
