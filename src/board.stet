@@ -58,6 +58,10 @@ pub spec fn Board.skipped(self, stripe: Stripe) -> FragmentSet {
   @begun.get(stripe)?.skipped else 0
 }
 
+pub spec fn Board.has_skips_of(self, before: Board) -> Bool {
+  every stripe: Stripe { @skipped(stripe) == before.skipped(stripe) }
+}
+
 pub fn Board.new(take equations: List<FragmentSet>, lost: Position, take tally: Tally) -> Board {
   Board { equations, lost, tally }
 }
@@ -66,23 +70,24 @@ pub fn Board.new(take equations: List<FragmentSet>, lost: Position, take tally: 
 
 // Replaces any earlier offer of that fragment, and clears its skips.
 pub fn Board.offer(edit self, position: Position, cost: Cost) {
-  claim @offers.fragments == old @offers.fragments | only(position)
-  claim every other: Position {
-    @offers.costs[other] == if other == position { cost } else { (old @offers).costs[other] }
-  }
-
-  claim every stripe: Stripe {
-    @skipped(stripe) == (old self).skipped(stripe) & ~only(position)
-  }
+  claim @has_taken_offer(old self, position, cost)
 
   @offers.fragments |= only(position)
   @offers.costs[position] = cost
   replan(edit @begun, @offers, renewed: only(position))
 }
 
+pub spec fn Board.has_taken_offer(self, before: Board, position: Position, cost: Cost) -> Bool {
+  @offers.fragments == before.offers.fragments | only(position)
+    and (every other: Position {
+      @offers.costs[other] == if other == position { cost } else { before.offers.costs[other] }
+    })
+    and every stripe: Stripe { @skipped(stripe) == before.skipped(stripe) & ~only(position) }
+}
+
 pub fn Board.withdraw(edit self, position: Position) {
   claim @offers.fragments == old @offers.fragments & ~only(position)
-  claim every stripe: Stripe { @skipped(stripe) == (old self).skipped(stripe) }
+  claim @has_skips_of(old self)
 
   @offers.fragments &= ~only(position)
   replan(edit @begun, @offers)
@@ -93,6 +98,11 @@ fn replan(edit begun: Map<Stripe, Assembly>, offers: Offers, renewed: FragmentSe
 }
 
 // ## Choosing a stripe
+
+// The pieces of that stripe that are on offer or have arrived.
+pub spec fn Board.available(self, stripe: Stripe) -> FragmentSet {
+  (@offers.fragments & ~@skipped(stripe)) | (@begun.get(stripe)?.sources.arrived else 0)
+}
 
 // It's missing, and helpers can be chosen for it.
 pub spec fn Board.can_work_on(self, stripe: Stripe) -> Bool {
@@ -132,7 +142,7 @@ pub fn Board.take_next(edit self) -> Stripe? {
     @begun.has(stripe) == ((old @begun).has(stripe) or result == stripe)
   }
 
-  claim every stripe: Stripe { @skipped(stripe) == (old self).skipped(stripe) }
+  claim @has_skips_of(old self)
 
   var next = if @begun.size < max_set_aside { @first_new() } else { @lowest_if_workable() }
   for stripe, assembly in @begun {
@@ -162,6 +172,22 @@ fn Board.first_new(self) -> Stripe? {
 }
 
 // ## Answers
+
+// Whether that library's piece of that stripe is on offer, and has yet to arrive.
+pub fn Board.may_ask(self, position: Position, stripe: Stripe) -> Bool {
+  claim if result {
+    @tally.lacks(stripe)
+      and has(@offers.fragments & ~@skipped(stripe), position)
+      and not @holds(position, stripe)
+  }
+
+  @begun.get(stripe) is some(assembly)
+    and has(assembly.sources.offered & ~assembly.sources.arrived, position)
+}
+
+pub spec fn Board.holds(self, position: Position, stripe: Stripe) -> Bool {
+  @begun.get(stripe) is some(assembly) and has(assembly.sources.arrived, position)
+}
 
 // Does without a library's piece of that stripe, until it offers again.
 pub fn Board.skip(edit self, stripe: Stripe, position: Position) {

@@ -43,7 +43,7 @@ pub fn help(
         }
       }
       :stand_by => wait_for_news(edit connection, post, duty, forever)
-      :start_clock => database.change(rules.no_caller(), (state, tx) => {
+      :ask => database.change(rules.no_caller(), (state, tx) => {
         tx.allow_when_full()
         state.ask(post, Clock.monotonic())
       })

@@ -61,16 +61,18 @@ fn State.is_ready_for(self, library: Name, key: RepairKey) -> Bool {
   @repairs.get(key)?.replacement == library and tally.first_missing() is none
 }
 
-// While a repair stays on one stripe, no change drops a piece of it or forgets a failure.
+// While a stripe is missing, no change drops a piece of it or forgets a failure.
 spec fn State.keeps_pieces_of(self, before: State) -> Bool {
   every key: RepairKey {
-    if before.rounds.row(key) is some(old_round)
-        and @repairs.row(key)?.rebuilt == before.repairs.row(key)?.rebuilt {
-      @rounds.row(key) is some(round)
-        and old_round.assembly.sources.arrived & ~round.assembly.sources.arrived == 0
-        and every set in old_round.assembly.sources.failed {
-          round.assembly.sources.failed.has(set)
-        }
+    every stripe: Stripe {
+      if before.rounds.row(key) is some(old_round)
+          and old_round.board.begun.get(stripe) is some(was)
+          and @lacks(key, stripe) {
+        @rounds.row(key) is some(round)
+          and round.board.begun.get(stripe) is some(assembly)
+          and was.sources.arrived & ~assembly.sources.arrived == 0
+          and every set in was.sources.failed { assembly.sources.failed.has(set) }
+      }
     }
   }
 }
@@ -172,8 +174,9 @@ spec fn State.has_fitting_rounds(self) -> Bool {
       @repairs.row(key) is not none
         and @collections.row(key.0) is some(collection)
         and not @is_rebuilt(key)
-        and round.assembly.equations == equations_of(collection.fragments)
-        and round.assembly.lost == key.1
+        and round.board.equations == equations_of(collection.fragments)
+        and round.board.lost == key.1
+        and @is_tally_of(key, round.board.tally)
     }
   }
 }

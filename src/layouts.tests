@@ -67,10 +67,11 @@ type Model {
   costs: List<Int> = [0, 0, 0, 0, 0, 0],
   survivors: Int,
   connected: Int = 0,
-  willing: Int = 0,  // These would upload the current stripe.
-  arrived: Int = 0,
-  asked: Map<Int, Int> = Map(),  // the stripe that each library has yet to answer for
-  rebuilt: Int = 0,
+  skipped: List<Int> = [0, 0, 0],  // by stripe
+  arrived: List<Int> = [0, 0, 0],  // by stripe
+  asked: Map<Int, Int> = Map(),    // the stripe that each library has yet to answer for
+  missing: List<Int> = [0, 1, 2],
+  in_hand: Int? = none,
 }
 
 fn Model.new(layout: Layout, lost: Int, edit rng: random.Rng) -> Model {
@@ -106,47 +107,65 @@ fn Model.spoil(edit self, edit rng: random.Rng) {
   }
 }
 
-fn Model.cost(self, helpers: Int) -> Int { members(helpers & ~@arrived).sum(i => @costs[i]) }
+fn Model.cost(self, stripe: Int, helpers: Int) -> Int {
+  members(helpers & ~@arrived[stripe]).sum(i => @costs[i])
+}
 
 fn Model.is_enough(self, known: Int) -> Bool { @ways.any(set => set & ~known == 0) }
 
 // Its pieces are all here, and add up to something other than what was recorded.
-fn Model.has_failed(self, set: Int) -> Bool {
-  pieces = @pieces[@rebuilt]
+fn Model.has_failed(self, stripe: Int, set: Int) -> Bool {
+  pieces = @pieces[stripe]
   var sum = copy pieces[@lost]
   for helper in members(set) {
     for at, byte in pieces[helper] { sum[at] ^= byte }
   }
 
-  set & ~@arrived == 0 and sum.any(byte => byte != 0)
+  set & ~@arrived[stripe] == 0 and sum.any(byte => byte != 0)
 }
 
 // The cheapest of the known fragments that add up to the lost one, and haven't failed.
-fn Model.plan(self, known: Int) -> Int? {
-  @ways.filter(set => set & ~known == 0 and not @has_failed(set)).min_by(set => @cost(set))
+fn Model.cheapest(self, stripe: Int, known: Int) -> Int? {
+  @ways
+    .filter(set => set & ~known == 0 and not @has_failed(stripe, set))
+    .min_by(set => @cost(stripe, set))
 }
 
-// What the server should say when there's no plan.
-fn Model.obstacle(self) -> Text {
-  if @ways.any(set => @has_failed(set)) { return "mismatch" }
+fn Model.available(self, stripe: Int) -> Int {
+  (@connected & @survivors & ~@skipped[stripe]) | @arrived[stripe]
+}
+
+fn Model.plan(self, stripe: Int) -> Int? { @cheapest(stripe, @available(stripe)) }
+
+// What the server should say of a stripe that has no plan.
+fn Model.obstacle(self, stripe: Int) -> Text {
+  if @ways.any(set => @has_failed(stripe, set)) { return "mismatch" }
   if @is_enough(@survivors) { "insufficient" } else { "unrecoverable" }
 }
 
-fn Model.is_finished(self) -> Bool { @rebuilt == stripe_sizes.size }
+fn Model.is_finished(self) -> Bool { @missing.is_empty() }
+
+// Stays with a stripe while it's workable, and then takes the lowest that is.
+fn Model.go_on(edit self) {
+  workable = @missing.filter(stripe => @plan(stripe) is not none)
+  if @in_hand is not some(held) or not workable.has(held) { @in_hand = workable.first() }
+}
 
 // What the server should now say to a library, of its own accord.
 fn Model.news(edit self, helper: Int) -> Text {
   if @asked.has(helper) { return "" }
   if @is_finished() or not members(@survivors).has(helper) { return "DONE" }
 
-  uploads = (@plan(@willing | @arrived) else 0) & ~@arrived
+  stripe = @in_hand else return ""
+  uploads = (@plan(stripe) else panic("it's workable")) & ~@arrived[stripe]
   if not members(uploads).has(helper) { return "" }
-  @asked[helper] = @rebuilt
-  "SEND {@rebuilt} {stripe_sizes[@rebuilt]}"
+  @asked[helper] = stripe
+  "SEND {stripe} {stripe_sizes[stripe]}"
 }
 
 // Checks all that the server has said since the last step. `heard` has what was already read.
 fn Model.check(edit self, heard: List<(Int, Text)> = []) {
+  @go_on()
   for helper in members(@connected) {
     said = heard.first_where(it => it.0 == helper)?.1 else receive(keepers[helper])
     expect said == @news(helper)
@@ -154,17 +173,17 @@ fn Model.check(edit self, heard: List<(Int, Text)> = []) {
   }
 
   status = send("curator", "STATUS c {@lost}")
-  progress = status.strip_prefix("OK newcomer {@rebuilt}/3 ") else panic("the status is {status}")
-  if @is_finished() {
-    expect progress == "rebuilt"
-  } else if @plan(@willing | @arrived) is some(best) {
+  progress =
+    status.strip_prefix("OK newcomer {3 - @missing.size}/3 ") else panic("the status is {status}")
+  if @in_hand is some(stripe) and @plan(stripe) is some(best) {
     ["collecting", cost, names] = progress.words().list() else panic("the status is {status}")
     chosen = names.split('^').list().sum(name => 1 << (name.to_int() else panic("not a fragment")))
-    expect cost == "{@cost(best)}" and chosen & ~@arrived == best & ~@arrived
-    expect chosen & ~(@willing | @arrived) == 0 and @plan(chosen) == chosen
+    expect cost == "{@cost(stripe, best)}"
+      and chosen & ~@arrived[stripe] == best & ~@arrived[stripe]
+    expect chosen & ~@available(stripe) == 0 and @cheapest(stripe, chosen) == chosen
     expect members(chosen).all(spare => not @is_enough(chosen & ~(1 << spare)))
   } else {
-    expect progress == @obstacle()
+    expect progress == if @missing.first() is some(lowest) { @obstacle(lowest) } else { "rebuilt" }
   }
 }
 
@@ -181,7 +200,7 @@ fn after_reply(heard: Str, reply: Str) -> Text {
 fn Model.offer(edit self, helper: Int, edit rng: random.Rng) -> (Int, Text) {
   @costs[helper] = 64 * rng.below(4) + (1 << helper)
   @connected |= 1 << helper
-  @willing |= 1 << helper
+  for edit skipped in @skipped { skipped &= ~(1 << helper) }
   sign_in(keepers[helper])
   (helper, after_reply(send(keepers[helper], "OFFER c {@lost} {@costs[helper]}"), "OK"))
 }
@@ -189,7 +208,6 @@ fn Model.offer(edit self, helper: Int, edit rng: random.Rng) -> (Int, Text) {
 fn Model.hang_up(edit self, helper: Int) {
   close(keepers[helper])
   @connected &= ~(1 << helper)
-  @willing &= ~(1 << helper)
   @asked.swap_remove(helper)
 }
 
@@ -209,7 +227,7 @@ type Answer = good | damaged | skip
 
 fn Model.answer(edit self, helper: Int, answer: Answer) {
   stripe = @asked.swap_remove(helper) else panic("it was asked")
-  is_late = stripe != @rebuilt or not members(@survivors).has(helper)
+  is_late = not @missing.has(stripe) or not members(@survivors).has(helper)
   var piece = copy @pieces[stripe][helper]
   if answer is :damaged { piece[0] ^= 1 }
   heard = if answer is :skip {
@@ -225,12 +243,8 @@ fn Model.answer(edit self, helper: Int, answer: Answer) {
   }
 
   if not is_late {
-    if answer is :good { @arrived |= 1 << helper } else { @willing &= ~(1 << helper) }
-    if @plan(@arrived) is not none {
-      @rebuilt += 1
-      @arrived = 0
-      @willing = @connected & @survivors
-    }
+    if answer is :good { @arrived[stripe] |= 1 << helper } else { @skipped[stripe] |= 1 << helper }
+    if @cheapest(stripe, @arrived[stripe]) is not none { @missing.retain(other => other != stripe) }
   }
 
   @check([(helper, after_reply(heard, reply))])
@@ -246,12 +260,12 @@ fn Model.take_step(edit self, edit rng: random.Rng) {
     start([])
     for connected in members(@connected) { @hang_up(connected) }
     close("curator")
-    @arrived = 0
+    @arrived = [0, 0, 0]
+    @in_hand = none
     @gather(edit rng)
   } else if roll == 18 and members(@survivors).size > 1 {
     expect send("curator", "LOST c {helper} {keepers[helper]}") == "OK"
     @survivors &= ~(1 << helper)
-    @willing &= @survivors
     @check()
   } else if members(@connected).has(helper) {
     @hang_up(helper)
@@ -263,7 +277,9 @@ fn Model.take_step(edit self, edit rng: random.Rng) {
 
 // Every survivor offers again, and answers whatever it's asked.
 fn Model.finish(edit self, edit rng: random.Rng) {
-  for helper in members(@survivors & ~@willing) {
+  var willing = @connected
+  for skipped in @skipped { willing &= ~skipped }
+  for helper in members(@survivors & ~willing) {
     if members(@connected).has(helper) {
       @hang_up(helper)
       @check()
@@ -313,9 +329,9 @@ fn repair_as_modeled(seed: u64, wrong_pieces: Int) {
     for _ in 0..16 { model.take_step(edit rng) }
     model.finish(edit rng)
 
-    // It only stops where the record is wrong, or the sound survivors aren't enough.
-    if not model.is_finished() {
-      wrong = model.wrong[model.rebuilt]
+    // A stripe is only left if its record is wrong, or the sound survivors aren't enough.
+    for stripe in model.missing {
+      wrong = model.wrong[stripe]
       expect members(wrong).has(model.lost) or not model.is_enough(model.survivors & ~wrong)
     }
 
@@ -324,10 +340,10 @@ fn repair_as_modeled(seed: u64, wrong_pieces: Int) {
       reply = write_bytes("newcomer", "GET c {model.lost} {stripe}\n", 1s).bytes()
       piece = pieces[model.lost]
       expect reply
-        == if stripe < model.rebuilt {
+        == if not model.missing.has(stripe) {
           concat(["OK {piece.size}\n", piece, "\n"])
         } else {
-          concat(["ERR {model.obstacle()}\n"])
+          concat(["ERR {model.obstacle(stripe)}\n"])
         }
     }
   })

@@ -31,28 +31,28 @@ test "a repair gets past a wrong parity by itself, and tries it afresh for the n
 
 test "a mismatch lasts until an offer makes another set possible, and nobody uploads again" {
   with_server(() => {
-    held = lose_a("a b p=a^b q=a", wrong: ["p"])
+    held = lose_a("a b p=a^b q=a", wrong: ["p"], stripes: 1)
     for library in ["b", "p"] { expect offer(library, 1) == "OK" }
     wait(30s)
     for library in ["b", "p"] {
       expect receive(library) == "SEND 0 4" and held.upload(library, 0) == "OK"
     }
 
-    expect status() == "OK fay 0/2 mismatch"
+    expect status() == "OK fay 0/1 mismatch"
     sign_in("fay")
     for request in ["GET maps a 0", "KEPT maps a"] { expect send("fay", request) == "ERR mismatch" }
 
     expect offer("b/2", 1) == "OK"
     close("p")
     expect offer("p", 1) == "OK" and receive("b/2") == ""
-    expect status() == "OK fay 0/2 mismatch"
+    expect status() == "OK fay 0/1 mismatch"
 
     expect offer("q", 5) == "OK\nSEND 0 4"
-    expect status() == "OK fay 0/2 collecting 5 q"
+    expect status() == "OK fay 0/1 collecting 5 q"
     expect send("fay", "GET maps a 0") == "ERR pending"
 
     expect send("q", "SKIP") == "OK"
-    expect status() == "OK fay 0/2 mismatch"
+    expect status() == "OK fay 0/1 mismatch"
   })
 }
 
@@ -73,24 +73,24 @@ test "a failed set's piece is used in the next set, though its library has left"
 
 test "if the lost fragment's own checksum is wrong, each helper uploads just once" {
   with_server(() => {
-    held = lose_a("a b p=a^b q=a", misrecorded: 0)
+    held = lose_a("a b p=a^b q=a", misrecorded: 0, stripes: 1)
     for (library, cost) in [("b", 1), ("p", 1), ("q", 5)] { expect offer(library, cost) == "OK" }
     for library in ["b", "p", "q"] {
       expect receive(library) == "SEND 0 4" and held.upload(library, 0) == "OK"
     }
 
-    expect status() == "OK fay 0/2 mismatch"
+    expect status() == "OK fay 0/1 mismatch"
 
     expect offer("q/2", 0) == "OK"
     for connection in ["b", "p", "q/2"] {
       expect receive(connection) == ""
       close(connection)
-      expect status() == "OK fay 0/2 mismatch"
+      expect status() == "OK fay 0/1 mismatch"
     }
 
     for connection in ["b", "p", "q/2"] { expect offer(connection, 1) == "OK" }
     for connection in ["b", "p", "q/2"] { expect receive(connection) == "" }
-    expect status() == "OK fay 0/2 mismatch"
+    expect status() == "OK fay 0/1 mismatch"
   })
 }
 
@@ -110,9 +110,9 @@ test "several wrong parities are tried from the cheapest up" {
 
 test "a restart forgets a stripe's failures along with its pieces" {
   with_server(() => {
-    held = lose_a("a p=a", wrong: ["p"])
+    held = lose_a("a p=a", wrong: ["p"], stripes: 1)
     expect offer("p", 1) == "OK\nSEND 0 4" and held.upload("p", 0) == "OK"
-    expect status() == "OK fay 0/2 mismatch"
+    expect status() == "OK fay 0/1 mismatch"
 
     power_loss()
     start([])

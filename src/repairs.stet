@@ -1,7 +1,7 @@
 // The repairs that are open, from the report of a loss until the replacement has the fragment.
 part of state
 
-// A repair may hold a stripe of each helper's in memory.
+// A repair may hold 17 stripes of each helper's in memory.
 const max_repairs_per_reporter = 100
 
 // Other writers wait for a change, so a closed repair's stripes are removed a few at a time.
@@ -194,12 +194,13 @@ spec fn is_dismissed(
 ) -> Bool {
   if key.0 == lost.0 and key.1 < end and before.row(key) is some(was) {
     rounds.row(key) is some(round)
-      and round.assembly.equations == was.assembly.equations
-      and round.assembly.lost == was.assembly.lost
+      and round.board.equations == was.board.equations
+      and round.board.lost == was.board.lost
+      and identical(round.board.tally, was.board.tally)
       and (was.is_deserted() or round.start_by == was.start_by)
-      and round.assembly.has_same_pieces(was.assembly)
+      and round.board.keeps_pieces_of(was.board)
       and (round.phase is not :calling or was.phase is :calling)
-      and round.assembly.sources.offered == was.assembly.sources.offered & ~parity.only(lost.1)
+      and round.board.offers.fragments == was.board.offers.fragments & ~parity.only(lost.1)
   } else {
     identical(rounds.row(key), before.row(key))
   }
@@ -234,7 +235,11 @@ pub fn State.finish(edit self, caller: Name, target: Target) {
   repair = @repair(key)
   var collection = @collection(target.collection)
   if caller != repair.replacement { fail Rejection.forbidden }
-  if @tally(key).first_missing() is not none { fail @reason_for_gap(key) }
+  match @progress(key) {
+    :collecting(_, _) => fail Rejection.pending
+    :waiting(outlook) => fail refusal_for(outlook)
+    :rebuilt => {}
+  }
 
   // allow(slow-guard): it compares max_fragments names at most, once for each repair.
   collection.hand_over(key.1, caller)
@@ -269,15 +274,15 @@ pub fn State.download(self, caller: Name, target: Target, stripe: Stripe) -> Lis
     succeeds
   }
 
-  claim if fails Rejection.insufficient { @is_rightly_refused(target, :insufficient) }
-  claim if fails Rejection.unrecoverable { @is_rightly_refused(target, :unrecoverable) }
-  claim if fails Rejection.mismatch { @is_rightly_refused(target, :mismatch) }
+  claim if fails Rejection.insufficient { @is_rightly_denied(target, stripe, :insufficient) }
+  claim if fails Rejection.unrecoverable { @is_rightly_denied(target, stripe, :unrecoverable) }
+  claim if fails Rejection.mismatch { @is_rightly_denied(target, stripe, :mismatch) }
 
   key = @key_of(target)
   repair = @repair(key)
   if caller != repair.replacement { fail Rejection.forbidden }
   if not @tally(key).wanted.has(stripe) { fail Rejection.range }
-  if not repair.rebuilt.has(stripe) { fail @reason_for_gap(key) }
+  if not repair.rebuilt.has(stripe) { fail refusal_for(@outlook(key, stripe)) }
 
   // It matched when it was saved, but it may have been on the disk for a long time since.
   saved = @stripes.get((repair.id, stripe)) else panic("each rebuilt stripe is saved")
@@ -300,38 +305,36 @@ spec fn State.may_serve(self, library: Name, target: Target, stripe: Stripe, byt
   }
 }
 
-// Why the rest of a fragment hasn't been rebuilt.
-fn State.reason_for_gap(self, key: RepairKey) -> Rejection {
-  claim if succeeds and @is_valid() {
-    match result {
-      :insufficient => @is_true_of(key, :insufficient)
-      :unrecoverable => @is_true_of(key, :unrecoverable)
-      :mismatch => @is_true_of(key, :mismatch)
-      else => true
-    }
-  }
-
-  match @progress(key) {
-    :calling | :collecting(_, _) => :pending
+fn refusal_for(outlook: Outlook) -> Rejection {
+  match outlook {
+    :calling | :workable => :pending
     :insufficient => :insufficient
     :unrecoverable => :unrecoverable
     :mismatch => :mismatch
-    :rebuilt => panic("a rebuilt fragment has no gap")
   }
 }
 
-spec fn State.is_rightly_refused(self, target: Target, progress: Progress) -> Bool {
-  not @is_valid() or (@key_of(target) returns key and @is_true_of(key, progress))
+spec fn State.is_rightly_refused(self, target: Target, outlook: Outlook) -> Bool {
+  not @is_valid() or (@key_of(target) returns key and @is_true_of(key, :waiting(outlook)))
+}
+
+spec fn State.is_rightly_denied(self, target: Target, stripe: Stripe, outlook: Outlook) -> Bool {
+  not @is_valid() or (@key_of(target) returns key and @is_true_in(key, stripe, outlook))
 }
 
 // ## Reporting
 
+// How one missing stripe stands.
+pub type Outlook =
+  | calling        // The libraries still have time to call in.
+  | workable       // Helpers can be chosen for it.
+  | insufficient   // What's on offer doesn't determine it.
+  | unrecoverable  // Nor would all of the surviving fragments.
+  | mismatch       // A set has failed, and none is left to choose.
+
 pub type Progress =
-  | calling
-  | collecting(cost: Int, helpers: List<Name>)  // The cost is for the rest of the current stripe.
-  | insufficient                                // What's on offer doesn't determine the fragment.
-  | unrecoverable                               // Nor would all of the surviving fragments.
-  | mismatch                                    // A set has failed, and none is left to choose.
+  | collecting(cost: Int, helpers: List<Name>)  // The cost is for the rest of the stripe in hand.
+  | waiting(Outlook)                            // None is in hand, and this is the lowest missing.
   | rebuilt
 
 pub data Status { replacement: Name, rebuilt: Int, wanted: Int, progress: Progress }
@@ -367,49 +370,61 @@ pub fn State.missing(self, target: Target) -> List<Run> {
 fn State.progress(self, key: RepairKey) -> Progress {
   claim if succeeds and @is_valid() { @is_true_of(key, result) }
 
+  lowest = @tally(key).first_missing() else return :rebuilt
+  if @rounds.get(key) is some(round)
+      and round.in_hand() is some(assembly)
+      and assembly.plan is :collecting(helpers) {
+    return :collecting(assembly.sources.cost(helpers), @collection(key.0).names_of(helpers))
+  }
+
+  :waiting(@outlook(key, Stripe(lowest)))
+}
+
+fn State.outlook(self, key: RepairKey, stripe: Stripe) -> Outlook {
+  claim if succeeds and @is_valid() and @lacks(key, stripe) { @is_true_in(key, stripe, result) }
+
   (name, lost) = key
-  collection = @collection(name)
-  if @tally(key).first_missing() is none { return :rebuilt }
-
-  round = @rounds.get(key) else Round(collection.equations(), lost)
-  survivors = @survivors(name)
-  is_recoverable = collection.can_rebuild(lost, survivors)
-  proof if round.assembly.plan is :collecting(helpers) {
-    parity.rebuilding_determines(
-      round.assembly.equations,
-      helpers,
-      round.assembly.sources.available() & ~parity.only(round.assembly.lost),
-      round.assembly.lost,
-    )
+  is_recoverable = @collection(name).can_rebuild(lost, @survivors(name))
+  if @rounds.get(key) is some(round) and round.phase is not :calling {
+    if round.board.is_workable(stripe) { return :workable }
+    if round.board.begun.get(stripe)?.plan is some(:mismatch) { return :mismatch }
+    return if is_recoverable { :insufficient } else { :unrecoverable }
   }
 
-  if round.phase is :calling {
-    return if is_recoverable { :calling } else { :unrecoverable }
-  }
+  if is_recoverable { :calling } else { :unrecoverable }
+}
 
-  match round.assembly.plan {
-    :collecting(helpers) =>
-      :collecting(round.assembly.sources.cost(helpers), collection.names_of(helpers))
-    :mismatch => :mismatch
-    :insufficient => if is_recoverable { :insufficient } else { :unrecoverable }
+spec fn State.is_true_of(self, key: RepairKey, progress: Progress) -> Bool {
+  phase = @rounds.row(key)?.phase
+  (progress is :rebuilt) == @is_rebuilt(key) and match progress {
+    :collecting(_, _) => phase is some(:collecting(held)) and @is_true_in(key, held, :workable)
+    :waiting(outlook) => phase is not some(:collecting(_))
+      and outlook is not :workable
+      and any lowest: Stripe {
+        @is_lowest(key, lowest) and @is_true_in(key, lowest, outlook)
+      }
+    :rebuilt => true
   }
 }
 
-// What each word of progress says about the registered layout.
-spec fn State.is_true_of(self, key: RepairKey, progress: Progress) -> Bool {
+spec fn State.is_lowest(self, key: RepairKey, stripe: Stripe) -> Bool {
+  @lacks(key, stripe) and every lower: Int { lower >= stripe or not @lacks(key, lower) }
+}
+
+// What each word says about a stripe and the registered layout.
+spec fn State.is_true_in(self, key: RepairKey, stripe: Stripe, outlook: Outlook) -> Bool {
   collection = @collections.row(key.0) else return false
   round = @rounds.row(key)
-  can_go_on =
-    round is some(live) and collection.is_determined(key.1, live.assembly.sources.available())
-  (progress is :rebuilt) == @is_rebuilt(key) and match progress {
+  can_go_on = round is some(live) and collection.is_determined(key.1, live.board.available(stripe))
+  match outlook {
     :calling => round?.phase is (none | some(:calling)) and @survivors_suffice(key, true)
-    :collecting(_, _) => round?.phase is some(:collecting) and can_go_on
+    :workable => can_go_on
     :insufficient => not can_go_on and @survivors_suffice(key, true)
     :unrecoverable => @survivors_suffice(key, false)
     :mismatch => round is some(stuck)
-      and not stuck.assembly.sources.failed.is_empty()
-      and stuck.assembly.has_none_left(stuck.assembly.sources.available())
-    :rebuilt => true
+      and stuck.board.begun.get(stripe) is some(assembly)
+      and not assembly.sources.failed.is_empty()
+      and assembly.has_none_left(stuck.board.available(stripe))
   }
 }
 

@@ -73,11 +73,8 @@ fn describe_status(status: Status) -> Text {
 
 fn describe_progress(progress: Progress) -> Text {
   match progress {
-    :calling => "calling"
     :collecting(cost, helpers) => "collecting {cost} {helpers.join("^")}"
-    :insufficient => "insufficient"
-    :unrecoverable => "unrecoverable"
-    :mismatch => "mismatch"
+    :waiting(outlook) => outlook.name
     :rebuilt => "rebuilt"
   }
 }

@@ -1,7 +1,11 @@
-// The live part of a repair: who has called in, and who is asked for the current stripe.
+// The live part of a repair: who has called in, which stripe is in hand, and who has been asked for
+// what. Every method that changes the board ends by seeing whether to take another stripe.
 import ./assembly { Assembly, Delivery, Piece, Record }
+import ./board { Board }
+import ./collection { Stripe }
 import ./parity { FragmentSet, Position, has, max_fragments, only }
 import ./planner { Cost }
+import ./runs { Tally }
 
 // A helper that takes longer than this over one piece is dropped.
 pub const upload_time = 60s
@@ -10,38 +14,49 @@ pub const upload_time = 60s
 pub type Seat = distinct Text
 
 pub type Phase =
-  | calling  // The libraries still have time to call in.
-  | collecting
+  | calling             // The libraries still have time to call in.
+  | collecting(Stripe)  // This is the stripe in hand.
+  | stuck               // There's no stripe to take.
+
+pub data Request { stripe: Stripe, until: MonotonicTime }
 
 pub type Round {
-  pub readonly assembly: Assembly,  // of the current stripe
+  pub readonly board: Board,
   pub readonly phase: Phase = :calling,
   pub readonly start_by: MonotonicTime = MonotonicTime.distant_future(),  // when :calling ends
   seats: Map<Position, Seat> = Map(),
-  deadlines: Map<Position, MonotonicTime> = Map(),  // of those who have yet to answer a request
+  requests: Map<Position, Request> = Map(),  // A connection answers one at a time.
 }
+  // The stripe in hand is workable, and a stuck stripe holds up none that the limit allows.
+  claim is_current(@phase, @board)
+
   // The libraries that a plan counts on are really here.
   claim every position: Position {
-    if has(@assembly.sources.offered, position) { @seats.has(position) }
+    if has(@board.offers.fragments, position) { @seats.has(position) }
   }
 
-  // Only a library that's offering has a request to answer, and never for a piece that has arrived.
+  // Only a library that's offering has a request to answer, and its stripe is never given up.
   claim every position: Position {
-    if @deadlines.has(position) {
-      has(@assembly.sources.offered & ~@assembly.sources.arrived, position)
+    if @requests.get(position) is some(request) {
+      has(@board.offers.fragments, position)
         and @phase is not :calling
+        and (@board.begun.has(request.stripe) or @board.tally.rebuilt.contains(request.stripe))
     }
   }
 
-  // Only these two make a request, and no method moves the deadline of one that stands.
-  claim every method except [ask, expire] { @has_no_new_deadline(old self) }
+  // It stays with a stripe while that's workable, and then takes the lowest that it may.
+  claim every method { follows(old @phase, @phase, @board) }
 
-  claim @assembly.is_unfinished()
+  // Only these two make a request, and no method moves the deadline of one that stands.
+  claim every method except [ask, expire] { @has_no_new_request(old self) }
 
   // Only an upload touches what has arrived or failed. No offer, skip or departure does.
-  claim every method except [deliver] { @assembly.has_same_pieces(old @assembly) }
+  claim every method except [deliver] {
+    @board.keeps_pieces_of(old @board) and identical(@board.tally, old @board.tally)
+  }
+
   claim every method {
-    @assembly.is_for(old @assembly.equations, old @assembly.lost)
+    @board.equations == old @board.equations and @board.lost == old @board.lost
   }
 
   // The libraries are waited for once.
@@ -55,25 +70,53 @@ pub type Round {
   }
 
   // Each library's cost is the one that it stated.
-  claim every method except [call_in] { @assembly.sources.costs == old @assembly.sources.costs }
+  claim every method except [call_in] { @board.offers.costs == old @board.offers.costs }
 
-pub spec fn Round.has_no_new_deadline(self, before: Round) -> Bool {
+pub spec fn is_current(phase: Phase, board: Board) -> Bool {
+  match phase {
+    :calling => every stripe: Stripe { not board.begun.has(stripe) }
+    :collecting(stripe) => board.begun.has(stripe) and board.can_work_on(stripe)
+    :stuck => every stripe: Stripe { not board.may_take(stripe) }
+  }
+}
+
+pub spec fn follows(before: Phase, after: Phase, board: Board) -> Bool {
+  if before is :collecting(held) and board.can_work_on(held) { return after == before }
+  :collecting(taken) = after else return true
+  every lower: Stripe { lower >= taken or not board.may_take(lower) }
+}
+
+pub spec fn Round.has_no_new_request(self, before: Round) -> Bool {
   every position: Position {
-    @deadline(position) is none or @deadline(position) == before.deadline(position)
+    @request(position) is none or @request(position) == before.request(position)
   }
 }
 
-pub spec fn Round.has_other_deadlines_of(self, before: Round, position: Position) -> Bool {
+pub spec fn Round.has_other_requests_of(self, before: Round, position: Position) -> Bool {
   every other: Position {
-    other == position or @deadline(other) == before.deadline(other)
+    other == position or @request(other) == before.request(other)
   }
 }
 
-pub fn Round.new(take equations: List<FragmentSet>, lost: Position) -> Round {
-  claim result.assembly.is_for(equations, lost)
-  claim result.phase is :calling and result.assembly.sources.available() == 0
+pub fn Round.new(take equations: List<FragmentSet>, lost: Position, take tally: Tally) -> Round {
+  claim result.board.equations == equations and result.board.lost == lost
+  claim identical(result.board.tally, tally)
+  claim result.phase is :calling and result.board.offers.fragments == 0
 
-  Round { assembly: Assembly(equations, lost, 0, [0; max_fragments]) }
+  Round { board: Board(equations, lost, tally) }
+}
+
+// Returns the phase that comes after a change to the board.
+fn go_on(edit board: Board, phase: Phase) -> Phase {
+  match phase {
+    :calling => :calling
+    :collecting(stripe) if board.is_workable(stripe) => phase
+    :collecting(_) | :stuck => if board.take_next() is some(next) {
+      :collecting(next)
+    } else {
+      :stuck
+    }
+  }
 }
 
 // ## Coming and going
@@ -89,41 +132,39 @@ pub fn Round.call_in(
   start_by: MonotonicTime,
 ) {
   claim @is_seated(position, seat) and @has_other_seats_of(old self, position)
-  claim @assembly.sources.offered == old @assembly.sources.offered | only(position)
-  claim every other: Position {
-    @assembly.sources.costs[other]
-      == if other == position { cost } else { (old @assembly.sources).costs[other] }
-  }
-
-  claim (@phase is :calling)
-    == (old @phase is :calling and survivors & ~@assembly.sources.offered != 0)
+  claim @board.has_taken_offer(old @board, position, cost)
+  claim (@phase is :calling) == (old @phase is :calling and @waits_for(survivors))
   claim if (old self).is_deserted() { @start_by == start_by }
 
-  // A library that stays chosen gains no time by offering again.
-  claim @has_other_deadlines_of(old self, position)
-  claim @deadline(position)
-    == if (old self).needs(position) and @needs(position) {
-      (old self).deadline(position)
+  // A library that stays chosen for a stripe gains no time by offering again.
+  claim @has_other_requests_of(old self, position)
+  claim @request(position)
+    == if (old self).awaits(position) and @phase == old @phase and @needs(position) {
+      (old self).request(position)
     } else {
       none
     }
 
-  was_needed = @needs(position)
+  was_awaited = @awaits(position)
   if @is_deserted() { @start_by = start_by }
   @seats[position] = seat
-  var costs = copy @assembly.sources.costs
-  costs[position] = cost
-  @assembly.set_offers(@assembly.sources.offered | only(position), costs)
-  if survivors & ~@assembly.sources.offered == 0 { @phase = :collecting }
-  if not (was_needed and @needs(position)) { @deadlines.swap_remove(position) }
+  @board.offer(position, cost)
+  @phase = go_on(edit @board, @phase)
+  if not (was_awaited and @awaits(position)) { @requests.swap_remove(position) }
+  if not @waits_for(survivors) { @stop_calling() }
+}
+
+// Whether any of those has yet to call in.
+pub fn Round.waits_for(self, survivors: FragmentSet) -> Bool {
+  survivors & ~@board.offers.fragments != 0
 }
 
 // Goes ahead without those who haven't called in.
 pub fn Round.stop_calling(edit self) {
   claim @phase is not :calling
-  claim @assembly.sources == old @assembly.sources and identical(@seats, old @seats)
+  claim identical(@board.offers, old @board.offers) and identical(@seats, old @seats)
 
-  @phase = :collecting
+  if @phase is :calling { @phase = go_on(edit @board, :stuck) }
 }
 
 pub fn Round.is_seated(self, position: Position, seat: Seat) -> Bool {
@@ -143,37 +184,36 @@ pub spec fn Round.has_seat(self, position: Position) -> Bool { @seats.has(positi
 pub fn Round.leave(edit self, position: Position) {
   // The library that left is no longer counted on for more, and the others still are.
   claim not @seats.has(position) and @has_other_seats_of(old self, position)
-  claim @is_without(old self, position) and @has_other_deadlines_of(old self, position)
+  claim @is_without(old self, position) and @has_other_requests_of(old self, position)
 
-  @skip(position)
+  @withdraw(position)
   @seats.swap_remove(position)
 }
 
 // Another fragment of the collection is lost, so its library can't help, and isn't waited for.
 pub fn Round.lose(edit self, position: Position, survivors: FragmentSet) {
   claim not @seats.has(position) and @has_other_seats_of(old self, position)
-  claim @assembly.sources.offered == old @assembly.sources.offered & ~only(position)
-  claim (@phase is :calling)
-    == (old @phase is :calling and survivors & ~@assembly.sources.offered != 0)
+  claim @board.offers.fragments == old @board.offers.fragments & ~only(position)
+  claim (@phase is :calling) == (old @phase is :calling and @waits_for(survivors))
 
   @leave(position)
-  if survivors & ~@assembly.sources.offered == 0 { @stop_calling() }
+  if not @waits_for(survivors) { @stop_calling() }
 }
 
-// Does without a library's piece of this stripe. It may still be asked for later ones.
-pub fn Round.skip(edit self, position: Position) {
+fn Round.withdraw(edit self, position: Position) {
   claim @is_without(old self, position) and identical(@seats, old @seats)
-  claim @has_other_deadlines_of(old self, position)
+  claim @has_other_requests_of(old self, position)
 
-  @deadlines.swap_remove(position)
-  @assembly.set_offers(@assembly.sources.offered & ~only(position), @assembly.sources.costs)
+  @requests.swap_remove(position)
+  @board.withdraw(position)
+  @phase = go_on(edit @board, @phase)
 }
 
 // That one offer is gone, and a round that had begun has a new plan.
 pub spec fn Round.is_without(self, before: Round, position: Position) -> Bool {
-  @assembly.sources.offered == before.assembly.sources.offered & ~only(position)
+  @board.offers.fragments == before.board.offers.fragments & ~only(position)
     and (@phase is :calling) == (before.phase is :calling)
-    and (has(before.assembly.sources.offered, position) or @phase == before.phase)
+    and @board.has_skips_of(before.board)
 }
 
 pub spec fn Round.has_other_seats_of(self, before: Round, position: Position) -> Bool {
@@ -182,128 +222,135 @@ pub spec fn Round.has_other_seats_of(self, before: Round, position: Position) ->
   }
 }
 
-// ## Collecting
+// ## Asking
 
-// Whether this library should upload its piece of the current stripe.
+pub fn Round.in_hand(self) -> read Assembly? {
+  :collecting(stripe) = @phase else return none
+  @board.begun.get(stripe)
+}
+
+// Whether this library should upload its piece of the stripe in hand.
 pub fn Round.needs(self, position: Position) -> Bool {
-  // Only a library that's offering is asked, and never for a piece that has arrived.
   claim if result {
-    has(@assembly.sources.offered, position) and not has(@assembly.sources.arrived, position)
+    @phase is :collecting(stripe) and @board.may_ask(position, stripe)
   }
 
-  @phase is :collecting and @assembly.needs(position)
+  @in_hand() is some(assembly) and assembly.needs(position)
 }
 
-// When the library's answer for this stripe is due, if it has been asked for one.
-pub fn Round.deadline(self, position: Position) -> MonotonicTime? { @deadlines.get(position) }
+// What the library was last asked for, unless it has answered in time.
+pub fn Round.request(self, position: Position) -> Request? { @requests.get(position) }
 
-// Starts a chosen library's minute. The request stands even if the plan then changes.
+// It's chosen for the stripe in hand, and has been asked for that.
+pub fn Round.awaits(self, position: Position) -> Bool {
+  @needs(position) and @request(position) is some(request) and @phase == :collecting(request.stripe)
+}
+
+// Returns the library's request if that's still one to send. It is even if the plan has changed or
+// its stripe has been set aside, but not once that's rebuilt.
+pub fn Round.owed(self, position: Position) -> Request? {
+  request = try @request(position)
+  if @board.may_ask(position, request.stripe) { request } else { none }
+}
+
+// Starts a chosen library's minute. Its connection has no answer to wait for, so this also drops a
+// request that's no longer owed.
 pub fn Round.ask(edit self, position: Position, now: MonotonicTime) {
-  claim identical(self, Round { ..old self, deadlines: @deadlines })
-  claim @has_other_deadlines_of(old self, position)
-  claim @deadline(position) == (old self).deadline_once_asked(position, now)
+  claim identical(self, Round { ..old self, requests: @requests })
+  claim @has_other_requests_of(old self, position)
+  claim @request(position) == ((old self).owed(position) else (old self).new_request(position, now))
 
-  if @needs(position) and not @deadlines.has(position) { @deadlines[position] = now + upload_time }
+  if @owed(position) is not none { return }
+  if @phase is :collecting(stripe) and @needs(position) {
+    @requests[position] = Request { stripe, until: now + upload_time }
+  } else {
+    @requests.swap_remove(position)
+  }
 }
 
-pub spec fn Round.deadline_once_asked(
-  self,
-  position: Position,
-  now: MonotonicTime,
-) -> MonotonicTime? {
-  @deadline(position) else if @needs(position) { now + 60s } else { none }
+pub spec fn Round.new_request(self, position: Position, now: MonotonicTime) -> Request? {
+  :collecting(stripe) = @phase else return none
+  if @needs(position) { Request { stripe, until: now + 60s } } else { none }
 }
 
 // Does without a library whose minute is up. Those who take over are asked here and now, or its
-// next offer could displace them before their connections had woken. Any request of theirs for an
-// earlier stripe is older than this one, so it has run out too.
+// next offer could displace them before their connections had woken. One that has yet to answer for
+// another stripe isn't, since its minute would start before it could be sent the request.
 pub fn Round.expire(edit self, position: Position, now: MonotonicTime) {
   claim identical(@seats, old @seats)
   claim if (old self).is_overdue(position, now) {
     @is_without(old self, position) and every other: Position {
-      if @needs(other) {
-        @deadline(other) == ((old self).deadline(other) else now + 60s)
-      }
+      other == position
+        or @request(other) == ((old self).request(other) else @new_request(other, now))
     }
   } else {
     identical(self, old self)
   }
 
-  // Nobody else's minute is moved, and only the chosen are asked.
-  claim every other: Position {
-    other == position
-      or @deadline(other) == (old self).deadline(other)
-      or ((old self).deadline(other) is none and @needs(other))
-  }
-
-  if @deadline(position) is some(until) and until <= now {
-    @skip(position)
+  if @request(position) is some(request) and request.until <= now {
+    @withdraw(position)
     spec replanned = self
     for other in 0..max_fragments {
+      invariant identical(self, Round { ..replanned, requests: @requests })
       invariant every it: Position {
-        @deadline(it)
-          == if it < other {
-            replanned.deadline_once_asked(it, now)
-          } else {
-            replanned.deadline(it)
-          }
+        @request(it)
+          == (replanned.request(it)
+            else if it < other { replanned.new_request(it, now) } else { none })
       }
 
-      @ask(other, now)
+      if @request(other) is none { @ask(other, now) }
     }
   }
 }
 
 pub spec fn Round.is_overdue(self, position: Position, now: MonotonicTime) -> Bool {
-  @deadline(position) is some(until) and now >= until
+  @request(position) is some(request) and now >= request.until
 }
 
-// A round doesn't give up. If any set is left to try, it's asking a library that's connected.
-pub proof fn somebody_is_asked(round: Round) {
-  require round.phase is not :calling, round.assembly.plan is not :mismatch
-  require round.assembly.is_enough(round.assembly.sources.available()),
-    not round.assembly.is_enough(0)
+// A round doesn't give up. If it may take any stripe, it's asking a library that's connected.
+pub proof fn somebody_is_asked(round: Round, stripe: Stripe) {
+  require round.phase is not :calling, round.board.may_take(stripe)
+  require not parity.determines(round.board.equations, 0, round.board.lost)
   claim any position: Position { round.needs(position) and round.has_seat(position) }
 
-  assembly.somebody_is_needed(round.assembly)
+  if round.in_hand() is some(held) { assembly.somebody_is_needed(held) }
 }
 
-// Takes a piece of the current stripe. It's kept even if the plan has changed since it was asked
-// for, because it may make a cheaper one possible. After `:rebuilt`, the round is on the next
-// stripe.
-pub fn Round.deliver(edit self, position: Position, piece: Piece, record: Record) -> Delivery {
+// ## Answers
+
+// Does without a library's piece of that stripe. It may still be asked for others.
+pub fn Round.skip(edit self, position: Position, stripe: Stripe) {
+  require @board.begun.has(stripe)
+  claim @board.has_skipped(old @board, stripe, position) and @has_answered(old self, position)
+
+  @requests.swap_remove(position)
+  @board.skip(stripe, position)
+  @phase = go_on(edit @board, @phase)
+}
+
+// Takes a piece of the stripe in hand, or of one that's set aside.
+pub fn Round.deliver(
+  edit self,
+  position: Position,
+  stripe: Stripe,
+  piece: Piece,
+  record: Record,
+) -> Delivery {
+  require @board.begun.has(stripe)
   claim (result is :damaged) == not record.fits(position, piece)
-  claim if result is :damaged { @is_without(old self, position) }
-  claim if result is :rebuilt(stripe) { record.fits(@assembly.lost, stripe) }
+  claim if result is :rebuilt(bytes) { record.fits(@board.lost, bytes) }
+  claim @board.has_taken(old @board, stripe, position, result) and @has_answered(old self, position)
 
-  // No piece or failure of one stripe is taken for the next one's.
-  claim if result is :rebuilt(_) {
-    @assembly.sources.arrived == 0 and @assembly.sources.failed.is_empty()
-  }
-
-  // The others' time runs on until the stripe is rebuilt, and the next stripe's is new.
-  claim if result is :rebuilt(_) {
-    every other: Position { @deadline(other) is none }
-  } else {
-    @has_other_deadlines_of(old self, position)
-  }
-
-  // Nobody's offer is lost by a good piece, and the next stripe is open to all who are connected.
-  claim identical(@seats, old @seats)
-  claim if result is :accepted { @assembly.sources.offered == old @assembly.sources.offered }
-  claim if result is :rebuilt(_) {
-    every other: Position { has(@assembly.sources.offered, other) == @seats.has(other) }
-  }
-
-  @deadlines.swap_remove(position)
-  delivery = @assembly.deliver(position, piece, record)
-  if delivery is :damaged { @skip(position) }
-  if delivery is :rebuilt(_) {
-    var seated: FragmentSet = 0
-    for other, _ in @seats { seated |= only(other) }
-    @deadlines.clear()
-    @assembly = Assembly(@assembly.equations, @assembly.lost, seated, @assembly.sources.costs)
-  }
-
+  @requests.swap_remove(position)
+  delivery = @board.deliver(stripe, position, piece, record)
+  @phase = go_on(edit @board, @phase)
   delivery
+}
+
+// Its request is over. The others' time runs on, and nobody's offer is lost.
+pub spec fn Round.has_answered(self, before: Round, position: Position) -> Bool {
+  @request(position) is none
+    and @has_other_requests_of(before, position)
+    and identical(@seats, before.seats)
+    and identical(@board.offers, before.board.offers)
 }

@@ -1,4 +1,5 @@
 import sha256
+import ./runs { Runs }
 
 // Fragment 0 is lost. The others are b and c, the parity p of 0 and b, and q, of all three.
 const b: Position = 1
@@ -17,12 +18,18 @@ fn Round.offer(edit self, position: Position, cost: Cost) {
 }
 
 fn Round.send(edit self, position: Position, bytes: [u8] = contents) -> Delivery {
-  @deliver(position, Frozen.of([bytes[position]]), record_of(bytes))
+  @deliver(position, 0, Frozen.of([bytes[position]]), record_of(bytes))
 }
+
+fn Round.first(self) -> Assembly {
+  @board.begun.get(0) else panic("the first stripe is unfinished")
+}
+
+fn tally_of(stripes: Size) -> Tally { Tally { wanted: Runs.below(stripes), rebuilt: Runs() } }
 
 fn Round.asked(self) -> List<Position> { [b, c, p, q].filter(position => @needs(position)) }
 
-fn new_round() -> Round { Round([0b01011, 0b10111], 0) }
+fn new_round(stripes: Size = 2) -> Round { Round([0b01011, 0b10111], 0, tally_of(stripes)) }
 
 fn full_round() -> Round {
   var round = new_round()
@@ -51,12 +58,12 @@ test "when a helper leaves, the new plan reuses what has arrived, even from the 
   expect round.asked() == [c, q]
   expect round.send(c) == :accepted
   expect round.send(q) == :rebuilt([0x11])
-  expect round.assembly.plan == :insufficient
+  expect round.phase == :stuck
 }
 
 test "a damaged piece isn't used, and its library is asked again for the next stripe" {
   var round = full_round()
-  expect round.deliver(p, Frozen.of([0x34]), record_of(contents)) == :damaged
+  expect round.deliver(p, 0, Frozen.of([0x34]), record_of(contents)) == :damaged
   expect round.asked() == [b, c, q]
   for position in [b, c] { expect round.send(position) == :accepted }
   expect round.send(q) == :rebuilt([0x11])
@@ -66,7 +73,7 @@ test "a damaged piece isn't used, and its library is asked again for the next st
 test "a piece of the wrong size is damaged, even if the curator recorded its checksum" {
   var round = full_round(), record = record_of(contents)
   record.checksums[b] = sha256.sha256("long")
-  expect round.deliver(b, Frozen.of(copy "long".bytes), record) == :damaged
+  expect round.deliver(b, 0, Frozen.of(copy "long".bytes), record) == :damaged
 }
 
 test "a parity that was wrong from the start yields no stripe, and another is tried" {
@@ -80,40 +87,57 @@ test "a parity that was wrong from the start yields no stripe, and another is tr
 
 type Helper = Int where 1 <= it <= 4
 type SmallCost = Int where 0 <= it <= 3
-type Step = offer(Helper, SmallCost) | leave(Helper) | skip(Helper) | send(Helper)
+type SmallStripe = Int where 0 <= it < 3
+
+type Step =
+  | offer(Helper, SmallCost)
+  | leave(Helper)
+  | skip(Helper, SmallStripe)
+  | send(Helper, SmallStripe)
 
 test "whatever the helpers do, a round is waiting for somebody or can't go on" (steps: List<Step>) {
-  var round = new_round(), present = Set<Int>(), willing = Set<Int>(), arrived = Set<Int>()
+  var round = new_round(3), present = Set<Int>(), missing: List<Int> = [0, 1, 2]
+  var skipped = List.filled(3, Set<Int>()), arrived = List.filled(3, Set<Int>())
+  var in_hand: Int? = none, begun = Set<Int>()
   round.stop_calling()
   for step in steps {
     match step {
       :offer(helper, cost) => {
         round.offer(helper, cost)
         present.add(helper)
-        willing.add(helper)
+        for edit skips in skipped { skips.swap_remove(helper) }
       }
       :leave(helper) => {
         round.leave(helper)
         present.swap_remove(helper)
-        willing.swap_remove(helper)
       }
-      :skip(helper) => {
-        round.skip(helper)
-        willing.swap_remove(helper)
+      :skip(helper, stripe) => if begun.has(stripe) {
+        round.skip(helper, stripe)
+        skipped[stripe].add(helper)
       }
-      :send(helper) => {
-        arrived.add(helper)
-        expect round.send(helper) == if is_enough(arrived) { :rebuilt([0x11]) } else { :accepted }
-        if is_enough(arrived) {
-          arrived = Set()
-          willing = present
+      :send(helper, stripe) => if begun.has(stripe) {
+        arrived[stripe].add(helper)
+        is_rebuilt = is_enough(arrived[stripe])
+        expect round.deliver(helper, stripe, Frozen.of([contents[helper]]), record_of(contents))
+          == if is_rebuilt { :rebuilt([0x11]) } else { :accepted }
+        if is_rebuilt {
+          missing.retain(other => other != stripe)
+          begun.swap_remove(stripe)
         }
       }
     }
 
-    expect (round.assembly.plan == :insufficient) == not is_enough(willing.union(arrived))
-    expect (round.assembly.plan == :insufficient) == round.asked().is_empty()
-    expect round.asked().all(helper => willing.has(helper) and not arrived.has(helper))
+    workable = missing.filter(it => is_enough(present.difference(skipped[it]).union(arrived[it])))
+    if in_hand is not some(held) or not workable.has(held) { in_hand = workable.first() }
+    if in_hand is some(stripe) {
+      begun.add(stripe)
+      expect round.phase == :collecting(Stripe(stripe)) and not round.asked().is_empty()
+      expect round.asked().all(helper => {
+        present.has(helper) and not skipped[stripe].has(helper) and not arrived[stripe].has(helper)
+      })
+    } else {
+      expect round.phase == :stuck and round.asked().is_empty()
+    }
   }
 }
 
@@ -128,7 +152,7 @@ fn is_enough(known: Set<Int>) -> Bool {
 fn mirrored_round() -> Round {
   var equations: List<FragmentSet> = [0x1ff, only(0) | only(17)]
   for position in 1..=8 { equations.push(only(position) | only(position + 8)) }
-  Round(equations, 0)
+  Round(equations, 0, tally_of(1))
 }
 
 const mirrored: [u8; 18] = [255, 1, 2, 4, 8, 16, 32, 64, 128, 1, 2, 4, 8, 16, 32, 64, 128, 255]
@@ -136,7 +160,7 @@ const mirrored: [u8; 18] = [255, 1, 2, 4, 8, 16, 32, 64, 128, 1, 2, 4, 8, 16, 32
 // Has every library upload when it's asked, until a stripe is rebuilt or nobody is asked.
 fn Round.run(edit self, bytes: [u8]) -> Delivery {
   var uploaded = Set<Int>()
-  while parity.positions(@assembly.sources.offered).filter(position => @needs(position)).first()
+  while parity.positions(@board.offers.fragments).filter(position => @needs(position)).first()
       is some(next) {
     expect uploaded.add(next)
     if @send(next, bytes) is :rebuilt(stripe) { return :rebuilt(stripe) }
@@ -161,8 +185,8 @@ test "after 64 failures, only a set that leaves out a fragment that they all sha
   var round = mirrored_round(), faulty = mirrored
   faulty[8] ^= 1
   for position in 1..=15 { round.offer(position, position) }
-  expect round.run(faulty) == :accepted and round.assembly.plan == :mismatch
-  expect round.assembly.sources.failed.size == 65
+  expect round.run(faulty) == :accepted and round.first().plan == :mismatch
+  expect round.first().sources.failed.size == 65
 
   round.offer(17, 100)
   expect round.run(faulty) == :rebuilt([255])

@@ -32,8 +32,9 @@ pub fn State.call_in(
   claim if succeeds and not @is_rebuilt(post.repair) {
     @rounds.row(post.repair) is some(round)
       and round.is_seated(post.position, post.seat)
-      and parity.has(round.assembly.sources.offered, post.position)
-      and round.assembly.sources.costs[post.position] == cost
+      and parity.has(round.board.offers.fragments, post.position)
+      and round.board.offers.costs[post.position] == cost
+      and every stripe: Stripe { not parity.has(round.board.skipped(stripe), post.position) }
   }
 
   // It goes on waiting just when it hadn't begun, and a survivor has yet to call in.
@@ -42,7 +43,7 @@ pub fn State.call_in(
       (old self).are_survivors(post.repair.0, set)
         and (live.phase is :calling)
           == ((old @rounds).row(post.repair)?.phase is (none | some(:calling))
-            and set & ~live.assembly.sources.offered != 0)
+            and set & ~live.board.offers.fragments != 0)
     }
   }
 
@@ -51,10 +52,11 @@ pub fn State.call_in(
       and not @is_rebuilt(post.repair)
       and (old @rounds).row(post.repair) is some(was)
       and @rounds.row(post.repair) is some(round) {
-    stays = was.needs(post.position)
+    stays = was.awaits(post.position)
+      and round.phase == was.phase
       and round.needs(post.position)
       and not was.is_overdue(post.position, now)
-    round.deadline(post.position) == if stays { was.deadline(post.position) } else { none }
+    round.request(post.position) == if stays { was.request(post.position) } else { none }
   }
 
   (name, lost) = post.repair
@@ -66,7 +68,7 @@ pub fn State.call_in(
   }
 
   if tally.first_missing() is none { return }
-  var round = @rounds.get(post.repair) else Round(collection.equations(), lost)
+  var round = @rounds.get(post.repair) else Round(collection.equations(), lost, tally)
   round.expire(post.position, now)
   round.call_in(post.position, post.seat, cost, survivors, start_by)
   @rounds.put(post.repair, round)
@@ -95,7 +97,8 @@ pub fn State.ask(edit self, post: Post, now: MonotonicTime) {
   // A library is asked just when the plan needs it, and has a minute from then.
   claim if (old self).round_of(post) is some(was) {
     @round_of(post) is some(round)
-      and round.deadline(post.position) == was.deadline_once_asked(post.position, now)
+      and round.request(post.position)
+        == (was.owed(post.position) else was.new_request(post.position, now))
   }
 
   @edit_round(post, round => round.ask(post.position, now))
@@ -108,10 +111,10 @@ pub fn State.leave(edit self, post: Post, now: MonotonicTime) {
   claim if (old self).round_of(post) is none { identical(self, old self) }
   claim if (old self).round_of(post) is not none { @has_withdrawn(old self, post) }
 
-  // If its minute is up, those who take over have been asked.
+  // If its minute is up, those who take over have been asked, or have yet to answer.
   claim if (old self).round_of(post) is some(was) and was.is_overdue(post.position, now) {
     @rounds.row(post.repair) is some(round) and every other: Position {
-      if round.needs(other) { round.deadline(other) is not none }
+      if round.needs(other) { round.request(other) is not none }
     }
   }
 
@@ -127,87 +130,91 @@ spec fn State.has_withdrawn(self, before: State, post: Post) -> Bool {
     and @rounds.row(post.repair) is some(round)
     and round.is_without(was, post.position)
     and round.has_other_seats_of(was, post.position)
-    and round.assembly.sources.costs == was.assembly.sources.costs
+    and round.board.offers.costs == was.board.offers.costs
 }
 
 pub type Duty =
   | wait_for_others(until: MonotonicTime)
   | stand_by
-  | start_clock  // The plan needs its piece, and it hasn't been asked yet.
+  | ask  // It's needed and hasn't been asked yet, or its last request is no longer owed.
   | upload(Stripe, size: Size, until: MonotonicTime)
   | done
 
 pub fn State.duty(self, post: Post) -> Duty {
-  // A helper keeps its place, and is asked for the first missing stripe just when the plan needs
-  // it. It has until the deadline that the round holds, whichever connection it's on.
+  // A helper keeps its place, and is asked for the stripe in hand just when the plan needs it. It
+  // has until the deadline that the round holds, whichever connection it's on.
   claim if @rounds.row(post.repair) is some(live) and live.is_seated(post.position, post.seat) {
     match result {
       :wait_for_others(until) => live.phase is :calling and until == live.start_by
       :stand_by => live.phase is not :calling
         and not live.needs(post.position)
-        and live.deadline(post.position) is none
-      :start_clock => live.needs(post.position) and live.deadline(post.position) is none
-      :upload(asked, size, until) => live.deadline(post.position) == until
-        and not parity.has(live.assembly.sources.arrived, post.position)
-        and @lacks(post.repair, asked)
-        and @size_of(post.repair.0, asked) == size
+        and live.request(post.position) is none
+      :ask => live.owed(post.position) is none
+        and (live.needs(post.position) or live.request(post.position) is not none)
+      :upload(stripe, size, until) => live.request(post.position) == Request { stripe, until }
+        and not live.board.holds(post.position, stripe)
+        and @size_of(post.repair.0, stripe) == size
       :done => false
     }
   } else {
     result is :done
   }
 
+  // Nobody is asked for a stripe that isn't wanted, or is already rebuilt.
+  claim if @is_valid() and result is :upload(asked, _, _) { @lacks(post.repair, asked) }
+
   round = @round_of(post) else return :done
   if round.phase is :calling { return :wait_for_others(round.start_by) }
-  deadline = round.deadline(post.position) else {
-    return if round.needs(post.position) { :start_clock } else { :stand_by }
+  request = round.owed(post.position) else {
+    is_idle = not round.needs(post.position) and round.request(post.position) is none
+    return if is_idle { :stand_by } else { :ask }
   }
 
-  stripe = @current_stripe(post)
   collection = @collections.get(post.repair.0) else panic("a collection is never removed")
-  :upload(stripe, collection.size_of(stripe), deadline)
+  :upload(request.stripe, collection.size_of(request.stripe), request.until)
 }
 
-// A repair doesn't give up. Once its round has begun, if the layout says that what's on offer or
-// has arrived determines the fragment, then some connection's duty is to upload, unless every set
-// that's worth trying has failed.
-pub proof fn repair_goes_on(state: State, key: RepairKey, round: Round, collection: Collection) {
+// A repair doesn't give up. Once its round has begun, if any missing stripe is workable and within
+// the limit, then some connection's duty is to upload.
+pub proof fn repair_goes_on(state: State, key: RepairKey, round: Round, stripe: Stripe) {
   require state.is_valid()
   require identical(state.rounds.row(key), some(round))
-  require identical(state.collections.row(key.0), some(collection))
-  require round.phase is not :calling, round.assembly.plan is not :mismatch
-  require collection.is_determined(key.1, round.assembly.sources.available())
+  require round.phase is not :calling, round.board.may_take(stripe)
   claim any position: Position { round.needs(position) and round.has_seat(position) }
 
-  prove not collection.is_determined(key.1, 0)
+  prove state.collections.row(key.0) is some(collection) and not collection.is_determined(key.1, 0)
 
-  somebody_is_asked(round)
-}
-
-fn State.current_stripe(self, post: Post) -> Stripe {
-  repair = @repairs.get(post.repair) else panic("a round ends before its repair does")
-  Stripe(repair.rebuilt.first_out(0))
+  somebody_is_asked(round, stripe)
 }
 
 // An upload takes time, and others may have finished its stripe meanwhile.
 fn State.is_late(self, post: Post, stripe: Stripe) -> Bool {
   // The claims below let a late answer be ignored, so this says which ones are on time.
-  claim result
-    != (@rounds.row(post.repair) is some(live)
-      and live.is_seated(post.position, post.seat)
-      and @repairs.row(post.repair)?.rebuilt.first_out(0) == stripe)
+  claim if @rounds.row(post.repair) is some(live) and live.is_seated(post.position, post.seat) {
+    result != live.board.begun.has(stripe)
+      and (not @is_valid()
+        or live.request(post.position)?.stripe != stripe
+        or result == @has_rebuilt(post.repair, stripe))
+  } else {
+    result
+  }
 
-  @round_of(post) is none or @current_stripe(post) != stripe
+  @round_of(post) is not some(round) or not round.board.begun.has(stripe)
 }
 
 pub fn State.skip(edit self, post: Post, stripe: Stripe) {
   claim if (old self).is_late(post, stripe) {
     identical(self, old self)
   } else {
-    @round_of(post) is not none and @has_withdrawn(old self, post)
+    (old self).round_of(post) is some(was)
+      and @round_of(post) is some(round)
+      and round.board.has_skipped(was.board, stripe, post.position)
+      and round.has_answered(was, post.position)
   }
 
-  if not @is_late(post, stripe) { @edit_round(post, round => round.skip(post.position)) }
+  if not @is_late(post, stripe) {
+    @edit_round(post, round => round.skip(post.position, stripe))
+  }
 }
 
 pub type Receipt = accepted | damaged | late
@@ -224,15 +231,14 @@ pub fn State.deliver(edit self, post: Post, stripe: Stripe, piece: Piece) -> Rec
   // One that's accepted is kept, or finishes the stripe.
   claim if succeeds and result is :accepted {
     @has_rebuilt(post.repair, stripe)
-      or (@rounds.row(post.repair) is some(live)
-        and parity.has(live.assembly.sources.arrived, post.position))
+      or (@rounds.row(post.repair) is some(live) and live.board.holds(post.position, stripe))
   }
 
   if @is_late(post, stripe) { return :late }
 
   record = @record_of(post.repair.0, stripe)
   var round = @round_of(post) else panic("a piece that isn't late has a round")
-  delivery = round.deliver(post.position, piece, record)
+  delivery = round.deliver(post.position, stripe, piece, record)
   @rounds.put(post.repair, round)
   match take delivery {
     :damaged => return :damaged

@@ -104,7 +104,7 @@ pub fn upload_everything() {
 
 // ## Collections of other layouts
 
-// What each fragment holds, which is two stripes of 4 bytes. Its library has the same name.
+// What each fragment holds, which is up to two stripes of 4 bytes. Its library has the same name.
 pub data Holdings { bytes: Map<Text, List<u8>> }
 
 pub fn Holdings.piece(self, fragment: Str, stripe: Int) -> List<u8> {
@@ -118,7 +118,12 @@ pub fn Holdings.upload(self, connection: Str, stripe: Int) -> Text {
 // Registers fragments such as "a b p=a^b" as "maps", and has fay replace a. Each that's `wrong`
 // holds other bytes than it should, and its checksums are recorded from those. If a stripe is
 // `misrecorded`, a's checksum for it is wrong.
-pub fn lose_a(fragments: Str, wrong: [Str] = [], misrecorded: Int? = none) -> Holdings {
+pub fn lose_a(
+  fragments: Str,
+  wrong: [Str] = [],
+  misrecorded: Int? = none,
+  stripes: Int = 2,
+) -> Holdings {
   var held = Holdings { bytes: Map() }, words = List<Text>()
   for word in fragments.words() {
     (name, formula) = word.cut('=')
@@ -144,8 +149,8 @@ pub fn lose_a(fragments: Str, wrong: [Str] = [], misrecorded: Int? = none) -> Ho
   }
 
   sign_in("curator")
-  expect send("curator", "REGISTER maps 8 4 {words.join(" ")}") == "OK 2"
-  for stripe in 0..2 {
+  expect send("curator", "REGISTER maps {4 * stripes} 4 {words.join(" ")}") == "OK {stripes}"
+  for stripe in 0..stripes {
     var pieces = held.bytes.keys().map(name => held.piece(name, stripe))
     if stripe == misrecorded { pieces[0] = copy "oops".bytes }
     checksums = pieces.map(piece => codec.hex(sha256.sha256(piece)))

@@ -10,7 +10,7 @@ import ./parity { FragmentSet, Position, max_fragments }
 import ./planner { Cost }
 import ./protocol { Target }
 import ./rejection { Rejection }
-import ./round { Round, Seat, somebody_is_asked }
+import ./round { Request, Round, Seat, somebody_is_asked }
 import ./runs { Run, Runs, Tally }
 
 const max_collections_per_curator = 1_000
@@ -33,7 +33,7 @@ pub type State {
   stripes: store.Table<(RepairId, Stripe), RebuiltStripe, store.OnDisk> = store.Table(),
   closed_repairs: store.Table<RepairId, ClosedRepair> = store.Table(),
 
-  // These end with the helpers' connections, so a restart loses one stripe's pieces at most.
+  // These end with the helpers' connections, so a restart loses the unfinished stripes' pieces.
   rounds: Rounds = store.Table(),
 }
 

@@ -68,7 +68,7 @@ test "a repair that was saved with a count has rebuilt its first stripes, and go
   state.repairs.insert(("maps", 0), Repair.upgrade(saved))
 
   target = Target { collection: "maps", fragment: "a" }
-  progress: Progress = if rebuilt < 3 { :calling } else { :rebuilt }
+  progress: Progress = if rebuilt < 3 { :waiting(:calling) } else { :rebuilt }
   expect state.status(target) == Status { replacement: "cy", rebuilt, wanted: 3, progress }
 
   post = state.post_for("bo", target, Seat("seat"))
