@@ -1,7 +1,8 @@
 // A repair's missing stripes: what's on offer for them, those that have been begun, and which to
 // take next.
 import ./assembly { Assembly, Delivery, Piece, Record }
-import ./collection { Stripe }
+import ./collection { Stripe, max_stripes }
+import ./damage { Damage, Scan }
 import ./parity { FragmentSet, Position, determines, has, max_fragments, only }
 import ./planner { Cost }
 import ./runs { Run, Tally }
@@ -15,8 +16,10 @@ pub type Board {
   pub readonly equations: List<FragmentSet>,
   pub readonly lost: Position,
   pub readonly tally: Tally,
+  pub readonly damage: Damage,
   pub readonly offers: Offers = Offers {},
   pub readonly begun: Map<Stripe, Assembly> = Map(),  // the stripe in hand, and those set aside
+  searched: Size = 0,  // Saves passing over the same stuck stripes again for each one that's taken.
 }
   // Only a missing stripe is worked on, and it never sits on pieces that are enough.
   claim every stripe: Stripe {
@@ -25,11 +28,15 @@ pub type Board {
     }
   }
 
-  // Each stripe's plan is made from the offers as they are now.
+  // Each stripe's plan is made from the offers and the damage as they are now.
   claim every stripe: Stripe {
     if @begun.get(stripe) is some(assembly) {
-      assembly.has_offers(@offers.fragments, @offers.costs)
+      assembly.has_offers(@offered_for(stripe), @offers.costs)
     }
+  }
+
+  claim every stripe: Stripe {
+    if stripe < @searched { @begun.has(stripe) or not @can_work_on(stripe) }
   }
 
   // So a repair holds the pieces of 17 stripes at most.
@@ -39,6 +46,7 @@ pub type Board {
   // Only an upload touches what has arrived or failed, in any stripe.
   claim every method except [deliver] { @keeps_pieces_of(old self) }
   claim every method except [deliver] { identical(@tally, old @tally) }
+  claim every method except [set_damage] { identical(@damage, old @damage) }
   claim every method { @equations == old @equations and @lost == old @lost }
 
 pub spec fn Board.keeps_pieces_of(self, before: Board) -> Bool {
@@ -62,8 +70,13 @@ pub spec fn Board.has_skips_of(self, before: Board) -> Bool {
   every stripe: Stripe { @skipped(stripe) == before.skipped(stripe) }
 }
 
-pub fn Board.new(take equations: List<FragmentSet>, lost: Position, take tally: Tally) -> Board {
-  Board { equations, lost, tally }
+pub fn Board.new(
+  take equations: List<FragmentSet>,
+  lost: Position,
+  take tally: Tally,
+  take damage: Damage,
+) -> Board {
+  Board { equations, lost, tally, damage }
 }
 
 // ## Offers
@@ -74,7 +87,8 @@ pub fn Board.offer(edit self, position: Position, cost: Cost) {
 
   @offers.fragments |= only(position)
   @offers.costs[position] = cost
-  replan(edit @begun, @offers, renewed: only(position))
+  @searched = 0
+  replan(edit @begun, @offers, @damage, renewed: only(position))
 }
 
 pub spec fn Board.has_taken_offer(self, before: Board, position: Position, cost: Cost) -> Bool {
@@ -90,18 +104,38 @@ pub fn Board.withdraw(edit self, position: Position) {
   claim @has_skips_of(old self)
 
   @offers.fragments &= ~only(position)
-  replan(edit @begun, @offers)
+  replan(edit @begun, @offers, @damage)
 }
 
-fn replan(edit begun: Map<Stripe, Assembly>, offers: Offers, renewed: FragmentSet = 0) {
-  for _, edit assembly in begun { assembly.set_offers(offers.fragments, offers.costs, renewed) }
+pub fn Board.set_damage(edit self, take damage: Damage) {
+  claim identical(@damage, damage) and identical(@offers, old @offers) and @has_skips_of(old self)
+
+  @damage = damage
+  @searched = 0
+  replan(edit @begun, @offers, @damage)
+}
+
+fn replan(
+  edit begun: Map<Stripe, Assembly>,
+  offers: Offers,
+  damage: Damage,
+  renewed: FragmentSet = 0,
+) {
+  for stripe, edit assembly in begun {
+    assembly.set_offers(offers.fragments & ~damage.at(stripe), offers.costs, renewed)
+  }
+}
+
+// The fragments that are on offer, and aren't reported damaged in that stripe.
+pub spec fn Board.offered_for(self, stripe: Stripe) -> FragmentSet {
+  @offers.fragments & ~@damage.fragments(stripe)
 }
 
 // ## Choosing a stripe
 
 // The pieces of that stripe that are on offer or have arrived.
 pub spec fn Board.available(self, stripe: Stripe) -> FragmentSet {
-  (@offers.fragments & ~@skipped(stripe)) | (@begun.get(stripe)?.sources.arrived else 0)
+  (@offered_for(stripe) & ~@skipped(stripe)) | (@begun.get(stripe)?.sources.arrived else 0)
 }
 
 // It's missing, and helpers can be chosen for it.
@@ -109,7 +143,7 @@ pub spec fn Board.can_work_on(self, stripe: Stripe) -> Bool {
   if @begun.get(stripe) is some(assembly) {
     assembly.plan is :collecting(_)
   } else {
-    @tally.lacks(stripe) and determines(@equations, @offers.fragments & ~only(@lost), @lost)
+    @tally.lacks(stripe) and determines(@equations, @offered_for(stripe) & ~only(@lost), @lost)
   }
 }
 
@@ -126,8 +160,11 @@ pub fn Board.is_workable(self, stripe: Stripe) -> Bool {
   claim result == @can_work_on(stripe)
 
   if @begun.get(stripe) is some(assembly) { return assembly.plan is :collecting(_) }
-  @tally.is_missing(stripe)
-    and parity.is_determined(@equations, @offers.fragments & ~only(@lost), @lost)
+  @tally.is_missing(stripe) and @has_enough_without(@damage.at(stripe))
+}
+
+fn Board.has_enough_without(self, damaged: FragmentSet) -> Bool {
+  parity.is_determined(@equations, @offers.fragments & ~damaged & ~only(@lost), @lost)
 }
 
 // Returns the lowest stripe that may be taken, and begins it if it's new. Nothing is in hand, so
@@ -144,14 +181,22 @@ pub fn Board.take_next(edit self) -> Stripe? {
 
   claim @has_skips_of(old self)
 
-  var next = if @begun.size < max_set_aside { @first_new() } else { @lowest_if_workable() }
+  var next: Stripe? = none
+  if @begun.size < max_set_aside {
+    next = @first_new()
+    @searched = next else max_stripes
+  } else {
+    next = @lowest_if_workable()
+  }
+
   for stripe, assembly in @begun {
     if assembly.plan is :collecting(_) and stripe <= (next else stripe) { next = stripe }
   }
 
   taken = try next
   if not @begun.has(taken) {
-    @begun[taken] = Assembly(@equations, @lost, @offers.fragments, @offers.costs)
+    @begun[taken] =
+      Assembly(@equations, @lost, @offers.fragments & ~@damage.at(taken), @offers.costs)
   }
 
   taken
@@ -164,11 +209,25 @@ fn Board.lowest_if_workable(self) -> Stripe? {
 
 // Returns the lowest workable stripe that hasn't been begun.
 fn Board.first_new(self) -> Stripe? {
-  if not parity.is_determined(@equations, @offers.fragments & ~only(@lost), @lost) { return none }
+  claim if result is some(found) { @can_work_on(found) and not @begun.has(found) }
+  claim every stripe: Stripe {
+    if @can_work_on(stripe) and not @begun.has(stripe) { result is some(found) and found <= stripe }
+  }
 
-  var stripe = Stripe(try @tally.first_missing())
-  while @begun.has(stripe) { stripe = Stripe(try @tally.first_missing(stripe + 1)) }
-  stripe
+  if not @has_enough_without(0) { return none }
+
+  var scan = Scan(@damage), start = @searched
+  loop {
+    stripe = Stripe(try @tally.first_missing(start))
+    stretch = scan.move_to(stripe)
+    if not @has_enough_without(stretch.damaged) {
+      start = stretch.end
+    } else if @begun.has(stripe) {
+      start = stripe + 1
+    } else {
+      return stripe
+    }
+  }
 }
 
 // ## Answers
@@ -178,6 +237,7 @@ pub fn Board.may_ask(self, position: Position, stripe: Stripe) -> Bool {
   claim if result {
     @tally.lacks(stripe)
       and has(@offers.fragments & ~@skipped(stripe), position)
+      and not @damage.covers(position, stripe)
       and not @holds(position, stripe)
   }
 

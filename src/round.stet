@@ -3,6 +3,7 @@
 import ./assembly { Assembly, Delivery, Piece, Record }
 import ./board { Board }
 import ./collection { Stripe }
+import ./damage { Damage }
 import ./parity { FragmentSet, Position, has, max_fragments, only }
 import ./planner { Cost }
 import ./runs { Tally }
@@ -59,6 +60,8 @@ pub type Round {
     @board.equations == old @board.equations and @board.lost == old @board.lost
   }
 
+  claim every method except [set_damage] { identical(@board.damage, old @board.damage) }
+
   // The libraries are waited for once.
   claim every method {
     if @phase is :calling { old @phase is :calling }
@@ -98,12 +101,17 @@ pub spec fn Round.has_other_requests_of(self, before: Round, position: Position)
   }
 }
 
-pub fn Round.new(take equations: List<FragmentSet>, lost: Position, take tally: Tally) -> Round {
+pub fn Round.new(
+  take equations: List<FragmentSet>,
+  lost: Position,
+  take tally: Tally,
+  take damage: Damage,
+) -> Round {
   claim result.board.equations == equations and result.board.lost == lost
-  claim identical(result.board.tally, tally)
+  claim identical(result.board.tally, tally) and identical(result.board.damage, damage)
   claim result.phase is :calling and result.board.offers.fragments == 0
 
-  Round { board: Board(equations, lost, tally) }
+  Round { board: Board(equations, lost, tally, damage) }
 }
 
 // Returns the phase that comes after a change to the board.
@@ -200,6 +208,16 @@ pub fn Round.lose(edit self, position: Position, survivors: FragmentSet) {
   if not @waits_for(survivors) { @stop_calling() }
 }
 
+// Another fragment is reported damaged, or no longer is. Its library keeps its place.
+pub fn Round.set_damage(edit self, take damage: Damage) {
+  claim identical(@board.damage, damage) and (@phase is :calling) == (old @phase is :calling)
+  claim identical(@seats, old @seats) and identical(@board.offers, old @board.offers)
+  claim identical(@requests, old @requests) and @board.has_skips_of(old @board)
+
+  @board.set_damage(damage)
+  @phase = go_on(edit @board, @phase)
+}
+
 fn Round.withdraw(edit self, position: Position) {
   claim @is_without(old self, position) and identical(@seats, old @seats)
   claim @has_other_requests_of(old self, position)
@@ -247,7 +265,7 @@ pub fn Round.awaits(self, position: Position) -> Bool {
 }
 
 // Returns the library's request if that's still one to send. It is even if the plan has changed or
-// its stripe has been set aside, but not once that's rebuilt.
+// its stripe has been set aside, but not once that's rebuilt, or reported damaged in its fragment.
 pub fn Round.owed(self, position: Position) -> Request? {
   request = try @request(position)
   if @board.may_ask(position, request.stripe) { request } else { none }

@@ -25,11 +25,15 @@ fn Round.first(self) -> Assembly {
   @board.begun.get(0) else panic("the first stripe is unfinished")
 }
 
+fn no_damage() -> Damage { Damage(List.filled(max_fragments, Runs())) }
+
 fn tally_of(stripes: Size) -> Tally { Tally { wanted: Runs.below(stripes), rebuilt: Runs() } }
 
 fn Round.asked(self) -> List<Position> { [b, c, p, q].filter(position => @needs(position)) }
 
-fn new_round(stripes: Size = 2) -> Round { Round([0b01011, 0b10111], 0, tally_of(stripes)) }
+fn new_round(stripes: Size = 2) -> Round {
+  Round([0b01011, 0b10111], 0, tally_of(stripes), no_damage())
+}
 
 fn full_round() -> Round {
   var round = new_round()
@@ -152,7 +156,7 @@ fn is_enough(known: Set<Int>) -> Bool {
 fn mirrored_round() -> Round {
   var equations: List<FragmentSet> = [0x1ff, only(0) | only(17)]
   for position in 1..=8 { equations.push(only(position) | only(position + 8)) }
-  Round(equations, 0, tally_of(1))
+  Round(equations, 0, tally_of(1), no_damage())
 }
 
 const mirrored: [u8; 18] = [255, 1, 2, 4, 8, 16, 32, 64, 128, 1, 2, 4, 8, 16, 32, 64, 128, 255]

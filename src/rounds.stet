@@ -68,7 +68,8 @@ pub fn State.call_in(
   }
 
   if tally.first_missing() is none { return }
-  var round = @rounds.get(post.repair) else Round(collection.equations(), lost, tally)
+  var round = @rounds.get(post.repair)
+    else Round(collection.equations(), lost, tally, Damage(List.filled(max_fragments, Runs())))
   round.expire(post.position, now)
   round.call_in(post.position, post.seat, cost, survivors, start_by)
   @rounds.put(post.repair, round)

@@ -6,6 +6,7 @@ import server/saved_state
 import server/store
 import ./assembly { Piece, Record }
 import ./collection { Checksum, Collection, Name, Stripe, equations_of }
+import ./damage { Damage }
 import ./parity { FragmentSet, Position, max_fragments }
 import ./planner { Cost }
 import ./protocol { Target }
