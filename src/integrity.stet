@@ -118,14 +118,18 @@ pub proof fn restarted_state_is_valid(state: State) {
   claim State { ..state, rounds: store.Table() }.is_valid()
 }
 
-// A repair is for a fragment that exists, and only counts stripes that it wants.
+// A repair is for a fragment that exists, wants only stripes that it has, and counts only those.
 spec fn State.has_fitting_repairs(self) -> Bool {
   every key: RepairKey {
     if @repairs.row(key) is some(repair) {
       @collections.row(key.0) is some(collection)
         and key.1 < collection.fragments.size
         and every stripe: Int {
-          if repair.rebuilt.contains(stripe) { @wants(key, stripe) }
+          if @wants(key, stripe) {
+            0 <= stripe < collection.stripe_count()
+          } else {
+            not repair.rebuilt.contains(stripe)
+          }
         }
     }
   }
@@ -167,7 +171,8 @@ spec fn State.has_distinct_ids(self) -> Bool {
   }
 }
 
-// A round is for an unfinished repair, and solves that collection's equations for that fragment.
+// A round is for an unfinished repair, and solves that collection's equations for that fragment. It
+// knows what's missing and what's damaged.
 spec fn State.has_fitting_rounds(self) -> Bool {
   every key: RepairKey {
     if @rounds.row(key) is some(round) {
@@ -177,6 +182,7 @@ spec fn State.has_fitting_rounds(self) -> Bool {
         and round.board.equations == equations_of(collection.fragments)
         and round.board.lost == key.1
         and @is_tally_of(key, round.board.tally)
+        and @is_damage_of(key.0, round.board.damage)
     }
   }
 }

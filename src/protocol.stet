@@ -5,9 +5,12 @@ import ./collection {
 }
 import ./planner { Cost }
 import ./rejection { Rejection }
+import ./runs { Run }
 
 pub const max_request_line = 128 << 10  // The longest REGISTER is about 70 KB.
 pub const max_short_line = 1_024        // This is for HELLO, and for a helper's answers.
+
+const max_runs = 1_000
 
 // Names a repair, by the fragment that it rebuilds.
 pub data Target { collection: Name, fragment: Name }
@@ -17,6 +20,7 @@ pub type Request =
   | sums(Name, Stripe, List<Checksum>)
   | show(Name)
   | lost(Target, replacement: Name)
+  | damaged(Target, List<Run>)
   | cancel(Target)
   | status(Target)
   | missing(Target)
@@ -68,6 +72,8 @@ fn parse_request(words: [Str]) -> Request {
     ["SHOW", name] => :show(parse_name(name))
     ["LOST", name, fragment, replacement] =>
       :lost(parse_target(name, fragment), parse_name(replacement))
+    ["DAMAGED", name, fragment, _, ..] =>
+      :damaged(parse_target(name, fragment), parse_runs(words[3..]))
     ["CANCEL", name, fragment] => :cancel(parse_target(name, fragment))
     ["STATUS", name, fragment] => :status(parse_target(name, fragment))
     ["MISSING", name, fragment] => :missing(parse_target(name, fragment))
@@ -83,12 +89,30 @@ fn parse_target(collection: Str, fragment: Str) -> Target {
   Target { collection: parse_name(collection), fragment: parse_name(fragment) }
 }
 
+fn is_number(word: Str) -> Bool {
+  not word.is_empty() and word.bytes.all(byte => byte.is_digit())
+}
+
 fn parse_number(word: Str) -> Int {
-  if not word.bytes.all(byte => byte.is_digit()) { fail Rejection.syntax }
+  if not is_number(word) { fail Rejection.syntax }
   word.to_int() else fail Rejection.range
 }
 
 fn parse_stripe(word: Str) -> Stripe { Stripe.of(parse_number(word)) else fail Rejection.range }
+
+// A run is `7` or `3-5`, with both ends included. A malformed one counts before any range does.
+fn parse_runs(words: [Str]) -> List<Run> {
+  ends = words.map(word => {
+    (first, last) = word.cut('-')
+    (first, last else first)
+  })
+
+  if not ends.all(((first, last)) => is_number(first) and is_number(last)) { fail Rejection.syntax }
+  runs =
+    ends.map(((first, last)) => Run { first: parse_stripe(first), end: parse_stripe(last) + 1 })
+  if runs.size > max_runs or runs.any(run => run.end <= run.first) { fail Rejection.range }
+  runs
+}
 
 fn parse_cost(word: Str) -> Cost { Cost.of(parse_number(word)) else fail Rejection.range }
 

@@ -1,4 +1,5 @@
-// The repairs that are open, from the report of a loss until the replacement has the fragment.
+// The repairs that are open, from the report of a loss or of damage until the replacement has the
+// fragment.
 part of state
 
 // A repair may hold 17 stripes of each helper's in memory.
@@ -7,7 +8,7 @@ const max_repairs_per_reporter = 100
 // Other writers wait for a change, so a closed repair's stripes are removed a few at a time.
 const stripes_per_sweep = 16
 
-// The collection, and the fragment that's lost.
+// The collection, and the fragment that's lost or damaged.
 pub type RepairKey = (Name, Position)
 
 // Tells a repair's stripes from those of an earlier repair of the same fragment.
@@ -17,7 +18,8 @@ data Repair {
   id: RepairId,
   reporter: Name,
   replacement: Name,
-  rebuilt: Runs,  // These stripes are saved.
+  damaged: Runs?,  // It wants these stripes, or all of them if the fragment is lost.
+  rebuilt: Runs,   // These stripes are saved.
 }
 
 Repair is store.Row {
@@ -28,6 +30,7 @@ Repair is store.Row {
       id: old.id,
       reporter: old.reporter,
       replacement: old.replacement,
+      damaged: none,
       rebuilt: Runs.below(old.rebuilt),
     }
   }
@@ -73,7 +76,15 @@ spec fn State.keeps(self, library: Name, target: Target) -> Bool {
 
 fn State.repair(self, key: RepairKey) -> Repair { @repairs.get(key) else fail Rejection.missing }
 
-// The fragments that aren't lost.
+spec fn State.is_lost(self, key: RepairKey) -> Bool {
+  @repairs.row(key) is some(repair) and repair.damaged is none
+}
+
+spec fn State.is_damaged(self, key: RepairKey, stripe: Stripe) -> Bool {
+  @repairs.row(key)?.damaged is some(stripes) and stripes.contains(stripe)
+}
+
+// The fragments that aren't lost, though they may be damaged.
 fn State.survivors(self, name: Name) -> FragmentSet {
   claim succeeds == (@collections.row(name) is not none)
   claim if succeeds { @are_survivors(name, result) }
@@ -81,10 +92,11 @@ fn State.survivors(self, name: Name) -> FragmentSet {
   var survivors: FragmentSet = 0
   for position in 0..@collection(name).fragments.size {
     invariant every other: Position {
-      parity.has(survivors, other) == (other < position and @repairs.row((name, other)) is none)
+      parity.has(survivors, other) == (other < position and not @is_lost((name, other)))
     }
 
-    if not @repairs.has((name, position)) { survivors |= parity.only(position) }
+    is_lost = @repairs.get((name, position)) is some(repair) and repair.damaged is none
+    if not is_lost { survivors |= parity.only(position) }
   }
 
   survivors
@@ -93,7 +105,26 @@ fn State.survivors(self, name: Name) -> FragmentSet {
 spec fn State.are_survivors(self, name: Name, set: FragmentSet) -> Bool {
   @collections.row(name) is some(collection) and every position: Position {
     parity.has(set, position)
-      == (position < collection.fragments.size and @repairs.row((name, position)) is none)
+      == (position < collection.fragments.size and not @is_lost((name, position)))
+  }
+}
+
+fn State.damage(self, name: Name) -> Damage {
+  claim @is_damage_of(name, result)
+
+  var by_position = List<Runs>()
+  for position in 0..max_fragments {
+    by_position.push(@repairs.get((name, position))?.damaged else Runs())
+  }
+
+  Damage(by_position)
+}
+
+spec fn State.is_damage_of(self, name: Name, damage: Damage) -> Bool {
+  every position: Position {
+    every stripe: Stripe {
+      damage.covers(position, stripe) == @is_damaged((name, position), stripe)
+    }
   }
 }
 
@@ -101,8 +132,9 @@ fn State.tally(self, key: RepairKey) -> Tally {
   claim succeeds == (@repairs.row(key) is not none and @collections.row(key.0) is not none)
   claim if succeeds { @is_tally_of(key, result) }
 
-  wanted = Runs.below(Size(@collection(key.0).stripe_count()))
-  Tally { wanted, rebuilt: @repair(key).rebuilt }
+  stripe_count = Size(@collection(key.0).stripe_count())
+  repair = @repair(key)
+  Tally { wanted: repair.damaged else Runs.below(stripe_count), rebuilt: repair.rebuilt }
 }
 
 spec fn State.is_tally_of(self, key: RepairKey, tally: Tally) -> Bool {
@@ -113,9 +145,9 @@ spec fn State.is_tally_of(self, key: RepairKey, tally: Tally) -> Bool {
 }
 
 spec fn State.wants(self, key: RepairKey, stripe: Int) -> Bool {
-  @repairs.row(key) is not none
-    and @collections.row(key.0) is some(collection)
-    and 0 <= stripe < collection.stripe_count()
+  repair = @repairs.row(key) else return false
+  if repair.damaged is some(stripes) { return stripes.contains(stripe) }
+  @collections.row(key.0) is some(collection) and 0 <= stripe < collection.stripe_count()
 }
 
 spec fn State.has_rebuilt(self, key: RepairKey, stripe: Int) -> Bool {
@@ -146,10 +178,51 @@ fn State.is_replacement(self, library: Name, name: Name) -> Bool {
 pub fn State.report_loss(edit self, caller: Name, target: Target, replacement: Name, id: RepairId) {
   claim if succeeds {
     (@is_curator(caller, target.collection) or @keeps(caller, target))
-      and @repair_of(target) == Repair { id, reporter: caller, replacement, rebuilt: Runs() }
+      and @repair_of(target) is some(repair)
+      and repair == Repair { id, reporter: caller, replacement, damaged: none, rebuilt: Runs() }
   }
 
-  (name, lost) = @key_of(target)
+  key = @key_of(target)
+  @open(key, Repair { id, reporter: caller, replacement, damaged: none, rebuilt: Runs() })
+  dismiss(edit @rounds, key, @survivors(key.0))
+}
+
+// Returns the fragment's keeper, who is its replacement.
+pub fn State.report_damage(
+  edit self,
+  caller: Name,
+  target: Target,
+  stripes: Runs,
+  id: RepairId,
+) -> Name {
+  claim if succeeds {
+    (@is_curator(caller, target.collection) or @keeps(caller, target))
+      and @keeps(result, target)
+      and @repair_of(target) is some(repair)
+      and repair
+        == Repair { id, reporter: caller, replacement: result, damaged: stripes, rebuilt: Runs() }
+  }
+
+  key = @key_of(target)
+  collection = @collection(key.0)
+  if stripes.first_in(Size(collection.stripe_count())) is not none { fail Rejection.range }
+
+  keeper = collection.fragments[key.1].keeper
+  @open(key, Repair {
+    id,
+    reporter: caller,
+    replacement: keeper,
+    damaged: stripes,
+    rebuilt: Runs(),
+  })
+
+  replan(edit @rounds, key.0, @damage(key.0))
+  keeper
+}
+
+fn State.open(edit self, key: RepairKey, take repair: Repair) {
+  (name, lost) = key
+  Repair { id, reporter: caller, replacement, .. } = repair
   collection = @collection(name)
   if caller != collection.curator and collection.kept_by(caller) != lost {
     fail Rejection.forbidden
@@ -168,8 +241,7 @@ pub fn State.report_loss(edit self, caller: Name, target: Target, replacement: N
     panic("a repair's id is new")
   }
 
-  @repairs.insert((name, lost), Repair { id, reporter: caller, replacement, rebuilt: Runs() })
-  dismiss(edit @rounds, (name, lost), @survivors(name))
+  @repairs.insert(key, repair)
 }
 
 // A lost fragment's keeper can't go on helping with the collection's other repairs.
@@ -194,13 +266,45 @@ spec fn is_dismissed(
 ) -> Bool {
   if key.0 == lost.0 and key.1 < end and before.row(key) is some(was) {
     rounds.row(key) is some(round)
-      and round.board.equations == was.board.equations
-      and round.board.lost == was.board.lost
-      and identical(round.board.tally, was.board.tally)
-      and (was.is_deserted() or round.start_by == was.start_by)
-      and round.board.keeps_pieces_of(was.board)
-      and (round.phase is not :calling or was.phase is :calling)
+      and round.continues(was)
+      and identical(round.board.damage, was.board.damage)
       and round.board.offers.fragments == was.board.offers.fragments & ~parity.only(lost.1)
+  } else {
+    identical(rounds.row(key), before.row(key))
+  }
+}
+
+// Tells each of the collection's rounds what's damaged now.
+fn replan(edit rounds: Rounds, name: Name, damage: Damage) {
+  claim every key: RepairKey {
+    is_replanned(rounds, old rounds, key, name, damage, max_fragments)
+  }
+
+  for position in 0..max_fragments {
+    // The rounds below this position are done, and the rest are as they were.
+    invariant every key: RepairKey {
+      is_replanned(rounds, old rounds, key, name, damage, position)
+    }
+
+    _ = rounds.update((name, position), round => round.set_damage(damage))
+  }
+}
+
+// That collection's rounds below `end` know of the damage, and have lost no offer and no piece. No
+// other is touched.
+spec fn is_replanned(
+  rounds: Rounds,
+  before: Rounds,
+  key: RepairKey,
+  name: Name,
+  damage: Damage,
+  end: Int,
+) -> Bool {
+  if key.0 == name and key.1 < end and before.row(key) is some(was) {
+    rounds.row(key) is some(round)
+      and round.continues(was)
+      and identical(round.board.damage, damage)
+      and identical(round.board.offers, was.board.offers)
   } else {
     identical(rounds.row(key), before.row(key))
   }
@@ -251,6 +355,7 @@ fn State.close(edit self, key: RepairKey) {
   @closed_repairs.insert(@repair(key).id, ClosedRepair {})
   @repairs.remove(key)
   @rounds.remove(key)
+  replan(edit @rounds, key.0, @damage(key.0))
 }
 
 pub fn State.needs_sweep(self) -> Bool { @closed_repairs.size() > 0 }
@@ -329,7 +434,7 @@ pub type Outlook =
   | calling        // The libraries still have time to call in.
   | workable       // Helpers can be chosen for it.
   | insufficient   // What's on offer doesn't determine it.
-  | unrecoverable  // Nor would all of the surviving fragments.
+  | unrecoverable  // Nor would all of the surviving fragments that aren't damaged in it.
   | mismatch       // A set has failed, and none is left to choose.
 
 pub type Progress =
@@ -384,14 +489,16 @@ fn State.outlook(self, key: RepairKey, stripe: Stripe) -> Outlook {
   claim if succeeds and @is_valid() and @lacks(key, stripe) { @is_true_in(key, stripe, result) }
 
   (name, lost) = key
-  is_recoverable = @collection(name).can_rebuild(lost, @survivors(name))
+  collection = @collection(name)
+  survivors = @survivors(name)
   if @rounds.get(key) is some(round) and round.phase is not :calling {
     if round.board.is_workable(stripe) { return :workable }
     if round.board.begun.get(stripe)?.plan is some(:mismatch) { return :mismatch }
-    return if is_recoverable { :insufficient } else { :unrecoverable }
+    sound = survivors & ~round.board.damage.at(stripe)
+    return if collection.can_rebuild(lost, sound) { :insufficient } else { :unrecoverable }
   }
 
-  if is_recoverable { :calling } else { :unrecoverable }
+  if collection.can_rebuild(lost, survivors) { :calling } else { :unrecoverable }
 }
 
 spec fn State.is_true_of(self, key: RepairKey, progress: Progress) -> Bool {
@@ -416,11 +523,12 @@ spec fn State.is_true_in(self, key: RepairKey, stripe: Stripe, outlook: Outlook)
   collection = @collections.row(key.0) else return false
   round = @rounds.row(key)
   can_go_on = round is some(live) and collection.is_determined(key.1, live.board.available(stripe))
+  is_calling = round?.phase is (none | some(:calling))
   match outlook {
-    :calling => round?.phase is (none | some(:calling)) and @survivors_suffice(key, true)
+    :calling => is_calling and @survivors_suffice(key, none, true)
     :workable => can_go_on
-    :insufficient => not can_go_on and @survivors_suffice(key, true)
-    :unrecoverable => @survivors_suffice(key, false)
+    :insufficient => not can_go_on and @survivors_suffice(key, stripe, true)
+    :unrecoverable => @survivors_suffice(key, if is_calling { none } else { stripe }, false)
     :mismatch => round is some(stuck)
       and stuck.board.begun.get(stripe) is some(assembly)
       and not assembly.sources.failed.is_empty()
@@ -428,10 +536,16 @@ spec fn State.is_true_in(self, key: RepairKey, stripe: Stripe, outlook: Outlook)
   }
 }
 
-// Whether `answer` is the truth about whether the surviving fragments determine the lost one.
-spec fn State.survivors_suffice(self, key: RepairKey, answer: Bool) -> Bool {
-  @collections.row(key.0) is some(collection) and any survivors: FragmentSet {
-    @are_survivors(key.0, survivors) and collection.is_determined(key.1, survivors) == answer
+// Whether `answer` is the truth about whether the surviving fragments determine the lost one. If
+// there's a stripe, those that are damaged in it don't count.
+spec fn State.survivors_suffice(self, key: RepairKey, stripe: Stripe?, answer: Bool) -> Bool {
+  @collections.row(key.0) is some(collection) and any set: FragmentSet {
+    collection.is_determined(key.1, set) == answer and every position: Position {
+      parity.has(set, position)
+        == (position < collection.fragments.size
+          and not @is_lost((key.0, position))
+          and not (stripe is some(it) and @is_damaged((key.0, position), it)))
+    }
   }
 }
 

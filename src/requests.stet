@@ -4,7 +4,7 @@ import server/rules
 import ./collection { Collection, Fragment, Name }
 import ./protocol { Request }
 import ./rejection { Rejection }
-import ./runs { Run }
+import ./runs { Run, Runs }
 import ./state { Progress, Status, database }
 
 // Returns the reply, without its last newline.
@@ -31,6 +31,15 @@ pub fn respond(request: Request, caller: Name, members: config.Tokens) -> Text {
         (state, tx) => state.report_loss(caller, target, replacement, tx.new_id()),
       )
       "OK"
+    }
+    :damaged(target, runs) => {
+      stripes = Runs.of(runs)
+      database.change(rules.no_caller(), (state, tx) => {
+        keeper = state.report_damage(caller, target, stripes, tx.new_id())
+        if not members.has(keeper) { fail Rejection.stranger }
+      })
+
+      "OK {stripes.count()}"
     }
     :cancel(target) => {
       database.change(rules.no_caller(), (state, _) => state.cancel(caller, target))

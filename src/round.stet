@@ -52,25 +52,9 @@ pub type Round {
   claim every method except [ask, expire] { @has_no_new_request(old self) }
 
   // Only an upload touches what has arrived or failed. No offer, skip or departure does.
-  claim every method except [deliver] {
-    @board.keeps_pieces_of(old @board) and identical(@board.tally, old @board.tally)
-  }
-
-  claim every method {
-    @board.equations == old @board.equations and @board.lost == old @board.lost
-  }
-
+  claim every method except [deliver] { @continues(old self) }
+  claim every method { @is_round_of(old self) }
   claim every method except [set_damage] { identical(@board.damage, old @board.damage) }
-
-  // The libraries are waited for once.
-  claim every method {
-    if @phase is :calling { old @phase is :calling }
-  }
-
-  // While any library is waiting, nothing puts off the start.
-  claim every method {
-    if not (old self).is_deserted() { @start_by == old @start_by }
-  }
 
   // Each library's cost is the one that it stated.
   claim every method except [call_in] { @board.offers.costs == old @board.offers.costs }
@@ -87,6 +71,20 @@ pub spec fn follows(before: Phase, after: Phase, board: Board) -> Bool {
   if before is :collecting(held) and board.can_work_on(held) { return after == before }
   :collecting(taken) = after else return true
   every lower: Stripe { lower >= taken or not board.may_take(lower) }
+}
+
+// The libraries are waited for once, and while any is waiting, nothing puts off the start.
+pub spec fn Round.is_round_of(self, before: Round) -> Bool {
+  @board.equations == before.board.equations
+    and @board.lost == before.board.lost
+    and (@phase is not :calling or before.phase is :calling)
+    and (before.is_deserted() or @start_by == before.start_by)
+}
+
+pub spec fn Round.continues(self, before: Round) -> Bool {
+  @is_round_of(before)
+    and @board.keeps_pieces_of(before.board)
+    and identical(@board.tally, before.board.tally)
 }
 
 pub spec fn Round.has_no_new_request(self, before: Round) -> Bool {
@@ -162,9 +160,9 @@ pub fn Round.call_in(
   if not @waits_for(survivors) { @stop_calling() }
 }
 
-// Whether any of those has yet to call in.
+// Whether any of those has yet to call in. A damaged fragment survives, but can't help itself.
 pub fn Round.waits_for(self, survivors: FragmentSet) -> Bool {
-  survivors & ~@board.offers.fragments != 0
+  survivors & ~only(@board.lost) & ~@board.offers.fragments != 0
 }
 
 // Goes ahead without those who haven't called in.

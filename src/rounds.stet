@@ -22,11 +22,12 @@ pub fn State.call_in(
   now: MonotonicTime,
   start_by: MonotonicTime,
 ) {
-  // Just the keepers of surviving fragments can offer.
+  // Just the keepers of the other surviving fragments can offer.
   claim succeeds
     == (@is_keeper(post)
       and @repairs.row(post.repair) is not none
-      and @repairs.row((post.repair.0, post.position)) is none)
+      and post.position != post.repair.1
+      and not @is_lost((post.repair.0, post.position)))
 
   // Unless the fragment is already rebuilt, the offer is taken into the plan at its cost.
   claim if succeeds and not @is_rebuilt(post.repair) {
@@ -43,7 +44,7 @@ pub fn State.call_in(
       (old self).are_survivors(post.repair.0, set)
         and (live.phase is :calling)
           == ((old @rounds).row(post.repair)?.phase is (none | some(:calling))
-            and set & ~live.board.offers.fragments != 0)
+            and set & ~parity.only(post.repair.1) & ~live.board.offers.fragments != 0)
     }
   }
 
@@ -63,13 +64,12 @@ pub fn State.call_in(
   collection = @collection(name)
   tally = @tally(post.repair)
   survivors = @survivors(name)
-  if collection.kept_by(post.library) != post.position or not parity.has(survivors, post.position) {
-    fail Rejection.forbidden
-  }
+  can_help = parity.has(survivors, post.position) and post.position != lost
+  if collection.kept_by(post.library) != post.position or not can_help { fail Rejection.forbidden }
 
   if tally.first_missing() is none { return }
-  var round = @rounds.get(post.repair)
-    else Round(collection.equations(), lost, tally, Damage(List.filled(max_fragments, Runs())))
+  var round =
+    @rounds.get(post.repair) else Round(collection.equations(), lost, tally, @damage(name))
   round.expire(post.position, now)
   round.call_in(post.position, post.seat, cost, survivors, start_by)
   @rounds.put(post.repair, round)
@@ -161,8 +161,11 @@ pub fn State.duty(self, post: Post) -> Duty {
     result is :done
   }
 
-  // Nobody is asked for a stripe that isn't wanted, or is already rebuilt.
-  claim if @is_valid() and result is :upload(asked, _, _) { @lacks(post.repair, asked) }
+  // Nobody is asked for a stripe that isn't wanted, is already rebuilt, or is reported damaged in
+  // their fragment.
+  claim if @is_valid() and result is :upload(asked, _, _) {
+    @lacks(post.repair, asked) and not @is_damaged((post.repair.0, post.position), asked)
+  }
 
   round = @round_of(post) else return :done
   if round.phase is :calling { return :wait_for_others(round.start_by) }

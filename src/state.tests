@@ -57,6 +57,7 @@ test "one library can't open more than its share of repairs or collections" {
 
   next = Target { collection: Name("c{max_repairs_per_reporter}"), fragment: "a" }
   expect state.report_loss("ann", next, "ann", "next") fails Rejection.quota
+  expect state.report_damage("ann", next, Runs.below(1), "next") fails Rejection.quota
   state.report_loss("curator", next, "ann", "next")
 }
 
@@ -116,6 +117,7 @@ test "a change that takes a repair back, or gives it to another library, is refu
     Repair { ..repair, rebuilt: Runs.below(1) },
     Repair { ..repair, rebuilt: Runs.of([Run { first: 1, end: 3 }]) },
     Repair { ..repair, replacement: "cy" },
+    Repair { ..repair, damaged: Runs.below(2) },
   )
   expect broken_rule(state, after => after.repairs.put(("maps", 0), changed))
     == "an open repair's stripes stay rebuilt, and nothing else about it changes"
