@@ -1,7 +1,8 @@
 // Reports of damage, whose repairs want only some stripes.
-import server/scenarios
+import tasks
+import server/scenarios { close, main_host, power_loss, start, wait }
 import ./scene { send, sign_in, with_server }
-import ./shelf { Shelf, missing, status }
+import ./shelf { Shelf, lose_a, mirror_layout, missing, status }
 
 with scenarios
 
@@ -57,5 +58,151 @@ test "damage is reported by the curator or the keeper, once, and in stripes that
     expect send("bo", "DAMAGED c b {"9 ".repeat(1_000)}") == "OK 1"
     expect send("curator", "REGISTER draft 4 4 a@ann p@bo=a") == "OK 1"
     expect send("ann", "DAMAGED draft a 0") == "ERR incomplete"
+  })
+}
+
+// ## A damaged fragment in the collection's other repairs
+
+test "two damaged fragments repair each other, except where both are damaged" {
+  with_server(() => {
+    var shelf = Shelf()
+    for library in ["ann", "bo"] { sign_in(library) }
+    expect send("ann", "DAMAGED c a 2 5") == "OK 2" and send("bo", "DAMAGED c b 5 8") == "OK 2"
+    for connection in ["bo/a", "cy/a"] { shelf.offer(connection) }
+    for connection in ["ann/b", "cy/b"] { shelf.offer(connection, fragment: "b") }
+    shelf.run()
+    expect status("a") == "OK ann 1/2 unrecoverable" and status("b") == "OK bo 1/2 unrecoverable"
+    expect missing("a") == "OK 5" and missing("b") == "OK 5"
+    for connection in ["bo/a", "cy/a"] { expect shelf.asked(connection) == [2] }
+    for connection in ["ann/b", "cy/b"] { expect shelf.asked(connection) == [8] }
+    for request in ["GET c a 5", "KEPT c a"] { expect send("ann", request) == "ERR unrecoverable" }
+
+    expect send("bo", "CANCEL c b") == "OK"
+    shelf.run()
+    for connection in ["bo/a", "cy/a"] { expect shelf.asked(connection) == [2, 5] }
+    expect status("a") == "OK ann 2/2 rebuilt"
+  })
+}
+
+test "a helper that reports damage keeps its place, and is left out of just that stripe" {
+  with_server(() => {
+    var shelf = Shelf("{mirror_layout} q@di=b")
+    lose_a()
+    for (library, cost) in [("bo", 1), ("cy", 1), ("di", 5)] { shelf.offer(library, cost) }
+    sign_in("bo/2")
+    expect send("bo/2", "DAMAGED c b 4") == "OK 1"
+    shelf.run(end: 4)
+    expect status() == "OK fay 4/10 collecting 6 p^q"
+    shelf.run(end: 5)
+    expect status() == "OK fay 5/10 collecting 2 b^p"
+    shelf.run()
+    expect shelf.asked("bo") == [0, 1, 2, 3, 5, 6, 7, 8, 9] and shelf.asked("di") == [4]
+  })
+}
+
+test "a damaged stripe isn't asked for once it's rebuilt either, until it's KEPT" {
+  with_server(() => {
+    var shelf = Shelf("{mirror_layout} q@di=b", stripes: 2)
+    lose_a()
+    sign_in("bo")
+    expect send("bo", "DAMAGED c b 0") == "OK 1"
+    for connection in ["bo/a", "cy/a"] { shelf.offer(connection) }
+    shelf.offer("di/b", fragment: "b")
+    wait(30s)
+    shelf.run()
+    expect status("b") == "OK bo 1/1 rebuilt" and status("a") == "OK fay 1/2 insufficient"
+
+    expect send("bo", "KEPT c b") == "OK"
+    shelf.run()
+    expect shelf.asked("bo/a") == [1, 0] and status("a") == "OK fay 2/2 rebuilt"
+  })
+}
+
+test "a piece still counts if it was asked for before its stripe was reported damaged" {
+  with_server(() => {
+    var shelf = Shelf(stripes: 2)
+    lose_a()
+    for library in ["bo", "cy"] { shelf.offer(library) }
+    has_arrived = each(true, false)
+    if has_arrived { shelf.upload("bo") }
+    expect send("curator", "DAMAGED c b 0") == "OK 1"
+    expect send("fay", "GET c a 0") == if has_arrived { "ERR pending" } else { "ERR unrecoverable" }
+    shelf.run()
+    expect status() == "OK fay 2/2 rebuilt" and shelf.uploads == 4
+  })
+}
+
+test "a request isn't repeated on a new connection once its stripe is reported damaged" {
+  with_server(() => {
+    var shelf = Shelf(stripes: 2)
+    lose_a()
+    for library in ["bo", "cy"] { shelf.offer(library) }
+    expect send("curator", "DAMAGED c b 0") == "OK 1"
+    shelf.offer("bo/2")
+    expect shelf.asked("bo/2") == [1]
+  })
+}
+
+test "a damaged fragment's keeper is waited for, and damage changes no word until the wait is over" {
+  with_server(() => {
+    var shelf = Shelf()
+    lose_a()
+    expect send("curator", "DAMAGED c b 0-9") == "OK 10"
+    shelf.offer("cy")
+    expect status() == "OK fay 0/10 calling" and send("fay", "GET c a 0") == "ERR pending"
+    if each(true, false) { shelf.offer("bo") } else { wait(30s) }
+    expect status() == "OK fay 0/10 unrecoverable"
+  })
+}
+
+test "a restart keeps what's wanted, what's rebuilt and what others mustn't be asked for" {
+  with_server(() => {
+    var shelf = Shelf()
+    expect send("curator", "DAMAGED c a 1-3 8") == "OK 4"
+    expect send("curator", "DAMAGED c b 1") == "OK 1"
+    for library in ["bo", "cy"] { shelf.offer(library) }
+    shelf.run(end: 3)
+    power_loss()
+    start([])
+    close("curator")
+    sign_in("curator")
+    expect status() == "OK ann 1/4 calling" and missing() == "OK 1 3 8"
+
+    shelf.helpers.clear()
+    for connection in ["bo/2", "cy/2"] { shelf.offer(connection) }
+    shelf.run()
+    expect shelf.asked("bo/2") == [3, 8] and status() == "OK ann 3/4 unrecoverable"
+  })
+}
+
+test "on a full disk, a report of damage can be canceled, which replans the other repairs" {
+  with_server(() => {
+    var shelf = Shelf(stripes: 1)
+    lose_a()
+    expect send("curator", "DAMAGED c b 0") == "OK 1"
+    for library in ["bo", "cy"] { shelf.offer(library) }
+    main_host().edit_disk(disk => { disk.free_bytes = 0 })
+    var count = 0
+    while send("fay", "REGISTER c{count} 1 1 a@ann p@bo=a") == "OK 1" { count += 1 }
+
+    expect send("curator", "CANCEL c b") == "OK"
+    expect status() == "OK fay 0/1 collecting 2 b^p"
+  })
+}
+
+test "when damage is reported just as its stripe comes up, the repair goes on with the next" {
+  with_server(() => {
+    var shelf = Shelf(stripes: 3)
+    lose_a()
+    for library in ["bo", "cy"] { shelf.offer(library) }
+    shelf.upload("bo")
+    simulate(only: [], () => {
+      _ = tasks.all(() => shelf.upload("cy"), () => send("curator", "DAMAGED c b 1"))
+    })
+
+    // A request that went out before the report may have been answered.
+    shelf.run()
+    was_asked = shelf.asked("bo").has(1) and shelf.asked("cy").has(1)
+    expect missing() == if was_asked { "OK" } else { "OK 1" }
   })
 }

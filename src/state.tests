@@ -82,6 +82,27 @@ test "a repair that was saved with a count has rebuilt its first stripes, and go
   state.finish("cy", target)
 }
 
+test "a request that hasn't been sent yet is dropped if its stripe is reported damaged" {
+  var state = State {}
+  state.add_mirrored("maps", 2)
+  state.report_loss("ann", Target { collection: "maps", fragment: "a" }, "ann", id: "a")
+  post = state.post_for("bo", Target { collection: "maps", fragment: "a" }, Seat("seat"))
+  now = Clock.monotonic()
+  state.call_in(post, 1, now, MonotonicTime.distant_future())
+  state.ask(post, now)
+  expect state.duty(post) == :upload(0, 1, now + 60s)
+
+  _ = state.report_damage(
+    "bo",
+    Target { collection: "maps", fragment: "p" },
+    Runs.below(1),
+    id: "p",
+  )
+  expect state.duty(post) == :ask
+  state.ask(post, now + 1s)
+  expect state.duty(post) == :upload(1, 1, now + 61s)
+}
+
 // ## The rules, tried on changes that no request makes
 
 fn broken_rule(before: State, make_edit: fn(edit State) fails Rejection) -> Text? {
