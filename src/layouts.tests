@@ -70,6 +70,9 @@ type Model {
   skipped: List<Int> = [0, 0, 0],  // by stripe
   arrived: List<Int> = [0, 0, 0],  // by stripe
   asked: Map<Int, Int> = Map(),    // the stripe that each library has yet to answer for
+  damaged: List<Int> = [0, 0, 0],  // by stripe, the other fragments that are reported damaged
+  replacement: Text = "newcomer",
+  wanted: List<Int> = [0, 1, 2],
   missing: List<Int> = [0, 1, 2],
   in_hand: Int? = none,
 }
@@ -132,7 +135,7 @@ fn Model.cheapest(self, stripe: Int, known: Int) -> Int? {
 }
 
 fn Model.available(self, stripe: Int) -> Int {
-  (@connected & @survivors & ~@skipped[stripe]) | @arrived[stripe]
+  (@connected & @survivors & ~@skipped[stripe] & ~@damaged[stripe]) | @arrived[stripe]
 }
 
 fn Model.plan(self, stripe: Int) -> Int? { @cheapest(stripe, @available(stripe)) }
@@ -140,7 +143,7 @@ fn Model.plan(self, stripe: Int) -> Int? { @cheapest(stripe, @available(stripe))
 // What the server should say of a stripe that has no plan.
 fn Model.obstacle(self, stripe: Int) -> Text {
   if @ways.any(set => @has_failed(stripe, set)) { return "mismatch" }
-  if @is_enough(@survivors) { "insufficient" } else { "unrecoverable" }
+  if @is_enough(@survivors & ~@damaged[stripe]) { "insufficient" } else { "unrecoverable" }
 }
 
 fn Model.is_finished(self) -> Bool { @missing.is_empty() }
@@ -173,8 +176,8 @@ fn Model.check(edit self, heard: List<(Int, Text)> = []) {
   }
 
   status = send("curator", "STATUS c {@lost}")
-  progress =
-    status.strip_prefix("OK newcomer {3 - @missing.size}/3 ") else panic("the status is {status}")
+  progress = status.strip_prefix("OK {@replacement} {@wanted.size - @missing.size}/{@wanted.size} ")
+    else panic("the status is {status}")
   if @in_hand is some(stripe) and @plan(stripe) is some(best) {
     ["collecting", cost, names] = progress.words().list() else panic("the status is {status}")
     chosen = names.split('^').list().sum(name => 1 << (name.to_int() else panic("not a fragment")))
@@ -185,6 +188,15 @@ fn Model.check(edit self, heard: List<(Int, Text)> = []) {
   } else {
     expect progress == if @missing.first() is some(lowest) { @obstacle(lowest) } else { "rebuilt" }
   }
+
+  runs = match @missing {
+    [0, 2] => " 0 2"
+    [only] => " {only}"
+    [first, ..] => " {first}-{first + @missing.size - 1}"
+    [] => ""
+  }
+
+  expect send("curator", "MISSING c {@lost}") == "OK{runs}"
 }
 
 // ## Steps, each taken on both the server and the model
@@ -263,7 +275,7 @@ fn Model.take_step(edit self, edit rng: random.Rng) {
     @arrived = [0, 0, 0]
     @in_hand = none
     @gather(edit rng)
-  } else if roll == 18 and members(@survivors).size > 1 {
+  } else if roll == 18 and members(@survivors).size > 1 and not @is_damaged(helper) {
     expect send("curator", "LOST c {helper} {keepers[helper]}") == "OK"
     @survivors &= ~(1 << helper)
     @check()
@@ -273,6 +285,28 @@ fn Model.take_step(edit self, edit rng: random.Rng) {
   } else {
     @check([@offer(helper, edit rng)])
   }
+}
+
+fn Model.is_damaged(self, fragment: Int) -> Bool { @damaged.any(set => members(set).has(fragment)) }
+
+// Reports a survivor damaged in some stripes, or cancels its report.
+fn Model.change_damage(edit self, edit rng: random.Rng) {
+  helper = rng.choice(members(@survivors)) else panic("somebody survives")
+  if @is_damaged(helper) {
+    expect send("curator", "CANCEL c {helper}") == "OK"
+    for edit damaged in @damaged { damaged &= ~(1 << helper) }
+  } else {
+    for stripe in report_damage(helper, edit rng) { @damaged[stripe] |= 1 << helper }
+  }
+
+  @check()
+}
+
+fn report_damage(fragment: Int, edit rng: random.Rng) -> List<Int> {
+  stripes = members(1 + rng.below(7))
+  runs = stripes.map(stripe => "{stripe}").join(" ")
+  expect send("curator", "DAMAGED c {fragment} {runs}") == "OK {stripes.size}"
+  stripes
 }
 
 // Every survivor offers again, and answers whatever it's asked.
@@ -291,7 +325,7 @@ fn Model.finish(edit self, edit rng: random.Rng) {
   while @asked.keys().first() is some(helper) { @answer(helper, :good) }
 }
 
-fn Model.register(self) {
+fn Model.register(edit self, is_damaged: Bool, edit rng: random.Rng) {
   sign_in("curator")
   words = @layout.descriptions().map(it => {
     "{it.name}@{it.keeper}{if it.parts.is_empty() { "" } else { "=" }}{it.parts.join("^")}"
@@ -303,7 +337,14 @@ fn Model.register(self) {
     expect send("curator", "SUMS c {stripe} {checksums}") == "OK"
   }
 
-  expect send("curator", "LOST c {@lost} newcomer") == "OK"
+  if is_damaged {
+    @wanted = report_damage(@lost, edit rng)
+    @missing = @wanted
+    @replacement = keepers[@lost]
+  } else {
+    expect send("curator", "LOST c {@lost} newcomer") == "OK"
+  }
+
   close("curator")
 }
 
@@ -318,29 +359,40 @@ test "a layout with wrong pieces is repaired as the model says, whatever its hel
   repair_as_modeled(seed, wrong_pieces: 1 + Int(seed % 2))
 }
 
-fn repair_as_modeled(seed: u64, wrong_pieces: Int) {
+test "damaged fragments are repaired, and help with repairs, as the model says" (seed: u64) {
+  repair_as_modeled(seed, wrong_pieces: Int(seed % 2), has_damage: true)
+}
+
+fn repair_as_modeled(seed: u64, wrong_pieces: Int, has_damage: Bool = false) {
   var rng = random.new(seed), layout = Layout(0)
   while not layout.is_allowed() { layout = Layout(rng.below(1 << 15)) }
   with_server(() => {
     var model = Model(layout, rng.below(6), edit rng)
     for _ in 0..wrong_pieces { model.spoil(edit rng) }
-    model.register()
+    model.register(has_damage and rng.below(2) == 0, edit rng)
     model.gather(edit rng)
-    for _ in 0..16 { model.take_step(edit rng) }
+    for _ in 0..16 {
+      if has_damage and rng.below(3) == 0 { model.change_damage(edit rng) }
+      model.take_step(edit rng)
+    }
+
     model.finish(edit rng)
 
     // A stripe is only left if its record is wrong, or the sound survivors aren't enough.
     for stripe in model.missing {
       wrong = model.wrong[stripe]
-      expect members(wrong).has(model.lost) or not model.is_enough(model.survivors & ~wrong)
+      expect members(wrong).has(model.lost)
+        or not model.is_enough(model.survivors & ~wrong & ~model.damaged[stripe])
     }
 
-    sign_in("newcomer")
+    sign_in(model.replacement)
     for stripe, pieces in model.pieces {
-      reply = write_bytes("newcomer", "GET c {model.lost} {stripe}\n", 1s).bytes()
+      reply = write_bytes(model.replacement, "GET c {model.lost} {stripe}\n", 1s).bytes()
       piece = pieces[model.lost]
       expect reply
-        == if not model.missing.has(stripe) {
+        == if not model.wanted.has(stripe) {
+          concat(["ERR range\n"])
+        } else if not model.missing.has(stripe) {
           concat(["OK {piece.size}\n", piece, "\n"])
         } else {
           concat(["ERR {model.obstacle(stripe)}\n"])
