@@ -79,6 +79,18 @@ pub spec fn Assembly.has_same_pieces(self, other: Assembly) -> Bool {
     and @sources.failed == other.sources.failed
 }
 
+// It has forgotten no piece and no failure since then.
+pub spec fn Assembly.remembers(self, before: Assembly) -> Bool {
+  opaque
+  before.sources.arrived & ~@sources.arrived == 0
+    and every set in before.sources.failed { @sources.failed.has(set) }
+}
+
+pub proof fn same_pieces_are_remembered(after: Assembly, before: Assembly) {
+  about after.remembers(before)
+  claim if after.has_same_pieces(before) { after.remembers(before) }
+}
+
 pub spec fn Assembly.is_empty(self) -> Bool { @sources.arrived == 0 and @sources.failed.is_empty() }
 
 // It's planned with those offers, less the ones that it has skipped.
@@ -108,6 +120,8 @@ pub fn Assembly.new(
   costs: [Cost; max_fragments],
 ) -> Assembly {
   claim result.is_for(equations, lost) and result.sources == Sources { offered, costs }
+  claim result.skipped == 0
+  claim (result.plan is :collecting(_)) == result.is_enough(offered)
 
   sources = Sources { offered, costs }
   Assembly { plan: make_plan(equations, lost, sources), equations, lost, sources }
@@ -141,7 +155,11 @@ pub fn Assembly.set_offers(
 
 pub fn Assembly.skip(edit self, position: Position) {
   claim @skipped == old @skipped | only(position)
-  claim @has_offers(old @sources.offered, old @sources.costs)
+  claim every offered: FragmentSet {
+    if (old self).has_offers(offered, old @sources.costs) {
+      @has_offers(offered, old @sources.costs)
+    }
+  }
 
   @skipped |= only(position)
   @set_offers(@sources.offered, @sources.costs)
@@ -159,6 +177,16 @@ pub fn Assembly.needs(self, position: Position) -> Bool {
     == (@plan is :collecting(helpers) and has(helpers, position) and not @pieces.has(position))
 
   @plan is :collecting(helpers) and has(helpers & ~@sources.arrived, position)
+}
+
+// A stripe only has a plan if what's available determines it.
+pub proof fn plan_is_possible(assembly: Assembly) {
+  claim if assembly.plan is :collecting(_) { assembly.is_enough(assembly.sources.available()) }
+
+  if assembly.plan is :collecting(helpers) {
+    known = assembly.sources.available() & ~only(assembly.lost)
+    parity.rebuilding_determines(assembly.equations, helpers, known, assembly.lost)
+  }
 }
 
 // If any set is left to try, somebody's piece is needed. A fragment that's all zeros would need
@@ -241,6 +269,7 @@ pub fn Assembly.deliver(edit self, position: Position, piece: Piece, record: Rec
   }
 
   claim if result is :accepted { @is_unfinished() }
+  claim @skipped == old @skipped
 
   if not record.matches(position, piece) { return :damaged }
 

@@ -1,5 +1,7 @@
 // A repair's missing stripes: what's on offer for them, those that have been begun, and which to
 // take next.
+part proofs/board
+
 import ./assembly { Assembly, Delivery, Piece, Record }
 import ./collection { Stripe, max_stripes }
 import ./damage { Damage, Scan }
@@ -103,6 +105,7 @@ pub fn Board.withdraw(edit self, position: Position) {
   claim @offers.fragments == old @offers.fragments & ~only(position)
   claim @has_skips_of(old self)
 
+  proof fewer_offers_are_no_help(self, @offers.fragments & ~only(position))
   @offers.fragments &= ~only(position)
   replan(edit @begun, @offers, @damage)
 }
@@ -121,6 +124,19 @@ fn replan(
   damage: Damage,
   renewed: FragmentSet = 0,
 ) {
+  claim begun.size == old begun.size
+  claim every stripe: Stripe {
+    if (old begun).get(stripe) is some(was) {
+      begun.get(stripe) is some(assembly)
+        and assembly.is_for(was.equations, was.lost)
+        and assembly.has_same_pieces(was)
+        and assembly.skipped == was.skipped & ~renewed
+        and assembly.has_offers(offers.fragments & ~damage.fragments(stripe), offers.costs)
+    } else {
+      not begun.has(stripe)
+    }
+  }
+
   for stripe, edit assembly in begun {
     assembly.set_offers(offers.fragments & ~damage.at(stripe), offers.costs, renewed)
   }
@@ -156,6 +172,25 @@ pub spec fn Board.may_take(self, stripe: Stripe) -> Bool {
   @can_work_on(stripe) and (@begun.has(stripe) or @begun.size < 16 or @is_lowest(stripe))
 }
 
+// A stripe is workable just if what's available determines it, unless it has a mismatch.
+pub proof fn workable_is_determined(board: Board, stripe: Stripe) {
+  require board.tally.lacks(stripe)
+
+  spec known = board.available(stripe)
+  claim if board.begun.get(stripe) is some(begun) and begun.plan is :mismatch {
+    not begun.sources.failed.is_empty() and begun.has_none_left(known)
+  } else {
+    board.can_work_on(stripe) == determines(board.equations, known & ~only(board.lost), board.lost)
+  }
+
+  if board.begun.get(stripe) is some(held) {
+    prove held.sources.available() == known
+    assembly.plan_is_possible(held)
+  } else {
+    prove known == board.offered_for(stripe)
+  }
+}
+
 pub fn Board.is_workable(self, stripe: Stripe) -> Bool {
   claim result == @can_work_on(stripe)
 
@@ -164,6 +199,8 @@ pub fn Board.is_workable(self, stripe: Stripe) -> Bool {
 }
 
 fn Board.has_enough_without(self, damaged: FragmentSet) -> Bool {
+  claim result == determines(@equations, @offers.fragments & ~damaged & ~only(@lost), @lost)
+
   parity.is_determined(@equations, @offers.fragments & ~damaged & ~only(@lost), @lost)
 }
 
@@ -179,7 +216,9 @@ pub fn Board.take_next(edit self) -> Stripe? {
     @begun.has(stripe) == ((old @begun).has(stripe) or result == stripe)
   }
 
-  claim @has_skips_of(old self)
+  claim @has_skips_of(old self) and identical(@offers, old @offers)
+  claim every stripe: Stripe { @can_work_on(stripe) == (old self).can_work_on(stripe) }
+  claim @begun.size >= old @begun.size
 
   var next: Stripe? = none
   if @begun.size < max_set_aside {
@@ -189,7 +228,16 @@ pub fn Board.take_next(edit self) -> Stripe? {
     next = @lowest_if_workable()
   }
 
+  spec new = next
   for stripe, assembly in @begun {
+    invariant next == new or (next is some(lowest) and @begun.has(lowest) and @can_work_on(lowest))
+    invariant new is not some(first) or (next is some(lower) and lower <= first)
+    invariant every other: Stripe {
+      if @begun.has(other) and not _rest.has(other) and @can_work_on(other) {
+        next is some(least) and least <= other
+      }
+    }
+
     if assembly.plan is :collecting(_) and stripe <= (next else stripe) { next = stripe }
   }
 
@@ -203,6 +251,10 @@ pub fn Board.take_next(edit self) -> Stripe? {
 }
 
 fn Board.lowest_if_workable(self) -> Stripe? {
+  claim every stripe: Stripe {
+    (result == stripe) == (@is_lowest(stripe) and @can_work_on(stripe))
+  }
+
   lowest = Stripe(try @tally.first_missing())
   if @is_workable(lowest) { lowest } else { none }
 }
@@ -214,10 +266,16 @@ fn Board.first_new(self) -> Stripe? {
     if @can_work_on(stripe) and not @begun.has(stripe) { result is some(found) and found <= stripe }
   }
 
+  proof damage_is_no_help(self)
   if not @has_enough_without(0) { return none }
 
   var scan = Scan(@damage), start = @searched
   loop {
+    invariant identical(scan.damage, @damage)
+    invariant every passed: Stripe {
+      if passed < start { @begun.has(passed) or not @can_work_on(passed) }
+    }
+
     stripe = Stripe(try @tally.first_missing(start))
     stretch = scan.move_to(stripe)
     if not @has_enough_without(stretch.damaged) {
@@ -252,7 +310,7 @@ pub spec fn Board.holds(self, position: Position, stripe: Stripe) -> Bool {
 // Does without a library's piece of that stripe, until it offers again.
 pub fn Board.skip(edit self, stripe: Stripe, position: Position) {
   require @begun.has(stripe)
-  claim @has_skipped(old self, stripe, position)
+  claim @has_skipped(old self, stripe, position) and identical(@offers, old @offers)
 
   edit assembly = @begun.get(stripe) else panic("the stripe has been begun")
   assembly.skip(position)
@@ -273,7 +331,7 @@ pub fn Board.deliver(
   record: Record,
 ) -> Delivery {
   require @begun.has(stripe)
-  claim @has_taken(old self, stripe, position, result)
+  claim @has_taken(old self, stripe, position, result) and identical(@offers, old @offers)
   claim (result is :damaged) == not record.fits(position, piece)
   claim if result is :rebuilt(bytes) { record.fits(@lost, bytes) }
 
@@ -306,7 +364,7 @@ pub spec fn Board.has_taken(
         and before.begun.get(stripe) is some(was)
         and @begun.get(stripe) is some(assembly)
         and assembly.sources.arrived == was.sources.arrived | only(position)
-        and every set in was.sources.failed { assembly.sources.failed.has(set) }
+        and assembly.remembers(was)
       :rebuilt(_) => every other: Int {
         @tally.rebuilt.contains(other) == (before.tally.rebuilt.contains(other) or other == stripe)
       }

@@ -88,6 +88,9 @@ pub fn Scan.move_to(edit self, stripe: Stripe) -> Stretch {
   @stripe = stripe
   var end: Size = max_stripes
   for position in 0..max_fragments {
+    invariant is_right_from(@damage, stripe, @damaged, @ends)
+    invariant end > stripe and every done in 0..position { end <= @ends[done] }
+
     if @ends[position] <= stripe {
       runs = @damage.by_position[position]
       if runs.has(stripe) {
@@ -100,6 +103,12 @@ pub fn Scan.move_to(edit self, stripe: Stripe) -> Stretch {
     }
 
     end = min(end, @ends[position])
+  }
+
+  prove every other: Stripe {
+    if stripe <= other < end { @damage.fragments(other) == @damaged }
+  } by {
+    parity.same_members(@damage.fragments(other), @damaged)
   }
 
   Stretch { damaged: @damaged, end }

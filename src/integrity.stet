@@ -70,8 +70,7 @@ spec fn State.keeps_pieces_of(self, before: State) -> Bool {
           and @lacks(key, stripe) {
         @rounds.row(key) is some(round)
           and round.board.begun.get(stripe) is some(assembly)
-          and was.sources.arrived & ~assembly.sources.arrived == 0
-          and every set in was.sources.failed { assembly.sources.failed.has(set) }
+          and assembly.remembers(was)
       }
     }
   }

@@ -33,12 +33,26 @@ pub fn is_determined(equations: [FragmentSet], known: FragmentSet, lost: Positio
   claim result == determines(equations, known, lost)
 
   var rows = copy equations, wanted = only(lost)
-  while rows.pop() is some(row) {
+  proof determined_is_forced(equations, known, lost)
+  while not rows.is_empty() {
+    invariant is_forced(rows, known, wanted) == determines(equations, known, lost)
+
+    spec before = rows
+    row = rows.pop() else panic("it isn't empty")
     pivot = lowest_of(row & ~known)
-    for edit other in rows { other = eliminate(other, row, pivot) }
+    for done in 0..rows.size {
+      invariant every i in 0..rows.size {
+        rows[i] == if i < done { eliminate(before[i], row, pivot) } else { before[i] }
+      }
+
+      rows[done] = eliminate(rows[done], row, pivot)
+    }
+
+    proof elimination_keeps_forced(before, rows, known, wanted)
     wanted = eliminate(wanted, row, pivot)
   }
 
+  proof forced_by_nothing(rows, known, wanted)
   wanted & ~known == 0
 }
 

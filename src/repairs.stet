@@ -114,6 +114,12 @@ fn State.damage(self, name: Name) -> Damage {
 
   var by_position = List<Runs>()
   for position in 0..max_fragments {
+    invariant by_position.size == position and every done in 0..position {
+      every stripe: Stripe {
+        by_position[done].contains(stripe) == @is_damaged((name, done), stripe)
+      }
+    }
+
     by_position.push(@repairs.get((name, position))?.damaged else Runs())
   }
 
@@ -447,7 +453,11 @@ pub data Status { replacement: Name, rebuilt: Int, wanted: Int, progress: Progre
 pub fn State.status(self, target: Target) -> Status {
   claim if succeeds and @is_valid() {
     @key_of(target) returns named
-      and @repairs.row(named)?.rebuilt.count() == result.rebuilt
+      and (any counted: Tally {
+        @is_tally_of(named, counted)
+          and counted.rebuilt.has_count(result.rebuilt)
+          and counted.wanted.has_count(result.wanted)
+      })
       and @is_true_of(named, result.progress)
   }
 
@@ -479,6 +489,7 @@ fn State.progress(self, key: RepairKey) -> Progress {
   if @rounds.get(key) is some(round)
       and round.in_hand() is some(assembly)
       and assembly.plan is :collecting(helpers) {
+    proof if round.phase is :collecting(held) { workable_is_determined(round.board, held) }
     return :collecting(assembly.sources.cost(helpers), @collection(key.0).names_of(helpers))
   }
 
@@ -492,6 +503,7 @@ fn State.outlook(self, key: RepairKey, stripe: Stripe) -> Outlook {
   collection = @collection(name)
   survivors = @survivors(name)
   if @rounds.get(key) is some(round) and round.phase is not :calling {
+    proof if round.board.tally.lacks(stripe) { workable_is_determined(round.board, stripe) }
     if round.board.is_workable(stripe) { return :workable }
     if round.board.begun.get(stripe)?.plan is some(:mismatch) { return :mismatch }
     sound = survivors & ~round.board.damage.at(stripe)

@@ -114,6 +114,19 @@ pub fn Round.new(
 
 // Returns the phase that comes after a change to the board.
 fn go_on(edit board: Board, phase: Phase) -> Phase {
+  proved require match phase {
+    :calling => is_current(phase, board)
+    :collecting(held) => board.begun.has(held) or not board.tally.lacks(held)
+    :stuck => true
+  }
+
+  claim is_current(result, board) and follows(phase, result, board)
+  claim (result is :calling) == (phase is :calling)
+  claim board.keeps_pieces_of(old board) and board.has_skips_of(old board)
+  claim identical(board.offers, old board.offers) and identical(board.damage, old board.damage)
+  claim identical(board.tally, old board.tally)
+  claim board.equations == old board.equations and board.lost == old board.lost
+
   match phase {
     :calling => :calling
     :collecting(stripe) if board.is_workable(stripe) => phase
@@ -162,6 +175,14 @@ pub fn Round.call_in(
 
 // Whether any of those has yet to call in. A damaged fragment survives, but can't help itself.
 pub fn Round.waits_for(self, survivors: FragmentSet) -> Bool {
+  claim result == any position: Position {
+    has(survivors, position)
+      and position != @board.lost
+      and not has(@board.offers.fragments, position)
+  }
+
+  spec absent = survivors & ~only(@board.lost) & ~@board.offers.fragments
+  prove absent == 0 or has(absent, absent.trailing_zeros())
   survivors & ~only(@board.lost) & ~@board.offers.fragments != 0
 }
 
@@ -169,6 +190,7 @@ pub fn Round.waits_for(self, survivors: FragmentSet) -> Bool {
 pub fn Round.stop_calling(edit self) {
   claim @phase is not :calling
   claim identical(@board.offers, old @board.offers) and identical(@seats, old @seats)
+  claim @board.has_skips_of(old @board) and (old @phase is :calling or identical(self, old self))
 
   if @phase is :calling { @phase = go_on(edit @board, :stuck) }
 }
@@ -191,8 +213,11 @@ pub fn Round.leave(edit self, position: Position) {
   // The library that left is no longer counted on for more, and the others still are.
   claim not @seats.has(position) and @has_other_seats_of(old self, position)
   claim @is_without(old self, position) and @has_other_requests_of(old self, position)
+  claim if not has(old @board.offers.fragments, position) {
+    identical(@board, old @board) and @phase == old @phase
+  }
 
-  @withdraw(position)
+  if has(@board.offers.fragments, position) { @withdraw(position) }
   @seats.swap_remove(position)
 }
 
@@ -295,7 +320,7 @@ pub spec fn Round.new_request(self, position: Position, now: MonotonicTime) -> R
 pub fn Round.expire(edit self, position: Position, now: MonotonicTime) {
   claim identical(@seats, old @seats)
   claim if (old self).is_overdue(position, now) {
-    @is_without(old self, position) and every other: Position {
+    @is_without(old self, position) and @request(position) is none and every other: Position {
       other == position
         or @request(other) == ((old self).request(other) else @new_request(other, now))
     }
@@ -329,7 +354,13 @@ pub proof fn somebody_is_asked(round: Round, stripe: Stripe) {
   require not parity.determines(round.board.equations, 0, round.board.lost)
   claim any position: Position { round.needs(position) and round.has_seat(position) }
 
-  if round.in_hand() is some(held) { assembly.somebody_is_needed(held) }
+  if round.phase is :collecting(taken) and round.board.begun.get(taken) is some(held) {
+    assembly.plan_is_possible(held)
+    assembly.somebody_is_needed(held)
+    prove every position: Position {
+      if held.needs(position) { round.needs(position) and round.has_seat(position) }
+    }
+  }
 }
 
 // ## Answers

@@ -44,7 +44,7 @@ pub fn State.call_in(
       (old self).are_survivors(post.repair.0, set)
         and (live.phase is :calling)
           == ((old @rounds).row(post.repair)?.phase is (none | some(:calling))
-            and set & ~parity.only(post.repair.1) & ~live.board.offers.fragments != 0)
+            and live.waits_for(set))
     }
   }
 
@@ -70,9 +70,27 @@ pub fn State.call_in(
   if tally.first_missing() is none { return }
   var round =
     @rounds.get(post.repair) else Round(collection.equations(), lost, tally, @damage(name))
+  prove if @is_valid() { @is_damage_of(name, round.board.damage) }
+  spec first = round
   round.expire(post.position, now)
   round.call_in(post.position, post.seat, cost, survivors, start_by)
+  prove round.continues(first) and identical(round.board.damage, first.board.damage)
+  prove (round.phase is :calling) == (first.phase is :calling and round.waits_for(survivors))
+  spec before = self
   @rounds.put(post.repair, round)
+  prove every key: RepairKey {
+    every stripe: Stripe { @is_damaged(key, stripe) == before.is_damaged(key, stripe) }
+  }
+
+  prove every key: RepairKey {
+    if before.is_valid() and @rounds.row(key) is some(live) {
+      @is_damage_of(key.0, live.board.damage)
+    }
+  } by {
+    cases key == post.repair
+  }
+
+  prove if before.is_valid() { @keeps_pieces_of(before) }
 }
 
 // Returns none once the repair is over, or the library has lost its place in it.
@@ -120,8 +138,10 @@ pub fn State.leave(edit self, post: Post, now: MonotonicTime) {
   }
 
   @edit_round(post, round => {
+    spec first = round
     round.expire(post.position, now)
     round.leave(post.position)
+    prove round.continues(first)
   })
 }
 

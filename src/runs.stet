@@ -98,7 +98,46 @@ pub fn Runs.has_all(self, other: Runs) -> Bool {
   other.list.all(run => @first_out(run.first) >= run.end)
 }
 
-pub fn Runs.count(self) -> Int { @list.sum(run => run.end - run.first) }
+pub fn Runs.count(self) -> Int {
+  claim @has_count(result)
+
+  var total = 0
+  spec var counted = 0
+  for done, run in @list {
+    invariant counted == if done == 0 { 0 } else { @list[done - 1].end }
+    invariant total == @count_below(counted)
+
+    proof count_grows(self, counted, run.first, false)
+    proof count_grows(self, run.first, run.end, true)
+    total += run.end - run.first
+    spec counted = run.end
+  }
+
+  prove @ends_by(counted)
+  total
+}
+
+// The set has that many stripes.
+pub spec fn Runs.has_count(self, count: Int) -> Bool {
+  opaque
+  any end: Int { @ends_by(end) and @count_below(end) == count }
+}
+
+spec fn Runs.ends_by(self, end: Int) -> Bool {
+  every stripe: Int { stripe < end or not @contains(stripe) }
+}
+
+spec fn Runs.count_below(self, end: Int) -> Int {
+  if end <= 0 { return 0 }
+  @count_below(end - 1) + (if @contains(end - 1) { 1 } else { 0 })
+}
+
+proof fn count_grows(runs: Runs, first: Int, end: Int, is_inside: Bool) {
+  require 0 <= first <= end, every stripe in first..end { runs.contains(stripe) == is_inside }
+  claim runs.count_below(end) == runs.count_below(first) + (if is_inside { end - first } else { 0 })
+
+  if first < end { count_grows(runs, first, end - 1, is_inside) }
+}
 
 // What a repair is to rebuild, and how much of that it has.
 pub data Tally { wanted: Runs, rebuilt: Runs }
@@ -139,6 +178,12 @@ pub fn Tally.missing(self) -> List<Run> {
 
   var runs = List<Run>(), end: Size = 0
   while @first_missing(end) is some(first) {
+    invariant every stripe: Int {
+      (stripe < end and @lacks(stripe)) == any run in runs { run.contains(stripe) }
+    }
+
+    invariant runs.last() is not some(last) or (last.end == end and not @lacks(end))
+
     end = @wanted.first_out(first)
     if @rebuilt.first_in(first) is some(rebuilt) and rebuilt < end { end = rebuilt }
     runs.push(Run { first, end })

@@ -5,6 +5,7 @@ import sha256
 import server/saved_state
 import server/store
 import ./assembly { Piece, Record }
+import ./board { workable_is_determined }
 import ./collection { Checksum, Collection, Name, Stripe, equations_of }
 import ./damage { Damage }
 import ./parity { FragmentSet, Position, max_fragments }

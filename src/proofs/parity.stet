@@ -28,6 +28,13 @@ pub proof fn xor_of_one(position: Position, contents: Contents) {
   claim xor_of(only(position), contents) == has(contents, position)
 }
 
+pub proof fn same_members(a: FragmentSet, b: FragmentSet) {
+  require every position: Position { has(a, position) == has(b, position) }
+  claim a == b
+
+  if a != b { prove has(a ^ b, (a ^ b).trailing_zeros()) }
+}
+
 // ## A combination is an equation too
 
 proof fn combination_is_zero(equations: [FragmentSet], set: FragmentSet, contents: Contents) {
@@ -162,6 +169,144 @@ pub proof fn more_determines_too(
   if alternative(equations, few, only(lost)) is :expressed(helpers) {
     combination_rebuilds(equations, helpers, lost)
     rebuilding_determines(equations, helpers, many, lost)
+  }
+}
+
+// ## Elimination
+
+// Possible contents that are zero wherever they're known add up to zero in `wanted` too.
+spec fn is_forced(equations: [FragmentSet], known: FragmentSet, wanted: FragmentSet) -> Bool {
+  opaque
+  every contents: Contents {
+    if contents & known == 0 and is_possible(equations, contents) { not xor_of(wanted, contents) }
+  }
+}
+
+proof fn determined_is_forced(equations: [FragmentSet], known: FragmentSet, lost: Position) {
+  claim determines(equations, known, lost) == is_forced(equations, known, only(lost))
+
+  alternative_holds(equations, known, only(lost))
+  match alternative(equations, known, only(lost)) {
+    :expressed(helpers) => {
+      combination_rebuilds(equations, helpers, lost)
+      rebuilding_determines(equations, helpers, known, lost)
+      prove every contents: Contents {
+        if contents & known == 0 and is_possible(equations, contents) {
+          not xor_of(only(lost), contents)
+        }
+      } by {
+        prove helpers & contents == 0
+        xor_of_one(lost, contents)
+      }
+    }
+    :hidden(_) => if determines(equations, known, lost) {
+      determined_is_expressed(equations, known, lost)
+    }
+  }
+}
+
+proof fn forced_by_nothing(equations: [FragmentSet], known: FragmentSet, wanted: FragmentSet) {
+  require equations.size == 0
+  claim is_forced(equations, known, wanted) == (wanted & ~known == 0)
+
+  if wanted & ~known != 0 {
+    lowest_bit_is_odd(wanted, wanted & ~known)
+    prove lowest_of(wanted & ~known) & known == 0
+  } else {
+    prove every contents: Contents { contents & known != 0 or wanted & contents == 0 }
+  }
+}
+
+// Where the equation holds, using it changes no sum.
+proof fn eliminating_keeps_sum(
+  set: FragmentSet,
+  row: FragmentSet,
+  pivot: FragmentSet,
+  contents: Contents,
+) {
+  require not xor_of(row, contents)
+  claim xor_of(eliminate(set, row, pivot), contents) == xor_of(set, contents)
+
+  xor_of_sets(set, row, contents)
+}
+
+// The pivot can be chosen to make its equation hold.
+spec fn mended(contents: Contents, row: FragmentSet, known: FragmentSet) -> Contents {
+  if xor_of(row, contents) { contents ^ lowest_of(row & ~known) } else { contents }
+}
+
+proof fn mended_obeys(contents: Contents, row: FragmentSet, known: FragmentSet) {
+  require contents & known == 0
+  claim mended(contents, row, known) & known == 0 and not xor_of(row, mended(contents, row, known))
+
+  if row & ~known == 0 {
+    prove row & contents == 0
+  } else {
+    lowest_bit_is_odd(row, row & ~known)
+    xor_of_contents(row, contents, lowest_of(row & ~known))
+    prove lowest_of(row & ~known) & known == 0
+  }
+}
+
+// That changes no sum from which the pivot has been taken.
+proof fn mended_keeps_sum(
+  set: FragmentSet,
+  contents: Contents,
+  row: FragmentSet,
+  known: FragmentSet,
+) {
+  require contents & known == 0
+  claim xor_of(set, mended(contents, row, known))
+    == xor_of(eliminate(set, row, lowest_of(row & ~known)), contents)
+
+  pivot = lowest_of(row & ~known)
+  rest = eliminate(set, row, pivot)
+  prove rest & pivot == 0 by bits
+  prove rest & mended(contents, row, known) == rest & contents
+  mended_obeys(contents, row, known)
+  eliminating_keeps_sum(set, row, pivot, mended(contents, row, known))
+}
+
+proof fn elimination_keeps_forced(
+  before: [FragmentSet],
+  after: [FragmentSet],
+  known: FragmentSet,
+  wanted: FragmentSet,
+) {
+  require before.size == after.size + 1
+
+  spec row = before[after.size]
+  spec pivot = lowest_of(row & ~known)
+
+  require every i in 0..after.size { after[i] == eliminate(before[i], row, pivot) }
+
+  claim is_forced(after, known, eliminate(wanted, row, pivot)) == is_forced(before, known, wanted)
+
+  if is_forced(before, known, wanted) {
+    prove every contents: Contents {
+      if contents & known == 0 and is_possible(after, contents) {
+        not xor_of(eliminate(wanted, row, pivot), contents)
+      }
+    } by {
+      mended_obeys(contents, row, known)
+      prove every i in 0..after.size { not xor_of(before[i], mended(contents, row, known)) } by {
+        mended_keeps_sum(before[i], contents, row, known)
+      }
+
+      prove is_possible(before, mended(contents, row, known))
+      mended_keeps_sum(wanted, contents, row, known)
+    }
+  } else if is_forced(after, known, eliminate(wanted, row, pivot)) {
+    prove every contents: Contents {
+      if contents & known == 0 and is_possible(before, contents) { not xor_of(wanted, contents) }
+    } by {
+      prove every i in 0..after.size { not xor_of(after[i], contents) } by {
+        eliminating_keeps_sum(before[i], row, pivot, contents)
+      }
+
+      prove is_possible(after, contents)
+      eliminating_keeps_sum(wanted, row, pivot, contents)
+    }
   }
 }
 
