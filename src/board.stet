@@ -184,7 +184,6 @@ pub proof fn workable_is_determined(board: Board, stripe: Stripe) {
   }
 
   if board.begun.get(stripe) is some(held) {
-    prove held.sources.available() == known
     assembly.plan_is_possible(held)
   } else {
     prove known == board.offered_for(stripe)
@@ -271,7 +270,6 @@ fn Board.first_new(self) -> Stripe? {
 
   var scan = Scan(@damage), start = @searched
   loop {
-    invariant identical(scan.damage, @damage)
     invariant every passed: Stripe {
       if passed < start { @begun.has(passed) or not @can_work_on(passed) }
     }

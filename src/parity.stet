@@ -40,13 +40,7 @@ pub fn is_determined(equations: [FragmentSet], known: FragmentSet, lost: Positio
     spec before = rows
     row = rows.pop() else panic("it isn't empty")
     pivot = lowest_of(row & ~known)
-    for done in 0..rows.size {
-      invariant every i in 0..rows.size {
-        rows[i] == if i < done { eliminate(before[i], row, pivot) } else { before[i] }
-      }
-
-      rows[done] = eliminate(rows[done], row, pivot)
-    }
+    for done in 0..rows.size { rows[done] = eliminate(rows[done], row, pivot) }
 
     proof elimination_keeps_forced(before, rows, known, wanted)
     wanted = eliminate(wanted, row, pivot)

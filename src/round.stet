@@ -181,8 +181,6 @@ pub fn Round.waits_for(self, survivors: FragmentSet) -> Bool {
       and not has(@board.offers.fragments, position)
   }
 
-  spec absent = survivors & ~only(@board.lost) & ~@board.offers.fragments
-  prove absent == 0 or has(absent, absent.trailing_zeros())
   survivors & ~only(@board.lost) & ~@board.offers.fragments != 0
 }
 

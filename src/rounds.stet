@@ -70,24 +70,17 @@ pub fn State.call_in(
   if tally.first_missing() is none { return }
   var round =
     @rounds.get(post.repair) else Round(collection.equations(), lost, tally, @damage(name))
-  prove if @is_valid() { @is_damage_of(name, round.board.damage) }
   spec first = round
   round.expire(post.position, now)
   round.call_in(post.position, post.seat, cost, survivors, start_by)
   prove round.continues(first) and identical(round.board.damage, first.board.damage)
-  prove (round.phase is :calling) == (first.phase is :calling and round.waits_for(survivors))
   spec before = self
   @rounds.put(post.repair, round)
-  prove every key: RepairKey {
-    every stripe: Stripe { @is_damaged(key, stripe) == before.is_damaged(key, stripe) }
-  }
 
   prove every key: RepairKey {
     if before.is_valid() and @rounds.row(key) is some(live) {
       @is_damage_of(key.0, live.board.damage)
     }
-  } by {
-    cases key == post.repair
   }
 
   prove if before.is_valid() { @keeps_pieces_of(before) }
@@ -138,10 +131,8 @@ pub fn State.leave(edit self, post: Post, now: MonotonicTime) {
   }
 
   @edit_round(post, round => {
-    spec first = round
     round.expire(post.position, now)
     round.leave(post.position)
-    prove round.continues(first)
   })
 }
 
@@ -205,8 +196,6 @@ pub proof fn repair_goes_on(state: State, key: RepairKey, round: Round, stripe: 
   require identical(state.rounds.row(key), some(round))
   require round.phase is not :calling, round.board.may_take(stripe)
   claim any position: Position { round.needs(position) and round.has_seat(position) }
-
-  prove state.collections.row(key.0) is some(collection) and not collection.is_determined(key.1, 0)
 
   somebody_is_asked(round, stripe)
 }

@@ -103,17 +103,16 @@ pub fn Runs.count(self) -> Int {
 
   var total = 0
   spec var counted = 0
-  for done, run in @list {
-    invariant counted == if done == 0 { 0 } else { @list[done - 1].end }
+  for run in @list {
     invariant total == @count_below(counted)
 
+    // The gap before this run adds nothing, and the run adds its length.
     proof count_grows(self, counted, run.first, false)
     proof count_grows(self, run.first, run.end, true)
     total += run.end - run.first
     spec counted = run.end
   }
 
-  prove @ends_by(counted)
   total
 }
 

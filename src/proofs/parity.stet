@@ -31,8 +31,6 @@ pub proof fn xor_of_one(position: Position, contents: Contents) {
 pub proof fn same_members(a: FragmentSet, b: FragmentSet) {
   require every position: Position { has(a, position) == has(b, position) }
   claim a == b
-
-  if a != b { prove has(a ^ b, (a ^ b).trailing_zeros()) }
 }
 
 // ## A combination is an equation too
@@ -196,7 +194,6 @@ proof fn determined_is_forced(equations: [FragmentSet], known: FragmentSet, lost
         }
       } by {
         prove helpers & contents == 0
-        xor_of_one(lost, contents)
       }
     }
     :hidden(_) => if determines(equations, known, lost) {
@@ -209,12 +206,7 @@ proof fn forced_by_nothing(equations: [FragmentSet], known: FragmentSet, wanted:
   require equations.size == 0
   claim is_forced(equations, known, wanted) == (wanted & ~known == 0)
 
-  if wanted & ~known != 0 {
-    lowest_bit_is_odd(wanted, wanted & ~known)
-    prove lowest_of(wanted & ~known) & known == 0
-  } else {
-    prove every contents: Contents { contents & known != 0 or wanted & contents == 0 }
-  }
+  if wanted & ~known != 0 { lowest_bit_is_odd(wanted, wanted & ~known) }
 }
 
 // Where the equation holds, using it changes no sum.
@@ -239,12 +231,9 @@ proof fn mended_obeys(contents: Contents, row: FragmentSet, known: FragmentSet) 
   require contents & known == 0
   claim mended(contents, row, known) & known == 0 and not xor_of(row, mended(contents, row, known))
 
-  if row & ~known == 0 {
-    prove row & contents == 0
-  } else {
+  if row & ~known != 0 {
     lowest_bit_is_odd(row, row & ~known)
     xor_of_contents(row, contents, lowest_of(row & ~known))
-    prove lowest_of(row & ~known) & known == 0
   }
 }
 
@@ -261,7 +250,6 @@ proof fn mended_keeps_sum(
 
   pivot = lowest_of(row & ~known)
   rest = eliminate(set, row, pivot)
-  prove rest & pivot == 0 by bits
   prove rest & mended(contents, row, known) == rest & contents
   mended_obeys(contents, row, known)
   eliminating_keeps_sum(set, row, pivot, mended(contents, row, known))
@@ -293,7 +281,6 @@ proof fn elimination_keeps_forced(
         mended_keeps_sum(before[i], contents, row, known)
       }
 
-      prove is_possible(before, mended(contents, row, known))
       mended_keeps_sum(wanted, contents, row, known)
     }
   } else if is_forced(after, known, eliminate(wanted, row, pivot)) {
@@ -303,9 +290,6 @@ proof fn elimination_keeps_forced(
       prove every i in 0..after.size { not xor_of(after[i], contents) } by {
         eliminating_keeps_sum(before[i], row, pivot, contents)
       }
-
-      prove is_possible(after, contents)
-      eliminating_keeps_sum(wanted, row, pivot, contents)
     }
   }
 }
