@@ -337,6 +337,11 @@ pub fn State.finish(edit self, caller: Name, target: Target) {
     (old self).repair_of(target)?.replacement == caller and @keeps(caller, target)
   }
 
+  // Every wanted stripe has been rebuilt, even if the fragment stays with the same keeper.
+  claim if succeeds and (old self).is_valid() {
+    (old self).key_of(target) returns named and (old self).is_rebuilt(named)
+  }
+
   claim if fails Rejection.insufficient { (old self).is_rightly_refused(target, :insufficient) }
   claim if fails Rejection.unrecoverable { (old self).is_rightly_refused(target, :unrecoverable) }
   claim if fails Rejection.mismatch { (old self).is_rightly_refused(target, :mismatch) }

@@ -1,7 +1,7 @@
 // Reports of damage, whose repairs want only some stripes.
 import tasks
 import server/scenarios { close, main_host, power_loss, start, wait }
-import ./scene { send, sign_in, with_server }
+import ./scene { send, sign_in, token_of, with_server }
 import ./shelf { Shelf, lose_a, mirror_layout, missing, status }
 
 with scenarios
@@ -58,6 +58,16 @@ test "damage is reported by the curator or the keeper, once, and in stripes that
     expect send("bo", "DAMAGED c b {"9 ".repeat(1_000)}") == "OK 1"
     expect send("curator", "REGISTER draft 4 4 a@ann p@bo=a") == "OK 1"
     expect send("ann", "DAMAGED draft a 0") == "ERR incomplete"
+  })
+}
+
+test "damage can't be reported for a keeper that's no longer a member" {
+  with_server(() => {
+    _ = Shelf()
+    start(["MEMBERS=curator:{token_of("curator")}"])
+    close("curator")
+    sign_in("curator")
+    expect send("curator", "DAMAGED c a 3") == "ERR stranger" and missing() == "ERR missing"
   })
 }
 

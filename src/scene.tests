@@ -8,7 +8,7 @@ const libraries: List<Text> = [
   "curator", "ann", "bo", "cy", "di", "ed", "flo", "newcomer", "fay", "a", "b", "p", "q", "r",
 ]
 
-fn token_of(library: Str) -> Text { "token-that-belongs-to-{library}" }
+pub fn token_of(library: Str) -> Text { "token-that-belongs-to-{library}" }
 
 pub fn with_server(scene: fn()) {
   members = libraries.map(library => "{library}:{token_of(library)}").join(",")
