@@ -1,10 +1,10 @@
 # Repairs From Nearby Fragments
 
 A TCP server that rebuilds a lost fragment of a preserved collection. Member libraries each keep one
-fragment, which is plain data or the exclusive-or of other fragments. When one is lost, the others
-call in with their upload costs. The server picks the cheapest sufficient helpers, collects and
-checks their pieces stripe by stripe, replans if one drops out or a parity proves wrong, and serves
-the result to the replacement library.
+fragment, which is plain data or the exclusive-or of other fragments. When one is lost, or some of its
+stripes are damaged, the others call in with their upload costs. The server picks the cheapest
+sufficient helpers, collects and checks their pieces stripe by stripe, replans if one drops out or a
+parity proves wrong, goes on past a stripe that's stuck, and serves the result to the replacement.
 
 ## Running it
 
@@ -50,18 +50,23 @@ been saved). It closes the connection after those three, after `syntax`, and aft
 | `SUMS collection stripe sha256…` | the curator, for each stripe in order | `OK` |
 | `SHOW collection` | any member | `OK curator size stripe-size recorded/stripes fragment…` |
 | `LOST collection fragment replacement` | the curator, or that fragment's keeper | `OK` |
-| `CANCEL collection fragment` | the curator, or whoever sent `LOST` | `OK` |
+| `DAMAGED collection fragment run…` | the same, and the keeper is the replacement | `OK wanted` |
+| `CANCEL collection fragment` | the curator, or whoever sent `LOST` or `DAMAGED` | `OK` |
 | `REPAIRS` | any member | `OK n`, and a line `collection fragment` for each that involves them |
 | `STATUS collection fragment` | any member | `OK replacement rebuilt/wanted progress` |
 | `MISSING collection fragment` | any member | `OK run…`, the wanted stripes that aren't rebuilt, as in `OK 2 7-9` |
-| `OFFER collection fragment cost` | the keeper of a surviving fragment | `OK`, and then see below |
+| `OFFER collection fragment cost` | the keeper of another fragment that isn't lost | `OK`, and then see below |
 | `GET collection fragment stripe` | the replacement | `OK size`, that many bytes and a newline |
 | `KEPT collection fragment` | the replacement, who becomes its keeper | `OK` |
 
 In `REGISTER`, a data fragment is `name@keeper`, and a parity is `name@keeper=part^part…`, whose parts
 are earlier fragments. `size` is the bytes in each fragment, so pad short ones with zeros. Stripes are
 counted from 0, and the last may be short. `SUMS` has a hex SHA-256 for each fragment's piece of that
-stripe, in the order they were registered. In the other requests, `fragment` is the lost one.
+stripe, in the order they were registered. In the other requests, `fragment` is the one to repair.
+
+A repair *wants* every stripe after `LOST`, and just those in the runs after `DAMAGED`. A run is `7` or
+`3-5`, ends included, and runs may overlap, in any order. A damaged fragment's keeper can still help
+with the collection's other repairs, but isn't asked for its damaged stripes until `KEPT` or `CANCEL`.
 
 **Helping.** After `OFFER`, the library stays connected and silent until the server sends:
 
@@ -73,26 +78,38 @@ To leave, hang up. To change a cost, offer again on a new connection. A library 
 chosen is sent its `SEND` again there, but has only the rest of its minute. When a minute is up, the
 server hangs up and replans.
 
+**Going on.** A wanted stripe that isn't rebuilt is *missing*, and it's *workable* if helpers can be
+chosen for it. The server stays with a stripe until it's rebuilt or no longer workable, and then takes
+the lowest workable one. One that it leaves is *set aside* with its pieces, failures and skips, and a
+piece that was asked for is still accepted. A new offer clears that library's skips in every stripe.
+
 | Progress | Meaning |
 |-|-|
 | `calling` | It's waiting for libraries to call in. |
-| `collecting cost a^b…` | Those fragments are chosen, and that's the cost of the rest of this stripe. |
-| `insufficient` | What's on offer can't determine the fragment. It goes on when enough call in. |
-| `unrecoverable` | Nor could all of the surviving fragments. That may not be final (NOTES.md). |
+| `collecting cost a^b…` | Those fragments are chosen for the stripe in hand, and that's the cost of the rest of it. |
+| `insufficient` | What's on offer can't determine the stripe. It goes on when enough call in. |
+| `unrecoverable` | Nor could all of the surviving fragments that aren't damaged in it. That may not be final (NOTES.md). |
 | `mismatch` | A set of helpers has failed, since its good pieces added up to the wrong checksum, and no other is left to try. It goes on when an offer makes another set possible. |
-| `rebuilt` | Every stripe can be downloaded. Each can be as soon as it's rebuilt. |
+| `rebuilt` | Every wanted stripe can be downloaded. Each can be as soon as it's rebuilt. |
+
+With no stripe in hand, `STATUS` and `KEPT` give the lowest missing stripe's word. `GET` of a missing
+stripe is `ERR pending` if it's workable, and otherwise gives its own word. An unwanted one is
+`ERR range`.
 
 **Limits.** A collection has up to 64 fragments, of which 1 to 16 are parities, and up to 1,048,576
 stripes of up to 1 MiB. A name is 1 to 64 letters, digits, `-`, `_` or `.`, and a cost is 0 to 10^12.
 Once 64 sets of helpers have failed for a stripe, the server only tries those that leave out a
 fragment that all the failed sets share. That gets past one wrong piece, but maybe not past two.
+`DAMAGED` takes up to 1,000 runs. While 16 stripes of a repair are set aside, the server begins no new
+one, except the lowest missing. A library that keeps timing out isn't passed over, since members are
+trusted, so two cheap ones that take turns can keep a third from being asked.
 A library can curate 1,000 collections, and have reported 100 repairs that are still open.
 The server takes one connection for each 4 MiB of its memory limit (`STET_MEMORY`) at most, and each
-open repair may hold a piece of every helper's in memory.
+open repair may hold 17 pieces of every helper's in memory.
 
 ## What's proved
 
-The proofs hold for any layout and costs, and any order of offers, departures, losses and uploads.
+The proofs hold for any layout and costs, and any order of offers, departures, reports and uploads.
 They're about calls that return, so they don't rule out a panic, and they take the store's tables on
 trust.
 
@@ -108,37 +125,46 @@ trust.
 - If the parities were made properly, the chosen helpers' original pieces add up to the lost stripe,
   byte for byte. So a set only fails if it has a wrong piece, or the stripe's own checksum is wrong.
 
-**A repair's progress** ([src/round.stet](src/round.stet), [src/rounds.stet](src/rounds.stet))
+**A repair's progress** ([src/assembly.stet](src/assembly.stet), [src/board.stet](src/board.stet),
+[src/round.stet](src/round.stet), [src/rounds.stet](src/rounds.stet))
 
 - The wait for libraries ends when the last survivor calls in, or when a helper's connection says that
   the time is up, and it doesn't start again until the server does. No offer ends it sooner, and while
   any library is waiting, nothing moves that time.
-- From then on, if what's available determines the stripe, some library that has offered is due to
-  upload it. The one exception is a `mismatch`, when a set has failed and none is left to try.
-  Helpers are told the stripe's true size, and the stripes cover the whole fragment.
+- From then on, if any missing stripe is workable and the limit of 16 allows it, one is in hand, and
+  some library that has offered is due to upload it. A stripe is workable just if what's available
+  determines it, except for a `mismatch`, when a set has failed and none is left to try.
+- The server stays with a stripe while it's workable, and then takes the lowest that it may. It holds
+  pieces of 17 stripes at most.
+- Nobody is asked for a stripe that isn't wanted, is rebuilt, or is reported damaged in their fragment.
+  Every plan is made with the reports that are open at that moment. Helpers are told the stripe's true
+  size, and the stripes cover the whole fragment.
 - If just one helper's piece is wrong, and the others on offer determine the stripe, there's no
   `mismatch`, however many sets have failed. That's proved of one step at a time, and the whole run
   to a rebuilt stripe is tested.
 - `STATUS`, `GET` and `KEPT` say `insufficient`, `unrecoverable` or `mismatch` only when it's true,
   unless the disk has damaged a saved stripe.
-- A skip or a departure withdraws that library's offer, and no other offer for that repair.
+- `STATUS` counts just the rebuilt stripes and the wanted ones, `MISSING` lists just the rest, in the
+  fewest runs, and `KEPT` succeeds only if there are none.
+- A skip passes over that library for that stripe alone, and a new offer clears its skips. A departure
+  withdraws that library's offer, and no other offer for that repair.
 - A good piece is kept until its stripe is rebuilt, and a set is added up as soon as it's all here.
-  No departure, skip, damaged piece, new offer, second loss or mismatch drops a piece or forgets a
-  failure, and no piece that's held is asked for again. A cancellation or a restart drops both, and
-  the next stripe starts with neither.
+  No departure, skip, damaged piece, new offer, report or mismatch drops a piece or forgets a failure,
+  even in a stripe that's set aside, and no piece that's held is asked for again. A cancellation or a
+  restart drops both, and a stripe that's new starts with neither.
 - A library is only asked when it's chosen, and its deadline is a minute from then. A new offer keeps
   that deadline if the library stays chosen and the minute isn't up. When a library is dropped at its
-  deadline, those who take over are asked in the same change. That a connection is really ended at its
-  deadline is only tested.
-- A piece is late only if its stripe is finished or its connection has lost its place. A late one
-  changes nothing, and nor does the end of a connection whose offer was replaced.
+  deadline, those who take over are asked in the same change, unless they have yet to answer for
+  another stripe. That a connection is really ended at its deadline is only tested.
+- A piece that was asked for is late only if its stripe is finished or its connection has lost its
+  place. A late one changes nothing, and nor does the end of a connection whose offer was replaced.
 
 **The saved data,** through every change that the server makes
 ([src/integrity.stet](src/integrity.stet))
 
-- Each stripe that's counted as rebuilt is saved and matches its checksum.
+- Each stripe that's counted as rebuilt is wanted, is saved and matches its own checksum.
 - A library keeps or replaces one fragment of a collection at most.
-- An open repair's count never goes back, and its replacement never changes.
+- An open repair's rebuilt stripes stay rebuilt, and what it wants and its replacement never change.
 - Recorded checksums and layouts never change, and a fragment only passes to its replacement, once
   it's rebuilt.
 
@@ -148,25 +174,28 @@ as it's read.
 
 **Who may do what** ([src/repairs.stet](src/repairs.stet), [src/privacy.stet](src/privacy.stet))
 
-- `SUMS`, `LOST`, `CANCEL`, `OFFER`, `GET` and `KEPT` succeed only for the libraries in the table
-  above. That the caller is the library that signed in is proved for `GET`, and tested for the rest.
+- `SUMS`, `LOST`, `DAMAGED`, `CANCEL`, `OFFER`, `GET` and `KEPT` succeed only for the libraries in the
+  table above. That the caller is the library that signed in is proved for `GET`, and tested for the
+  rest.
 - The replacement is never refused a stripe that's counted as rebuilt, unless the disk has damaged it
   or can't be read.
-- What any other library gets from `GET`, `STATUS`, `SHOW` or `REPAIRS`, even as a refusal, doesn't
-  depend on a rebuilt stripe's bytes. For the other requests that's only tested, and timing isn't
-  covered.
+- What any other library gets from `GET`, `STATUS`, `MISSING`, `SHOW` or `REPAIRS`, even as a refusal,
+  doesn't depend on a rebuilt stripe's bytes. For the other requests that's only tested, and timing
+  isn't covered.
 
 **Checked on every call,** with a proof that the check can't be skipped: a piece is used only if it
 matches its checksum, a stripe counts as rebuilt only if it matches, the bytes that are fetched for a
 `GET` match again, and a new repair's id isn't in use.
 
 **Only tested:** parsing, and the words and bytes of replies; the cost and the names that `STATUS`
-shows; sign-in; that a proper `REGISTER`, `SUMS`, `LOST` or `KEPT` is accepted; that `LOST` lets that
-fragment's keeper go from other repairs; that each connection reports its events, wakes for its duty and
-keeps time; that a stripe is settled in good time when every set fails; quotas; that a closed repair's
-stripes are removed; clients that act at the same time; and that confirmed writes survive a crash, a
-power failure or a full disk.
-[src/layouts.tests](src/layouts.tests) checks which layouts of six fragments are accepted, and runs
-the whole server against a plain model on generated ones, with helpers that leave, skip and send
-damaged pieces, wrong fragments, second losses and power failures.
-[src/deadlines.tests](src/deadlines.tests) does the same for each helper's minute.
+shows; sign-in; that a proper `REGISTER`, `SUMS`, `LOST`, `DAMAGED` or `KEPT` is accepted; when `GET`
+and `KEPT` say `pending` or `range`; that a repair saved by an older build goes on; that `LOST` lets
+that fragment's keeper go from other repairs; that each connection reports its events, wakes for its
+duty and keeps time; that a stripe is settled in good time when every set fails; quotas; that a closed
+repair's stripes are removed; clients that act at the same time; and that confirmed writes survive a
+crash, a power failure or a full disk. [src/layouts.tests](src/layouts.tests) checks which layouts of
+six fragments are accepted, and runs the whole server against a plain model on generated ones, with
+helpers that leave, skip and send damaged pieces, wrong fragments, second losses, reports of damage
+and power failures. [src/deadlines.tests](src/deadlines.tests) does the same for each helper's minute,
+and [src/limit.tests](src/limit.tests) for the order of stripes and the limit of 16.
+[slow/longest.sh](slow/longest.sh) times the replies on a million stripes, and isn't in the gate.
