@@ -353,7 +353,10 @@ pub spec fn Board.has_taken(
   delivery: Delivery,
 ) -> Bool {
   identical(@tally.wanted, before.tally.wanted)
-    and (every other: Stripe { other == stripe or @keeps_pieces_in(before, other) })
+    and (every other: Stripe {
+      other == stripe
+        or (@keeps_pieces_in(before, other) and @skipped(other) == before.skipped(other))
+    })
     and match delivery {
       :damaged => identical(@tally, before.tally)
         and @keeps_pieces_in(before, stripe)
@@ -362,6 +365,7 @@ pub spec fn Board.has_taken(
         and before.begun.get(stripe) is some(was)
         and @begun.get(stripe) is some(assembly)
         and assembly.sources.arrived == was.sources.arrived | only(position)
+        and assembly.skipped == was.skipped
         and assembly.remembers(was)
       :rebuilt(_) => every other: Int {
         @tally.rebuilt.contains(other) == (before.tally.rebuilt.contains(other) or other == stripe)

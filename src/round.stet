@@ -274,6 +274,13 @@ pub fn Round.needs(self, position: Position) -> Bool {
     @phase is :collecting(stripe) and @board.may_ask(position, stripe)
   }
 
+  // Those who are asked are the chosen helpers, less those whose pieces are here.
+  claim result
+    == (@phase is :collecting(held)
+      and @board.begun.get(held)?.plan is some(:collecting(helpers))
+      and has(helpers, position)
+      and not @board.holds(position, held))
+
   @in_hand() is some(assembly) and assembly.needs(position)
 }
 

@@ -53,7 +53,9 @@ pub fn State.call_in(
       and not @is_rebuilt(post.repair)
       and (old @rounds).row(post.repair) is some(was)
       and @rounds.row(post.repair) is some(round) {
-    stays = was.awaits(post.position)
+    stays = was.needs(post.position)
+      and was.request(post.position) is some(request)
+      and was.phase == :collecting(request.stripe)
       and round.phase == was.phase
       and round.needs(post.position)
       and not was.is_overdue(post.position, now)
