@@ -1,7 +1,10 @@
 # Notes
 
 ## Open questions
-None.
+- Should `REDIRECT` be able to name a library that keeps or is replacing another fragment of that
+  collection? Its ticket says that any member can be named, but rule 8 forbids those, and the ticket
+  doesn't lift it. Such a library would end up with two fragments, and one failure would lose both.
+  So the rule stands, and they get `ERR keeper`, as with `LOST`. Any other member can be named.
 
 ## Rules that must always hold
 1. The libraries that are asked to upload are always enough to determine the stripe in hand.
@@ -16,15 +19,25 @@ None.
    a restart or a canceled repair.
 6. A recorded checksum never changes. In whatever order stripes are rebuilt, each that's counted
    matches its own checksum, is saved, survives a crash, and stays counted until its repair is closed.
-7. Only the replacement library can download a rebuilt fragment.
+7. Only a repair's current replacement can download a rebuilt fragment.
 8. A library keeps one fragment of a collection at most, so a replacement can't keep or be replacing
    another. It may be the library that lost this one.
 9. A stuck stripe never holds up one that can be rebuilt, until 16 stripes are set aside. Then the
    server begins no new one, except the lowest missing.
+10. A redirect loses no rebuilt stripe, and costs no helper another upload.
+11. Once it's answered `OK`, a redirect survives a crash, and nothing but another redirect changes
+    that repair's replacement.
 
 ## Other rules
 - A loss is declared by the collection's curator or the fragment's keeper, who names the replacement.
-  Nobody checks it, so a curator that keeps no fragment can name itself and read each in turn.
+  Nobody checks it, so a curator that keeps no fragment can name itself and read each in turn. With
+  `REDIRECT` it can do so in a repair that the keeper opened, and no record of that is kept.
+- `REDIRECT` is judged for syntax and names, and then `stranger`, `missing`, `forbidden` and `keeper`,
+  in that order, even if it names the current replacement.
+- A redirect doesn't change who reported the loss, so that library can still cancel or redirect the
+  repair, and it counts against their quota.
+- Neither the former replacement nor the new one is told of a redirect. The former is free to replace
+  another fragment at once. A `GET` that the server had already begun for it is still answered.
 - `DAMAGED` is judged for its syntax first, then for its range, and then as `LOST` is, with the keeper
   as the replacement. The 1,000 runs are counted as they're written, before any are merged.
 - To add to a report of damage, or to turn it into a loss, cancel its repair and report it again.
