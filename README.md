@@ -51,6 +51,7 @@ been saved). It closes the connection after those three, after `syntax`, and aft
 | `SHOW collection` | any member | `OK curator size stripe-size recorded/stripes fragment…` |
 | `LOST collection fragment replacement` | the curator, or that fragment's keeper | `OK` |
 | `DAMAGED collection fragment run…` | the same, and the keeper is the replacement | `OK wanted` |
+| `REDIRECT collection fragment replacement` | the curator, or whoever sent `LOST` | `OK` |
 | `CANCEL collection fragment` | the curator, or whoever sent `LOST` or `DAMAGED` | `OK` |
 | `REPAIRS` | any member | `OK n`, and a line `collection fragment` for each that involves them |
 | `STATUS collection fragment` | any member | `OK replacement rebuilt/wanted progress` |
@@ -67,6 +68,12 @@ stripe, in the order they were registered. In the other requests, `fragment` is 
 A repair *wants* every stripe after `LOST`, and just those in the runs after `DAMAGED`. A run is `7` or
 `3-5`, ends included, and runs may overlap, in any order. A damaged fragment's keeper can still help
 with the collection's other repairs, but isn't asked for its damaged stripes until `KEPT` or `CANCEL`.
+
+**Redirecting.** `REDIRECT` names a new replacement for a lost fragment, at any time before `KEPT` or
+`CANCEL`. That library gets every stripe, including those that are already rebuilt, and the former one
+is treated as if it had never been named. Helpers notice nothing. As with `LOST`, a library that keeps
+or is replacing another of the collection's fragments is `ERR keeper`. A repair that `DAMAGED` opened
+can't be redirected, and is `ERR forbidden`.
 
 **Helping.** After `OFFER`, the library stays connected and silent until the server sends:
 

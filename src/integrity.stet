@@ -20,12 +20,15 @@ pub State is saved_state.Stored {
     repairs_only_advance = after.repairs.all_changes(before.repairs, (_, was, now) => {
       repair = now else return true
       old_repair = was else return repair.rebuilt.first_in(0) is none
-      repair.rebuilt.has_all(old_repair.rebuilt)
-        and repair == Repair { ..old_repair, rebuilt: repair.rebuilt }
+      is_redirect = old_repair.damaged is none
+        and repair == Repair { ..old_repair, replacement: repair.replacement }
+      is_redirect
+        or (repair.rebuilt.has_all(old_repair.rebuilt)
+          and repair == Repair { ..old_repair, rebuilt: repair.rebuilt })
     })
 
     kept_repairs = tx.keeps_rule(
-      "an open repair's stripes stay rebuilt, and nothing else about it changes",
+      "an open repair only changes by gaining stripes or, after a loss, by a redirect",
       repairs_only_advance,
     )
     proved require kept_repairs

@@ -21,6 +21,7 @@ pub type Request =
   | show(Name)
   | lost(Target, replacement: Name)
   | damaged(Target, List<Run>)
+  | redirect(Target, replacement: Name)
   | cancel(Target)
   | status(Target)
   | missing(Target)
@@ -74,6 +75,8 @@ fn parse_request(words: [Str]) -> Request {
       :lost(parse_target(name, fragment), parse_name(replacement))
     ["DAMAGED", name, fragment, _, ..] =>
       :damaged(parse_target(name, fragment), parse_runs(words[3..]))
+    ["REDIRECT", name, fragment, replacement] =>
+      :redirect(parse_target(name, fragment), parse_name(replacement))
     ["CANCEL", name, fragment] => :cancel(parse_target(name, fragment))
     ["STATUS", name, fragment] => :status(parse_target(name, fragment))
     ["MISSING", name, fragment] => :missing(parse_target(name, fragment))

@@ -179,7 +179,14 @@ fn State.is_replacement(self, library: Name, name: Name) -> Bool {
   false
 }
 
-// ## Opening and closing
+// Whether the library keeps another fragment of that collection, or is already replacing one.
+fn State.is_taken(self, library: Name, key: RepairKey) -> Bool {
+  (name, lost) = key
+  if @collection(name).kept_by(library) is some(kept) and kept != lost { return true }
+  @is_replacement(library, name)
+}
+
+// ## Opening, redirecting and closing
 
 pub fn State.report_loss(edit self, caller: Name, target: Target, replacement: Name, id: RepairId) {
   claim if succeeds {
@@ -236,9 +243,7 @@ fn State.open(edit self, key: RepairKey, take repair: Repair) {
 
   if collection.recorded < collection.stripe_count() { fail Rejection.incomplete }
   if @repairs.has((name, lost)) { fail Rejection.exists }
-
-  keeps_another = collection.kept_by(replacement) is some(kept) and kept != lost
-  if keeps_another or @is_replacement(replacement, name) { fail Rejection.keeper }
+  if @is_taken(replacement, key) { fail Rejection.keeper }
   if @repairs.count_by(it => it.reporter, caller) >= max_repairs_per_reporter {
     fail Rejection.quota
   }
@@ -316,6 +321,22 @@ spec fn is_replanned(
   }
 }
 
+// The stripes are saved under the repair's id, and its round doesn't know who they're for, so both
+// carry over to the new replacement.
+pub fn State.redirect(edit self, caller: Name, target: Target, replacement: Name) {
+  key = @key_of(target)
+  repair = @repair(key)
+  if not @is_in_charge(caller, key) or repair.damaged is not none { fail Rejection.forbidden }
+  if replacement == repair.replacement { return }
+  if @is_taken(replacement, key) { fail Rejection.keeper }
+
+  @repairs.put(key, Repair { ..repair, replacement })
+}
+
+fn State.is_in_charge(self, library: Name, key: RepairKey) -> Bool {
+  library == @repair(key).reporter or library == @collection(key.0).curator
+}
+
 // The fragment stays with its old keeper.
 pub fn State.cancel(edit self, caller: Name, target: Target) {
   claim succeeds
@@ -324,10 +345,7 @@ pub fn State.cancel(edit self, caller: Name, target: Target) {
   claim if succeeds { @repair_of(target) is none }
 
   key = @key_of(target)
-  if caller != @repair(key).reporter and caller != @collection(target.collection).curator {
-    fail Rejection.forbidden
-  }
-
+  if not @is_in_charge(caller, key) { fail Rejection.forbidden }
   @close(key)
 }
 

@@ -41,6 +41,11 @@ pub fn respond(request: Request, caller: Name, members: config.Tokens) -> Text {
 
       "OK {stripes.count()}"
     }
+    :redirect(target, replacement) => {
+      if not members.has(replacement) { fail Rejection.stranger }
+      database.change(rules.no_caller(), (state, _) => state.redirect(caller, target, replacement))
+      "OK"
+    }
     :cancel(target) => {
       database.change(rules.no_caller(), (state, _) => state.cancel(caller, target))
       "OK"

@@ -5,7 +5,8 @@ import server/scenarios { write_bytes }
 import ./main
 
 const libraries: List<Text> = [
-  "curator", "ann", "bo", "cy", "di", "ed", "flo", "newcomer", "fay", "a", "b", "p", "q", "r",
+  "curator", "ann", "bo", "cy", "di", "ed", "flo", "newcomer", "fay", "gus", "a", "b", "p", "q",
+  "r",
 ]
 
 pub fn token_of(library: Str) -> Text { "token-that-belongs-to-{library}" }

@@ -61,6 +61,21 @@ test "one library can't open more than its share of repairs or collections" {
   state.report_loss("curator", next, "ann", "next")
 }
 
+test "a redirected repair still counts against whoever reported it" {
+  var state = State {}
+  for n in 0..max_repairs_per_reporter {
+    target = Target { collection: Name("c{n}"), fragment: "a" }
+    state.add_mirrored(target.collection, 1)
+    state.report_loss("ann", target, "cy", "{n}")
+    state.redirect("curator", target, "curator")
+  }
+
+  state.add_mirrored("next", 1)
+  next = Target { collection: "next", fragment: "a" }
+  expect state.report_loss("ann", next, "ann", "next") fails Rejection.quota
+  state.report_loss("curator", next, "ann", "next")
+}
+
 test "a repair that was saved with a count has rebuilt its first stripes, and goes on from there" {
   rebuilt = each(0..=3)
   var state = State {}
@@ -128,20 +143,34 @@ test "a change to a checksum or a layout is refused" {
   expect broken_rule(state, after => after.collections.put("maps", longer)) == layouts
 }
 
-test "a change that takes a repair back, or gives it to another library, is refused" {
+const repairs_rule =
+  "an open repair only changes by gaining stripes or, after a loss, by a redirect"
+
+test "a change that takes a repair back, or does more than redirect it, is refused" {
   var state = State {}
   target = state.add_rebuilt("maps", 2)
   expect broken_rule(state, after => after.finish("ann", target)) is none
+  expect broken_rule(state, after => after.redirect("ann", target, "cy")) is none
 
   repair = state.repair(("maps", 0))
   changed = each(
     Repair { ..repair, rebuilt: Runs.below(1) },
     Repair { ..repair, rebuilt: Runs.of([Run { first: 1, end: 3 }]) },
-    Repair { ..repair, replacement: "cy" },
+    Repair { ..repair, replacement: "cy", rebuilt: Runs.below(1) },
+    Repair { ..repair, replacement: "cy", rebuilt: Runs.below(3) },
+    Repair { ..repair, replacement: "cy", reporter: "cy" },
+    Repair { ..repair, replacement: "cy", id: "other" },
     Repair { ..repair, damaged: Runs.below(2) },
   )
-  expect broken_rule(state, after => after.repairs.put(("maps", 0), changed))
-    == "an open repair's stripes stay rebuilt, and nothing else about it changes"
+  expect broken_rule(state, after => after.repairs.put(("maps", 0), changed)) == repairs_rule
+}
+
+test "a change that gives a repair of damage to another library is refused" {
+  var state = State {}
+  state.add_mirrored("maps", 1)
+  _ = state.report_damage("ann", Target { collection: "maps", fragment: "a" }, Runs.below(1), "id")
+  changed = Repair { ..state.repair(("maps", 0)), replacement: "cy" }
+  expect broken_rule(state, after => after.repairs.put(("maps", 0), changed)) == repairs_rule
 }
 
 test "a fragment can't pass to a stranger, or to its replacement before it's rebuilt" {

@@ -1,0 +1,176 @@
+// Sending a lost fragment's repair to another replacement.
+import server/scenarios { close, kill, start }
+import ./scene { send, sign_in, with_server }
+import ./shelf { Shelf, missing, status }
+
+with scenarios
+
+// Has ann report the loss of a, with fay as its replacement.
+fn report_loss() {
+  for library in ["ann", "fay", "gus"] { sign_in(library) }
+  expect send("ann", "LOST c a fay") == "OK"
+}
+
+// Returns a shelf whose repair has had both offers.
+fn begin_repair() -> Shelf {
+  var shelf = Shelf()
+  report_loss()
+  for library in ["bo", "cy"] { shelf.offer(library) }
+  shelf
+}
+
+fn redirect(replacement: Str, by: Str = "curator") -> Text {
+  send(by, "REDIRECT c a {replacement}")
+}
+
+test "a repair that's redirected halfway goes on, and costs no more uploads" {
+  with_server(() => {
+    var shelf = begin_repair()
+    shelf.run(end: 4)
+    for library in ["bo", "cy"] { expect shelf.pending(library) == 4 }
+    expect redirect("gus") == "OK"
+    expect status() == "OK gus 4/10 collecting 2 b^p" and missing() == "OK 4-9"
+
+    shelf.run()
+    expect status() == "OK gus 10/10 rebuilt" and shelf.uploads == 20
+    for stripe in 0..10 {
+      expect send("gus", "GET c a {stripe}") == shelf.served(stripe)
+    }
+
+    expect send("gus", "KEPT c a") == "OK"
+    expect send("gus", "SHOW c") == "OK curator 40 4 10/10 a@gus b@bo p@cy=a^b"
+    expect redirect("fay") == "ERR missing"
+  })
+}
+
+test "the former replacement is refused, even on a connection that has been downloading" {
+  with_server(() => {
+    var shelf = begin_repair()
+    shelf.run()
+    expect send("fay", "GET c a 0") == shelf.served(0)
+    expect redirect("gus") == "OK"
+    for request in ["GET c a 1", "KEPT c a"] { expect send("fay", request) == "ERR forbidden" }
+    expect send("fay", "REPAIRS") == "OK 0" and send("gus", "REPAIRS") == "OK 1\nc a"
+    expect send("gus", "GET c a 0") == shelf.served(0)
+  })
+}
+
+test "a stripe that's set aside keeps its piece and its skip through a redirect" {
+  with_server(() => {
+    var shelf = begin_repair()
+    shelf.upload("cy")
+    shelf.skip("bo")
+    shelf.run()
+    expect status() == "OK fay 9/10 insufficient"
+
+    helpers = copy shelf.helpers
+    expect redirect("gus") == "OK" and status() == "OK gus 9/10 insufficient"
+    shelf.listen()
+    expect shelf.helpers == helpers
+
+    shelf.offer("bo/2")
+    shelf.run()
+    expect shelf.asked("bo/2") == [0] and shelf.asked("cy") == [0, 1, 2, 3, 4, 5, 6, 7, 8, 9]
+    expect status() == "OK gus 10/10 rebuilt"
+  })
+}
+
+test "only the curator or whoever reported the loss can redirect its repair" {
+  with_server(() => {
+    _ = Shelf()
+    report_loss()
+    sign_in("bo")
+    for library in ["fay", "gus", "bo"] { expect redirect("gus", by: library) == "ERR forbidden" }
+    expect status() == "OK fay 0/10 calling"
+
+    expect redirect("gus", by: "ann") == "OK" and status() == "OK gus 0/10 calling"
+    expect redirect("ed") == "OK" and status() == "OK ed 0/10 calling"
+    expect send("ann", "CANCEL c a") == "OK"
+
+    expect send("curator", "LOST c a fay") == "OK"
+    expect redirect("gus", by: "ann") == "ERR forbidden"
+  })
+}
+
+test "a redirect needs a member and an open repair, and may name the current replacement" {
+  with_server(() => {
+    _ = Shelf()
+    expect redirect("gus") == "ERR missing" and redirect("nobody") == "ERR stranger"
+    expect send("curator", "REDIRECT c a") == "ERR syntax"
+    close("curator")
+    sign_in("curator")
+    report_loss()
+    expect redirect("fay") == "OK" and status() == "OK fay 0/10 calling"
+  })
+}
+
+test "a redirect's refusals come in order, and change nothing" {
+  with_server(() => {
+    _ = Shelf()
+    report_loss()
+    for (arguments, reason) in [
+      ("c a no/body", "name"),
+      ("c/ a nobody", "name"),
+      ("other a nobody", "stranger"),
+      ("c a nobody", "stranger"),
+      ("other a bo", "missing"),
+      ("c z bo", "missing"),
+      ("c b cy", "missing"),
+      ("c a bo", "forbidden"),
+      ("c a fay", "forbidden"),
+      ("c a gus ed", "syntax"),
+    ] {
+      expect send("gus", "REDIRECT {arguments}") == "ERR {reason}"
+    }
+
+    expect status() == "OK fay 0/10 calling"
+  })
+}
+
+test "a repair of damage can't be redirected" {
+  with_server(() => {
+    _ = Shelf()
+    sign_in("ann")
+    expect send("ann", "DAMAGED c a 3") == "OK 1"
+    for library in ["ann", "curator"] {
+      for named in ["gus", "ann", "bo"] { expect redirect(named, by: library) == "ERR forbidden" }
+    }
+
+    expect status() == "OK ann 0/1 calling"
+  })
+}
+
+test "a redirect survives a crash" {
+  with_server(() => {
+    var shelf = begin_repair()
+    shelf.run(end: 4)
+    expect redirect("gus") == "OK"
+    kill()
+    start([])
+    for library in ["curator", "fay", "gus"] {
+      close(library)
+      sign_in(library)
+    }
+
+    expect status() == "OK gus 4/10 calling"
+    expect send("gus", "GET c a 3") == shelf.served(3)
+    expect send("fay", "GET c a 3") == "ERR forbidden"
+  })
+}
+
+test "a redirect can't give a library two fragments of a collection" {
+  with_server(() => {
+    _ = Shelf()
+    report_loss()
+    expect redirect("bo") == "ERR keeper"
+
+    // bo still keeps b until its repair ends, since that may be canceled.
+    expect send("curator", "LOST c b gus") == "OK"
+    for library in ["bo", "gus"] { expect redirect(library) == "ERR keeper" }
+    expect status() == "OK fay 0/10 unrecoverable"
+
+    // The library that lost it can be named, and a former replacement is free again.
+    expect redirect("ann") == "OK" and send("curator", "REDIRECT c b fay") == "OK"
+    expect redirect("gus") == "OK" and send("curator", "LOST c p gus") == "ERR keeper"
+  })
+}
