@@ -38,6 +38,7 @@
   repair, and it counts against their quota.
 - Neither the former replacement nor the new one is told of a redirect. The former is free to replace
   another fragment at once. A `GET` that the server had already begun for it is still answered.
+- `REDIRECT` is accepted when the server's disk is nearly full, as `KEPT` and `CANCEL` are.
 - `DAMAGED` is judged for its syntax first, then for its range, and then as `LOST` is, with the keeper
   as the replacement. The 1,000 runs are counted as they're written, before any are merged.
 - To add to a report of damage, or to turn it into a loss, cancel its repair and report it again.

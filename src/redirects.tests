@@ -1,7 +1,8 @@
 // Sending a lost fragment's repair to another replacement.
-import server/scenarios { close, kill, start }
+import tasks
+import server/scenarios { close, kill, main_host, power_loss, start, wait }
 import ./scene { send, sign_in, with_server }
-import ./shelf { Shelf, missing, status }
+import ./shelf { Shelf, mirror_layout, missing, status }
 
 with scenarios
 
@@ -172,5 +173,119 @@ test "a redirect can't give a library two fragments of a collection" {
     // The library that lost it can be named, and a former replacement is free again.
     expect redirect("ann") == "OK" and send("curator", "REDIRECT c b fay") == "OK"
     expect redirect("gus") == "OK" and send("curator", "LOST c p gus") == "ERR keeper"
+  })
+}
+
+// ## Time
+
+test "a redirect doesn't move the end of the wait for libraries" {
+  with_server(() => {
+    var shelf = Shelf("{mirror_layout} q@di=b")
+    report_loss()
+    for library in ["bo", "cy"] { shelf.offer(library) }
+    wait(25s)
+    expect redirect("gus") == "OK" and status() == "OK gus 0/10 calling"
+    wait(5s)
+    expect status() == "OK gus 0/10 collecting 2 b^p"
+  })
+}
+
+test "a redirect neither ends a helper's minute nor restarts it" {
+  with_server(() => {
+    var shelf = begin_repair()
+    shelf.upload("cy")
+    wait(30s)
+    expect redirect("gus") == "OK"
+    wait(25s)
+    expect status() == "OK gus 0/10 collecting 1 b^p"
+    wait(5s)
+    expect status() == "OK gus 0/10 insufficient"
+  })
+}
+
+// ## Libraries that act at the same time
+
+test "when a stripe is finished just as its repair is redirected, both take effect" {
+  with_server(() => {
+    var shelf = begin_repair()
+    shelf.upload("bo")
+    (_, reply) =
+      simulate(only: [], () => tasks.all(() => shelf.upload("cy"), () => redirect("gus")))
+    expect reply == "OK" and status() == "OK gus 1/10 collecting 2 b^p"
+    expect send("gus", "GET c a 0") == shelf.served(0)
+  })
+}
+
+test "of a redirect and the former replacement's KEPT, just one is accepted" {
+  with_server(() => {
+    var shelf = Shelf(stripes: 1)
+    report_loss()
+    for library in ["bo", "cy"] { shelf.offer(library) }
+    shelf.run()
+    replies = simulate(only: [], () => {
+      tasks.all(() => redirect("gus"), () => send("fay", "KEPT c a"))
+    })
+
+    shown = send("curator", "SHOW c")
+    if replies.0 == "OK" {
+      expect replies.1 == "ERR forbidden" and shown.contains("a@ann")
+      expect status() == "OK gus 1/1 rebuilt"
+    } else {
+      expect replies == ("ERR missing", "OK") and shown.contains("a@fay")
+    }
+  })
+}
+
+test "when one library is named for two fragments at once, only one is accepted" {
+  with_server(() => {
+    _ = Shelf(stripes: 1)
+    report_loss()
+    is_lost = each(true, false)
+    if is_lost { expect send("curator", "LOST c b ed") == "OK" }
+    other = if is_lost { "REDIRECT c b gus" } else { "LOST c b gus" }
+    replies = simulate(only: [], () => {
+      tasks.all(() => redirect("gus", by: "ann"), () => send("curator", other))
+    })
+
+    expect replies is ("OK", "ERR keeper") | ("ERR keeper", "OK")
+  })
+}
+
+// ## Faults
+
+// This runs many times, with a crash, a power loss, a full disk or a failed sync at each write. The
+// second try may find that the first has already taken effect.
+test "whatever fails, a confirmed redirect is kept, and so are the rebuilt stripes" {
+  with_server(() => {
+    var shelf = begin_repair()
+    shelf.run(end: 1)
+    replies = simulate(() => [redirect("gus"), redirect("gus", by: "ann")])
+    power_loss()
+    start([])
+    for library in ["curator", "fay", "gus"] {
+      close(library)
+      sign_in(library)
+    }
+
+    is_redirected = replies.has("OK") or status().starts_with("OK gus")
+    (replacement, other) = if is_redirected { ("gus", "fay") } else { ("fay", "gus") }
+    expect status() == "OK {replacement} 1/10 calling"
+    expect send(replacement, "GET c a 0") == shelf.served(0)
+    expect send(other, "GET c a 0") == "ERR forbidden"
+  })
+}
+
+test "on a full disk, a rebuilt fragment can be redirected, downloaded and kept" {
+  with_server(() => {
+    var shelf = begin_repair()
+    shelf.run()
+    main_host().edit_disk(disk => { disk.free_bytes = 0 })
+    var count = 0
+    while send("fay", "REGISTER c{count} 1 1 a@ann p@bo=a") == "OK 1" { count += 1 }
+
+    sign_in("newcomer")
+    expect redirect("newcomer") == "OK"
+    expect send("newcomer", "GET c a 9") == shelf.served(9)
+    expect send("newcomer", "KEPT c a") == "OK"
   })
 }

@@ -43,7 +43,11 @@ pub fn respond(request: Request, caller: Name, members: config.Tokens) -> Text {
     }
     :redirect(target, replacement) => {
       if not members.has(replacement) { fail Rejection.stranger }
-      database.change(rules.no_caller(), (state, _) => state.redirect(caller, target, replacement))
+      database.change(rules.no_caller(), (state, tx) => {
+        tx.allow_when_full()  // Otherwise only CANCEL could free the room that its stripes take.
+        state.redirect(caller, target, replacement)
+      })
+
       "OK"
     }
     :cancel(target) => {
