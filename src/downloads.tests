@@ -142,6 +142,7 @@ test "what another library is told doesn't depend on what the rebuilt fragment h
         ("SUMS maps 0 {guess} {guess}", "ERR forbidden"),
         ("LOST maps p {library}", "ERR forbidden"),
         ("OFFER maps a 1", "ERR forbidden"),
+        ("REDIRECT maps a {library}", "ERR forbidden"),
         ("CANCEL maps a", "ERR forbidden"),
         ("KEPT maps a", "ERR forbidden"),
       ] {

@@ -10,6 +10,7 @@ import ./scene { receive, send, sign_in, upload_bytes, with_server }
 with scenarios
 
 const keepers: List<Name> = ["ann", "bo", "cy", "di", "ed", "flo"]
+const outsiders: List<Name> = ["newcomer", "fay", "gus"]
 const stripe_sizes: List<Int> = [4, 4, 2]
 
 // Bit j of `parts[i]` says whether fragment j is one of fragment i's parts.
@@ -71,6 +72,7 @@ type Model {
   arrived: List<Int> = [0, 0, 0],  // by stripe
   asked: Map<Int, Int> = Map(),    // the stripe that each library has yet to answer for
   damaged: List<Int> = [0, 0, 0],  // by stripe, the other fragments that are reported damaged
+  is_loss: Bool = true,            // or else it's a repair of damage
   replacement: Text = "newcomer",
   wanted: List<Int> = [0, 1, 2],
   missing: List<Int> = [0, 1, 2],
@@ -309,6 +311,30 @@ fn report_damage(fragment: Int, edit rng: random.Rng) -> List<Int> {
   stripes
 }
 
+// Names any library as the replacement. Nothing else in the model changes, so the check that
+// follows shows that the helpers notice nothing.
+fn Model.redirect(edit self, edit rng: random.Rng) {
+  choices = if rng.below(3) == 0 { keepers } else { outsiders }
+  library = rng.choice(choices) else panic("there are several")
+  reply = if not @is_loss {
+    "ERR forbidden"
+  } else if keepers.has(library) and library != keepers[@lost] {
+    "ERR keeper"
+  } else {
+    "OK"
+  }
+
+  expect send("curator", "REDIRECT c {@lost} {library}") == reply
+  if reply == "OK" { @replacement = library }
+  @check()
+
+  connection = "{library}/reader"
+  sign_in(connection)
+  is_refused = send(connection, "GET c {@lost} 0") == "ERR forbidden"
+  expect is_refused == (library != @replacement)
+  close(connection)
+}
+
 // Every survivor offers again, and answers whatever it's asked.
 fn Model.finish(edit self, edit rng: random.Rng) {
   var willing = @connected
@@ -340,6 +366,7 @@ fn Model.register(edit self, is_damaged: Bool, edit rng: random.Rng) {
   if is_damaged {
     @wanted = report_damage(@lost, edit rng)
     @missing = @wanted
+    @is_loss = false
     @replacement = keepers[@lost]
   } else {
     expect send("curator", "LOST c {@lost} newcomer") == "OK"
@@ -363,7 +390,21 @@ test "damaged fragments are repaired, and help with repairs, as the model says" 
   repair_as_modeled(seed, wrong_pieces: Int(seed % 2), has_damage: true)
 }
 
-fn repair_as_modeled(seed: u64, wrong_pieces: Int, has_damage: Bool = false) {
+test "a repair that keeps being redirected goes on as the model says" (seed: u64) {
+  repair_as_modeled(
+    seed,
+    wrong_pieces: Int(seed % 2),
+    has_damage: seed % 3 == 0,
+    has_redirects: true,
+  )
+}
+
+fn repair_as_modeled(
+  seed: u64,
+  wrong_pieces: Int,
+  has_damage: Bool = false,
+  has_redirects: Bool = false,
+) {
   var rng = random.new(seed), layout = Layout(0)
   while not layout.is_allowed() { layout = Layout(rng.below(1 << 15)) }
   with_server(() => {
@@ -373,6 +414,7 @@ fn repair_as_modeled(seed: u64, wrong_pieces: Int, has_damage: Bool = false) {
     model.gather(edit rng)
     for _ in 0..16 {
       if has_damage and rng.below(3) == 0 { model.change_damage(edit rng) }
+      if has_redirects and rng.below(2) == 0 { model.redirect(edit rng) }
       model.take_step(edit rng)
     }
 
