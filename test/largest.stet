@@ -1,7 +1,7 @@
 // Repairs a collection of the widest kind through the built server: 64 fragments with the longest
 // names, 16 parities and stripes of 1 MiB. All of the helpers are connected at once, one of them
-// drops out, and the server is killed before the download. Then a stripe of the same layout has the
-// wrong checksum, so that every set of helpers fails.
+// drops out, and the server is killed between a redirect and the download. Then a stripe of the
+// same layout has the wrong checksum, so that every set of helpers fails.
 //
 // It runs in an empty folder, with the program's path in PROGRAM and a free port in PORT.
 import codec
@@ -83,7 +83,12 @@ fn register(edit connection: Connection, collection: Str, fragments: [List<u8>])
     ask(edit connection, "SUMS {collection} {stripe} {checksums.join(" ")}", "OK")
   }
 
-  ask(edit connection, "LOST {collection} {name(0)} {name(fragment_count)}", "OK")
+  ask(edit connection, "LOST {collection} {name(0)} {name(0)}", "OK")
+}
+
+fn redirect(edit connection: Connection, collection: Str) {
+  ask(edit connection, "REDIRECT {collection} {name(0)} {name(fragment_count - 1)}", "ERR keeper")
+  ask(edit connection, "REDIRECT {collection} {name(0)} {name(fragment_count)}", "OK")
 }
 
 // The cheapest parity's library hangs up when it's asked for its second piece.
@@ -143,6 +148,7 @@ fn repair_in_vain(port: net.Port, fragments: [List<u8>]) {
   _ = tasks.map_index(fragment_count, n => {
     as_library(port, n, connection => {
       if n == 0 {
+        redirect(edit connection, "wrong")
         cancel_at_mismatch(edit connection)
       } else {
         help_once(edit connection, n, pieces[n])
@@ -175,6 +181,7 @@ fn main() {
     as_library(port, i + 1, connection => help(edit connection, i + 1, fragments[i + 1]))
   })
 
+  as_library(port, 0, connection => redirect(edit connection, "wide"))
   _ = exec.stop(server, :kill, 10s)
   restarted = start_server(port)
   as_library(port, fragment_count, connection => download(edit connection, fragments[0]))
