@@ -171,7 +171,8 @@ trust.
 
 - Each stripe that's counted as rebuilt is wanted, is saved and matches its own checksum.
 - A library keeps or replaces one fragment of a collection at most.
-- An open repair's rebuilt stripes stay rebuilt, and what it wants and its replacement never change.
+- An open repair's rebuilt stripes stay rebuilt, and what it wants and who reported it never change.
+  Nor does its replacement, if `DAMAGED` opened it.
 - Recorded checksums and layouts never change, and a fragment only passes to its replacement, once
   it's rebuilt.
 
@@ -179,11 +180,21 @@ The last two are also checked at each save. The first two are proved from an emp
 that's already on the disk isn't searched for a breach, except that a collection's keepers are checked
 as it's read.
 
+**Redirects** ([src/repairs.stet](src/repairs.stet))
+
+- `REDIRECT` of a lost fragment is accepted just if it's from the curator or whoever sent
+  `LOST`, and names a library that neither keeps nor is replacing another fragment of the collection.
+  A refusal changes nothing. The check that the named library is a member is only tested.
+- It sets that repair's replacement, and changes nothing else. So no rebuilt stripe is lost, and every
+  offer, request, deadline, piece, failure and skip stands.
+- No other request, and no background work, changes an open repair's replacement. That's claimed of
+  each kind of change in turn, so a new kind needs the claim too.
+
 **Who may do what** ([src/repairs.stet](src/repairs.stet), [src/privacy.stet](src/privacy.stet))
 
-- `SUMS`, `LOST`, `DAMAGED`, `CANCEL`, `OFFER`, `GET` and `KEPT` succeed only for the libraries in the
-  table above. That the caller is the library that signed in is proved for `GET`, and tested for the
-  rest.
+- `SUMS`, `LOST`, `DAMAGED`, `REDIRECT`, `CANCEL`, `OFFER`, `GET` and `KEPT` succeed only for the
+  libraries in the table above. That the caller is the library that signed in is proved for `GET`, and
+  tested for the rest.
 - The replacement is never refused a stripe that's counted as rebuilt, unless the disk has damaged it
   or can't be read.
 - What any other library gets from `GET`, `STATUS`, `MISSING`, `SHOW` or `REPAIRS`, even as a refusal,
@@ -202,7 +213,7 @@ duty and keeps time; that a stripe is settled in good time when every set fails;
 repair's stripes are removed; clients that act at the same time; and that confirmed writes survive a
 crash, a power failure or a full disk. [src/layouts.tests](src/layouts.tests) checks which layouts of
 six fragments are accepted, and runs the whole server against a plain model on generated ones, with
-helpers that leave, skip and send damaged pieces, wrong fragments, second losses, reports of damage
-and power failures. [src/deadlines.tests](src/deadlines.tests) does the same for each helper's minute,
-and [src/limit.tests](src/limit.tests) for the order of stripes and the limit of 16.
+helpers that leave, skip and send damaged pieces, wrong fragments, second losses, reports of damage,
+redirects and power failures. [src/deadlines.tests](src/deadlines.tests) does the same for each
+helper's minute, and [src/limit.tests](src/limit.tests) for the order of stripes and the limit of 16.
 [slow/longest.sh](slow/longest.sh) times the replies on a million stripes, and isn't in the gate.

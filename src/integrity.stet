@@ -64,6 +64,16 @@ fn State.is_ready_for(self, library: Name, key: RepairKey) -> Bool {
   @repairs.get(key)?.replacement == library and tally.first_missing() is none
 }
 
+// A repair that stays open has the same replacement. `rules` can't tell which request made a
+// change, so each of State's public methods that edits it has to claim this, except for `redirect`.
+spec fn State.keeps_replacements_of(self, before: State) -> Bool {
+  every key: RepairKey {
+    if before.repairs.row(key) is some(was) and @repairs.row(key) is some(repair) {
+      repair.replacement == was.replacement
+    }
+  }
+}
+
 // While a stripe is missing, no change drops a piece of it or forgets a failure.
 spec fn State.keeps_pieces_of(self, before: State) -> Bool {
   every key: RepairKey {

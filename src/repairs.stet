@@ -189,6 +189,7 @@ fn State.is_taken(self, library: Name, key: RepairKey) -> Bool {
 // ## Opening, redirecting and closing
 
 pub fn State.report_loss(edit self, caller: Name, target: Target, replacement: Name, id: RepairId) {
+  claim @keeps_replacements_of(old self)
   claim if succeeds {
     (@is_curator(caller, target.collection) or @keeps(caller, target))
       and @repair_of(target) is some(repair)
@@ -208,6 +209,7 @@ pub fn State.report_damage(
   stripes: Runs,
   id: RepairId,
 ) -> Name {
+  claim @keeps_replacements_of(old self)
   claim if succeeds {
     (@is_curator(caller, target.collection) or @keeps(caller, target))
       and @keeps(result, target)
@@ -324,6 +326,23 @@ spec fn is_replanned(
 // The stripes are saved under the repair's id, and its round doesn't know who they're for, so both
 // carry over to the new replacement.
 pub fn State.redirect(edit self, caller: Name, target: Target, replacement: Name) {
+  claim succeeds
+    == ((old self).may_redirect(caller, target) and (old self).can_be_named(replacement, target))
+  claim if fails { identical(self, old self) }
+
+  // That repair has the new replacement, and nothing else changes. So no stripe is lost, and each
+  // round has the offers, requests, deadlines, pieces, failures and skips that it had.
+  claim identical(self, State { ..old self, repairs: @repairs })
+  claim if succeeds {
+    @key_of(target) returns named and every key: RepairKey {
+      if key == named {
+        (old @repairs).row(key) is some(was) and @repairs.row(key) == Repair { ..was, replacement }
+      } else {
+        @repairs.row(key) == (old @repairs).row(key)
+      }
+    }
+  }
+
   key = @key_of(target)
   repair = @repair(key)
   if not @is_in_charge(caller, key) or repair.damaged is not none { fail Rejection.forbidden }
@@ -333,12 +352,30 @@ pub fn State.redirect(edit self, caller: Name, target: Target, replacement: Name
   @repairs.put(key, Repair { ..repair, replacement })
 }
 
+spec fn State.may_redirect(self, library: Name, target: Target) -> Bool {
+  @repair_of(target) is some(repair)
+    and repair.damaged is none
+    and (library == repair.reporter or @is_curator(library, target.collection))
+}
+
+// The library is that fragment's replacement already, or has no part in any other fragment.
+spec fn State.can_be_named(self, library: Name, target: Target) -> Bool {
+  collection = @collections.row(target.collection) else return false
+  @repair_of(target)?.replacement == library or every position: Position {
+    @repairs.row((target.collection, position))?.replacement != library
+      and (collection.fragments.get(position) is not some(fragment)
+        or fragment.keeper != library
+        or fragment.name == target.fragment)
+  }
+}
+
 fn State.is_in_charge(self, library: Name, key: RepairKey) -> Bool {
   library == @repair(key).reporter or library == @collection(key.0).curator
 }
 
 // The fragment stays with its old keeper.
 pub fn State.cancel(edit self, caller: Name, target: Target) {
+  claim @keeps_replacements_of(old self)
   claim succeeds
     == ((old self).repair_of(target) is some(open)
       and (caller == open.reporter or @is_curator(caller, target.collection)))
@@ -351,6 +388,7 @@ pub fn State.cancel(edit self, caller: Name, target: Target) {
 
 // The replacement has downloaded the fragment, and is its keeper from now on.
 pub fn State.finish(edit self, caller: Name, target: Target) {
+  claim @keeps_replacements_of(old self)
   claim if succeeds {
     (old self).repair_of(target)?.replacement == caller and @keeps(caller, target)
   }
@@ -390,6 +428,8 @@ fn State.close(edit self, key: RepairKey) {
 pub fn State.needs_sweep(self) -> Bool { @closed_repairs.size() > 0 }
 
 pub fn State.sweep(edit self) {
+  claim @keeps_replacements_of(old self)
+
   [id] = @closed_repairs.all().limit(1).keys() else return
   removed = @stripes.remove_range(:under(id), limit: stripes_per_sweep)
   if removed.size < stripes_per_sweep { @closed_repairs.remove(id) }

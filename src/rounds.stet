@@ -22,6 +22,8 @@ pub fn State.call_in(
   now: MonotonicTime,
   start_by: MonotonicTime,
 ) {
+  claim @keeps_replacements_of(old self)
+
   // Just the keepers of the other surviving fragments can offer.
   claim succeeds
     == (@is_keeper(post)
@@ -102,12 +104,15 @@ fn State.edit_round(edit self, post: Post, make_edit: fn(edit Round)) {
 }
 
 pub fn State.stop_calling(edit self, post: Post) {
+  claim @keeps_replacements_of(old self)
   claim @round_of(post)?.phase is not some(:calling)
 
   @edit_round(post, round => round.stop_calling())
 }
 
 pub fn State.ask(edit self, post: Post, now: MonotonicTime) {
+  claim @keeps_replacements_of(old self)
+
   // A library is asked just when the plan needs it, and has a minute from then.
   claim if (old self).round_of(post) is some(was) {
     @round_of(post) is some(round)
@@ -119,6 +124,7 @@ pub fn State.ask(edit self, post: Post, now: MonotonicTime) {
 }
 
 pub fn State.leave(edit self, post: Post, now: MonotonicTime) {
+  claim @keeps_replacements_of(old self)
   claim @round_of(post) is none
 
   // The end of an older connection doesn't withdraw a newer one's offer.
@@ -218,6 +224,7 @@ fn State.is_late(self, post: Post, stripe: Stripe) -> Bool {
 }
 
 pub fn State.skip(edit self, post: Post, stripe: Stripe) {
+  claim @keeps_replacements_of(old self)
   claim if (old self).is_late(post, stripe) {
     identical(self, old self)
   } else {
@@ -235,6 +242,7 @@ pub fn State.skip(edit self, post: Post, stripe: Stripe) {
 pub type Receipt = accepted | damaged | late
 
 pub fn State.deliver(edit self, post: Post, stripe: Stripe, piece: Piece) -> Receipt {
+  claim @keeps_replacements_of(old self)
   claim if succeeds { (result is :late) == (old self).is_late(post, stripe) }
   claim if succeeds and result is :late { identical(self, old self) }
 

@@ -53,6 +53,7 @@ pub fn State.collection(self, name: Name) -> Collection {
 
 pub fn State.register(edit self, name: Name, take collection: Collection) {
   proved require collection.has_no_blank()
+  claim @keeps_replacements_of(old self)
   claim if succeeds { @collections.row(name) == collection }
 
   if @collections.has(name) { fail Rejection.exists }
@@ -66,6 +67,7 @@ pub fn State.register(edit self, name: Name, take collection: Collection) {
 // Stripes are recorded in order. Repeating one is harmless, so a curator who got no reply can
 // retry.
 pub fn State.record(edit self, caller: Name, name: Name, stripe: Stripe, checksums: [Checksum]) {
+  claim @keeps_replacements_of(old self)
   claim if succeeds {
     @is_curator(caller, name) and @checksums.row((name, stripe))?.by_position == checksums
   }
