@@ -419,6 +419,8 @@ pub fn State.finish(edit self, caller: Name, target: Target) {
 }
 
 fn State.close(edit self, key: RepairKey) {
+  claim if succeeds and (old self).has_fitting_rounds() { @has_fitting_rounds() }
+
   @closed_repairs.insert(@repair(key).id, ClosedRepair {})
   @repairs.remove(key)
   @rounds.remove(key)
