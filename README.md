@@ -117,8 +117,8 @@ open repair may hold 17 pieces of every helper's in memory.
 ## What's proved
 
 The proofs hold for any layout and costs, and any order of offers, departures, reports and uploads.
-They're about calls that return, so they don't rule out a panic, and they take the store's tables on
-trust.
+They don't rule out a panic, and they all assume that the server's store and disk give back what was
+saved. One damaged byte there can hold up a repair or stop the server ([REVIEWS.md](REVIEWS.md)).
 
 **The plan** ([src/planner.stet](src/planner.stet), [src/collection.stet](src/collection.stet))
 
@@ -128,29 +128,29 @@ trust.
   them, the rest wouldn't.
 - They aren't a set that has failed for this stripe. Of the available sets that determine it, have no
   redundant helper and haven't failed, none costs less, counting pieces that have arrived as free, and
-  none that costs the same needs fewer uploads. After 64 failures, that's within the limit above.
+  none that costs the same needs fewer uploads. After 64 failures, it considers only some of the sets
+  (see Limits), so a stripe with two wrong pieces can end in `mismatch` with a sound set untried.
 - If the parities were made properly, the chosen helpers' original pieces add up to the lost stripe,
   byte for byte. So a set only fails if it has a wrong piece, or the stripe's own checksum is wrong.
 
 **A repair's progress** ([src/assembly.stet](src/assembly.stet), [src/board.stet](src/board.stet),
 [src/round.stet](src/round.stet), [src/rounds.stet](src/rounds.stet))
 
-- The wait for libraries ends when the last survivor calls in, or when a helper's connection says that
-  the time is up, and it doesn't start again until the server does. No offer ends it sooner, and while
-  any library is waiting, nothing moves that time.
+- The wait for libraries ends when no survivor has yet to call in, or the time is up. No offer ends
+  it sooner, and while any library is waiting, nothing moves that time. Once it's over, only a restart
+  brings it back.
 - From then on, if any missing stripe is workable and the limit of 16 allows it, one is in hand, and
   some library that has offered is due to upload it. A stripe is workable just if what's available
   determines it, except for a `mismatch`, when a set has failed and none is left to try.
-- The server stays with a stripe while it's workable, and then takes the lowest that it may. It holds
-  pieces of 17 stripes at most.
+- The server stays with a stripe while it's workable, and then takes the lowest that it may. Each
+  repair holds pieces of 17 stripes at most, but together they can still fill the memory.
 - Nobody is asked for a stripe that isn't wanted, is rebuilt, or is reported damaged in their fragment.
   Every plan is made with the reports that are open at that moment. Helpers are told the stripe's true
   size, and the stripes cover the whole fragment.
-- If just one helper's piece is wrong, and the others on offer determine the stripe, there's no
-  `mismatch`, however many sets have failed. That's proved of one step at a time, and the whole run
-  to a rebuilt stripe is tested.
-- `STATUS`, `GET` and `KEPT` say `insufficient`, `unrecoverable` or `mismatch` only when it's true,
-  unless the disk has damaged a saved stripe.
+- If just one helper's piece is wrong, the stripe's own checksum is right, and the others on offer
+  determine it, there's always another set to try. That the stripe is rebuilt in the end is only
+  tested.
+- `STATUS`, `GET` and `KEPT` say `insufficient`, `unrecoverable` or `mismatch` only when it's true.
 - `STATUS` counts just the rebuilt stripes and the wanted ones, `MISSING` lists just the rest, in the
   fewest runs, and `KEPT` succeeds only if there are none.
 - A skip passes over that library for that stripe alone, and a new offer clears its skips. A departure
@@ -162,9 +162,10 @@ trust.
 - A library is only asked when it's chosen, and its deadline is a minute from then. A new offer keeps
   that deadline if the library stays chosen and the minute isn't up. When a library is dropped at its
   deadline, those who take over are asked in the same change, unless they have yet to answer for
-  another stripe. That a connection is really ended at its deadline is only tested.
-- A piece that was asked for is late only if its stripe is finished or its connection has lost its
-  place. A late one changes nothing, and nor does the end of a connection whose offer was replaced.
+  another stripe.
+- A piece that was asked for is late only if its stripe is finished, or the offer on that connection
+  has ended or been replaced. A late one changes nothing. Nor does hanging up a connection whose
+  offer was replaced.
 
 **The saved data,** through every change that the server makes
 ([src/integrity.stet](src/integrity.stet))
@@ -172,13 +173,13 @@ trust.
 - Each stripe that's counted as rebuilt is wanted, is saved and matches its own checksum.
 - A library keeps or replaces one fragment of a collection at most.
 - An open repair's rebuilt stripes stay rebuilt, and what it wants and who reported it never change.
-  Nor does its replacement, if `DAMAGED` opened it.
+  Nor does its replacement, if `DAMAGED` opened it. That it stays open until its own `KEPT` or
+  `CANCEL` is only tested.
 - Recorded checksums and layouts never change, and a fragment only passes to its replacement, once
-  it's rebuilt.
+  it's rebuilt. Nothing checks that the replacement has downloaded it.
 
-The last two are also checked at each save. The first two are proved from an empty server on, and data
-that's already on the disk isn't searched for a breach, except that a collection's keepers are checked
-as it's read.
+The last two are also checked at each save. The first two are proved for a server that began with no
+data, and data from an older build is mostly taken on trust.
 
 **Redirects** ([src/repairs.stet](src/repairs.stet))
 
@@ -187,29 +188,29 @@ as it's read.
   A refusal changes nothing. The check that the named library is a member is only tested.
 - It sets that repair's replacement, and changes nothing else. So no rebuilt stripe is lost, and every
   offer, request, deadline, piece, failure and skip stands.
-- No other request, and no background work, changes an open repair's replacement. That's claimed of
-  each kind of change in turn, so a new kind needs the claim too.
+- No other request, and no background work, changes an open repair's replacement.
 
 **Who may do what** ([src/repairs.stet](src/repairs.stet), [src/privacy.stet](src/privacy.stet))
 
 - `SUMS`, `LOST`, `DAMAGED`, `REDIRECT`, `CANCEL`, `OFFER`, `GET` and `KEPT` succeed only for the
   libraries in the table above. That the caller is the library that signed in is proved for `GET`, and
   tested for the rest.
-- The replacement is never refused a stripe that's counted as rebuilt, unless the disk has damaged it
-  or can't be read.
+- The replacement is never refused a stripe that's counted as rebuilt.
 - What any other library gets from `GET`, `STATUS`, `MISSING`, `SHOW` or `REPAIRS`, even as a refusal,
   doesn't depend on a rebuilt stripe's bytes. For the other requests that's only tested, and timing
-  isn't covered.
+  isn't covered. This keeps nothing from a curator that has no fragment, since it can name itself as
+  the replacement.
 
 **Checked on every call,** with a proof that the check can't be skipped: a piece is used only if it
 matches its checksum, a stripe counts as rebuilt only if it matches, the bytes that are fetched for a
 `GET` match again, and a new repair's id isn't in use.
 
 **Only tested:** parsing, and the words and bytes of replies; the cost and the names that `STATUS`
-shows; sign-in; that a proper `REGISTER`, `SUMS`, `LOST`, `DAMAGED` or `KEPT` is accepted; when `GET`
-and `KEPT` say `pending` or `range`; that a repair saved by an older build goes on; that `LOST` lets
-that fragment's keeper go from other repairs; that each connection reports its events, wakes for its
-duty and keeps time; that a stripe is settled in good time when every set fails; quotas; that a closed
+shows, including the replacement's; which repairs `REPAIRS` lists; sign-in; that a proper `REGISTER`,
+`SUMS`, `LOST`, `DAMAGED` or `KEPT` is accepted; when `GET` and `KEPT` say `pending` or `range`; that
+a repair saved by an older build goes on; that `LOST` lets that fragment's keeper go from other
+repairs; that each connection reports its events, wakes when it's needed, and ends the wait and each
+minute on time; that a stripe is settled in good time when every set fails; quotas; that a closed
 repair's stripes are removed; clients that act at the same time; and that confirmed writes survive a
 crash, a power failure or a full disk. [src/layouts.tests](src/layouts.tests) checks which layouts of
 six fragments are accepted, and runs the whole server against a plain model on generated ones, with
