@@ -78,3 +78,76 @@ README.md or NOTES.md names each of these, so I don't count them as bugs. I saw 
   stripes took 2 s. A repair of 300 MiB finished with `STET_MEMORY=64M`.
 
 I didn't try a full disk, a million stripes, an older build's data, or erasure within a day.
+
+## 2027-01-09, of c682a10
+
+A second look at the same code, where the review above didn't go. Two more bugs, of which the second
+is minor. No wrong bytes were served, and no rebuilt stripe was lost.
+
+### 1. A repair that has filled the memory never finishes, even when every helper is back
+
+**Input.** Start the server with `STET_MEMORY=256M`. Register `c` with 19 data fragments, one parity
+of them all, and 30 stripes of 1 MiB. Report the first fragment lost. All 19 survivors offer at 1.
+Two of them answer `SKIP` for stripes 0 to 11, and every other answer is a good piece. Then all 19
+hang up, offer again, and answer every `SEND` with a good piece. No other repair has a helper.
+
+**Right answer.** At first `18/30 insufficient`, since just 12 stripes are stuck, and those hold up
+no other until there are 16 (rule 9). After the new offers, `30/30 rebuilt`: README.md says that an
+`insufficient` repair "goes on when enough call in", and so does rule 4. With `STET_MEMORY=2G`, those
+are the answers. The repair does fit in 256 MB, since a stripe needs just 19 MiB.
+
+**What it did.** 17 helpers got `ERR down`, and `STATUS` was `OK fay 0/30 insufficient`. After all 19
+had offered again, two good pieces were `ERR down`, and `STATUS` was the same. Five rounds of offers
+each ended that way, in both of two runs. The ways out are `CANCEL`, which throws away any rebuilt
+stripes, and a restart of the server, after which the same offers finished the repair.
+
+NOTES.md warns that "a few stalled repairs can get every upload refused", and the review above saw
+that. But one repair is enough, and it stays stuck after the cause of the stall is gone. The same
+happened with 16 fragments, and with four helpers skipping. It did recover when just one had skipped,
+and in one run with 64 fragments and 1 GB.
+
+### 2. Setting the clock back keeps a closed repair's stripes on the disk for days
+
+**Input.** I saw this in a scene, which runs the real `main` on a simulated clock. With the helpers
+in src/scene.tests: `wait(9h)`, `move_clock(-48h)`, `begin_repair()`, `upload_everything()`, and the
+curator's `CANCEL maps a`. Then check `count_files_containing("old ")` every four hours.
+
+**Right answer.** It's 0 within 24 hours. NOTES.md says that after `KEPT` or `CANCEL`, the server's
+copy is "erased from the disk within a day".
+
+**What it did.** The bytes were there for 56 hours. It was 32 hours with the clock set back a day,
+and 164 with a year, as when a wrong date is corrected. With no change, or one hour, it was 8. A
+restart erased them.
+
+### For the owner to decide
+
+- **If a curator that keeps a fragment leaves, nobody can repair that fragment.** `ann` registered
+  `a@ann p@bo=a q@cy=a`, and was then taken out of `MEMBERS`. `LOST c a gus` was `ERR forbidden` for
+  both survivors and for `gus`. So were `REDIRECT` and `CANCEL` of a repair that `ann` had opened for
+  a replacement that had also left. That's by the rules, but a library that's gone for good is a
+  likely way to lose a fragment. Somebody would have to be given a token in `ann`'s name.
+- **A parity that was made wrongly can't be replaced by a sound one.** Its recorded checksums are
+  those of the wrong bytes, so its repair ends at `mismatch`. The collection has to be registered
+  again under a new name, as NOTES.md says.
+- **Scattered damage makes a repair write far more than it rebuilds.** With seven helpers each
+  damaged in 1,000 separate stripes, rebuilding 33,000 stripes of 4 bytes wrote 2.4 GB in 48 s. With
+  no damage, 40,000 wrote 14 MB in 38 s.
+
+### What else I tried
+
+On the built server:
+
+- Data from three older builds (9112cc2, a416bd4 and 48152a9), stopped or killed with repairs that
+  were new, half done, rebuilt and canceled. The open ones could be redirected, finished and kept.
+  Going back to the first two builds is refused, with exit code 4.
+- A whole repair of 1,048,576 stripes of 1 KiB took under six minutes, and every download was right.
+  Its stripes were removed within a minute of `KEPT`, while other writes took milliseconds.
+- One repair of 8 GB in 256 MB of memory, and 100 repairs at once in 512 MB. 126 helpers at once,
+  each taking 8 s over a piece. 7,000 `GET`s of 1 MiB that were sent ahead, in 64 MB.
+- `SIGTERM` while 63 helpers were uploading, and writes that failed for a while in mid-repair.
+- Odd values of `--call-in`, a `SEND` that's answered after 55 s by a helper that had waited over
+  five minutes, and a server that's paused past a helper's minute.
+
+In scenes: a disk that fills in mid-repair, a restart while it's full, and erasure with restarts or
+kills every few hours. I didn't try a real full disk or a backup, or repeat the first review's two
+bugs.
