@@ -3,6 +3,7 @@
 import codec
 import random
 import sha256
+import server/scenarios { close, write_bytes }
 import ./scene { receive, send, sign_in, upload_bytes }
 
 pub const mirror_layout = "a@ann b@bo p@cy=a^b"
@@ -15,26 +16,29 @@ pub data Helper {
 }
 
 pub data Shelf {
+  stripe_size: Size,
   pieces: Map<Text, List<List<u8>>>,  // by library, and then by stripe
   helpers: Map<Text, Helper> = Map(),
   uploads: Int = 0,
 }
 
-// Registers the layout with stripes of 4 bytes. A fragment that's `wrong` was made wrongly in every
-// stripe, and its checksums match what it holds. If a stripe is `misrecorded`, the first fragment's
-// checksum for it is wrong.
+// Registers the layout. A fragment that's `wrong` was made wrongly in every stripe, and its
+// checksums match what it holds. If a stripe is `misrecorded`, the first fragment's checksum for it
+// is wrong.
 pub fn Shelf.new(
   layout: Str = mirror_layout,
   stripes: Int = 10,
   wrong: Str = "",
   misrecorded: Int? = none,
+  stripe_size: Size = 4,
 ) -> Shelf {
-  var rng = random.new(1), proper = Map<Text, List<u8>>(), shelf = Shelf { pieces: Map() }
+  size = stripe_size * stripes
+  var rng = random.new(1), proper = Map<Text, List<u8>>()
+  var shelf = Shelf { stripe_size, pieces: Map() }
   for word in layout.words() {
     (head, formula) = word.cut('=')
     (name, keeper) = head.cut('@')
-    var bytes =
-      List.filled_by(4 * stripes, _ => if formula is none { u8(rng.below(256)) } else { 0 })
+    var bytes = List.filled_by(size, _ => if formula is none { u8(rng.below(256)) } else { 0 })
     if formula is some(parts) {
       for part in parts.split('^') {
         for at, byte in proper.get(part) else panic("a part comes first") { bytes[at] ^= byte }
@@ -43,12 +47,12 @@ pub fn Shelf.new(
 
     held = bytes.map(byte => if name == wrong { ~byte } else { byte })
     shelf.pieces[keeper else panic("it has a keeper")] =
-      List.filled_by(stripes, stripe => copy held[4 * stripe..4 * stripe + 4])
+      List.filled_by(stripes, stripe => copy held[stripe_size * stripe..][..stripe_size])
     proper[name] = bytes
   }
 
   sign_in("curator")
-  expect send("curator", "REGISTER c {4 * stripes} 4 {layout}") == "OK {stripes}"
+  expect send("curator", "REGISTER c {size} {stripe_size} {layout}") == "OK {stripes}"
   for stripe in 0..stripes {
     var pieces = shelf.pieces.map((_, held) => copy held[stripe])
     if stripe == misrecorded { pieces[0] = copy "oops".bytes }
@@ -74,7 +78,25 @@ pub fn Shelf.piece(self, connection: Str, stripe: Int) -> List<u8> {
 
 // The reply to a GET of that stripe of a.
 pub fn Shelf.served(self, stripe: Int) -> Text {
-  concat(["OK 4\n", @piece("ann", stripe)]).utf8_lossy()
+  concat(["OK {@stripe_size}\n", @piece("ann", stripe)]).utf8_lossy()
+}
+
+// Has fay download that stripe of a, and checks any bytes. Returns the reply's first line.
+pub fn Shelf.download(self, stripe: Int) -> Text {
+  reply = write_bytes("fay", "GET c a {stripe}\n", 1s).bytes()
+  (line, rest) = reply.cut('\n')
+  if line.starts_with("OK") { expect rest == concat([@piece("ann", stripe), "\n"]) }
+  line.utf8_lossy()
+}
+
+// The stripes that fay is refused, each of them with that reply.
+pub fn Shelf.refused(self, reply: Str) -> List<Int> {
+  stripes = (@pieces.get("ann") else panic("ann keeps a")).size
+  List.filled_by(stripes, n => n).filter(stripe => {
+    heard = @download(stripe)
+    expect heard == reply or heard == "OK {@stripe_size}"
+    heard == reply
+  })
 }
 
 pub fn Shelf.helper(self, connection: Str) -> Helper {
@@ -88,6 +110,12 @@ pub fn Shelf.offer(edit self, connection: Str, cost: Int = 1, fragment: Str = "a
   sign_in(connection)
   @helpers[connection] = Helper {}
   @hear_reply(connection, send(connection, "OFFER c {fragment} {cost}"), "OK")
+}
+
+// Closes every helper's connection.
+pub fn Shelf.hang_up(edit self) {
+  for connection in @helpers.keys() { close(connection) }
+  @helpers.clear()
 }
 
 // Answers the connection's last SEND.
@@ -140,7 +168,8 @@ fn Shelf.hear(edit self, connection: Str, heard: Str) {
   edit helper = @helpers.get(connection) else panic("it has offered")
   for line in heard.lines() {
     match line.words().list() {
-      ["SEND", stripe, "4"] => helper.asked.push(stripe.to_int() else panic("a stripe is a number"))
+      ["SEND", stripe, size] if size == "{@stripe_size}" =>
+        helper.asked.push(stripe.to_int() else panic("a stripe is a number"))
       ["DONE"] => helper.is_done = true
       else => panic("{connection} heard {line}")
     }

@@ -1,0 +1,107 @@
+// A bit of a saved stripe or checksum goes bad on the server's own disk.
+import sha256
+import sim
+import server/scenarios { checkpoint, close, main_host, start, wait }
+import ./scene { send, sign_in, with_server }
+import ./shelf { Shelf, lose_a, status }
+
+with scenarios
+
+// The store checks its files in blocks of 4 KB, so a stripe of this size has one to itself.
+const block_size = 4_096
+
+// Flips one bit of those bytes in each of the store's files that has them. The store panics in any
+// task that reads them.
+fn damage(bytes: [u8]) {
+  sim.allow_panics(1_000)
+  is_found = main_host().edit_disk(disk => {
+    var count = 0
+    for name, edit contents in disk.files {
+      if name.ends_with(".table") and contents.find_bytes(bytes) is some(at) {
+        contents[at + bytes.size / 2] ^= 1
+        count += 1
+      }
+    }
+
+    count > 0
+  })
+
+  expect is_found
+}
+
+fn Shelf.checksum(self, library: Str, stripe: Int) -> [u8; 32] {
+  sha256.sha256(@piece(library, stripe))
+}
+
+// Afterwards the store has nothing in its cache.
+fn restart() {
+  for library in ["curator", "fay"] { close(library) }
+  start([])
+  for library in ["curator", "fay"] { sign_in(library) }
+}
+
+// The store moves every row to its files when it rewrites them, every eight hours.
+fn move_to_files() {
+  wait(9h, jumps: 10)
+  restart()
+}
+
+// Has bo and cy offer, and upload whatever they're asked for.
+fn Shelf.help(edit self) {
+  for library in ["bo", "cy"] { @offer(library) }
+  @run()
+}
+
+fn rebuilt_shelf(stripes: Int, stripe_size: Size) -> Shelf {
+  var shelf = Shelf(stripes: stripes, stripe_size: stripe_size)
+  lose_a()
+  shelf.help()
+  shelf.hang_up()
+  move_to_files()
+  shelf
+}
+
+test "a damaged stripe is a mismatch, and its repair can be canceled and done again" {
+  with_server(() => {
+    var shelf = rebuilt_shelf(10, block_size)
+    damage(shelf.piece("ann", 3))
+    expect shelf.refused("ERR mismatch") == [3]
+
+    since = checkpoint()
+    expect send("curator", "CANCEL c a") == "OK"
+    wait(10s)
+    expect status() == "ERR missing" and since.exit_codes() == []
+
+    restart()
+    expect send("curator", "LOST c a fay") == "OK"
+    shelf.help()
+    expect status() == "OK fay 10/10 rebuilt" and shelf.refused("ERR mismatch") == []
+  })
+}
+
+test "a fragment can be kept after one of its stripes is damaged" {
+  with_server(() => {
+    shelf = rebuilt_shelf(10, block_size)
+    expect shelf.refused("ERR mismatch") == []
+    restart()
+    damage(shelf.piece("ann", 3))
+    expect send("fay", "KEPT c a") == "OK"
+
+    // Each start finds the closed repair with its damaged stripe still there.
+    for _ in 0..3 {
+      wait(10s)
+      expect send("fay", "SHOW c") == "OK curator 40960 4096 10/10 a@fay b@bo p@cy=a^b"
+      restart()
+    }
+  })
+}
+
+test "a rebuilt stripe whose checksum is damaged is a mismatch" {
+  with_server(() => {
+    shelf = rebuilt_shelf(100, 4)
+    damage(shelf.checksum("ann", 50))
+    refused = shelf.refused("ERR mismatch")
+    expect refused.has(50) and not refused.has(0) and not refused.has(99)
+    expect send("fay", "KEPT c a") == "OK"
+  })
+}
