@@ -1,4 +1,5 @@
 // A bit of a saved stripe or checksum goes bad on the server's own disk.
+import codec
 import sha256
 import sim
 import server/scenarios { checkpoint, close, main_host, start, wait }
@@ -31,6 +32,11 @@ fn damage(bytes: [u8]) {
 
 fn Shelf.checksum(self, library: Str, stripe: Int) -> [u8; 32] {
   sha256.sha256(@piece(library, stripe))
+}
+
+// What the curator sent in SUMS.
+fn Shelf.checksums(self, stripe: Int) -> Text {
+  @pieces.keys().map(library => codec.hex(@checksum(library, stripe))).join(" ")
 }
 
 // Afterwards the store has nothing in its cache.
@@ -103,5 +109,49 @@ test "a rebuilt stripe whose checksum is damaged is a mismatch" {
     refused = shelf.refused("ERR mismatch")
     expect refused.has(50) and not refused.has(0) and not refused.has(99)
     expect send("fay", "KEPT c a") == "OK"
+  })
+}
+
+// ## Damage anywhere
+
+const stripe_count = 40
+
+type AnyStripe = Int where 0 <= it < stripe_count
+type Row = stripe(AnyStripe) | checksum(AnyStripe)
+
+// Sends the curator's request on a connection of its own, since `ERR down` ends one.
+fn ask_apart(request: Str) -> Text {
+  sign_in("curator/2")
+  reply = send("curator/2", request)
+  close("curator/2")
+  reply
+}
+
+// A stripe of 300 bytes shares its block with others, and the first may share it with checksums.
+test "whichever row is damaged, each request is answered, and the server goes on" (
+  row: Row,
+  is_kept: Bool,
+) {
+  set_time_limit(120s)
+  with_server(() => {
+    shelf = rebuilt_shelf(stripe_count, 300)
+    since = checkpoint()
+    match row {
+      :stripe(stripe) => damage(shelf.piece("ann", stripe))
+      :checksum(stripe) => damage(shelf.checksum("bo", stripe))
+    }
+
+    // The store may still have the row in its cache, so the damage needn't show.
+    refused = shelf.refused("ERR mismatch")
+    for stripe in 0..stripe_count {
+      reply = ask_apart("SUMS c {stripe} {shelf.checksums(stripe)}")
+      expect reply == "OK" or (reply == "ERR down" and refused.has(stripe))
+    }
+
+    (library, request) = if is_kept { ("fay", "KEPT") } else { ("curator", "CANCEL") }
+    expect send(library, "{request} c a") == "OK"
+    wait(1m)
+    expect send("curator", "LOST c a fay") == "OK" and send("curator", "CANCEL c a") == "OK"
+    expect since.exit_codes() == []
   })
 }
