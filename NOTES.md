@@ -1,6 +1,11 @@
 # Notes
 
 ## Open questions
+- Rule 12 has a gap that this program can't close. As Stet's store opens, it counts each table's rows,
+  and reads the blocks of 4 KB in which a table begins or ends in each file. If one of those is
+  damaged, as with a file's first or last 16 checksums, a running server goes on, but the next start
+  exits with code 4 and names the file. The store has no setting for that. Is copying the file from a
+  backup enough, or should checksums and stripes move out of the store, to files of our own?
 - Should `REDIRECT` be able to name a library that keeps or is replacing another fragment of that
   collection? Its ticket says that any member can be named, but rule 8 forbids those, and the ticket
   doesn't lift it. Such a library would end up with two fragments, and one failure would lose both.
@@ -27,6 +32,8 @@
 10. A redirect loses no rebuilt stripe, and costs no helper another upload.
 11. Once it's answered `OK`, a redirect survives a crash, and nothing but another redirect changes
     that repair's replacement.
+12. A damaged stripe or checksum on the server's disk never stops the server, leaves a request
+    unanswered, or gets wrong bytes served. The open question above is about the one exception.
 
 ## Other rules
 - A loss is declared by the collection's curator or the fragment's keeper, who names the replacement.
@@ -87,6 +94,8 @@
 - A restart keeps the repairs, what they want and what's rebuilt. It forgets the unfinished stripes'
   pieces, failures and skips, so helpers have to offer and upload again.
 - If the server can't save what a helper sends, that helper gets `ERR down` and has to offer again.
-- `GET` of a rebuilt stripe also says `mismatch` if the disk has damaged it since it was saved.
+- `GET` of a rebuilt stripe also says `mismatch` if the disk has damaged it or its checksum since it
+  was saved. It still counts as rebuilt, so to get it again, cancel the repair and report it again.
 - `KEPT` needs every wanted stripe to be rebuilt. The server doesn't check that they were downloaded.
-- After `KEPT` or `CANCEL` the server's copy is removed, and it's erased from the disk within a day.
+- After `KEPT` or `CANCEL` the server's copy is removed, and it's erased from the disk within a day,
+  unless one of the store's files is damaged (README.md).

@@ -3,6 +3,7 @@ import codec
 import sha256
 import sim
 import server/scenarios { checkpoint, close, main_host, start, wait }
+import server/scenarios_disk { disk_store_rows }
 import ./scene { send, sign_in, with_server }
 import ./shelf { Shelf, lose_a, status }
 
@@ -28,6 +29,13 @@ fn damage(bytes: [u8]) {
   })
 
   expect is_found
+}
+
+// Flips that bit back, as copying the file from a backup would.
+fn mend(bytes: [u8]) {
+  var damaged = copy bytes
+  damaged[bytes.size / 2] ^= 1
+  damage(damaged)
 }
 
 fn Shelf.checksum(self, library: Str, stripe: Int) -> [u8; 32] {
@@ -109,6 +117,36 @@ test "a rebuilt stripe whose checksum is damaged is a mismatch" {
     refused = shelf.refused("ERR mismatch")
     expect refused.has(50) and not refused.has(0) and not refused.has(99)
     expect send("fay", "KEPT c a") == "OK"
+  })
+}
+
+test "a closed repair with a damaged stripe holds up no other's removal, and goes once it's mended" {
+  with_server(() => {
+    var shelf = rebuilt_shelf(10, block_size)
+    damage(shelf.piece("ann", 3))
+    since = checkpoint()
+    for request in ["CANCEL c a", "LOST c a fay"] { expect send("curator", request) == "OK" }
+    shelf.help()
+    expect send("curator", "CANCEL c a") == "OK"
+    wait(1m)
+    expect since.log_lines().count(line => line.contains("can't remove a closed repair")) == 1
+
+    mend(shelf.piece("ann", 3))
+    expect disk_store_rows("closed_repairs").size == 1
+    start([])
+    wait(1m)
+    expect disk_store_rows("closed_repairs").size == 0
+  })
+}
+
+// This is a limit of the store, which counts the rows of each table as it opens.
+test "damage to a file's first checksums keeps the store from opening, and the log names the file" {
+  with_server(() => {
+    shelf = rebuilt_shelf(100, 4)
+    damage(shelf.checksum("ann", 0))
+    since = checkpoint()
+    start([])
+    expect since.exit_codes() == [0, 4] and since.was_logged(".table is damaged")
   })
 }
 

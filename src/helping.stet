@@ -2,7 +2,7 @@
 import codec
 import tasks
 import server/listener
-import server/rules
+import ./changes
 import ./collection { Name, Stripe }
 import ./planner { Cost }
 import ./presence { Presence }
@@ -24,10 +24,7 @@ pub fn help(
   helper = Presence(database.state().post_for(library, target, seat))
   post = helper.post
   start_by = Clock.monotonic() + call_in_time
-  database.change(
-    rules.no_caller(),
-    (state, _) => state.call_in(post, cost, Clock.monotonic(), start_by),
-  )
+  changes.apply((state, _) => state.call_in(post, cost, Clock.monotonic(), start_by))
   connection.send("OK\n")
 
   loop {
@@ -39,11 +36,11 @@ pub fn help(
         if time_left > 0s {
           wait_for_news(edit connection, post, duty, time_left)
         } else {
-          database.change(rules.no_caller(), (state, _) => state.stop_calling(post))
+          changes.apply((state, _) => state.stop_calling(post))
         }
       }
       :stand_by => wait_for_news(edit connection, post, duty, forever)
-      :ask => database.change(rules.no_caller(), (state, tx) => {
+      :ask => changes.apply((state, tx) => {
         tx.allow_when_full()
         state.ask(post, Clock.monotonic())
       })
@@ -71,12 +68,12 @@ fn collect(
   connection.send("SEND {stripe} {size}\n")
   connection.mark_idle()
   bytes = tasks.limit_waits(until - Clock.monotonic(), () => read_piece(edit connection)) else {
-    database.change(rules.no_caller(), (state, _) => state.skip(post, stripe))
+    changes.apply((state, _) => state.skip(post, stripe))
     return connection.send("OK\n")
   }
 
   piece = Frozen.of(bytes)
-  match database.change(rules.no_caller(), (state, _) => state.deliver(post, stripe, piece)) {
+  match changes.apply((state, _) => state.deliver(post, stripe, piece)) {
     :accepted => connection.send("OK\n")
     :late => connection.send("ERR late\n")
     :damaged => {

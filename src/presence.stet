@@ -1,7 +1,7 @@
 // Withdraws a helper's offer when its connection ends.
 import queue
 import tasks
-import server/rules
+import ./changes
 import ./state { Post, database }
 
 const retry_delay = 1s
@@ -36,7 +36,7 @@ pub fn withdraw_leftovers() {
 
 // Returns whether the offer is gone.
 fn withdraw(post: Post) -> Bool {
-  database.change(rules.no_caller(), (state, tx) => {
+  changes.apply((state, tx) => {
     tx.allow_when_full()
     state.leave(post, Clock.monotonic())
   }) catch _ {

@@ -427,12 +427,18 @@ fn State.close(edit self, key: RepairKey) {
   replan(edit @rounds, key.0, @damage(key.0))
 }
 
-pub fn State.needs_sweep(self) -> Bool { @closed_repairs.size() > 0 }
+// Returns a closed repair that may still have stripes, and isn't one of those.
+pub fn State.next_to_sweep(self, passed_over: Set<RepairId>) -> RepairId? {
+  @closed_repairs.all()
+    .limit(passed_over.size + 1)
+    .keys()
+    .first_where(id => not passed_over.has(id))
+}
 
-pub fn State.sweep(edit self) {
+pub fn State.sweep(edit self, id: RepairId) {
   claim @keeps_replacements_of(old self)
 
-  [id] = @closed_repairs.all().limit(1).keys() else return
+  if not @closed_repairs.has(id) { return }
   removed = @stripes.remove_range(:under(id), limit: stripes_per_sweep)
   if removed.size < stripes_per_sweep { @closed_repairs.remove(id) }
 }

@@ -1,6 +1,6 @@
 // Carries out the requests that have one reply. A write is answered only once it's on disk.
 import server/config
-import server/rules
+import ./changes
 import ./collection { Collection, Fragment, Name }
 import ./protocol { Request }
 import ./rejection { Rejection }
@@ -13,28 +13,22 @@ pub fn respond(request: Request, caller: Name, members: config.Tokens) -> Text {
     :register(name, fragment_size, stripe_size, fragments) => {
       collection = Collection(caller, fragment_size, stripe_size, fragments)
       if not fragments.all(fragment => members.has(fragment.keeper)) { fail Rejection.stranger }
-      database.change(rules.no_caller(), (state, _) => state.register(name, collection))
+      changes.apply((state, _) => state.register(name, collection))
       "OK {collection.stripe_count()}"
     }
     :sums(name, stripe, checksums) => {
-      database.change(
-        rules.no_caller(),
-        (state, _) => state.record(caller, name, stripe, checksums),
-      )
+      changes.apply((state, _) => state.record(caller, name, stripe, checksums))
       "OK"
     }
     :show(name) => "OK {describe(database.state().collection(name))}"
     :lost(target, replacement) => {
       if not members.has(replacement) { fail Rejection.stranger }
-      database.change(
-        rules.no_caller(),
-        (state, tx) => state.report_loss(caller, target, replacement, tx.new_id()),
-      )
+      changes.apply((state, tx) => state.report_loss(caller, target, replacement, tx.new_id()))
       "OK"
     }
     :damaged(target, runs) => {
       stripes = Runs.of(runs)
-      database.change(rules.no_caller(), (state, tx) => {
+      changes.apply((state, tx) => {
         keeper = state.report_damage(caller, target, stripes, tx.new_id())
         if not members.has(keeper) { fail Rejection.stranger }
       })
@@ -43,7 +37,7 @@ pub fn respond(request: Request, caller: Name, members: config.Tokens) -> Text {
     }
     :redirect(target, replacement) => {
       if not members.has(replacement) { fail Rejection.stranger }
-      database.change(rules.no_caller(), (state, tx) => {
+      changes.apply((state, tx) => {
         tx.allow_when_full()  // Otherwise only CANCEL could free the room that its stripes take.
         state.redirect(caller, target, replacement)
       })
@@ -51,11 +45,11 @@ pub fn respond(request: Request, caller: Name, members: config.Tokens) -> Text {
       "OK"
     }
     :cancel(target) => {
-      database.change(rules.no_caller(), (state, _) => state.cancel(caller, target))
+      changes.apply((state, _) => state.cancel(caller, target))
       "OK"
     }
     :kept(target) => {
-      database.change(rules.no_caller(), (state, _) => state.finish(caller, target))
+      changes.apply((state, _) => state.finish(caller, target))
       "OK"
     }
     :status(target) => "OK {describe_status(database.state().status(target))}"

@@ -34,7 +34,7 @@ test "sweeping removes all of a closed repair's stripes, and no others" {
   closed = state.add_rebuilt("map", each(1, stripes_per_sweep, 2 * stripes_per_sweep + 1))
   open = state.add_rebuilt("maps", 2)
   state.cancel("ann", closed)
-  while state.needs_sweep() { state.sweep() }
+  while state.next_to_sweep(Set()) is some(id) { state.sweep(id) }
   expect state.stripes.size() == 2
   expect state.download("ann", open, 1) == [1]
 }

@@ -5,9 +5,9 @@ import server/auth_throttle
 import server/config
 import server/listener
 import server/store
-import ./collection { Name, max_stripe_size }
+import ./collection { Name, Stripe, max_stripe_size }
 import ./helping
-import ./protocol
+import ./protocol { Target }
 import ./rejection { Rejection }
 import ./requests
 import ./round
@@ -51,11 +51,21 @@ fn handle_line(edit connection: listener.Connection, caller: Name, settings: Set
   match protocol.parse_line(connection.read_line(protocol.max_request_line)) {
     :request(request) => connection.send("{requests.respond(request, caller, settings.members)}\n")
     :get(target, stripe) => {
-      bytes = store.read_state(database.state(), state => state.download(caller, target, stripe))
+      bytes = download(caller, target, stripe)
       connection.send(concat(["OK {bytes.size}\n", bytes, "\n"]))
     }
     :offer(target, cost) =>
       helping.help(edit connection, caller, target, cost, settings.call_in_time)
+  }
+}
+
+// Only a rebuilt stripe and its checksums are read from the disk, and only for the replacement.
+fn download(caller: Name, target: Target, stripe: Stripe) -> List<u8> {
+  {
+    store.read_state(database.state(), state => state.download(caller, target, stripe))
+  } catch error.Error { cause: :damaged, .. } {
+    Log.line("the saved stripe {stripe} of {target.collection}, or its checksum, is damaged")
+    fail Rejection.mismatch
   }
 }
 
