@@ -5,7 +5,7 @@ import sim
 import server/scenarios { checkpoint, close, main_host, start, wait }
 import server/scenarios_disk { disk_store_rows }
 import ./scene { send, sign_in, with_server }
-import ./shelf { Shelf, lose_a, status }
+import ./shelf { Shelf, lose_a, missing, status }
 
 with scenarios
 
@@ -58,6 +58,14 @@ fn restart() {
 fn move_to_files() {
   wait(9h, jumps: 10)
   restart()
+}
+
+// Sends the curator's request on a connection of its own, since `ERR down` ends one.
+fn ask_apart(request: Str) -> Text {
+  sign_in("curator/2")
+  reply = send("curator/2", request)
+  close("curator/2")
+  reply
 }
 
 // Has bo and cy offer, and upload whatever they're asked for.
@@ -150,20 +158,60 @@ test "damage to a file's first checksums keeps the store from opening, and the l
   })
 }
 
+// ## The checksums of a missing stripe
+
+fn lost_shelf(stripes: Int) -> Shelf {
+  shelf = Shelf(stripes: stripes)
+  lose_a()
+  move_to_files()
+  shelf
+}
+
+test "the stripes whose checksums are damaged are passed over, and the rest are rebuilt" {
+  with_server(() => {
+    var shelf = lost_shelf(100)
+    damage(shelf.checksum("bo", 50))
+    restart()
+    for library in ["bo", "cy"] { shelf.offer(library) }
+    late = shelf.run_with_late_pieces()
+
+    // The store loses the whole block that the bit is in.
+    expect late.size == 16 and late.has(50) and missing() == "OK {late[0]}-{late[15]}"
+    expect status() == "OK fay 84/100 unreadable"
+    expect shelf.refused("ERR unreadable") == late and send("fay", "KEPT c a") == "ERR unreadable"
+    expect ask_apart("SUMS c 50 {shelf.checksums(50)}") == "ERR down"
+
+    expect ask_apart("CANCEL c a") == "OK"
+    shelf.listen()
+    expect shelf.helper("bo").is_done and shelf.helper("cy").is_done
+  })
+}
+
+test "an unreadable stripe isn't asked for again until a restart, when it may have been mended" {
+  with_server(() => {
+    var shelf = lost_shelf(100)
+    for stripe in [30, 60] { damage(shelf.checksum("bo", stripe)) }
+    for library in ["bo", "cy"] { shelf.offer(library) }
+    expect shelf.run_with_late_pieces().size == 32 and status() == "OK fay 68/100 unreadable"
+
+    shelf.hang_up()
+    shelf.help()
+    expect shelf.asked("bo") == [] and status() == "OK fay 68/100 unreadable"
+
+    shelf.hang_up()
+    for stripe in [30, 60] { mend(shelf.checksum("bo", stripe)) }
+    restart()
+    shelf.help()
+    expect status() == "OK fay 100/100 rebuilt" and shelf.refused("ERR unreadable") == []
+  })
+}
+
 // ## Damage anywhere
 
 const stripe_count = 40
 
 type AnyStripe = Int where 0 <= it < stripe_count
 type Row = stripe(AnyStripe) | checksum(AnyStripe)
-
-// Sends the curator's request on a connection of its own, since `ERR down` ends one.
-fn ask_apart(request: Str) -> Text {
-  sign_in("curator/2")
-  reply = send("curator/2", request)
-  close("curator/2")
-  reply
-}
 
 // A stripe of 300 bytes shares its block with others, and the first may share it with checksums.
 test "whichever row is damaged, each request is answered, and the server goes on" (

@@ -109,7 +109,7 @@ pub fn Shelf.asked(self, connection: Str) -> List<Int> { @helper(connection).ask
 pub fn Shelf.offer(edit self, connection: Str, cost: Int = 1, fragment: Str = "a") {
   sign_in(connection)
   @helpers[connection] = Helper {}
-  @hear_reply(connection, send(connection, "OFFER c {fragment} {cost}"), "OK")
+  expect @hear_reply(connection, send(connection, "OFFER c {fragment} {cost}")) == "OK"
 }
 
 // Closes every helper's connection.
@@ -120,14 +120,18 @@ pub fn Shelf.hang_up(edit self) {
 
 // Answers the connection's last SEND.
 pub fn Shelf.upload(edit self, connection: Str, reply: Str = "OK") {
+  expect @send_piece(connection) == reply
+}
+
+fn Shelf.send_piece(edit self, connection: Str) -> Text {
   stripe = @take_request(connection)
   @uploads += 1
-  @hear_reply(connection, upload_bytes(connection, @piece(connection, stripe)), reply)
+  @hear_reply(connection, upload_bytes(connection, @piece(connection, stripe)))
 }
 
 pub fn Shelf.skip(edit self, connection: Str) {
   _ = @take_request(connection)
-  @hear_reply(connection, send(connection, "SKIP"), "OK")
+  expect @hear_reply(connection, send(connection, "SKIP")) == "OK"
 }
 
 // Every helper uploads whatever it's asked for, until nobody is asked for a stripe below `end`.
@@ -137,6 +141,19 @@ pub fn Shelf.run(edit self, end: Int = 1_000) {
       is some(next) {
     @upload(next)
   }
+}
+
+// Like `run`, but a piece may be late. Returns the stripes that had such a piece.
+pub fn Shelf.run_with_late_pieces(edit self) -> List<Int> {
+  var late = List<Int>()
+  @listen()
+  while @helpers.keys().first_where(connection => @pending(connection) is not none) is some(next) {
+    stripe = @pending(next) else panic("it has been asked")
+    reply = @send_piece(next)
+    if reply == "ERR late" { late.push_unique(stripe) } else { expect reply == "OK" }
+  }
+
+  late
 }
 
 // The stripe that the connection has yet to answer for.
@@ -157,11 +174,12 @@ fn Shelf.take_request(edit self, connection: Str) -> Int {
   stripe
 }
 
-fn Shelf.hear_reply(edit self, connection: Str, heard: Str, reply: Str) {
+// Returns the reply, which is the first line.
+fn Shelf.hear_reply(edit self, connection: Str, heard: Str) -> Text {
   (first, rest) = heard.cut('\n')
-  expect first == reply
   @hear(connection, rest else "")
   @listen()
+  first
 }
 
 fn Shelf.hear(edit self, connection: Str, heard: Str) {
