@@ -241,3 +241,27 @@ test "whichever row is damaged, each request is answered, and the server goes on
     expect since.exit_codes() == []
   })
 }
+
+test "whichever checksums are damaged, and whenever, every other stripe is rebuilt" (
+  damaged: Set<AnyStripe>,
+  moment: AnyStripe,
+) {
+  set_time_limit(120s)
+  with_server(() => {
+    var shelf = lost_shelf(stripe_count)
+    for library in ["bo", "cy"] { shelf.offer(library) }
+    shelf.run(end: moment)
+    for stripe in damaged { damage(shelf.checksum("cy", stripe)) }
+    late = shelf.run_with_late_pieces()
+
+    // SUMS shows which checksums can't be read.
+    for stripe in moment..stripe_count {
+      is_readable = ask_apart("SUMS c {stripe} {shelf.checksums(stripe)}") == "OK"
+      expect late.has(stripe) != is_readable
+      expect shelf.download(stripe) == if is_readable { "OK 4" } else { "ERR unreadable" }
+    }
+
+    word = if late.is_empty() { "rebuilt" } else { "unreadable" }
+    expect status() == "OK fay {stripe_count - late.size}/{stripe_count} {word}"
+  })
+}
