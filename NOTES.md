@@ -18,7 +18,8 @@
 4. If the available fragments can't determine a stripe, the server says so and never guesses. If
    they can, it doesn't give up while a set is left to try. So if just one fragment's piece of a
    stripe was made wrongly, and the others on offer determine the lost one, that stripe is rebuilt
-   with nobody stepping in, within the limit of rule 9.
+   with nobody stepping in, within the limit of rule 9. A stripe whose checksums can't be read is
+   passed over, since nothing could check it.
 5. Nobody is asked for a stripe that isn't wanted, or that's reported damaged in their fragment. Nor
    are they asked again for a piece that has arrived, even after a mismatch or a departure, short of
    a restart or a canceled repair.
@@ -28,7 +29,7 @@
 8. A library keeps one fragment of a collection at most, so a replacement can't keep or be replacing
    another. It may be the library that lost this one.
 9. A stuck stripe never holds up one that can be rebuilt, until 16 stripes are set aside. Then the
-   server begins no new one, except the lowest missing.
+   server begins no new one, except the lowest missing. An unreadable stripe isn't one of the 16.
 10. A redirect loses no rebuilt stripe, and costs no helper another upload.
 11. Once it's answered `OK`, a redirect survives a crash, and nothing but another redirect changes
     that repair's replacement.
@@ -92,10 +93,13 @@
 - A helper gets `DONE` when every wanted stripe is rebuilt, the repair is canceled, its own fragment
   is reported lost, or it offers again on another connection.
 - A restart keeps the repairs, what they want and what's rebuilt. It forgets the unfinished stripes'
-  pieces, failures and skips, so helpers have to offer and upload again.
+  pieces, failures and skips, and which are unreadable, so helpers have to offer and upload again.
 - If the server can't save what a helper sends, that helper gets `ERR down` and has to offer again.
 - `GET` of a rebuilt stripe also says `mismatch` if the disk has damaged it or its checksum since it
   was saved. It still counts as rebuilt, so to get it again, cancel the repair and report it again.
+- A repair finds that a stripe is `unreadable` when a piece of it arrives, so each such stripe costs
+  one request to its helpers. Its other pieces are dropped, and it isn't tried again until a restart.
+  It's still missing, so it can be the lowest missing stripe of rule 9.
 - `KEPT` needs every wanted stripe to be rebuilt. The server doesn't check that they were downloaded.
 - After `KEPT` or `CANCEL` the server's copy is removed, and it's erased from the disk within a day,
   unless one of the store's files is damaged (README.md).

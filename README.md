@@ -97,6 +97,7 @@ piece that was asked for is still accepted. A new offer clears that library's sk
 | `insufficient` | What's on offer can't determine the stripe. It goes on when enough call in. |
 | `unrecoverable` | Nor could all of the surviving fragments that aren't damaged in it. That may not be final (NOTES.md). |
 | `mismatch` | A set of helpers has failed, since its good pieces added up to the wrong checksum, and no other is left to try. It goes on when an offer makes another set possible. |
+| `unreadable` | The server's disk has damaged the stripe's checksums, so it's passed over. A piece of it is `ERR late`. |
 | `rebuilt` | Every wanted stripe can be downloaded. Each can be as soon as it's rebuilt. |
 
 With no stripe in hand, `STATUS` and `KEPT` give the lowest missing stripe's word. `GET` of a missing

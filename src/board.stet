@@ -7,7 +7,7 @@ import ./collection { Stripe, max_stripes }
 import ./damage { Damage, Scan }
 import ./parity { FragmentSet, Position, determines, has, max_fragments, only }
 import ./planner { Cost }
-import ./runs { Run, Tally }
+import ./runs { Run, Runs, Tally }
 
 // Each stripe that's set aside may hold a piece of every helper's in memory.
 const max_set_aside = 16
@@ -21,6 +21,7 @@ pub type Board {
   pub readonly damage: Damage,
   pub readonly offers: Offers = Offers {},
   pub readonly begun: Map<Stripe, Assembly> = Map(),  // the stripe in hand, and those set aside
+  pub readonly unreadable: Runs = Runs(),  // The server's disk has damaged their checksums.
   searched: Size = 0,  // Saves passing over the same stuck stripes again for each one that's taken.
 }
   // Only a missing stripe is worked on, and it never sits on pieces that are enough.
@@ -28,6 +29,11 @@ pub type Board {
     if @begun.get(stripe) is some(assembly) {
       @tally.lacks(stripe) and assembly.is_for(@equations, @lost) and assembly.is_unfinished()
     }
+  }
+
+  // An unreadable stripe stays missing, and doesn't count as set aside.
+  claim every stripe: Stripe {
+    if @unreadable.contains(stripe) { @tally.lacks(stripe) and not @begun.has(stripe) }
   }
 
   // Each stripe's plan is made from the offers and the damage as they are now.
@@ -45,8 +51,9 @@ pub type Board {
   claim @begun.size <= 16
     or (@begun.size == 17 and any stripe: Stripe { @begun.has(stripe) and @is_lowest(stripe) })
 
-  // Only an upload touches what has arrived or failed, in any stripe.
-  claim every method except [deliver] { @keeps_pieces_of(old self) }
+  // Only these touch what has arrived or failed, in any stripe.
+  claim every method except [deliver, mark_unreadable] { @keeps_pieces_of(old self) }
+  claim every method except [mark_unreadable] { identical(@unreadable, old @unreadable) }
   claim every method except [deliver] { identical(@tally, old @tally) }
   claim every method except [set_damage] { identical(@damage, old @damage) }
   claim every method { @equations == old @equations and @lost == old @lost }
@@ -159,7 +166,9 @@ pub spec fn Board.can_work_on(self, stripe: Stripe) -> Bool {
   if @begun.get(stripe) is some(assembly) {
     assembly.plan is :collecting(_)
   } else {
-    @tally.lacks(stripe) and determines(@equations, @offered_for(stripe) & ~only(@lost), @lost)
+    @tally.lacks(stripe)
+      and not @unreadable.contains(stripe)
+      and determines(@equations, @offered_for(stripe) & ~only(@lost), @lost)
   }
 }
 
@@ -172,12 +181,15 @@ pub spec fn Board.may_take(self, stripe: Stripe) -> Bool {
   @can_work_on(stripe) and (@begun.has(stripe) or @begun.size < 16 or @is_lowest(stripe))
 }
 
-// A stripe is workable just if what's available determines it, unless it has a mismatch.
+// A stripe is workable just if what's available determines it, unless it's unreadable or has a
+// mismatch.
 pub proof fn workable_is_determined(board: Board, stripe: Stripe) {
   require board.tally.lacks(stripe)
 
   spec known = board.available(stripe)
-  claim if board.begun.get(stripe) is some(begun) and begun.plan is :mismatch {
+  claim if board.unreadable.contains(stripe) {
+    not board.can_work_on(stripe)
+  } else if board.begun.get(stripe) is some(begun) and begun.plan is :mismatch {
     not begun.sources.failed.is_empty() and begun.has_none_left(known)
   } else {
     board.can_work_on(stripe) == determines(board.equations, known & ~only(board.lost), board.lost)
@@ -194,7 +206,9 @@ pub fn Board.is_workable(self, stripe: Stripe) -> Bool {
   claim result == @can_work_on(stripe)
 
   if @begun.get(stripe) is some(assembly) { return assembly.plan is :collecting(_) }
-  @tally.is_missing(stripe) and @has_enough_without(@damage.at(stripe))
+  @tally.is_missing(stripe)
+    and not @unreadable.has(stripe)
+    and @has_enough_without(@damage.at(stripe))
 }
 
 fn Board.has_enough_without(self, damaged: FragmentSet) -> Bool {
@@ -278,6 +292,8 @@ fn Board.first_new(self) -> Stripe? {
     stretch = scan.move_to(stripe)
     if not @has_enough_without(stretch.damaged) {
       start = stretch.end
+    } else if @unreadable.has(stripe) {
+      start = @unreadable.first_out(stripe)
     } else if @begun.has(stripe) {
       start = stripe + 1
     } else {
@@ -318,6 +334,25 @@ pub fn Board.skip(edit self, stripe: Stripe, position: Position) {
 pub spec fn Board.has_skipped(self, before: Board, stripe: Stripe, position: Position) -> Bool {
   every other: Stripe {
     @skipped(other) == before.skipped(other) | (if other == stripe { only(position) } else { 0 })
+  }
+}
+
+// No piece of that stripe can be checked, so it's never taken again.
+pub fn Board.mark_unreadable(edit self, stripe: Stripe) {
+  require @begun.has(stripe)
+  claim @has_marked(old self, stripe) and identical(@offers, old @offers)
+
+  @begun.swap_remove(stripe)
+  @unreadable.add(Run { first: stripe, end: stripe + 1 })
+}
+
+// That stripe is unreadable, and the others are as they were.
+pub spec fn Board.has_marked(self, before: Board, stripe: Stripe) -> Bool {
+  @unreadable.contains(stripe) and every other: Stripe {
+    other == stripe
+      or (@unreadable.contains(other) == before.unreadable.contains(other)
+        and @keeps_pieces_in(before, other)
+        and @skipped(other) == before.skipped(other))
   }
 }
 

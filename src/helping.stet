@@ -1,7 +1,10 @@
 // The rest of a connection whose library has offered to help. The server asks, and it answers.
 import codec
+import error
 import tasks
 import server/listener
+import server/store
+import ./assembly { Piece }
 import ./changes
 import ./collection { Name, Stripe }
 import ./planner { Cost }
@@ -9,7 +12,7 @@ import ./presence { Presence }
 import ./protocol { Target }
 import ./rejection { Rejection }
 import ./round { Seat }
-import ./state { Duty, Post, database }
+import ./state { Duty, Post, Receipt, database }
 
 // Returns when the library is no longer needed. It waits up to `call_in_time` for others to call
 // in, or less if the wait has already begun.
@@ -72,8 +75,7 @@ fn collect(
     return connection.send("OK\n")
   }
 
-  piece = Frozen.of(bytes)
-  match changes.apply((state, _) => state.deliver(post, stripe, piece)) {
+  match deliver(post, stripe, Frozen.of(bytes)) {
     :accepted => connection.send("OK\n")
     :late => connection.send("ERR late\n")
     :damaged => {
@@ -81,6 +83,33 @@ fn collect(
       connection.send("ERR checksum\n")
     }
   }
+}
+
+fn deliver(post: Post, stripe: Stripe, piece: Piece) -> Receipt {
+  // A stripe is only passed over for damage to its own checksums, and never for a slow disk.
+  claim before state.State.mark_unreadable(_, _, marked) {
+    last is_unreadable(_, checked) returned true and checked == marked
+  }
+
+  changes.apply((state, _) => state.deliver(post, stripe, piece)) catch error.Error(e) {
+    if not (e.cause is :damaged and is_unreadable(post.repair.0, stripe)) { fail e }
+
+    Log.line("can't read the checksums of stripe {stripe} of {post.repair.0}, so it's passed over")
+    changes.apply((state, tx) => {
+      tx.allow_when_full()
+      state.mark_unreadable(post, stripe)
+    })
+
+    :late
+  }
+}
+
+fn is_unreadable(collection: Name, stripe: Stripe) -> Bool {
+  _ = store.read_state(database.state(), state => state.has_checksums(collection, stripe)) catch e {
+    return e.cause is :damaged
+  }
+
+  false
 }
 
 // Returns none if the library can't supply this piece.

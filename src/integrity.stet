@@ -74,7 +74,8 @@ spec fn State.keeps_replacements_of(self, before: State) -> Bool {
   }
 }
 
-// While a stripe is missing, no change drops a piece of it or forgets a failure.
+// While a stripe is missing, no change drops a piece of it or forgets a failure, unless it's
+// unreadable.
 spec fn State.keeps_pieces_of(self, before: State) -> Bool {
   every key: RepairKey {
     every stripe: Stripe {
@@ -82,8 +83,8 @@ spec fn State.keeps_pieces_of(self, before: State) -> Bool {
           and old_round.board.begun.get(stripe) is some(was)
           and @lacks(key, stripe) {
         @rounds.row(key) is some(round)
-          and round.board.begun.get(stripe) is some(assembly)
-          and assembly.remembers(was)
+          and (round.board.unreadable.contains(stripe)
+            or (round.board.begun.get(stripe) is some(assembly) and assembly.remembers(was)))
       }
     }
   }

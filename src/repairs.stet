@@ -401,6 +401,7 @@ pub fn State.finish(edit self, caller: Name, target: Target) {
   claim if fails Rejection.insufficient { (old self).is_rightly_refused(target, :insufficient) }
   claim if fails Rejection.unrecoverable { (old self).is_rightly_refused(target, :unrecoverable) }
   claim if fails Rejection.mismatch { (old self).is_rightly_refused(target, :mismatch) }
+  claim if fails Rejection.unreadable { (old self).is_rightly_refused(target, :unreadable) }
 
   key = @key_of(target)
   repair = @repair(key)
@@ -459,6 +460,7 @@ pub fn State.download(self, caller: Name, target: Target, stripe: Stripe) -> Lis
   claim if fails Rejection.insufficient { @is_rightly_denied(target, stripe, :insufficient) }
   claim if fails Rejection.unrecoverable { @is_rightly_denied(target, stripe, :unrecoverable) }
   claim if fails Rejection.mismatch { @is_rightly_denied(target, stripe, :mismatch) }
+  claim if fails Rejection.unreadable { @is_rightly_denied(target, stripe, :unreadable) }
 
   key = @key_of(target)
   repair = @repair(key)
@@ -493,6 +495,7 @@ fn refusal_for(outlook: Outlook) -> Rejection {
     :insufficient => :insufficient
     :unrecoverable => :unrecoverable
     :mismatch => :mismatch
+    :unreadable => :unreadable
   }
 }
 
@@ -513,6 +516,7 @@ pub type Outlook =
   | insufficient   // What's on offer doesn't determine it.
   | unrecoverable  // Nor would all of the surviving fragments that aren't damaged in it.
   | mismatch       // A set has failed, and none is left to choose.
+  | unreadable     // The server has found that it can't read its checksums.
 
 pub type Progress =
   | collecting(cost: Int, helpers: List<Name>)  // The cost is for the rest of the stripe in hand.
@@ -576,6 +580,7 @@ fn State.outlook(self, key: RepairKey, stripe: Stripe) -> Outlook {
   if @rounds.get(key) is some(round) and round.phase is not :calling {
     proof if round.board.tally.lacks(stripe) { workable_is_determined(round.board, stripe) }
     if round.board.is_workable(stripe) { return :workable }
+    if round.board.unreadable.has(stripe) { return :unreadable }
     if round.board.begun.get(stripe)?.plan is some(:mismatch) { return :mismatch }
     sound = survivors & ~round.board.damage.at(stripe)
     return if collection.can_rebuild(lost, sound) { :insufficient } else { :unrecoverable }
@@ -616,6 +621,7 @@ spec fn State.is_true_in(self, key: RepairKey, stripe: Stripe, outlook: Outlook)
       and stuck.board.begun.get(stripe) is some(assembly)
       and not assembly.sources.failed.is_empty()
       and assembly.has_none_left(stuck.board.available(stripe))
+    :unreadable => round is some(marked) and marked.board.unreadable.contains(stripe)
   }
 }
 

@@ -36,12 +36,14 @@ pub type Round {
     if has(@board.offers.fragments, position) { @seats.has(position) }
   }
 
-  // Only a library that's offering has a request to answer, and its stripe is never given up.
+  // Only a library that's offering has a request to answer, and its stripe is never forgotten.
   claim every position: Position {
     if @requests.get(position) is some(request) {
       has(@board.offers.fragments, position)
         and @phase is not :calling
-        and (@board.begun.has(request.stripe) or @board.tally.rebuilt.contains(request.stripe))
+        and (@board.begun.has(request.stripe)
+          or @board.tally.rebuilt.contains(request.stripe)
+          or @board.unreadable.contains(request.stripe))
     }
   }
 
@@ -51,8 +53,11 @@ pub type Round {
   // Only these two make a request, and no method moves the deadline of one that stands.
   claim every method except [ask, expire] { @has_no_new_request(old self) }
 
-  // Only an upload touches what has arrived or failed. No offer, skip or departure does.
-  claim every method except [deliver] { @continues(old self) }
+  // Only these touch what has arrived or failed. No offer, skip or departure does.
+  claim every method except [deliver, mark_unreadable] { @continues(old self) }
+  claim every method except [mark_unreadable] {
+    identical(@board.unreadable, old @board.unreadable)
+  }
   claim every method { @is_round_of(old self) }
   claim every method except [set_damage] { identical(@board.damage, old @board.damage) }
 
@@ -85,6 +90,7 @@ pub spec fn Round.continues(self, before: Round) -> Bool {
   @is_round_of(before)
     and @board.keeps_pieces_of(before.board)
     and identical(@board.tally, before.board.tally)
+    and identical(@board.unreadable, before.board.unreadable)
 }
 
 pub spec fn Round.has_no_new_request(self, before: Round) -> Bool {
@@ -116,7 +122,7 @@ pub fn Round.new(
 fn go_on(edit board: Board, phase: Phase) -> Phase {
   proved require match phase {
     :calling => is_current(phase, board)
-    :collecting(held) => board.begun.has(held) or not board.tally.lacks(held)
+    :collecting(held) => board.begun.has(held) or not board.can_work_on(held)
     :stuck => true
   }
 
@@ -125,6 +131,7 @@ fn go_on(edit board: Board, phase: Phase) -> Phase {
   claim board.keeps_pieces_of(old board) and board.has_skips_of(old board)
   claim identical(board.offers, old board.offers) and identical(board.damage, old board.damage)
   claim identical(board.tally, old board.tally)
+    and identical(board.unreadable, old board.unreadable)
   claim board.equations == old board.equations and board.lost == old board.lost
 
   match phase {
@@ -293,7 +300,8 @@ pub fn Round.awaits(self, position: Position) -> Bool {
 }
 
 // Returns the library's request if that's still one to send. It is even if the plan has changed or
-// its stripe has been set aside, but not once that's rebuilt, or reported damaged in its fragment.
+// its stripe has been set aside, but not once that's rebuilt, unreadable, or reported damaged in
+// its fragment.
 pub fn Round.owed(self, position: Position) -> Request? {
   request = try @request(position)
   if @board.may_ask(position, request.stripe) { request } else { none }
@@ -397,6 +405,17 @@ pub fn Round.deliver(
   delivery = @board.deliver(stripe, position, piece, record)
   @phase = go_on(edit @board, @phase)
   delivery
+}
+
+// Goes on without a stripe whose checksums can't be read. The requests for it are no longer owed.
+pub fn Round.mark_unreadable(edit self, position: Position, stripe: Stripe) {
+  require @board.begun.has(stripe)
+  claim @board.has_marked(old @board, stripe) and @has_answered(old self, position)
+  claim identical(@board.tally, old @board.tally)
+
+  @requests.swap_remove(position)
+  @board.mark_unreadable(stripe)
+  @phase = go_on(edit @board, @phase)
 }
 
 // Its request is over. The others' time runs on, and nobody's offer is lost.

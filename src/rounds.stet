@@ -215,7 +215,7 @@ fn State.is_late(self, post: Post, stripe: Stripe) -> Bool {
     result != live.board.begun.has(stripe)
       and (not @is_valid()
         or live.request(post.position)?.stripe != stripe
-        or result == @has_rebuilt(post.repair, stripe))
+        or result == (@has_rebuilt(post.repair, stripe) or live.board.unreadable.contains(stripe)))
   } else {
     result
   }
@@ -236,6 +236,23 @@ pub fn State.skip(edit self, post: Post, stripe: Stripe) {
 
   if not @is_late(post, stripe) {
     @edit_round(post, round => round.skip(post.position, stripe))
+  }
+}
+
+// Takes the place of `deliver` for a piece whose stripe's checksums can't be read.
+pub fn State.mark_unreadable(edit self, post: Post, stripe: Stripe) {
+  claim @keeps_replacements_of(old self)
+  claim if (old self).is_late(post, stripe) {
+    identical(self, old self)
+  } else {
+    (old self).round_of(post) is some(was)
+      and @round_of(post) is some(round)
+      and round.board.has_marked(was.board, stripe)
+      and round.has_answered(was, post.position)
+  }
+
+  if not @is_late(post, stripe) {
+    @edit_round(post, round => round.mark_unreadable(post.position, stripe))
   }
 }
 
