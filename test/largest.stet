@@ -12,17 +12,13 @@ import settings
 import sha256
 import tasks
 import server/listener { Connection }
+import ./client { as_library, ask, hear, name, start_server }
 
 const data_count = 48
-const fragment_count = 64
+const fragment_count = 64  // Library 64 keeps none, and is the replacement.
 const stripe_size = 1 << 20
 const stripe_count = 3
 const fragment_size = stripe_count * stripe_size - 5
-
-// Fragment n and the library that keeps it have the same name. The last library is the replacement.
-fn name(n: Int) -> Text { n.zero_pad(64) }
-
-fn token(n: Int) -> Text { "token-{name(n)}" }
 
 // Each parity leaves out a different data fragment, so every repair needs dozens of helpers.
 fn parts_of(n: Int) -> List<Int> {
@@ -47,21 +43,6 @@ fn make_fragments() -> List<List<u8>> {
 
 fn piece_of(fragment: [u8], stripe: Int) -> [u8] {
   fragment[stripe * stripe_size..].first_items(stripe_size)
-}
-
-fn hear(edit connection: Connection) -> Text { connection.read_line(1 << 20).utf8_lossy() }
-
-fn ask(edit connection: Connection, request: Str, expected: Str) {
-  connection.send("{request}\n")
-  reply = hear(edit connection)
-  if reply != expected { panic("{request.first_bytes(20)} gave {reply}") }
-}
-
-fn as_library(port: net.Port, n: Int, talk: fn(edit Connection) fails listener.EndReason) {
-  socket = net.connect("127.0.0.1", port)
-  var connection = listener.wrap_outgoing(socket.id(), 60s)
-  ask(edit connection, "HELLO {token(n)}", "OK {name(n)}")
-  talk(edit connection)
 }
 
 // Registers the fragments under that name, and reports the loss of the first.
@@ -155,21 +136,6 @@ fn repair_in_vain(port: net.Port, fragments: [List<u8>]) {
       }
     })
   })
-}
-
-fn start_server(port: net.Port) -> exec.Child {
-  program = Env.get("PROGRAM") else panic("PROGRAM isn't set")
-  members = List.filled_by(fragment_count + 1, n => "{name(n)}:{token(n)}").join(",")
-  command = exec.any_program(program, ["--listen", "127.0.0.1:{port}"])
-  start = exec.Start {
-    output: :pipe,
-    error: :inherit,
-    settings: [exec.any_env("MEMBERS", members)],
-  }
-
-  :started(server) = exec.start(command, start) else panic("the server didn't start")
-  if Exec.stream(server, :output)?.next() is none { panic("the server didn't start") }
-  server
 }
 
 fn main() {

@@ -1,0 +1,174 @@
+// Stalls repairs until their pieces would fill the built server's memory, and expects each to
+// finish once its helpers are back. No helper may hear anything but OK.
+//
+// It runs in an empty folder, with the program's path in PROGRAM and a free port in PORT.
+import codec
+import exec
+import net
+import random
+import settings
+import sha256
+import tasks
+import server/listener { Connection }
+import ./client { as_library, ask, hear, name, start_server }
+
+const stripe_size = 1 << 20
+const replacement = 64
+
+// A collection whose first fragment is lost. Its last is the parity of all the others, so every
+// survivor is needed.
+data Repair { collection: Text, survivors: Int, stripes: Int, noise: List<u8> }
+
+// Each data fragment's piece is another part of the noise.
+fn Repair.piece(self, n: Int, stripe: Int) -> List<u8> {
+  if n < @survivors { return copy @noise[64 * stripe + n..][..stripe_size] }
+
+  var parity = List.filled(stripe_size, u8(0))
+  for part in 0..@survivors {
+    for at, byte in @noise[64 * stripe + part..][..stripe_size] { parity[at] ^= byte }
+  }
+
+  parity
+}
+
+fn Repair.target(self) -> Text { "{@collection} {name(0)}" }
+
+fn Repair.open(port: net.Port, collection: Str, survivors: Int, stripes: Int) -> Repair {
+  var rng = random.new(1)
+  noise = rng.bytes(stripe_size + 64 * stripes)
+  repair = Repair { collection, survivors, stripes, noise }
+  layout = List.filled_by(survivors + 1, n => "{name(n)}@{name(n)}").join(" ")
+  parts = List.filled_by(survivors, n => name(n)).join("^")
+  as_library(port, 0, connection => {
+    sizes = "{stripes * stripe_size} {stripe_size}"
+    ask(edit connection, "REGISTER {collection} {sizes} {layout}={parts}", "OK {stripes}")
+    for stripe in 0..stripes {
+      sums = List.filled_by(survivors + 1, n => codec.hex(sha256.sha256(repair.piece(n, stripe))))
+      ask(edit connection, "SUMS {collection} {stripe} {sums.join(" ")}", "OK")
+    }
+
+    ask(edit connection, "LOST {repair.target()} {name(replacement)}", "OK")
+  })
+
+  repair
+}
+
+// The first `helpers` skip each of those stripes, after everyone else's piece of it has arrived.
+data Skips { helpers: Int = 0, stripes: List<Int> = [] }
+
+// What the helpers of one repair have done since they offered.
+type Uploads { sent: Int = 0, accepted: Map<Int, Int> = Map() }
+
+shared port Helpers = Uploads { add_sent, add_accepted, total, accepted_for }
+
+fn Uploads.add_sent(edit self) { @sent += 1 }
+
+fn Uploads.add_accepted(edit self, stripe: Int) { @accepted.increment(stripe) }
+
+fn Uploads.total(self) -> Int { @sent }
+
+fn Uploads.accepted_for(self, stripe: Int) -> Int { @accepted.get(stripe) else 0 }
+
+fn Repair.help(self, edit connection: Connection, n: Int, skips: Skips) {
+  ask(edit connection, "OFFER {@target()} 1", "OK")
+  while hear(edit connection).words().list() is ["SEND", word, size] {
+    stripe = word.to_int() else panic("a stripe is a number")
+    if n <= skips.helpers and skips.stripes.has(stripe) {
+      while Helpers.accepted_for(stripe) < @survivors - skips.helpers
+        and tasks.sleep(1ms) is :woke {}
+      ask(edit connection, "SKIP", "OK")
+    } else {
+      Helpers.add_sent()
+      connection.send(concat(["PIECE {size}\n", @piece(n, stripe), "\n"]))
+      reply = hear(edit connection)
+      if reply != "OK" {
+        panic("a good piece of stripe {stripe} of {@collection} gave {reply}")
+      }
+
+      Helpers.add_accepted(stripe)
+    }
+  }
+}
+
+fn Repair.wait_for(self, edit connection: Connection, status: Str) {
+  start = Clock.monotonic()
+  loop {
+    connection.send("STATUS {@target()}\n")
+    reply = hear(edit connection)
+    if reply == "OK {name(replacement)} {status}" { return }
+    if Clock.monotonic() - start > 60s { panic("{@collection} stayed at {reply}") }
+    _ = tasks.sleep(20ms)
+  }
+}
+
+// Has every survivor offer, and hang up once the repair has that status. Returns their uploads.
+fn Repair.run(self, port: net.Port, status: Str, skips: Skips = Skips {}) -> Int {
+  with Helpers = Uploads {} {
+    tasks.cancel_when(
+      () => as_library(port, 0, connection => @wait_for(edit connection, status)),
+      () => {
+        _ = tasks.map_index(@survivors, i => {
+          as_library(port, i + 1, connection => @help(edit connection, i + 1, skips)) catch e {
+            if not tasks.is_canceled() { panic("a helper was cut off: {e}") }
+          }
+        })
+
+        _ = tasks.sleep(forever)
+      },
+    )
+
+    Helpers.total()
+  }
+}
+
+// Returns the uploads that it took.
+fn Repair.finish(self, port: net.Port) -> Int {
+  uploads = @run(port, "{@stripes}/{@stripes} rebuilt")
+  as_library(port, replacement, connection => {
+    for stripe in 0..@stripes {
+      ask(edit connection, "GET {@target()} {stripe}", "OK {stripe_size}")
+      if connection.read_exact(stripe_size + 1) != concat([@piece(0, stripe), "\n"]) {
+        panic("wrong bytes")
+      }
+    }
+  })
+
+  uploads
+}
+
+fn stripes_below(end: Int) -> List<Int> { List.filled_by(end, stripe => stripe) }
+
+fn with_server<E>(port: net.Port, data: Str, memory: Str, scene: fn() fails E) {
+  server = start_server(port, data, memory)
+  scene()
+  if exec.stop(server, :term, 10s) is not :exited(0) { panic("the server didn't stop cleanly") }
+}
+
+// Two helpers skip 12 stripes, which leaves 204 MiB set aside. Returns the uploads after that.
+fn stall_one(port: net.Port) -> Int {
+  repair = Repair.open(port, "c", survivors: 19, stripes: 30)
+  _ = repair.run(port, "18/30 insufficient", Skips { helpers: 2, stripes: stripes_below(12) })
+  repair.finish(port)
+}
+
+// Two repairs set aside 224 MiB each, and then a sound one begins.
+fn stall_two(port: net.Port) {
+  for collection in ["x", "y"] {
+    stalled = Repair.open(port, collection, survivors: 15, stripes: 20)
+    _ = stalled.run(port, "0/20 insufficient", Skips { helpers: 1, stripes: stripes_below(20) })
+  }
+
+  if Repair.open(port, "z", survivors: 15, stripes: 20).finish(port) != 300 {
+    panic("a piece of a stripe in hand was asked for twice")
+  }
+}
+
+fn main() {
+  port = settings.port("PORT") else panic("PORT isn't set")
+  with_server(port, "roomy", "2G", () => {
+    if stall_one(port) != 24 { panic("a piece was given up with memory to spare") }
+  })
+
+  with_server(port, "one", "256M", () => _ = stall_one(port))
+  with_server(port, "two", "512M", () => stall_two(port))
+}
