@@ -163,6 +163,23 @@ fn stall_two(port: net.Port) {
   }
 }
 
+// Three repairs of drawn widths stall at once, on drawn stripes, and then all go on at once. Their
+// stripes in hand take 24 MiB at most, and those set aside up to 336.
+fn stall_drawn(port: net.Port, seed: u64) {
+  var rng = random.new(seed), stalls = List<(Repair, Skips)>()
+  for collection in ["x", "y", "z"] {
+    repair = Repair.open(port, collection, survivors: rng.between(5, 8), stripes: 16)
+    stripes = rng.sample(stripes_below(16), Size(rng.between(10, 16)))
+    stalls.push((repair, Skips { helpers: rng.between(1, 2), stripes }))
+  }
+
+  _ = tasks.map(stalls, ((repair, skips)) => {
+    repair.run(port, "{16 - skips.stripes.size}/16 insufficient", skips)
+  })
+
+  _ = tasks.map(stalls, ((repair, _)) => repair.finish(port))
+}
+
 fn main() {
   port = settings.port("PORT") else panic("PORT isn't set")
   with_server(port, "roomy", "2G", () => {
@@ -171,4 +188,7 @@ fn main() {
 
   with_server(port, "one", "256M", () => _ = stall_one(port))
   with_server(port, "two", "512M", () => stall_two(port))
+  for seed in 1..=2 {
+    with_server(port, "drawn{seed}", "160M", () => stall_drawn(port, u64(seed)))
+  }
 }
