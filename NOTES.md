@@ -22,7 +22,8 @@
    passed over, since nothing could check it.
 5. Nobody is asked for a stripe that isn't wanted, or that's reported damaged in their fragment. Nor
    are they asked again for a piece that has arrived, even after a mismatch or a departure, short of
-   a restart or a canceled repair.
+   a restart or a canceled repair. When memory is short, and only then, the server may also give up
+   the pieces of stripes that are set aside, and ask for them again. Their failures and skips stay.
 6. A recorded checksum never changes. In whatever order stripes are rebuilt, each that's counted
    matches its own checksum, is saved, survives a crash, and stays counted until its repair is closed.
 7. Only a repair's current replacement can download a rebuilt fragment.
@@ -35,6 +36,8 @@
     that repair's replacement.
 12. A damaged stripe or checksum on the server's disk never stops the server, leaves a request
     unanswered, or gets wrong bytes served. The open question above is about the one exception.
+13. Stripes that are set aside never keep out the pieces of a stripe in hand, in any repair. So they
+    never keep a repair from finishing once its helpers are back, if its stripe in hand fits.
 
 ## Other rules
 - A loss is declared by the collection's curator or the fragment's keeper, who names the replacement.
@@ -63,8 +66,10 @@
   piece of it, or once another repair ends. During the wait for libraries, damage is left out of it.
 - Members are trusted not to get in each other's way. One can take every connection, slow the server
   with wide `REGISTER`s, or fill the disk with checksums, which are never removed.
-- An unfinished stripe's pieces never expire. They take up to 63 MiB of memory, and a repair can
-  have 17 such stripes, so a few stalled repairs can get every upload refused.
+- An unfinished stripe's pieces never expire while there's memory for them. It's short once the
+  server's data comes within 6 MiB of 70% of `STET_MEMORY`, or the store has none for a change. The
+  stripe that's set aside with the most bytes then loses all of its pieces, and so on until there's
+  room. That may include a piece whose library has since left or lost its fragment.
 - A parity whose parts cancel out is refused, since it would be all zeros.
 - A collection can't be changed or removed. To correct one, register it under a new name.
 - Repeating `SUMS` with the same checksums is harmless.

@@ -6,4 +6,5 @@ limits src/main.stet
   may read $BACKUP_SENT
   may edit $--data, data
   only src/changes may use saved_state.Database.change
+  only src/changes may use src/state.State.give_up_pieces
   nobody may use saved_state.Tx.skip_proof

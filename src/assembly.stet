@@ -44,8 +44,8 @@ pub type Assembly {
   claim every position: Position { @pieces.has(position) == has(@sources.arrived, position) }
   claim has_real_failures(@equations, @lost, @sources)
 
-  // Only an upload touches what has arrived or failed. No offer, skip or departure does.
-  claim every method except [deliver] { @has_same_pieces(old self) }
+  // Only these touch what has arrived or failed. No offer, skip or departure does.
+  claim every method except [deliver, give_up_pieces] { @has_same_pieces(old self) }
   claim every method { @is_for(old @equations, old @lost) }
 
 pub spec fn is_current(
@@ -62,11 +62,9 @@ pub spec fn is_current(
   }
 }
 
-// A set only fails once its pieces are here, and are enough.
+// A set only fails if its pieces are enough.
 pub spec fn has_real_failures(equations: [FragmentSet], lost: Position, sources: Sources) -> Bool {
-  every set in sources.failed {
-    set & ~sources.arrived == 0 and not has(set, lost) and determines(equations, set, lost)
-  }
+  every set in sources.failed { not has(set, lost) and determines(equations, set, lost) }
 }
 
 pub spec fn Assembly.is_for(self, equations: [FragmentSet], lost: Position) -> Bool {
@@ -89,6 +87,11 @@ pub spec fn Assembly.remembers(self, before: Assembly) -> Bool {
 pub proof fn same_pieces_are_remembered(after: Assembly, before: Assembly) {
   about after.remembers(before)
   claim if after.has_same_pieces(before) { after.remembers(before) }
+}
+
+// It holds no piece, but has the failures and the skips that it had.
+pub spec fn Assembly.has_given_up(self, before: Assembly) -> Bool {
+  @sources.arrived == 0 and @sources.failed == before.sources.failed and @skipped == before.skipped
 }
 
 pub spec fn Assembly.is_empty(self) -> Bool { @sources.arrived == 0 and @sources.failed.is_empty() }
@@ -165,6 +168,17 @@ pub fn Assembly.skip(edit self, position: Position) {
   @set_offers(@sources.offered, @sources.costs)
 }
 
+pub fn Assembly.bytes_held(self) -> Int { @pieces.values().sum(piece => piece.size) }
+
+// A piece that's uploaded again has the same checksum, so a set that has failed would fail again.
+pub fn Assembly.give_up_pieces(edit self) {
+  claim @has_given_up(old self) and @sources == Sources { ..old @sources, arrived: 0 }
+
+  @pieces = Map()
+  @sources.arrived = 0
+  @plan = make_plan(@equations, @lost, @sources)
+}
+
 // Whether the plan calls for this library to upload its piece.
 pub fn Assembly.needs(self, position: Position) -> Bool {
   // Only a library that's offering is needed, and never for a piece that has arrived.
@@ -204,8 +218,9 @@ pub proof fn somebody_is_needed(assembly: Assembly) {
   }
 }
 
-// One wrong piece never stops a stripe. `deliver` claims that each failed set has a piece that
-// isn't the original, so long as the lost fragment's own checksum is right.
+// One wrong piece never stops a stripe. `deliver` claims that a set has a piece that isn't the
+// original when it fails, so long as the lost fragment's own checksum is right. That's the wrong
+// one, which is still in the set after the pieces are given up.
 pub proof fn one_wrong_piece_is_got_past(
   assembly: Assembly,
   originals: Originals,
@@ -213,11 +228,15 @@ pub proof fn one_wrong_piece_is_got_past(
 ) {
   spec sources = assembly.sources
 
-  require every set in sources.failed { not are_originals(assembly.pieces, set, originals) }
+  require every set in sources.failed {
+    has(set, wrong) or not are_originals(assembly.pieces, set, originals)
+  }
+
   require are_originals(assembly.pieces, ~only(wrong), originals)
   require assembly.is_enough(sources.available() & ~only(wrong)), not assembly.is_enough(0)
   require assembly.is_unfinished()
 
+  claim every set in sources.failed { has(set, wrong) }
   claim any position: Position { assembly.needs(position) }
 
   sound = sources.available() & ~only(wrong) & ~only(assembly.lost)
@@ -241,10 +260,9 @@ pub fn Assembly.deliver(edit self, position: Position, piece: Piece, record: Rec
     }
   }
 
-  // As soon as the pieces are enough, they're added up.
-  claim if result is not :damaged {
-    @is_enough(known) == (result is :rebuilt(_) or not @sources.failed.is_empty())
-  }
+  // As soon as the pieces are enough, they're added up, and no sooner.
+  claim if result is :accepted and @is_enough(known) { not @sources.failed.is_empty() }
+  claim if result is :rebuilt(_) { @is_enough(known) }
 
   // No failure is forgotten. Original pieces add up to the original stripe, so none is the server's
   // fault.
@@ -301,8 +319,12 @@ fn add_up(
   proved require has_real_failures(equations, lost, sources)
   claim has_real_failures(equations, lost, sources)
   claim adds_failures(equations, lost, old sources, sources, pieces, record)
-  claim determines(equations, sources.arrived & ~only(lost), lost)
-    == (result is :matched(_, _) or not sources.failed.is_empty())
+  claim if determines(equations, sources.arrived & ~only(lost), lost) {
+    result is :matched(_, _) or not sources.failed.is_empty()
+  } else {
+    result is :waiting(_)
+  }
+
   claim match result {
     :waiting(plan) => is_current(plan, equations, lost, sources)
       and planner.has_none_left(equations, lost, sources.failed, sources.arrived)
@@ -317,7 +339,6 @@ fn add_up(
   }
 
   loop {
-    proof enough_has_failed(equations, lost, sources)
     plan = make_plan(equations, lost, sources)
     :collecting(helpers) = plan else return :waiting(plan)
     proof planner.enough_needs_no_upload(equations, lost, sources, helpers)
@@ -339,8 +360,8 @@ fn add_up(
   }
 }
 
-// Nothing has changed but that more sets have failed. If the record is right, each of those has a
-// piece that isn't the original.
+// Nothing has changed but that more sets have failed, whose pieces are all here. If the record is
+// right, each of those has a piece that isn't the original.
 pub spec fn adds_failures(
   equations: [FragmentSet],
   lost: Position,
@@ -353,6 +374,7 @@ pub spec fn adds_failures(
     and after.arrived == before.arrived
     and after.costs == before.costs
     and (every set in before.failed { after.failed.has(set) })
+    and (every set in after.failed { before.failed.has(set) or set & ~after.arrived == 0 })
     and every originals: Originals {
       if parity.obeys(equations, originals, record.size) and record.fits(lost, originals[lost]) {
         every set in after.failed {
@@ -360,22 +382,6 @@ pub spec fn adds_failures(
         }
       }
     }
-}
-
-// Once no set that has arrived is left to try, the pieces are enough just if some set has failed.
-proof fn enough_has_failed(equations: [FragmentSet], lost: Position, sources: Sources) {
-  require has_real_failures(equations, lost, sources)
-
-  spec arrived = sources.arrived & ~only(lost)
-  claim if not sources.failed.is_empty() { determines(equations, arrived, lost) }
-  claim if sources.failed.is_empty()
-      and planner.has_none_left(equations, lost, sources.failed, sources.arrived) {
-    not determines(equations, arrived, lost)
-  }
-
-  if sources.failed.first() is some(set) {
-    parity.more_determines_too(equations, set, arrived, lost)
-  }
 }
 
 // Every piece of that set that's held is the original one.

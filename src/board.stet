@@ -52,7 +52,9 @@ pub type Board {
     or (@begun.size == 17 and any stripe: Stripe { @begun.has(stripe) and @is_lowest(stripe) })
 
   // Only these touch what has arrived or failed, in any stripe.
-  claim every method except [deliver, mark_unreadable] { @keeps_pieces_of(old self) }
+  claim every method except [deliver, give_up_pieces, mark_unreadable] {
+    @keeps_pieces_of(old self)
+  }
   claim every method except [mark_unreadable] { identical(@unreadable, old @unreadable) }
   claim every method except [deliver] { identical(@tally, old @tally) }
   claim every method except [set_damage] { identical(@damage, old @damage) }
@@ -300,6 +302,25 @@ fn Board.first_new(self) -> Stripe? {
       return stripe
     }
   }
+}
+
+// ## Memory
+
+pub fn Board.give_up_pieces(edit self, stripe: Stripe) {
+  require @begun.has(stripe)
+  claim @has_given_up(old self, stripe) and identical(@offers, old @offers)
+
+  edit assembly = @begun.get(stripe) else panic("the stripe has been begun")
+  assembly.give_up_pieces()
+}
+
+// That stripe has lost just its pieces, and the others have lost nothing.
+pub spec fn Board.has_given_up(self, before: Board, stripe: Stripe) -> Bool {
+  before.begun.get(stripe) is some(was)
+    and @begun.get(stripe) is some(assembly)
+    and assembly.has_given_up(was)
+    and @has_skips_of(before)
+    and every other: Stripe { other == stripe or @keeps_pieces_in(before, other) }
 }
 
 // ## Answers

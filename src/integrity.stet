@@ -74,8 +74,8 @@ spec fn State.keeps_replacements_of(self, before: State) -> Bool {
   }
 }
 
-// While a stripe is missing, no change drops a piece of it or forgets a failure, unless it's
-// unreadable.
+// While a stripe is missing and readable, no change forgets a failure. Nor does any drop a piece,
+// except by giving up all those of a stripe that's set aside.
 spec fn State.keeps_pieces_of(self, before: State) -> Bool {
   every key: RepairKey {
     every stripe: Stripe {
@@ -84,7 +84,9 @@ spec fn State.keeps_pieces_of(self, before: State) -> Bool {
           and @lacks(key, stripe) {
         @rounds.row(key) is some(round)
           and (round.board.unreadable.contains(stripe)
-            or (round.board.begun.get(stripe) is some(assembly) and assembly.remembers(was)))
+            or (round.board.begun.get(stripe) is some(assembly)
+              and (assembly.remembers(was)
+                or (old_round.can_spare(stripe) and assembly.has_given_up(was)))))
       }
     }
   }

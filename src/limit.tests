@@ -72,6 +72,16 @@ fn Model.answer(edit self, edit round: Round, helper: Position, is_skip: Bool) {
   }
 }
 
+// A stripe that's set aside loses its pieces, and nothing else.
+fn Model.give_up(edit self, edit round: Round, stripe: Stripe) {
+  edit work = @begun.get(stripe) else return
+  expect round.can_spare(stripe) == (@in_hand != stripe and not work.arrived.is_empty())
+  if round.can_spare(stripe) {
+    work.arrived.clear()
+    round.give_up_pieces(stripe)
+  }
+}
+
 fn Model.take_step(edit self, edit round: Round, edit rng: random.Rng) {
   helper = rng.choice(helpers) else panic("there are three")
   roll = rng.below(100)
@@ -86,6 +96,8 @@ fn Model.take_step(edit self, edit round: Round, edit rng: random.Rng) {
     @damaged[helper] = draw_stripes(rng.below(8), edit rng)
     if @begun.size < 16 { @damaged[helper].push(0) }
     round.set_damage(@damage())
+  } else if roll < 16 {
+    @give_up(edit round, Stripe(rng.below(stripe_count)))
   } else {
     @answer(edit round, helper, is_skip: rng.below(4) > 0)
   }

@@ -5,8 +5,9 @@ part of state
 // A repair may hold 17 stripes of each helper's in memory.
 const max_repairs_per_reporter = 100
 
-// Other writers wait for a change, so a closed repair's stripes are removed a few at a time.
-const stripes_per_sweep = 16
+// A change holds the rows that it removes in memory, and other writers wait for it. So a closed
+// repair's stripes are removed a few at a time.
+const stripes_per_sweep = 8
 
 // The collection, and the fragment that's lost or damaged.
 pub type RepairKey = (Name, Position)

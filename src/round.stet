@@ -54,7 +54,7 @@ pub type Round {
   claim every method except [ask, expire] { @has_no_new_request(old self) }
 
   // Only these touch what has arrived or failed. No offer, skip or departure does.
-  claim every method except [deliver, mark_unreadable] { @continues(old self) }
+  claim every method except [deliver, give_up_pieces, mark_unreadable] { @continues(old self) }
   claim every method except [mark_unreadable] {
     identical(@board.unreadable, old @board.unreadable)
   }
@@ -374,6 +374,26 @@ pub proof fn somebody_is_asked(round: Round, stripe: Stripe) {
       if held.needs(position) { round.needs(position) and round.has_seat(position) }
     }
   }
+}
+
+// ## Memory
+
+// The stripe is set aside, and some of its pieces are here.
+pub fn Round.can_spare(self, stripe: Stripe) -> Bool {
+  @phase != :collecting(stripe)
+    and @board.begun.get(stripe) is some(assembly)
+    and assembly.sources.arrived != 0
+}
+
+// They're asked for again when the stripe is next in hand.
+pub fn Round.give_up_pieces(edit self, stripe: Stripe) {
+  require @can_spare(stripe)
+  claim @board.has_given_up(old @board, stripe) and identical(@board.tally, old @board.tally)
+  claim identical(@seats, old @seats) and identical(@requests, old @requests)
+  claim identical(@board.offers, old @board.offers)
+
+  @board.give_up_pieces(stripe)
+  @phase = go_on(edit @board, @phase)
 }
 
 // ## Answers

@@ -296,3 +296,51 @@ fn State.save_stripe(edit self, key: RepairKey, stripe: Stripe, take bytes: List
   @repairs.put(key, repair)
   if @tally(key).first_missing() is none { @rounds.remove(key) }
 }
+
+// ## When memory is short
+
+// A stripe that's set aside, and whose pieces could be given up.
+pub data Spare { repair: RepairKey, stripe: Stripe }
+
+// Returns the one that holds the most bytes, in any repair. Of a repair's equals, that's the
+// highest, which will be needed last.
+pub fn State.largest_spare(self) -> Spare? {
+  claim if result is some(spare) { @can_spare(spare) }
+  claim if result is none {
+    every spare: Spare { not @can_spare(spare) }
+  }
+
+  var largest: (Int, Stripe, RepairKey)? = none
+  for row in @rounds.all() {
+    round = row.value()
+    for stripe, assembly in round.board.begun {
+      size = (assembly.bytes_held(), stripe, row.key())
+      if round.can_spare(stripe) and size >= (largest else size) { largest = size }
+    }
+  }
+
+  (_, stripe, repair) = try largest
+  Spare { repair, stripe }
+}
+
+spec fn State.can_spare(self, spare: Spare) -> Bool {
+  @rounds.row(spare.repair) is some(round) and round.can_spare(spare.stripe)
+}
+
+// Does nothing if the stripe has been taken in hand since it was chosen.
+pub fn State.give_up_pieces(edit self, spare: Spare) {
+  claim @keeps_replacements_of(old self)
+  claim if (old self).can_spare(spare) {
+    (old @rounds).row(spare.repair) is some(was)
+      and @rounds.row(spare.repair) is some(round)
+      and round.board.has_given_up(was.board, spare.stripe)
+      and @rounds.differs_only_at(old @rounds, spare.repair)
+  } else {
+    identical(self, old self)
+  }
+
+  var round = @rounds.get(spare.repair) else return
+  if not round.can_spare(spare.stripe) { return }
+  round.give_up_pieces(spare.stripe)
+  @rounds.put(spare.repair, round)
+}

@@ -5,6 +5,7 @@ import server/auth_throttle
 import server/config
 import server/listener
 import server/store
+import ./changes
 import ./collection { Name, Stripe, max_stripe_size }
 import ./helping
 import ./protocol { Target }
@@ -51,6 +52,7 @@ fn handle_line(edit connection: listener.Connection, caller: Name, settings: Set
   match protocol.parse_line(connection.read_line(protocol.max_request_line)) {
     :request(request) => connection.send("{requests.respond(request, caller, settings.members)}\n")
     :get(target, stripe) => {
+      changes.make_room()  // The store's cache grows with each stripe that's read.
       bytes = download(caller, target, stripe)
       connection.send(concat(["OK {bytes.size}\n", bytes, "\n"]))
     }

@@ -19,23 +19,22 @@ const replacement = 64
 // survivor is needed.
 data Repair { collection: Text, survivors: Int, stripes: Int, noise: List<u8> }
 
-// Each data fragment's piece is another part of the noise.
+// A data fragment's piece is the noise with a byte of its own changed, so the parity is quick to
+// make.
 fn Repair.piece(self, n: Int, stripe: Int) -> List<u8> {
-  if n < @survivors { return copy @noise[64 * stripe + n..][..stripe_size] }
-
-  var parity = List.filled(stripe_size, u8(0))
-  for part in 0..@survivors {
-    for at, byte in @noise[64 * stripe + part..][..stripe_size] { parity[at] ^= byte }
-  }
-
-  parity
+  parts = if n < @survivors { [n] } else { numbers_below(@survivors) }
+  var piece = if parts.size % 2 == 1 { copy @noise } else { List.filled(stripe_size, u8(0)) }
+  for part in parts { piece[64 * stripe + part] ^= 1 }
+  piece
 }
+
+fn numbers_below(end: Int) -> List<Int> { List.filled_by(end, n => n) }
 
 fn Repair.target(self) -> Text { "{@collection} {name(0)}" }
 
 fn Repair.open(port: net.Port, collection: Str, survivors: Int, stripes: Int) -> Repair {
   var rng = random.new(1)
-  noise = rng.bytes(stripe_size + 64 * stripes)
+  noise = rng.bytes(stripe_size)
   repair = Repair { collection, survivors, stripes, noise }
   layout = List.filled_by(survivors + 1, n => "{name(n)}@{name(n)}").join(" ")
   parts = List.filled_by(survivors, n => name(n)).join("^")
@@ -136,8 +135,6 @@ fn Repair.finish(self, port: net.Port) -> Int {
   uploads
 }
 
-fn stripes_below(end: Int) -> List<Int> { List.filled_by(end, stripe => stripe) }
-
 fn with_server<E>(port: net.Port, data: Str, memory: Str, scene: fn() fails E) {
   server = start_server(port, data, memory)
   scene()
@@ -147,7 +144,7 @@ fn with_server<E>(port: net.Port, data: Str, memory: Str, scene: fn() fails E) {
 // Two helpers skip 12 stripes, which leaves 204 MiB set aside. Returns the uploads after that.
 fn stall_one(port: net.Port) -> Int {
   repair = Repair.open(port, "c", survivors: 19, stripes: 30)
-  _ = repair.run(port, "18/30 insufficient", Skips { helpers: 2, stripes: stripes_below(12) })
+  _ = repair.run(port, "18/30 insufficient", Skips { helpers: 2, stripes: numbers_below(12) })
   repair.finish(port)
 }
 
@@ -155,12 +152,21 @@ fn stall_one(port: net.Port) -> Int {
 fn stall_two(port: net.Port) {
   for collection in ["x", "y"] {
     stalled = Repair.open(port, collection, survivors: 15, stripes: 20)
-    _ = stalled.run(port, "0/20 insufficient", Skips { helpers: 1, stripes: stripes_below(20) })
+    _ = stalled.run(port, "0/20 insufficient", Skips { helpers: 1, stripes: numbers_below(20) })
   }
 
   if Repair.open(port, "z", survivors: 15, stripes: 20).finish(port) != 300 {
     panic("a piece of a stripe in hand was asked for twice")
   }
+}
+
+// In little memory, and with the store's cache full, the listener would stop reading pieces before
+// the store refused one.
+fn stall_after_downloads(port: net.Port) {
+  _ = Repair.open(port, "sound", survivors: 2, stripes: 40).finish(port)
+  repair = Repair.open(port, "c", survivors: 8, stripes: 16)
+  _ = repair.run(port, "0/16 insufficient", Skips { helpers: 1, stripes: numbers_below(16) })
+  _ = repair.finish(port)
 }
 
 // Three repairs of drawn widths stall at once, on drawn stripes, and then all go on at once. Their
@@ -169,7 +175,7 @@ fn stall_drawn(port: net.Port, seed: u64) {
   var rng = random.new(seed), stalls = List<(Repair, Skips)>()
   for collection in ["x", "y", "z"] {
     repair = Repair.open(port, collection, survivors: rng.between(5, 8), stripes: 16)
-    stripes = rng.sample(stripes_below(16), Size(rng.between(10, 16)))
+    stripes = rng.sample(numbers_below(16), Size(rng.between(10, 16)))
     stalls.push((repair, Skips { helpers: rng.between(1, 2), stripes }))
   }
 
@@ -188,6 +194,7 @@ fn main() {
 
   with_server(port, "one", "256M", () => _ = stall_one(port))
   with_server(port, "two", "512M", () => stall_two(port))
+  with_server(port, "small", "64M", () => stall_after_downloads(port))
   for seed in 1..=2 {
     with_server(port, "drawn{seed}", "160M", () => stall_drawn(port, u64(seed)))
   }
