@@ -11,9 +11,14 @@ const libraries: List<Text> = [
 
 pub fn token_of(library: Str) -> Text { "token-that-belongs-to-{library}" }
 
+// The setting that lists every library but those.
+pub fn members_without(gone: [Text]) -> Text {
+  members = libraries.filter(library => not gone.has(library))
+  "MEMBERS=" + members.map(library => "{library}:{token_of(library)}").join(",")
+}
+
 pub fn with_server(scene: fn()) {
-  members = libraries.map(library => "{library}:{token_of(library)}").join(",")
-  scenarios.run(main.main, settings: ["--listen", "127.0.0.1:8090", "MEMBERS={members}"], scene)
+  scenarios.run(main.main, settings: ["--listen", "127.0.0.1:8090", members_without([])], scene)
 }
 
 // Sends a line on the named connection, which stays open, and returns what arrives within a second.
