@@ -61,3 +61,52 @@ test "a repair whose curator and reporter have left is redirected and canceled b
     expect ask("cy", "CANCEL g a") == "OK"
   })
 }
+
+// ## Whoever has left
+
+table Library | is_other_keeper: Bool {
+  curator     | false
+  ann         | false
+  bo          | true
+  cy          | true
+  fay         | false
+}
+
+// Of the members that are left, just those who were entitled may act for a. If there are none, the
+// other keepers may.
+fn may_send(sender: Library, entitled: [Library], gone: Set<Library>) -> Bool {
+  if gone.has_all(Set.of(entitled)) { sender.is_other_keeper } else { entitled.has(sender) }
+}
+
+test "whoever has left, just the right members may report, redirect and cancel" {
+  (curator, reporter) = each(
+    (Library.curator, Library.curator),
+    (Library.curator, Library.ann),
+    (Library.ann, Library.ann),
+    (Library.bo, Library.ann),
+  )
+  is_loss = each(true, false)
+  gone = Set.of([Library.curator, Library.ann, Library.bo].filter(_ => each(true, false)))
+  with_server(() => {
+    register_as(curator.name)
+    for sender in Library.all.filter(library => not gone.has(library)) {
+      start([members_without([])])
+      expect ask(reporter.name, if is_loss { "LOST g a fay" } else { "DAMAGED g a 0" })
+        .starts_with("OK")
+
+      start([members_without(gone.map(library => library.name))])
+      is_in_charge = may_send(sender, [curator, reporter], gone)
+      may_report = may_send(sender, [curator, :ann], gone)
+      expect ask(sender.name, "REDIRECT g a gus") == reply_if(is_in_charge and is_loss, "OK")
+      expect ask(sender.name, "LOST g a gus") == reply_if(may_report, "ERR exists")
+      expect ask(sender.name, "CANCEL g a") == reply_if(is_in_charge, "OK")
+
+      start([members_without([])])
+      if not is_in_charge { expect ask(curator.name, "CANCEL g a") == "OK" }
+    }
+  })
+}
+
+fn reply_if(is_allowed: Bool, reply: Str) -> Text {
+  if is_allowed { reply } else { "ERR forbidden" }
+}
