@@ -6,10 +6,6 @@
   damaged, as with a file's first or last 16 checksums, a running server goes on, but the next start
   exits with code 4 and names the file. The store has no setting for that. Is copying the file from a
   backup enough, or should checksums and stripes move out of the store, to files of our own?
-- Should `REDIRECT` be able to name a library that keeps or is replacing another fragment of that
-  collection? Its ticket says that any member can be named, but rule 8 forbids those, and the ticket
-  doesn't lift it. Such a library would end up with two fragments, and one failure would lose both.
-  So the rule stands, and they get `ERR keeper`, as with `LOST`. Any other member can be named.
 
 ## Rules that must always hold
 1. The libraries that are asked to upload are always enough to determine the stripe in hand.
@@ -26,9 +22,9 @@
    the pieces of stripes that are set aside, and ask for them again. Their failures and skips stay.
 6. A recorded checksum never changes. In whatever order stripes are rebuilt, each that's counted
    matches its own checksum, is saved, survives a crash, and stays counted until its repair is closed.
-7. Only a repair's current replacement can download a rebuilt fragment.
+7. Only a repair's current replacement can download a rebuilt fragment, whoever has left.
 8. A library keeps one fragment of a collection at most, so a replacement can't keep or be replacing
-   another. It may be the library that lost this one.
+   another, whoever has left. It may be the library that lost this one.
 9. A stuck stripe never holds up one that can be rebuilt, until 16 stripes are set aside. Then the
    server begins no new one, except the lowest missing. An unreadable stripe isn't one of the 16.
 10. A redirect loses no rebuilt stripe, and costs no helper another upload.
@@ -43,6 +39,10 @@
 - A loss is declared by the collection's curator or the fragment's keeper, who names the replacement.
   Nobody checks it, so a curator that keeps no fragment can name itself and read each in turn. With
   `REDIRECT` it can do so in a repair that the keeper opened, and no record of that is kept.
+- When no library that may send `LOST`, `REDIRECT` or `CANCEL` for a fragment is still a member, the
+  keeper of any other fragment may, even if its own is reported lost. The fragment's own keeper gains
+  nothing, and nobody gains `DAMAGED` or `SUMS`. One that sends `LOST` is that repair's reporter like
+  any other, even if the curator comes back.
 - `REDIRECT` is judged for syntax and names, and then `stranger`, `missing`, `forbidden` and `keeper`,
   in that order, even if it names the current replacement.
 - A redirect doesn't change who reported the loss, so that library can still cancel or redirect the

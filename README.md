@@ -75,6 +75,10 @@ is treated as if it had never been named. Helpers notice nothing. As with `LOST`
 or is replacing another of the collection's fragments is `ERR keeper`. A repair that `DAMAGED` opened
 can't be redirected, and is `ERR forbidden`.
 
+**Libraries that have left.** When none of the libraries that may send `LOST`, `REDIRECT` or `CANCEL` for
+a fragment is still in `MEMBERS`, any member that keeps another fragment of that collection may send it.
+Every other check stays, and the collection keeps its curator's name.
+
 **Helping.** After `OFFER`, the library stays connected and silent until the server sends:
 
 - `SEND stripe size`. Within a minute, answer `PIECE size`, the bytes and a newline, or `SKIP` if that

@@ -49,7 +49,9 @@ fn run_listener(address: net.Address, settings: talk.Settings) {
 fn main() {
   system.private_file_modes()  // so that this machine's other users can't read what it saves
   options = cli.read<Options>("repairs")
-  settings = talk.Settings { members: read_members(), call_in_time: options.call_in }
+  tokens = read_members()
+  members = Set.of(tokens.names())
+  settings = talk.Settings { tokens, members, call_in_time: options.call_in }
   data: Path = options.data?.path() else "data"
   with saved_state.Store = saved_state_disk.open_in(database, data),
       presence.Leftovers = presence.no_leftovers() {

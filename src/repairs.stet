@@ -189,15 +189,54 @@ fn State.is_taken(self, library: Name, key: RepairKey) -> Bool {
 
 // ## Opening, redirecting and closing
 
-pub fn State.report_loss(edit self, caller: Name, target: Target, replacement: Name, id: RepairId) {
+// The libraries that are members now. One that has left may still be a curator, keeper or reporter.
+pub type Members = Set<Text>
+
+// Whether the library may act for that fragment, as its collection's curator and `entitled` may.
+fn State.may_act(self, library: Name, key: RepairKey, entitled: Name, members: Members) -> Bool {
+  collection = @collection(key.0)
+  if library == collection.curator or library == entitled { return true }
+  if members.has(collection.curator) or members.has(entitled) { return false }
+  collection.kept_by(library) is some(kept) and kept != key.1
+}
+
+// The curator has left, and the library keeps another fragment of the collection.
+spec fn State.can_stand_in(self, library: Name, target: Target, members: Members) -> Bool {
+  @collections.row(target.collection) is some(collection)
+    and not members.has(collection.curator)
+    and collection.fragments.any(it => it.keeper == library and it.name != target.fragment)
+}
+
+spec fn State.may_report_loss(self, library: Name, target: Target, members: Members) -> Bool {
+  @is_curator(library, target.collection)
+    or @keeps(library, target)
+    or (@can_stand_in(library, target, members) and @keeper_has_left(target, members))
+}
+
+spec fn State.keeper_has_left(self, target: Target, members: Members) -> Bool {
+  @collections.row(target.collection) is some(collection)
+    and collection.fragments.any(it => it.name == target.fragment and not members.has(it.keeper))
+}
+
+pub fn State.report_loss(
+  edit self,
+  caller: Name,
+  target: Target,
+  replacement: Name,
+  id: RepairId,
+  members: Members,
+) {
   claim @keeps_replacements_of(old self)
+  claim if fails Rejection.forbidden { not (old self).may_report_loss(caller, target, members) }
   claim if succeeds {
-    (@is_curator(caller, target.collection) or @keeps(caller, target))
+    (old self).may_report_loss(caller, target, members)
       and @repair_of(target) is some(repair)
       and repair == Repair { id, reporter: caller, replacement, damaged: none, rebuilt: Runs() }
   }
 
   key = @key_of(target)
+  keeper = @collection(key.0).fragments[key.1].keeper
+  if not @may_act(caller, key, keeper, members) { fail Rejection.forbidden }
   @open(key, Repair { id, reporter: caller, replacement, damaged: none, rebuilt: Runs() })
   dismiss(edit @rounds, key, @survivors(key.0))
 }
@@ -224,6 +263,7 @@ pub fn State.report_damage(
   if stripes.first_in(Size(collection.stripe_count())) is not none { fail Rejection.range }
 
   keeper = collection.fragments[key.1].keeper
+  if caller != collection.curator and caller != keeper { fail Rejection.forbidden }
   @open(key, Repair {
     id,
     reporter: caller,
@@ -240,10 +280,6 @@ fn State.open(edit self, key: RepairKey, take repair: Repair) {
   (name, lost) = key
   Repair { id, reporter: caller, replacement, .. } = repair
   collection = @collection(name)
-  if caller != collection.curator and collection.kept_by(caller) != lost {
-    fail Rejection.forbidden
-  }
-
   if collection.recorded < collection.stripe_count() { fail Rejection.incomplete }
   if @repairs.has((name, lost)) { fail Rejection.exists }
   if @is_taken(replacement, key) { fail Rejection.keeper }
@@ -326,9 +362,16 @@ spec fn is_replanned(
 
 // The stripes are saved under the repair's id, and its round doesn't know who they're for, so both
 // carry over to the new replacement.
-pub fn State.redirect(edit self, caller: Name, target: Target, replacement: Name) {
+pub fn State.redirect(
+  edit self,
+  caller: Name,
+  target: Target,
+  replacement: Name,
+  members: Members,
+) {
   claim succeeds
-    == ((old self).may_redirect(caller, target) and (old self).can_be_named(replacement, target))
+    == ((old self).may_redirect(caller, target, members)
+      and (old self).can_be_named(replacement, target))
   claim if fails { identical(self, old self) }
 
   // That repair has the new replacement, and nothing else changes. So no stripe is lost, and each
@@ -346,17 +389,27 @@ pub fn State.redirect(edit self, caller: Name, target: Target, replacement: Name
 
   key = @key_of(target)
   repair = @repair(key)
-  if not @is_in_charge(caller, key) or repair.damaged is not none { fail Rejection.forbidden }
+  if not @may_act(caller, key, repair.reporter, members) or repair.damaged is not none {
+    fail Rejection.forbidden
+  }
+
   if replacement == repair.replacement { return }
   if @is_taken(replacement, key) { fail Rejection.keeper }
 
   @repairs.put(key, Repair { ..repair, replacement })
 }
 
-spec fn State.may_redirect(self, library: Name, target: Target) -> Bool {
-  @repair_of(target) is some(repair)
+spec fn State.may_redirect(self, library: Name, target: Target, members: Members) -> Bool {
+  @is_in_charge(library, target, members)
+    and @repair_of(target) is some(repair)
     and repair.damaged is none
-    and (library == repair.reporter or @is_curator(library, target.collection))
+}
+
+spec fn State.is_in_charge(self, library: Name, target: Target, members: Members) -> Bool {
+  @repair_of(target) is some(repair)
+    and (library == repair.reporter
+      or @is_curator(library, target.collection)
+      or (@can_stand_in(library, target, members) and not members.has(repair.reporter)))
 }
 
 // The library is that fragment's replacement already, or has no part in any other fragment.
@@ -370,20 +423,14 @@ spec fn State.can_be_named(self, library: Name, target: Target) -> Bool {
   }
 }
 
-fn State.is_in_charge(self, library: Name, key: RepairKey) -> Bool {
-  library == @repair(key).reporter or library == @collection(key.0).curator
-}
-
 // The fragment stays with its old keeper.
-pub fn State.cancel(edit self, caller: Name, target: Target) {
+pub fn State.cancel(edit self, caller: Name, target: Target, members: Members) {
   claim @keeps_replacements_of(old self)
-  claim succeeds
-    == ((old self).repair_of(target) is some(open)
-      and (caller == open.reporter or @is_curator(caller, target.collection)))
+  claim succeeds == (old self).is_in_charge(caller, target, members)
   claim if succeeds { @repair_of(target) is none }
 
   key = @key_of(target)
-  if not @is_in_charge(caller, key) { fail Rejection.forbidden }
+  if not @may_act(caller, key, @repair(key).reporter, members) { fail Rejection.forbidden }
   @close(key)
 }
 

@@ -1,14 +1,13 @@
 // Carries out the requests that have one reply. A write is answered only once it's on disk.
-import server/config
 import ./changes
 import ./collection { Collection, Fragment, Name }
 import ./protocol { Request }
 import ./rejection { Rejection }
 import ./runs { Run, Runs }
-import ./state { Progress, Status, database }
+import ./state { Members, Progress, Status, database }
 
 // Returns the reply, without its last newline.
-pub fn respond(request: Request, caller: Name, members: config.Tokens) -> Text {
+pub fn respond(request: Request, caller: Name, members: Members) -> Text {
   match request {
     :register(name, fragment_size, stripe_size, fragments) => {
       collection = Collection(caller, fragment_size, stripe_size, fragments)
@@ -23,7 +22,10 @@ pub fn respond(request: Request, caller: Name, members: config.Tokens) -> Text {
     :show(name) => "OK {describe(database.state().collection(name))}"
     :lost(target, replacement) => {
       if not members.has(replacement) { fail Rejection.stranger }
-      changes.apply((state, tx) => state.report_loss(caller, target, replacement, tx.new_id()))
+      changes.apply((state, tx) => {
+        state.report_loss(caller, target, replacement, tx.new_id(), members)
+      })
+
       "OK"
     }
     :damaged(target, runs) => {
@@ -39,13 +41,13 @@ pub fn respond(request: Request, caller: Name, members: config.Tokens) -> Text {
       if not members.has(replacement) { fail Rejection.stranger }
       changes.apply((state, tx) => {
         tx.allow_when_full()  // Otherwise only CANCEL could free the room that its stripes take.
-        state.redirect(caller, target, replacement)
+        state.redirect(caller, target, replacement, members)
       })
 
       "OK"
     }
     :cancel(target) => {
-      changes.apply((state, _) => state.cancel(caller, target))
+      changes.apply((state, _) => state.cancel(caller, target, members))
       "OK"
     }
     :kept(target) => {

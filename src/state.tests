@@ -7,6 +7,8 @@ const mirrored: List<Description> = [
   Description { name: "p", keeper: "bo", parts: ["a"] },
 ]
 
+const everyone: Members = Set.of(["curator", "ann", "bo", "cy"])
+
 // A collection of one fragment and its mirror, in which stripe n is the byte n.
 fn State.add_mirrored(edit self, name: Name, stripes: Int) {
   @register(name, Collection("curator", stripes, 1, mirrored))
@@ -19,7 +21,7 @@ fn State.add_mirrored(edit self, name: Name, stripes: Int) {
 fn State.add_rebuilt(edit self, name: Name, stripes: Int) -> Target {
   @add_mirrored(name, stripes)
   target = Target { collection: name, fragment: "a" }
-  @report_loss("ann", target, "ann", id: name)
+  @report_loss("ann", target, "ann", id: name, members: everyone)
   post = @post_for("bo", target, Seat("seat"))
   @call_in(post, 1, Clock.monotonic(), MonotonicTime.distant_future())
   for stripe in 0..stripes {
@@ -33,7 +35,7 @@ test "sweeping removes all of a closed repair's stripes, and no others" {
   var state = State {}
   closed = state.add_rebuilt("map", each(1, stripes_per_sweep, 2 * stripes_per_sweep + 1))
   open = state.add_rebuilt("maps", 2)
-  state.cancel("ann", closed)
+  state.cancel("ann", closed, everyone)
   while state.next_to_sweep(Set()) is some(id) { state.sweep(id) }
   expect state.stripes.size() == 2
   expect state.download("ann", open, 1) == [1]
@@ -52,13 +54,19 @@ test "one library can't open more than its share of repairs or collections" {
   expect state.add_mirrored("extra", 1) fails Rejection.quota
 
   for n in 0..max_repairs_per_reporter {
-    state.report_loss("ann", Target { collection: Name("c{n}"), fragment: "a" }, "ann", "{n}")
+    state.report_loss(
+      "ann",
+      Target { collection: Name("c{n}"), fragment: "a" },
+      "ann",
+      "{n}",
+      everyone,
+    )
   }
 
   next = Target { collection: Name("c{max_repairs_per_reporter}"), fragment: "a" }
-  expect state.report_loss("ann", next, "ann", "next") fails Rejection.quota
+  expect state.report_loss("ann", next, "ann", "next", everyone) fails Rejection.quota
   expect state.report_damage("ann", next, Runs.below(1), "next") fails Rejection.quota
-  state.report_loss("curator", next, "ann", "next")
+  state.report_loss("curator", next, "ann", "next", everyone)
 }
 
 test "a redirected repair still counts against whoever reported it" {
@@ -66,14 +74,14 @@ test "a redirected repair still counts against whoever reported it" {
   for n in 0..max_repairs_per_reporter {
     target = Target { collection: Name("c{n}"), fragment: "a" }
     state.add_mirrored(target.collection, 1)
-    state.report_loss("ann", target, "cy", "{n}")
-    state.redirect("curator", target, "curator")
+    state.report_loss("ann", target, "cy", "{n}", everyone)
+    state.redirect("curator", target, "curator", everyone)
   }
 
   state.add_mirrored("next", 1)
   next = Target { collection: "next", fragment: "a" }
-  expect state.report_loss("ann", next, "ann", "next") fails Rejection.quota
-  state.report_loss("curator", next, "ann", "next")
+  expect state.report_loss("ann", next, "ann", "next", everyone) fails Rejection.quota
+  state.report_loss("curator", next, "ann", "next", everyone)
 }
 
 test "a repair that was saved with a count has rebuilt its first stripes, and goes on from there" {
@@ -100,7 +108,13 @@ test "a repair that was saved with a count has rebuilt its first stripes, and go
 test "a request that hasn't been sent yet is dropped if its stripe is reported damaged" {
   var state = State {}
   state.add_mirrored("maps", 2)
-  state.report_loss("ann", Target { collection: "maps", fragment: "a" }, "ann", id: "a")
+  state.report_loss(
+    "ann",
+    Target { collection: "maps", fragment: "a" },
+    "ann",
+    id: "a",
+    members: everyone,
+  )
   post = state.post_for("bo", Target { collection: "maps", fragment: "a" }, Seat("seat"))
   now = Clock.monotonic()
   state.call_in(post, 1, now, MonotonicTime.distant_future())
@@ -150,7 +164,7 @@ test "a change that takes a repair back, or does more than redirect it, is refus
   var state = State {}
   target = state.add_rebuilt("maps", 2)
   expect broken_rule(state, after => after.finish("ann", target)) is none
-  expect broken_rule(state, after => after.redirect("ann", target, "cy")) is none
+  expect broken_rule(state, after => after.redirect("ann", target, "cy", everyone)) is none
 
   repair = state.repair(("maps", 0))
   changed = each(
@@ -177,7 +191,7 @@ test "a fragment can't pass to a stranger, or to its replacement before it's reb
   var state = State {}
   state.add_mirrored("maps", 1)
   target = Target { collection: "maps", fragment: "a" }
-  state.report_loss("ann", target, "cy", id: "id")
+  state.report_loss("ann", target, "cy", id: "id", members: everyone)
   keepers = "a fragment only passes to its replacement, once it's rebuilt"
   expect broken_rule(state, after => after.give("maps", "cy")) == keepers
 

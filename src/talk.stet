@@ -12,7 +12,7 @@ import ./protocol { Target }
 import ./rejection { Rejection }
 import ./requests
 import ./round
-import ./state { database }
+import ./state { Members, database }
 
 pub const options: listener.Options = listener.Options {
   idle_timeout: 5m,
@@ -22,7 +22,7 @@ pub const options: listener.Options = listener.Options {
   memory_per_connection: 2 * max_stripe_size,
 }
 
-pub data Settings { members: config.Tokens, call_in_time: Duration }
+pub data Settings { tokens: config.Tokens, members: Members, call_in_time: Duration }
 
 pub fn handle_connection(edit connection: listener.Connection, settings: Settings) {
   // A download is made in the name of the library that signed in on this connection.
@@ -30,7 +30,7 @@ pub fn handle_connection(edit connection: listener.Connection, settings: Setting
     last sign_in returned some(signed_in) and signed_in == library
   }
 
-  caller = sign_in(edit connection, settings.members) else return
+  caller = sign_in(edit connection, settings.tokens) else return
   loop {
     connection.mark_idle()  // A shutdown doesn't wait for a connection that is between requests.
     handle_line(edit connection, caller, settings) catch e {
@@ -72,14 +72,14 @@ fn download(caller: Name, target: Target, stripe: Stripe) -> List<u8> {
 }
 
 // Returns the library's name, or none if it has been turned away.
-fn sign_in(edit connection: listener.Connection, members: config.Tokens) -> Name? {
+fn sign_in(edit connection: listener.Connection, tokens: config.Tokens) -> Name? {
   connection.mark_idle()
   token = protocol.parse_hello(connection.read_line(protocol.max_short_line)) else {
     connection.send("ERR syntax\n")
     return none
   }
 
-  match auth_throttle.verify_token_text(connection.socket, token, members) {
+  match auth_throttle.verify_token_text(connection.socket, token, tokens) {
     :valid(name) => {
       connection.send("OK {name}\n")
       return Name.of(name) else panic("main has checked the members' names")
