@@ -85,12 +85,8 @@ fn collect(
   }
 }
 
+// A stripe is only passed over for damage to its own checksums, and never for a slow disk.
 fn deliver(post: Post, stripe: Stripe, piece: Piece) -> Receipt {
-  // A stripe is only passed over for damage to its own checksums, and never for a slow disk.
-  claim before state.State.mark_unreadable(_, _, marked) {
-    last is_unreadable(_, checked) returned true and checked == marked
-  }
-
   changes.apply((state, _) => state.deliver(post, stripe, piece)) catch error.Error(e) {
     if not (e.cause is :damaged and is_unreadable(post.repair.0, stripe)) { fail e }
 

@@ -226,7 +226,7 @@ pub fn State.report_loss(
   id: RepairId,
   members: Members,
 ) {
-  claim @keeps_replacements_of(old self)
+  claim @keeps_replacements_of(old self) and @keeps_pieces_of(old self)
   claim if fails Rejection.forbidden { not (old self).may_report_loss(caller, target, members) }
   claim if succeeds {
     (old self).may_report_loss(caller, target, members)

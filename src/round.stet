@@ -385,6 +385,25 @@ pub fn Round.can_spare(self, stripe: Stripe) -> Bool {
     and assembly.sources.arrived != 0
 }
 
+// Returns the most bytes that such a stripe holds, and the highest stripe that holds that many,
+// since it will be needed last.
+pub fn Round.largest_spare(self) -> (Int, Stripe)? {
+  claim if result is some((_, found)) { @can_spare(found) }
+  claim if result is none {
+    every stripe: Stripe { not @can_spare(stripe) }
+  }
+
+  var largest: (Int, Stripe)? = none
+  for stripe, assembly in @board.begun {
+    if @can_spare(stripe) {
+      size = (assembly.bytes_held(), stripe)
+      if size >= (largest else size) { largest = size }
+    }
+  }
+
+  largest
+}
+
 // They're asked for again when the stripe is next in hand.
 pub fn Round.give_up_pieces(edit self, stripe: Stripe) {
   require @can_spare(stripe)

@@ -302,25 +302,30 @@ fn State.save_stripe(edit self, key: RepairKey, stripe: Stripe, take bytes: List
 // A stripe that's set aside, and whose pieces could be given up.
 pub data Spare { repair: RepairKey, stripe: Stripe }
 
-// Returns the one that holds the most bytes, in any repair. Of a repair's equals, that's the
-// highest, which will be needed last.
+// Returns the one that holds the most bytes, in any repair.
 pub fn State.largest_spare(self) -> Spare? {
   claim if result is some(spare) { @can_spare(spare) }
   claim if result is none {
     every spare: Spare { not @can_spare(spare) }
   }
 
-  var largest: (Int, Stripe, RepairKey)? = none
-  for row in @rounds.all() {
-    round = row.value()
-    for stripe, assembly in round.board.begun {
-      size = (assembly.bytes_held(), stripe, row.key())
-      if round.can_spare(stripe) and size >= (largest else size) { largest = size }
+  var spares = List<(Int, Spare)>()
+  repairs = @rounds.all().keys()
+  for done, repair in repairs {
+    invariant if spares.is_empty() {
+      every spare: Spare {
+        not (repairs[..done].has(spare.repair) and @can_spare(spare))
+      }
+    }
+
+    round = @rounds.get(repair) else panic("the key is the table's own")
+    if round.largest_spare() is some((bytes, stripe)) {
+      spares.push((bytes, Spare { repair, stripe }))
     }
   }
 
-  (_, stripe, repair) = try largest
-  Spare { repair, stripe }
+  prove every key: RepairKey { @rounds.row(key) is none or repairs.has(key) }
+  spares.max_by(((bytes, _)) => bytes)?.1
 }
 
 spec fn State.can_spare(self, spare: Spare) -> Bool {
