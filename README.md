@@ -75,9 +75,9 @@ is treated as if it had never been named. Helpers notice nothing. As with `LOST`
 or is replacing another of the collection's fragments is `ERR keeper`. A repair that `DAMAGED` opened
 can't be redirected, and is `ERR forbidden`.
 
-**Libraries that have left.** When none of the libraries that may send `LOST`, `REDIRECT` or `CANCEL` for
-a fragment is still in `MEMBERS`, any member that keeps another fragment of that collection may send it.
-Every other check stays, and the collection keeps its curator's name.
+**Libraries that have left.** When none of the libraries that may send `LOST`, `REDIRECT` or `CANCEL`
+for a fragment is still in `MEMBERS`, any member that keeps another fragment of that collection may
+send it. Every other check stays, and the collection keeps its curator's name.
 
 **Helping.** After `OFFER`, the library stays connected and silent until the server sends:
 
@@ -106,7 +106,8 @@ piece that was asked for is still accepted. A new offer clears that library's sk
 
 With no stripe in hand, `STATUS` and `KEPT` give the lowest missing stripe's word. `GET` of a missing
 stripe is `ERR pending` if it's workable, and otherwise gives its own word. An unwanted one is
-`ERR range`.
+`ERR range`. `GET` of a rebuilt stripe is `ERR mismatch` if the server's disk has damaged it or its
+checksum.
 
 **Limits.** A collection has up to 64 fragments, of which 1 to 16 are parities, and up to 1,048,576
 stripes of up to 1 MiB. A name is 1 to 64 letters, digits, `-`, `_` or `.`, and a cost is 0 to 10^12.
@@ -116,14 +117,54 @@ fragment that all the failed sets share. That gets past one wrong piece, but may
 one, except the lowest missing. A library that keeps timing out isn't passed over, since members are
 trusted, so two cheap ones that take turns can keep a third from being asked.
 A library can curate 1,000 collections, and have reported 100 repairs that are still open.
-The server takes one connection for each 4 MiB of its memory limit (`STET_MEMORY`) at most, and each
-open repair may hold 17 pieces of every helper's in memory.
+The server takes one connection for each 4 MiB of its memory limit (`STET_MEMORY`) at most.
+
+## Memory
+
+A repair's stripe in hand may hold a piece from every surviving fragment, so it needs up to
+(fragments − 1) × stripe size, which is 63 MiB at most. Add that up over the repairs that have helpers
+at the same time, and set `STET_MEMORY` to four times the sum, plus 64 MB. That leaves room for the
+store and the connections. One repair of 20 fragments and stripes of 1 MiB comes to 140 MB. If the
+stripes in hand don't fit, a piece is `ERR down`, or `ERR busy` if there's no room even to read it.
+
+Stripes that are set aside use what's left. When memory is short, the server gives up their pieces, and
+asks for them again when they're needed. So more memory only saves uploads.
+
+## A damaged disk
+
+The server's store checks what it reads, in blocks of about 4 KB. So one bad bit loses one large stripe,
+or several small ones, or the checksums of several: about 16, with three fragments. The log names the
+`.table` file that's damaged, and the server goes on.
+
+| What's damaged | What happens | What libraries can do |
+|-|-|-|
+| A rebuilt stripe | Its `GET` is `ERR mismatch`. `KEPT` and `CANCEL` work. | `CANCEL`, and report the fragment again. |
+| A rebuilt stripe's checksums | The same, and in a later repair that stripe is `unreadable`. | Download the rest. |
+| A missing stripe's checksums | It's `unreadable`, and stays in `MISSING`. The others are rebuilt, but `KEPT` is refused. | Download the rest. The curator can register the collection under a new name, and repair that. |
+
+Any other request that needs the damaged data, such as a repeated `SUMS`, is `ERR down`. There are three
+limits, which last until the file is replaced:
+
+- **Some bytes aren't erased.** A closed repair with a damaged stripe keeps that one and its later ones.
+  The store can't rewrite a damaged file either, so other closed repairs' stripes may stay on the disk,
+  and the data folder keeps growing.
+- **In the end the server may stop saving.** Requests that write are then `ERR down`, and the log says
+  why. It still serves what it can read.
+- **It may not start again.** The store reads a few blocks as it opens, such as those with a file's
+  first and last checksums. If one of them is damaged, the server exits with code 4, and logs the
+  file's name.
+
+So when the log names a file, the operator should act soon. Stop the server, copy the file of that name
+from a backup to `DIR/store`, and start it. `stet deploy backup` writes a tool that makes backups.
+Unreadable stripes are then tried again, and closed repairs are removed. With no backup, leave the
+server running until the replacements have downloaded what they can. Then start it on an empty folder,
+have the curators register their collections again, and destroy the old folder.
 
 ## What's proved
 
 The proofs hold for any layout and costs, and any order of offers, departures, reports and uploads.
 They don't rule out a panic, and they all assume that the server's store and disk give back what was
-saved. One damaged byte there can hold up a repair or stop the server ([REVIEWS.md](REVIEWS.md)).
+saved. What the server does when they don't is only tested.
 
 **The plan** ([src/planner.stet](src/planner.stet), [src/collection.stet](src/collection.stet))
 
@@ -146,31 +187,38 @@ saved. One damaged byte there can hold up a repair or stop the server ([REVIEWS.
   brings it back.
 - From then on, if any missing stripe is workable and the limit of 16 allows it, one is in hand, and
   some library that has offered is due to upload it. A stripe is workable just if what's available
-  determines it, except for a `mismatch`, when a set has failed and none is left to try.
+  determines it, except for a `mismatch`, when a set has failed and none is left to try, and for one
+  that's marked `unreadable`.
 - The server stays with a stripe while it's workable, and then takes the lowest that it may. Each
-  repair holds pieces of 17 stripes at most, but together they can still fill the memory.
+  repair holds pieces of 17 stripes at most. An unreadable stripe stays missing and isn't one of them,
+  and marking it changes no other stripe's pieces, failures or skips.
+- If any stripe that's set aside holds a piece, in any repair, the search for one to give up finds one.
+  It loses just its pieces, and keeps its failures and skips. A stripe in hand is never given up. That
+  this happens when memory is short, and only then, is only tested.
 - Nobody is asked for a stripe that isn't wanted, is rebuilt, or is reported damaged in their fragment.
   Every plan is made with the reports that are open at that moment. Helpers are told the stripe's true
   size, and the stripes cover the whole fragment.
 - If just one helper's piece is wrong, the stripe's own checksum is right, and the others on offer
   determine it, there's always another set to try. That the stripe is rebuilt in the end is only
   tested.
-- `STATUS`, `GET` and `KEPT` say `insufficient`, `unrecoverable` or `mismatch` only when it's true.
+- `STATUS`, `GET` and `KEPT` say `insufficient`, `unrecoverable` or `mismatch` only when it's true, and
+  `unreadable` only of a stripe that's marked so. That the right ones are marked is only tested.
 - `STATUS` counts just the rebuilt stripes and the wanted ones, `MISSING` lists just the rest, in the
   fewest runs, and `KEPT` succeeds only if there are none.
 - A skip passes over that library for that stripe alone, and a new offer clears its skips. A departure
   withdraws that library's offer, and no other offer for that repair.
-- A good piece is kept until its stripe is rebuilt, and a set is added up as soon as it's all here.
-  No departure, skip, damaged piece, new offer, report or mismatch drops a piece or forgets a failure,
-  even in a stripe that's set aside, and no piece that's held is asked for again. A cancellation or a
-  restart drops both, and a stripe that's new starts with neither.
+- A good piece is kept until its stripe is rebuilt, found unreadable, or given up as above, and a set
+  is added up as soon as it's all here. No departure, skip, damaged piece, new offer, report or
+  mismatch drops a piece or forgets a failure, even in a stripe that's set aside, and no piece that's
+  held is asked for again. A cancellation or a restart drops both, and a stripe that's new starts with
+  neither.
 - A library is only asked when it's chosen, and its deadline is a minute from then. A new offer keeps
   that deadline if the library stays chosen and the minute isn't up. When a library is dropped at its
   deadline, those who take over are asked in the same change, unless they have yet to answer for
   another stripe.
-- A piece that was asked for is late only if its stripe is finished, or the offer on that connection
-  has ended or been replaced. A late one changes nothing. Nor does hanging up a connection whose
-  offer was replaced.
+- A piece that was asked for is late only if its stripe is finished or unreadable, or the offer on
+  that connection has ended or been replaced. A late one changes nothing, unless it's the one that
+  finds its stripe unreadable. Nor does hanging up a connection whose offer was replaced.
 
 **The saved data,** through every change that the server makes
 ([src/integrity.stet](src/integrity.stet))
@@ -188,9 +236,10 @@ data, and data from an older build is mostly taken on trust.
 
 **Redirects** ([src/repairs.stet](src/repairs.stet))
 
-- `REDIRECT` of a lost fragment is accepted just if it's from the curator or whoever sent
-  `LOST`, and names a library that neither keeps nor is replacing another fragment of the collection.
-  A refusal changes nothing. The check that the named library is a member is only tested.
+- `REDIRECT` of a lost fragment is accepted just if it's from the curator or whoever sent `LOST`, or
+  from another fragment's keeper once both have left, and names a library that neither keeps nor is
+  replacing another fragment of the collection. A refusal changes nothing. The check that the named
+  library is a member is only tested.
 - It sets that repair's replacement, and changes nothing else. So no rebuilt stripe is lost, and every
   offer, request, deadline, piece, failure and skip stands.
 - No other request, and no background work, changes an open repair's replacement.
@@ -198,8 +247,10 @@ data, and data from an older build is mostly taken on trust.
 **Who may do what** ([src/repairs.stet](src/repairs.stet), [src/privacy.stet](src/privacy.stet))
 
 - `SUMS`, `LOST`, `DAMAGED`, `REDIRECT`, `CANCEL`, `OFFER`, `GET` and `KEPT` succeed only for the
-  libraries in the table above. That the caller is the library that signed in is proved for `GET`, and
-  tested for the rest.
+  libraries in the table above, or for another fragment's keeper in `LOST`, `REDIRECT` and `CANCEL`
+  once all of those have left. Such a keeper is never `forbidden` to send `LOST` or `CANCEL`. That the
+  caller is the library that signed in is proved for `GET`, and tested for the rest, as is who counts
+  as a member.
 - The replacement is never refused a stripe that's counted as rebuilt.
 - What any other library gets from `GET`, `STATUS`, `MISSING`, `SHOW` or `REPAIRS`, even as a refusal,
   doesn't depend on a rebuilt stripe's bytes. For the other requests that's only tested, and timing
@@ -222,4 +273,7 @@ six fragments are accepted, and runs the whole server against a plain model on g
 helpers that leave, skip and send damaged pieces, wrong fragments, second losses, reports of damage,
 redirects and power failures. [src/deadlines.tests](src/deadlines.tests) does the same for each
 helper's minute, and [src/limit.tests](src/limit.tests) for the order of stripes and the limit of 16.
+[src/disk.tests](src/disk.tests) damages drawn rows in the store's files, and
+[test/memory.stet](test/memory.stet) stalls repairs in the built server until they would fill its
+memory. No test goes on until a damaged store stops saving.
 [slow/longest.sh](slow/longest.sh) times the replies on a million stripes, and isn't in the gate.
