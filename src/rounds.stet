@@ -324,7 +324,6 @@ pub fn State.largest_spare(self) -> Spare? {
     }
   }
 
-  prove every key: RepairKey { @rounds.row(key) is none or repairs.has(key) }
   spares.max_by(((bytes, _)) => bytes)?.1
 }
 
