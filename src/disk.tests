@@ -2,8 +2,7 @@
 import codec
 import sha256
 import sim
-import server/scenarios { checkpoint, close, main_host, start, wait }
-import server/scenarios_disk { disk_store_rows }
+import server/scenarios { checkpoint, close, day, main_host, start, wait }
 import ./scene { send, sign_in, with_server }
 import ./shelf { Shelf, lose_a, missing, status }
 
@@ -36,6 +35,10 @@ fn mend(bytes: [u8]) {
   var damaged = copy bytes
   damaged[bytes.size / 2] ^= 1
   damage(damaged)
+}
+
+fn is_on_disk(bytes: [u8]) -> Bool {
+  main_host().edit_disk(disk => disk.files.any((_, contents) => contents.contains(bytes)))
 }
 
 fn Shelf.checksum(self, library: Str, stripe: Int) -> [u8; 32] {
@@ -133,17 +136,22 @@ test "a closed repair with a damaged stripe holds up no other's removal, and goe
     var shelf = rebuilt_shelf(10, block_size)
     damage(shelf.piece("ann", 3))
     since = checkpoint()
-    for request in ["CANCEL c a", "LOST c a fay"] { expect send("curator", request) == "OK" }
-    shelf.help()
-    expect send("curator", "CANCEL c a") == "OK"
+    for request in ["CANCEL c a", "LOST c b fay"] { expect send("curator", request) == "OK" }
+    for library in ["ann", "cy"] { shelf.offer(library, fragment: "b") }
+    shelf.run()
+    move_to_files()
+    expect is_on_disk(shelf.piece("bo", 3)) and send("curator", "CANCEL c b") == "OK"
     wait(1m)
-    expect since.log_lines().count(line => line.contains("can't remove a closed repair")) == 1
+
+    // It's tried once in each of the server's two runs.
+    expect since.log_lines().count(line => line.contains("can't remove a closed repair")) == 2
 
     mend(shelf.piece("ann", 3))
-    expect disk_store_rows("closed_repairs").size == 1
+    wait(day)
+    expect is_on_disk(shelf.piece("ann", 3)) and not is_on_disk(shelf.piece("bo", 3))
     start([])
-    wait(1m)
-    expect disk_store_rows("closed_repairs").size == 0
+    wait(day)
+    expect not is_on_disk(shelf.piece("ann", 3))
   })
 }
 
