@@ -1,12 +1,5 @@
 # Notes
 
-## Open questions
-- Rule 12 has a gap that this program can't close. As Stet's store opens, it counts each table's rows,
-  and reads the blocks of 4 KB in which a table begins or ends in each file. If one of those is
-  damaged, as with a file's first or last 16 checksums, a running server goes on, but the next start
-  exits with code 4 and names the file. The store has no setting for that. Is copying the file from a
-  backup enough, or should checksums and stripes move out of the store, to files of our own?
-
 ## Rules that must always hold
 1. The libraries that are asked to upload are always enough to determine the stripe in hand.
 2. No chosen helper is redundant, and no other sufficient choice that hasn't failed would cost less.
@@ -31,7 +24,9 @@
 11. Once it's answered `OK`, a redirect survives a crash, and nothing but another redirect changes
     that repair's replacement.
 12. A damaged stripe or checksum on the server's disk never stops the server, leaves a request
-    unanswered, or gets wrong bytes served. The open question above is about the one exception.
+    unanswered, or gets wrong bytes served. The one exception is damage to a block that the store
+    reads as it opens. The next start then exits with code 4 and names the file, which the operator
+    copies from a backup.
 13. Stripes that are set aside never keep out the pieces of a stripe in hand, in any repair. So they
     never keep a repair from finishing once its helpers are back, if its stripe in hand fits.
 
