@@ -2,7 +2,7 @@
 import random
 import tasks
 import server/scenarios { checkpoint, close, wait, write_bytes }
-import ./scene { Holdings, lose_a, offer, receive, send, sign_in, status, with_server }
+import ./scene { Holdings, is_closed, lose_a, offer, receive, send, sign_in, status, with_server }
 
 with scenarios
 
@@ -22,8 +22,6 @@ fn Stage.new() -> Stage {
 fn Stage.wait_until(self, time: Duration) {
   wait(time - Duration.from_ms(checkpoint().at - @start))
 }
-
-fn is_closed(connection: Str) -> Bool { write_bytes(connection, "", 100ms).is_closed() }
 
 test "a helper that keeps offering and never uploads is dropped after its first minute" {
   with_server(() => {

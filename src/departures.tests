@@ -2,17 +2,9 @@
 import codec
 import sha256
 import server/scenarios { close, start }
-import ./scene { members_without, receive, send, sign_in, upload_bytes, with_server }
+import ./scene { ask, members_without, receive, send, sign_in, upload_bytes, with_server }
 
 with scenarios
-
-// Sends the request on a connection of its own.
-fn ask(library: Str, request: Str) -> Text {
-  sign_in(library)
-  reply = send(library, request)
-  close(library)
-  reply
-}
 
 // ann keeps a, and bo and cy each keep a copy of it.
 fn register_as(curator: Str) {

@@ -3,7 +3,7 @@ import codec
 import sha256
 import sim
 import server/scenarios { checkpoint, close, day, main_host, start, wait }
-import ./scene { send, sign_in, with_server }
+import ./scene { ask, restart, send, sign_in, with_server }
 import ./shelf { Shelf, lose_a, missing, status }
 
 with scenarios
@@ -50,25 +50,11 @@ fn Shelf.checksums(self, stripe: Int) -> Text {
   @pieces.keys().map(library => codec.hex(@checksum(library, stripe))).join(" ")
 }
 
-// Afterwards the store has nothing in its cache.
-fn restart() {
-  for library in ["curator", "fay"] { close(library) }
-  start([])
-  for library in ["curator", "fay"] { sign_in(library) }
-}
-
-// The store moves every row to its files when it rewrites them, every eight hours.
+// The store moves every row to its files when it rewrites them, every eight hours. After the
+// restart it has nothing in its cache.
 fn move_to_files() {
   wait(9h, jumps: 10)
   restart()
-}
-
-// Sends the curator's request on a connection of its own, since `ERR down` ends one.
-fn ask_apart(request: Str) -> Text {
-  sign_in("curator/2")
-  reply = send("curator/2", request)
-  close("curator/2")
-  reply
 }
 
 // Has bo and cy offer, and upload whatever they're asked for.
@@ -187,9 +173,9 @@ test "the stripes whose checksums are damaged are passed over, and the rest are 
     expect late.size == 16 and late.has(50) and missing() == "OK {late[0]}-{late[15]}"
     expect status() == "OK fay 84/100 unreadable"
     expect shelf.refused("ERR unreadable") == late and send("fay", "KEPT c a") == "ERR unreadable"
-    expect ask_apart("SUMS c 50 {shelf.checksums(50)}") == "ERR down"
+    expect ask("curator", "SUMS c 50 {shelf.checksums(50)}") == "ERR down"
 
-    expect ask_apart("CANCEL c a") == "OK"
+    expect ask("curator", "CANCEL c a") == "OK"
     shelf.listen()
     expect shelf.helper("bo").is_done and shelf.helper("cy").is_done
   })
@@ -238,7 +224,7 @@ test "whichever row is damaged, each request is answered, and the server goes on
     // The store may still have the row in its cache, so the damage needn't show.
     refused = shelf.refused("ERR mismatch")
     for stripe in 0..stripe_count {
-      reply = ask_apart("SUMS c {stripe} {shelf.checksums(stripe)}")
+      reply = ask("curator", "SUMS c {stripe} {shelf.checksums(stripe)}")
       expect reply == "OK" or (reply == "ERR down" and refused.has(stripe))
     }
 
@@ -264,7 +250,7 @@ test "whichever checksums are damaged, and whenever, every other stripe is rebui
 
     // SUMS shows which checksums can't be read.
     for stripe in moment..stripe_count {
-      is_readable = ask_apart("SUMS c {stripe} {shelf.checksums(stripe)}") == "OK"
+      is_readable = ask("curator", "SUMS c {stripe} {shelf.checksums(stripe)}") == "OK"
       expect late.has(stripe) != is_readable
       expect shelf.download(stripe) == if is_readable { "OK 4" } else { "ERR unreadable" }
     }

@@ -3,7 +3,7 @@ import codec
 import sha256
 import server/scenarios { close, count_files_containing, day, main_host, power_loss, start, wait }
 import ./scene {
-  begin_repair, layout, offer, receive, send, sign_in, status, upload, upload_bytes,
+  begin_repair, fill_disk, layout, offer, receive, send, sign_in, status, upload, upload_bytes,
   upload_everything, with_server,
 }
 
@@ -222,10 +222,8 @@ test "on a full disk, a fragment can be downloaded, and its repair closed and er
   with_server(() => {
     begin_repair()
     upload_everything()
-    for library in ["ann", "newcomer"] { sign_in(library) }
-    main_host().edit_disk(disk => { disk.free_bytes = 0 })
-    var count = 0
-    while send("ann", "REGISTER c{count} 1 1 a@ann p@bo=a") == "OK 1" { count += 1 }
+    sign_in("newcomer")
+    fill_disk()
 
     expect send("newcomer", "GET maps a 0") == "OK 4\nold "
     (library, request) = each(("curator", "CANCEL"), ("newcomer", "KEPT"))

@@ -2,7 +2,8 @@
 import random
 import server/scenarios { close, wait }
 import ./scene {
-  begin_repair, offer, receive, register_maps, send, sign_in, status, upload, with_server,
+  begin_repair, offer, receive, reconnect, register_maps, send, sign_in, status, upload,
+  with_server,
 }
 
 with scenarios
@@ -50,8 +51,7 @@ test "if those who have called in aren't enough, the server says so until anothe
 
     // A helper may wait for as long as it likes, unlike the curator's idle connection.
     wait(1h)
-    close("curator")
-    sign_in("curator")
+    reconnect("curator")
     expect receive("bo") == ""
     expect offer("cy", 1) == "OK\nSEND 0 4"
     expect status() == "OK newcomer 0/3 collecting 3 b^c^q"

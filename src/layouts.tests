@@ -5,7 +5,7 @@ import random
 import sha256
 import server/scenarios { close, power_loss, start, write_bytes }
 import ./collection { Collection, Description, Name }
-import ./scene { receive, send, sign_in, upload_bytes, with_server }
+import ./scene { ask, receive, send, sign_in, upload_bytes, with_server }
 
 with scenarios
 
@@ -328,11 +328,8 @@ fn Model.redirect(edit self, edit rng: random.Rng) {
   if reply == "OK" { @replacement = library }
   @check()
 
-  connection = "{library}/reader"
-  sign_in(connection)
-  is_refused = send(connection, "GET c {@lost} 0") == "ERR forbidden"
+  is_refused = ask(library, "GET c {@lost} 0") == "ERR forbidden"
   expect is_refused == (library != @replacement)
-  close(connection)
 }
 
 // Every survivor offers again, and answers whatever it's asked.

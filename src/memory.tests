@@ -2,7 +2,7 @@
 // has the repairs that really fill it.
 import runtime
 import server/scenarios { close, wait }
-import ./scene { send, sign_in, with_server }
+import ./scene { reconnect, send, sign_in, with_server }
 import ./shelf { Shelf, lose_a, status }
 
 with scenarios
@@ -12,8 +12,7 @@ fn run_short() {
   runtime.simulate_memory_shortage(true)
   expect send("curator", "REGISTER other 1 1 a@ann p@bo=a") == "ERR down"
   runtime.simulate_memory_shortage(false)
-  close("curator")
-  sign_in("curator")
+  reconnect("curator")
 }
 
 test "a piece that's set aside is asked for again just if memory was short, and one in hand isn't" {

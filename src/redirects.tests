@@ -1,7 +1,7 @@
 // Sending a lost fragment's repair to another replacement.
 import tasks
 import server/scenarios { close, kill, main_host, power_loss, start, wait }
-import ./scene { send, sign_in, with_server }
+import ./scene { fill_disk, reconnect, restart, send, sign_in, with_server }
 import ./shelf { Shelf, mirror_layout, missing, status }
 
 with scenarios
@@ -98,8 +98,7 @@ test "a redirect needs a member and an open repair, and may name the current rep
     _ = Shelf()
     expect redirect("gus") == "ERR missing" and redirect("nobody") == "ERR stranger"
     expect send("curator", "REDIRECT c a") == "ERR syntax"
-    close("curator")
-    sign_in("curator")
+    reconnect("curator")
     report_loss()
     expect redirect("fay") == "OK" and status() == "OK fay 0/10 calling"
   })
@@ -147,11 +146,7 @@ test "a redirect survives a crash" {
     shelf.run(end: 4)
     expect redirect("gus") == "OK"
     kill()
-    start([])
-    for library in ["curator", "fay", "gus"] {
-      close(library)
-      sign_in(library)
-    }
+    restart(["curator", "fay", "gus"])
 
     expect status() == "OK gus 4/10 calling"
     expect send("gus", "GET c a 3") == shelf.served(3)
@@ -261,11 +256,7 @@ test "whatever fails, a confirmed redirect is kept, and so are the rebuilt strip
     shelf.run(end: 1)
     replies = simulate(() => [redirect("gus"), redirect("gus", by: "ann")])
     power_loss()
-    start([])
-    for library in ["curator", "fay", "gus"] {
-      close(library)
-      sign_in(library)
-    }
+    restart(["curator", "fay", "gus"])
 
     is_redirected = replies.has("OK") or status().starts_with("OK gus")
     (replacement, other) = if is_redirected { ("gus", "fay") } else { ("fay", "gus") }
@@ -279,9 +270,7 @@ test "on a full disk, a rebuilt fragment can be redirected, downloaded and kept"
   with_server(() => {
     var shelf = begin_repair()
     shelf.run()
-    main_host().edit_disk(disk => { disk.free_bytes = 0 })
-    var count = 0
-    while send("fay", "REGISTER c{count} 1 1 a@ann p@bo=a") == "OK 1" { count += 1 }
+    fill_disk()
 
     sign_in("newcomer")
     expect redirect("newcomer") == "OK"

@@ -1,7 +1,7 @@
 // Reports of damage, whose repairs want only some stripes.
 import tasks
 import server/scenarios { close, main_host, power_loss, start, wait }
-import ./scene { send, sign_in, token_of, with_server }
+import ./scene { fill_disk, restart, send, sign_in, token_of, with_server }
 import ./shelf { Shelf, lose_a, mirror_layout, missing, status }
 
 with scenarios
@@ -64,9 +64,7 @@ test "damage is reported by the curator or the keeper, once, and in stripes that
 test "damage can't be reported for a keeper that's no longer a member" {
   with_server(() => {
     _ = Shelf()
-    start(["MEMBERS=curator:{token_of("curator")}"])
-    close("curator")
-    sign_in("curator")
+    restart(["curator"], settings: ["MEMBERS=curator:{token_of("curator")}"])
     expect send("curator", "DAMAGED c a 3") == "ERR stranger" and missing() == "ERR missing"
   })
 }
@@ -173,9 +171,7 @@ test "a restart keeps what's wanted, what's rebuilt and what others mustn't be a
     for library in ["bo", "cy"] { shelf.offer(library) }
     shelf.run(end: 3)
     power_loss()
-    start([])
-    close("curator")
-    sign_in("curator")
+    restart(["curator"])
     expect status() == "OK ann 1/4 calling" and missing() == "OK 1 3 8"
 
     shelf.helpers.clear()
@@ -191,9 +187,7 @@ test "on a full disk, a report of damage can be canceled, which replans the othe
     lose_a()
     expect send("curator", "DAMAGED c b 0") == "OK 1"
     for library in ["bo", "cy"] { shelf.offer(library) }
-    main_host().edit_disk(disk => { disk.free_bytes = 0 })
-    var count = 0
-    while send("fay", "REGISTER c{count} 1 1 a@ann p@bo=a") == "OK 1" { count += 1 }
+    fill_disk()
 
     expect send("curator", "CANCEL c b") == "OK"
     expect status() == "OK fay 0/1 collecting 2 b^p"

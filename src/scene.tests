@@ -1,7 +1,7 @@
 // Helpers for the tests that run the real main on a simulated network, disk and clock.
 import codec
 import sha256
-import server/scenarios { write_bytes }
+import server/scenarios { close, main_host, start, write_bytes }
 import ./main
 
 const libraries: List<Text> = [
@@ -30,6 +30,37 @@ pub fn send(connection: Str, line: Str) -> Text {
 pub fn sign_in(connection: Str) {
   (library, _) = connection.cut('/')
   expect send(connection, "HELLO {token_of(library)}") == "OK {library}"
+}
+
+pub fn reconnect(connection: Str) {
+  close(connection)
+  sign_in(connection)
+}
+
+// Sends the request on a connection of its own, which it then closes.
+pub fn ask(library: Str, request: Str) -> Text {
+  connection = "{library}/once"
+  sign_in(connection)
+  reply = send(connection, request)
+  close(connection)
+  reply
+}
+
+pub fn is_closed(connection: Str) -> Bool { write_bytes(connection, "", 100ms).is_closed() }
+
+// Starts the server again, with any new settings, and reconnects those libraries. To have it crash
+// instead of shutting down, call `kill` or `power_loss` first.
+pub fn restart(connections: [Str] = ["curator", "fay"], settings: [Text] = []) {
+  start(settings)
+  for connection in connections { reconnect(connection) }
+}
+
+// Leaves just the room that the store reserves for the changes that it allows on a full disk.
+pub fn fill_disk() {
+  main_host().edit_disk(disk => { disk.free_bytes = 0 })
+  sign_in("flo/filler")
+  var count = 0
+  while send("flo/filler", "REGISTER c{count} 1 1 a@ann p@bo=a") == "OK 1" { count += 1 }
 }
 
 // Three data fragments, a parity of two of them, and a parity of all three.

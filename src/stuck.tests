@@ -1,7 +1,7 @@
 // Stripes that are set aside, while the repair goes on with others.
 import tasks
 import server/scenarios { close, kill, power_loss, start, wait, write_bytes }
-import ./scene { send, sign_in, upload_bytes, with_server }
+import ./scene { is_closed, reconnect, restart, send, sign_in, upload_bytes, with_server }
 import ./shelf { Shelf, lose_a, mirror_layout, missing, status }
 
 with scenarios
@@ -14,15 +14,6 @@ fn asked_for(stripe: Int, stripes: Int = 10) -> Shelf {
   shelf.run(end: stripe)
   expect shelf.pending("bo") == stripe and shelf.pending("cy") == stripe
   shelf
-}
-
-fn restart() {
-  if each(true, false) { kill() } else { power_loss() }
-  start([])
-  for library in ["curator", "fay"] {
-    close(library)
-    sign_in(library)
-  }
 }
 
 test "a stripe that's skipped doesn't hold up the rest, and keeps its piece for a new offer" {
@@ -72,6 +63,7 @@ test "a wrong checksum holds up only its own stripe, and a restart keeps the res
     shelf.run()
     expect status() == "OK fay 9/10 mismatch" and shelf.uploads == 20
 
+    if each(true, false) { kill() } else { power_loss() }
     restart()
     expect status() == "OK fay 9/10 calling" and missing() == "OK 0"
     expect send("fay", "GET c a 9") == shelf.served(9)
@@ -102,6 +94,7 @@ test "a restart forgets a stripe's skips and pieces, and only the missing stripe
     shelf.upload("cy")
     shelf.skip("bo")
     shelf.run(end: 4)
+    if each(true, false) { kill() } else { power_loss() }
     restart()
     expect missing() == "OK 2 4"
 
@@ -134,7 +127,7 @@ test "a helper that never answers for a stripe that's set aside is dropped after
     shelf.skip("bo")
     shelf.upload("bo")
     wait(30s)
-    expect write_bytes("cy", "", 100ms).is_closed()
+    expect is_closed("cy")
     expect status() == "OK fay 0/10 insufficient"
   })
 }
@@ -164,9 +157,9 @@ test "whatever fails, a stripe that's rebuilt out of order is kept once it's con
     shelf.skip("bo")
     for library in ["cy", "bo"] { shelf.upload(library) }
     reply = simulate(() => upload_bytes("cy", shelf.piece("cy", 1)))
-    for connection in ["curator", "fay", "bo", "cy"] { close(connection) }
+    for connection in ["bo", "cy"] { close(connection) }
 
-    for library in ["curator", "fay"] { sign_in(library) }
+    for library in ["curator", "fay"] { reconnect(library) }
     left = missing()
     expect left == "OK 0 2" or (left == "OK 0-2" and not reply.starts_with("OK"))
     expect (send("fay", "GET c a 1") == shelf.served(1)) == (left == "OK 0 2")
