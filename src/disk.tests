@@ -1,10 +1,8 @@
 // A bit of a saved stripe or checksum goes bad on the server's own disk.
-import codec
-import sha256
 import sim
 import server/scenarios { checkpoint, close, day, main_host, start, wait }
 import ./scene { ask, restart, send, sign_in, with_server }
-import ./shelf { Shelf, lose_a, missing, status }
+import ./shelf { Shelf }
 
 with scenarios
 
@@ -41,15 +39,6 @@ fn is_on_disk(bytes: [u8]) -> Bool {
   main_host().edit_disk(disk => disk.files.any((_, contents) => contents.contains(bytes)))
 }
 
-fn Shelf.checksum(self, library: Str, stripe: Int) -> [u8; 32] {
-  sha256.sha256(@piece(library, stripe))
-}
-
-// What the curator sent in SUMS.
-fn Shelf.checksums(self, stripe: Int) -> Text {
-  @pieces.keys().map(library => codec.hex(@checksum(library, stripe))).join(" ")
-}
-
 // The store moves every row to its files when it rewrites them, every eight hours. After the
 // restart it has nothing in its cache.
 fn move_to_files() {
@@ -59,13 +48,13 @@ fn move_to_files() {
 
 // Has bo and cy offer, and upload whatever they're asked for.
 fn Shelf.help(edit self) {
-  for library in ["bo", "cy"] { @offer(library) }
+  for library in ["bo", "cy"] { @enlist(library) }
   @run()
 }
 
 fn rebuilt_shelf(stripes: Int, stripe_size: Size) -> Shelf {
-  var shelf = Shelf(stripes: stripes, stripe_size: stripe_size)
-  lose_a()
+  var shelf = Shelf(stripes: stripes, stripe_size: stripe_size).register()
+  shelf.lose_a()
   shelf.help()
   shelf.hang_up()
   move_to_files()
@@ -81,12 +70,12 @@ test "a damaged stripe is a mismatch, and its repair can be canceled and done ag
     since = checkpoint()
     expect send("curator", "CANCEL c a") == "OK"
     wait(10s)
-    expect status() == "ERR missing" and since.exit_codes() == []
+    expect shelf.status() == "ERR missing" and since.exit_codes() == []
 
     restart()
     expect send("curator", "LOST c a fay") == "OK"
     shelf.help()
-    expect status() == "OK fay 10/10 rebuilt" and shelf.refused("ERR mismatch") == []
+    expect shelf.status() == "OK fay 10/10 rebuilt" and shelf.refused("ERR mismatch") == []
   })
 }
 
@@ -123,7 +112,7 @@ test "a closed repair with a damaged stripe holds up no other's removal, and goe
     damage(shelf.piece("ann", 3))
     since = checkpoint()
     for request in ["CANCEL c a", "LOST c b fay"] { expect send("curator", request) == "OK" }
-    for library in ["ann", "cy"] { shelf.offer(library, fragment: "b") }
+    for library in ["ann", "cy"] { shelf.enlist(library, fragment: "b") }
     shelf.run()
     move_to_files()
     expect is_on_disk(shelf.piece("bo", 3)) and send("curator", "CANCEL c b") == "OK"
@@ -155,8 +144,8 @@ test "damage to a file's first checksums keeps the store from opening, and the l
 // ## The checksums of a missing stripe
 
 fn lost_shelf(stripes: Int) -> Shelf {
-  shelf = Shelf(stripes: stripes)
-  lose_a()
+  shelf = Shelf(stripes: stripes).register()
+  shelf.lose_a()
   move_to_files()
   shelf
 }
@@ -166,12 +155,12 @@ test "the stripes whose checksums are damaged are passed over, and the rest are 
     var shelf = lost_shelf(100)
     damage(shelf.checksum("bo", 50))
     restart()
-    for library in ["bo", "cy"] { shelf.offer(library) }
+    for library in ["bo", "cy"] { shelf.enlist(library) }
     late = shelf.run_with_late_pieces()
 
     // The store loses the whole block that the bit is in.
-    expect late.size == 16 and late.has(50) and missing() == "OK {late[0]}-{late[15]}"
-    expect status() == "OK fay 84/100 unreadable"
+    expect late.size == 16 and late.has(50) and shelf.missing() == "OK {late[0]}-{late[15]}"
+    expect shelf.status() == "OK fay 84/100 unreadable"
     expect shelf.refused("ERR unreadable") == late and send("fay", "KEPT c a") == "ERR unreadable"
     expect ask("curator", "SUMS c 50 {shelf.checksums(50)}") == "ERR down"
 
@@ -185,18 +174,18 @@ test "an unreadable stripe isn't asked for again until a restart, when it may ha
   with_server(() => {
     var shelf = lost_shelf(100)
     for stripe in [30, 60] { damage(shelf.checksum("bo", stripe)) }
-    for library in ["bo", "cy"] { shelf.offer(library) }
-    expect shelf.run_with_late_pieces().size == 32 and status() == "OK fay 68/100 unreadable"
+    for library in ["bo", "cy"] { shelf.enlist(library) }
+    expect shelf.run_with_late_pieces().size == 32 and shelf.status() == "OK fay 68/100 unreadable"
 
     shelf.hang_up()
     shelf.help()
-    expect shelf.asked("bo") == [] and status() == "OK fay 68/100 unreadable"
+    expect shelf.asked("bo") == [] and shelf.status() == "OK fay 68/100 unreadable"
 
     shelf.hang_up()
     for stripe in [30, 60] { mend(shelf.checksum("bo", stripe)) }
     restart()
     shelf.help()
-    expect status() == "OK fay 100/100 rebuilt" and shelf.refused("ERR unreadable") == []
+    expect shelf.status() == "OK fay 100/100 rebuilt" and shelf.refused("ERR unreadable") == []
   })
 }
 
@@ -243,7 +232,7 @@ test "whichever checksums are damaged, and whenever, every other stripe is rebui
   set_time_limit(120s)
   with_server(() => {
     var shelf = lost_shelf(stripe_count)
-    for library in ["bo", "cy"] { shelf.offer(library) }
+    for library in ["bo", "cy"] { shelf.enlist(library) }
     shelf.run(end: moment)
     for stripe in damaged { damage(shelf.checksum("cy", stripe)) }
     late = shelf.run_with_late_pieces()
@@ -256,6 +245,6 @@ test "whichever checksums are damaged, and whenever, every other stripe is rebui
     }
 
     word = if late.is_empty() { "rebuilt" } else { "unreadable" }
-    expect status() == "OK fay {stripe_count - late.size}/{stripe_count} {word}"
+    expect shelf.status() == "OK fay {stripe_count - late.size}/{stripe_count} {word}"
   })
 }

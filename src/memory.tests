@@ -3,7 +3,7 @@
 import runtime
 import server/scenarios { close, wait }
 import ./scene { reconnect, send, sign_in, with_server }
-import ./shelf { Shelf, lose_a, status }
+import ./shelf { Shelf }
 
 with scenarios
 
@@ -18,47 +18,47 @@ fn run_short() {
 test "a piece that's set aside is asked for again just if memory was short, and one in hand isn't" {
   is_short = each(true, false)
   with_server(() => {
-    var shelf = Shelf(stripes: 2)
-    lose_a()
-    for library in ["bo", "cy"] { shelf.offer(library) }
-    shelf.upload("bo")
+    var shelf = Shelf(stripes: 2).register()
+    shelf.lose_a()
+    for library in ["bo", "cy"] { shelf.enlist(library) }
+    shelf.answer("bo")
     shelf.skip("cy")
-    shelf.upload("bo")
+    shelf.answer("bo")
     if is_short { run_short() }
 
     // The skip stays until cy offers again.
     shelf.run()
-    expect shelf.asked("bo") == [0, 1] and status() == "OK fay 1/2 insufficient"
-    shelf.offer("cy/2")
+    expect shelf.asked("bo") == [0, 1] and shelf.status() == "OK fay 1/2 insufficient"
+    shelf.enlist("cy/2")
     shelf.run()
     expect shelf.asked("bo") == if is_short { [0, 1, 0] } else { [0, 1] }
-    expect status() == "OK fay 2/2 rebuilt" and shelf.refused("ERR mismatch") == []
+    expect shelf.status() == "OK fay 2/2 rebuilt" and shelf.refused("ERR mismatch") == []
   })
 }
 
 test "a set that has failed isn't tried again after its pieces are given up" {
   with_server(() => {
-    var shelf = Shelf("a@ann b@bo p@cy=a^b q@di=a^b", stripes: 1, wrong: "p")
-    lose_a()
-    for library in ["bo", "cy"] { shelf.offer(library) }
+    var shelf = Shelf("a@ann b@bo p@cy=a^b q@di=a^b", stripes: 1, wrong: ["p"]).register()
+    shelf.lose_a()
+    for library in ["bo", "cy"] { shelf.enlist(library) }
     wait(30s)
     shelf.run()
     run_short()
-    expect status() == "OK fay 0/1 mismatch"
+    expect shelf.status() == "OK fay 0/1 mismatch"
 
-    shelf.offer("di", cost: 9)
+    shelf.enlist("di", cost: 9)
     shelf.run()
     expect shelf.asked("bo") == [0, 0] and shelf.asked("cy") == [0]
-    expect status() == "OK fay 1/1 rebuilt" and shelf.refused("ERR mismatch") == []
+    expect shelf.status() == "OK fay 1/1 rebuilt" and shelf.refused("ERR mismatch") == []
   })
 }
 
 test "a piece is refused if the stripes in hand don't fit by themselves" {
   with_server(() => {
-    var shelf = Shelf()
-    lose_a()
-    for library in ["bo", "cy"] { shelf.offer(library) }
+    var shelf = Shelf().register()
+    shelf.lose_a()
+    for library in ["bo", "cy"] { shelf.enlist(library) }
     runtime.simulate_memory_shortage(true)
-    shelf.upload("bo", reply: "ERR down")
+    shelf.answer("bo", reply: "ERR down")
   })
 }

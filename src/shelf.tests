@@ -1,5 +1,5 @@
-// Helpers for scenes with a collection "c" of many stripes, whose libraries upload when they're
-// asked.
+// A collection for a scene to repair, and the libraries that keep it. Fragment a comes first, and
+// is the one to repair unless a test names another.
 import codec
 import random
 import sha256
@@ -8,95 +8,152 @@ import ./scene { receive, send, sign_in, upload_bytes }
 
 pub const mirror_layout = "a@ann b@bo p@cy=a^b"
 
-// A connection that has offered its help.
-pub data Helper {
-  asked: List<Int> = [],  // the stripes of all of its SENDs
-  answered: Int = 0,
-  is_done: Bool = false,
-}
-
 pub data Shelf {
+  name: Text = "c",
+  layout: Text,  // as in REGISTER
   stripe_size: Size,
-  pieces: Map<Text, List<List<u8>>>,  // by library, and then by stripe
-  helpers: Map<Text, Helper> = Map(),
-  uploads: Int = 0,
+  fragments: Map<Text, List<u8>>,      // by keeper, in the layout's order
+  misrecorded: Int? = none,            // The curator has the wrong checksum for this stripe of a.
+  helpers: Map<Text, Helper> = Map(),  // by connection, those that are enlisted
+  uploads: Int = 0,                    // how many pieces they have sent
 }
 
-// Registers the layout. A fragment that's `wrong` was made wrongly in every stripe, and its
-// checksums match what it holds. If a stripe is `misrecorded`, the first fragment's checksum for it
-// is wrong.
+// The data fragments hold the `contents`, which then set their size, or else random bytes. Each
+// fragment that's `wrong` was made wrongly in every stripe, and its checksums match what it holds.
 pub fn Shelf.new(
   layout: Str = mirror_layout,
   stripes: Int = 10,
-  wrong: Str = "",
-  misrecorded: Int? = none,
   stripe_size: Size = 4,
+  contents: [Str] = [],
+  wrong: [Str] = [],
+  misrecorded: Int? = none,
+  name: Str = "c",
 ) -> Shelf {
-  size = stripe_size * stripes
+  size = contents.first()?.size else stripe_size * stripes
   var rng = random.new(1), proper = Map<Text, List<u8>>()
-  var shelf = Shelf { stripe_size, pieces: Map() }
-  for word in layout.words() {
+  var shelf = Shelf { name, layout, stripe_size, fragments: Map(), misrecorded }
+  for position, word in layout.words().list() {
     (head, formula) = word.cut('=')
-    (name, keeper) = head.cut('@')
-    var bytes = List.filled_by(size, _ => if formula is none { u8(rng.below(256)) } else { 0 })
+    (fragment, keeper) = head.cut('@')
+    var bytes = List.filled(size, u8(0))
     if formula is some(parts) {
       for part in parts.split('^') {
         for at, byte in proper.get(part) else panic("a part comes first") { bytes[at] ^= byte }
       }
+    } else if contents.is_empty() {
+      for edit byte in bytes { byte = u8(rng.below(256)) }
+    } else {
+      bytes = copy contents[position].bytes
     }
 
-    held = bytes.map(byte => if name == wrong { ~byte } else { byte })
-    shelf.pieces[keeper else panic("it has a keeper")] =
-      List.filled_by(stripes, stripe => copy held[stripe_size * stripe..][..stripe_size])
-    proper[name] = bytes
-  }
-
-  sign_in("curator")
-  expect send("curator", "REGISTER c {size} {stripe_size} {layout}") == "OK {stripes}"
-  for stripe in 0..stripes {
-    var pieces = shelf.pieces.map((_, held) => copy held[stripe])
-    if stripe == misrecorded { pieces[0] = copy "oops".bytes }
-    checksums = pieces.map(piece => codec.hex(sha256.sha256(piece))).join(" ")
-    expect send("curator", "SUMS c {stripe} {checksums}") == "OK"
+    // Each wrong fragment has a bit of its own flipped, so that two never cancel out.
+    flipped = if wrong.find(fragment) is some(n) { u8(1) << n } else { 0 }
+    shelf.fragments[keeper else panic("it has a keeper")] = bytes.map(byte => byte ^ flipped)
+    proper[fragment] = bytes
   }
 
   shelf
 }
 
-pub fn lose_a() {
-  sign_in("fay")
-  expect send("curator", "LOST c a fay") == "OK"
+fn Shelf.keeper_of_a(self) -> Text { @fragments.keys()[0] }
+
+// A connection is named after its library, as in "bo" or "bo/2".
+fn Shelf.fragment(self, connection: Str) -> [u8] {
+  @fragments.get(connection.cut('/').0) else panic("that library keeps nothing")
 }
 
-pub fn status(fragment: Str = "a") -> Text { send("curator", "STATUS c {fragment}") }
+fn Shelf.size(self) -> Size { @fragment(@keeper_of_a()).size }
 
-pub fn missing(fragment: Str = "a") -> Text { send("curator", "MISSING c {fragment}") }
+fn Shelf.stripe_count(self) -> Int { @size().ceil_div(@stripe_size) }
 
 pub fn Shelf.piece(self, connection: Str, stripe: Int) -> List<u8> {
-  (@pieces.get(connection.cut('/').0) else panic("that library keeps nothing"))[stripe]
+  copy @fragment(connection)[@stripe_size * stripe..].first_items(@stripe_size)
+}
+
+pub fn Shelf.checksum(self, library: Str, stripe: Int) -> [u8; 32] {
+  is_misrecorded = stripe == @misrecorded and library == @keeper_of_a()
+  if is_misrecorded { sha256.sha256("oops") } else { sha256.sha256(@piece(library, stripe)) }
+}
+
+// What the curator sends in SUMS.
+pub fn Shelf.checksums(self, stripe: Int) -> Text {
+  @fragments.keys().map(library => codec.hex(@checksum(library, stripe))).join(" ")
+}
+
+// ## Requests
+
+// Signs the curator in, and has it register the collection and record every checksum.
+pub fn Shelf.register(take self, curator: Str = "curator") -> Shelf {
+  sign_in(curator)
+  expect send(curator, "REGISTER {@name} {@size()} {@stripe_size} {@layout}")
+    == "OK {@stripe_count()}"
+  for stripe in 0..@stripe_count() {
+    expect send(curator, "SUMS {@name} {stripe} {@checksums(stripe)}") == "OK"
+  }
+
+  self
+}
+
+// Signs fay in, and names it as the replacement.
+pub fn Shelf.lose_a(self, by: Str = "curator") {
+  sign_in("fay")
+  expect send(by, "LOST {@name} a fay") == "OK"
+}
+
+pub fn Shelf.status(self, fragment: Str = "a") -> Text {
+  send("curator", "STATUS {@name} {fragment}")
+}
+
+pub fn Shelf.missing(self, fragment: Str = "a") -> Text {
+  send("curator", "MISSING {@name} {fragment}")
+}
+
+// Opens the connection, and offers on it. Returns the reply, and any SEND after it.
+pub fn Shelf.offer(self, connection: Str, cost: Int, fragment: Str = "a") -> Text {
+  sign_in(connection)
+  send(connection, "OFFER {@name} {fragment} {cost}")
+}
+
+// Sends that library's piece. Returns the reply, and any SEND or DONE after it.
+pub fn Shelf.upload(self, connection: Str, stripe: Int) -> Text {
+  upload_bytes(connection, @piece(connection, stripe))
 }
 
 // The reply to a GET of that stripe of a.
 pub fn Shelf.served(self, stripe: Int) -> Text {
-  concat(["OK {@stripe_size}\n", @piece("ann", stripe)]).utf8_lossy()
+  piece = @piece(@keeper_of_a(), stripe)
+  concat(["OK {piece.size}\n", piece]).utf8_lossy()
 }
 
-// Has fay download that stripe of a, and checks any bytes. Returns the reply's first line.
-pub fn Shelf.download(self, stripe: Int) -> Text {
-  reply = write_bytes("fay", "GET c a {stripe}\n", 1s).bytes()
+// Downloads that stripe of a, and checks any bytes. Returns the reply's first line.
+pub fn Shelf.download(self, stripe: Int, by: Str = "fay") -> Text {
+  reply = write_bytes(by, "GET {@name} a {stripe}\n", 1s).bytes()
   (line, rest) = reply.cut('\n')
-  if line.starts_with("OK") { expect rest == concat([@piece("ann", stripe), "\n"]) }
+  if line.starts_with("OK") {
+    expect rest == concat([@piece(@keeper_of_a(), stripe), "\n"])
+  }
+
   line.utf8_lossy()
 }
 
 // The stripes that fay is refused, each of them with that reply.
 pub fn Shelf.refused(self, reply: Str) -> List<Int> {
-  stripes = (@pieces.get("ann") else panic("ann keeps a")).size
-  List.filled_by(stripes, n => n).filter(stripe => {
+  List.filled_by(@stripe_count(), n => n).filter(stripe => {
     heard = @download(stripe)
     expect heard == reply or heard == "OK {@stripe_size}"
     heard == reply
   })
+}
+
+// ## Enlisted helpers
+//
+// `offer` and `upload` leave it to the test to say what's heard. For a longer repair, the shelf can
+// keep track of what each helper is asked for, and answer it. Every stripe has to be of full size.
+
+pub data Helper {
+  asked: List<Int> = [],  // the stripes of all of its SENDs
+  answered: Int = 0,
+  is_done: Bool = false,
 }
 
 pub fn Shelf.helper(self, connection: Str) -> Helper {
@@ -105,11 +162,9 @@ pub fn Shelf.helper(self, connection: Str) -> Helper {
 
 pub fn Shelf.asked(self, connection: Str) -> List<Int> { @helper(connection).asked }
 
-// Opens the connection, and offers on it.
-pub fn Shelf.offer(edit self, connection: Str, cost: Int = 1, fragment: Str = "a") {
-  sign_in(connection)
+pub fn Shelf.enlist(edit self, connection: Str, cost: Int = 1, fragment: Str = "a") {
   @helpers[connection] = Helper {}
-  expect @hear_reply(connection, send(connection, "OFFER c {fragment} {cost}")) == "OK"
+  expect @hear_reply(connection, @offer(connection, cost, fragment)) == "OK"
 }
 
 // Closes every helper's connection.
@@ -119,14 +174,14 @@ pub fn Shelf.hang_up(edit self) {
 }
 
 // Answers the connection's last SEND.
-pub fn Shelf.upload(edit self, connection: Str, reply: Str = "OK") {
+pub fn Shelf.answer(edit self, connection: Str, reply: Str = "OK") {
   expect @send_piece(connection) == reply
 }
 
 fn Shelf.send_piece(edit self, connection: Str) -> Text {
   stripe = @take_request(connection)
   @uploads += 1
-  @hear_reply(connection, upload_bytes(connection, @piece(connection, stripe)))
+  @hear_reply(connection, @upload(connection, stripe))
 }
 
 pub fn Shelf.skip(edit self, connection: Str) {
@@ -139,7 +194,7 @@ pub fn Shelf.run(edit self, end: Int = 1_000) {
   @listen()
   while @helpers.keys().first_where(connection => (@pending(connection) else end) < end)
       is some(next) {
-    @upload(next)
+    @answer(next)
   }
 }
 
