@@ -2,21 +2,23 @@
 import random
 import tasks
 import server/scenarios { checkpoint, close, wait, write_bytes }
-import ./scene { Holdings, is_closed, lose_a, offer, receive, send, sign_in, status, with_server }
+import ./scene { is_closed, receive, send, sign_in, with_server }
+import ./shelf { Shelf }
 
 with scenarios
 
 // `start` is when p was asked for the first stripe, in milliseconds.
-data Stage { held: Holdings, start: Int }
+data Stage { shelf: Shelf, start: Int }
 
 // There are two copies of the lost fragment, and p's is cheaper than q's.
 fn Stage.new() -> Stage {
-  held = lose_a("a p=a q=a")
-  expect offer("p", 1) == "OK"
+  shelf = Shelf("a@a p@p=a q@q=a", stripes: 2).register()
+  shelf.lose_a()
+  expect shelf.offer("p", 1) == "OK"
   sign_in("q")
   start = checkpoint().at
-  expect send("q", "OFFER maps a 5") == "OK" and receive("p") == "SEND 0 4"
-  Stage { held, start }
+  expect send("q", "OFFER c a 5") == "OK" and receive("p") == "SEND 0 4"
+  Stage { shelf, start }
 }
 
 fn Stage.wait_until(self, time: Duration) {
@@ -28,19 +30,19 @@ test "a helper that keeps offering and never uploads is dropped after its first 
     stage = Stage()
     for (time, connection) in [(20s, "p/2"), (40s, "p/3")] {
       stage.wait_until(time)
-      expect offer(connection, 1) == "OK\nSEND 0 4"
+      expect stage.shelf.offer(connection, 1) == "OK\nSEND 0 4"
     }
 
     stage.wait_until(59.5s)
-    expect status() == "OK fay 0/2 collecting 1 p" and receive("q") == ""
+    expect stage.shelf.status() == "OK fay 0/2 collecting 1 p" and receive("q") == ""
     stage.wait_until(60.1s)
     expect receive("q") == "SEND 0 4" and is_closed("p/3")
 
     stage.wait_until(61s)
-    expect offer("p/4", 1) == "OK\nSEND 0 4"
+    expect stage.shelf.offer("p/4", 1) == "OK\nSEND 0 4"
     stage.wait_until(62s)
-    expect stage.held.upload("q", 0) == "OK"
-    expect status() == "OK fay 1/2 collecting 1 p"
+    expect stage.shelf.upload("q", 0) == "OK"
+    expect stage.shelf.status() == "OK fay 1/2 collecting 1 p"
   })
 }
 
@@ -48,12 +50,12 @@ test "a helper that offers again has the rest of its minute, and a new one for t
   with_server(() => {
     stage = Stage()
     stage.wait_until(40s)
-    expect offer("p/2", 1) == "OK\nSEND 0 4"
+    expect stage.shelf.offer("p/2", 1) == "OK\nSEND 0 4"
     stage.wait_until(50s)
-    expect stage.held.upload("p/2", 0) == "OK\nSEND 1 4"
+    expect stage.shelf.upload("p/2", 0) == "OK\nSEND 1 4"
     stage.wait_until(100s)
-    expect stage.held.upload("p/2", 1) == "OK\nDONE"
-    expect status() == "OK fay 2/2 rebuilt" and receive("q") == "DONE"
+    expect stage.shelf.upload("p/2", 1) == "OK\nDONE"
+    expect stage.shelf.status() == "OK fay 2/2 rebuilt" and receive("q") == "DONE"
   })
 }
 
@@ -64,7 +66,7 @@ test "offers that come just as a helper's minute ends don't keep another from be
     for connection in connections { sign_in(connection) }
     stage.wait_until(60s + 1ms * each(-3..=3))
     replies = simulate(only: [], () => {
-      tasks.map(connections, connection => write_bytes(connection, "OFFER maps a 1\n", 1s).bytes())
+      tasks.map(connections, connection => write_bytes(connection, "OFFER c a 1\n", 1s).bytes())
     })
 
     expect replies.all(reply => reply.starts_with("OK\n"))
@@ -113,14 +115,14 @@ fn Model.offer(edit self, library: Text, cost: Int) {
       @now + 60s
     }
   )
-  @expect_reply(library, offer(connection, cost), "OK")
+  @expect_reply(library, @stage.shelf.offer(connection, cost), "OK")
 }
 
 fn Model.upload(edit self, library: Text) {
   edit helper = @helpers.get(library) else return
   if helper.request?.stripe != 0 { return }  // The second stripe would end the repair.
   helper.request = none
-  heard = @stage.held.upload(helper.connection, 0)
+  heard = @stage.shelf.upload(helper.connection, 0)
   reply = if @rebuilt == 0 { "OK" } else { "ERR late" }
   @rebuilt = 1
   @ask(@now + 60s)
@@ -148,7 +150,7 @@ fn Model.check(edit self) {
     "insufficient"
   }
 
-  expect status() == "OK fay {@rebuilt}/2 {progress}"
+  expect @stage.shelf.status() == "OK fay {@rebuilt}/2 {progress}"
 }
 
 // Lets time pass. Each library is there just before its minute is up, and gone just after.

@@ -1,21 +1,18 @@
 // Libraries that have been taken out of MEMBERS.
-import codec
-import sha256
-import server/scenarios { close, start }
-import ./scene { ask, members_without, receive, send, sign_in, upload_bytes, with_server }
+import server/scenarios { start }
+import ./scene { ask, members_without, receive, with_server }
+import ./shelf { Shelf }
 
 with scenarios
 
 // ann keeps a, and bo and cy each keep a copy of it.
-fn register_as(curator: Str) {
-  checksum = codec.hex(sha256.sha256("data"))
-  expect ask(curator, "REGISTER g 4 4 a@ann p@bo=a q@cy=a") == "OK 1"
-  expect ask(curator, "SUMS g 0 {checksum} {checksum} {checksum}") == "OK"
+fn register_as(curator: Str) -> Shelf {
+  Shelf("a@ann p@bo=a q@cy=a", contents: ["data"], name: "g").register(curator)
 }
 
 test "the fragment of a curator that has left is reported by another keeper, and repaired" {
   with_server(() => {
-    register_as("ann")
+    shelf = register_as("ann")
     expect ask("bo", "LOST g a gus") == "ERR forbidden"
 
     start([members_without(["ann"])])
@@ -28,12 +25,9 @@ test "the fragment of a curator that has left is reported by another keeper, and
     expect ask("cy", "LOST g a fay") == "ERR exists"
     expect ask("cy", "CANCEL g a") == "ERR forbidden"
 
-    for library in ["bo/2", "cy/2"] {
-      sign_in(library)
-      expect send(library, "OFFER g a 1") == "OK"
-    }
+    for library in ["bo/2", "cy/2"] { expect shelf.offer(library, 1) == "OK" }
 
-    expect receive("bo/2") == "SEND 0 4" and upload_bytes("bo/2", "data") == "OK\nDONE"
+    expect receive("bo/2") == "SEND 0 4" and shelf.upload("bo/2", 0) == "OK\nDONE"
     expect ask("bo", "GET g a 0") == "ERR forbidden" and ask("gus", "GET g a 0") == "OK 4\ndata"
     expect ask("gus", "KEPT g a") == "OK"
     expect ask("gus", "SHOW g") == "OK ann 4 4 1/1 a@gus p@bo=a q@cy=a"
@@ -42,7 +36,7 @@ test "the fragment of a curator that has left is reported by another keeper, and
 
 test "a repair whose curator and reporter have left is redirected and canceled by other keepers" {
   with_server(() => {
-    register_as("ann")
+    _ = register_as("ann")
     expect ask("ann", "LOST g a fay") == "OK"
 
     start([members_without(["ann", "fay"])])
@@ -80,7 +74,7 @@ test "whoever has left, just the right members may report, redirect and cancel" 
   is_loss = each(true, false)
   gone = Set.of([Library.curator, Library.ann, Library.bo].filter(_ => each(true, false)))
   with_server(() => {
-    register_as(curator.name)
+    _ = register_as(curator.name)
     for sender in Library.all.filter(library => not gone.has(library)) {
       start([members_without([])])
       expect ask(reporter.name, if is_loss { "LOST g a fay" } else { "DAMAGED g a 0" })

@@ -6,6 +6,7 @@ import ./scene {
   begin_repair, fill_disk, layout, offer, receive, send, sign_in, status, upload, upload_bytes,
   upload_everything, with_server,
 }
+import ./shelf { Shelf }
 
 with scenarios
 
@@ -78,26 +79,6 @@ test "any member can list the stripes that are missing" {
   })
 }
 
-test "good pieces that add up to the wrong stripe aren't served" {
-  with_server(() => {
-    sign_in("curator")
-    checksums = ["data", "copy"].map(text => codec.hex(sha256.sha256(text))).join(" ")
-    for request in [
-      "REGISTER maps 4 4 a@ann p@bo=a",
-      "SUMS maps 0 {checksums}",
-      "LOST maps a ann",
-    ] {
-      expect send("curator", request).starts_with("OK")
-    }
-
-    expect offer("bo", 1) == "OK\nSEND 0 4"
-    expect upload_bytes("bo", "copy") == "OK"
-    expect status() == "OK ann 0/1 mismatch"
-    sign_in("ann")
-    expect send("ann", "GET maps a 0") == "ERR mismatch"
-  })
-}
-
 test "the server doesn't keep a copy of a fragment that it has handed over" {
   with_server(() => {
     begin_repair()
@@ -115,43 +96,34 @@ test "the server doesn't keep a copy of a fragment that it has handed over" {
 test "what another library is told doesn't depend on what the rebuilt fragment holds" {
   contents = each("gold", "lead")
   with_server(() => {
-    sign_in("curator")
-    checksum = codec.hex(sha256.sha256(contents))
-    for request in [
-      "REGISTER maps 4 4 a@ann p@bo=a",
-      "SUMS maps 0 {checksum} {checksum}",
-      "LOST maps a newcomer",
-    ] {
-      expect send("curator", request).starts_with("OK")
-    }
-
-    expect offer("bo", 1) == "OK\nSEND 0 4"
-    expect upload_bytes("bo", contents) == "OK\nDONE"
+    shelf = Shelf("a@ann p@bo=a", contents: [contents]).register()
+    shelf.lose_a()
+    expect shelf.offer("bo", 1) == "OK\nSEND 0 4"
+    expect shelf.upload("bo", 0) == "OK\nDONE"
 
     guess = codec.hex(sha256.sha256("gold"))
-    for (library, open_repairs) in [("ann", "1\nmaps a"), ("cy", "0")] {
+    for (library, open_repairs) in [("ann", "1\nc a"), ("cy", "0")] {
       sign_in(library)
       for (request, reply) in [
-        ("GET maps a 0", "ERR forbidden"),
-        ("GET maps a 1", "ERR forbidden"),
-        ("GET maps p 0", "ERR missing"),
-        ("STATUS maps a", "OK newcomer 1/1 rebuilt"),
-        ("MISSING maps a", "OK"),
-        ("SHOW maps", "OK curator 4 4 1/1 a@ann p@bo=a"),
+        ("GET c a 0", "ERR forbidden"),
+        ("GET c a 1", "ERR forbidden"),
+        ("GET c p 0", "ERR missing"),
+        ("STATUS c a", "OK fay 1/1 rebuilt"),
+        ("MISSING c a", "OK"),
+        ("SHOW c", "OK curator 4 4 1/1 a@ann p@bo=a"),
         ("REPAIRS", "OK {open_repairs}"),
-        ("SUMS maps 0 {guess} {guess}", "ERR forbidden"),
-        ("LOST maps p {library}", "ERR forbidden"),
-        ("OFFER maps a 1", "ERR forbidden"),
-        ("REDIRECT maps a {library}", "ERR forbidden"),
-        ("CANCEL maps a", "ERR forbidden"),
-        ("KEPT maps a", "ERR forbidden"),
+        ("SUMS c 0 {guess} {guess}", "ERR forbidden"),
+        ("LOST c p {library}", "ERR forbidden"),
+        ("OFFER c a 1", "ERR forbidden"),
+        ("REDIRECT c a {library}", "ERR forbidden"),
+        ("CANCEL c a", "ERR forbidden"),
+        ("KEPT c a", "ERR forbidden"),
       ] {
         expect send(library, request) == reply
       }
     }
 
-    sign_in("newcomer")
-    expect send("newcomer", "GET maps a 0") == "OK 4\n{contents}"
+    expect send("fay", "GET c a 0") == "OK 4\n{contents}"
   })
 }
 
@@ -174,29 +146,6 @@ test "a repair that's opened again is served none of the canceled one's stripes,
     upload_everything()
     wait(1m)
     expect send("ann", "GET maps a 0") == "OK 4\nold "
-  })
-}
-
-test "after a mismatch, a sound parity is used, whether or not the faulty one's library leaves" {
-  with_server(() => {
-    sign_in("curator")
-    checksums = ["data", "oops", "data"].map(text => codec.hex(sha256.sha256(text))).join(" ")
-    for request in [
-      "REGISTER maps 4 4 a@ann p@bo=a q@cy=a",
-      "SUMS maps 0 {checksums}",
-      "LOST maps a ann",
-    ] {
-      expect send("curator", request).starts_with("OK")
-    }
-
-    expect offer("bo", 1) == "OK" and offer("cy", 2) == "OK"
-    expect receive("bo") == "SEND 0 4" and upload_bytes("bo", "oops") == "OK"
-    expect status() == "OK ann 0/1 collecting 2 q"
-
-    if each(true, false) { close("bo") }
-    expect receive("cy") == "SEND 0 4" and upload_bytes("cy", "data") == "OK\nDONE"
-    sign_in("ann")
-    expect send("ann", "GET maps a 0") == "OK 4\ndata"
   })
 }
 

@@ -1,11 +1,10 @@
 // The whole server, on generated layouts, against a model that knows nothing of equations. To the
 // model, each fragment is a set of data fragments, and it tries every set of helpers.
-import codec
 import random
-import sha256
 import server/scenarios { close, power_loss, start, write_bytes }
 import ./collection { Collection, Description, Name }
 import ./scene { ask, receive, send, sign_in, upload_bytes, with_server }
+import ./shelf { Shelf }
 
 with scenarios
 
@@ -349,17 +348,14 @@ fn Model.finish(edit self, edit rng: random.Rng) {
 }
 
 fn Model.register(edit self, is_damaged: Bool, edit rng: random.Rng) {
-  sign_in("curator")
   words = @layout.descriptions().map(it => {
     "{it.name}@{it.keeper}{if it.parts.is_empty() { "" } else { "=" }}{it.parts.join("^")}"
   })
 
-  expect send("curator", "REGISTER c 10 4 {words.join(" ")}") == "OK 3"
-  for stripe, pieces in @pieces {
-    checksums = pieces.map(piece => codec.hex(sha256.sha256(piece))).join(" ")
-    expect send("curator", "SUMS c {stripe} {checksums}") == "OK"
-  }
-
+  // The model makes its own fragments, since it spoils single pieces of them.
+  fragments =
+    Map.of(members(63), i => (Text(keepers[i]), @pieces.flat_map(stripe => copy stripe[i])))
+  _ = Shelf { layout: words.join(" "), stripe_size: 4, fragments }.register()
   if is_damaged {
     @wanted = report_damage(@lost, edit rng)
     @missing = @wanted

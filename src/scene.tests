@@ -138,62 +138,3 @@ pub fn upload_everything() {
     _ = receive("bo")
   }
 }
-
-// ## Collections of other layouts
-
-// What each fragment holds, which is up to two stripes of 4 bytes. Its library has the same name.
-pub data Holdings { bytes: Map<Text, List<u8>> }
-
-pub fn Holdings.piece(self, fragment: Str, stripe: Int) -> List<u8> {
-  copy (@bytes.get(fragment) else panic("there's no such fragment"))[4 * stripe..].first_items(4)
-}
-
-pub fn Holdings.upload(self, connection: Str, stripe: Int) -> Text {
-  upload_bytes(connection, @piece(connection.cut('/').0, stripe))
-}
-
-// Registers fragments such as "a b p=a^b" as "maps", and has fay replace a. Each that's `wrong`
-// holds other bytes than it should, and its checksums are recorded from those. If a stripe is
-// `misrecorded`, a's checksum for it is wrong.
-pub fn lose_a(
-  fragments: Str,
-  wrong: [Str] = [],
-  misrecorded: Int? = none,
-  stripes: Int = 2,
-) -> Holdings {
-  var held = Holdings { bytes: Map() }, words = List<Text>()
-  for word in fragments.words() {
-    (name, formula) = word.cut('=')
-    var bytes = if formula is none {
-      copy "{name}-0.{name}-1.".bytes
-    } else {
-      List.filled(8, u8(0))
-    }
-
-    if formula is some(parts) {
-      for part in parts.split('^') {
-        bytes = xor(bytes, held.bytes.get(part) else panic("a part comes first"))
-      }
-    }
-
-    held.bytes[name] = bytes
-    words.push("{name}@{word}")
-  }
-
-  for i, name in wrong {
-    held.bytes[name] =
-      xor(held.bytes.get(name) else panic("there's no such fragment"), List.filled(8, u8(1) << i))
-  }
-
-  sign_in("curator")
-  expect send("curator", "REGISTER maps {4 * stripes} 4 {words.join(" ")}") == "OK {stripes}"
-  for stripe in 0..stripes {
-    var pieces = held.bytes.keys().map(name => held.piece(name, stripe))
-    if stripe == misrecorded { pieces[0] = copy "oops".bytes }
-    checksums = pieces.map(piece => codec.hex(sha256.sha256(piece)))
-    expect send("curator", "SUMS maps {stripe} {checksums.join(" ")}") == "OK"
-  }
-
-  expect send("curator", "LOST maps a fay") == "OK"
-  held
-}
