@@ -1,7 +1,7 @@
 // A bit of a saved stripe or checksum goes bad on the server's own disk.
 import sim
-import server/scenarios { checkpoint, close, day, main_host, start, wait }
-import ./scene { ask, restart, send, sign_in, with_server }
+import server/scenarios { checkpoint, day, main_host, start, wait }
+import ./scene { ask, restart, send, with_server }
 import ./shelf { Shelf }
 
 with scenarios

@@ -1,19 +1,16 @@
 // The replacement library, which downloads the fragment and then keeps it.
 import codec
 import sha256
-import server/scenarios { close, count_files_containing, day, main_host, power_loss, start, wait }
-import ./scene {
-  begin_repair, fill_disk, layout, offer, receive, send, sign_in, status, upload, upload_bytes,
-  upload_everything, with_server,
-}
-import ./shelf { Shelf }
+import server/scenarios { close, count_files_containing, day, power_loss, start, wait }
+import ./scene { fill_disk, receive, send, sign_in, with_server }
+import ./shelf { Shelf, maps_in_repair, maps_layout, rebuild_maps }
 
 with scenarios
 
 test "the replacement downloads the fragment, even after a power failure, and becomes its keeper" {
   with_server(() => {
-    begin_repair()
-    upload_everything()
+    shelf = maps_in_repair()
+    rebuild_maps(shelf)
     power_loss()
     start([])
 
@@ -28,7 +25,7 @@ test "the replacement downloads the fragment, even after a power failure, and be
     expect send("newcomer", "KEPT maps a") == "OK"
     expect send("newcomer", "REPAIRS") == "OK 0"
     expect send("newcomer", "SHOW maps")
-      == "OK curator 10 4 3/3 {layout.replace("ann", "newcomer")}"
+      == "OK curator 10 4 3/3 {maps_layout.replace("ann", "newcomer")}"
 
     expect send("newcomer", "LOST maps a ann") == "OK"
     sign_in("ann")
@@ -38,8 +35,8 @@ test "the replacement downloads the fragment, even after a power failure, and be
 
 test "nobody but the replacement can download the fragment, or take it over" {
   with_server(() => {
-    begin_repair()
-    upload_everything()
+    shelf = maps_in_repair()
+    rebuild_maps(shelf)
     sign_in("ann")
     for library in ["curator", "ann", "bo"] {
       expect send(library, "GET maps a 0") == "ERR forbidden"
@@ -50,10 +47,10 @@ test "nobody but the replacement can download the fragment, or take it over" {
 
 test "a stripe is served as soon as it's rebuilt, and one that isn't says why" {
   with_server(() => {
-    begin_repair()
+    shelf = maps_in_repair()
     sign_in("newcomer")
     expect send("newcomer", "GET maps a 0") == "ERR pending"
-    for library in ["bo", "di"] { _ = upload(library, 0) }
+    for library in ["bo", "di"] { _ = shelf.upload(library, 0) }
     expect send("newcomer", "GET maps a 0") == "OK 4\nold "
     expect send("newcomer", "KEPT maps a") == "ERR pending"
 
@@ -67,12 +64,12 @@ test "a stripe is served as soon as it's rebuilt, and one that isn't says why" {
 
 test "any member can list the stripes that are missing" {
   with_server(() => {
-    begin_repair()
+    shelf = maps_in_repair()
     sign_in("flo")
     expect send("flo", "MISSING maps b") == "ERR missing"
     for stripe, reply in ["OK 0-2", "OK 1-2", "OK 2"] {
       expect send("flo", "MISSING maps a") == reply
-      for library in ["bo", "di"] { _ = upload(library, stripe) }
+      for library in ["bo", "di"] { _ = shelf.upload(library, stripe) }
     }
 
     expect send("flo", "MISSING maps a") == "OK"
@@ -81,8 +78,8 @@ test "any member can list the stripes that are missing" {
 
 test "the server doesn't keep a copy of a fragment that it has handed over" {
   with_server(() => {
-    begin_repair()
-    upload_everything()
+    shelf = maps_in_repair()
+    rebuild_maps(shelf)
     expect count_files_containing("old ") > 0
 
     sign_in("newcomer")
@@ -129,8 +126,8 @@ test "what another library is told doesn't depend on what the rebuilt fragment h
 
 test "a repair that's opened again is served none of the canceled one's stripes, nor loses its own" {
   with_server(() => {
-    begin_repair()
-    upload_everything()
+    shelf = maps_in_repair()
+    rebuild_maps(shelf)
     expect send("curator", "CANCEL maps a") == "OK"
     expect send("curator", "LOST maps a ann") == "OK"
     for library in ["ann", "newcomer"] { sign_in(library) }
@@ -143,7 +140,7 @@ test "a repair that's opened again is served none of the canceled one's stripes,
     }
 
     expect receive("bo") == "SEND 0 4" and receive("di") == "SEND 0 4"
-    upload_everything()
+    rebuild_maps(shelf)
     wait(1m)
     expect send("ann", "GET maps a 0") == "OK 4\nold "
   })
@@ -151,26 +148,26 @@ test "a repair that's opened again is served none of the canceled one's stripes,
 
 test "a repair that's unrecoverable from its survivors can finish with a piece that it holds" {
   with_server(() => {
-    begin_repair()
+    shelf = maps_in_repair()
     for stripe in 0..2 {
-      for library in ["bo", "di"] { _ = upload(library, stripe) }
+      for library in ["bo", "di"] { _ = shelf.upload(library, stripe) }
       _ = receive("bo")
     }
 
-    expect upload("bo", 2) == "OK"
+    expect shelf.upload("bo", 2) == "OK"
     expect send("curator", "LOST maps b bo") == "OK"
     for library in ["di", "ed"] { close(library) }
-    expect status() == "OK newcomer 2/3 unrecoverable"
+    expect shelf.status() == "OK newcomer 2/3 unrecoverable"
 
-    expect offer("di", 4) == "OK\nSEND 2 2" and upload("di", 2) == "OK\nDONE"
-    expect status() == "OK newcomer 3/3 rebuilt"
+    expect shelf.offer("di", 4) == "OK\nSEND 2 2" and shelf.upload("di", 2) == "OK\nDONE"
+    expect shelf.status() == "OK newcomer 3/3 rebuilt"
   })
 }
 
 test "on a full disk, a fragment can be downloaded, and its repair closed and erased" {
   with_server(() => {
-    begin_repair()
-    upload_everything()
+    shelf = maps_in_repair()
+    rebuild_maps(shelf)
     sign_in("newcomer")
     fill_disk()
 

@@ -1,68 +1,66 @@
 // Libraries that call in, upload and drop out.
 import random
 import server/scenarios { close, wait }
-import ./scene {
-  begin_repair, offer, receive, reconnect, register_maps, send, sign_in, status, upload,
-  with_server,
-}
+import ./scene { receive, reconnect, send, with_server }
+import ./shelf { maps, maps_in_repair }
 
 with scenarios
 
 test "only the cheapest helpers are asked, stripe by stripe" {
   with_server(() => {
-    begin_repair()
-    expect status() == "OK newcomer 0/3 collecting 5 b^p"
+    shelf = maps_in_repair()
+    expect shelf.status() == "OK newcomer 0/3 collecting 5 b^p"
     for stripe, next in ["SEND 1 4", "SEND 2 2", "DONE"] {
-      expect upload("bo", stripe) == "OK"
-      expect upload("di", stripe) == "OK\n{next}"
+      expect shelf.upload("bo", stripe) == "OK"
+      expect shelf.upload("di", stripe) == "OK\n{next}"
       expect receive("bo") == next
     }
 
     for library in ["cy", "ed"] { expect receive(library) == "DONE" }
-    expect status() == "OK newcomer 3/3 rebuilt"
+    expect shelf.status() == "OK newcomer 3/3 rebuilt"
     expect send("bo", "OFFER maps a 1") == "OK\nDONE"
   })
 }
 
 test "when a helper leaves, what has arrived is reused in a new plan" {
   with_server(() => {
-    begin_repair()
-    expect upload("bo", 0) == "OK"
+    shelf = maps_in_repair()
+    expect shelf.upload("bo", 0) == "OK"
     close("di")
     for library in ["cy", "ed"] { expect receive(library) == "SEND 0 4" }
     expect receive("bo") == ""
-    expect status() == "OK newcomer 0/3 collecting 10 b^c^q"
+    expect shelf.status() == "OK newcomer 0/3 collecting 10 b^c^q"
 
-    expect upload("cy", 0) == "OK"
-    expect upload("ed", 0) == "OK\nSEND 1 4"
-    expect status() == "OK newcomer 1/3 collecting 11 b^c^q"
+    expect shelf.upload("cy", 0) == "OK"
+    expect shelf.upload("ed", 0) == "OK\nSEND 1 4"
+    expect shelf.status() == "OK newcomer 1/3 collecting 11 b^c^q"
   })
 }
 
 test "if those who have called in aren't enough, the server says so until another comes" {
   with_server(() => {
-    register_maps()
+    shelf = maps().register()
     expect send("curator", "LOST maps a newcomer") == "OK"
-    for library in ["bo", "ed"] { expect offer(library, 1) == "OK" }
+    for library in ["bo", "ed"] { expect shelf.offer(library, 1) == "OK" }
     wait(25s)
-    expect status() == "OK newcomer 0/3 calling"
+    expect shelf.status() == "OK newcomer 0/3 calling"
     wait(5s)
-    expect status() == "OK newcomer 0/3 insufficient"
+    expect shelf.status() == "OK newcomer 0/3 insufficient"
 
     // A helper may wait for as long as it likes, unlike the curator's idle connection.
     wait(1h)
     reconnect("curator")
     expect receive("bo") == ""
-    expect offer("cy", 1) == "OK\nSEND 0 4"
-    expect status() == "OK newcomer 0/3 collecting 3 b^c^q"
+    expect shelf.offer("cy", 1) == "OK\nSEND 0 4"
+    expect shelf.status() == "OK newcomer 0/3 collecting 3 b^c^q"
   })
 }
 
 test "uploads begin at once if the only library that hasn't called in loses its fragment" {
   with_server(() => {
-    register_maps()
+    shelf = maps().register()
     expect send("curator", "LOST maps a newcomer") == "OK"
-    for library in ["bo", "di", "ed"] { expect offer(library, 1) == "OK" }
+    for library in ["bo", "di", "ed"] { expect shelf.offer(library, 1) == "OK" }
     expect send("curator", "LOST maps c cy") == "OK"
     for library in ["bo", "di"] { expect receive(library) == "SEND 0 4" }
   })
@@ -70,23 +68,23 @@ test "uploads begin at once if the only library that hasn't called in loses its 
 
 test "only a library with a surviving fragment can offer" {
   with_server(() => {
-    register_maps()
-    expect offer("bo", 1) == "ERR missing"
+    shelf = maps().register()
+    expect shelf.offer("bo", 1) == "ERR missing"
     expect send("curator", "LOST maps a newcomer") == "OK"
-    for library in ["ann", "newcomer"] { expect offer(library, 1) == "ERR forbidden" }
+    for library in ["ann", "newcomer"] { expect shelf.offer(library, 1) == "ERR forbidden" }
     expect send("bo", "OFFER maps a 1000000000001") == "ERR range"
   })
 }
 
 test "libraries that keep changing their costs don't wait any longer for one that's absent" {
   with_server(() => {
-    register_maps()
+    shelf = maps().register()
     expect send("curator", "LOST maps a newcomer") == "OK"
-    for library in ["bo", "di"] { expect offer(library, 1) == "OK" }
+    for library in ["bo", "di"] { expect shelf.offer(library, 1) == "OK" }
     wait(20s)
-    for library in ["bo/2", "di/2"] { expect offer(library, 2) == "OK" }
+    for library in ["bo/2", "di/2"] { expect shelf.offer(library, 2) == "OK" }
     wait(15s)
-    expect status() == "OK newcomer 0/3 collecting 4 b^p"
+    expect shelf.status() == "OK newcomer 0/3 collecting 4 b^p"
   })
 }
 
@@ -97,7 +95,7 @@ test "the wait for an absent library ends 30 s after somebody has begun to wait,
 ) {
   var rng = random.new(seed), connections = Map<Text, Text>(), turns_waited = 0
   with_server(() => {
-    register_maps()
+    shelf = maps().register()
     expect send("curator", "LOST maps a newcomer") == "OK"
     for turn in 0..12 {
       library = rng.choice(["bo", "cy", "di"]) else panic("there are three")
@@ -105,12 +103,12 @@ test "the wait for an absent library ends 30 s after somebody has begun to wait,
         close(connection)
       } else {
         connections[library] = "{library}/{turn}"
-        expect offer("{library}/{turn}", 1) == "OK"
+        expect shelf.offer("{library}/{turn}", 1) == "OK"
       }
 
       wait(8s)
       turns_waited = if connections.is_empty() { 0 } else { turns_waited + 1 }
-      expect (status() == "OK newcomer 0/3 calling") == (turns_waited < 4)
+      expect (shelf.status() == "OK newcomer 0/3 calling") == (turns_waited < 4)
       if turns_waited == 4 { return }
     }
   })

@@ -1,12 +1,13 @@
 // Reporting a loss, and calling off its repair.
 import server/scenarios { power_loss, start }
-import ./scene { layout, register_maps, send, sign_in, with_server }
+import ./scene { send, sign_in, with_server }
+import ./shelf { maps, maps_layout }
 
 with scenarios
 
 test "a loss is reported by the curator or the keeper, and is remembered" {
   with_server(() => {
-    register_maps()
+    _ = maps().register()
     for library in ["ann", "bo"] { sign_in(library) }
     expect send("bo", "LOST maps a newcomer") == "ERR forbidden"
     expect send("ann", "LOST maps a newcomer") == "OK"
@@ -24,8 +25,8 @@ test "a loss is reported by the curator or the keeper, and is remembered" {
 
 test "a repair needs every checksum, and a replacement that keeps no other fragment" {
   with_server(() => {
-    register_maps()
-    expect send("curator", "REGISTER draft 10 4 {layout}") == "OK 3"
+    _ = maps().register()
+    expect send("curator", "REGISTER draft 10 4 {maps_layout}") == "OK 3"
     expect send("curator", "LOST draft a newcomer") == "ERR incomplete"
     expect send("curator", "LOST maps z newcomer") == "ERR missing"
     expect send("curator", "LOST maps a nobody") == "ERR stranger"
@@ -37,7 +38,7 @@ test "a repair needs every checksum, and a replacement that keeps no other fragm
 
 test "the server says when the survivors can't determine a fragment" {
   with_server(() => {
-    register_maps()
+    _ = maps().register()
     expect send("curator", "LOST maps a ann") == "OK"
     expect send("curator", "LOST maps b bo") == "OK"
     expect send("curator", "STATUS maps a") == "OK ann 0/3 unrecoverable"
@@ -49,7 +50,7 @@ test "the server says when the survivors can't determine a fragment" {
 
 test "only the curator or whoever reported the loss can cancel its repair" {
   with_server(() => {
-    register_maps()
+    _ = maps().register()
     sign_in("ann")
     expect send("curator", "LOST maps a newcomer") == "OK"
     expect send("ann", "CANCEL maps a") == "ERR forbidden"

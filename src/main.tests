@@ -1,7 +1,8 @@
 // Signing in, and registering a collection.
 import server/scenarios { power_loss, start, write_bytes }
 import ./collection { Collection, Description }
-import ./scene { checksums_of, layout, send, sign_in, with_server }
+import ./scene { send, sign_in, with_server }
+import ./shelf { maps, maps_layout }
 
 with scenarios
 
@@ -18,7 +19,7 @@ test "a connection has to begin with a member's token" {
 test "a line that isn't a request closes the connection, and the lines after it aren't run" {
   with_server(() => {
     sign_in("curator")
-    reply = write_bytes("curator", "HELP\nREGISTER maps 10 4 {layout}\n", 1s)
+    reply = write_bytes("curator", "HELP\nREGISTER maps 10 4 {maps_layout}\n", 1s)
     expect reply.bytes() == "ERR syntax\n" and reply.is_closed()
 
     sign_in("ann")
@@ -45,13 +46,13 @@ test "a malformed number, checksum or fragment, or a line that's too long, close
 test "a registered collection survives a power failure, and keeps its name" {
   with_server(() => {
     sign_in("curator")
-    expect send("curator", "REGISTER maps 10 4 {layout}") == "OK 3"
+    expect send("curator", "REGISTER maps 10 4 {maps_layout}") == "OK 3"
 
     power_loss()
     start([])
     sign_in("ann")
     expect send("ann", "REGISTER maps 8 8 a@ann b@bo=a") == "ERR exists"
-    expect send("ann", "SHOW maps") == "OK curator 10 4 0/3 {layout}"
+    expect send("ann", "SHOW maps") == "OK curator 10 4 0/3 {maps_layout}"
   })
 }
 
@@ -68,11 +69,11 @@ test "a collection that makes no sense is refused" {
       ("maps 10 4 a@ann p@bo=a q@cy=a^p", "layout"),  // A parity's parts cancel out.
       ("maps 10 4 a@ann p@nobody=a", "stranger"),
       ("maps 10 4 a@ann p@bo=", "name"),
-      ("../maps 10 4 {layout}", "name"),
-      ("maps 0 4 {layout}", "range"),
-      ("maps 10 1048577 {layout}", "range"),
-      ("maps 1048577 1 {layout}", "range"),  // That's too many stripes.
-      ("maps 99999999999999999999 4 {layout}", "range"),
+      ("../maps 10 4 {maps_layout}", "name"),
+      ("maps 0 4 {maps_layout}", "range"),
+      ("maps 10 1048577 {maps_layout}", "range"),
+      ("maps 1048577 1 {maps_layout}", "range"),  // That's too many stripes.
+      ("maps 99999999999999999999 4 {maps_layout}", "range"),
     ] {
       expect send("curator", "REGISTER {arguments}") == "ERR {reason}"
     }
@@ -99,17 +100,17 @@ fn wide(data_count: Size, parity_count: Size) -> List<Description> {
 test "only the curator records checksums, in order, and they can't be changed" {
   with_server(() => {
     for library in ["curator", "ann"] { sign_in(library) }
-    expect send("curator", "REGISTER maps 10 4 {layout}") == "OK 3"
-    expect send("ann", "SUMS maps 0 {checksums_of(0)}") == "ERR forbidden"
-    expect send("curator", "SUMS maps 1 {checksums_of(1)}") == "ERR order"
-    expect send("curator", "SUMS maps 3 {checksums_of(0)}") == "ERR range"
-    expect send("curator", "SUMS maps 0 {checksums_of(0)[..64]}") == "ERR layout"
+    expect send("curator", "REGISTER maps 10 4 {maps_layout}") == "OK 3"
+    expect send("ann", "SUMS maps 0 {maps().checksums(0)}") == "ERR forbidden"
+    expect send("curator", "SUMS maps 1 {maps().checksums(1)}") == "ERR order"
+    expect send("curator", "SUMS maps 3 {maps().checksums(0)}") == "ERR range"
+    expect send("curator", "SUMS maps 0 {maps().checksums(0)[..64]}") == "ERR layout"
     for _ in 0..2 {
-      expect send("curator", "SUMS maps 0 {checksums_of(0)}") == "OK"
+      expect send("curator", "SUMS maps 0 {maps().checksums(0)}") == "OK"
     }
 
-    expect send("curator", "SUMS maps 0 {checksums_of(1)}") == "ERR conflict"
-    expect send("ann", "SHOW maps") == "OK curator 10 4 1/3 {layout}"
+    expect send("curator", "SUMS maps 0 {maps().checksums(1)}") == "ERR conflict"
+    expect send("ann", "SHOW maps") == "OK curator 10 4 1/3 {maps_layout}"
     expect send("curator", "SUMS maps 1 abcd") == "ERR syntax"
   })
 }

@@ -1,8 +1,8 @@
 // What's given up when memory is short. A scene can only pretend that it is, and test/memory.stet
 // has the repairs that really fill it.
 import runtime
-import server/scenarios { close, wait }
-import ./scene { reconnect, send, sign_in, with_server }
+import server/scenarios { wait }
+import ./scene { reconnect, send, with_server }
 import ./shelf { Shelf }
 
 with scenarios

@@ -1,6 +1,6 @@
 // Sending a lost fragment's repair to another replacement.
 import tasks
-import server/scenarios { close, kill, main_host, power_loss, start, wait }
+import server/scenarios { kill, power_loss, wait }
 import ./scene { fill_disk, reconnect, restart, send, sign_in, with_server }
 import ./shelf { Shelf, mirror_layout }
 

@@ -1,6 +1,6 @@
 // Reports of damage, whose repairs want only some stripes.
 import tasks
-import server/scenarios { close, main_host, power_loss, start, wait }
+import server/scenarios { power_loss, wait }
 import ./scene { fill_disk, restart, send, sign_in, token_of, with_server }
 import ./shelf { Shelf, mirror_layout }
 

@@ -248,3 +248,34 @@ fn Shelf.hear(edit self, connection: Str, heard: Str) {
     }
   }
 }
+
+// ## A sample with two ways to rebuild a
+
+// Three data fragments, a parity of two of them, and a parity of all three.
+pub const maps_layout = "a@ann b@bo c@cy p@di=a^b q@ed=a^b^c"
+
+// Ten bytes make stripes of 4, 4 and 2.
+pub fn maps() -> Shelf {
+  Shelf(maps_layout, contents: ["old charts", "sea routes", "star atlas"], name: "maps")
+}
+
+// The library "newcomer" is replacing a, and everyone has called in. The cheapest are bo and di,
+// who have been asked for the first stripe.
+pub fn maps_in_repair() -> Shelf {
+  shelf = maps().register()
+  expect send("curator", "LOST maps a newcomer") == "OK"
+  for (library, cost) in [("bo", 1), ("cy", 2), ("di", 4), ("ed", 8)] {
+    expect shelf.offer(library, cost) == "OK"
+  }
+
+  for library in ["bo", "di"] { expect receive(library) == "SEND 0 4" }
+  shelf
+}
+
+// Has bo and di upload every stripe, once they have been asked for the first.
+pub fn rebuild_maps(shelf: Shelf) {
+  for stripe in 0..3 {
+    for library in ["bo", "di"] { expect shelf.upload(library, stripe).starts_with("OK") }
+    _ = receive("bo")
+  }
+}

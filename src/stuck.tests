@@ -1,7 +1,7 @@
 // Stripes that are set aside, while the repair goes on with others.
 import tasks
-import server/scenarios { close, kill, power_loss, start, wait, write_bytes }
-import ./scene { is_closed, reconnect, restart, send, sign_in, with_server }
+import server/scenarios { close, kill, power_loss, wait }
+import ./scene { is_closed, reconnect, restart, send, with_server }
 import ./shelf { Shelf, mirror_layout }
 
 with scenarios
