@@ -4,19 +4,19 @@
 // same layout has the wrong checksum, so that every set of helpers fails.
 //
 // It runs in an empty folder, with the program's path in PROGRAM and a free port in PORT.
-import codec
 import exec
 import net
 import random
 import settings
-import sha256
 import tasks
 import server/listener { Connection }
-import ./client { as_library, ask, hear, name, start_server }
+import ./client {
+  as_library, ask, download, hear, name, register_and_lose, start_server, stop_server, stripe_size,
+  upload,
+}
 
 const data_count = 48
 const fragment_count = 64  // Library 64 keeps none, and is the replacement.
-const stripe_size = 1 << 20
 const stripe_count = 3
 const fragment_size = stripe_count * stripe_size - 5
 
@@ -45,26 +45,17 @@ fn piece_of(fragment: [u8], stripe: Int) -> [u8] {
   fragment[stripe * stripe_size..].first_items(stripe_size)
 }
 
-// Registers the fragments under that name, and reports the loss of the first.
-fn register(edit connection: Connection, collection: Str, fragments: [List<u8>]) {
-  layout = List.filled_by(fragment_count, n => {
-    parts = parts_of(n).map(part => name(part)).join("^")
-    "{name(n)}@{name(n)}{if parts.is_empty() { "" } else { "=" }}{parts}"
-  })
-
-  size = fragments[0].size
-  stripes = size.ceil_div(stripe_size)
-  ask(
-    edit connection,
-    "REGISTER {collection} {size} {stripe_size} {layout.join(" ")}",
-    "OK {stripes}",
+// The library that has lost fragment 0 is its first replacement.
+fn lose_first(port: net.Port, collection: Str, fragments: [List<u8>]) {
+  parts = List.filled_by(fragment_count, n => parts_of(n))
+  register_and_lose(
+    port,
+    collection,
+    fragments[0].size,
+    parts,
+    replacement: 0,
+    (n, stripe) => copy piece_of(fragments[n], stripe),
   )
-  for stripe in 0..stripes {
-    checksums = fragments.map(fragment => codec.hex(sha256.sha256(piece_of(fragment, stripe))))
-    ask(edit connection, "SUMS {collection} {stripe} {checksums.join(" ")}", "OK")
-  }
-
-  ask(edit connection, "LOST {collection} {name(0)} {name(0)}", "OK")
 }
 
 fn redirect(edit connection: Connection, collection: Str) {
@@ -81,19 +72,18 @@ fn help(edit connection: Connection, n: Int, fragment: [u8]) {
       ["SEND", "1", _] if n == data_count => return
       ["SEND", stripe, size] => {
         piece = piece_of(fragment, stripe.to_int() else panic("a stripe is a number"))
-        connection.send(concat(["PIECE {size}\n", piece, "\n"]))
-        if hear(edit connection) is not ("OK" | "ERR late") { panic("a good piece was refused") }
+        if upload(edit connection, size, piece) is not ("OK" | "ERR late") {
+          panic("a good piece was refused")
+        }
       }
       else => panic("the server said something unexpected")
     }
   }
 }
 
-fn download(edit connection: Connection, fragment: [u8]) {
+fn download_and_keep(edit connection: Connection, fragment: [u8]) {
   for stripe in 0..stripe_count {
-    piece = piece_of(fragment, stripe)
-    ask(edit connection, "GET wide {name(0)} {stripe}", "OK {piece.size}")
-    if connection.read_exact(piece.size + 1) != concat([piece, "\n"]) { panic("wrong bytes") }
+    download(edit connection, "wide", stripe, piece_of(fragment, stripe))
   }
 
   ask(edit connection, "KEPT wide {name(0)}", "OK")
@@ -103,8 +93,7 @@ fn download(edit connection: Connection, fragment: [u8]) {
 fn help_once(edit connection: Connection, n: Int, piece: [u8]) {
   ask(edit connection, "OFFER wrong {name(0)} {100 + n}", "OK")
   if hear(edit connection) == "DONE" { return }
-  connection.send(concat(["PIECE {piece.size}\n", piece, "\n"]))
-  if hear(edit connection) != "OK" { panic("a good piece was refused") }
+  if upload(edit connection, "{piece.size}", piece) != "OK" { panic("a good piece was refused") }
   if hear(edit connection) != "DONE" { panic("a library was asked twice") }
 }
 
@@ -125,7 +114,7 @@ fn cancel_at_mismatch(edit connection: Connection) {
 fn repair_in_vain(port: net.Port, fragments: [List<u8>]) {
   var pieces = fragments.map(fragment => copy piece_of(fragment, 0))
   pieces[0][0] ^= 1
-  as_library(port, 0, connection => register(edit connection, "wrong", pieces))
+  lose_first(port, "wrong", pieces)
   _ = tasks.map_index(fragment_count, n => {
     as_library(port, n, connection => {
       if n == 0 {
@@ -142,7 +131,7 @@ fn main() {
   port = settings.port("PORT") else panic("PORT isn't set")
   fragments = make_fragments()
   server = start_server(port)
-  as_library(port, 0, connection => register(edit connection, "wide", fragments))
+  lose_first(port, "wide", fragments)
   _ = tasks.map_index(fragment_count - 1, i => {
     as_library(port, i + 1, connection => help(edit connection, i + 1, fragments[i + 1]))
   })
@@ -150,7 +139,7 @@ fn main() {
   as_library(port, 0, connection => redirect(edit connection, "wide"))
   _ = exec.stop(server, :kill, 10s)
   restarted = start_server(port)
-  as_library(port, fragment_count, connection => download(edit connection, fragments[0]))
+  as_library(port, fragment_count, connection => download_and_keep(edit connection, fragments[0]))
   repair_in_vain(port, fragments)
-  if exec.stop(restarted, :term, 10s) is not :exited(0) { panic("the server didn't stop cleanly") }
+  stop_server(restarted)
 }

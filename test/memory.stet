@@ -2,17 +2,16 @@
 // finish once its helpers are back. No helper may hear anything but OK.
 //
 // It runs in an empty folder, with the program's path in PROGRAM and a free port in PORT.
-import codec
-import exec
 import net
 import random
 import settings
-import sha256
 import tasks
 import server/listener { Connection }
-import ./client { as_library, ask, hear, name, start_server }
+import ./client {
+  as_library, ask, download, hear, name, register_and_lose, start_server, stop_server, stripe_size,
+  upload,
+}
 
-const stripe_size = 1 << 20
 const replacement = 64
 
 // A collection whose first fragment is lost. Its last is the parity of all the others, so every
@@ -36,19 +35,15 @@ fn Repair.open(port: net.Port, collection: Str, survivors: Int, stripes: Int) ->
   var rng = random.new(1)
   noise = rng.bytes(stripe_size)
   repair = Repair { collection, survivors, stripes, noise }
-  layout = List.filled_by(survivors + 1, n => "{name(n)}@{name(n)}").join(" ")
-  parts = List.filled_by(survivors, n => name(n)).join("^")
-  as_library(port, 0, connection => {
-    sizes = "{stripes * stripe_size} {stripe_size}"
-    ask(edit connection, "REGISTER {collection} {sizes} {layout}={parts}", "OK {stripes}")
-    for stripe in 0..stripes {
-      sums = List.filled_by(survivors + 1, n => codec.hex(sha256.sha256(repair.piece(n, stripe))))
-      ask(edit connection, "SUMS {collection} {stripe} {sums.join(" ")}", "OK")
-    }
-
-    ask(edit connection, "LOST {repair.target()} {name(replacement)}", "OK")
-  })
-
+  parts = List.filled(survivors, List<Int>()) + [numbers_below(survivors)]
+  register_and_lose(
+    port,
+    collection,
+    stripes * stripe_size,
+    parts,
+    replacement,
+    (n, stripe) => repair.piece(n, stripe),
+  )
   repair
 }
 
@@ -78,8 +73,7 @@ fn Repair.help(self, edit connection: Connection, n: Int, skips: Skips) {
       ask(edit connection, "SKIP", "OK")
     } else {
       Helpers.add_sent()
-      connection.send(concat(["PIECE {size}\n", @piece(n, stripe), "\n"]))
-      reply = hear(edit connection)
+      reply = upload(edit connection, size, @piece(n, stripe))
       if reply != "OK" {
         panic("a good piece of stripe {stripe} of {@collection} gave {reply}")
       }
@@ -125,10 +119,7 @@ fn Repair.finish(self, port: net.Port) -> Int {
   uploads = @run(port, "{@stripes}/{@stripes} rebuilt")
   as_library(port, replacement, connection => {
     for stripe in 0..@stripes {
-      ask(edit connection, "GET {@target()} {stripe}", "OK {stripe_size}")
-      if connection.read_exact(stripe_size + 1) != concat([@piece(0, stripe), "\n"]) {
-        panic("wrong bytes")
-      }
+      download(edit connection, @collection, stripe, @piece(0, stripe))
     }
   })
 
@@ -138,7 +129,7 @@ fn Repair.finish(self, port: net.Port) -> Int {
 fn with_server<E>(port: net.Port, data: Str, memory: Str, scene: fn() fails E) {
   server = start_server(port, data, memory)
   scene()
-  if exec.stop(server, :term, 10s) is not :exited(0) { panic("the server didn't stop cleanly") }
+  stop_server(server)
 }
 
 // Two helpers skip 12 stripes, which leaves 204 MiB set aside. Returns the uploads after that.
