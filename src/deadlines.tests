@@ -3,7 +3,7 @@ import random
 import tasks
 import server/scenarios { checkpoint, close, wait, write_bytes }
 import ./scene { is_closed, receive, send, sign_in, with_server }
-import ./shelf { Shelf }
+import ./shelf { Shelf, maps_in_repair }
 
 with scenarios
 
@@ -23,6 +23,21 @@ fn Stage.new() -> Stage {
 
 fn Stage.wait_until(self, time: Duration) {
   wait(time - Duration.from_ms(checkpoint().at - @start))
+}
+
+test "a helper that stalls, however it trickles, is dropped after a minute" {
+  with_server(() => {
+    shelf = maps_in_repair()
+    expect shelf.upload("bo", 0) == "OK"
+    for text in each(["", ""], ["PIECE 4\n", "x"]) {
+      wait(25s)
+      _ = write_bytes("di", text, 100ms)
+    }
+
+    expect shelf.status() == "OK newcomer 0/3 collecting 4 b^p"
+    wait(10s)
+    expect shelf.status() == "OK newcomer 0/3 collecting 10 b^c^q"
+  })
 }
 
 test "a helper that keeps offering and never uploads is dropped after its first minute" {

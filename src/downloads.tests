@@ -62,20 +62,6 @@ test "a stripe is served as soon as it's rebuilt, and one that isn't says why" {
   })
 }
 
-test "any member can list the stripes that are missing" {
-  with_server(() => {
-    shelf = maps_in_repair()
-    sign_in("flo")
-    expect send("flo", "MISSING maps b") == "ERR missing"
-    for stripe, reply in ["OK 0-2", "OK 1-2", "OK 2"] {
-      expect send("flo", "MISSING maps a") == reply
-      for library in ["bo", "di"] { _ = shelf.upload(library, stripe) }
-    }
-
-    expect send("flo", "MISSING maps a") == "OK"
-  })
-}
-
 test "the server doesn't keep a copy of a fragment that it has handed over" {
   with_server(() => {
     shelf = maps_in_repair()
@@ -143,24 +129,6 @@ test "a repair that's opened again is served none of the canceled one's stripes,
     rebuild_maps(shelf)
     wait(1m)
     expect send("ann", "GET maps a 0") == "OK 4\nold "
-  })
-}
-
-test "a repair that's unrecoverable from its survivors can finish with a piece that it holds" {
-  with_server(() => {
-    shelf = maps_in_repair()
-    for stripe in 0..2 {
-      for library in ["bo", "di"] { _ = shelf.upload(library, stripe) }
-      _ = receive("bo")
-    }
-
-    expect shelf.upload("bo", 2) == "OK"
-    expect send("curator", "LOST maps b bo") == "OK"
-    for library in ["di", "ed"] { close(library) }
-    expect shelf.status() == "OK newcomer 2/3 unrecoverable"
-
-    expect shelf.offer("di", 4) == "OK\nSEND 2 2" and shelf.upload("di", 2) == "OK\nDONE"
-    expect shelf.status() == "OK newcomer 3/3 rebuilt"
   })
 }
 

@@ -1,4 +1,5 @@
 // Reporting a loss, and calling off its repair.
+import tasks
 import server/scenarios { power_loss, start }
 import ./scene { send, sign_in, with_server }
 import ./shelf { maps, maps_layout }
@@ -58,5 +59,20 @@ test "only the curator or whoever reported the loss can cancel its repair" {
     expect send("ann", "LOST maps a ann") == "OK"
     expect send("ann", "CANCEL maps a") == "OK"
     expect send("ann", "STATUS maps a") == "ERR missing"
+  })
+}
+
+test "when two losses name one replacement at once, only one is accepted" {
+  with_server(() => {
+    _ = maps().register()
+    for library in ["ann", "bo"] { sign_in(library) }
+    replies = simulate(only: [], () => {
+      tasks.map(
+        [("ann", "a"), ("bo", "b")],
+        ((library, fragment)) => send(library, "LOST maps {fragment} newcomer"),
+      )
+    })
+
+    expect replies.sorted() == ["ERR keeper", "OK"]
   })
 }

@@ -272,6 +272,9 @@ pub fn maps_in_repair() -> Shelf {
   shelf
 }
 
+// Its STATUS if di then drops out.
+pub const maps_without_di = "OK newcomer 0/3 collecting 11 b^c^q"
+
 // Has bo and di upload every stripe, once they have been asked for the first.
 pub fn rebuild_maps(shelf: Shelf) {
   for stripe in 0..3 {

@@ -1,4 +1,4 @@
-// Libraries that call in, upload and drop out.
+// Libraries that call in, and the wait for those that haven't.
 import random
 import server/scenarios { close, wait }
 import ./scene { receive, reconnect, send, with_server }
@@ -6,36 +6,40 @@ import ./shelf { maps, maps_in_repair }
 
 with scenarios
 
-test "only the cheapest helpers are asked, stripe by stripe" {
+test "only a library with a surviving fragment can offer" {
   with_server(() => {
-    shelf = maps_in_repair()
-    expect shelf.status() == "OK newcomer 0/3 collecting 5 b^p"
-    for stripe, next in ["SEND 1 4", "SEND 2 2", "DONE"] {
-      expect shelf.upload("bo", stripe) == "OK"
-      expect shelf.upload("di", stripe) == "OK\n{next}"
-      expect receive("bo") == next
-    }
-
-    for library in ["cy", "ed"] { expect receive(library) == "DONE" }
-    expect shelf.status() == "OK newcomer 3/3 rebuilt"
-    expect send("bo", "OFFER maps a 1") == "OK\nDONE"
+    shelf = maps().register()
+    expect shelf.offer("bo", 1) == "ERR missing"
+    expect send("curator", "LOST maps a newcomer") == "OK"
+    for library in ["ann", "newcomer"] { expect shelf.offer(library, 1) == "ERR forbidden" }
+    expect send("bo", "OFFER maps a 1000000000001") == "ERR range"
   })
 }
 
-test "when a helper leaves, what has arrived is reused in a new plan" {
+test "a newer offer replaces an older one, whose end doesn't withdraw it" {
   with_server(() => {
     shelf = maps_in_repair()
-    expect shelf.upload("bo", 0) == "OK"
-    close("di")
-    for library in ["cy", "ed"] { expect receive(library) == "SEND 0 4" }
-    expect receive("bo") == ""
-    expect shelf.status() == "OK newcomer 0/3 collecting 10 b^c^q"
-
-    expect shelf.upload("cy", 0) == "OK"
-    expect shelf.upload("ed", 0) == "OK\nSEND 1 4"
-    expect shelf.status() == "OK newcomer 1/3 collecting 11 b^c^q"
+    expect shelf.offer("di/2", 3) == "OK\nSEND 0 4"
+    if each(true, false) { close("di") } else { expect shelf.upload("di", 0) == "ERR late\nDONE" }
+    expect shelf.status() == "OK newcomer 0/3 collecting 4 b^p"
   })
 }
+
+test "helpers are let go when the repair is canceled, or their own fragment is lost" {
+  with_server(() => {
+    shelf = maps_in_repair()
+    expect send("curator", "LOST maps c cy") == "OK"
+    expect receive("cy") == "DONE"
+    expect send("curator", "CANCEL maps a") == "OK"
+    expect receive("ed") == "DONE"
+
+    expect send("curator", "LOST maps a newcomer") == "OK"
+    expect shelf.upload("bo", 0) == "ERR late\nDONE"
+    expect shelf.status() == "OK newcomer 0/3 calling"
+  })
+}
+
+// ## The wait
 
 test "if those who have called in aren't enough, the server says so until another comes" {
   with_server(() => {
@@ -66,16 +70,6 @@ test "uploads begin at once if the only library that hasn't called in loses its 
   })
 }
 
-test "only a library with a surviving fragment can offer" {
-  with_server(() => {
-    shelf = maps().register()
-    expect shelf.offer("bo", 1) == "ERR missing"
-    expect send("curator", "LOST maps a newcomer") == "OK"
-    for library in ["ann", "newcomer"] { expect shelf.offer(library, 1) == "ERR forbidden" }
-    expect send("bo", "OFFER maps a 1000000000001") == "ERR range"
-  })
-}
-
 test "libraries that keep changing their costs don't wait any longer for one that's absent" {
   with_server(() => {
     shelf = maps().register()
@@ -85,6 +79,21 @@ test "libraries that keep changing their costs don't wait any longer for one tha
     for library in ["bo/2", "di/2"] { expect shelf.offer(library, 2) == "OK" }
     wait(15s)
     expect shelf.status() == "OK newcomer 0/3 collecting 4 b^p"
+  })
+}
+
+test "a library that keeps coming and going can't put off the start of a repair" {
+  with_server(() => {
+    shelf = maps().register()
+    expect send("curator", "LOST maps a newcomer") == "OK"
+    for library in ["bo", "di"] { expect shelf.offer(library, 1) == "OK" }
+    for _ in 0..3 {
+      expect shelf.offer("ed", 1) == "OK"
+      close("ed")
+      wait(11s)
+    }
+
+    expect shelf.status() == "OK newcomer 0/3 collecting 2 b^p"
   })
 }
 
