@@ -268,12 +268,12 @@ a repair saved by an older build goes on; that `LOST` lets that fragment's keepe
 repairs; that each connection reports its events, wakes when it's needed, and ends the wait and each
 minute on time; that a stripe is settled in good time when every set fails; quotas; that a closed
 repair's stripes are removed; clients that act at the same time; and that confirmed writes survive a
-crash, a power failure or a full disk. [src/layouts.tests](src/layouts.tests) checks which layouts of
+crash, a power failure or a full disk. [src/scenes/layouts.tests](src/scenes/layouts.tests) checks which layouts of
 six fragments are accepted, and runs the whole server against a plain model on generated ones, with
 helpers that leave, skip and send damaged pieces, wrong fragments, second losses, reports of damage,
-redirects and power failures. [src/deadlines.tests](src/deadlines.tests) does the same for each
+redirects and power failures. [src/scenes/deadlines.tests](src/scenes/deadlines.tests) does the same for each
 helper's minute, and [src/limit.tests](src/limit.tests) for the order of stripes and the limit of 16.
-[src/disk.tests](src/disk.tests) damages drawn rows in the store's files, and
+[src/scenes/corruption.tests](src/scenes/corruption.tests) damages drawn rows in the store's files, and
 [test/memory.stet](test/memory.stet) stalls repairs in the built server until they would fill its
 memory. No test goes on until a damaged store stops saving.
 [slow/longest.sh](slow/longest.sh) times the replies on a million stripes, and isn't in the gate.

@@ -1,7 +1,7 @@
 // Signing in, and lines that aren't requests.
 import server/scenarios { write_bytes }
-import ./scene { send, sign_in, with_server }
-import ./shelf { maps_layout }
+import ./scenes/support/scene { send, sign_in, with_server }
+import ./scenes/support/shelf { maps_layout }
 
 with scenarios
 

@@ -1,8 +1,8 @@
 // Libraries that call in, and the wait for those that haven't.
 import random
 import server/scenarios { close, wait }
-import ./scene { receive, reconnect, send, with_server }
-import ./shelf { maps, maps_in_repair }
+import ./support/scene { receive, reconnect, send, with_server }
+import ./support/shelf { maps, maps_in_repair }
 
 with scenarios
 

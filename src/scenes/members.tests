@@ -1,7 +1,7 @@
 // Libraries that have been taken out of MEMBERS.
 import server/scenarios { start }
-import ./scene { ask, members_without, receive, with_server }
-import ./shelf { Shelf }
+import ./support/scene { ask, members_without, receive, with_server }
+import ./support/shelf { Shelf }
 
 with scenarios
 

@@ -2,8 +2,8 @@
 // has the repairs that really fill it.
 import runtime
 import server/scenarios { wait }
-import ./scene { reconnect, send, with_server }
-import ./shelf { Shelf }
+import ./support/scene { reconnect, send, with_server }
+import ./support/shelf { Shelf }
 
 with scenarios
 

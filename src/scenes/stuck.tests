@@ -1,8 +1,8 @@
 // Stripes that are set aside, while the repair goes on with others.
 import tasks
 import server/scenarios { close, kill, power_loss, wait }
-import ./scene { is_closed, reconnect, restart, send, with_server }
-import ./shelf { Shelf, mirror_layout }
+import ./support/scene { is_closed, reconnect, restart, send, with_server }
+import ./support/shelf { Shelf, mirror_layout }
 
 with scenarios
 

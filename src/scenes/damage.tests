@@ -1,8 +1,8 @@
 // Reports of damage, whose repairs want only some stripes.
 import tasks
 import server/scenarios { power_loss, wait }
-import ./scene { fill_disk, restart, send, sign_in, token_of, with_server }
-import ./shelf { Shelf, mirror_layout }
+import ./support/scene { fill_disk, restart, send, sign_in, token_of, with_server }
+import ./support/shelf { Shelf, mirror_layout }
 
 with scenarios
 

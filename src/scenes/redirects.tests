@@ -1,8 +1,8 @@
 // Sending a lost fragment's repair to another replacement.
 import tasks
 import server/scenarios { kill, power_loss, wait }
-import ./scene { fill_disk, reconnect, restart, send, sign_in, with_server }
-import ./shelf { Shelf, mirror_layout }
+import ./support/scene { fill_disk, reconnect, restart, send, sign_in, with_server }
+import ./support/shelf { Shelf, mirror_layout }
 
 with scenarios
 

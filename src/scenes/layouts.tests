@@ -2,9 +2,9 @@
 // model, each fragment is a set of data fragments, and it tries every set of helpers.
 import random
 import server/scenarios { close, power_loss, start, write_bytes }
-import ./collection { Collection, Description, Name }
-import ./scene { ask, receive, send, sign_in, upload_bytes, with_server }
-import ./shelf { Shelf }
+import /src/collection { Collection, Description, Name }
+import ./support/scene { ask, receive, send, sign_in, upload_bytes, with_server }
+import ./support/shelf { Shelf }
 
 with scenarios
 

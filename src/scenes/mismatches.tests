@@ -1,8 +1,8 @@
 // Good pieces that add up to the wrong stripe, because a fragment was made wrongly.
 import tasks
 import server/scenarios { close, power_loss, start, wait }
-import ./scene { receive, send, sign_in, with_server }
-import ./shelf { Shelf }
+import ./support/scene { receive, send, sign_in, with_server }
+import ./support/shelf { Shelf }
 
 with scenarios
 

@@ -2,8 +2,8 @@
 import random
 import tasks
 import server/scenarios { checkpoint, close, wait, write_bytes }
-import ./scene { is_closed, receive, send, sign_in, with_server }
-import ./shelf { Shelf, maps_in_repair }
+import ./support/scene { is_closed, receive, send, sign_in, with_server }
+import ./support/shelf { Shelf, maps_in_repair }
 
 with scenarios
 

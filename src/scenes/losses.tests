@@ -1,8 +1,8 @@
 // Reporting a loss, and calling off its repair.
 import tasks
 import server/scenarios { power_loss, start }
-import ./scene { send, sign_in, with_server }
-import ./shelf { maps, maps_layout }
+import ./support/scene { send, sign_in, with_server }
+import ./support/shelf { maps, maps_layout }
 
 with scenarios
 

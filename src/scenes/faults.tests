@@ -1,8 +1,8 @@
 // A server that crashes, is shut down, or can't write to its disk.
 import tasks
 import server/scenarios { checkpoint, close, send_sigterm, set_disk_fault, wait, write_bytes_until }
-import ./scene { receive, send, sign_in, with_server }
-import ./shelf { Shelf, maps, maps_in_repair, maps_without_di }
+import ./support/scene { receive, send, sign_in, with_server }
+import ./support/shelf { Shelf, maps, maps_in_repair, maps_without_di }
 
 with scenarios
 

@@ -1,6 +1,6 @@
 // Helpers for the tests that run the real main on a simulated network, disk and clock.
 import server/scenarios { close, main_host, start, write_bytes }
-import ./main
+import /src/main
 
 const libraries: List<Text> = [
   "curator", "ann", "bo", "cy", "di", "ed", "flo", "newcomer", "fay", "gus", "a", "b", "p", "q",

@@ -1,8 +1,8 @@
 // A bit of a saved stripe or checksum goes bad on the server's own disk.
 import sim
 import server/scenarios { checkpoint, day, main_host, start, wait }
-import ./scene { ask, restart, send, with_server }
-import ./shelf { Shelf }
+import ./support/scene { ask, restart, send, with_server }
+import ./support/shelf { Shelf }
 
 with scenarios
 

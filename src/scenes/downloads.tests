@@ -2,8 +2,8 @@
 import codec
 import sha256
 import server/scenarios { close, count_files_containing, day, power_loss, start, wait }
-import ./scene { fill_disk, receive, send, sign_in, with_server }
-import ./shelf { Shelf, maps_in_repair, maps_layout, rebuild_maps }
+import ./support/scene { fill_disk, receive, send, sign_in, with_server }
+import ./support/shelf { Shelf, maps_in_repair, maps_layout, rebuild_maps }
 
 with scenarios
 

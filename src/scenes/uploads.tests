@@ -1,8 +1,8 @@
 // Which helpers are asked, and what comes of their answers and of their hanging up.
 import tasks
 import server/scenarios { close, write_bytes }
-import ./scene { receive, send, sign_in, upload_bytes, with_server }
-import ./shelf { maps_in_repair, maps_without_di }
+import ./support/scene { receive, send, sign_in, upload_bytes, with_server }
+import ./support/shelf { maps_in_repair, maps_without_di }
 
 with scenarios
 

@@ -1,8 +1,8 @@
 // Registering a collection, and recording its checksums.
 import server/scenarios { power_loss, start }
-import ./collection { Collection, Description, Name }
-import ./scene { send, sign_in, with_server }
-import ./shelf { maps, maps_layout }
+import /src/collection { Collection, Description, Name }
+import ./support/scene { send, sign_in, with_server }
+import ./support/shelf { maps, maps_layout }
 
 with scenarios
 
