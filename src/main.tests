@@ -1,9 +1,25 @@
-// Signing in, and lines that aren't requests.
-import server/scenarios { write_bytes }
-import ./scenes/support/scene { send, sign_in, with_server }
-import ./scenes/support/shelf { maps_layout }
+// Starting the server, signing in, and lines that aren't requests.
+import server/scenarios { checkpoint, run_command, start, write_bytes }
+import ./scenes/support/scene { send, sign_in, token_of, with_server }
+import ./scenes/support/shelf { copies, maps_layout }
 
 with scenarios
+
+test "a server that has a member with an improper name exits with code 2" {
+  with_server(() => {
+    since = checkpoint()
+    start(["MEMBERS=a/b:{token_of("ann")}"])
+    expect since.exit_codes() == [0, 2] and since.was_logged("a name in MEMBERS")
+  })
+}
+
+test "a second server on the same data exits with code 3, and the first goes on" {
+  with_server(() => {
+    _ = copies().register()
+    expect run_command("--listen 127.0.0.1:8091").exit_code == 3
+    expect send("curator", "SHOW g") == "OK curator 4 4 1/1 a@ann p@bo=a q@cy=a"
+  })
+}
 
 test "a connection has to begin with a member's token" {
   with_server(() => {

@@ -1,8 +1,8 @@
 // Registering a collection, and recording its checksums.
 import server/scenarios { power_loss, start }
 import /src/collection { Collection, Description, Name }
-import ./support/scene { send, sign_in, with_server }
-import ./support/shelf { maps, maps_layout }
+import ./support/scene { ask, send, sign_in, with_server }
+import ./support/shelf { copies, maps, maps_layout }
 
 with scenarios
 
@@ -75,5 +75,20 @@ test "only the curator records checksums, in order, and they can't be changed" {
     expect send("curator", "SUMS maps 0 {maps().checksums(1)}") == "ERR conflict"
     expect send("ann", "SHOW maps") == "OK curator 10 4 1/3 {maps_layout}"
     expect send("curator", "SUMS maps 1 abcd") == "ERR syntax"
+  })
+}
+
+test "a name may have 64 letters, and no more" {
+  with_server(() => {
+    for (size, reply) in [(65, "ERR name"), (64, "OK 1")] {
+      expect ask("curator", "REGISTER {"n".repeat(size)} 4 4 a@ann p@bo=a") == reply
+    }
+  })
+}
+
+test "a checksum in capitals is the same checksum" {
+  with_server(() => {
+    shelf = copies().register()
+    expect send("curator", "SUMS g 0 {shelf.checksums(0).upper_ascii()}") == "OK"
   })
 }

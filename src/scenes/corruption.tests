@@ -1,7 +1,7 @@
 // A bit of a saved stripe or checksum goes bad on the server's own disk.
 import sim
-import server/scenarios { checkpoint, day, main_host, start, wait }
-import ./support/scene { ask, restart, send, with_server }
+import server/scenarios { checkpoint, day, main_host, send_sigterm, start, wait }
+import ./support/scene { ask, restart, send, sign_in, with_server }
 import ./support/shelf { Shelf }
 
 with scenarios
@@ -39,10 +39,12 @@ fn is_on_disk(bytes: [u8]) -> Bool {
   main_host().edit_disk(disk => disk.files.any((_, contents) => contents.contains(bytes)))
 }
 
-// The store moves every row to its files when it rewrites them, every eight hours. After the
-// restart it has nothing in its cache.
+// The store moves every row to its files when it rewrites them, every eight hours.
+fn wait_for_files() { wait(9h, jumps: 10) }
+
+// Afterwards the store has nothing in its cache.
 fn move_to_files() {
-  wait(9h, jumps: 10)
+  wait_for_files()
   restart()
 }
 
@@ -186,6 +188,27 @@ test "an unreadable stripe isn't asked for again until a restart, when it may ha
     restart()
     shelf.help()
     expect shelf.status() == "OK fay 100/100 rebuilt" and shelf.refused("ERR unreadable") == []
+  })
+}
+
+test "a repair of damage passes over an unreadable stripe, and serves just the others that it wants" {
+  with_server(() => {
+    var shelf = Shelf(stripes: 100, name: "k").register()
+    wait_for_files()
+    send_sigterm()
+    damage(shelf.checksum("bo", 50))
+    restart(["curator"])
+
+    sign_in("ann")
+    expect send("ann", "DAMAGED k a 0 50 99") == "OK 3"
+    for library in ["bo", "cy"] { shelf.enlist(library) }
+    expect shelf.run_with_late_pieces() == [50]
+    expect shelf.status() == "OK ann 2/3 unreadable" and shelf.missing() == "OK 50"
+    for (stripe, reply) in [(99, "OK 4"), (49, "ERR range"), (50, "ERR unreadable")] {
+      expect shelf.download(stripe, by: "ann") == reply
+    }
+
+    expect send("ann", "KEPT k a") == "ERR unreadable"
   })
 }
 

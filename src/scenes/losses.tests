@@ -1,8 +1,8 @@
 // Reporting a loss, and calling off its repair.
 import tasks
 import server/scenarios { power_loss, start }
-import ./support/scene { send, sign_in, with_server }
-import ./support/shelf { maps, maps_layout }
+import ./support/scene { ask, send, sign_in, with_server }
+import ./support/shelf { copies, maps, maps_layout }
 
 with scenarios
 
@@ -21,6 +21,14 @@ test "a loss is reported by the curator or the keeper, and is remembered" {
     expect send("newcomer", "STATUS maps a") == "OK newcomer 0/3 calling"
     expect send("newcomer", "REPAIRS") == "OK 1\nmaps a"
     expect send("di", "REPAIRS") == "OK 2\nmaps a\nmaps c"
+  })
+}
+
+test "a curator's repairs include one that a keeper reported" {
+  with_server(() => {
+    _ = copies().register()
+    expect ask("ann", "LOST g a fay") == "OK"
+    expect send("curator", "REPAIRS") == "OK 1\ng a"
   })
 }
 

@@ -1,18 +1,13 @@
 // Libraries that have been taken out of MEMBERS.
 import server/scenarios { start }
 import ./support/scene { ask, members_without, receive, with_server }
-import ./support/shelf { Shelf }
+import ./support/shelf { copies }
 
 with scenarios
 
-// ann keeps a, and bo and cy each keep a copy of it.
-fn register_as(curator: Str) -> Shelf {
-  Shelf("a@ann p@bo=a q@cy=a", contents: ["data"], name: "g").register(curator)
-}
-
 test "the fragment of a curator that has left is reported by another keeper, and repaired" {
   with_server(() => {
-    shelf = register_as("ann")
+    shelf = copies().register("ann")
     expect ask("bo", "LOST g a gus") == "ERR forbidden"
 
     start([members_without(["ann"])])
@@ -36,7 +31,7 @@ test "the fragment of a curator that has left is reported by another keeper, and
 
 test "a repair whose curator and reporter have left is redirected and canceled by other keepers" {
   with_server(() => {
-    _ = register_as("ann")
+    _ = copies().register("ann")
     expect ask("ann", "LOST g a fay") == "OK"
 
     start([members_without(["ann", "fay"])])
@@ -45,6 +40,19 @@ test "a repair whose curator and reporter have left is redirected and canceled b
     expect ask("bo", "REDIRECT g a gus") == "OK"
     expect ask("bo", "STATUS g a") == "OK gus 0/1 calling"
     expect ask("cy", "CANCEL g a") == "OK"
+  })
+}
+
+test "another keeper that reports a loss stays its reporter when the curator is back" {
+  with_server(() => {
+    _ = copies().register("ann")
+    start([members_without(["ann"])])
+    expect ask("bo", "LOST g p fay") == "OK" and ask("bo", "LOST g a gus") == "OK"
+
+    start([members_without([])])
+    expect ask("cy", "CANCEL g a") == "ERR forbidden"
+    expect ask("bo", "REDIRECT g a ann") == "OK" and ask("bo", "CANCEL g a") == "OK"
+    expect ask("bo", "LOST g a gus") == "ERR forbidden"
   })
 }
 
@@ -74,7 +82,7 @@ test "whoever has left, just the right members may report, redirect and cancel" 
   is_loss = each(true, false)
   gone = Set.of([Library.curator, Library.ann, Library.bo].filter(_ => each(true, false)))
   with_server(() => {
-    _ = register_as(curator.name)
+    _ = copies().register(curator.name)
     for sender in Library.all.filter(library => not gone.has(library)) {
       start([members_without([])])
       expect ask(reporter.name, if is_loss { "LOST g a fay" } else { "DAMAGED g a 0" })

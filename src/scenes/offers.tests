@@ -2,7 +2,7 @@
 import random
 import server/scenarios { close, wait }
 import ./support/scene { receive, reconnect, send, with_server }
-import ./support/shelf { maps, maps_in_repair }
+import ./support/shelf { copies, maps, maps_in_repair }
 
 with scenarios
 
@@ -40,6 +40,18 @@ test "helpers are let go when the repair is canceled, or their own fragment is l
 }
 
 // ## The wait
+
+test "--call-in sets how long the wait is, and an offer may have the highest cost" {
+  with_server(["--call-in", "5s"], () => {
+    shelf = copies().register()
+    shelf.lose_a()
+    expect shelf.offer("bo", 1_000_000_000_000) == "OK"
+    wait(4s)
+    expect receive("bo") == "" and shelf.status() == "OK fay 0/1 calling"
+    wait(2s)
+    expect receive("bo") == "SEND 0 4" and shelf.status() == "OK fay 0/1 collecting 1000000000000 p"
+  })
+}
 
 test "if those who have called in aren't enough, the server says so until another comes" {
   with_server(() => {

@@ -15,8 +15,9 @@ pub fn members_without(gone: [Text]) -> Text {
   "MEMBERS=" + members.map(library => "{library}:{token_of(library)}").join(",")
 }
 
-pub fn with_server(scene: fn()) {
-  scenarios.run(main.main, settings: ["--listen", "127.0.0.1:8090", members_without([])], scene)
+pub fn with_server(flags: [Str] = [], scene: fn()) {
+  members = members_without([])
+  scenarios.run(main.main, settings: ["--listen", "127.0.0.1:8090", members[..]] + flags, scene)
 }
 
 // ## Connections

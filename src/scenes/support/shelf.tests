@@ -249,7 +249,10 @@ fn Shelf.hear(edit self, connection: Str, heard: Str) {
   }
 }
 
-// ## A sample with two ways to rebuild a
+// ## Sample collections
+
+// The collection "g" has one stripe. ann keeps a, and bo and cy each keep a copy of it.
+pub fn copies() -> Shelf { Shelf("a@ann p@bo=a q@cy=a", contents: ["data"], name: "g") }
 
 // Three data fragments, a parity of two of them, and a parity of all three.
 pub const maps_layout = "a@ann b@bo c@cy p@di=a^b q@ed=a^b^c"
