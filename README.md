@@ -180,7 +180,7 @@ saved. What the server does when they don't is only tested.
   byte for byte. So a set only fails if it has a wrong piece, or the stripe's own checksum is wrong.
 
 **A repair's progress** ([src/assembly.stet](src/assembly.stet), [src/board.stet](src/board.stet),
-[src/round.stet](src/round.stet), [src/rounds.stet](src/rounds.stet))
+[src/round.stet](src/round.stet), [src/state/posts.stet](src/state/posts.stet))
 
 - The wait for libraries ends when no survivor has yet to call in, or the time is up. No offer ends
   it sooner, and while any library is waiting, nothing moves that time. Once it's over, only a restart
@@ -221,7 +221,7 @@ saved. What the server does when they don't is only tested.
   finds its stripe unreadable. Nor does hanging up a connection whose offer was replaced.
 
 **The saved data,** through every change that the server makes
-([src/integrity.stet](src/integrity.stet))
+([src/state/integrity.stet](src/state/integrity.stet))
 
 - Each stripe that's counted as rebuilt is wanted, is saved and matches its own checksum.
 - A library keeps or replaces one fragment of a collection at most.
@@ -234,7 +234,7 @@ saved. What the server does when they don't is only tested.
 The last two are also checked at each save. The first two are proved for a server that began with no
 data, and data from an older build is mostly taken on trust.
 
-**Redirects** ([src/repairs.stet](src/repairs.stet))
+**Redirects** ([src/state/lifecycle.stet](src/state/lifecycle.stet))
 
 - `REDIRECT` of a lost fragment is accepted just if it's from the curator or whoever sent `LOST`, or
   from another fragment's keeper once both have left, and names a library that neither keeps nor is
@@ -244,7 +244,7 @@ data, and data from an older build is mostly taken on trust.
   offer, request, deadline, piece, failure and skip stands.
 - No other request, and no background work, changes an open repair's replacement.
 
-**Who may do what** ([src/repairs.stet](src/repairs.stet), [src/privacy.stet](src/privacy.stet))
+**Who may do what** ([src/state/access.stet](src/state/access.stet), [src/state/privacy.stet](src/state/privacy.stet))
 
 - `SUMS`, `LOST`, `DAMAGED`, `REDIRECT`, `CANCEL`, `OFFER`, `GET` and `KEPT` succeed only for the
   libraries in the table above, or for another fragment's keeper in `LOST`, `REDIRECT` and `CANCEL`

@@ -1,5 +1,15 @@
-// The stored data.
-part integrity, privacy, repairs, rounds
+// The stored data. Its parts in state/ have all that can be done with a repair.
+part state/access
+part state/downloads
+part state/integrity
+part state/lifecycle
+part state/memory
+part state/news
+part state/posts
+part state/privacy
+part state/repairs
+part state/status
+part state/sweeping
 
 import sha256
 import server/saved_state
