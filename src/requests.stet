@@ -2,16 +2,15 @@
 import ./changes
 import ./collection { Collection, Fragment, Name }
 import ./protocol { Request }
-import ./rejection { Rejection }
 import ./runs { Run, Runs }
-import ./state { Members, Progress, Status, database }
+import ./state { Members, Progress, Status, check_keepers, check_replacement, database }
 
 // Returns the reply, without its last newline.
 pub fn respond(request: Request, caller: Name, members: Members) -> Text {
   match request {
     :register(name, fragment_size, stripe_size, fragments) => {
       collection = Collection(caller, fragment_size, stripe_size, fragments)
-      if not fragments.all(fragment => members.has(fragment.keeper)) { fail Rejection.stranger }
+      check_keepers(collection, members)
       changes.apply((state, _) => state.register(name, collection))
       "OK {collection.stripe_count()}"
     }
@@ -21,7 +20,7 @@ pub fn respond(request: Request, caller: Name, members: Members) -> Text {
     }
     :show(name) => "OK {describe(database.state().collection(name))}"
     :lost(target, replacement) => {
-      if not members.has(replacement) { fail Rejection.stranger }
+      check_replacement(replacement, members)
       changes.apply((state, tx) => {
         state.report_loss(caller, target, replacement, tx.new_id(), members)
       })
@@ -32,13 +31,13 @@ pub fn respond(request: Request, caller: Name, members: Members) -> Text {
       stripes = Runs.of(runs)
       changes.apply((state, tx) => {
         keeper = state.report_damage(caller, target, stripes, tx.new_id())
-        if not members.has(keeper) { fail Rejection.stranger }
+        check_replacement(keeper, members)  // A refusal undoes the report.
       })
 
       "OK {stripes.count()}"
     }
     :redirect(target, replacement) => {
-      if not members.has(replacement) { fail Rejection.stranger }
+      check_replacement(replacement, members)
       changes.apply((state, tx) => {
         tx.allow_when_full()  // Otherwise only CANCEL could free the room that its stripes take.
         state.redirect(caller, target, replacement, members)

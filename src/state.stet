@@ -83,7 +83,7 @@ pub fn State.record(edit self, caller: Name, name: Name, stripe: Stripe, checksu
   }
 
   var collection = @collection(name)
-  if caller != collection.curator { fail Rejection.forbidden }
+  check_may_record(caller, collection)
   if checksums.size != collection.fragments.size { fail Rejection.layout }
   if @checksums.get((name, stripe)) is some(recorded) {
     if recorded.by_position != checksums { fail Rejection.conflict }

@@ -19,7 +19,7 @@ pub fn State.download(self, caller: Name, target: Target, stripe: Stripe) -> Lis
 
   key = @key_of(target)
   repair = @repair(key)
-  if caller != repair.replacement { fail Rejection.forbidden }
+  check_may_receive(caller, repair)
   if not @tally(key).wanted.has(stripe) { fail Rejection.range }
   if not repair.rebuilt.has(stripe) { fail refusal_for(@outlook(key, stripe)) }
 

@@ -23,8 +23,7 @@ pub fn State.report_loss(
   }
 
   key = @key_of(target)
-  keeper = @collection(key.0).fragments[key.1].keeper
-  if not @may_act(caller, key, keeper, members) { fail Rejection.forbidden }
+  @check_may_report_loss(caller, key, members)
   @open(key, Repair { id, reporter: caller, replacement, damaged: none, rebuilt: Runs() })
   dismiss(edit @rounds, key, @survivors(key.0))
 }
@@ -50,8 +49,8 @@ pub fn State.report_damage(
   collection = @collection(key.0)
   if stripes.first_in(Size(collection.stripe_count())) is not none { fail Rejection.range }
 
+  check_may_report_damage(caller, collection, key.1)
   keeper = collection.fragments[key.1].keeper
-  if caller != collection.curator and caller != keeper { fail Rejection.forbidden }
   @open(key, Repair {
     id,
     reporter: caller,
@@ -112,11 +111,8 @@ pub fn State.redirect(
   }
 
   key = @key_of(target)
+  @check_may_redirect(caller, key, members)
   repair = @repair(key)
-  if not @may_act(caller, key, repair.reporter, members) or repair.damaged is not none {
-    fail Rejection.forbidden
-  }
-
   if replacement == repair.replacement { return }
   if @is_taken(replacement, key) { fail Rejection.keeper }
 
@@ -132,7 +128,7 @@ pub fn State.cancel(edit self, caller: Name, target: Target, members: Members) {
   claim if succeeds { @repair_of(target) is none }
 
   key = @key_of(target)
-  if not @may_act(caller, key, @repair(key).reporter, members) { fail Rejection.forbidden }
+  @check_may_cancel(caller, key, members)
   @close(key)
 }
 
@@ -154,9 +150,8 @@ pub fn State.finish(edit self, caller: Name, target: Target) {
   claim if fails Rejection.unreadable { (old self).is_rightly_refused(target, :unreadable) }
 
   key = @key_of(target)
-  repair = @repair(key)
+  check_may_receive(caller, @repair(key))
   var collection = @collection(target.collection)
-  if caller != repair.replacement { fail Rejection.forbidden }
   match @progress(key) {
     :collecting(_, _) => fail Rejection.pending
     :waiting(outlook) => fail refusal_for(outlook)

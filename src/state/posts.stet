@@ -7,7 +7,7 @@ pub data Post { repair: RepairKey, library: Name, position: Position, seat: Seat
 pub fn State.post_for(self, library: Name, target: Target, take seat: Seat) -> Post {
   claim if succeeds { result.library == library and @is_keeper(result) }
 
-  position = @collection(target.collection).kept_by(library) else fail Rejection.forbidden
+  position = fragment_to_offer(library, @collection(target.collection))
   Post { repair: @key_of(target), library, position, seat }
 }
 
@@ -64,8 +64,7 @@ pub fn State.call_in(
   collection = @collection(name)
   tally = @tally(post.repair)
   survivors = @survivors(name)
-  can_help = parity.has(survivors, post.position) and post.position != lost
-  if collection.kept_by(post.library) != post.position or not can_help { fail Rejection.forbidden }
+  check_may_offer(post, collection, survivors)
 
   if tally.first_missing() is none { return }
   var round =
