@@ -25,7 +25,7 @@ pub fn State.report_loss(
   key = @key_of(target)
   @check_may_report_loss(caller, key, members)
   @open(key, Repair { id, reporter: caller, replacement, damaged: none, rebuilt: Runs() })
-  dismiss(edit @rounds, key, @survivors(key.0))
+  tell_rounds(edit @rounds, key.0, :loss(key.1, @survivors(key.0)))
 }
 
 // Returns the fragment's keeper, who is its replacement.
@@ -59,7 +59,7 @@ pub fn State.report_damage(
     rebuilt: Runs(),
   })
 
-  replan(edit @rounds, key.0, @damage(key.0))
+  tell_rounds(edit @rounds, key.0, :damage(@damage(key.0)))
   keeper
 }
 
@@ -170,7 +170,7 @@ fn State.close(edit self, key: RepairKey) {
   @closed_repairs.insert(@repair(key).id, ClosedRepair {})
   @repairs.remove(key)
   @rounds.remove(key)
-  replan(edit @rounds, key.0, @damage(key.0))
+  tell_rounds(edit @rounds, key.0, :damage(@damage(key.0)))
 }
 
 // ## One fragment for each library
