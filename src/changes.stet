@@ -5,6 +5,7 @@ import server/config
 import server/rules
 import server/saved_state
 import ./collection { max_stripe_size }
+import ./corruption
 import ./state { State, database }
 
 // Reading a piece, and saving or serving a stripe, each take a few copies of it.
@@ -53,8 +54,8 @@ fn give_up_one() -> Bool {
   true
 }
 
-// The store stops any task whose change reads a row that the disk can't give back. So each change
-// has a task of its own, and its caller gets a failure that it can report.
+// A change is stopped if it reads a corrupt row or runs out of memory. So each has a task of its
+// own, and its caller gets a failure that it can report.
 inline fn attempt<T: Copy + Owned, E: Copy + Owned>(make_edit: saved_state.Edit<State, T, E>) -> T
     fails E | error.Error {
   tasks.isolated(() => database.change(rules.no_caller(), make_edit)) catch tasks.StopReport(stop) {
@@ -63,10 +64,7 @@ inline fn attempt<T: Copy + Owned, E: Copy + Owned>(make_edit: saved_state.Edit<
 }
 
 fn failure_for(stop: tasks.StopReport) -> error.Error {
-  if stop.code == tasks.damaged_row_code {
-    return error.failed("a saved row is damaged", :damaged, :store)
-  }
-
+  if corruption.failure_for(stop) is some(failure) { return failure }
   if stop.reason is :memory and not stop.had_side_effect {
     return error.failed("the change ran out of memory", :no_memory, :store)
   }

@@ -3,10 +3,10 @@ import codec
 import error
 import tasks
 import server/listener
-import server/store
 import ./assembly { Piece }
 import ./changes
 import ./collection { Name, Stripe }
+import ./corruption
 import ./planner { Cost }
 import ./presence { Presence }
 import ./protocol { Target }
@@ -85,10 +85,10 @@ fn collect(
   }
 }
 
-// A stripe is only passed over for damage to its own checksums, and never for a slow disk.
+// No piece can be checked against corrupt checksums, so their stripe is passed over as unreadable.
 fn deliver(post: Post, stripe: Stripe, piece: Piece) -> Receipt {
   changes.apply((state, _) => state.deliver(post, stripe, piece)) catch error.Error(e) {
-    if not (e.cause is :damaged and is_unreadable(post.repair.0, stripe)) { fail e }
+    if not corruption.is_in_checksums(e, post.repair.0, stripe) { fail e }
 
     Log.line("can't read the checksums of stripe {stripe} of {post.repair.0}, so it's passed over")
     changes.apply((state, tx) => {
@@ -98,14 +98,6 @@ fn deliver(post: Post, stripe: Stripe, piece: Piece) -> Receipt {
 
     :late
   }
-}
-
-fn is_unreadable(collection: Name, stripe: Stripe) -> Bool {
-  _ = store.read_state(database.state(), state => state.has_checksums(collection, stripe)) catch e {
-    return e.cause is :damaged
-  }
-
-  false
 }
 
 // Returns none if the library can't supply this piece.

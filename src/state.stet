@@ -95,12 +95,7 @@ pub fn State.record(edit self, caller: Name, name: Name, stripe: Stripe, checksu
   @checksums.insert((name, stripe), Checksums { by_position: copy checksums })
 }
 
-// This reads them from the disk.
-pub fn State.has_checksums(self, name: Name, stripe: Stripe) -> Bool {
-  @checksums.has((name, stripe))
-}
-
-fn State.record_of(self, name: Name, stripe: Stripe) -> Record {
+pub fn State.record_of(self, name: Name, stripe: Stripe) -> Record {
   checksums = @checksums.get((name, stripe)) else panic("a repair has every checksum")
   Record { size: @collection(name).size_of(stripe), checksums: checksums.by_position }
 }

@@ -1,16 +1,17 @@
 // Removes the stripes of closed repairs, in the background.
 import tasks
 import ./changes
+import ./corruption
 import ./state { RepairId, database }
 
 const retry_delay = 10s
 
 pub fn run() {
-  // A row can't be removed without reading it. These are tried again at the next start, when the
-  // operator may have mended the file.
-  var unreadable = Set<RepairId>()
+  // The closed repairs that have a corrupt row, which can't be removed without reading it. They're
+  // tried again at the next start, when the operator may have mended the file.
+  var corrupt = Set<RepairId>()
   while not tasks.is_canceled() {
-    sweep_when_needed(edit unreadable) catch e {
+    sweep_when_needed(edit corrupt) catch e {
       if tasks.is_canceled() { return }
       Log.line("can't remove a closed repair's stripes: {e}")
       _ = tasks.sleep(retry_delay)
@@ -18,15 +19,15 @@ pub fn run() {
   }
 }
 
-fn sweep_when_needed(edit unreadable: Set<RepairId>) {
-  id = database.state().next_to_sweep(unreadable) else {
-    news = database.watch(state => state.next_to_sweep(unreadable) is not none)
+fn sweep_when_needed(edit corrupt: Set<RepairId>) {
+  id = database.state().next_to_sweep(corrupt) else {
+    news = database.watch(state => state.next_to_sweep(corrupt) is not none)
     _ = news.key.wait_until(forever, () => news.is_due())
     return
   }
 
   changes.apply((state, _) => state.sweep(id)) catch e {
-    if e.cause is :damaged { unreadable.add(id) }
+    if corruption.is_cause_of(e) { corrupt.add(id) }
     fail e
   }
 }

@@ -4,9 +4,9 @@ import net
 import server/auth_throttle
 import server/config
 import server/listener
-import server/store
 import ./changes
 import ./collection { Name, Stripe, max_stripe_size }
+import ./corruption
 import ./helping
 import ./protocol { Target }
 import ./rejection { Rejection }
@@ -61,11 +61,10 @@ fn handle_line(edit connection: listener.Connection, caller: Name, settings: Set
   }
 }
 
-// Only a rebuilt stripe and its checksums are read from the disk, and only for the replacement.
+// A corrupt row here can only be that stripe or its checksums, and only the replacement gets as far
+// as reading those.
 fn download(caller: Name, target: Target, stripe: Stripe) -> List<u8> {
-  {
-    store.read_state(database.state(), state => state.download(caller, target, stripe))
-  } catch error.Error { cause: :damaged, .. } {
+  corruption.read(state => state.download(caller, target, stripe)) else {
     Log.line("the saved stripe {stripe} of {target.collection}, or its checksum, is damaged")
     fail Rejection.mismatch
   }

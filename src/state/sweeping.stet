@@ -8,12 +8,9 @@ const stripes_per_sweep = 8
 // A repair that's over, but whose stripes haven't all been removed yet.
 data ClosedRepair {}
 
-// Returns a closed repair that may still have stripes, and isn't one of those.
-pub fn State.next_to_sweep(self, passed_over: Set<RepairId>) -> RepairId? {
-  @closed_repairs.all()
-    .limit(passed_over.size + 1)
-    .keys()
-    .first_where(id => not passed_over.has(id))
+// Returns a closed repair that may still have stripes, and isn't one of those that are corrupt.
+pub fn State.next_to_sweep(self, corrupt: Set<RepairId>) -> RepairId? {
+  @closed_repairs.all().limit(corrupt.size + 1).keys().first_where(id => not corrupt.has(id))
 }
 
 pub fn State.sweep(edit self, id: RepairId) {
