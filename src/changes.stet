@@ -8,27 +8,54 @@ import ./collection { max_stripe_size }
 import ./corruption
 import ./state { State, database }
 
+// Makes the edit as one change, and returns its result once it's on disk.
+pub inline fn apply<T: Copy + Owned, E: Copy + Owned>(make_edit: saved_state.Edit<State, T, E>) -> T
+    fails E | error.Error {
+  outcome = attempt_until_it_fits(make_edit)
+  make_room()
+  outcome
+}
+
+// A change is stopped if it reads a corrupt row or runs out of memory. So each has a task of its
+// own, and its caller gets a failure that it can report.
+inline fn attempt<T: Copy + Owned, E: Copy + Owned>(make_edit: saved_state.Edit<State, T, E>) -> T
+    fails E | error.Error {
+  tasks.isolated(() => database.change(rules.no_caller(), make_edit)) catch tasks.StopReport(stop) {
+    fail failure_for(stop)
+  }
+}
+
+fn failure_for(stop: tasks.StopReport) -> error.Error {
+  if corruption.failure_for(stop) is some(failure) { return failure }
+  if stop.reason is :memory and not stop.had_side_effect {
+    return error.failed("the change ran out of memory", :no_memory, :store)
+  }
+
+  error.outcome_unknown("the change was stopped", :other, :store)
+}
+
+// ## When memory is short
+//
+// Stripes that are set aside give up their pieces, one stripe at a time, in the order that
+// src/state/memory.stet chooses.
+
 // Reading a piece, and saving or serving a stripe, each take a few copies of it.
 const working_memory = 6 * max_stripe_size
 
-// Makes the edit as one change, and returns its result once it's on disk. While the store has no
-// memory for it, this gives up the pieces of stripes that are set aside, one stripe at a time.
-pub inline fn apply<T: Copy + Owned, E: Copy + Owned>(make_edit: saved_state.Edit<State, T, E>) -> T
-    fails E | error.Error {
-  // Another task may have given up the last of them since this one was refused, so there's one more
-  // try after that.
-  var may_have_room = true
+// Each time that the store has no memory for the change, this gives up a stripe's pieces and tries
+// again. It fails when it has found nothing to give up twice in a row. Once isn't enough, since
+// another task may have given up the last pieces after this one was refused.
+inline fn attempt_until_it_fits<T: Copy + Owned, E: Copy + Owned>(
+  make_edit: saved_state.Edit<State, T, E>,
+) -> T fails E | error.Error {
+  var times_found_nothing = 0
   loop {
-    outcome = attempt(make_edit) catch error.Error(e) {
+    return attempt(make_edit) catch error.Error(e) {
       if e.cause is not :no_memory { fail e }
-      has_given_up = give_up_one()
-      if not (has_given_up or may_have_room) { fail e }
-      may_have_room = has_given_up
+      times_found_nothing = if give_up_one() { 0 } else { times_found_nothing + 1 }
+      if times_found_nothing == 2 { fail e }
       continue
     }
-
-    make_room()
-    return outcome
   }
 }
 
@@ -52,22 +79,4 @@ fn give_up_one() -> Bool {
   })
 
   true
-}
-
-// A change is stopped if it reads a corrupt row or runs out of memory. So each has a task of its
-// own, and its caller gets a failure that it can report.
-inline fn attempt<T: Copy + Owned, E: Copy + Owned>(make_edit: saved_state.Edit<State, T, E>) -> T
-    fails E | error.Error {
-  tasks.isolated(() => database.change(rules.no_caller(), make_edit)) catch tasks.StopReport(stop) {
-    fail failure_for(stop)
-  }
-}
-
-fn failure_for(stop: tasks.StopReport) -> error.Error {
-  if corruption.failure_for(stop) is some(failure) { return failure }
-  if stop.reason is :memory and not stop.had_side_effect {
-    return error.failed("the change ran out of memory", :no_memory, :store)
-  }
-
-  error.outcome_unknown("the change was stopped", :other, :store)
 }
