@@ -12,7 +12,7 @@ trap 'kill "$server"; wait "$server"; rm -r "$data"' EXIT
 
 # Library n keeps fragment n. All of them hold zeros, and the last is the parity of the rest.
 libraries=(0 1 2 3 4 5 6 7)
-members=$(for n in "${libraries[@]}" spare; do echo "$n:example-token-of-library-$n"; done | paste -sd,)
+members=$(for n in "${libraries[@]}" newcomer; do echo "$n:example-token-of-library-$n"; done | paste -sd,)
 MEMBERS=$members "$PROGRAM" --listen "127.0.0.1:$PORT" --data "$data" > /dev/null &
 server=$!
 for _ in $(seq 100); do
@@ -82,9 +82,9 @@ done
 ask 0 "STATUS c 0" "OK 0 1/$stripes unrecoverable"
 ask 0 "MISSING c 0" "OK 0-$((last - 1))"
 
-ask 0 "REDIRECT c 0 spare" OK
-ask 0 "STATUS c 0" "OK spare 1/$stripes unrecoverable"
+ask 0 "REDIRECT c 0 newcomer" OK
+ask 0 "STATUS c 0" "OK newcomer 1/$stripes unrecoverable"
 ask 0 "GET c 0 $last" "ERR forbidden"
-sign_in spare
-ask spare "GET c 0 $last" "OK 1"
+sign_in newcomer
+ask newcomer "GET c 0 $last" "OK 1"
 echo passed

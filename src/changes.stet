@@ -72,10 +72,10 @@ pub fn make_room() {
 
 // Returns false if there's none. Tasks that are refused together choose the same stripe.
 fn give_up_one() -> Bool {
-  spare = database.state().largest_spare() else return false
+  set_aside = database.state().largest_set_aside() else return false
   attempt((state, tx) => {
     tx.allow_when_full()
-    state.give_up_pieces(spare)
+    state.give_up_pieces(set_aside)
   })
 
   true

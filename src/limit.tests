@@ -75,8 +75,8 @@ fn Model.answer(edit self, edit round: Round, helper: Position, is_skip: Bool) {
 // A stripe that's set aside loses its pieces, and nothing else.
 fn Model.give_up(edit self, edit round: Round, stripe: Stripe) {
   edit work = @begun.get(stripe) else return
-  expect round.can_spare(stripe) == (@in_hand != stripe and not work.arrived.is_empty())
-  if round.can_spare(stripe) {
+  expect round.can_give_up(stripe) == (@in_hand != stripe and not work.arrived.is_empty())
+  if round.can_give_up(stripe) {
     work.arrived.clear()
     round.give_up_pieces(stripe)
   }

@@ -122,7 +122,7 @@ pub spec fn is_best_plan(
   can_use(sources, helpers, lost)
     and rebuilds(equations, helpers, lost)
     and determines(equations, helpers, lost)
-    and has_no_spare(equations, lost, helpers)
+    and has_none_redundant(equations, lost, helpers)
     and is_cheapest(equations, lost, sources, helpers)
     and has_fewest_uploads(equations, lost, sources, helpers)
 }
@@ -164,9 +164,13 @@ pub spec fn is_suspect(failed: [FragmentSet], position: Position) -> Bool {
 }
 
 // Without any one of the helpers, the rest wouldn't be enough.
-pub spec fn has_no_spare(equations: [FragmentSet], lost: Position, helpers: FragmentSet) -> Bool {
-  every spare in 0..max_fragments {
-    if has(helpers, spare) { not determines(equations, helpers & ~only(spare), lost) }
+pub spec fn has_none_redundant(
+  equations: [FragmentSet],
+  lost: Position,
+  helpers: FragmentSet,
+) -> Bool {
+  every helper in 0..max_fragments {
+    if has(helpers, helper) { not determines(equations, helpers & ~only(helper), lost) }
   }
 }
 

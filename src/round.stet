@@ -379,7 +379,7 @@ pub proof fn somebody_is_asked(round: Round, stripe: Stripe) {
 // ## Memory
 
 // The stripe is set aside, and some of its pieces are here.
-pub fn Round.can_spare(self, stripe: Stripe) -> Bool {
+pub fn Round.can_give_up(self, stripe: Stripe) -> Bool {
   @phase != :collecting(stripe)
     and @board.begun.get(stripe) is some(assembly)
     and assembly.sources.arrived != 0
@@ -387,15 +387,15 @@ pub fn Round.can_spare(self, stripe: Stripe) -> Bool {
 
 // Returns the most bytes that such a stripe holds, and the highest stripe that holds that many,
 // since it will be needed last.
-pub fn Round.largest_spare(self) -> (Int, Stripe)? {
-  claim if result is some((_, found)) { @can_spare(found) }
+pub fn Round.largest_set_aside(self) -> (Int, Stripe)? {
+  claim if result is some((_, found)) { @can_give_up(found) }
   claim if result is none {
-    every stripe: Stripe { not @can_spare(stripe) }
+    every stripe: Stripe { not @can_give_up(stripe) }
   }
 
   var largest: (Int, Stripe)? = none
   for stripe, assembly in @board.begun {
-    if @can_spare(stripe) {
+    if @can_give_up(stripe) {
       size = (assembly.bytes_held(), stripe)
       if size >= (largest else size) { largest = size }
     }
@@ -406,7 +406,7 @@ pub fn Round.largest_spare(self) -> (Int, Stripe)? {
 
 // They're asked for again when the stripe is next in hand.
 pub fn Round.give_up_pieces(edit self, stripe: Stripe) {
-  require @can_spare(stripe)
+  require @can_give_up(stripe)
   claim @board.has_given_up(old @board, stripe) and identical(@board.tally, old @board.tally)
   claim identical(@seats, old @seats) and identical(@requests, old @requests)
   claim identical(@board.offers, old @board.offers)

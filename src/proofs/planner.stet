@@ -136,10 +136,10 @@ proof fn best_choice_is_best_plan(
   parity.combination_rebuilds(equations, helpers, lost)
   parity.rebuilding_determines(equations, helpers, everything, lost)
 
-  prove every spare in 0..max_fragments {
-    if has(helpers, spare) { not determines(equations, helpers & ~only(spare), lost) }
+  prove every helper in 0..max_fragments {
+    if has(helpers, helper) { not determines(equations, helpers & ~only(helper), lost) }
   } by {
-    rest = helpers & ~only(spare)
+    rest = helpers & ~only(helper)
     fewer_helpers_rank_no_worse(sources, rest, helpers)
     fewer_helpers_are_worth_trying(sources.failed, rest, helpers)
     if determines(equations, rest, lost) { best_choice_beats(equations, lost, sources, best, rest) }
@@ -178,20 +178,20 @@ pub proof fn untried_is_worth_trying(
   helpers: FragmentSet,
 ) {
   require every set in failed { determines(equations, set, lost) }
-  require has_no_spare(equations, lost, helpers), not failed.has(helpers)
+  require has_none_redundant(equations, lost, helpers), not failed.has(helpers)
   require failed.size < 64
     or any position: Position { is_suspect(failed, position) and not has(helpers, position) }
   claim is_worth_trying(failed, helpers)
 
   prove every set in failed { set & ~helpers != 0 } by {
     if set & ~helpers == 0 {
-      spare = (helpers & ~set).trailing_zeros()
-      parity.more_determines_too(equations, set, helpers & ~only(spare), lost)
+      helper = (helpers & ~set).trailing_zeros()
+      parity.more_determines_too(equations, set, helpers & ~only(helper), lost)
     }
   }
 }
 
-// The helpers contain a combination, and since none is spare, they are that combination.
+// The helpers contain a combination, and since none is redundant, they are that combination.
 proof fn best_plan_is_combination(
   equations: [FragmentSet],
   lost: Position,
@@ -203,9 +203,9 @@ proof fn best_plan_is_combination(
 
   parity.determined_is_expressed(equations, helpers, lost)
   if parity.alternative(equations, helpers, only(lost)) is :expressed(few) and few != helpers {
-    spare = (helpers & ~few).trailing_zeros()
+    helper = (helpers & ~few).trailing_zeros()
     parity.combination_rebuilds(equations, few, lost)
-    parity.rebuilding_determines(equations, few, helpers & ~only(spare), lost)
+    parity.rebuilding_determines(equations, few, helpers & ~only(helper), lost)
   }
 }
 

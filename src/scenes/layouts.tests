@@ -185,7 +185,7 @@ fn Model.check(edit self, heard: List<(Int, Text)> = []) {
     expect cost == "{@cost(stripe, best)}"
       and chosen & ~@arrived[stripe] == best & ~@arrived[stripe]
     expect chosen & ~@available(stripe) == 0 and @cheapest(stripe, chosen) == chosen
-    expect members(chosen).all(spare => not @is_enough(chosen & ~(1 << spare)))
+    expect members(chosen).all(helper => not @is_enough(chosen & ~(1 << helper)))
   } else {
     expect progress == if @missing.first() is some(lowest) { @obstacle(lowest) } else { "rebuilt" }
   }

@@ -86,7 +86,7 @@ spec fn State.keeps_pieces_of(self, before: State) -> Bool {
           and (round.board.unreadable.contains(stripe)
             or (round.board.begun.get(stripe) is some(assembly)
               and (assembly.remembers(was)
-                or (old_round.can_spare(stripe) and assembly.has_given_up(was)))))
+                or (old_round.can_give_up(stripe) and assembly.has_given_up(was)))))
       }
     }
   }
