@@ -6,7 +6,7 @@ import ./assembly { Record }
 import ./collection { Stripe }
 import ./damage { Damage }
 import ./parity { Position, max_fragments }
-import ./round { Request, Round, Seat }
+import ./round { Send, Round, Seat }
 import ./runs { Run, Runs, Tally }
 
 const stripe_count = 30
@@ -55,7 +55,7 @@ fn draw_stripes(tenths: Int, edit rng: random.Rng) -> List<Int> {
 }
 
 fn Model.answer(edit self, edit round: Round, helper: Position, is_skip: Bool) {
-  stripe = round.request(helper)?.stripe else return
+  stripe = round.unanswered(helper)?.stripe else return
   edit work = @begun.get(stripe) else return round.ask(helper, Clock.monotonic())
   if is_skip {
     work.skipped.add(helper)
@@ -118,8 +118,8 @@ test "stripes are taken in the order that the model says, up to the limit and pa
       == if model.in_hand is some(held) { :collecting(Stripe(held)) } else { :stuck }
     expect model.begun.size <= 17
     for helper in helpers {
-      if round.request(helper) is none { round.ask(helper, Clock.monotonic()) }
-      if round.owed(helper) is some(Request { stripe, .. }) {
+      if round.unanswered(helper) is none { round.ask(helper, Clock.monotonic()) }
+      if round.owed(helper) is some(Send { stripe, .. }) {
         expect model.missing.has(stripe) and not model.damaged[helper].has(stripe)
       }
     }
@@ -147,6 +147,6 @@ test "when a helper's minute is up, one that has yet to answer for another strip
   round.skip(3, 1)
 
   round.expire(1, start + 60s)
-  expect round.request(2) == Request { stripe: 1, until: start + 110s }
-  expect round.request(3) == Request { stripe: 2, until: start + 120s }
+  expect round.unanswered(2) == Send { stripe: 1, until: start + 110s }
+  expect round.unanswered(3) == Send { stripe: 2, until: start + 120s }
 }

@@ -19,14 +19,15 @@ pub type Phase =
   | collecting(Stripe)  // This is the stripe in hand.
   | stuck               // There's no stripe to take.
 
-pub data Request { stripe: Stripe, until: MonotonicTime }
+// A SEND that a helper has until that time to answer.
+pub data Send { stripe: Stripe, until: MonotonicTime }
 
 pub type Round {
   pub readonly board: Board,
   pub readonly phase: Phase = :calling,
   pub readonly start_by: MonotonicTime = MonotonicTime.distant_future(),  // when :calling ends
   seats: Map<Position, Seat> = Map(),
-  requests: Map<Position, Request> = Map(),  // A connection answers one at a time.
+  sends: Map<Position, Send> = Map(),  // A connection answers one at a time.
 }
   // The stripe in hand is workable, and a stuck stripe holds up none that the limit allows.
   claim is_current(@phase, @board)
@@ -36,22 +37,22 @@ pub type Round {
     if has(@board.offers.fragments, position) { @seats.has(position) }
   }
 
-  // Only a library that's offering has a request to answer, and its stripe is never forgotten.
+  // Only a library that's offering has a SEND to answer, and its stripe is never forgotten.
   claim every position: Position {
-    if @requests.get(position) is some(request) {
+    if @sends.get(position) is some(send) {
       has(@board.offers.fragments, position)
         and @phase is not :calling
-        and (@board.begun.has(request.stripe)
-          or @board.tally.rebuilt.contains(request.stripe)
-          or @board.unreadable.contains(request.stripe))
+        and (@board.begun.has(send.stripe)
+          or @board.tally.rebuilt.contains(send.stripe)
+          or @board.unreadable.contains(send.stripe))
     }
   }
 
   // It stays with a stripe while that's workable, and then takes the lowest that it may.
   claim every method { follows(old @phase, @phase, @board) }
 
-  // Only these two make a request, and no method moves the deadline of one that stands.
-  claim every method except [ask, expire] { @has_no_new_request(old self) }
+  // Only these two make a SEND, and no method moves the deadline of one that stands.
+  claim every method except [ask, expire] { @has_no_new_send(old self) }
 
   // Only these touch what has arrived or failed. No offer, skip or departure does.
   claim every method except [deliver, give_up_pieces, mark_unreadable] { @continues(old self) }
@@ -93,15 +94,15 @@ pub spec fn Round.continues(self, before: Round) -> Bool {
     and identical(@board.unreadable, before.board.unreadable)
 }
 
-pub spec fn Round.has_no_new_request(self, before: Round) -> Bool {
+pub spec fn Round.has_no_new_send(self, before: Round) -> Bool {
   every position: Position {
-    @request(position) is none or @request(position) == before.request(position)
+    @unanswered(position) is none or @unanswered(position) == before.unanswered(position)
   }
 }
 
-pub spec fn Round.has_other_requests_of(self, before: Round, position: Position) -> Bool {
+pub spec fn Round.has_other_sends_of(self, before: Round, position: Position) -> Bool {
   every other: Position {
-    other == position or @request(other) == before.request(other)
+    other == position or @unanswered(other) == before.unanswered(other)
   }
 }
 
@@ -163,10 +164,10 @@ pub fn Round.call_in(
   claim if (old self).is_deserted() { @start_by == start_by }
 
   // A library that stays chosen for a stripe gains no time by offering again.
-  claim @has_other_requests_of(old self, position)
-  claim @request(position)
+  claim @has_other_sends_of(old self, position)
+  claim @unanswered(position)
     == if (old self).awaits(position) and @phase == old @phase and @needs(position) {
-      (old self).request(position)
+      (old self).unanswered(position)
     } else {
       none
     }
@@ -176,7 +177,7 @@ pub fn Round.call_in(
   @seats[position] = seat
   @board.offer(position, cost)
   @phase = go_on(edit @board, @phase)
-  if not (was_awaited and @awaits(position)) { @requests.swap_remove(position) }
+  if not (was_awaited and @awaits(position)) { @sends.swap_remove(position) }
   if not @waits_for(survivors) { @stop_calling() }
 }
 
@@ -217,7 +218,7 @@ pub spec fn Round.has_seat(self, position: Position) -> Bool { @seats.has(positi
 pub fn Round.leave(edit self, position: Position) {
   // The library that left is no longer counted on for more, and the others still are.
   claim not @seats.has(position) and @has_other_seats_of(old self, position)
-  claim @is_without(old self, position) and @has_other_requests_of(old self, position)
+  claim @is_without(old self, position) and @has_other_sends_of(old self, position)
   claim if not has(old @board.offers.fragments, position) {
     identical(@board, old @board) and @phase == old @phase
   }
@@ -240,7 +241,7 @@ pub fn Round.lose(edit self, position: Position, survivors: FragmentSet) {
 pub fn Round.set_damage(edit self, take damage: Damage) {
   claim identical(@board.damage, damage) and (@phase is :calling) == (old @phase is :calling)
   claim identical(@seats, old @seats) and identical(@board.offers, old @board.offers)
-  claim identical(@requests, old @requests) and @board.has_skips_of(old @board)
+  claim identical(@sends, old @sends) and @board.has_skips_of(old @board)
 
   @board.set_damage(damage)
   @phase = go_on(edit @board, @phase)
@@ -248,9 +249,9 @@ pub fn Round.set_damage(edit self, take damage: Damage) {
 
 fn Round.withdraw(edit self, position: Position) {
   claim @is_without(old self, position) and identical(@seats, old @seats)
-  claim @has_other_requests_of(old self, position)
+  claim @has_other_sends_of(old self, position)
 
-  @requests.swap_remove(position)
+  @sends.swap_remove(position)
   @board.withdraw(position)
   @phase = go_on(edit @board, @phase)
 }
@@ -292,73 +293,73 @@ pub fn Round.needs(self, position: Position) -> Bool {
 }
 
 // What the library was last asked for, unless it has answered in time.
-pub fn Round.request(self, position: Position) -> Request? { @requests.get(position) }
+pub fn Round.unanswered(self, position: Position) -> Send? { @sends.get(position) }
 
 // It's chosen for the stripe in hand, and has been asked for that.
 pub fn Round.awaits(self, position: Position) -> Bool {
-  @needs(position) and @request(position) is some(request) and @phase == :collecting(request.stripe)
+  @needs(position) and @unanswered(position) is some(send) and @phase == :collecting(send.stripe)
 }
 
-// Returns the library's request if that's still one to send. It is even if the plan has changed or
+// Returns the library's SEND if that still needs an answer. It is even if the plan has changed or
 // its stripe has been set aside, but not once that's rebuilt, unreadable, or reported damaged in
 // its fragment.
-pub fn Round.owed(self, position: Position) -> Request? {
-  request = try @request(position)
-  if @board.may_ask(position, request.stripe) { request } else { none }
+pub fn Round.owed(self, position: Position) -> Send? {
+  send = try @unanswered(position)
+  if @board.may_ask(position, send.stripe) { send } else { none }
 }
 
 // Starts a chosen library's minute. Its connection has no answer to wait for, so this also drops a
-// request that's no longer owed.
+// SEND that's no longer owed.
 pub fn Round.ask(edit self, position: Position, now: MonotonicTime) {
-  claim identical(self, Round { ..old self, requests: @requests })
-  claim @has_other_requests_of(old self, position)
-  claim @request(position) == ((old self).owed(position) else (old self).new_request(position, now))
+  claim identical(self, Round { ..old self, sends: @sends })
+  claim @has_other_sends_of(old self, position)
+  claim @unanswered(position) == ((old self).owed(position) else (old self).new_send(position, now))
 
   if @owed(position) is not none { return }
   if @phase is :collecting(stripe) and @needs(position) {
-    @requests[position] = Request { stripe, until: now + upload_time }
+    @sends[position] = Send { stripe, until: now + upload_time }
   } else {
-    @requests.swap_remove(position)
+    @sends.swap_remove(position)
   }
 }
 
-pub spec fn Round.new_request(self, position: Position, now: MonotonicTime) -> Request? {
+pub spec fn Round.new_send(self, position: Position, now: MonotonicTime) -> Send? {
   :collecting(stripe) = @phase else return none
-  if @needs(position) { Request { stripe, until: now + 60s } } else { none }
+  if @needs(position) { Send { stripe, until: now + 60s } } else { none }
 }
 
 // Does without a library whose minute is up. Those who take over are asked here and now, or its
 // next offer could displace them before their connections had woken. One that has yet to answer for
-// another stripe isn't, since its minute would start before it could be sent the request.
+// another stripe isn't, since its minute would start before it could be sent the SEND.
 pub fn Round.expire(edit self, position: Position, now: MonotonicTime) {
   claim identical(@seats, old @seats)
   claim if (old self).is_overdue(position, now) {
-    @is_without(old self, position) and @request(position) is none and every other: Position {
+    @is_without(old self, position) and @unanswered(position) is none and every other: Position {
       other == position
-        or @request(other) == ((old self).request(other) else @new_request(other, now))
+        or @unanswered(other) == ((old self).unanswered(other) else @new_send(other, now))
     }
   } else {
     identical(self, old self)
   }
 
-  if @request(position) is some(request) and request.until <= now {
+  if @unanswered(position) is some(send) and send.until <= now {
     @withdraw(position)
     spec replanned = self
     for other in 0..max_fragments {
-      invariant identical(self, Round { ..replanned, requests: @requests })
+      invariant identical(self, Round { ..replanned, sends: @sends })
       invariant every it: Position {
-        @request(it)
-          == (replanned.request(it)
-            else if it < other { replanned.new_request(it, now) } else { none })
+        @unanswered(it)
+          == (replanned.unanswered(it)
+            else if it < other { replanned.new_send(it, now) } else { none })
       }
 
-      if @request(other) is none { @ask(other, now) }
+      if @unanswered(other) is none { @ask(other, now) }
     }
   }
 }
 
 pub spec fn Round.is_overdue(self, position: Position, now: MonotonicTime) -> Bool {
-  @request(position) is some(request) and now >= request.until
+  @unanswered(position) is some(send) and now >= send.until
 }
 
 // A round doesn't give up. If it may take any stripe, it's asking a library that's connected.
@@ -408,7 +409,7 @@ pub fn Round.largest_set_aside(self) -> (Int, Stripe)? {
 pub fn Round.give_up_pieces(edit self, stripe: Stripe) {
   require @can_give_up(stripe)
   claim @board.has_given_up(old @board, stripe) and identical(@board.tally, old @board.tally)
-  claim identical(@seats, old @seats) and identical(@requests, old @requests)
+  claim identical(@seats, old @seats) and identical(@sends, old @sends)
   claim identical(@board.offers, old @board.offers)
 
   @board.give_up_pieces(stripe)
@@ -422,7 +423,7 @@ pub fn Round.skip(edit self, position: Position, stripe: Stripe) {
   require @board.begun.has(stripe)
   claim @board.has_skipped(old @board, stripe, position) and @has_answered(old self, position)
 
-  @requests.swap_remove(position)
+  @sends.swap_remove(position)
   @board.skip(stripe, position)
   @phase = go_on(edit @board, @phase)
 }
@@ -440,27 +441,27 @@ pub fn Round.deliver(
   claim if result is :rebuilt(bytes) { record.fits(@board.lost, bytes) }
   claim @board.has_taken(old @board, stripe, position, result) and @has_answered(old self, position)
 
-  @requests.swap_remove(position)
+  @sends.swap_remove(position)
   delivery = @board.deliver(stripe, position, piece, record)
   @phase = go_on(edit @board, @phase)
   delivery
 }
 
-// Goes on without a stripe whose checksums can't be read. The requests for it are no longer owed.
+// Goes on without a stripe whose checksums can't be read. The SENDs for it are no longer owed.
 pub fn Round.mark_unreadable(edit self, position: Position, stripe: Stripe) {
   require @board.begun.has(stripe)
   claim @board.has_marked(old @board, stripe) and @has_answered(old self, position)
   claim identical(@board.tally, old @board.tally)
 
-  @requests.swap_remove(position)
+  @sends.swap_remove(position)
   @board.mark_unreadable(stripe)
   @phase = go_on(edit @board, @phase)
 }
 
-// Its request is over. The others' time runs on, and nobody's offer is lost.
+// Its SEND is over. The others' time runs on, and nobody's offer is lost.
 pub spec fn Round.has_answered(self, before: Round, position: Position) -> Bool {
-  @request(position) is none
-    and @has_other_requests_of(before, position)
+  @unanswered(position) is none
+    and @has_other_sends_of(before, position)
     and identical(@seats, before.seats)
     and identical(@board.offers, before.board.offers)
 }

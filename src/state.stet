@@ -22,7 +22,7 @@ import ./parity { FragmentSet, Position, max_fragments }
 import ./planner { Cost }
 import ./protocol { Target }
 import ./rejection { Rejection }
-import ./round { Request, Round, Seat, somebody_is_asked }
+import ./round { Send, Round, Seat, somebody_is_asked }
 import ./runs { Run, Runs, Tally }
 
 const max_collections_per_curator = 1_000

@@ -105,7 +105,7 @@ test "a repair that was saved with a count has rebuilt its first stripes, and go
   state.finish("cy", target)
 }
 
-test "a request that hasn't been sent yet is dropped if its stripe is reported damaged" {
+test "a SEND that hasn't gone out yet is dropped if its stripe is reported damaged" {
   var state = State {}
   state.add_mirrored("maps", 2)
   state.report_loss(

@@ -142,7 +142,7 @@ test "a piece still counts if it was asked for before its stripe was reported da
   })
 }
 
-test "a request isn't repeated on a new connection once its stripe is reported damaged" {
+test "a SEND isn't repeated on a new connection once its stripe is reported damaged" {
   with_server(() => {
     var shelf = Shelf(stripes: 2).register()
     shelf.lose_a()
@@ -206,7 +206,7 @@ test "when damage is reported just as its stripe comes up, the repair goes on wi
       _ = tasks.all(() => shelf.answer("cy"), () => send("curator", "DAMAGED c b 1"))
     })
 
-    // A request that went out before the report may have been answered.
+    // A SEND that went out before the report may have been answered.
     shelf.run()
     was_asked = shelf.asked("bo").has(1) and shelf.asked("cy").has(1)
     expect shelf.missing() == if was_asked { "OK" } else { "OK 1" }

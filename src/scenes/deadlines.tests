@@ -92,9 +92,9 @@ test "offers that come just as a helper's minute ends don't keep another from be
 // ## A model of who is asked, and until when
 
 // A SEND that hasn't been answered.
-data Request { stripe: Int, until: Duration }
+data Send { stripe: Int, until: Duration }
 
-data Helper { connection: Text, cost: Int, request: Request? = none, unread: Text = "" }
+data Helper { connection: Text, cost: Int, unanswered: Send? = none, unread: Text = "" }
 
 // Each library has a copy of the lost fragment, so the cheapest is the one that's chosen.
 data Model {
@@ -111,21 +111,21 @@ fn Model.chosen(self) -> Text? {
 // Asks the chosen library, unless it has yet to answer.
 fn Model.ask(edit self, until: Duration) {
   edit helper = @helpers.get(@chosen() else return) else panic("it's connected")
-  if helper.request is none {
-    helper.request = Request { stripe: @rebuilt, until }
+  if helper.unanswered is none {
+    helper.unanswered = Send { stripe: @rebuilt, until }
     helper.unread = "SEND {@rebuilt} 4"
   }
 }
 
 fn Model.offer(edit self, library: Text, cost: Int) {
   was_chosen = @chosen() == library
-  earlier = @helpers.get(library)?.request
+  earlier = @helpers.get(library)?.unanswered
   connection = "{library}/{@now}"
   @helpers[library] = Helper { connection, cost }
   stays_chosen = was_chosen and @chosen() == library
   @ask(
-    if stays_chosen and earlier is some(request) and request.stripe == @rebuilt {
-      request.until
+    if stays_chosen and earlier is some(unanswered) and unanswered.stripe == @rebuilt {
+      unanswered.until
     } else {
       @now + 60s
     }
@@ -135,8 +135,8 @@ fn Model.offer(edit self, library: Text, cost: Int) {
 
 fn Model.upload(edit self, library: Text) {
   edit helper = @helpers.get(library) else return
-  if helper.request?.stripe != 0 { return }  // The second stripe would end the repair.
-  helper.request = none
+  if helper.unanswered?.stripe != 0 { return }  // The second stripe would end the repair.
+  helper.unanswered = none
   heard = @stage.shelf.upload(helper.connection, 0)
   reply = if @rebuilt == 0 { "OK" } else { "ERR late" }
   @rebuilt = 1
@@ -171,7 +171,7 @@ fn Model.check(edit self) {
 // Lets time pass. Each library is there just before its minute is up, and gone just after.
 fn Model.advance(edit self, to: Duration) {
   loop {
-    due = @helpers.filter_map((library, helper) => ((try helper.request).until, library)).min()
+    due = @helpers.filter_map((library, helper) => ((try helper.unanswered).until, library)).min()
       else break
     (until, library) = due
     if until > to { break }
@@ -197,7 +197,7 @@ test "a chosen helper has a minute from when it's asked, whoever offers, uploads
     model.helpers["p"] = Helper {
       connection: "p",
       cost: 1,
-      request: Request { stripe: 0, until: 60s },
+      unanswered: Send { stripe: 0, until: 60s },
     }
 
     model.helpers["q"] = Helper { connection: "q", cost: 5 }

@@ -98,7 +98,7 @@ pub fn State.redirect(
   claim if fails { identical(self, old self) }
 
   // That repair has the new replacement, and nothing else changes. So no stripe is lost, and each
-  // round has the offers, requests, deadlines, pieces, failures and skips that it had.
+  // round has the offers, SENDs, deadlines, pieces, failures and skips that it had.
   claim identical(self, State { ..old self, repairs: @repairs })
   claim if succeeds {
     @key_of(target) returns named and every key: RepairKey {

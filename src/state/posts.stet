@@ -52,12 +52,12 @@ pub fn State.call_in(
       and (old @rounds).row(post.repair) is some(was)
       and @rounds.row(post.repair) is some(round) {
     stays = was.needs(post.position)
-      and was.request(post.position) is some(request)
-      and was.phase == :collecting(request.stripe)
+      and was.unanswered(post.position) is some(send)
+      and was.phase == :collecting(send.stripe)
       and round.phase == was.phase
       and round.needs(post.position)
       and not was.is_overdue(post.position, now)
-    round.request(post.position) == if stays { was.request(post.position) } else { none }
+    round.unanswered(post.position) == if stays { was.unanswered(post.position) } else { none }
   }
 
   (name, lost) = post.repair
@@ -111,8 +111,8 @@ pub fn State.ask(edit self, post: Post, now: MonotonicTime) {
   // A library is asked just when the plan needs it, and has a minute from then.
   claim if (old self).round_of(post) is some(was) {
     @round_of(post) is some(round)
-      and round.request(post.position)
-        == (was.owed(post.position) else was.new_request(post.position, now))
+      and round.unanswered(post.position)
+        == (was.owed(post.position) else was.new_send(post.position, now))
   }
 
   @edit_round(post, round => round.ask(post.position, now))
@@ -129,7 +129,7 @@ pub fn State.leave(edit self, post: Post, now: MonotonicTime) {
   // If its minute is up, those who take over have been asked, or have yet to answer.
   claim if (old self).round_of(post) is some(was) and was.is_overdue(post.position, now) {
     @rounds.row(post.repair) is some(round) and every other: Position {
-      if round.needs(other) { round.request(other) is not none }
+      if round.needs(other) { round.unanswered(other) is not none }
     }
   }
 
@@ -151,7 +151,7 @@ spec fn State.has_withdrawn(self, before: State, post: Post) -> Bool {
 pub type Duty =
   | wait_for_others(until: MonotonicTime)
   | stand_by
-  | ask  // It's needed and hasn't been asked yet, or its last request is no longer owed.
+  | ask  // It's needed and hasn't been asked yet, or its last SEND is no longer owed.
   | upload(Stripe, size: Size, until: MonotonicTime)
   | done
 
@@ -163,10 +163,10 @@ pub fn State.duty(self, post: Post) -> Duty {
       :wait_for_others(until) => live.phase is :calling and until == live.start_by
       :stand_by => live.phase is not :calling
         and not live.needs(post.position)
-        and live.request(post.position) is none
+        and live.unanswered(post.position) is none
       :ask => live.owed(post.position) is none
-        and (live.needs(post.position) or live.request(post.position) is not none)
-      :upload(stripe, size, until) => live.request(post.position) == Request { stripe, until }
+        and (live.needs(post.position) or live.unanswered(post.position) is not none)
+      :upload(stripe, size, until) => live.unanswered(post.position) == Send { stripe, until }
         and not live.board.holds(post.position, stripe)
         and @size_of(post.repair.0, stripe) == size
       :done => false
@@ -183,13 +183,13 @@ pub fn State.duty(self, post: Post) -> Duty {
 
   round = @round_of(post) else return :done
   if round.phase is :calling { return :wait_for_others(round.start_by) }
-  request = round.owed(post.position) else {
-    is_idle = not round.needs(post.position) and round.request(post.position) is none
+  send = round.owed(post.position) else {
+    is_idle = not round.needs(post.position) and round.unanswered(post.position) is none
     return if is_idle { :stand_by } else { :ask }
   }
 
   collection = @collections.get(post.repair.0) else panic("a collection is never removed")
-  :upload(request.stripe, collection.size_of(request.stripe), request.until)
+  :upload(send.stripe, collection.size_of(send.stripe), send.until)
 }
 
 // A repair doesn't give up. Once its round has begun, if any missing stripe is workable and within
@@ -209,7 +209,7 @@ fn State.is_late(self, post: Post, stripe: Stripe) -> Bool {
   claim if @rounds.row(post.repair) is some(live) and live.is_seated(post.position, post.seat) {
     result != live.board.begun.has(stripe)
       and (not @is_valid()
-        or live.request(post.position)?.stripe != stripe
+        or live.unanswered(post.position)?.stripe != stripe
         or result == (@has_rebuilt(post.repair, stripe) or live.board.unreadable.contains(stripe)))
   } else {
     result

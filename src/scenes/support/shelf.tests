@@ -179,13 +179,13 @@ pub fn Shelf.answer(edit self, connection: Str, reply: Str = "OK") {
 }
 
 fn Shelf.send_piece(edit self, connection: Str) -> Text {
-  stripe = @take_request(connection)
+  stripe = @take_pending(connection)
   @uploads += 1
   @hear_reply(connection, @upload(connection, stripe))
 }
 
 pub fn Shelf.skip(edit self, connection: Str) {
-  _ = @take_request(connection)
+  _ = @take_pending(connection)
   expect @hear_reply(connection, send(connection, "SKIP")) == "OK"
 }
 
@@ -222,7 +222,7 @@ pub fn Shelf.listen(edit self) {
   for connection in @helpers.keys() { @hear(connection, receive(connection)) }
 }
 
-fn Shelf.take_request(edit self, connection: Str) -> Int {
+fn Shelf.take_pending(edit self, connection: Str) -> Int {
   stripe = @pending(connection) else panic("{connection} hasn't been asked")
   edit helper = @helpers.get(connection) else panic("it has offered")
   helper.answered += 1
