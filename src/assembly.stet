@@ -27,7 +27,8 @@ pub type Plan =
   | insufficient             // What's available doesn't determine the lost fragment.
   | mismatch                 // A set of helpers has failed, and there's none left to choose.
 
-pub type Delivery = damaged | accepted | rebuilt(List<u8>)
+// A piece is bad if it doesn't have the size and the checksum that are recorded for it.
+pub type Delivery = bad | accepted | rebuilt(List<u8>)
 
 pub type Assembly {
   pub readonly equations: List<FragmentSet>,
@@ -248,8 +249,8 @@ pub proof fn one_wrong_piece_is_got_past(
 // Takes a piece. It's kept even if the plan has changed since it was asked for, because it may make
 // a cheaper one possible.
 pub fn Assembly.deliver(edit self, position: Position, piece: Piece, record: Record) -> Delivery {
-  claim (result is :damaged) == not record.fits(position, piece)
-  claim if result is :damaged { identical(self, old self) }
+  claim (result is :bad) == not record.fits(position, piece)
+  claim if result is :bad { identical(self, old self) }
   claim if result is :rebuilt(stripe) { record.fits(@lost, stripe) }
 
   // A good piece is kept with the others until the stripe is rebuilt.
@@ -289,7 +290,7 @@ pub fn Assembly.deliver(edit self, position: Position, piece: Piece, record: Rec
   claim if result is :accepted { @is_unfinished() }
   claim @skipped == old @skipped
 
-  if not record.matches(position, piece) { return :damaged }
+  if not record.matches(position, piece) { return :bad }
 
   @pieces[position] = piece
   @sources.arrived |= only(position)

@@ -21,7 +21,7 @@ pub type Board {
   pub readonly damage: Damage,
   pub readonly offers: Offers = Offers {},
   pub readonly begun: Map<Stripe, Assembly> = Map(),  // the stripe in hand, and those set aside
-  pub readonly unreadable: Runs = Runs(),  // The server's disk has damaged their checksums.
+  pub readonly unreadable: Runs = Runs(),  // The server's disk has corrupted their checksums.
   searched: Size = 0,  // Saves passing over the same stuck stripes again for each one that's taken.
 }
   // Only a missing stripe is worked on, and it never sits on pieces that are enough.
@@ -386,12 +386,12 @@ pub fn Board.deliver(
 ) -> Delivery {
   require @begun.has(stripe)
   claim @has_taken(old self, stripe, position, result) and identical(@offers, old @offers)
-  claim (result is :damaged) == not record.fits(position, piece)
+  claim (result is :bad) == not record.fits(position, piece)
   claim if result is :rebuilt(bytes) { record.fits(@lost, bytes) }
 
   edit assembly = @begun.get(stripe) else panic("the stripe has been begun")
   delivery = assembly.deliver(position, piece, record)
-  if delivery is :damaged { assembly.skip(position) }
+  if delivery is :bad { assembly.skip(position) }
   if delivery is :rebuilt(_) {
     @begun.swap_remove(stripe)
     @tally.rebuilt.add(Run { first: stripe, end: stripe + 1 })
@@ -414,7 +414,7 @@ pub spec fn Board.has_taken(
         or (@keeps_pieces_in(before, other) and @skipped(other) == before.skipped(other))
     })
     and match delivery {
-      :damaged => identical(@tally, before.tally)
+      :bad => identical(@tally, before.tally)
         and @keeps_pieces_in(before, stripe)
         and @has_skipped(before, stripe, position)
       :accepted => identical(@tally, before.tally)

@@ -78,7 +78,7 @@ fn collect(
   match deliver(post, stripe, Frozen.of(bytes)) {
     :accepted => connection.send("OK\n")
     :late => connection.send("ERR late\n")
-    :damaged => {
+    :bad => {
       Log.line("{post.library}'s piece of stripe {stripe} of {post.repair.0} is damaged")
       connection.send("ERR checksum\n")
     }

@@ -44,7 +44,7 @@ fn run_listener(address: net.Address, settings: talk.Settings) {
   if not has_listened { tasks.quit(1) }
 }
 
-// The exit code is 2 for a bad setting, 3 if the data is in use, 4 if it's damaged, and 1 for any
+// The exit code is 2 for a bad setting, 3 if the data is in use, 4 if it's corrupt, and 1 for any
 // other failure.
 fn main() {
   system.private_file_modes()  // so that this machine's other users can't read what it saves

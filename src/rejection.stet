@@ -17,4 +17,4 @@ pub type Rejection =
   | insufficient   // It can't be rebuilt from the libraries that have called in.
   | unrecoverable  // It can't be rebuilt from all of the surviving fragments either.
   | mismatch       // Each way that was tried gave the wrong checksum, or the saved copy has one.
-  | unreadable     // It can't be rebuilt, since the server's disk has damaged its checksums.
+  | unreadable     // It can't be rebuilt, since the server's disk has corrupted its checksums.

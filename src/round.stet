@@ -437,7 +437,7 @@ pub fn Round.deliver(
   record: Record,
 ) -> Delivery {
   require @board.begun.has(stripe)
-  claim (result is :damaged) == not record.fits(position, piece)
+  claim (result is :bad) == not record.fits(position, piece)
   claim if result is :rebuilt(bytes) { record.fits(@board.lost, bytes) }
   claim @board.has_taken(old @board, stripe, position, result) and @has_answered(old self, position)
 

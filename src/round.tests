@@ -65,19 +65,19 @@ test "when a helper leaves, the new plan reuses what has arrived, even from the 
   expect round.phase == :stuck
 }
 
-test "a damaged piece isn't used, and its library is asked again for the next stripe" {
+test "a bad piece isn't used, and its library is asked again for the next stripe" {
   var round = full_round()
-  expect round.deliver(p, 0, Frozen.of([0x34]), record_of(contents)) == :damaged
+  expect round.deliver(p, 0, Frozen.of([0x34]), record_of(contents)) == :bad
   expect round.asked() == [b, c, q]
   for position in [b, c] { expect round.send(position) == :accepted }
   expect round.send(q) == :rebuilt([0x11])
   expect round.asked() == [b, p]
 }
 
-test "a piece of the wrong size is damaged, even if the curator recorded its checksum" {
+test "a piece of the wrong size is bad, even if the curator recorded its checksum" {
   var round = full_round(), record = record_of(contents)
   record.checksums[b] = sha256.sha256("long")
-  expect round.deliver(b, 0, Frozen.of(copy "long".bytes), record) == :damaged
+  expect round.deliver(b, 0, Frozen.of(copy "long".bytes), record) == :bad
 }
 
 test "a parity that was wrong from the start yields no stripe, and another is tried" {

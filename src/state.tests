@@ -41,7 +41,7 @@ test "sweeping removes all of a closed repair's stripes, and no others" {
   expect state.download("ann", open, 1) == [1]
 }
 
-test "a stripe that has gone bad since it was saved isn't served" {
+test "a stripe that has been corrupted since it was saved isn't served" {
   var state = State {}
   target = state.add_rebuilt("maps", 1)
   state.stripes.put(("maps", 0), RebuiltStripe { bytes: [9] })

@@ -1,4 +1,4 @@
-// A bit of a saved stripe or checksum goes bad on the server's own disk.
+// A bit of a saved stripe or checksum is flipped on the server's own disk.
 import sim
 import server/scenarios { checkpoint, day, main_host, send_sigterm, start, wait }
 import ./support/scene { ask, restart, send, sign_in, with_server }
@@ -11,7 +11,7 @@ const block_size = 4_096
 
 // Flips one bit of those bytes in each of the store's files that has them. The store panics in any
 // task that reads them.
-fn damage(bytes: [u8]) {
+fn corrupt(bytes: [u8]) {
   sim.allow_panics(1_000)
   is_found = main_host().edit_disk(disk => {
     var count = 0
@@ -30,9 +30,9 @@ fn damage(bytes: [u8]) {
 
 // Flips that bit back, as copying the file from a backup would.
 fn mend(bytes: [u8]) {
-  var damaged = copy bytes
-  damaged[bytes.size / 2] ^= 1
-  damage(damaged)
+  var corrupted = copy bytes
+  corrupted[bytes.size / 2] ^= 1
+  corrupt(corrupted)
 }
 
 fn is_on_disk(bytes: [u8]) -> Bool {
@@ -63,10 +63,10 @@ fn rebuilt_shelf(stripes: Int, stripe_size: Size) -> Shelf {
   shelf
 }
 
-test "a damaged stripe is a mismatch, and its repair can be canceled and done again" {
+test "a corrupt stripe is a mismatch, and its repair can be canceled and done again" {
   with_server(() => {
     var shelf = rebuilt_shelf(10, block_size)
-    damage(shelf.piece("ann", 3))
+    corrupt(shelf.piece("ann", 3))
     expect shelf.refused("ERR mismatch") == [3]
 
     since = checkpoint()
@@ -81,15 +81,15 @@ test "a damaged stripe is a mismatch, and its repair can be canceled and done ag
   })
 }
 
-test "a fragment can be kept after one of its stripes is damaged" {
+test "a fragment can be kept after one of its stripes is corrupt" {
   with_server(() => {
     shelf = rebuilt_shelf(10, block_size)
     expect shelf.refused("ERR mismatch") == []
     restart()
-    damage(shelf.piece("ann", 3))
+    corrupt(shelf.piece("ann", 3))
     expect send("fay", "KEPT c a") == "OK"
 
-    // Each start finds the closed repair with its damaged stripe still there.
+    // Each start finds the closed repair with its corrupt stripe still there.
     for _ in 0..3 {
       wait(10s)
       expect send("fay", "SHOW c") == "OK curator 40960 4096 10/10 a@fay b@bo p@cy=a^b"
@@ -98,20 +98,20 @@ test "a fragment can be kept after one of its stripes is damaged" {
   })
 }
 
-test "a rebuilt stripe whose checksum is damaged is a mismatch" {
+test "a rebuilt stripe whose checksum is corrupt is a mismatch" {
   with_server(() => {
     shelf = rebuilt_shelf(100, 4)
-    damage(shelf.checksum("ann", 50))
+    corrupt(shelf.checksum("ann", 50))
     refused = shelf.refused("ERR mismatch")
     expect refused.has(50) and not refused.has(0) and not refused.has(99)
     expect send("fay", "KEPT c a") == "OK"
   })
 }
 
-test "a closed repair with a damaged stripe holds up no other's removal, and goes once it's mended" {
+test "a closed repair with a corrupt stripe holds up no other's removal, and goes once it's mended" {
   with_server(() => {
     var shelf = rebuilt_shelf(10, block_size)
-    damage(shelf.piece("ann", 3))
+    corrupt(shelf.piece("ann", 3))
     since = checkpoint()
     for request in ["CANCEL c a", "LOST c b fay"] { expect send("curator", request) == "OK" }
     for library in ["ann", "cy"] { shelf.enlist(library, fragment: "b") }
@@ -133,10 +133,10 @@ test "a closed repair with a damaged stripe holds up no other's removal, and goe
 }
 
 // This is a limit of the store, which counts the rows of each table as it opens.
-test "damage to a file's first checksums keeps the store from opening, and the log names the file" {
+test "corruption of a file's first checksums keeps the store from opening, and the log names the file" {
   with_server(() => {
     shelf = rebuilt_shelf(100, 4)
-    damage(shelf.checksum("ann", 0))
+    corrupt(shelf.checksum("ann", 0))
     since = checkpoint()
     start([])
     expect since.exit_codes() == [0, 4] and since.was_logged(".table is damaged")
@@ -152,10 +152,10 @@ fn lost_shelf(stripes: Int) -> Shelf {
   shelf
 }
 
-test "the stripes whose checksums are damaged are passed over, and the rest are rebuilt" {
+test "the stripes whose checksums are corrupt are passed over, and the rest are rebuilt" {
   with_server(() => {
     var shelf = lost_shelf(100)
-    damage(shelf.checksum("bo", 50))
+    corrupt(shelf.checksum("bo", 50))
     restart()
     for library in ["bo", "cy"] { shelf.enlist(library) }
     late = shelf.run_with_late_pieces()
@@ -175,7 +175,7 @@ test "the stripes whose checksums are damaged are passed over, and the rest are 
 test "an unreadable stripe isn't asked for again until a restart, when it may have been mended" {
   with_server(() => {
     var shelf = lost_shelf(100)
-    for stripe in [30, 60] { damage(shelf.checksum("bo", stripe)) }
+    for stripe in [30, 60] { corrupt(shelf.checksum("bo", stripe)) }
     for library in ["bo", "cy"] { shelf.enlist(library) }
     expect shelf.run_with_late_pieces().size == 32 and shelf.status() == "OK fay 68/100 unreadable"
 
@@ -196,7 +196,7 @@ test "a repair of damage passes over an unreadable stripe, and serves just the o
     var shelf = Shelf(stripes: 100, name: "k").register()
     wait_for_files()
     send_sigterm()
-    damage(shelf.checksum("bo", 50))
+    corrupt(shelf.checksum("bo", 50))
     restart(["curator"])
 
     sign_in("ann")
@@ -212,7 +212,7 @@ test "a repair of damage passes over an unreadable stripe, and serves just the o
   })
 }
 
-// ## Damage anywhere
+// ## Corruption anywhere
 
 const stripe_count = 40
 
@@ -220,7 +220,7 @@ type AnyStripe = Int where 0 <= it < stripe_count
 type Row = stripe(AnyStripe) | checksum(AnyStripe)
 
 // A stripe of 300 bytes shares its block with others, and the first may share it with checksums.
-test "whichever row is damaged, each request is answered, and the server goes on" (
+test "whichever row is corrupt, each request is answered, and the server goes on" (
   row: Row,
   is_kept: Bool,
 ) {
@@ -229,11 +229,11 @@ test "whichever row is damaged, each request is answered, and the server goes on
     shelf = rebuilt_shelf(stripe_count, 300)
     since = checkpoint()
     match row {
-      :stripe(stripe) => damage(shelf.piece("ann", stripe))
-      :checksum(stripe) => damage(shelf.checksum("bo", stripe))
+      :stripe(stripe) => corrupt(shelf.piece("ann", stripe))
+      :checksum(stripe) => corrupt(shelf.checksum("bo", stripe))
     }
 
-    // The store may still have the row in its cache, so the damage needn't show.
+    // The store may still have the row in its cache, so the corruption needn't show.
     refused = shelf.refused("ERR mismatch")
     for stripe in 0..stripe_count {
       reply = ask("curator", "SUMS c {stripe} {shelf.checksums(stripe)}")
@@ -248,8 +248,8 @@ test "whichever row is damaged, each request is answered, and the server goes on
   })
 }
 
-test "whichever checksums are damaged, and whenever, every other stripe is rebuilt" (
-  damaged: Set<AnyStripe>,
+test "whichever checksums are corrupt, and whenever, every other stripe is rebuilt" (
+  corrupted: Set<AnyStripe>,
   moment: AnyStripe,
 ) {
   set_time_limit(120s)
@@ -257,7 +257,7 @@ test "whichever checksums are damaged, and whenever, every other stripe is rebui
     var shelf = lost_shelf(stripe_count)
     for library in ["bo", "cy"] { shelf.enlist(library) }
     shelf.run(end: moment)
-    for stripe in damaged { damage(shelf.checksum("cy", stripe)) }
+    for stripe in corrupted { corrupt(shelf.checksum("cy", stripe)) }
     late = shelf.run_with_late_pieces()
 
     // SUMS shows which checksums can't be read.

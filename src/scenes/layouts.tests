@@ -236,13 +236,13 @@ fn Model.gather(edit self, edit rng: random.Rng) {
   @check(if @is_finished() { heard } else { copy heard.last_items(1) })
 }
 
-type Answer = good | damaged | skip
+type Answer = good | bad | skip
 
 fn Model.answer(edit self, helper: Int, answer: Answer) {
   stripe = @asked.swap_remove(helper) else panic("it was asked")
   is_late = not @missing.has(stripe) or not members(@survivors).has(helper)
   var piece = copy @pieces[stripe][helper]
-  if answer is :damaged { piece[0] ^= 1 }
+  if answer is :bad { piece[0] ^= 1 }
   heard = if answer is :skip {
     send(keepers[helper], "SKIP")
   } else {
@@ -250,8 +250,8 @@ fn Model.answer(edit self, helper: Int, answer: Answer) {
   }
 
   reply = match answer {
-    :good | :damaged if is_late => "ERR late"
-    :damaged => "ERR checksum"
+    :good | :bad if is_late => "ERR late"
+    :bad => "ERR checksum"
     :good | :skip => "OK"
   }
 
@@ -267,7 +267,7 @@ fn Model.take_step(edit self, edit rng: random.Rng) {
   helper = rng.choice(members(@survivors)) else panic("somebody survives")
   roll = rng.below(20)
   if roll < 12 and rng.choice(@asked.keys()) is some(asked) {
-    @answer(asked, if roll < 9 { :good } else if roll < 11 { :damaged } else { :skip })
+    @answer(asked, if roll < 9 { :good } else if roll < 11 { :bad } else { :skip })
   } else if roll == 19 {
     power_loss()
     start([])

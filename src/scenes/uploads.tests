@@ -97,8 +97,8 @@ test "when one helper uploads just as another leaves, its piece is still used" {
 test "a helper with a bad piece is passed over for that stripe only" {
   with_server(() => {
     shelf = maps_in_repair()
-    match each("damaged", "short", "skipped") {
-      "damaged" => expect upload_bytes("di", "junk") == "ERR checksum"
+    match each("altered", "short", "skipped") {
+      "altered" => expect upload_bytes("di", "junk") == "ERR checksum"
       "short" => expect upload_bytes("di", "") == "ERR checksum"
       else => expect send("di", "SKIP") == "OK"
     }

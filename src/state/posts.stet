@@ -251,7 +251,7 @@ pub fn State.mark_unreadable(edit self, post: Post, stripe: Stripe) {
   }
 }
 
-pub type Receipt = accepted | damaged | late
+pub type Receipt = accepted | bad | late
 
 pub fn State.deliver(edit self, post: Post, stripe: Stripe, piece: Piece) -> Receipt {
   claim @keeps_replacements_of(old self)
@@ -276,7 +276,7 @@ pub fn State.deliver(edit self, post: Post, stripe: Stripe, piece: Piece) -> Rec
   delivery = round.deliver(post.position, stripe, piece, record)
   @rounds.put(post.repair, round)
   match take delivery {
-    :damaged => return :damaged
+    :bad => return :bad
     :accepted => {}
     :rebuilt(bytes) => @save_stripe(post.repair, stripe, bytes)
   }
