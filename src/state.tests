@@ -174,7 +174,7 @@ test "a change that takes a repair back, or does more than redirect it, is refus
     Repair { ..repair, replacement: "cy", rebuilt: Runs.below(3) },
     Repair { ..repair, replacement: "cy", reporter: "cy" },
     Repair { ..repair, replacement: "cy", id: "other" },
-    Repair { ..repair, damaged: Runs.below(2) },
+    Repair { ..repair, limited_to: Runs.below(2) },
   )
   expect broken_rule(state, after => after.repairs.put(("maps", 0), changed)) == repairs_rule
 }

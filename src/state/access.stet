@@ -32,7 +32,7 @@ inline fn State.check_may_cancel(self, caller: Name, key: RepairKey, members: Me
 // REDIRECT is for the same two, and only after a loss.
 inline fn State.check_may_redirect(self, caller: Name, key: RepairKey, members: Members) {
   @check_may_cancel(caller, key, members)
-  if @repair(key).damaged is not none { fail Rejection.forbidden }
+  if not @repair(key).is_loss() { fail Rejection.forbidden }
 }
 
 // The curator and `entitled` may act for the fragment. Once both have left, the keeper of any other
@@ -96,7 +96,7 @@ spec fn State.may_report_loss(self, library: Name, target: Target, members: Memb
 spec fn State.may_redirect(self, library: Name, target: Target, members: Members) -> Bool {
   @is_in_charge(library, target, members)
     and @repair_of(target) is some(repair)
-    and repair.damaged is none
+    and repair.limited_to is none
 }
 
 spec fn State.is_in_charge(self, library: Name, target: Target, members: Members) -> Bool {

@@ -20,7 +20,7 @@ pub State is saved_state.Stored {
     repairs_only_advance = after.repairs.all_changes(before.repairs, (_, was, now) => {
       repair = now else return true
       old_repair = was else return repair.rebuilt.first_in(0) is none
-      is_redirect = old_repair.damaged is none
+      is_redirect = old_repair.limited_to is none
         and repair == Repair { ..old_repair, replacement: repair.replacement }
       is_redirect
         or (repair.rebuilt.has_all(old_repair.rebuilt)

@@ -19,12 +19,12 @@ pub fn State.report_loss(
   claim if succeeds {
     (old self).may_report_loss(caller, target, members)
       and @repair_of(target) is some(repair)
-      and repair == Repair { id, reporter: caller, replacement, damaged: none, rebuilt: Runs() }
+      and repair == Repair { id, reporter: caller, replacement, limited_to: none, rebuilt: Runs() }
   }
 
   key = @key_of(target)
   @check_may_report_loss(caller, key, members)
-  @open(key, Repair { id, reporter: caller, replacement, damaged: none, rebuilt: Runs() })
+  @open(key, Repair { id, reporter: caller, replacement, limited_to: none, rebuilt: Runs() })
   tell_rounds(edit @rounds, key.0, :loss(key.1, @survivors(key.0)))
 }
 
@@ -41,8 +41,13 @@ pub fn State.report_damage(
     (@is_curator(caller, target.collection) or @keeps(caller, target))
       and @keeps(result, target)
       and @repair_of(target) is some(repair)
-      and repair
-        == Repair { id, reporter: caller, replacement: result, damaged: stripes, rebuilt: Runs() }
+      and repair == Repair {
+        id,
+        reporter: caller,
+        replacement: result,
+        limited_to: stripes,
+        rebuilt: Runs(),
+      }
   }
 
   key = @key_of(target)
@@ -55,7 +60,7 @@ pub fn State.report_damage(
     id,
     reporter: caller,
     replacement: keeper,
-    damaged: stripes,
+    limited_to: stripes,
     rebuilt: Runs(),
   })
 

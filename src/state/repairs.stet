@@ -12,23 +12,29 @@ data Repair {
   id: RepairId,
   reporter: Name,
   replacement: Name,
-  damaged: Runs?,  // It wants these stripes, or all of them if the fragment is lost.
-  rebuilt: Runs,   // These stripes are saved.
+  limited_to: Runs?,  // DAMAGED limits it to the stripes that it names. LOST sets no limit.
+  rebuilt: Runs,      // These stripes are saved.
 }
 
 Repair is store.Row {
   version = 2
+  limited_to as "damaged"
 
   fn upgrade(take old: RepairV1) -> Repair {
     Repair {
       id: old.id,
       reporter: old.reporter,
       replacement: old.replacement,
-      damaged: none,
+      limited_to: none,
       rebuilt: Runs.below(old.rebuilt),
     }
   }
 }
+
+fn Repair.is_loss(self) -> Bool { @limited_to is none }
+
+// A lost fragment isn't damaged, so it has none.
+fn Repair.damaged_stripes(self) -> Runs { @limited_to else Runs() }
 
 // From when stripes were rebuilt in order, and `rebuilt` was their number.
 data RepairV1 { id: RepairId, reporter: Name, replacement: Name, rebuilt: Size = 0 }
@@ -59,11 +65,11 @@ spec fn State.repair_of(self, target: Target) -> Repair? {
 fn State.repair(self, key: RepairKey) -> Repair { @repairs.get(key) else fail Rejection.missing }
 
 spec fn State.is_lost(self, key: RepairKey) -> Bool {
-  @repairs.row(key) is some(repair) and repair.damaged is none
+  @repairs.row(key) is some(repair) and repair.limited_to is none
 }
 
 spec fn State.is_damaged(self, key: RepairKey, stripe: Stripe) -> Bool {
-  @repairs.row(key)?.damaged is some(stripes) and stripes.contains(stripe)
+  @repairs.row(key)?.limited_to is some(stripes) and stripes.contains(stripe)
 }
 
 // The fragments that aren't lost, though they may be damaged.
@@ -77,7 +83,7 @@ fn State.survivors(self, name: Name) -> FragmentSet {
       parity.has(survivors, other) == (other < position and not @is_lost((name, other)))
     }
 
-    is_lost = @repairs.get((name, position)) is some(repair) and repair.damaged is none
+    is_lost = @repairs.get((name, position)) is some(repair) and repair.is_loss()
     if not is_lost { survivors |= parity.only(position) }
   }
 
@@ -102,7 +108,7 @@ fn State.damage(self, name: Name) -> Damage {
       }
     }
 
-    by_position.push(@repairs.get((name, position))?.damaged else Runs())
+    by_position.push(@repairs.get((name, position))?.damaged_stripes() else Runs())
   }
 
   Damage(by_position)
@@ -122,7 +128,7 @@ fn State.tally(self, key: RepairKey) -> Tally {
 
   stripe_count = Size(@collection(key.0).stripe_count())
   repair = @repair(key)
-  Tally { wanted: repair.damaged else Runs.below(stripe_count), rebuilt: repair.rebuilt }
+  Tally { wanted: repair.limited_to else Runs.below(stripe_count), rebuilt: repair.rebuilt }
 }
 
 spec fn State.is_tally_of(self, key: RepairKey, tally: Tally) -> Bool {
@@ -134,7 +140,7 @@ spec fn State.is_tally_of(self, key: RepairKey, tally: Tally) -> Bool {
 
 spec fn State.wants(self, key: RepairKey, stripe: Int) -> Bool {
   repair = @repairs.row(key) else return false
-  if repair.damaged is some(stripes) { return stripes.contains(stripe) }
+  if repair.limited_to is some(stripes) { return stripes.contains(stripe) }
   @collections.row(key.0) is some(collection) and 0 <= stripe < collection.stripe_count()
 }
 
