@@ -5,7 +5,6 @@ import server/store
 import ./parity {
   Contents, FragmentSet, Originals, Position, determines, has, max_fragments, max_parities, only,
 }
-import ./planner
 import ./rejection { Rejection }
 
 pub const max_stripe_size = 1 << 20
@@ -190,10 +189,10 @@ pub fn Collection.equations(self) -> List<FragmentSet> {
   equations
 }
 
-pub fn Collection.can_rebuild(self, lost: Position, offered: FragmentSet) -> Bool {
-  claim result == @is_determined(lost, offered)
+pub fn Collection.can_rebuild(self, lost: Position, known: FragmentSet) -> Bool {
+  claim result == @is_determined(lost, known)
 
-  planner.choose(@equations(), lost, planner.Sources { offered }) is not none
+  parity.is_determined(@equations(), known & ~only(lost), lost)
 }
 
 // ## What a layout means
