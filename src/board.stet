@@ -9,7 +9,8 @@ import ./parity { FragmentSet, Position, determines, has, max_fragments, only }
 import ./planner { Cost }
 import ./runs { Run, Runs, Tally }
 
-// Each stripe that's set aside may hold a piece of every helper's in memory.
+// Each stripe that's set aside may hold a piece of every helper's, until memory is short. The
+// claims spell out README.md's 16 on purpose, so that a change to this constant fails their proofs.
 const max_set_aside = 16
 
 pub data Offers { fragments: FragmentSet = 0, costs: [Cost; max_fragments] = [0; max_fragments] }
@@ -47,7 +48,7 @@ pub type Board {
     if stripe < @searched { @begun.has(stripe) or not @can_work_on(stripe) }
   }
 
-  // So a repair holds the pieces of 17 stripes at most.
+  // A repair holds the pieces of 17 stripes at most: the limit of 16, and the lowest missing one.
   claim @begun.size <= 16
     or (@begun.size == 17 and any stripe: Stripe { @begun.has(stripe) and @is_lowest(stripe) })
 
@@ -178,7 +179,8 @@ pub spec fn Board.is_lowest(self, stripe: Stripe) -> Bool {
   @tally.lacks(stripe) and every lower: Int { lower >= stripe or not @tally.lacks(lower) }
 }
 
-// It's workable, and the limit lets the server take it when it has none in hand.
+// It's workable, and the limit lets the server take it when it has none in hand. See max_set_aside
+// for why this has a bare 16.
 pub spec fn Board.may_take(self, stripe: Stripe) -> Bool {
   @can_work_on(stripe) and (@begun.has(stripe) or @begun.size < 16 or @is_lowest(stripe))
 }

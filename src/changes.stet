@@ -39,7 +39,8 @@ fn failure_for(stop: tasks.StopReport) -> error.Error {
 // Stripes that are set aside give up their pieces, one stripe at a time, in the order that
 // src/state/memory.stet chooses.
 
-// Reading a piece, and saving or serving a stripe, each take a few copies of it.
+// Reading a piece, and saving or serving a stripe, each take a few copies of it. This is the room
+// that's kept for those.
 const working_memory = 6 * max_stripe_size
 
 // Each time that the store has no memory for the change, this gives up a stripe's pieces and tries

@@ -50,8 +50,8 @@ pub fn Damage.at(self, stripe: Stripe) -> FragmentSet {
 // The same fragments are damaged in every stripe from some first one up to `end`.
 pub data Stretch { damaged: FragmentSet, end: Size }
 
-// Reads the damage from low stripes to high. There may be 128,000 stretches, so it only looks a
-// fragment up where one of its own runs begins or ends.
+// Reads the damage from low stripes to high. Each of 64 fragments may have 1,000 runs, whose ends
+// make 128,000 stretches, so it only looks a fragment up where one of its own runs begins or ends.
 pub type Scan {
   pub readonly damage: Damage,
   pub readonly stripe: Stripe = 0,

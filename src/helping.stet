@@ -23,7 +23,7 @@ pub fn help(
   cost: Cost,
   call_in_time: Duration,
 ) {
-  seat = Seat(codec.hex(Random.bytes(16)))
+  seat = Seat(codec.hex(Random.bytes(16)))  // long enough that no two are ever the same
   helper = Presence(database.state().post_for(library, target, seat))
   post = helper.post
   start_by = Clock.monotonic() + call_in_time

@@ -1,6 +1,7 @@
 // Sets of a collection's fragments, and what it means for some of them to determine another.
 part proofs/parity
 
+// A FragmentSet has a bit for each.
 pub const max_fragments = 64
 
 // Planning tries every combination of the parity equations, so each one more doubles its time.

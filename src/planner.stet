@@ -10,11 +10,12 @@ import ./parity {
   FragmentSet, Originals, Position, determines, has, is_combination, max_fragments, only, rebuilds,
 }
 
-// What a library asks for uploading one stripe.
+// What a library asks for uploading one stripe. The limit keeps any sum of costs within an Int.
 pub type Cost = Int where 0 <= it <= 1_000_000_000_000
 
 // A wide layout has thousands of sets. After this many have failed, the search is only for one
-// wrong fragment, which has to be in them all.
+// wrong fragment, which has to be in them all. `is_worth_trying` spells out README.md's 64 on
+// purpose, so that a change to this constant fails the proofs.
 const max_blind_failures = 64
 
 // What there is to work with, for one stripe.
@@ -40,7 +41,7 @@ pub fn Sources.cost(self, helpers: FragmentSet) -> Int {
 }
 
 // A set that has a failed one in it is either that set again, or has a redundant helper. Past the
-// limit, each failure clears a suspect, so fewer than 64 more can follow.
+// limit, each failure clears a suspect, so fewer than max_fragments more can follow.
 fn avoids_failures(failed: [FragmentSet], helpers: FragmentSet) -> Bool {
   claim result == is_worth_trying(failed, helpers)
 
@@ -152,6 +153,7 @@ pub spec fn can_use(sources: Sources, helpers: FragmentSet, lost: Position) -> B
     and is_worth_trying(sources.failed, helpers)
 }
 
+// See max_blind_failures for why this has a bare 64.
 pub spec fn is_worth_trying(failed: [FragmentSet], helpers: FragmentSet) -> Bool {
   (every set in failed { set & ~helpers != 0 })
     and (failed.size < 64

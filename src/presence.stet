@@ -4,6 +4,7 @@ import tasks
 import ./changes
 import ./state { Post, database }
 
+// This is short, since a repair counts on the helper until its offer is withdrawn.
 const retry_delay = 1s
 
 // However the connection ends, even in a panic, this is dropped, and the repair is replanned.

@@ -10,6 +10,7 @@ import ./runs { Run }
 pub const max_request_line = 128 << 10  // The longest REGISTER is about 70 KB.
 pub const max_short_line = 1_024        // This is for HELLO, and for a helper's answers.
 
+// A report's runs are saved in its repair's row, which is written again for each rebuilt stripe.
 const max_runs = 1_000
 
 // Names a repair, by the fragment that it rebuilds.

@@ -8,7 +8,8 @@ import ./parity { FragmentSet, Position, has, max_fragments, only }
 import ./planner { Cost }
 import ./runs { Tally }
 
-// A helper that takes longer than this over one piece is dropped.
+// A helper that takes longer than this over one piece is dropped. `new_send` spells out README.md's
+// minute on purpose, so that a change to this constant fails the proofs.
 pub const upload_time = 60s
 
 // Identifies one connection's offer, so that when it ends, it can't withdraw a newer one.
@@ -300,7 +301,7 @@ pub fn Round.awaits(self, position: Position) -> Bool {
   @needs(position) and @unanswered(position) is some(send) and @phase == :collecting(send.stripe)
 }
 
-// Returns the library's SEND if that still needs an answer. It is even if the plan has changed or
+// Returns the library's SEND if that still needs an answer. It does even if the plan has changed or
 // its stripe has been set aside, but not once that's rebuilt, unreadable, or reported damaged in
 // its fragment.
 pub fn Round.owed(self, position: Position) -> Send? {
@@ -323,6 +324,7 @@ pub fn Round.ask(edit self, position: Position, now: MonotonicTime) {
   }
 }
 
+// See upload_time for why this has a bare 60s.
 pub spec fn Round.new_send(self, position: Position, now: MonotonicTime) -> Send? {
   :collecting(stripe) = @phase else return none
   if @needs(position) { Send { stripe, until: now + 60s } } else { none }
@@ -330,7 +332,7 @@ pub spec fn Round.new_send(self, position: Position, now: MonotonicTime) -> Send
 
 // Does without a library whose minute is up. Those who take over are asked here and now, or its
 // next offer could displace them before their connections had woken. One that has yet to answer for
-// another stripe isn't, since its minute would start before it could be sent the SEND.
+// another stripe isn't, since its minute would start before it could be asked.
 pub fn Round.expire(edit self, position: Position, now: MonotonicTime) {
   claim identical(@seats, old @seats)
   claim if (old self).is_overdue(position, now) {

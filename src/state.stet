@@ -25,6 +25,7 @@ import ./rejection { Rejection }
 import ./round { Send, Round, Seat, somebody_is_asked }
 import ./runs { Run, Runs, Tally }
 
+// Every collection is kept in memory, and none is ever removed.
 const max_collections_per_curator = 1_000
 
 data CollectionIndexes { curator: store.Index<Name> }
@@ -45,7 +46,8 @@ pub type State {
   stripes: store.Table<(RepairId, Stripe), RebuiltStripe, store.OnDisk> = store.Table(),
   closed_repairs: store.Table<RepairId, ClosedRepair> = store.Table(),
 
-  // These end with the helpers' connections, so a restart loses the unfinished stripes' pieces.
+  // A round lasts from a repair's first offer until it's rebuilt or closed, even with no helper
+  // connected. These aren't saved, so a restart loses the unfinished stripes' pieces.
   rounds: Rounds = store.Table(),
 }
 

@@ -4,6 +4,7 @@ import ./changes
 import ./corruption
 import ./state { RepairId, database }
 
+// No client waits for the sweeper, and each failure is a line in the log.
 const retry_delay = 10s
 
 pub fn run() {

@@ -15,10 +15,13 @@ import ./round
 import ./state { Members, database }
 
 pub const options: listener.Options = listener.Options {
-  idle_timeout: 5m,
+  idle_timeout: 5m,  // A helper that's waiting to be asked isn't idle.
   request_read_timeout: round.upload_time,
-  shutdown_timeout: 4s,
-  files_per_connection: 0,
+  shutdown_timeout: 4s,     // for the replies under way, since no helper is waited for
+  files_per_connection: 0,  // Only the store opens files.
+
+  // A piece or a stripe, and one copy of it. Connections get half of the memory, so this is where
+  // README.md's one for each 4 MiB comes from.
   memory_per_connection: 2 * max_stripe_size,
 }
 

@@ -1,4 +1,4 @@
-// Serving a rebuilt stripe.
+// Serving a rebuilt stripe to its repair's replacement.
 part of state
 
 pub fn State.download(self, caller: Name, target: Target, stripe: Stripe) -> List<u8> {

@@ -1,7 +1,8 @@
 // Opening a repair with LOST or DAMAGED, redirecting it, and closing it with CANCEL or KEPT.
 part of state
 
-// A repair may hold 17 stripes of each helper's in memory.
+// Each open repair may hold a stripe's pieces in memory, which are never given up, and a whole
+// fragment on the disk.
 const max_repairs_per_reporter = 100
 
 // ## Opening

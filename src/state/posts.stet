@@ -85,7 +85,7 @@ pub fn State.call_in(
   prove if before.is_valid() { @keeps_pieces_of(before) }
 }
 
-// Returns none once the repair is over, or the library has lost its place in it.
+// Returns none once the repair is rebuilt or closed, or the connection has lost its place in it.
 fn State.round_of(self, post: Post) -> Round? {
   round = try @rounds.get(post.repair)
   if round.is_seated(post.position, post.seat) { round } else { none }
@@ -203,7 +203,8 @@ pub proof fn repair_goes_on(state: State, key: RepairKey, round: Round, stripe: 
   somebody_is_asked(round, stripe)
 }
 
-// An upload takes time, and others may have finished its stripe meanwhile.
+// An upload takes time. Meanwhile its stripe may have been rebuilt or found unreadable, or its
+// connection may have lost its place.
 fn State.is_late(self, post: Post, stripe: Stripe) -> Bool {
   // The claims below let a late answer be ignored, so this says which ones are on time.
   claim if @rounds.row(post.repair) is some(live) and live.is_seated(post.position, post.seat) {

@@ -2,7 +2,8 @@
 part of state
 
 // A change holds the rows that it removes in memory, and other writers wait for it. So a closed
-// repair's stripes are removed a few at a time.
+// repair's stripes are removed a few at a time. With stripes of 1 MiB, 16 don't fit in the least
+// memory that the store allows, which is 32 MB.
 const stripes_per_sweep = 8
 
 // A repair that's over, but whose stripes haven't all been removed yet.
