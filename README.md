@@ -1,40 +1,97 @@
 # Repairs From Nearby Fragments
 
-A TCP server that rebuilds a lost fragment of a preserved collection. Member libraries each keep one
-fragment, which is plain data or the exclusive-or of other fragments. When one is lost, or some of its
-stripes are damaged, the others call in with their upload costs. The server picks the cheapest
-sufficient helpers, collects and checks their pieces stripe by stripe, replans if one drops out or a
-parity proves wrong, goes on past a stripe that's stuck, and serves the result to the replacement.
+Libraries that preserve a collection together can each keep one part of it, called a *fragment*. Some
+fragments are plain data. Others are *parities*, each of which is the exclusive-or of certain other
+fragments. So when one library's fragment is lost, it can often be worked out from the rest. This
+program is a TCP server that does that, with the cheapest uploads that are enough.
+
+The library that registers a collection is its *curator*, and the one that holds a fragment is that
+fragment's *keeper*. All of a collection's fragments are the same size, and are cut at the same places
+into *stripes*. One fragment's share of a stripe is a *piece*. The curator records a checksum for every
+piece in advance.
+
+A *repair* begins when a fragment is reported lost or damaged. The other keepers call in as *helpers*,
+and each says what an upload would cost it. The server chooses among them, collects their pieces one
+stripe at a time, and checks each piece and each rebuilt stripe. If a helper drops out, the server
+makes a new plan that reuses what has arrived. The library that's named as the *replacement* then
+downloads the fragment, and becomes its keeper.
+
+## An example
+
+Five libraries keep a collection of one stripe, which is four bytes long. `ann` loses fragment `a`, and
+`fay` replaces it, though one helper hangs up on the way.
+
+Run `stet build`, which writes the server to tmp/main. Then run the rest in bash, version 4.1 or later,
+from the same folder. It prints the replies that are shown here after the arrows. The server's log
+goes to standard error, and begins with warnings about the empty folder and backups.
+
+```bash
+# Start the server with six members, and wait until it listens.
+libraries='ann bo cy di ed fay'
+members=$(for name in $libraries; do echo "$name:example-token-of-$name"; done | paste -sd, -)
+data=$(mktemp -d)
+MEMBERS=$members tmp/main --listen 127.0.0.1:9000 --data "$data" > /dev/null &
+server=$!
+until (: <> /dev/tcp/127.0.0.1/9000) 2> /dev/null; do sleep 0.1; done
+
+# "hear" prints the next line that a library is sent. "say" sends some lines, and hears the reply.
+declare -A socket
+hear() { read -r line <&"${socket[$1]}"; echo "$line"; }
+say() { printf '%s\n' "${@:2}" >&"${socket[$1]}"; hear "$1"; }
+
+# Each library connects and signs in.
+for name in $libraries; do
+  exec {connection}<> /dev/tcp/127.0.0.1/9000
+  socket[$name]=$connection
+  say $name "HELLO example-token-of-$name"  # -> OK ann, OK bo, OK cy, OK di, OK ed, OK fay
+done
+
+# These are the fragments. The parity p is a^b, and q is a^b^c. A checksum is a piece's SHA-256.
+a=maps b=1234 c=0000 p='\SCG' q=lcsw
+checksum() { printf %s "$1" | sha256sum | cut -c1-64; }
+checksums=$(for piece in $a $b $c $p $q; do checksum "$piece"; done | paste -sd' ' -)
+
+# ann registers the collection, records the checksums of stripe 0, and later reports its loss.
+say ann 'REGISTER atlas 4 4 a@ann b@bo c@cy p@di=a^b q@ed=a^b^c'  # -> OK 1
+say ann "SUMS atlas 0 $checksums"                                 # -> OK
+say ann 'LOST atlas a fay'                                        # -> OK
+
+# The others call in with their costs. The cheapest way to get a is b^p, so bo and di are asked.
+say bo 'OFFER atlas a 1'  # -> OK
+say cy 'OFFER atlas a 2'  # -> OK
+say di 'OFFER atlas a 4'  # -> OK
+say ed 'OFFER atlas a 8'  # -> OK
+hear bo                   # -> SEND 0 4
+hear di                   # -> SEND 0 4
+say bo 'PIECE 4' $b       # -> OK
+
+# di hangs up. The new plan is b^c^q, and b has already arrived.
+connection=${socket[di]}
+exec {connection}>&-
+hear cy                   # -> SEND 0 4
+hear ed                   # -> SEND 0 4
+say fay 'STATUS atlas a'  # -> OK fay 0/1 collecting 10 b^c^q
+say cy 'PIECE 4' $c       # -> OK
+say ed 'PIECE 4' $q       # -> OK
+hear ed                   # -> DONE
+
+# fay downloads the stripe, and is a's keeper from now on.
+say fay 'GET atlas a 0'   # -> OK 4
+hear fay                  # -> maps
+say fay 'KEPT atlas a'    # -> OK
+
+kill $server; wait $server; rm -r "$data"
+```
 
 ## Running it
 
-    stet build
-    MEMBERS=ann:example-token-of-ann,bo:example-token-of-bo tmp/main --listen 127.0.0.1:9000
+The variable `MEMBERS` lists each library's name and token, as in the example. Make real tokens from 16
+random bytes. `--listen` is the address to listen at, and `--data` is the folder to save in, which is
+`data` by default. `--call-in` is how long a helper waits for the others, which is `30s` by default.
+Nothing is encrypted, so put the server behind a TLS proxy or on a private network.
 
-`MEMBERS` lists each library's name and token. Make real tokens from 16 random bytes. `--data DIR` is
-where it saves (`data` by default), and `--call-in 30s` is how long a helper waits for the others.
-Nothing is encrypted, so put it behind a TLS proxy or on a private network.
-
-To watch a whole repair, in which a helper hangs up:
-
-    PROGRAM=tmp/main PORT=9001 test/demo.sh
-
-This is the heart of what that prints. The parity `p` is `a^b`, and `q` is `a^b^c`.
-
-    ann > LOST atlas a fay
-    bo  > OFFER atlas a 1
-    cy  > OFFER atlas a 2
-    di  > OFFER atlas a 4
-    ed  > OFFER atlas a 8
-    bo  < SEND 0 4
-    di  < SEND 0 4
-    bo  > PIECE 4
-    bo  > 1234
-    di hangs up
-    cy  < SEND 0 4
-    ed  < SEND 0 4
-    fay > STATUS atlas a
-    fay < OK fay 0/1 collecting 10 b^c^q
+The exit code is 2 for a bad setting, 3 if another server is using the folder, and 4 if the saved data
+is corrupt.
 
 ## The protocol
 
