@@ -219,118 +219,61 @@ have the curators register their collections again, and destroy the old folder.
 
 ## What's proved
 
-The proofs hold for any layout and costs, and any order of offers, departures, reports and uploads.
-They don't rule out a panic, and they all assume that the server's store and disk give back what was
-saved. What the server does when they don't is only tested.
+The proofs cover any layout and costs, and any order of offers, departures, reports and uploads. They
+don't rule out a panic. They assume that the store gives back what was saved, and data from an older
+build is mostly taken on trust. `stet prove --list-claims` gives the exact claims.
 
-**The plan** ([src/planner.stet](src/planner.stet), [src/collection.stet](src/collection.stet))
+- **The plan is enough, and is the cheapest.** The chosen helpers determine the lost fragment under the
+  registered layout, and none is redundant. No other such set that's available and hasn't failed costs
+  less, until 64 have failed. If the parities were made properly, the chosen helpers' original pieces
+  add up to the lost stripe.
+- **A repair doesn't give up.** Once the wait for libraries is over, some helper is due to upload
+  whenever a missing stripe is workable and the limit of 16 allows it. If just one helper's piece is
+  wrong, the stripe's own checksum is right, and the others on offer determine it, there's always
+  another set to try.
+- **Nobody is asked for the wrong piece.** No helper is asked for a piece that the server holds, or for
+  a stripe that's unwanted, rebuilt or reported damaged in its fragment. A good piece is kept until its
+  stripe is rebuilt or found unreadable, the repair is canceled or the server restarts. Only a stripe
+  that's set aside can give up its pieces sooner.
+- **Offering again gains no time.** It doesn't put off the end of the wait while any library is waiting,
+  or the deadline of a helper that stays chosen and still has some of its minute.
+- **A repair's progress is told truly.** `insufficient`, `unrecoverable` and `mismatch` are said only
+  when they're true. `STATUS` counts the right stripes, `MISSING` lists just the missing ones, and `KEPT`
+  succeeds only if there are none.
+- **What's saved stays right.** Layouts and recorded checksums never change. A stripe that's counted as
+  rebuilt is saved, matches its checksum, and stays counted while its repair is open. A library keeps or
+  replaces one fragment of a collection at most, and a fragment only passes to its replacement.
+- **A redirect changes only the replacement,** and nothing else changes an open repair's replacement.
+- **Only the right library can act.** `SUMS`, `LOST`, `DAMAGED`, `REDIRECT`, `CANCEL`, `OFFER`, `GET` and
+  `KEPT` succeed only for the libraries that the protocol names. The replacement is never refused a
+  rebuilt stripe.
+- **A rebuilt stripe is private.** What any other library gets from `GET`, `STATUS`, `MISSING`, `SHOW` or
+  `REPAIRS` doesn't depend on its bytes, though timing isn't covered. This keeps nothing from a curator
+  that has no fragment, since it can name itself as the replacement.
 
-- A repair solves the equations of the layout that was registered, and those say just that each
-  parity is the exclusive-or of its named parts.
-- The chosen helpers determine the lost fragment whatever the collection holds. Without any one of
-  them, the rest wouldn't.
-- They aren't a set that has failed for this stripe. Of the available sets that determine it, have no
-  redundant helper and haven't failed, none costs less, counting pieces that have arrived as free, and
-  none that costs the same needs fewer uploads. After 64 failures, it considers only some of the sets
-  (see Limits), so a stripe with two wrong pieces can end in `mismatch` with a sound set untried.
-- If the parities were made properly, the chosen helpers' original pieces add up to the lost stripe,
-  byte for byte. So a set only fails if it has a wrong piece, or the stripe's own checksum is wrong.
+Some rules are checked on every call, and the proof is that the check can't be skipped. A piece is used,
+a stripe counts as rebuilt, and its bytes are served, only if they match their checksum. A new repair's
+id is checked in the same way, to see that it isn't in use.
 
-**A repair's progress** ([src/assembly.stet](src/assembly.stet), [src/board.stet](src/board.stet),
-[src/round.stet](src/round.stet), [src/state/posts.stet](src/state/posts.stet))
+## What's only tested
 
-- The wait for libraries ends when no survivor has yet to call in, or the time is up. No offer ends
-  it sooner, and while any library is waiting, nothing moves that time. Once it's over, only a restart
-  brings it back.
-- From then on, if any missing stripe is workable and the limit of 16 allows it, one is in hand, and
-  some library that has offered is due to upload it. A stripe is workable just if what's available
-  determines it, except for a `mismatch`, when a set has failed and none is left to try, and for one
-  that's marked `unreadable`.
-- The server stays with a stripe while it's workable, and then takes the lowest that it may. Each
-  repair holds pieces of 17 stripes at most. An unreadable stripe stays missing and isn't one of them,
-  and marking it changes no other stripe's pieces, failures or skips.
-- If any stripe that's set aside holds a piece, in any repair, the search for one to give up finds one.
-  It loses just its pieces, and keeps its failures and skips. A stripe in hand is never given up. That
-  this happens when memory is short, and only then, is only tested.
-- Nobody is asked for a stripe that isn't wanted, is rebuilt, or is reported damaged in their fragment.
-  Every plan is made with the reports that are open at that moment. Helpers are told the stripe's true
-  size, and the stripes cover the whole fragment.
-- If just one helper's piece is wrong, the stripe's own checksum is right, and the others on offer
-  determine it, there's always another set to try. That the stripe is rebuilt in the end is only
-  tested.
-- `STATUS`, `GET` and `KEPT` say `insufficient`, `unrecoverable` or `mismatch` only when it's true, and
-  `unreadable` only of a stripe that's marked so. That the right ones are marked is only tested.
-- `STATUS` counts just the rebuilt stripes and the wanted ones, `MISSING` lists just the rest, in the
-  fewest runs, and `KEPT` succeeds only if there are none.
-- A skip passes over that library for that stripe alone, and a new offer clears its skips. A departure
-  withdraws that library's offer, and no other offer for that repair.
-- A good piece is kept until its stripe is rebuilt, found unreadable, or given up as above, and a set
-  is added up as soon as it's all here. No departure, skip, damaged piece, new offer, report or
-  mismatch drops a piece or forgets a failure, even in a stripe that's set aside, and no piece that's
-  held is asked for again. A cancellation or a restart drops both, and a stripe that's new starts with
-  neither.
-- A library is only asked when it's chosen, and its deadline is a minute from then. A new offer keeps
-  that deadline if the library stays chosen and the minute isn't up. When a library is dropped at its
-  deadline, those who take over are asked in the same change, unless they have yet to answer for
-  another stripe.
-- A piece that was asked for is late only if its stripe is finished or unreadable, or the offer on
-  that connection has ended or been replaced. A late one changes nothing, unless it's the one that
-  finds its stripe unreadable. Nor does hanging up a connection whose offer was replaced.
+- **The protocol:** parsing, signing in, who counts as a member, and that each request but `GET` is made
+  in the name of the library that signed in. So are quotas, that a proper `REGISTER`, `SUMS`, `LOST`,
+  `DAMAGED` or `KEPT` is accepted, and that `LOST` lets that fragment's keeper go from other repairs.
+- **The replies:** their words and bytes, the cost and the names in `STATUS`, the list in `REPAIRS`, when
+  `GET` and `KEPT` say `pending` or `range`, and that the other requests keep a stripe private.
+- **Time:** that each connection reports its events and wakes when it's needed, and that the wait and each
+  minute end on time. So is that a stripe with one wrong piece is rebuilt in the end, and that one whose
+  every set fails is settled in good time.
+- **Closing:** that a repair stays open until its own `KEPT` or `CANCEL`, and that its stripes are then
+  removed.
+- **Faults:** clients that act at the same time, a repair that an older build saved, and that confirmed
+  writes survive a crash, a power failure or a full disk.
+- **Memory and a damaged disk:** that pieces are given up just when memory is short, and all that the
+  server does about a corrupt row, including which stripes it finds unreadable. No test goes on until a
+  corrupt store stops saving.
 
-**The saved data,** through every change that the server makes
-([src/state/integrity.stet](src/state/integrity.stet))
-
-- Each stripe that's counted as rebuilt is wanted, is saved and matches its own checksum.
-- A library keeps or replaces one fragment of a collection at most.
-- An open repair's rebuilt stripes stay rebuilt, and what it wants and who reported it never change.
-  Nor does its replacement, if `DAMAGED` opened it. That it stays open until its own `KEPT` or
-  `CANCEL` is only tested.
-- Recorded checksums and layouts never change, and a fragment only passes to its replacement, once
-  it's rebuilt. Nothing checks that the replacement has downloaded it.
-
-The last two are also checked at each save. The first two are proved for a server that began with no
-data, and data from an older build is mostly taken on trust.
-
-**Redirects** ([src/state/lifecycle.stet](src/state/lifecycle.stet))
-
-- `REDIRECT` of a lost fragment is accepted just if it's from the curator or whoever sent `LOST`, or
-  from another fragment's keeper once both have left, and names a library that neither keeps nor is
-  replacing another fragment of the collection. A refusal changes nothing. The check that the named
-  library is a member is only tested.
-- It sets that repair's replacement, and changes nothing else. So no rebuilt stripe is lost, and every
-  offer, request, deadline, piece, failure and skip stands.
-- No other request, and no background work, changes an open repair's replacement.
-
-**Who may do what** ([src/state/access.stet](src/state/access.stet), [src/state/privacy.stet](src/state/privacy.stet))
-
-- `SUMS`, `LOST`, `DAMAGED`, `REDIRECT`, `CANCEL`, `OFFER`, `GET` and `KEPT` succeed only for the
-  libraries in the table above, or for another fragment's keeper in `LOST`, `REDIRECT` and `CANCEL`
-  once all of those have left. Such a keeper is never `forbidden` to send `LOST` or `CANCEL`. That the
-  caller is the library that signed in is proved for `GET`, and tested for the rest, as is who counts
-  as a member.
-- The replacement is never refused a stripe that's counted as rebuilt.
-- What any other library gets from `GET`, `STATUS`, `MISSING`, `SHOW` or `REPAIRS`, even as a refusal,
-  doesn't depend on a rebuilt stripe's bytes. For the other requests that's only tested, and timing
-  isn't covered. This keeps nothing from a curator that has no fragment, since it can name itself as
-  the replacement.
-
-**Checked on every call,** with a proof that the check can't be skipped: a piece is used only if it
-matches its checksum, a stripe counts as rebuilt only if it matches, the bytes that are fetched for a
-`GET` match again, and a new repair's id isn't in use.
-
-**Only tested:** parsing, and the words and bytes of replies; the cost and the names that `STATUS`
-shows, including the replacement's; which repairs `REPAIRS` lists; sign-in; that a proper `REGISTER`,
-`SUMS`, `LOST`, `DAMAGED` or `KEPT` is accepted; when `GET` and `KEPT` say `pending` or `range`; that
-a repair saved by an older build goes on; that `LOST` lets that fragment's keeper go from other
-repairs; that each connection reports its events, wakes when it's needed, and ends the wait and each
-minute on time; that a stripe is settled in good time when every set fails; quotas; that a closed
-repair's stripes are removed; clients that act at the same time; and that confirmed writes survive a
-crash, a power failure or a full disk. [src/scenes/layouts.tests](src/scenes/layouts.tests) checks which layouts of
-six fragments are accepted, and runs the whole server against a plain model on generated ones, with
-helpers that leave, skip and send damaged pieces, wrong fragments, second losses, reports of damage,
-redirects and power failures. [src/scenes/deadlines.tests](src/scenes/deadlines.tests) does the same for each
-helper's minute, and [src/limit.tests](src/limit.tests) for the order of stripes and the limit of 16.
-[src/scenes/corruption.tests](src/scenes/corruption.tests) damages drawn rows in the store's files, and
-[test/memory.stet](test/memory.stet) stalls repairs in the built server until they would fill its
-memory. No test goes on until a damaged store stops saving.
-[slow/longest.sh](slow/longest.sh) times the replies on a million stripes, and isn't in the gate.
+The tests in [src/scenes](src/scenes) run the whole server on a simulated machine, and some compare it
+with a plain model on generated layouts. The scripts in [test](test) run the built server on the example,
+on the widest collection and with too little memory. `stet test --thorough --scripts` runs them all.
+[slow/longest.sh](slow/longest.sh) times the replies on a million stripes, and is run by hand.
