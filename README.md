@@ -125,6 +125,7 @@ stripe, in the order they were registered. In the other requests, `fragment` is 
 A repair *wants* every stripe after `LOST`, and just those in the runs after `DAMAGED`. A run is `7` or
 `3-5`, ends included, and runs may overlap, in any order. A damaged fragment's keeper can still help
 with the collection's other repairs, but isn't asked for its damaged stripes until `KEPT` or `CANCEL`.
+`KEPT` needs every wanted stripe to be rebuilt, but nothing checks that they were downloaded.
 
 **Redirecting.** `REDIRECT` names a new replacement for a lost fragment, at any time before `KEPT` or
 `CANCEL`. That library gets every stripe, including those that are already rebuilt, and the former one
@@ -134,7 +135,8 @@ can't be redirected, and is `ERR forbidden`.
 
 **Libraries that have left.** When none of the libraries that may send `LOST`, `REDIRECT` or `CANCEL`
 for a fragment is still in `MEMBERS`, any member that keeps another fragment of that collection may
-send it. Every other check stays, and the collection keeps its curator's name.
+send it, even if its own is reported lost. Every other check stays, and the collection keeps its
+curator's name.
 
 **Helping.** After `OFFER`, the library stays connected and silent until the server sends:
 
@@ -142,14 +144,20 @@ send it. Every other check stays, and the collection keeps its curator's name.
   stripe can't be read. The reply is `OK`, `ERR checksum`, or `ERR late` if it's no longer needed.
 - `DONE`. It's no longer needed, and can make other requests.
 
-To leave, hang up. To change a cost, offer again on a new connection. A library that stays
-chosen is sent its `SEND` again there, but has only the rest of its minute. When a minute is up, the
-server hangs up and replans.
+A library has one `SEND` at a time, and its minute starts when that's first sent. When the minute is up,
+the server hangs up and replans. The library may then offer again, and has a new minute. One that skips
+a stripe, or sends a bad piece of it, is passed over for just that stripe.
+
+To leave, hang up. To change a cost, offer again on a new connection. A library that's chosen both just
+before and just after that offer is sent its `SEND` again there, but has only the rest of its minute.
 
 **Going on.** A wanted stripe that isn't rebuilt is *missing*, and it's *workable* if helpers can be
 chosen for it. The server stays with a stripe until it's rebuilt or no longer workable, and then takes
-the lowest workable one. One that it leaves is *set aside* with its pieces, failures and skips, and a
-piece that was asked for is still accepted. A new offer clears that library's skips in every stripe.
+the lowest workable one. One that it leaves unfinished is *set aside* with any pieces, failures and
+skips, and a piece that was asked for is still accepted. A stripe that was never workable doesn't count
+as set aside. A new offer clears that library's skips in every stripe.
+
+The stripe that the server is working on is *in hand*. The progress in `STATUS` is one of these:
 
 | Progress | Meaning |
 |-|-|
@@ -158,23 +166,29 @@ piece that was asked for is still accepted. A new offer clears that library's sk
 | `insufficient` | What's on offer can't determine the stripe. It goes on when enough call in. |
 | `unrecoverable` | Nor could all of the surviving fragments that aren't damaged in it. That may not be final (NOTES.md). |
 | `mismatch` | A set of helpers has failed, since its good pieces added up to the wrong checksum, and no other is left to try. It goes on when an offer makes another set possible. |
-| `unreadable` | The server's disk has damaged the stripe's checksums, so it's passed over. A piece of it is `ERR late`. |
+| `unreadable` | The server's disk has corrupted the stripe's checksums. It finds that when a piece arrives, which is `ERR late`. It then drops the stripe's pieces, and passes over it until a restart. |
 | `rebuilt` | Every wanted stripe can be downloaded. Each can be as soon as it's rebuilt. |
 
 With no stripe in hand, `STATUS` and `KEPT` give the lowest missing stripe's word. `GET` of a missing
 stripe is `ERR pending` if it's workable, and otherwise gives its own word. An unwanted one is
-`ERR range`. `GET` of a rebuilt stripe is `ERR mismatch` if the server's disk has damaged it or its
+`ERR range`. `GET` of a rebuilt stripe is `ERR mismatch` if the server's disk has corrupted it or its
 checksum.
 
-**Limits.** A collection has up to 64 fragments, of which 1 to 16 are parities, and up to 1,048,576
-stripes of up to 1 MiB. A name is 1 to 64 letters, digits, `-`, `_` or `.`, and a cost is 0 to 10^12.
-Once 64 sets of helpers have failed for a stripe, the server only tries those that leave out a
-fragment that all the failed sets share. That gets past one wrong piece, but maybe not past two.
-`DAMAGED` takes up to 1,000 runs. While 16 stripes of a repair are set aside, the server begins no new
-one, except the lowest missing. A library that keeps timing out isn't passed over, since members are
-trusted, so two cheap ones that take turns can keep a third from being asked.
-A library can curate 1,000 collections, and have reported 100 repairs that are still open.
-The server takes one connection for each 4 MiB of its memory limit (`STET_MEMORY`) at most.
+## Limits
+
+- A collection has up to 64 fragments, of which 1 to 16 are parities, and up to 1,048,576 stripes of up
+  to 1 MiB. A name is 1 to 64 letters, digits, `-`, `_` or `.`, and a cost is 0 to 10^12. `DAMAGED` takes
+  up to 1,000 runs.
+- A library can curate 1,000 collections, and have reported 100 repairs that are still open.
+- The server takes one connection for each 4 MiB of its memory limit (`STET_MEMORY`) at most.
+- Once 64 sets of helpers have failed for a stripe, the server only tries those that leave out a
+  fragment that all the failed sets share. That gets past one wrong piece, but maybe not past two.
+- While 16 stripes of a repair are set aside, the server begins no new one, except the lowest missing.
+  If that one is unreadable, it begins none.
+- A library that keeps timing out isn't passed over, since members are trusted. So two cheap ones that
+  take turns can keep a third from being asked.
+- Setting the machine's clock back can delay the erasure of a closed repair's stripes by days. A restart
+  erases them.
 
 ## Memory
 
@@ -191,24 +205,24 @@ asks for them again when they're needed. So more memory only saves uploads.
 
 The server's store checks what it reads, in blocks of about 4 KB. So one bad bit loses one large stripe,
 or several small ones, or the checksums of several: about 16, with three fragments. The log names the
-`.table` file that's damaged, and the server goes on.
+`.table` file that's corrupt, and the server goes on.
 
-| What's damaged | What happens | What libraries can do |
+| What's corrupt | What happens | What libraries can do |
 |-|-|-|
-| A rebuilt stripe | Its `GET` is `ERR mismatch`. `KEPT` and `CANCEL` work. | `CANCEL`, and report the fragment again. |
+| A rebuilt stripe | Its `GET` is `ERR mismatch`. It still counts as rebuilt, and `KEPT` and `CANCEL` work. | `CANCEL`, and report the fragment again. |
 | A rebuilt stripe's checksums | The same, and in a later repair that stripe is `unreadable`. | Download the rest. |
 | A missing stripe's checksums | It's `unreadable`, and stays in `MISSING`. The others are rebuilt, but `KEPT` is refused. | Download the rest. The curator can register the collection under a new name, and repair that. |
 
-Any other request that needs the damaged data, such as a repeated `SUMS`, is `ERR down`. There are three
+Any other request that needs the corrupt data, such as a repeated `SUMS`, is `ERR down`. There are three
 limits, which last until the file is replaced:
 
-- **Some bytes aren't erased.** A closed repair with a damaged stripe keeps that one and its later ones.
-  The store can't rewrite a damaged file either, so other closed repairs' stripes may stay on the disk,
+- **Some bytes aren't erased.** A closed repair with a corrupt stripe keeps that one and its later ones.
+  The store can't rewrite a corrupt file either, so other closed repairs' stripes may stay on the disk,
   and the data folder keeps growing.
 - **In the end the server may stop saving.** Requests that write are then `ERR down`, and the log says
   why. It still serves what it can read.
 - **It may not start again.** The store reads a few blocks as it opens, such as those with a file's
-  first and last checksums. If one of them is damaged, the server exits with code 4, and logs the
+  first and last checksums. If one of them is corrupt, the server exits with code 4, and logs the
   file's name.
 
 So when the log names a file, the operator should act soon. Stop the server, copy the file of that name
