@@ -98,7 +98,8 @@ is corrupt.
 A request is one line of words, and its reply is `OK …` or `ERR word`.
 [src/rejection.stet](src/rejection.stet) explains the words, apart from `token` (a wrong one), `busy`
 (try later) and `down` (the server can't use its disk or memory, and the request may or may not have
-been saved). It closes the connection after those three, after `syntax`, and after five idle minutes.
+been saved). The server closes the connection after those three, after `syntax`, and after five idle
+minutes.
 
 | Request | Who | Reply |
 |-|-|-|
