@@ -1,7 +1,7 @@
 #!/bin/bash
 # Repairs a collection of 1,048,576 stripes through the built server. Its other fragments are damaged
 # in 1,000 runs each, and one of them everywhere, so no stripe is workable. Each reply has to come
-# within a second. Recording the checksums takes a minute or two, so the gate doesn't run this.
+# within a second. Recording the checksums takes several minutes, so the gate doesn't run this.
 #
 #     stet build && PROGRAM=tmp/main PORT=9002 slow/longest.sh
 set -e
